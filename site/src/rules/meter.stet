@@ -1,0 +1,48 @@
+// Time signatures, and how each one divides a bar into beats.
+
+pub const max_notes = 32
+
+pub type NoteValue = Int where it == 2 or it == 4 or it == 8 or it == 16
+pub type NoteCount = Int where 1 <= it <= max_notes
+
+// Each beat gets one click, and lasts some number of notes. So 3/4 has the beats [1, 1, 1], 6/8 has
+// [3, 3], and 7/8 may have [2, 2, 3].
+pub data Meter { beats: List<NoteCount>, note: NoteValue } where 1 <= beats.size <= max_notes
+
+pub const common_time = Meter { beats: [1, 1, 1, 1], note: 4 }
+
+// Compound meters, such as 6/8 and 12/8, are felt in threes. Any other clicks on every note.
+fn usual_beats(count: NoteCount, note: NoteValue) -> List<NoteCount> {
+  is_compound = note >= 8 and count > 3 and count % 3 == 0
+  if is_compound { List.filled(count / 3, 3) } else { List.filled(count, 1) }
+}
+
+// Reads a meter such as "3/4", or one that spells out its beats, such as "2+2+3/8".
+pub fn Meter.parse(text: Str) -> Meter? {
+  (top, some(bottom)) = text.cut('/') else return none
+  note = try NoteValue.of(try bottom.trim().to_int())
+  var groups = List<NoteCount>()
+  for group in top.split('+') { groups.push(try NoteCount.of(try group.trim().to_int())) }
+
+  if groups.sum(notes => Int(notes)) > max_notes { return none }
+  Meter { beats: if groups is [count] { usual_beats(count, note) } else { groups }, note }
+}
+
+// The upper figure, which spells out the beats only if they aren't the usual ones.
+pub fn Meter.top(self) -> Text {
+  match NoteCount.of(@beats.sum(notes => Int(notes))) {
+    some(count) if @beats == usual_beats(count, @note) => "{count}"
+    else => @beats.map(notes => "{notes}").join("+")
+  }
+}
+
+pub fn Meter.text(self) -> Text { "{@top()}/{@note}" }
+
+// How long one of the beats is, in sixteenth notes.
+pub fn Meter.sixteenths_in(self, beat: Int) -> Int { @beats[beat] * (16 / @note) }
+
+pub fn Meter.sixteenths_before(self, beat: Int) -> Int {
+  @beats[..beat].sum(notes => Int(notes)) * (16 / @note)
+}
+
+pub fn Meter.sixteenths(self) -> Int { @sixteenths_before(@beats.size) }
