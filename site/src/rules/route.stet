@@ -1,0 +1,99 @@
+// How a player gets from one bar to the next. This file is the definition of what the signs mean.
+import ./score { Bar, Jump, find_coda, find_target }
+import ./sections { section_at }
+
+// How a bar was reached. `ending` means that other endings were skipped on the way.
+pub type Arrival = onward | repeat | ending | jump | coda
+
+// A bar that's being played, and all that the player has to remember to find the next one.
+pub data Place {
+  bar: Size = 0,
+  arrival: Arrival = :onward,
+  // Which time through its section this is.
+  round: Int = 1,
+  seeks_fine: Bool = false,
+  seeks_coda: Bool = false,
+  // After a jump, the sections before this bar are played only for their last round.
+  repeats_from: Size = 0,
+  // The one-time jumps before this bar are used up.
+  jumps_from: Size = 0,
+}
+
+// This is none if every bar is under an ending that never comes up.
+pub fn first_place(bars: [Bar]) -> Place? {
+  claim if result is some(first) { first.bar < bars.size }
+
+  if bars.is_empty() { none } else { skip_endings(bars, Place {}) }
+}
+
+// This is none when the piece is over.
+pub fn next_place(bars: [Bar], place: Place) -> Place? {
+  require place.bar < bars.size
+  claim if result is some(next) { next.bar < bars.size }
+
+  bar = bars[place.bar]
+  section = section_at(bars, place.bar)
+
+  // Words such as Fine and D.S. wait for the last time that the repeat plays their bar.
+  is_last_time = place.round >= (bar.ending.max() else section.rounds)
+  if is_last_time and place.seeks_fine and bar.has_fine { return none }
+  if is_last_time and place.seeks_coda and bar.has_to_coda {
+    coda = try find_coda(bars, place.bar)
+    return land(bars, Place { ..place, bar: coda, arrival: :coda, seeks_coda: false })
+  }
+
+  if bar.closes_repeat is not none and place.round < section.rounds {
+    again = Place { ..place, bar: section.first, arrival: :repeat, round: place.round + 1 }
+    return skip_endings(bars, again)
+  }
+
+  if is_last_time and bar.jump is some(jump) {
+    if jump.goal != :once or place.bar >= place.jumps_from { return jump_back(bars, place, jump) }
+  }
+
+  skip_endings(bars, try move_on(bars, Place { ..place, arrival: :onward }))
+}
+
+fn jump_back(bars: [Bar], place: Place, jump: Jump) -> Place? {
+  landing = Place {
+    bar: try find_target(bars, place.bar, jump.target),
+    arrival: :jump,
+    seeks_fine: place.seeks_fine or jump.goal == :fine,
+    seeks_coda: place.seeks_coda or jump.goal == :coda,
+    repeats_from: if jump.takes_repeats { 0 } else { place.bar + 1 },
+    jumps_from: max(place.jumps_from, place.bar + 1),
+  }
+
+  land(bars, landing)
+}
+
+// A bar that's jumped to is always played, so landing in an ending picks that ending's round.
+fn land(bars: [Bar], place: Place) -> Place {
+  ending = bars[place.bar].ending
+  own_round = if place.bar < place.repeats_from { ending.max() } else { ending.min() }
+  Place { ..place, round: own_round else opening_round(bars, place) }
+}
+
+fn opening_round(bars: [Bar], place: Place) -> Int {
+  if place.bar < place.repeats_from { section_at(bars, place.bar).rounds } else { 1 }
+}
+
+// Goes to the bar that's written next.
+fn move_on(bars: [Bar], place: Place) -> Place? {
+  if place.bar + 1 >= bars.size { return none }
+  next = Place { ..place, bar: place.bar + 1 }
+  is_new_section = section_at(bars, next.bar).first == next.bar
+  if is_new_section { Place { ..next, round: opening_round(bars, next) } } else { next }
+}
+
+// Passes over the endings that belong to other rounds.
+fn skip_endings(bars: [Bar], place: Place) -> Place? {
+  require place.bar < bars.size
+  claim if result is some(next) { next.bar < bars.size }
+  decreases bars.size - place.bar
+
+  bar = bars[place.bar]
+  if not bar.is_ending() or bar.ending.any(number => number == place.round) { return place }
+  arrival = if place.arrival == :onward { Arrival.ending } else { place.arrival }
+  skip_endings(bars, try move_on(bars, Place { ..place, arrival }))
+}

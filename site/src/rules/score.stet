@@ -1,0 +1,91 @@
+// A piece as it's written. Bars are counted from 0 in the code, and from 1 on the page.
+import json { Json }
+import ./meter { Meter }
+import ./tempo { Tempo }
+
+// These limits keep the page quick, whatever a file holds.
+pub const max_bars = 500
+pub const max_times = 16
+pub const max_ending = 6
+
+pub type Title = Text where it.char_count() <= 60, "A title has at most 60 characters."
+pub type Mark = Text where it.char_count() <= 12, "A mark has at most 12 characters."
+pub type Times = Int where 2 <= it <= max_times, "A repeat is played from 2 to 16 times."
+pub type EndingNumber = Int where 1 <= it <= max_ending
+
+// Where a jump goes back to.
+pub type Target = start | segno | mark(Mark)
+
+// A jump is taken just once, or else every time it's reached, in search of a Fine or a To Coda.
+pub type Goal = once | fine | coda
+pub data Jump { target: Target, goal: Goal = :once, takes_repeats: Bool = false }
+
+// A meter or a tempo holds until the next one. A glide is a rit. or an accel., which lasts until
+// the next tempo. A segno or a coda stands at the start of its bar, and a Fine, a To Coda or a jump
+// at the end.
+pub data Bar {
+  mark: Mark = "",
+  meter: Meter? = none,
+  tempo: Tempo? = none,
+  starts_glide: Bool = false,
+  opens_repeat: Bool = false,
+  closes_repeat: Times? = none,
+  ending: List<EndingNumber> = [],
+  has_segno: Bool = false,
+  has_coda: Bool = false,
+  has_fine: Bool = false,
+  has_to_coda: Bool = false,
+  jump: Jump? = none,
+}
+
+pub data Score { title: Title, bars: List<Bar> } where 1 <= bars.size <= max_bars
+pub Score is Json
+
+// Some neighboring bars, written or played. Both ends are included.
+pub data Span { first: Size, last: Size } where first <= last
+
+pub fn Span.between(one: Size, other: Size) -> Span {
+  Span { first: min(one, other), last: max(one, other) }
+}
+
+pub fn Span.has(self, bar: Int) -> Bool { @first <= bar <= @last }
+pub fn Span.count(self) -> Int { @last - @first + 1 }
+
+pub fn Bar.is_ending(self) -> Bool { not @ending.is_empty() }
+
+// The bar that a jump lands on. If several would do, it's the nearest.
+pub fn find_target(bars: [Bar], from: Size, target: Target) -> Size? {
+  require from < bars.size
+  claim if result is some(landing) { landing <= from }
+
+  match target {
+    :start => 0
+    :segno => bars[..from + 1].find_last_where(bar => bar.has_segno)
+    :mark(name) => bars[..from + 1].find_last_where(bar => bar.mark == name)
+  }
+}
+
+// The bar that a To Coda leads to.
+pub fn find_coda(bars: [Bar], from: Size) -> Size? {
+  claim if result is some(coda) { from < coda < bars.size and bars[coda].has_coda }
+
+  for at in from + 1..bars.size {
+    if bars[at].has_coda { return at }
+  }
+
+  none
+}
+
+pub fn Jump.text(self) -> Text {
+  direction = match @target {
+    :start => "D.C."
+    :segno => "D.S."
+    :mark(name) => "Back to {name}"
+  }
+
+  match @goal {
+    :once => direction
+    :fine => "{direction} al Fine"
+    :coda => "{direction} al Coda"
+  }
+}
