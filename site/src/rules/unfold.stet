@@ -1,0 +1,101 @@
+// Unfolds the written bars into the order that they're played in, or refuses to.
+import ./route { Place, first_place, next_place }
+import ./score { Bar, find_coda, find_target }
+
+pub const max_played_bars = 2000
+
+// `endless` holds the bars that would be played round and round, starting where a jump lands.
+pub type Refusal =
+  | endless(circuit: List<Size>)
+  | no_target(bar: Size)
+  | no_coda(bar: Size)
+  | too_long
+  | nothing_played
+
+// Where a player who follows the signs is after playing some bars, or none if she has finished.
+pub spec fn place_after(bars: [Bar], played: Int) -> Place? {
+  claim if result is some(place) { place.bar < bars.size }
+
+  if played <= 0 { first_place(bars) } else { next_place(bars, try place_after(bars, played - 1)) }
+}
+
+pub spec fn never_ends(bars: [Bar]) -> Bool {
+  every played: Int { place_after(bars, played) is not none }
+}
+
+pub fn unfold(bars: [Bar]) -> List<Place> {
+  // The result is the whole of the route, so nothing is added, left out or cut short.
+  claim if succeeds {
+    every i, place in result { place_after(bars, i) == place }
+  }
+
+  claim if succeeds { place_after(bars, result.size) is none }
+  claim if succeeds { 1 <= result.size <= max_played_bars }
+
+  // A piece that would go on forever is refused, and no other is refused for that reason.
+  claim if never_ends(bars) { fails }
+  claim if fails :endless(_) { never_ends(bars) }
+
+  if lost_sign(bars) is some(refusal) { fail refusal }
+  var places = List<Place>(), next = first_place(bars)
+  while next is some(place) {
+    invariant next == place_after(bars, places.size) and places.size <= max_played_bars
+    invariant every i, earlier in places { place_after(bars, i) == earlier }
+
+    // A place decides all that follows it, so one that comes twice will keep coming.
+    if place.arrival == :jump and places.find(place) is some(earlier) {
+      prove every played: Int { place_after(bars, played) is not none } by {
+        goes_round(bars, earlier, places.size, played)
+      }
+
+      fail Refusal.endless(places[earlier..].map(again => again.bar))
+    }
+
+    if places.size == max_played_bars { fail Refusal.too_long }
+    places.push(place)
+    next = next_place(bars, place)
+  }
+
+  if places.is_empty() { fail Refusal.nothing_played }
+  places
+}
+
+// The first jump or To Coda that has nowhere to go.
+fn lost_sign(bars: [Bar]) -> Refusal? {
+  claim result is not some(:endless(_))
+
+  for at, bar in bars {
+    if bar.jump is some(jump) and find_target(bars, at, jump.target) is none {
+      return Refusal.no_target(at)
+    }
+
+    if bar.has_to_coda and find_coda(bars, at) is none { return Refusal.no_coda(at) }
+  }
+
+  none
+}
+
+// If the route is at the same place at two times, it stays in step with itself from then on.
+proof fn stays_in_step(bars: [Bar], earlier: Int, later: Int, ahead: Int) {
+  require 0 <= earlier < later and ahead >= 0
+  require place_after(bars, earlier) == place_after(bars, later)
+  claim place_after(bars, earlier + ahead) == place_after(bars, later + ahead)
+
+  if ahead > 0 { stays_in_step(bars, earlier, later, ahead - 1) }
+}
+
+// So every later place is one that it has been at before, and none of them is the end.
+proof fn goes_round(bars: [Bar], earlier: Int, later: Int, played: Int) {
+  require 0 <= earlier < later
+  require place_after(bars, earlier) == place_after(bars, later)
+  require every i in 0..later { place_after(bars, i) is not none }
+  claim place_after(bars, played) is not none
+  decreases max(played, 0)
+
+  prove place_after(bars, 0) is not none
+
+  if played >= later {
+    stays_in_step(bars, earlier, later, played - later)
+    goes_round(bars, earlier, later, played - later + earlier)
+  }
+}
