@@ -1,0 +1,66 @@
+// A piece as it's played: every bar in order, with its pass, its pulse and its time.
+import ./passes { number_passes }
+import ./pulse { Pulse, meter_at, pulse_at, tempo_at }
+import ./route { Arrival }
+import ./score { Bar }
+import ./unfold { place_after, unfold }
+
+pub data PlayedBar {
+  written: Size,
+  pass: Int,
+  arrival: Arrival,
+  pulse: Pulse,
+  start: Int,
+  length: Int,
+}
+
+// Only `perform` can make one of these, so whatever is given one can rely on its claims.
+pub type Performance { pub readonly bars: List<Bar>, pub readonly played: List<PlayedBar> }
+  // It follows the signs from the first bar to the end, and it does end.
+  claim @played.size >= 1 and place_after(@bars, @played.size) is none
+  claim every i, bar in @played {
+    place_after(@bars, i) is some(place) and place.bar == bar.written
+  }
+  // Each played bar is one written bar on one numbered pass, and no two are the same.
+  claim every bar in @played { bar.written < @bars.size and bar.pass >= 1 }
+  claim every later in 0..@played.size {
+    every earlier in 0..later {
+      @played[earlier].written != @played[later].written
+        or @played[earlier].pass < @played[later].pass
+    }
+  }
+  // However a bar is reached, it has the meter and tempo that are written for it.
+  claim every bar in @played { bar.pulse.meter == meter_at(@bars, bar.written) }
+  claim every bar in @played { bar.pulse.tempo == tempo_at(@bars, bar.written) }
+  // Each bar starts just as the one before it ends.
+  claim @played[0].start == 0
+  claim every i in 1..@played.size { @played[i].start == @played[i - 1].end() }
+
+pub fn perform(bars: [Bar]) -> Performance {
+  claim if succeeds { result.bars == bars }
+
+  places = unfold(bars)
+  passes = number_passes(bars, places)
+  var played = List<PlayedBar>()
+  for at, place in places {
+    pulse = pulse_at(bars, place.bar)
+    start = played.last()?.end() else 0
+    length = pulse.bar_length()
+    played.push(PlayedBar {
+      written: place.bar,
+      pass: passes[at],
+      arrival: place.arrival,
+      pulse,
+      start,
+      length,
+    })
+  }
+
+  Performance { bars, played }
+}
+
+pub fn PlayedBar.end(self) -> Int { @start + @length }
+
+pub fn PlayedBar.name(self) -> Text { "Bar {@written + 1}, pass {@pass}" }
+
+pub fn Performance.length(self) -> Int { @played[@played.size - 1].end() }

@@ -1,0 +1,22 @@
+import ./shorthand { bars_of }
+import ./tempo { second }
+
+test "going back restores the meter and tempo that are written there" {
+  performance = perform(bars_of("3/4 quarter=60, |:, 2/4 quarter=120 :|, -"))
+  expect performance.played.map(bar => "{bar.name()} at {bar.start / second}") == [
+    "Bar 1, pass 1 at 0",
+    "Bar 2, pass 1 at 3",
+    "Bar 3, pass 1 at 6",
+    "Bar 2, pass 2 at 7",
+    "Bar 3, pass 2 at 10",
+    "Bar 4, pass 1 at 11",
+  ]
+  expect performance.length() == 12 * second
+}
+
+test "any signs at all are either refused, or played with time for every beat" (bars: List<Bar>) {
+  performance = perform(bars) catch _ { return }
+  for bar in performance.played {
+    for beat in 0..bar.pulse.meter.beats.size { expect bar.pulse.beat_length(beat) >= 18_750 }
+  }
+}

@@ -1,0 +1,32 @@
+import ./shorthand { bars_of }
+
+// The tempo of every beat, with a line between bars.
+fn tempos(written: Str) -> Text {
+  bars = bars_of(written)
+  List
+    .filled_by(bars.size, at => {
+      pulse = pulse_at(bars, at)
+      List.filled_by(pulse.meter.beats.size, beat => "{pulse.bpm(beat)}").join(" ")
+    })
+    .join(" | ")
+}
+
+test "a piece is in 4/4 at 120 until it says otherwise" {
+  expect tempos("-, 2/4 quarter=90, -") == "120 120 120 120 | 90 90 | 90 90"
+}
+
+test "a glide changes evenly, and arrives at the next tempo" {
+  expect tempos("2/4 quarter=100, glide, 3/4, quarter=50")
+    == "100 100 | 100 90 | 80 70 60 | 50 50 50"
+  expect tempos("2/4 quarter=60 glide, glide, half=50") == "60 70 | 80 90 | 50 50"
+}
+
+test "a glide is over at the next tempo, and does nothing if there isn't one" {
+  expect tempos("2/4 glide, quarter=60, quarter=90 glide") == "120 90 | 60 60 | 90 90"
+}
+
+test "an eighth note keeps its length through a change of meter" {
+  bars = bars_of("4/4 quarter=60, 6/8, 2+2+3/8")
+  expect [0, 1, 2].map(at => pulse_at(bars, at).bar_length()) == [4_000_000, 3_000_000, 3_500_000]
+  expect pulse_at(bars, 2).beat_length(2) == 1_500_000
+}
