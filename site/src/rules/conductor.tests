@@ -1,0 +1,60 @@
+import ./performance { perform }
+import ./ramp { steady }
+import ./shorthand { bars_of }
+
+fn loop_of(first: Size, last: Size) -> Plan {
+  Plan {
+    span: Span { first, last },
+    loops: true,
+    ramp: steady,
+    count_in: 1,
+    counts_every_lap: true,
+  }
+}
+
+// The lengths of the first beats in milliseconds, with a count-in's in brackets.
+fn lengths(written: Str, plan: Plan, count: Int) -> Text {
+  performance = perform(bars_of(written))
+  var words = List<Text>(), next = some(first_beat(performance, plan, 0, 0))
+  for _ in 0..count {
+    beat = next else break
+    if beat.index == 0 and not words.is_empty() { words.push("|") }
+    ms = beat.length / 1000
+    words.push(if beat.is_count_in() { "({ms})" } else { "{ms}" })
+    next = next_beat(performance, plan, beat)
+  }
+
+  words.join(" ")
+}
+
+test "the count-in has the meter and tempo of the loop's first bar" {
+  written = "4/4 quarter=120, 2+3/8 quarter=60, -, 2/4 quarter=240"
+  expect lengths(written, loop_of(2, 3), 8) == "(1000) (1500) | 1000 1500 | 250 250 | (1000) (1500)"
+}
+
+test "after a jump, that's where the jump lands, and not the bar that was played before it" {
+  written = "3/4 quarter=60 fine, 2/4 quarter=120 DC al-fine"
+  expect lengths(written, loop_of(2, 2), 6) == "(1000) (1000) (1000) | 1000 1000 1000"
+}
+
+test "a count-in to the middle of a rit. is steady, at the tempo reached there" {
+  written = "2/4 quarter=120 glide, -, quarter=40"
+  expect lengths(written, loop_of(1, 1), 4) == "(750) (750) | 750 1000"
+}
+
+test "each lap is faster until the goal, and so is its count-in" {
+  plan = Plan { ..loop_of(0, 0), ramp: Ramp { start: 50, step: 30, goal: 100 } }
+  expect lengths("1/4 quarter=60", plan, 8)
+    == "(2000) | 2000 | (1250) | 1250 | (1000) | 1000 | (1000) | 1000"
+}
+
+test "the count-in can be two bars, none, or only before the first lap" {
+  once = Plan { ..loop_of(0, 0), count_in: 2, counts_every_lap: false }
+  expect lengths("1/4", once, 5) == "(500) | (500) | 500 | 500 | 500"
+  expect lengths("1/4", Plan { ..loop_of(0, 0), count_in: 0 }, 2) == "500 | 500"
+}
+
+test "a plan that doesn't loop comes to an end" {
+  expect lengths("2/4 :|", Plan { ..loop_of(0, 1), loops: false }, 99)
+    == "(500) (500) | 500 500 | 500 500"
+}
