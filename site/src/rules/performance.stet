@@ -64,3 +64,11 @@ pub fn PlayedBar.end(self) -> Int { @start + @length }
 pub fn PlayedBar.name(self) -> Text { "Bar {@written + 1}, pass {@pass}" }
 
 pub fn Performance.length(self) -> Int { @played[@played.size - 1].end() }
+
+// The passes that each written bar is played on.
+pub fn Performance.passes_by_bar(self) -> List<List<Int>> {
+  var passes = List.filled(@bars.size, List<Int>())
+  for bar in @played { passes[bar.written].push(bar.pass) }
+
+  passes
+}

@@ -1,0 +1,94 @@
+.written { container-type: inline-size }
+
+#sheet {
+  --per-line: 8;
+  display: grid;
+  grid-template-columns: repeat(var(--per-line), minmax(0, 1fr));
+  align-content: start;
+  flex: 1;
+  padding: 0 1rem 0.5rem;
+  overflow-y: auto;
+  outline: none;
+  user-select: none;
+}
+
+@container (width < 50rem) { #sheet { --per-line: 4 } }
+@container (width < 26rem) { #sheet { --per-line: 3 } }
+
+/* The bars of a line share their four rows, so that the staff runs straight across. */
+.bar {
+  display: grid;
+  grid-row: span 4;
+  grid-template: subgrid / minmax(0, 1fr);
+  margin-bottom: 0.5rem;
+  padding-top: 0.3rem;
+  font-size: 0.78rem;
+}
+
+.above {
+  display: flex;
+  flex-wrap: wrap;
+  align-items: center;
+  align-self: end;
+  gap: 0 0.25rem;
+  min-height: 1.5rem;
+  padding-bottom: 0.2rem;
+  font-weight: 600;
+}
+
+i { font: italic 700 0.85rem / 1.1 var(--font-heading) }
+
+.ending {
+  height: 0.85rem;
+  margin-bottom: 0.2rem;
+  padding-left: 0.25rem;
+  border-top: 1.5px solid;
+  font: 700 0.78rem / 1 var(--font-heading);
+}
+
+.ending.opens { border-left: 1.5px solid; margin-left: 2px }
+.ending.closes { border-right: 1.5px solid; margin-right: 2px }
+
+.staff {
+  grid-row: 3;
+  display: flex;
+  align-items: center;
+  gap: 2px;
+  height: 33px;
+  border-right: 1px solid;
+  background: repeating-linear-gradient(var(--staff-line) 0 1px, transparent 1px 8px);
+}
+
+.bar:last-child .staff { border-right: 4px double }
+.beats { position: relative; display: flex; flex: 1; align-items: center; height: 100%; min-width: 0 }
+.slash { flex-basis: 0; min-width: 0 }
+
+.slash::before {
+  content: "";
+  display: block;
+  width: 3px;
+  height: 15px;
+  margin: auto;
+  background: var(--muted-foreground);
+  transform: skewX(-28deg);
+}
+
+/* A thick line, a thin one and two dots. */
+.repeat {
+  --dot: radial-gradient(circle, currentColor 1.8px, transparent 2.4px);
+  flex: none;
+  width: 14px;
+  height: 100%;
+  background:
+    linear-gradient(90deg, currentColor 4px, transparent 0 6px, currentColor 0 7px, transparent 0),
+    var(--dot) 8px 9.5px / 6px 6px no-repeat,
+    var(--dot) 8px 17.5px / 6px 6px no-repeat;
+}
+
+.repeat.closes { transform: scaleX(-1) }
+
+.below { grid-row: 4; display: flex; flex-wrap: wrap; align-items: center; align-self: start; gap: 0 0.25rem; padding: 0.15rem 0.2rem }
+.below i { margin-left: auto; text-align: right }
+.bar-number { color: var(--muted-foreground); font-size: 0.7rem }
+.passes { display: flex; flex-wrap: wrap; gap: 2px }
+.passes span { width: 6px; height: 6px; border-radius: 50%; background: var(--pass) }

@@ -1,0 +1,92 @@
+// The written track, which is laid out like a rhythm chart.
+import ../rules/pulse { Pulse, pulse_at }
+import ../rules/score { Bar }
+import ../state/library
+import ./notation { Coda, Marking, Segno, TimeSignature, pass_color }
+
+pub view WrittenTrack() {
+  live passes = match library.outcome {
+    :playable(performance) => performance.passes_by_bar()
+    :refused(_) => List<List<Int>>()
+  }
+
+  <section class="panel written" aria-labelledby="written-title">
+    <header>
+      <h2 id="written-title">"As written"</h2>
+      <p>{library.bars.size.with_noun("bar", "bars")}</p>
+    </header>
+    <div id="sheet" role="listbox" aria-label="Written bars" tabindex="0">
+      for at, bar in library.bars key at {
+        <WrittenBar
+          at={at}
+          bar={bar}
+          pulse={pulse_at(library.bars, at)}
+          opens_ending={at == 0 or library.bars[at - 1].ending != bar.ending}
+          passes={@passes.get(at) else []}
+        />
+      }
+    </div>
+  </section>
+}
+
+view WrittenBar(at: Size, bar: Bar, pulse: Pulse, opens_ending: Bool, passes: [Int]) {
+  <div id="bar-{at + 1}" class="bar" role="option">
+    <div class="above">
+      if not bar.mark.is_empty() { <b class="mark">{bar.mark}</b> }
+      if bar.has_segno { <Segno/> }
+      if bar.has_coda { <Coda/> }
+      if at == 0 or bar.tempo is not none {
+        <Marking unit={pulse.tempo.unit} bpm={pulse.tempo.bpm}/>
+      }
+      if bar.starts_glide { <i>{glide_word(pulse)}</i> }
+    </div>
+    if bar.is_ending() {
+      <div class="ending" class.opens={opens_ending} class.closes={bar.closes_repeat is not none}>
+        if opens_ending { {bar.ending.map(number => "{number}.").join(" ")} }
+      </div>
+    }
+    <Staff at={at} bar={bar} pulse={pulse}/>
+    <div class="below">
+      <span class="bar-number">"{at + 1}"</span>
+      <span class="passes" role="img" aria-label="played {passes.size.with_noun("time", "times")}">
+        for pass in passes { <span data-pass={pass_color(pass)}></span> }
+      </span>
+      <i>{directions(bar)}</i>
+    </div>
+  </div>
+}
+
+view Staff(at: Size, bar: Bar, pulse: Pulse) {
+  <div class="staff">
+    if bar.opens_repeat {
+      <span class="repeat" role="img" aria-label="Repeat starts"></span>
+    }
+    if at == 0 or bar.meter is not none { <TimeSignature meter={pulse.meter}/> }
+    <div class="beats">
+      for index, notes in pulse.meter.beats key index {
+        <span class="slash" style.flex-grow="{notes}"></span>
+      }
+    </div>
+    if bar.closes_repeat is not none {
+      <span class="repeat closes" role="img" aria-label="Repeat ends"></span>
+    }
+  </div>
+}
+
+fn glide_word(pulse: Pulse) -> Text {
+  if pulse.goal_bpm() > pulse.tempo.bpm { "accel." } else { "rit." }
+}
+
+// The words at the end of a bar. Under an ending, the brackets say how often a repeat is played.
+fn directions(bar: Bar) -> Text {
+  var words = List<Text>()
+  if bar.closes_repeat is some(times) and times > 2 and not bar.is_ending() {
+    words.push("×{times}")
+  }
+
+  if bar.has_fine { words.push("Fine") }
+  if bar.has_to_coda { words.push("To Coda") }
+  if bar.jump is some(jump) { words.push(jump.text()) }
+  if bar.jump is some(jump) and jump.takes_repeats { words.push("with repeats") }
+  words.join(", ")
+}
