@@ -1,5 +1,6 @@
 // A click track editor, which unfolds a score's repeats so that any passage can be looped.
 import ./state/library
+import ./views/played { PlayedTrack }
 import ./views/written { WrittenTrack }
 
 view Page() {
@@ -7,6 +8,7 @@ view Page() {
     <h1>{library.score.title}</h1>
     <main>
       <WrittenTrack/>
+      if library.outcome is :playable(performance) { <PlayedTrack performance={performance}/> }
     </main>
   </div>
 }

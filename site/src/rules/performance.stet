@@ -2,7 +2,7 @@
 import ./passes { number_passes }
 import ./pulse { Pulse, meter_at, pulse_at, tempo_at }
 import ./route { Arrival }
-import ./score { Bar }
+import ./score { Bar, Span }
 import ./unfold { place_after, unfold }
 
 pub data PlayedBar {
@@ -71,4 +71,21 @@ pub fn Performance.passes_by_bar(self) -> List<List<Int>> {
   for bar in @played { passes[bar.written].push(bar.pass) }
 
   passes
+}
+
+// Splits the played bars into stretches that read straight on, and stay on one pass.
+pub fn Performance.stretches(self) -> List<Span> {
+  var stretches = List<Span>(), first = 0
+  for at, bar in @played {
+    if @played.get(at + 1) is some(next)
+        and next.written == bar.written + 1
+        and next.pass == bar.pass {
+      continue
+    }
+
+    stretches.push(Span { first, last: at })
+    first = at + 1
+  }
+
+  stretches
 }

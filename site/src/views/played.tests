@@ -1,0 +1,37 @@
+import test_tabs { css, open_tab }
+
+with test_tabs
+
+test "the played track has every bar on each of its passes" {
+  tab = open_tab("/")
+  expect tab.is_visible("42 bars, 1:22.8")
+  expect tab.texts(css("#lane li")).join(", ")
+    == [
+      "1 1st, 2 1st, 3 1st, 4 1st, 5 1st, 6 1st, 7 1st, 8 1st",
+      "3 2nd, 4 2nd, 5 2nd, 6 2nd, 9 2nd, 10 2nd",
+      "11 1st, 12 1st, 13 1st, 14 1st, 11 2nd, 12 2nd, 13 2nd, 14 2nd",
+      "15 1st, 16 1st, 17 1st, 18 1st",
+      "3 3rd, 4 3rd, 5 3rd, 6 3rd, 9 3rd, 10 3rd",
+      "19 1st, 20 1st, 19 2nd, 20 2nd, 19 3rd, 20 3rd, 21 1st, 22 1st, 23 1st, 24 1st",
+    ].join(", ")
+}
+
+test "each mark is under its bar, with its time" {
+  tab = open_tab("/")
+  expect tab.texts(css(".cue")) == [
+    "Intro 0:00.0", "A 0:04.0", "A 0:16.0", "B 0:28.0", "B 0:34.8", "C 0:41.5", "A 0:49.5",
+    "D 1:01.5", "D 1:05.5", "D 1:09.5",
+  ]
+  mark = tab.bounding_box(css(".cue", text: "C 0:41.5"))
+  expect (mark.x - tab.bounding_box(css("#lane li", text: "15 1st")).x).abs() < 1.0
+}
+
+test "a ribbon joins some written bars to the time when they're played" {
+  tab = open_tab("/")
+  expect tab.count(css(".ribbon")) == 12
+
+  // Bars 3 to 6 are from 2/24 to 6/24 of the page. Their second pass is from 16 to 24 of 82.812
+  // seconds.
+  expect tab.attribute(css(".ribbon:nth-of-type(2)"), "d")
+    == "M8.333 0 C8.333 55 19.321 45 19.321 100 H28.981 C28.981 45 25 55 25 0Z"
+}
