@@ -7,6 +7,8 @@
   --spacing: 3.5px;
   --desk: light-dark(#efe9dd, #141210);
   --paper: light-dark(#fffdf7, #211e1b);
+  --stage: light-dark(#221d19, #0a0908);
+  --playhead: light-dark(#d6330f, #ff6a45);
   --staff-line: light-dark(#cfc7b8, #4a443d);
 }
 
@@ -43,3 +45,5 @@ body { background: var(--desk) }
 
 /* A rehearsal mark is in a box wherever it appears. */
 .mark { padding: 0 0.25em; border: 1.5px solid; font: 700 1.1em / 1.15 var(--font-heading); white-space: nowrap }
+
+.playhead { position: absolute; inset-block: -0.3rem; width: 2px; background: var(--playhead); box-shadow: 0 0 0 1px var(--paper); pointer-events: none }

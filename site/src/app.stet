@@ -1,7 +1,11 @@
 // A click track editor, which unfolds a score's repeats so that any passage can be looped.
 import ./state/library
+import ./state/speaker { Speaker, WebAudio }
+import ./views/deck { Deck }
 import ./views/played { PlayedTrack }
 import ./views/written { WrittenTrack }
+
+with Speaker = WebAudio {}
 
 view Page() {
   <div class="app">
@@ -10,5 +14,6 @@ view Page() {
       <WrittenTrack/>
       if library.outcome is :playable(performance) { <PlayedTrack performance={performance}/> }
     </main>
+    <Deck/>
   </div>
 }

@@ -46,3 +46,8 @@ pub fn Meter.sixteenths_before(self, beat: Int) -> Int {
 }
 
 pub fn Meter.sixteenths(self) -> Int { @sixteenths_before(@beats.size) }
+
+// How much of the bar has gone by, when `progress` of this beat has.
+pub fn Meter.fraction_at(self, beat: Int, progress: F64) -> F64 {
+  (F64(@sixteenths_before(beat)) + progress * F64(@sixteenths_in(beat))) / F64(@sixteenths())
+}

@@ -1,6 +1,6 @@
 .played { grid-column: 1 / -1 }
 #reel { margin: 0 1rem 0.4rem; overflow-x: auto; user-select: none }
-.tape { position: relative }
+.tape, .lane-frame { position: relative }
 
 .ruler { position: relative; display: flex; color: var(--muted-foreground); font-size: 0.65rem; line-height: 1rem }
 .ruler span { flex: 1 1 0; min-width: 0; background: var(--desk); box-shadow: inset 1px 0 var(--paper); text-align: center }
@@ -9,6 +9,7 @@
 svg { display: block; width: 100%; height: clamp(2.5rem, 7dvh, 6rem) }
 .ribbon { fill: var(--pass); fill-opacity: 0.38; stroke: var(--paper); vector-effect: non-scaling-stroke }
 
+#playhead { scroll-margin-inline: 6rem }
 #lane { position: relative; height: 2.6rem; margin: 0; padding: 0; list-style: none }
 
 #lane li {

@@ -3,6 +3,7 @@ import ../rules/cues { cues, passage_from }
 import ../rules/performance { Performance }
 import ../rules/score { Span }
 import ../rules/tempo { clock_text }
+import ../state/player
 import ./notation { pass_color }
 
 // The track scrolls sideways if its bars would average fewer pixels than this.
@@ -22,7 +23,10 @@ pub view PlayedTrack(performance: Performance) {
         style.min-width="{max(performance.played.size, performance.bars.size) * narrowest_bar}px"
       >
         <Ribbons performance={performance}/>
-        <Lane performance={performance}/>
+        <div class="lane-frame">
+          <Lane performance={performance}/>
+          <Playhead length={performance.length()}/>
+        </div>
         <Marks performance={performance}/>
       </div>
     </div>
@@ -71,6 +75,18 @@ view Lane(performance: Performance) {
       </li>
     }
   </ol>
+}
+
+view Playhead(length: Int) {
+  live time = player.bar.map(bar => F64(bar.start) + player.through_bar * F64(bar.length)) else 0.0
+
+  task stay_in_sight {
+    restart on player.cursor
+
+    Window.scroll_into_view("playhead")
+  }
+
+  <span id="playhead" class="playhead" style.left="{100.0 * @time / F64(length)}%"></span>
 }
 
 view Marks(performance: Performance) {

@@ -2,6 +2,7 @@
 import ../rules/pulse { Pulse, pulse_at }
 import ../rules/score { Bar }
 import ../state/library
+import ../state/player
 import ./notation { Coda, Marking, Segno, TimeSignature, pass_color }
 
 pub view WrittenTrack() {
@@ -66,11 +67,22 @@ view Staff(at: Size, bar: Bar, pulse: Pulse) {
       for index, notes in pulse.meter.beats key index {
         <span class="slash" style.flex-grow="{notes}"></span>
       }
+      if player.bar?.written == at { <Playhead at={at}/> }
     </div>
     if bar.closes_repeat is not none {
       <span class="repeat closes" role="img" aria-label="Repeat ends"></span>
     }
   </div>
+}
+
+view Playhead(at: Size) {
+  task stay_in_sight {
+    run while player.is_playing
+
+    Window.scroll_into_view("bar-{at + 1}")
+  }
+
+  <span class="playhead" style.left="{100.0 * player.through_bar}%"></span>
 }
 
 fn glide_word(pulse: Pulse) -> Text {

@@ -1,0 +1,33 @@
+// The flashing beat, and the words that say where it is.
+import ../rules/performance { PlayedBar }
+import ../rules/tempo { bpm_at_speed }
+import ../state/player
+import ./notation { Marking }
+
+pub view Lamps(bar: PlayedBar) {
+  live sounding = player.beat?.index
+
+  <div class="lamps" class.counting={player.beat?.is_count_in() else false} aria-hidden="true">
+    for index, notes in bar.pulse.meter.beats key index {
+      <span class="lamp" class.lit={@sounding == index} style.flex-grow="{notes}">
+        // The key starts the flash afresh, even in a bar that has only one beat.
+        if @sounding == index {
+          <span class="flash" key={player.beat?.start else 0}></span>
+        }
+        <b>"{index + 1}"</b>
+      </span>
+    }
+  </div>
+}
+
+pub view Readout(bar: PlayedBar) {
+  live bpm = bpm_at_speed(player.beat?.bpm else bar.pulse.bpm(0), player.beat?.speed else 100)
+
+  <p class="readout">
+    <b>
+      if player.beat?.is_count_in() else false { "Count-in" } else { {bar.name()} }
+    </b>
+    <span>{bar.pulse.meter.text()}</span>
+    <Marking unit={bar.pulse.tempo.unit} bpm={@bpm}/>
+  </p>
+}

@@ -1,0 +1,37 @@
+// The controls for playing, along the bottom of the window.
+import icons { Icon }
+import ../state/player
+import ./beat { Lamps, Readout }
+
+pub view Deck() {
+  <footer class="deck dark">
+    <div class="transport">
+      <button
+        class="icon ghost"
+        aria-label="Back to the start"
+        disabled={player.bar is none}
+        on.click={player.rewind()}
+      >
+        <Icon name={icons.skip_back}/>
+      </button>
+      <PlayButton/>
+      <div class="beat">
+        if player.bar is some(bar) {
+          <Lamps bar={bar}/>
+          <Readout bar={bar}/>
+        }
+      </div>
+    </div>
+  </footer>
+}
+
+pub view PlayButton() {
+  <button
+    class="play primary"
+    aria-label={if player.is_playing { "Pause" } else { "Play" }}
+    disabled={player.bar is none}
+    on.click={player.toggle()}
+  >
+    <Icon name={if player.is_playing { icons.pause } else { icons.play }}/>
+  </button>
+}

@@ -1,0 +1,72 @@
+import test_tabs { css, open_tab, wait }
+import ../state/listener { FakeSpeaker, heard }
+import ../state/speaker { Speaker }
+
+with test_tabs, Speaker = FakeSpeaker {}
+
+test "Play counts in, and then flashes and clicks each beat" {
+  tab = open_tab("/")
+  expect tab.texts(css(".readout, .lit")) == ["Bar 1, pass 1 4/4 = 120"]
+  tab.click("Play")
+  wait(1s)
+  expect tab.texts(css(".readout, .lit")) == ["2", "Count-in 4/4 = 120"]
+  wait(4500ms)
+  expect tab.texts(css(".readout, .lit")) == ["3", "Bar 2, pass 1 4/4 = 120"]
+  expect heard(9) == "| (500) (500) (500) (500) | 500 500 500 500 | 500"
+}
+
+test "the playhead is at the same place on both tracks" {
+  tab = open_tab("/")
+  tab.click("Play")
+  tab.hide()
+  wait(19s)
+  tab.show()
+  wait(300ms)
+  expect tab.is_visible("Bar 3, pass 2")
+  for (head, bar) in [
+    (css("#sheet .playhead"), css("#bar-3 .beats")),
+    (css("#playhead"), css("#lane li", text: "3 2nd")),
+  ] {
+    box = tab.bounding_box(bar)
+    expect 0.4 < (tab.bounding_box(head).x - box.x) / box.width < 0.55
+  }
+}
+
+test "Pause is silent, and Play then counts in to the same bar" {
+  tab = open_tab("/")
+  tab.click("Play")
+  wait(7s)
+  (hushes, clicks) = (Speaker.hush.calls.size, Speaker.click.calls.size)
+  tab.click("Pause")
+  wait(5s)
+  expect Speaker.hush.calls.size > hushes and Speaker.click.calls.size == clicks
+  expect tab.count(css(".lit")) == 0
+  tab.click("Play")
+  wait(1s)
+  expect tab.is_visible("Count-in")
+  wait(1500ms)
+  expect tab.texts(css(".readout b, .lit")) == ["1", "Bar 3, pass 1"]
+  tab.click("Back to the start")
+  expect tab.is_visible("Bar 1, pass 1") and tab.is_visible("Play")
+}
+
+test "the whole piece plays to its end, even in a hidden tab" {
+  tab = open_tab("/")
+  tab.click("Play")
+  tab.hide()
+  wait(90s)
+  tab.show()
+
+  // There's a count-in and 30 bars of four beats, 8 of three, and 4 of two.
+  expect Speaker.click.calls.size == 4 + 120 + 24 + 8
+  expect heard(8, after: 78) == "| 500 500 750 | 500 500 500 | 1000 1000"
+  expect tab.is_visible("Play") and tab.is_visible("Bar 1, pass 1")
+}
+
+test "the beat flashes in a browser that has no sound" {
+  Speaker.wake.answer_next(:unavailable)
+  tab = open_tab("/")
+  tab.click("Play")
+  wait(1s)
+  expect tab.texts(css(".lit")) == ["2"]
+}
