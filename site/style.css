@@ -7,7 +7,7 @@
   --spacing: 3.5px;
   --desk: light-dark(#efe9dd, #141210);
   --paper: light-dark(#fffdf7, #211e1b);
-  --stage: light-dark(#221d19, #0a0908);
+  --stage: #0f0d0b;
   --playhead: light-dark(#d6330f, #ff6a45);
   --staff-line: light-dark(#cfc7b8, #4a443d);
 }

@@ -3,9 +3,11 @@
 import ../rules/clicks { tone_of }
 import ../rules/conductor { Beat, Plan, first_beat, next_beat }
 import ../rules/performance { Performance }
-import ../rules/ramp { steady }
+import ../rules/ramp { Ramp }
 import ../rules/score { Span }
+import ../rules/tempo { full_speed }
 import ./library
+import ./practice { Settings }
 import ./speaker { Speaker }
 
 // This gives a wireless speaker time to sound the first click.
@@ -15,26 +17,47 @@ const lead_time = 300ms
 const lookahead = 1500ms
 const refill_every = 250ms
 
-// The played bar that Play starts from.
-pub var cursor: Size = 0
+// Where Play goes on from: a played bar of the piece, or a lap of the loop.
+var resume_bar: Size = 0
+var lap: Size = 0
 
 // The beat that's sounding, and how far through it is, from 0 to 1.
 pub var beat: Beat? = none
-pub var progress = 0.0
+var progress = 0.0
 var upcoming = Deque<Beat>()
 
 pub live is_playing = conduct.running
 
+// The played bar that the playhead is in. An edit may have shortened the piece since it was set.
+live wanted_bar = @beat?.bar else (practice.passage?.first else @resume_bar)
+
+pub live cursor = if @wanted_bar < (library.performance?.played.size else 0) {
+  @wanted_bar
+} else {
+  0
+}
+
+pub live bar = library.performance?.played.get(@cursor)
+
+// How far through its bar the playhead is, from 0 to 1. It waits at the start during a count-in.
+pub live through_bar = if @beat is some(beat) and not beat.is_count_in() and @bar is some(bar) {
+  bar.pulse.meter.fraction_at(beat.index, @progress)
+} else {
+  0.0
+}
+
+live planned_speed = if practice.passage is none {
+  full_speed
+} else {
+  practice.settings.ramp.speed(@lap)
+}
+
+pub live speed = @beat?.speed else @planned_speed
+
 pub fn play() {
   performance = library.performance else return
-  span = Span { first: @cursor, last: performance.played.size - 1 }
-  conduct(performance, Plan {
-    span,
-    loops: false,
-    ramp: steady,
-    count_in: 1,
-    counts_every_lap: true,
-  })
+  fall_silent()
+  conduct(performance, practice.plan(performance, @cursor))
 }
 
 pub fn pause() {
@@ -48,7 +71,42 @@ pub fn toggle() {
 
 pub fn rewind() {
   pause()
-  @cursor = 0
+  (@resume_bar, @lap) = (0, 0)
+}
+
+pub fn go_to(played_bar: Size) {
+  practice.choose(none)
+  @resume_bar = played_bar
+  go_to_lap(0)
+}
+
+pub fn loop_over(span: Span) {
+  practice.choose(span)
+  go_to_lap(0)
+}
+
+pub fn clear_loop() { go_to(@cursor) }
+
+// A change while playing starts again with a count-in, so that the band can follow it.
+pub fn go_to_lap(number: Size) {
+  @lap = number
+  if @is_playing { play() }
+}
+
+pub fn set_ramp(ramp: Ramp) {
+  practice.save(Settings { ..practice.settings, ramp })
+  go_to_lap(0)
+}
+
+pub fn adjust(settings: Settings) {
+  practice.save(settings)
+  go_to_lap(@lap)
+}
+
+task follow_volume {
+  restart on practice.settings.volume
+
+  Speaker.set_volume(practice.settings.volume)
 }
 
 fn fall_silent() {
@@ -63,7 +121,8 @@ action conduct(performance: Performance, plan: Plan) {
 
   // With no sound, the beat still flashes.
   _ = await Speaker.wake()
-  var next = some(first_beat(performance, plan, 0, Clock.monotonic_micros() + lead_time.micros()))
+  var next =
+    some(first_beat(performance, plan, @lap, Clock.monotonic_micros() + lead_time.micros()))
   while next is not none or not @upcoming.is_empty() or @progress < 1.0 {
     while next is some(due) and due.start < Clock.monotonic_micros() + lookahead.micros() {
       Speaker.click(due.start, tone_of(due))
@@ -76,7 +135,7 @@ action conduct(performance: Performance, plan: Plan) {
   }
 
   fall_silent()
-  @cursor = 0
+  @resume_bar = 0
 }
 
 task animate {
@@ -93,16 +152,6 @@ fn follow_clock() {
   while @upcoming.first() is some(due) and due.start <= now { @beat = @upcoming.pop_front() }
 
   sounding = @beat else return
-  @cursor = sounding.bar
+  (@resume_bar, @lap) = (sounding.bar, sounding.lap)
   @progress = min(F64(now - sounding.start) / F64(sounding.length), 1.0)
-}
-
-// The played bar that the playhead is in.
-pub live bar = library.performance?.played.get(@cursor)
-
-// How far through its bar the playhead is, from 0 to 1. It waits at the start during a count-in.
-pub live through_bar = if @beat is some(beat) and not beat.is_count_in() and @bar is some(bar) {
-  bar.pulse.meter.fraction_at(beat.index, @progress)
-} else {
-  0.0
 }

@@ -27,7 +27,7 @@
   animation: fade 0.3s ease-out forwards;
 }
 
-@keyframes fade { to { opacity: 0.6; box-shadow: none } }
+@keyframes fade { to { opacity: 0.8; box-shadow: none } }
 @media (prefers-reduced-motion: reduce) { .flash { animation-duration: 0s } }
 
 .readout { display: flex; align-items: baseline; gap: 0.8em; font-variant-numeric: tabular-nums; white-space: nowrap }

@@ -21,7 +21,7 @@ pub view Lamps(bar: PlayedBar) {
 }
 
 pub view Readout(bar: PlayedBar) {
-  live bpm = bpm_at_speed(player.beat?.bpm else bar.pulse.bpm(0), player.beat?.speed else 100)
+  live bpm = bpm_at_speed(player.beat?.bpm else bar.pulse.bpm(0), player.speed)
 
   <p class="readout">
     <b>

@@ -1,7 +1,10 @@
 // The controls for playing, along the bottom of the window.
 import icons { Icon }
+import ../state/library
 import ../state/player
+import ../state/practice
 import ./beat { Lamps, Readout }
+import ./loop_controls { CountInControls, LoopControls }
 
 pub view Deck() {
   <footer class="deck dark">
@@ -22,6 +25,8 @@ pub view Deck() {
         }
       </div>
     </div>
+    if library.performance is some(performance) { <LoopControls performance={performance}/> }
+    <CountInControls settings={practice.settings}/>
   </footer>
 }
 

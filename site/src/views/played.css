@@ -1,6 +1,6 @@
 .played { grid-column: 1 / -1 }
 #reel { margin: 0 1rem 0.4rem; overflow-x: auto; user-select: none }
-.tape, .lane-frame { position: relative }
+.tape { position: relative; overflow-x: clip }
 
 .ruler { position: relative; display: flex; color: var(--muted-foreground); font-size: 0.65rem; line-height: 1rem }
 .ruler span { flex: 1 1 0; min-width: 0; background: var(--desk); box-shadow: inset 1px 0 var(--paper); text-align: center }
@@ -49,4 +49,5 @@ svg { display: block; width: 100%; height: clamp(2.5rem, 7dvh, 6rem) }
   font-size: 0.75rem;
 }
 
+.cue:hover { color: var(--primary-text) }
 .cue span { color: var(--muted-foreground) }

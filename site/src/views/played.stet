@@ -4,7 +4,9 @@ import ../rules/performance { Performance }
 import ../rules/score { Span }
 import ../rules/tempo { clock_text }
 import ../state/player
+import ./looper { Looper }
 import ./notation { pass_color }
+import ./scale { left_of, percent, width_of }
 
 // The track scrolls sideways if its bars would average fewer pixels than this.
 const narrowest_bar = 24
@@ -23,10 +25,10 @@ pub view PlayedTrack(performance: Performance) {
         style.min-width="{max(performance.played.size, performance.bars.size) * narrowest_bar}px"
       >
         <Ribbons performance={performance}/>
-        <div class="lane-frame">
+        <Looper performance={performance}>
           <Lane performance={performance}/>
           <Playhead length={performance.length()}/>
-        </div>
+        </Looper>
         <Marks performance={performance}/>
       </div>
     </div>
@@ -93,28 +95,19 @@ view Marks(performance: Performance) {
   <div class="cues">
     for cue in cues(performance) key cue.at {
       passage = passage_from(performance, cue.at)
-      <div
-        class="cue"
+      <button
+        class="cue plain"
+        aria-label="Loop {cue.mark}, pass {cue.pass}"
+        on.click={player.loop_over(passage)}
         style.left="{left_of(performance, passage)}%"
         style.width="{width_of(performance, passage)}%"
       >
         <b class="mark">{cue.mark}</b>
         <span>{clock_text(cue.time)}</span>
-      </div>
+      </button>
     }
   </div>
 }
-
-fn left_of(performance: Performance, span: Span) -> F64 {
-  percent(performance.played[span.first].start, performance.length())
-}
-
-fn width_of(performance: Performance, span: Span) -> F64 {
-  length = performance.played[span.last].end() - performance.played[span.first].start
-  percent(length, performance.length())
-}
-
-fn percent(part: Int, whole: Int) -> F64 { (100_000.0 * F64(part) / F64(whole)).round() / 1000.0 }
 
 fn ordinal(number: Int) -> Text {
   match if number % 100 is 11..=13 { 0 } else { number % 10 } {

@@ -59,6 +59,7 @@ i { font: italic 700 0.85rem / 1.1 var(--font-heading) }
   background: repeating-linear-gradient(var(--staff-line) 0 1px, transparent 1px 8px);
 }
 
+.looped .staff { background-color: color-mix(in srgb, #ff8a3d 24%, transparent) }
 .bar:last-child .staff { border-right: 4px double }
 .beats { position: relative; display: flex; flex: 1; align-items: center; height: 100%; min-width: 0 }
 .slash { flex-basis: 0; min-width: 0 }

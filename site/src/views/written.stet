@@ -3,6 +3,7 @@ import ../rules/pulse { Pulse, pulse_at }
 import ../rules/score { Bar }
 import ../state/library
 import ../state/player
+import ../state/practice
 import ./notation { Coda, Marking, Segno, TimeSignature, pass_color }
 
 pub view WrittenTrack() {
@@ -31,7 +32,7 @@ pub view WrittenTrack() {
 }
 
 view WrittenBar(at: Size, bar: Bar, pulse: Pulse, opens_ending: Bool, passes: [Int]) {
-  <div id="bar-{at + 1}" class="bar" role="option">
+  <div id="bar-{at + 1}" class="bar" class.looped={practice.looped_bars.has(at)} role="option">
     <div class="above">
       if not bar.mark.is_empty() { <b class="mark">{bar.mark}</b> }
       if bar.has_segno { <Segno/> }

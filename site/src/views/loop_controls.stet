@@ -1,0 +1,125 @@
+// Says what's looped, and sets how it speeds up and is counted in.
+import icons { Icon }
+import ../rules/conductor { CountIn }
+import ../rules/performance { Performance }
+import ../rules/ramp { Ramp }
+import ../rules/score { Span }
+import ../state/player
+import ../state/practice { Settings }
+
+const most_labeled_rungs = 12
+
+pub view LoopControls(performance: Performance) {
+  <div class="loop-controls">
+    if practice.passage is some(span) {
+      <div class="summary">
+        <p><b>"Loop "</b>{describe(performance, span)}</p>
+        <span class="speed">"at {player.speed}%"</span>
+        <button class="icon ghost small" aria-label="Clear the loop" on.click={player.clear_loop()}>
+          <Icon name={icons.x}/>
+        </button>
+      </div>
+      <div class="ramp">
+        <RampFields ramp={practice.settings.ramp}/>
+        <Ladder ramp={practice.settings.ramp}/>
+      </div>
+    } else {
+      <p class="invitation">
+        <Icon name={icons.repeat}/>
+        <span>"Drag across some bars to loop them, a little faster each time."</span>
+      </p>
+    }
+  </div>
+}
+
+fn describe(performance: Performance, span: Span) -> Text {
+  (first, last) = (performance.played[span.first], performance.played[span.last])
+  from = "bar {first.written + 1} (pass {first.pass})"
+  if span.count() == 1 { from } else { "{from} to bar {last.written + 1} (pass {last.pass})" }
+}
+
+view RampFields(ramp: Ramp) {
+  <label>
+    "Start %"
+    <input
+      type="number"
+      min="25"
+      max="200"
+      value={ramp.start}
+      on.change={player.set_ramp(ramp.starting_at(value))}
+    />
+  </label>
+  <label>
+    "Step %"
+    <input
+      type="number"
+      min="0"
+      max="50"
+      value={ramp.step}
+      on.change={player.set_ramp(Ramp { ..ramp, step: value })}
+    />
+  </label>
+  <label>
+    "Goal %"
+    <input
+      type="number"
+      min="25"
+      max="200"
+      value={ramp.goal}
+      on.change={player.set_ramp(ramp.rising_to(value))}
+    />
+  </label>
+}
+
+// There's a rung for each speed, and pressing one goes to that speed.
+view Ladder(ramp: Ramp) {
+  <div class="ladder" role="group" aria-label="Speeds">
+    top = ramp.top_lap()
+    for lap in 0..=top {
+      speed = ramp.speed(lap)
+      <button
+        class="plain"
+        aria-label="{speed}% speed"
+        aria-pressed={speed == player.speed}
+        style.height="{100 - 55 * (top - lap) / max(top, 1)}%"
+        on.click={player.go_to_lap(lap)}
+      >
+        if top < most_labeled_rungs { "{speed}" }
+      </button>
+    }
+  </div>
+}
+
+pub view CountInControls(settings: Settings) {
+  <div class="count-in">
+    <select
+      aria-label="Count-in"
+      value={settings.count_in}
+      on.change={player.adjust(Settings { ..settings, count_in: value })}
+    >
+      <option value="0">"No count-in"</option>
+      <option value="1">"Count in 1 bar"</option>
+      <option value="2">"Count in 2 bars"</option>
+    </select>
+    <label>
+      <input
+        type="checkbox"
+        checked={settings.counts_every_lap}
+        disabled={settings.count_in == 0}
+        on.change={player.adjust(Settings { ..settings, counts_every_lap: checked })}
+      />
+      "Before every lap"
+    </label>
+    <div class="volume">
+      <Icon name={if settings.volume == 0 { icons.volume_x } else { icons.volume_2 }}/>
+      <input
+        type="range"
+        aria-label="Volume"
+        min="0"
+        max="100"
+        value={settings.volume}
+        on.input={practice.save(Settings { ..settings, volume: value })}
+      />
+    </div>
+  </div>
+}

@@ -1,0 +1,15 @@
+.looper { position: relative; cursor: crosshair; touch-action: pan-y; clip-path: inset(-3px 0) }
+
+/* The wide shadow fades the bars that are outside the loop. */
+.loop {
+  position: absolute;
+  inset-block: -3px;
+  border: solid var(--foreground);
+  border-width: 3px;
+  border-radius: 5px;
+  box-shadow: 0 0 0 100vw color-mix(in srgb, var(--paper) 50%, transparent);
+}
+
+.loop::before, .loop::after { content: ""; position: absolute; inset-block: 0; width: 14px; cursor: ew-resize }
+.loop::before { left: -12px }
+.loop::after { right: -12px }
