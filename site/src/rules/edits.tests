@@ -1,0 +1,68 @@
+import ./meter { Meter }
+import ./shorthand { score_of }
+import ./tempo { Tempo }
+
+fn pulses(bars: [Bar]) -> List<(Meter, Tempo)> {
+  List.filled_by(bars.size, at => (meter_at(bars, at), tempo_at(bars, at)))
+}
+
+fn span_in(score: Score, one: u8, other: u8) -> Span {
+  Span.between(Int(one) % score.bars.size, Int(other) % score.bars.size)
+}
+
+test "deleting bars changes no other bar's meter or tempo" (score: Score, one: u8, other: u8) {
+  span = span_in(score, one, other)
+  if span.count() == score.bars.size { return }
+  var edited = copy score, expected = pulses(score.bars)
+  delete_bars(edit edited, span)
+  expected.remove_range(span.first, span.last + 1)
+  expect pulses(edited.bars) == expected
+}
+
+test "a copy has the meters and tempos of its original" (score: Score, one: u8, other: u8) {
+  span = span_in(score, one, other)
+  if not has_room(score, span.count()) { return }
+  var edited = copy score
+  duplicate_bars(edit edited, span)
+  before = pulses(score.bars)
+  expect pulses(edited.bars) == before[..span.last + 1].list() + before[span.first..].list()
+}
+
+test "a copy keeps its repeats, but not its marks or jumps" {
+  var score = score_of("[A] segno |:, fine :| DS")
+  duplicate_bars(edit score, Span { first: 0, last: 1 })
+  expect score == score_of("[A] segno |:, fine :| DS, |:, :|")
+}
+
+test "bars that are added at the start take over the opening meter and tempo" {
+  var score = score_of("[A] 3/4 half=50")
+  insert_bars(edit score, 0, 2)
+  expect score == score_of("3/4 half=50, -, [A]")
+}
+
+test "a bar that's added inside an ending is part of it" {
+  var score = score_of("-, 1., 1. :|, 2.")
+  insert_bars(edit score, 4, 1)
+  insert_bars(edit score, 2, 1)
+  expect score == score_of("-, 1., 1., 1. :|, 2., -")
+}
+
+test "a bar that's added between two endings doesn't split the repeat" {
+  var score = score_of("-, 1. :|, 2.")
+  insert_bars(edit score, 2, 1)
+  expect score == score_of("-, 1. :|, 2., 2.")
+}
+
+test "renaming a mark takes along the jumps that land on it, and no others" {
+  var score = score_of("[A], back-to-A, DC, [A], back-to-A")
+  set_mark(edit score, 0, "Verse")
+  expect score == score_of("[Verse], back-to-Verse, DC, [A], back-to-A")
+}
+
+test "an ending is added to all of the bars before it's taken from any" {
+  var score = score_of("2., 1.")
+  toggle_ending(edit score, Span { first: 0, last: 1 }, 1)
+  expect score == score_of("1. 2., 1.")
+  toggle_ending(edit score, Span { first: 0, last: 1 }, 1)
+  expect score == score_of("2., -")
+}
