@@ -98,3 +98,28 @@ pub fn Performance.bar_at(self, time: Int) -> Size {
 pub fn Performance.length_of(self, span: Span) -> Int {
   @played[span.last].end() - @played[span.first].start
 }
+
+// Each unbroken run of played bars that stays within some written ones.
+pub fn Performance.visits_to(self, written: Span) -> List<Span> {
+  var visits = List<Span>(), first = 0
+  for at, bar in @played {
+    if not written.has(bar.written) {
+      first = at + 1
+    } else if at + 1 == @played.size or not written.has(@played[at + 1].written) {
+      visits.push(Span { first, last: at })
+    }
+  }
+
+  visits
+}
+
+// The first visit that plays both ends of the written bars, or else just the first.
+pub fn Performance.best_visit_to(self, written: Span) -> Span? {
+  visits = @visits_to(written)
+  for visit in visits {
+    order = @played[visit.first..visit.last + 1].map(bar => bar.written)
+    if order.has(written.first) and order.has(written.last) { return visit }
+  }
+
+  visits.first()
+}

@@ -20,3 +20,11 @@ test "any signs at all are either refused, or played with time for every beat" (
     for beat in 0..bar.pulse.meter.beats.size { expect bar.pulse.beat_length(beat) >= 18_750 }
   }
 }
+
+test "written bars are looped where they're played together" {
+  performance = perform(bars_of("|:, -, 1. :|, 2."))
+  written = Span { first: 1, last: 3 }
+  expect performance.visits_to(written) == [Span { first: 1, last: 2 }, Span { first: 4, last: 5 }]
+  expect performance.best_visit_to(written) == Span { first: 4, last: 5 }
+  expect perform(bars_of("-, 2.")).best_visit_to(Span { first: 1, last: 1 }) is none
+}

@@ -51,6 +51,10 @@ pub fn Span.between(one: Size, other: Size) -> Span {
 pub fn Span.has(self, bar: Int) -> Bool { @first <= bar <= @last }
 pub fn Span.count(self) -> Int { @last - @first + 1 }
 
+pub fn Span.title(self) -> Text {
+  if @first == @last { "Bar {@first + 1}" } else { "Bars {@first + 1}–{@last + 1}" }
+}
+
 pub fn Bar.is_ending(self) -> Bool { not @ending.is_empty() }
 
 // The bar that a jump lands on. If several would do, it's the nearest.

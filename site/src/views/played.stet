@@ -18,6 +18,7 @@ pub view PlayedTrack(performance: Performance) {
       <p>
         "{performance.played.size.with_noun("bar", "bars")}, {clock_text(performance.length())}"
       </p>
+      <p class="hint">"Click to play from a bar. Drag, or press a mark, to loop."</p>
     </header>
     <div id="reel">
       <div

@@ -23,7 +23,12 @@
   margin-bottom: 0.5rem;
   padding-top: 0.3rem;
   font-size: 0.78rem;
+  cursor: pointer;
 }
+
+.bar:hover { background: color-mix(in srgb, var(--foreground) 4%, transparent) }
+.bar[aria-selected="true"] { background: color-mix(in srgb, #3d8be0 15%, transparent) }
+#sheet:focus-visible [aria-selected="true"] { box-shadow: 0 2px #3d8be0 }
 
 .above {
   display: flex;

@@ -4,6 +4,7 @@ import ../rules/score { Bar }
 import ../state/library
 import ../state/player
 import ../state/practice
+import ../state/selection
 import ./notation { Coda, Marking, Segno, TimeSignature, pass_color }
 
 pub view WrittenTrack() {
@@ -12,12 +13,30 @@ pub view WrittenTrack() {
     :refused(_) => List<List<Int>>()
   }
 
+  // The drag may end anywhere in the window.
+  action drag_from(at: Size, extends: Bool) {
+    restart if running
+
+    selection.select(at, extends: extends)
+    await Window.wait_for(["pointerup", "pointercancel"])
+    if selection.span.count() > 1 { selection.loop_it() }
+  }
+
   <section class="panel written" aria-labelledby="written-title">
     <header>
       <h2 id="written-title">"As written"</h2>
       <p>{library.bars.size.with_noun("bar", "bars")}</p>
+      <p class="hint">"Click a bar to edit it. Drag to loop."</p>
     </header>
-    <div id="sheet" role="listbox" aria-label="Written bars" tabindex="0">
+    <div
+      id="sheet"
+      role="listbox"
+      aria-label="Written bars"
+      aria-multiselectable="true"
+      aria-activedescendant="bar-{selection.active + 1}"
+      tabindex="0"
+      on.keydown={move_selection(event)}
+    >
       for at, bar in library.bars key at {
         <WrittenBar
           at={at}
@@ -25,14 +44,37 @@ pub view WrittenTrack() {
           pulse={pulse_at(library.bars, at)}
           opens_ending={at == 0 or library.bars[at - 1].ending != bar.ending}
           passes={@passes.get(at) else []}
+          on.pointerdown={if event.button == 0 and not event.touch { drag_from(at, event.shift) }}
+          on.pointerenter={if drag_from.running { selection.select(at, extends: true) }}
+          on.pointerup={if event.touch { selection.select(at) }}
         />
       }
     </div>
   </section>
 }
 
-view WrittenBar(at: Size, bar: Bar, pulse: Pulse, opens_ending: Bool, passes: [Int]) {
-  <div id="bar-{at + 1}" class="bar" class.looped={practice.looped_bars.has(at)} role="option">
+fn move_selection(event: KeyEvent) {
+  match event.key {
+    "ArrowLeft" => selection.show(selection.active - 1, extends: event.shift)
+    "ArrowRight" => selection.show(selection.active + 1, extends: event.shift)
+    "Home" => selection.show(0, extends: event.shift)
+    "End" => selection.show(library.bars.size - 1, extends: event.shift)
+    "Enter" => selection.loop_it()
+    else => return
+  }
+
+  event.prevent_default()
+}
+
+view WrittenBar(at: Size, bar: Bar, pulse: Pulse, opens_ending: Bool, passes: [Int], ...div) {
+  <div
+    id="bar-{at + 1}"
+    class="bar"
+    class.looped={practice.looped_bars.has(at)}
+    role="option"
+    aria-selected={selection.span.has(at)}
+    ...
+  >
     <div class="above">
       if not bar.mark.is_empty() { <b class="mark">{bar.mark}</b> }
       if bar.has_segno { <Segno/> }

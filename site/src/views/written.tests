@@ -1,4 +1,5 @@
 import test_tabs { css, open_tab }
+import ./gestures { looped }
 
 with test_tabs
 
@@ -19,4 +20,32 @@ test "a bar has a slash for each beat, and a dot for each pass" {
   tab = open_tab("/")
   expect [2, 12, 16].map(bar => tab.count(css("#bar-{bar} .slash"))) == [4, 3, 2]
   expect [2, 3, 7, 9].map(bar => tab.count(css("#bar-{bar} [data-pass]"))) == [1, 3, 1, 2]
+}
+
+test "dragging over written bars loops them, on whichever pass is chosen" {
+  tab = open_tab("/")
+  tab.hover(css("#bar-9"))
+  tab.pointer_down()
+  tab.point_at(css("#bar-5"), 20.0, 50.0)
+  tab.pointer_up()
+  tab.hover(css("#bar-1"))
+  expect tab.texts(css("[aria-selected=true] .bar-number")) == ["5", "6", "7", "8", "9"]
+  expect looped(tab) == "Loop bar 5 (pass 2) to bar 9 (pass 2)"
+  tab.click("Pass 1")
+  expect looped(tab) == "Loop bar 5 (pass 1) to bar 8 (pass 1)"
+  tab.click("Pass 1")
+  expect looped(tab) == ""
+}
+
+test "a click selects a bar without looping it, and the keys stretch the selection" {
+  tab = open_tab("/")
+  tab.click(css("#bar-23"))
+  expect tab.is_visible("Bar 23") and looped(tab) == ""
+  for _ in 0..3 { tab.press("shift+right") }
+  expect tab.is_visible("Bars 23–24")
+  tab.press("enter")
+  expect looped(tab) == "Loop bar 23 (pass 1) to bar 24 (pass 1)"
+  tab.press("home")
+  tab.press("left")
+  expect tab.is_visible("Bar 1")
 }

@@ -1,0 +1,51 @@
+// The panel for the selected bars.
+import icons { Icon }
+import ../rules/performance { Performance }
+import ../rules/score { Span }
+import ../state/library
+import ../state/player
+import ../state/practice
+import ../state/selection
+import ./notation { pass_color }
+
+pub view Inspector(span: Span) {
+  <section class="panel inspector" aria-labelledby="inspector-title">
+    <header>
+      <h2 id="inspector-title">{span.title()}</h2>
+    </header>
+    <div class="fields">
+      if library.performance is some(performance) {
+        <Visits performance={performance} span={span}/>
+      }
+    </div>
+  </section>
+}
+
+// A row of the panel.
+pub view Field(name: Str, children: view()) {
+  <div class="field" role="group" aria-label="{name} controls">
+    <span>{name}</span>
+    <div>children()</div>
+  </div>
+}
+
+view Visits(performance: Performance, span: Span) {
+  <Field name="Loop">
+    visits = performance.visits_to(span)
+    if visits.is_empty() { <small>"This is never played."</small> }
+    for visit in visits key visit.first {
+      first = performance.played[visit.first]
+      is_looped = practice.passage == visit
+      <button
+        class="visit"
+        data-pass={pass_color(first.pass)}
+        aria-pressed={is_looped}
+        on.click={if is_looped { player.clear_loop() } else { player.loop_over(visit) }}
+      >
+        <Icon name={icons.repeat}/>
+        "Pass {first.pass}"
+        if first.written != span.first { " from bar {first.written + 1}" }
+      </button>
+    }
+  </Field>
+}
