@@ -24,7 +24,7 @@ body { background: var(--desk) }
 
 .app > main {
   display: grid;
-  grid-template: minmax(0, 1fr) auto / minmax(0, 1fr) 21rem;
+  grid-template: minmax(0, 1fr) auto / minmax(0, 1fr) 23rem;
   gap: 0.6rem;
   padding: 0 0.75rem 0.75rem;
 }

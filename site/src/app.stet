@@ -1,22 +1,27 @@
 // A click track editor, which unfolds a score's repeats so that any passage can be looped.
+import widgets/toasts
+import widgets/tooltips
 import ./state/library
 import ./state/selection
 import ./state/speaker { Speaker, WebAudio }
 import ./views/deck { Deck }
 import ./views/inspector { Inspector }
 import ./views/played { PlayedTrack }
+import ./views/toolbar { Toolbar }
 import ./views/written { WrittenTrack }
 
 with Speaker = WebAudio {}
 
 view Page() {
   <div class="app">
-    <h1>{library.score.title}</h1>
+    <Toolbar/>
     <main>
       <WrittenTrack/>
-      <Inspector span={selection.span}/>
+      <Inspector bars={library.bars} span={selection.span}/>
       if library.outcome is :playable(performance) { <PlayedTrack performance={performance}/> }
     </main>
     <Deck/>
+    <toasts.ToastList/>
+    <tooltips.Tooltips/>
   </div>
 }

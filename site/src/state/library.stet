@@ -1,16 +1,52 @@
-// The piece that's open.
+// The pieces that are saved in this browser, and the one that's open.
+import json { Json }
+import storage
+import extra/undo
 import ../rules/examples
 import ../rules/performance { Performance, perform }
-import ../rules/score { Bar }
+import ../rules/score { Bar, Score }
 import ../rules/unfold { Refusal }
 
 pub type Outcome = playable(Performance) | refused(Refusal)
 
-pub live score = examples.night_ferry
+data Shelf { pieces: List<Score>, open: Size } where open < pieces.size
+Shelf is Json
+
+const first_shelf = Shelf { pieces: [examples.night_ferry], open: 0 }
+
+// After another tab has saved, an undo here would erase its work.
+live saved = storage.slot("pieces", first_shelf, on.outside_change: @history.clear())
+var history = undo.History<Shelf>.new(max_steps: 100)
+
+pub live score = @saved.value.pieces[@saved.value.open]
 pub live bars = @score.bars
 pub live outcome = outcome_of(@bars)
 pub live performance = if @outcome is :playable(playable) { some(playable) } else { none }
+pub live can_undo = @history.can_undo()
+pub live can_redo = @history.can_redo()
 
 fn outcome_of(written: [Bar]) -> Outcome {
   :playable(perform(written) catch refusal { return :refused(refusal) })
+}
+
+pub fn change(make_change: fn(edit Score)) {
+  change_shelf(shelf => make_change(edit shelf.pieces[shelf.open]))
+}
+
+fn change_shelf(make_change: fn(edit Shelf)) {
+  var shelf = copy @saved.value
+  make_change(edit shelf)
+  if shelf == @saved.value { return }
+  @history.record(@saved.value)
+  @saved.set(shelf)
+}
+
+pub fn step_back() {
+  var shelf = copy @saved.value
+  if @history.undo(edit shelf) { @saved.set(shelf) }
+}
+
+pub fn step_forward() {
+  var shelf = copy @saved.value
+  if @history.redo(edit shelf) { @saved.set(shelf) }
 }

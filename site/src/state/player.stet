@@ -103,6 +103,12 @@ pub fn adjust(settings: Settings) {
   go_to_lap(@lap)
 }
 
+task pause_on_edit {
+  restart on library.bars
+
+  pause()
+}
+
 task follow_volume {
   restart on practice.settings.volume
 

@@ -1,5 +1,7 @@
 // Steps and questions that the page tests share.
-import test_tabs { BrowserTab, css }
+import json
+import test_tabs { BrowserTab, css, open_blank_tab }
+import ../rules/shorthand { score_of }
 
 pub fn played(bar: Int, pass: Int) -> Text { css("#lane [aria-label='Bar {bar}, pass {pass}']") }
 
@@ -14,3 +16,20 @@ pub fn begin_drag(tab: BrowserTab, from: Str, to: Str) {
 }
 
 pub fn looped(tab: BrowserTab) -> Text { tab.texts(css(".summary p")).join("") }
+
+// Opens the page with a piece that's given in shorthand.
+pub fn open_piece(written: Str) -> BrowserTab {
+  tab = open_blank_tab()
+  tab.store(:local, "pieces", `{"open": 0, "pieces": [` + json.encode(score_of(written)) + "]}")
+  tab.visit("/")
+  tab
+}
+
+pub fn select(tab: BrowserTab, bar: Int) { tab.click(css("#bar-{bar}")) }
+
+pub fn enter(tab: BrowserTab, field: Str, text: Str) {
+  tab.type(field, text)
+  tab.press("enter")
+}
+
+pub fn order(tab: BrowserTab) -> Text { tab.texts(css("#lane b")).join(" ") }

@@ -1,6 +1,7 @@
 .inspector > header { align-items: center; gap: 0; padding: 0.4rem 0.6rem 0.2rem 1rem }
 h2 { margin-right: auto }
 .fields { display: grid; gap: 0.35rem; padding: 0.2rem 0.8rem 0.6rem 1rem; overflow-y: auto }
+.pair { display: grid; grid-template-columns: 1fr 1fr; gap: 0.7rem }
 
 .field { display: grid; grid-template-columns: 3.3rem minmax(0, 1fr); font-size: 0.82rem }
 .field > span { color: var(--muted-foreground); line-height: 1.8rem }

@@ -1,19 +1,25 @@
 // The panel for the selected bars.
 import icons { Icon }
 import ../rules/performance { Performance }
-import ../rules/score { Span }
+import ../rules/score { Bar, Span }
 import ../state/library
 import ../state/player
 import ../state/practice
 import ../state/selection
 import ./notation { pass_color }
+import ./pulse_fields { MarkField, MeterField, TempoField }
 
-pub view Inspector(span: Span) {
+pub view Inspector(bars: [Bar], span: Span) {
   <section class="panel inspector" aria-labelledby="inspector-title">
     <header>
       <h2 id="inspector-title">{span.title()}</h2>
     </header>
-    <div class="fields">
+    <div class="fields" key={span.first}>
+      <div class="pair">
+        <MarkField bars={bars} at={span.first}/>
+        <MeterField bars={bars} at={span.first}/>
+      </div>
+      <TempoField bars={bars} at={span.first}/>
       if library.performance is some(performance) {
         <Visits performance={performance} span={span}/>
       }

@@ -1,0 +1,78 @@
+// The fields for a bar's rehearsal mark, meter and tempo.
+import widgets/toasts
+import ../rules/edits
+import ../rules/meter { Meter }
+import ../rules/pulse { meter_at, tempo_at }
+import ../rules/score { Bar }
+import ../rules/tempo { Bpm, Tempo, Unit }
+import ../state/library
+import ./inspector { Field }
+
+const usual_meters = ["2/4", "3/4", "4/4", "5/4", "2/2", "6/8", "9/8", "12/8", "3+2/8", "2+2+3/8"]
+
+pub view MarkField(bars: [Bar], at: Size) {
+  <Field name="Mark">
+    <input
+      aria-label="Rehearsal mark"
+      placeholder="A, Verse…"
+      maxlength="12"
+      value={bars[at].mark}
+      on.change={library.change(score => edits.set_mark(edit score, at, value.trim()))}
+    />
+  </Field>
+}
+
+// An empty field shows what's carried over from earlier bars.
+pub view MeterField(bars: [Bar], at: Size) {
+  fn set_meter(typed: Str) {
+    meter = Meter.parse(typed)
+    if meter is none and not typed.is_blank() {
+      toasts.show("“{typed}” isn't a meter. Try 3/4, 6/8 or 2+2+3/8.", kind: :error)
+    } else {
+      library.change(score => score.bars[at].meter = meter)
+    }
+  }
+
+  <Field name="Meter">
+    <input
+      aria-label="Meter"
+      list="usual-meters"
+      placeholder={meter_at(bars, at).text()}
+      value={bars[at].meter?.text() else ""}
+      on.change={set_meter(value)}
+    />
+    <datalist id="usual-meters">
+      for meter in usual_meters { <option value={meter}></option> }
+    </datalist>
+  </Field>
+}
+
+pub view TempoField(bars: [Bar], at: Size) {
+  live tempo = tempo_at(bars, at)
+
+  fn set_tempo(marking: Tempo?) { library.change(score => score.bars[at].tempo = marking) }
+
+  <Field name="Tempo">
+    <select
+      aria-label="Note counted"
+      value={@tempo.unit}
+      on.change={set_tempo(Tempo { ..@tempo, unit: value })}
+    >
+      for unit in Unit.all { <option value={unit.name}>{unit.label}</option> }
+    </select>
+    <input
+      aria-label="Tempo"
+      inputmode="numeric"
+      placeholder="{@tempo.bpm}"
+      value={bars[at].tempo?.bpm}
+      on.change={set_tempo(value.map(bpm => Tempo { ..@tempo, bpm }))}
+    />
+    <button
+      data-tip="Change gradually, from here to the next tempo"
+      aria-pressed={bars[at].starts_glide}
+      on.click={library.change(score => score.bars[at].starts_glide = not bars[at].starts_glide)}
+    >
+      "rit./accel."
+    </button>
+  </Field>
+}

@@ -1,0 +1,36 @@
+// The bar along the top, which is about the piece as a whole.
+import icons { Icon }
+import ../state/library
+
+pub view Toolbar() {
+  <header class="toolbar">
+    <img src="/icon.svg" alt="" width="30" height="30"/>
+    <h1 class="sr-only">"Practice Loop Click Track"</h1>
+    <input
+      id="title"
+      aria-label="Title"
+      placeholder="Untitled"
+      maxlength="60"
+      value={library.score.title}
+      on.change={library.change(score => score.title = value.trim())}
+    />
+    <button
+      class="icon ghost"
+      aria-label="Undo"
+      data-tip="Undo"
+      disabled={not library.can_undo}
+      on.click={library.step_back()}
+    >
+      <Icon name={icons.undo_2}/>
+    </button>
+    <button
+      class="icon ghost"
+      aria-label="Redo"
+      data-tip="Redo"
+      disabled={not library.can_redo}
+      on.click={library.step_forward()}
+    >
+      <Icon name={icons.redo_2}/>
+    </button>
+  </header>
+}
