@@ -39,6 +39,7 @@ body { background: var(--desk) }
 }
 
 .panel > header { display: flex; flex-wrap: wrap; align-items: baseline; gap: 0 0.75rem; padding: 0.6rem 1rem 0.3rem }
+.panel > header > * { margin: 0 }
 .panel > header h2 { font: 700 1.2rem var(--font-heading) }
 .panel > header p { color: var(--muted-foreground); font-size: 0.82rem }
 .panel > header .hint { margin-left: auto }

@@ -80,13 +80,16 @@ pub fn find_coda(bars: [Bar], from: Size) -> Size? {
   none
 }
 
-pub fn Jump.text(self) -> Text {
-  direction = match @target {
+pub fn Target.text(self) -> Text {
+  match self {
     :start => "D.C."
     :segno => "D.S."
     :mark(name) => "Back to {name}"
   }
+}
 
+pub fn Jump.text(self) -> Text {
+  direction = @target.text()
   match @goal {
     :once => direction
     :fine => "{direction} al Fine"

@@ -33,6 +33,10 @@ pub fn change(make_change: fn(edit Score)) {
   change_shelf(shelf => make_change(edit shelf.pieces[shelf.open]))
 }
 
+pub fn change_bar(at: Size, make_change: fn(edit Bar)) {
+  change(score => make_change(edit score.bars[at]))
+}
+
 fn change_shelf(make_change: fn(edit Shelf)) {
   var shelf = copy @saved.value
   make_change(edit shelf)

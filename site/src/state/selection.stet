@@ -1,4 +1,5 @@
 // The written bars that are selected.
+import ../rules/edits
 import ../rules/score { Span }
 import ./library
 import ./player
@@ -26,4 +27,37 @@ pub fn show(at: Int, extends: Bool = false) {
 
 pub fn loop_it() {
   if library.performance?.best_visit_to(@span) is some(visit) { player.loop_over(visit) }
+}
+
+pub fn can_add(count: Int) -> Bool { edits.has_room(library.score, count) }
+
+// A piece always has at least one bar.
+pub live can_delete = @span.count() < library.bars.size
+
+pub fn add_before() { add(@span.first, 1) }
+pub fn add_after(count: Size) { add(@span.last + 1, count) }
+
+fn add(at: Size, count: Size) {
+  if not can_add(count) { return }
+  library.change(score => edits.insert_bars(edit score, at, count))
+  select_new(at, count)
+}
+
+pub fn duplicate() {
+  original = @span
+  if not can_add(original.count()) { return }
+  library.change(score => edits.duplicate_bars(edit score, original))
+  select_new(original.last + 1, original.count())
+}
+
+pub fn delete() {
+  if not @can_delete { return }
+  unwanted = @span
+  library.change(score => edits.delete_bars(edit score, unwanted))
+  select(unwanted.first)
+}
+
+fn select_new(at: Size, count: Size) {
+  select(at)
+  show(at + count - 1, extends: true)
 }

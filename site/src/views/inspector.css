@@ -1,6 +1,6 @@
 .inspector > header { align-items: center; gap: 0; padding: 0.4rem 0.6rem 0.2rem 1rem }
-h2 { margin-right: auto }
-.fields { display: grid; gap: 0.35rem; padding: 0.2rem 0.8rem 0.6rem 1rem; overflow-y: auto }
+.inspector > header h2 { flex: 1 }
+.fields { display: grid; gap: 0.5rem; padding: 0.3rem 0.8rem 0.6rem 1rem; overflow-y: auto }
 .pair { display: grid; grid-template-columns: 1fr 1fr; gap: 0.7rem }
 
 .field { display: grid; grid-template-columns: 3.3rem minmax(0, 1fr); font-size: 0.82rem }
@@ -16,8 +16,7 @@ h2 { margin-right: auto }
 
 .field :global(button) { padding-inline: 0.35rem }
 .field :global(:is(select, input:not([type="checkbox"]))) { width: 3.6rem }
-.field :global(select) { flex-basis: 6.5rem }
+.field :global(select) { flex-basis: 8.4rem }
 .field :global([aria-pressed="true"]) { border-color: transparent; background: var(--foreground); color: var(--paper) }
 .field :global(:is(small, label)) { flex-basis: 100%; font-size: inherit }
-.field .visit { flex-grow: 0 }
 .visit :global(svg) { color: var(--pass) }

@@ -6,13 +6,16 @@ import ../state/library
 import ../state/player
 import ../state/practice
 import ../state/selection
+import ./bar_buttons { BarButtons }
 import ./notation { pass_color }
 import ./pulse_fields { MarkField, MeterField, TempoField }
+import ./sign_fields { EndingField, JumpField, RepeatField, SignsField }
 
 pub view Inspector(bars: [Bar], span: Span) {
   <section class="panel inspector" aria-labelledby="inspector-title">
     <header>
       <h2 id="inspector-title">{span.title()}</h2>
+      <BarButtons/>
     </header>
     <div class="fields" key={span.first}>
       <div class="pair">
@@ -20,6 +23,10 @@ pub view Inspector(bars: [Bar], span: Span) {
         <MeterField bars={bars} at={span.first}/>
       </div>
       <TempoField bars={bars} at={span.first}/>
+      <RepeatField bars={bars} span={span}/>
+      <EndingField bars={bars} span={span}/>
+      <SignsField bars={bars} span={span}/>
+      <JumpField bars={bars} at={span.last}/>
       if library.performance is some(performance) {
         <Visits performance={performance} span={span}/>
       }

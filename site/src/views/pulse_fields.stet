@@ -29,7 +29,7 @@ pub view MeterField(bars: [Bar], at: Size) {
     if meter is none and not typed.is_blank() {
       toasts.show("“{typed}” isn't a meter. Try 3/4, 6/8 or 2+2+3/8.", kind: :error)
     } else {
-      library.change(score => score.bars[at].meter = meter)
+      library.change_bar(at, bar => bar.meter = meter)
     }
   }
 
@@ -50,7 +50,7 @@ pub view MeterField(bars: [Bar], at: Size) {
 pub view TempoField(bars: [Bar], at: Size) {
   live tempo = tempo_at(bars, at)
 
-  fn set_tempo(marking: Tempo?) { library.change(score => score.bars[at].tempo = marking) }
+  fn set_tempo(marking: Tempo?) { library.change_bar(at, bar => bar.tempo = marking) }
 
   <Field name="Tempo">
     <select
@@ -70,7 +70,7 @@ pub view TempoField(bars: [Bar], at: Size) {
     <button
       data-tip="Change gradually, from here to the next tempo"
       aria-pressed={bars[at].starts_glide}
-      on.click={library.change(score => score.bars[at].starts_glide = not bars[at].starts_glide)}
+      on.click={library.change_bar(at, bar => bar.starts_glide = not bars[at].starts_glide)}
     >
       "rit./accel."
     </button>

@@ -1,0 +1,36 @@
+import test_tabs { css }
+import ./gestures { open_piece, order, select }
+
+with test_tabs
+
+test "bars are added beside the selection, and are then selected" {
+  tab = open_piece("[A] 3/4, [B]")
+  tab.click("Add bars")
+  tab.click("4 bars after")
+  expect tab.is_visible("Bars 2–5") and tab.texts(css(".cue")) == ["A 0:00.0", "B 0:07.5"]
+  select(tab, 1)
+  tab.click("Add bars")
+  tab.click("1 bar before")
+  expect tab.texts(css(".cue")) == ["A 0:01.5", "B 0:09.0"]
+}
+
+test "undoing a copy moves the selection off the bars that have gone" {
+  tab = open_piece("-, |: :|")
+  select(tab, 2)
+  tab.click("Duplicate bars")
+  expect order(tab) == "1 2 2 3 3" and tab.is_visible("Bar 3")
+  tab.click("Undo")
+  expect order(tab) == "1 2 2" and tab.is_visible("Bar 2")
+}
+
+test "the last bar can't be deleted" {
+  tab = open_piece("3/4 quarter=60, -")
+  tab.click("Delete bars")
+  expect tab.is_visible("1 bar, 0:03.0") and tab.is_disabled("Delete bars")
+}
+
+test "a piece can't grow past 500 bars" {
+  tab = open_piece("-" + ", -".repeat(498))
+  tab.click("Duplicate bars")
+  expect tab.is_visible("500 bars") and tab.is_disabled("Duplicate bars")
+}
