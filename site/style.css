@@ -9,6 +9,7 @@
   --paper: light-dark(#fffdf7, #211e1b);
   --stage: #0f0d0b;
   --playhead: light-dark(#d6330f, #ff6a45);
+  --wrong: light-dark(#c01c32, #ff8590);
   --staff-line: light-dark(#cfc7b8, #4a443d);
 }
 

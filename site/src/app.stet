@@ -7,6 +7,7 @@ import ./state/speaker { Speaker, WebAudio }
 import ./views/deck { Deck }
 import ./views/inspector { Inspector }
 import ./views/played { PlayedTrack }
+import ./views/problems { Refused }
 import ./views/toolbar { Toolbar }
 import ./views/written { WrittenTrack }
 
@@ -18,7 +19,10 @@ view Page() {
     <main>
       <WrittenTrack/>
       <Inspector bars={library.bars} span={selection.span}/>
-      if library.outcome is :playable(performance) { <PlayedTrack performance={performance}/> }
+      match library.outcome {
+        :playable(performance) => <PlayedTrack performance={performance}/>
+        :refused(explanation) => <Refused explanation={explanation}/>
+      }
     </main>
     <Deck/>
     <toasts.ToastList/>

@@ -4,10 +4,10 @@ import storage
 import extra/undo
 import ../rules/examples
 import ../rules/performance { Performance, perform }
+import ../rules/problems { Explanation, explain }
 import ../rules/score { Bar, Score }
-import ../rules/unfold { Refusal }
 
-pub type Outcome = playable(Performance) | refused(Refusal)
+pub type Outcome = playable(Performance) | refused(Explanation)
 
 data Shelf { pieces: List<Score>, open: Size } where open < pieces.size
 Shelf is Json
@@ -22,11 +22,12 @@ pub live score = @saved.value.pieces[@saved.value.open]
 pub live bars = @score.bars
 pub live outcome = outcome_of(@bars)
 pub live performance = if @outcome is :playable(playable) { some(playable) } else { none }
+pub live problem = if @outcome is :refused(explanation) { some(explanation) } else { none }
 pub live can_undo = @history.can_undo()
 pub live can_redo = @history.can_redo()
 
 fn outcome_of(written: [Bar]) -> Outcome {
-  :playable(perform(written) catch refusal { return :refused(refusal) })
+  :playable(perform(written) catch refusal { return :refused(explain(written, refusal)) })
 }
 
 pub fn change(make_change: fn(edit Score)) {

@@ -22,6 +22,8 @@ pub view Deck() {
         if player.bar is some(bar) {
           <Lamps bar={bar}/>
           <Readout bar={bar}/>
+        } else {
+          <p class="muted">"There's nothing to play until the signs are mended."</p>
         }
       </div>
     </div>

@@ -8,7 +8,7 @@
 .field > div { display: flex; flex-wrap: wrap; align-items: center; gap: 0.25rem }
 
 .field :global(:is(button, select, input:not([type="checkbox"]))) {
-  flex: 1 1 auto;
+  flex-grow: 1;
   gap: 0.25rem;
   min-width: 0;
   font-size: inherit;

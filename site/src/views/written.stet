@@ -6,12 +6,10 @@ import ../state/player
 import ../state/practice
 import ../state/selection
 import ./notation { Coda, Marking, Segno, TimeSignature, pass_color }
+import ./problems { Doubts }
 
 pub view WrittenTrack() {
-  live passes = match library.outcome {
-    :playable(performance) => performance.passes_by_bar()
-    :refused(_) => List<List<Int>>()
-  }
+  live passes = library.performance?.passes_by_bar() else []
 
   // The drag may end anywhere in the window.
   action drag_from(at: Size, extends: Bool) {
@@ -50,6 +48,7 @@ pub view WrittenTrack() {
         />
       }
     </div>
+    if library.performance is some(performance) { <Doubts performance={performance}/> }
   </section>
 }
 
@@ -71,6 +70,8 @@ view WrittenBar(at: Size, bar: Bar, pulse: Pulse, opens_ending: Bool, passes: [I
     id="bar-{at + 1}"
     class="bar"
     class.looped={practice.looped_bars.has(at)}
+    class.circling={library.problem?.circuit.has(at) else false}
+    class.culprit={library.problem?.culprit == at}
     role="option"
     aria-selected={selection.span.has(at)}
     ...

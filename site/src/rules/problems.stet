@@ -1,0 +1,123 @@
+// Puts into words why a piece was refused, and what looks like a slip in one that wasn't.
+import ./performance { Performance }
+import ./pulse { pulse_at }
+import ./route { Arrival }
+import ./score { Bar, Jump, Span }
+import ./sections { section_at }
+import ./unfold { Refusal, max_played_bars }
+
+// `culprit` is the bar to blame, and `circuit` has the bars that would be played forever.
+pub data Explanation { title: Text, detail: Text, culprit: Size? = none, circuit: List<Size> = [] }
+
+pub fn explain(bars: [Bar], refusal: Refusal) -> Explanation {
+  match refusal {
+    :endless(circuit) => explain_circuit(bars, circuit)
+    :no_target(at) => Explanation {
+      title: "The jump in bar {at + 1} has nowhere to go",
+      detail: match jump_at(bars, at).target {
+        :mark(name) => "Put the mark {name} on an earlier bar, or choose another jump."
+        else => "Put a segno on the bar that it should go back to."
+      },
+      culprit: at,
+    }
+    :no_coda(at) => Explanation {
+      title: "The To Coda in bar {at + 1} has nowhere to go",
+      detail: "Put a coda sign on a later bar.",
+      culprit: at,
+    }
+    :too_long => Explanation {
+      title: "This piece is too long to play",
+      detail: "It unfolds to more than {max_played_bars.with_commas()} bars. Try fewer repeats.",
+    }
+    :nothing_played => Explanation {
+      title: "No bar would be played",
+      detail: "Every bar is under an ending that never comes up.",
+      culprit: 0,
+    }
+  }
+}
+
+// A circuit starts where a jump lands, so its last bar has that jump.
+fn explain_circuit(bars: [Bar], circuit: [Size]) -> Explanation {
+  at = circuit[circuit.size - 1]
+  jump = jump_at(bars, at)
+  reason = if jump.goal == :fine {
+    "no Fine stops it"
+  } else if circuit.any(bar => bars[bar].has_to_coda) and circuit.any(bar => bars[bar].has_coda) {
+    "its coda doesn't lead past the jump"
+  } else {
+    "no To Coda leads out"
+  }
+
+  Explanation {
+    title: "The jump in bar {at + 1} would repeat forever",
+    detail: "{jump.text()} goes back to bar {circuit[0] + 1}, but {reason}, so it comes round to bar {at + 1} again.",
+    culprit: at,
+    circuit,
+  }
+}
+
+fn jump_at(bars: [Bar], at: Size) -> Jump {
+  bars[at].jump else panic("only a jump is blamed for this")
+}
+
+// Gathers bars that follow each other on the page.
+pub fn runs_of(bars: [Size]) -> List<Span> {
+  var runs = List<Span>()
+  for at in bars {
+    if runs.last() is some(run) and run.last + 1 == at {
+      runs[runs.size - 1] = Span { first: run.first, last: at }
+    } else {
+      runs.push(Span { first: at, last: at })
+    }
+  }
+
+  runs
+}
+
+pub data Doubt { bar: Size, text: Text }
+
+// The bars and signs that have no effect on what's played.
+pub fn doubts(performance: Performance) -> List<Doubt> {
+  var found = List<Doubt>(), unplayed = List<Size>()
+  for at, passes in performance.passes_by_bar() {
+    if passes.is_empty() {
+      unplayed.push(at)
+    } else if idle_sign(performance, at) is some(text) {
+      found.push(Doubt { bar: at, text })
+    }
+  }
+
+  for run in runs_of(unplayed) {
+    found.push(Doubt { bar: run.first, text: "{run.title()} will never be played." })
+  }
+
+  found.sorted_by(doubt => doubt.bar)
+}
+
+fn idle_sign(performance: Performance, at: Size) -> Text? {
+  bars = performance.bars
+  bar = bars[at]
+  if bar.opens_repeat and section_at(bars, at).rounds == 1 {
+    "The repeat that starts in bar {at + 1} has no end."
+  } else if bar.jump is not none and not leaves_by(performance, at, :jump) {
+    "The jump in bar {at + 1} is never taken."
+  } else if bar.has_to_coda and not leaves_by(performance, at, :coda) {
+    "No jump “al Coda” reaches the To Coda in bar {at + 1}."
+  } else if bar.has_fine and performance.played.last()?.written != at {
+    "No jump “al Fine” reaches the Fine in bar {at + 1}."
+  } else if bar.starts_glide and pulse_at(bars, at).glide is none {
+    "The rit. or accel. in bar {at + 1} needs a later tempo to head for."
+  } else {
+    none
+  }
+}
+
+fn leaves_by(performance: Performance, at: Size, arrival: Arrival) -> Bool {
+  played = performance.played
+  for next in 1..played.size {
+    if played[next - 1].written == at and played[next].arrival == arrival { return true }
+  }
+
+  false
+}

@@ -1,0 +1,53 @@
+import ./performance { perform }
+import ./shorthand { bars_of }
+
+fn said_of(written: Str) -> Text {
+  bars = bars_of(written)
+  performance = perform(bars) catch refusal {
+    explanation = explain(bars, refusal)
+    return "{explanation.title}. {explanation.detail}"
+  }
+
+  doubts(performance).map(doubt => doubt.text).join(" ")
+}
+
+test "an endless piece is blamed on the jump that it never gets past" {
+  expect said_of("to-coda, DC al-coda, coda, DC al-fine")
+    == "The jump in bar 4 would repeat forever. "
+      + "D.C. al Fine goes back to bar 1, but no Fine stops it, so it comes round to bar 4 again."
+  expect said_of("to-coda, coda, DC al-coda").contains("its coda doesn't lead past the jump")
+  expect said_of("-, DC al-coda, coda").contains("no To Coda leads out")
+}
+
+test "a sign with nowhere to go is told what it lacks" {
+  expect said_of("-, DS").starts_with("The jump in bar 2 has nowhere to go. Put a segno")
+  expect said_of("back-to-B").contains("Put the mark B")
+  expect said_of("-, to-coda").starts_with("The To Coda in bar 2 has nowhere to go.")
+}
+
+test "bars and signs that do nothing are doubted" {
+  expect said_of("segno |:, 1. :|, 2. to-coda, DS al-coda, coda glide, half=30") == ""
+  expect said_of("fine, DC al-fine, -, -") == "Bars 3–4 will never be played."
+  expect said_of("|:, |:, :|") == "The repeat that starts in bar 1 has no end."
+  expect said_of("-, 1. :| DC, 2.") == "The jump in bar 2 is never taken."
+  expect said_of("to-coda, DC, coda") == "No jump “al Coda” reaches the To Coda in bar 1."
+  expect said_of("fine, DC") == "No jump “al Fine” reaches the Fine in bar 1."
+  expect said_of("-, glide") == "The rit. or accel. in bar 2 needs a later tempo to head for."
+}
+
+const signs = ["-", "|:", ":|", "1.", "1. :|", "2.", "segno", "fine", "coda", "to-coda"]
+const jumps = ["-", "-", "-", "DC", "DS al-fine", "DS al-coda", "DC al-coda with-repeats"]
+
+// The segno and the coda at the ends give every sign somewhere to go.
+test "however the signs are tangled, a refusal blames a jump that's never used up" (
+  picks: List<(u8, u8)>,
+) {
+  middle =
+    picks.map(((sign, jump)) => "{signs[Int(sign) % signs.size]} {jumps[Int(jump) % jumps.size]}, ")
+  bars = bars_of("segno, {middle.join("")}coda")
+  _ = perform(bars) catch refusal {
+    if refusal is :too_long { return }
+    culprit = explain(bars, refusal).culprit else panic("an endless piece has a culprit")
+    expect refusal is :endless(_) and bars[culprit].jump?.goal is some(:fine | :coda)
+  }
+}

@@ -1,0 +1,45 @@
+// Points out what's wrong with a piece.
+import icons { Icon }
+import ../rules/performance { Performance }
+import ../rules/problems { Explanation, doubts, runs_of }
+import ../rules/score { Jump }
+import ../state/library
+import ../state/selection
+
+// This takes the place of the played track.
+pub view Refused(explanation: Explanation) {
+  <section class="panel refused" role="alert">
+    <Icon name={if explanation.circuit.is_empty() { icons.signpost } else { icons.infinity }}/>
+    <div>
+      <h2>{explanation.title}</h2>
+      <p>{explanation.detail}</p>
+      if not explanation.circuit.is_empty() {
+        route = runs_of(explanation.circuit).map(run => run.title()).join(" → ")
+        <p class="circuit">"{route} → and round again"</p>
+      }
+      if explanation.culprit is some(at) {
+        <div class="row">
+          <button on.click={selection.show(at)}>"Show bar {at + 1}"</button>
+          if not explanation.circuit.is_empty() {
+            <button on.click={take_once(at)}>"Take the jump just once"</button>
+          }
+        </div>
+      }
+    </div>
+  </section>
+}
+
+fn take_once(at: Size) {
+  library.change_bar(at, bar => bar.jump = bar.jump.map(jump => Jump { ..jump, goal: :once }))
+}
+
+pub view Doubts(performance: Performance) {
+  <div class="doubts" role="status">
+    for doubt in doubts(performance) key doubt.bar {
+      <button class="plain" on.click={selection.show(doubt.bar)}>
+        <Icon name={icons.triangle_alert}/>
+        {doubt.text}
+      </button>
+    }
+  </div>
+}

@@ -1,0 +1,41 @@
+import test_tabs { css, open_tab, wait }
+import ../state/listener { FakeSpeaker }
+import ../state/speaker { Speaker }
+import ./gestures { open_piece, order, select }
+
+with test_tabs, Speaker = FakeSpeaker {}
+
+test "a jump that would repeat forever is refused and pointed out" {
+  tab = open_tab("/")
+  tab.click("Play")
+  wait(1s)
+  select(tab, 10)
+  tab.click("To Coda")
+  clicks = Speaker.click.calls.size
+  wait(3s)
+  expect tab.is_visible("The jump in bar 18 would repeat forever")
+  expect tab.is_visible("Bars 3–6 → Bars 9–18 → and round again")
+  expect tab.texts(css(".culprit .bar-number")) == ["18"]
+  expect tab.texts(css(".circling .bar-number")).join(" ") == "3 4 5 6 9 10 11 12 13 14 15 16 17 18"
+  expect tab.is_disabled("Play") and order(tab) == "" and Speaker.click.calls.size == clicks
+
+  tab.click("Show bar 18")
+  expect tab.value("Jump") == "D.S."
+  tab.click("Undo")
+  expect tab.is_enabled("Play") and tab.count(css(".culprit, .circling")) == 0
+}
+
+test "an endless jump is mended by giving it a Fine, or by taking it once" {
+  tab = open_piece("-, DC al-fine")
+  tab.click("Fine")
+  expect order(tab) == "1 2 1"
+  tab.click("Undo")
+  tab.click("Take the jump just once")
+  expect order(tab) == "1 2 1 2"
+}
+
+test "a doubt leads to its bar, and doesn't stop the piece from being played" {
+  tab = open_piece("-, |:, -")
+  tab.click("The repeat that starts in bar 2 has no end.")
+  expect tab.is_visible("Bar 2") and tab.is_enabled("Play")
+}
