@@ -49,3 +49,12 @@ body { background: var(--desk) }
 .mark { padding: 0 0.25em; border: 1.5px solid; font: 700 1.1em / 1.15 var(--font-heading); white-space: nowrap }
 
 .playhead { position: absolute; inset-block: -0.3rem; width: 2px; background: var(--playhead); box-shadow: 0 0 0 1px var(--paper); pointer-events: none }
+
+/* Printing the page prints its chart. */
+@media screen { .on-paper { display: none } }
+
+@media print {
+  body { background: none }
+  .app, .app > main { display: block; height: auto }
+  .app :is(.toolbar, .written, .inspector, .played, .deck) { display: none !important }
+}

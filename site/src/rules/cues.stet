@@ -1,9 +1,11 @@
 // Where the rehearsal marks fall in a performance.
+import fields
 import ./performance { Performance }
 import ./score { Span }
 
 // One time that a mark comes up. `at` is the played bar.
 pub data Cue { at: Size, mark: Text, written: Size, pass: Int, time: Int }
+pub Cue is fields.Fields
 
 pub fn cues(performance: Performance) -> List<Cue> {
   // Every time that a mark is played is listed once, in order, and nothing else is.
@@ -37,4 +39,15 @@ pub fn passage_from(performance: Performance, first: Size) -> Span {
   unmarked =
     later.find_where(bar => not performance.bars[bar.written].mark.is_empty()) else later.size
   Span { first, last: first + unmarked }
+}
+
+// The marks that have no time, because their bars are never played.
+pub fn unplayed_marks(performance: Performance) -> List<Text> {
+  var marks = List<Text>()
+  for at, passes in performance.passes_by_bar() {
+    mark = performance.bars[at].mark
+    if passes.is_empty() and not mark.is_empty() { marks.push(mark) }
+  }
+
+  marks
 }

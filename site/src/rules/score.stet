@@ -41,6 +41,10 @@ pub data Bar {
 pub data Score { title: Title, bars: List<Bar> } where 1 <= bars.size <= max_bars
 pub Score is Json
 
+pub fn Score.shown_title(self) -> Text {
+  if @title.is_blank() { "Untitled" } else { @title }
+}
+
 // Some neighboring bars, written or played. Both ends are included.
 pub data Span { first: Size, last: Size } where first <= last
 

@@ -1,8 +1,11 @@
 // The bar along the top, which is about the piece as a whole.
 import icons { Icon }
 import ../state/library
+import ./chart { ChartDialog, ChartOnPaper }
 
 pub view Toolbar() {
+  var shows_chart = false
+
   <header class="toolbar">
     <img src="/icon.svg" alt="" width="30" height="30"/>
     <h1 class="sr-only">"Practice Loop Click Track"</h1>
@@ -32,5 +35,15 @@ pub view Toolbar() {
     >
       <Icon name={icons.redo_2}/>
     </button>
+    <button disabled={library.performance is none} on.click={@shows_chart = true}>
+      <Icon name={icons.printer}/>"Chart"
+    </button>
   </header>
+  if library.performance is some(performance) {
+    if @shows_chart {
+      <ChartDialog performance={performance} on.close={@shows_chart = false}/>
+    } else {
+      <ChartOnPaper performance={performance}/>
+    }
+  }
 }

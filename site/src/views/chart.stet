@@ -1,0 +1,102 @@
+// The chart for the music stand, with the time of every rehearsal mark.
+import icons { Icon }
+import extra/data_table
+import widgets/dialog
+import ../rules/cues { Cue, cues, passage_from, unplayed_marks }
+import ../rules/performance { Performance }
+import ../rules/tempo { clock_text }
+import ../state/library
+import ./notation { Marking }
+
+pub view ChartDialog(performance: Performance, on.close) {
+  <dialog.Dialog class="chart-dialog" aria-label="Rehearsal chart" on.close={on.close()}>
+    <div class="row buttons">
+      <button class="primary" on.click={Window.print()}><Icon name={icons.printer}/>"Print"</button>
+      <button on.click={on.close()}>"Close"</button>
+    </div>
+    <Chart performance={performance}/>
+  </dialog.Dialog>
+}
+
+// The browser's own Print command gives the chart too.
+pub view ChartOnPaper(performance: Performance) {
+  var is_printing = false
+
+  task watch_printing {
+    loop {
+      await Window.wait_for(["beforeprint"])
+      @is_printing = true
+      await Window.wait_for(["afterprint"])
+      @is_printing = false
+    }
+  }
+
+  if @is_printing {
+    <div class="on-paper"><Chart performance={performance}/></div>
+  }
+}
+
+// The rows stay in the order of playing, so no column sorts.
+fn column(field: Str, label: Str) -> data_table.Column {
+  data_table.column(field, label, has_data: false)
+}
+
+view Chart(performance: Performance) {
+  live columns = [
+    column("mark", "Mark"),
+    column("time", "Time"),
+    column("bar", "Bar"),
+    column("pass", "Pass"),
+    column("meter", "Meter"),
+    column("tempo", "Tempo"),
+    column("length", "Length"),
+    column("way", "Reached by"),
+  ]
+  live table = data_table.table(cues(performance), cue => "{cue.at}", @columns, is_paged: false)
+
+  <article class="chart">
+    <h2>{library.score.shown_title()}</h2>
+    <p class="muted">"Times are from the first beat, at the written tempo."</p>
+    <data_table.Table
+      table={@table}
+      label="Rehearsal marks"
+      cards={false}
+      empty="Give a bar a rehearsal mark, and its time will be listed here."
+    >
+      view cell(cue, field) {
+        <Cell performance={performance} cue={cue} field={field}/>
+      }
+    </data_table.Table>
+    <p class="total">
+      "Ends at {clock_text(performance.length())}, after {performance.played.size.with_noun("bar", "bars")}."
+    </p>
+    unplayed = unplayed_marks(performance)
+    if not unplayed.is_empty() { <p>"Never played: {unplayed.join(", ")}"</p> }
+  </article>
+}
+
+view Cell(performance: Performance, cue: Cue, field: Str) {
+  pulse = performance.played[cue.at].pulse
+
+  match field {
+    "mark" => <b class="mark">{cue.mark}</b>
+    "time" => <b>{clock_text(cue.time)}</b>
+    "bar" => "{cue.written + 1}"
+    "pass" => "{cue.pass}"
+    "meter" => "{pulse.meter.text()}"
+    "tempo" => <Marking unit={pulse.tempo.unit} bpm={pulse.bpm(0)}/>
+    "length" => "{passage_from(performance, cue.at).count().with_noun("bar", "bars")}"
+    else => "{way_to(performance, cue.at)}"
+  }
+}
+
+fn way_to(performance: Performance, at: Size) -> Text {
+  match performance.played[at].arrival {
+    :onward => ""
+    :repeat => "Repeat"
+    :ending => "Ending"
+    :coda => "To Coda"
+    :jump => performance.bars[performance.played[at - 1].written].jump?.text()
+      else panic("that bar jumped")
+  }
+}

@@ -1,0 +1,41 @@
+import test_tabs { css, open_tab }
+import ./gestures { open_piece }
+
+with test_tabs
+
+test "the chart has every mark, each time that it comes up" {
+  tab = open_tab("/")
+  tab.click("Chart")
+  expect tab.texts(css("dialog tbody tr", showing: ":")) == [
+    "Intro 0:00.0 1 1 4/4 = 120 2 bars",
+    "A 0:04.0 3 1 4/4 = 120 6 bars",
+    "A 0:16.0 3 2 4/4 = 120 6 bars Repeat",
+    "B 0:28.0 11 1 2+2+3/8 = 120 4 bars",
+    "B 0:34.8 11 2 2+2+3/8 = 120 4 bars Repeat",
+    "C 0:41.5 15 1 6/8 = 60 4 bars",
+    "A 0:49.5 3 3 4/4 = 120 6 bars D.S. al Coda",
+    "D 1:01.5 19 1 4/4 = 120 2 bars To Coda",
+    "D 1:05.5 19 2 4/4 = 120 2 bars Repeat",
+    "D 1:09.5 19 3 4/4 = 120 6 bars Repeat",
+  ]
+  expect tab.is_visible("Ends at 1:22.8, after 42 bars.")
+}
+
+test "a mark that's never played is named, and an empty chart says how to fill it" {
+  tab = open_piece("fine, DC al-fine, [Tag]")
+  tab.click("Chart")
+  expect tab.is_visible("Never played: Tag")
+  expect tab.has_text(css("dialog"), "Give a bar a rehearsal mark")
+}
+
+test "a piece that's refused has no chart" {
+  expect open_piece("[A] DC al-fine").is_disabled("Chart")
+}
+
+test "a printout has the whole chart and nothing else, whether or not it's open" {
+  tab = open_piece("[A], [B], [C], [D], [E] :|x16")
+  if each(true, false) { tab.click("Chart") }
+  tab.set_printing(true)
+  expect tab.texts(css(".chart .mark")).size == 80
+  expect tab.texts(css("h2, button")) == ["Test piece"]
+}
