@@ -1,7 +1,9 @@
 // A click track editor, which unfolds a score's repeats so that any passage can be looped.
+import widgets/dialog
 import widgets/toasts
 import widgets/tooltips
 import ./state/library
+import ./state/player
 import ./state/selection
 import ./state/speaker { Speaker, WebAudio }
 import ./views/deck { Deck }
@@ -12,6 +14,16 @@ import ./views/toolbar { Toolbar }
 import ./views/written { WrittenTrack }
 
 with Speaker = WebAudio {}
+
+// Deleting a piece puts another at the same index, so the number of pieces is watched too.
+task start_each_piece_afresh {
+  restart on library.open_index, library.titles.size
+
+  player.pause()
+  player.go_to(0)
+  selection.select(0)
+  Window.scroll("sheet", 0, 0)
+}
 
 view Page() {
   <div class="app">
@@ -25,6 +37,7 @@ view Page() {
       }
     </main>
     <Deck/>
+    <dialog.ConfirmDialog/>
     <toasts.ToastList/>
     <tooltips.Tooltips/>
   </div>

@@ -43,3 +43,23 @@ pub const night_ferry = Score {
     Bar { tempo: Tempo { bpm: 80 } },
   ],
 }
+
+pub const minuet = Score {
+  title: "Minuet and Trio",
+  bars: strain(Bar { mark: "Minuet", meter: three_four, tempo: Tempo { bpm: 132 } }, Bar {})
+    + strain(Bar { mark: "A" }, Bar { has_fine: true })
+    + strain(
+      Bar { mark: "Trio", tempo: Tempo { bpm: 112 } },
+      Bar { jump: Jump { target: :start, goal: :fine } },
+    ),
+}
+
+// Eight bars between repeat signs.
+fn strain(first: Bar, last: Bar) -> List<Bar> {
+  var bars = List.filled(8, Bar {})
+  bars[0] = Bar { ..first, opens_repeat: true }
+  bars[7] = Bar { ..last, closes_repeat: 2 }
+  bars
+}
+
+pub const blank = Score { title: "", bars: List.filled(16, Bar {}) }

@@ -12,13 +12,15 @@ pub type Outcome = playable(Performance) | refused(Explanation)
 data Shelf { pieces: List<Score>, open: Size } where open < pieces.size
 Shelf is Json
 
-const first_shelf = Shelf { pieces: [examples.night_ferry], open: 0 }
+const first_shelf = Shelf { pieces: [examples.night_ferry, examples.minuet], open: 0 }
 
 // After another tab has saved, an undo here would erase its work.
 live saved = storage.slot("pieces", first_shelf, on.outside_change: @history.clear())
 var history = undo.History<Shelf>.new(max_steps: 100)
 
-pub live score = @saved.value.pieces[@saved.value.open]
+pub live titles = @saved.value.pieces.map(piece => piece.shown_title())
+pub live open_index = @saved.value.open
+pub live score = @saved.value.pieces[@open_index]
 pub live bars = @score.bars
 pub live outcome = outcome_of(@bars)
 pub live performance = if @outcome is :playable(playable) { some(playable) } else { none }
@@ -54,4 +56,21 @@ pub fn step_back() {
 pub fn step_forward() {
   var shelf = copy @saved.value
   if @history.redo(edit shelf) { @saved.set(shelf) }
+}
+
+// Turning to another piece isn't a step to undo.
+pub fn open_piece(index: Size) {
+  @saved.set(Shelf { pieces: @saved.value.pieces, open: index })
+}
+
+pub fn add_piece(piece: Score) {
+  change_shelf(shelf => shelf = Shelf { pieces: shelf.pieces + [piece], open: shelf.pieces.size })
+}
+
+// The last piece leaves a blank one in its place.
+pub fn delete_piece() {
+  var pieces = copy @saved.value.pieces
+  _ = pieces.remove(@open_index)
+  if pieces.is_empty() { pieces.push(examples.blank) }
+  change_shelf(shelf => shelf = Shelf { pieces, open: min(shelf.open, pieces.size - 1) })
 }

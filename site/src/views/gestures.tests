@@ -33,3 +33,8 @@ pub fn enter(tab: BrowserTab, field: Str, text: Str) {
 }
 
 pub fn order(tab: BrowserTab) -> Text { tab.texts(css("#lane b")).join(" ") }
+
+pub fn pick(tab: BrowserTab, item: Str) {
+  tab.click("Pieces")
+  tab.click(item)
+}

@@ -2,6 +2,7 @@
 import icons { Icon }
 import ../state/library
 import ./chart { ChartDialog, ChartOnPaper }
+import ./pieces_menu { PiecesMenu }
 
 pub view Toolbar() {
   var shows_chart = false
@@ -35,6 +36,7 @@ pub view Toolbar() {
     >
       <Icon name={icons.redo_2}/>
     </button>
+    <PiecesMenu/>
     <button disabled={library.performance is none} on.click={@shows_chart = true}>
       <Icon name={icons.printer}/>"Chart"
     </button>
