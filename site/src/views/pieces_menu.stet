@@ -6,8 +6,11 @@ import widgets/dialog
 import widgets/menus
 import widgets/toasts
 import ../rules/examples
+import ../rules/performance { Performance }
+import ../rules/recording
 import ../rules/score { Score }
 import ../state/library
+import ../state/practice
 
 // A piece with every sign on every bar is well under this many bytes.
 const largest_file = 2_000_000
@@ -23,6 +26,11 @@ pub view PiecesMenu() {
     <hr/>
     <menus.MenuItem on.click={library.add_piece(examples.blank)}>"New piece"</menus.MenuItem>
     <menus.MenuItem on.click={save_file()}>"Save as a file"</menus.MenuItem>
+    if library.performance is some(performance) {
+      <menus.MenuItem on.click={save_audio(performance)}>
+        if practice.passage is none { "Save the click as audio" } else { "Save the loop as audio" }
+      </menus.MenuItem>
+    }
     <menus.MenuItem on.click={confirm_delete()}>"Delete this piece"</menus.MenuItem>
   </menus.Menu>
   <uploads.FileButton class="ghost" accept=".json" on.files={for file in value { open_file(file) }}>
@@ -56,4 +64,15 @@ action confirm_delete() {
 
   // Another tab may have turned to a different piece in the meantime.
   if is_sure and library.score == piece { library.delete_piece() }
+}
+
+fn save_audio(performance: Performance) {
+  sound = recording.record(performance, practice.plan(performance, 0)) catch _ {
+    return toasts.show(
+      "Only up to {recording.max_minutes} minutes can be saved as audio.",
+      kind: :error,
+    )
+  }
+
+  Files.download(Files.from_bytes("{library.score.shown_title()}.wav", "audio/wav", sound))
 }

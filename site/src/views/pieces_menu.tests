@@ -59,3 +59,15 @@ test "a file that isn't a piece is turned away" {
   expect tab.has_text(css(".toast"), "odd.json isn't a piece")
     and tab.value("Title") == "Night Ferry"
 }
+
+test "the piece or its loop can be saved as audio" {
+  tab = open_piece("1/4 quarter=300, [A]")
+  pick(tab, "Save the click as audio")
+  tab.click("Loop A, pass 1")
+  enter(tab, "Start %", "100")
+  pick(tab, "Save the loop as audio")
+
+  // A beat is 8,820 bytes, and each file has one beat of count-in.
+  expect tab.downloads().map(file => (file.body.size - 44) / 8820) == [3, 2]
+  expect tab.downloads()[0].name == "Test piece.wav"
+}
