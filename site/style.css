@@ -56,5 +56,5 @@ body { background: var(--desk) }
 @media print {
   body { background: none }
   .app, .app > main { display: block; height: auto }
-  .app :is(.toolbar, .written, .inspector, .played, .deck) { display: none !important }
+  .app :is(.toolbar, .written, .inspector, .played, .deck, .stage) { display: none !important }
 }

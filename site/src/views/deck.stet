@@ -5,8 +5,11 @@ import ../state/player
 import ../state/practice
 import ./beat { Lamps, Readout }
 import ./loop_controls { CountInControls, LoopControls }
+import ./stage { Stage }
 
 pub view Deck() {
+  var shows_stage = false
+
   <footer class="deck dark">
     <div class="transport">
       <button
@@ -26,18 +29,31 @@ pub view Deck() {
           <p class="muted">"There's nothing to play until the signs are mended."</p>
         }
       </div>
+      <button
+        class="icon ghost"
+        aria-label="Show a big beat"
+        data-tip="Show a big beat"
+        disabled={player.bar is none}
+        on.click={@shows_stage = true}
+      >
+        <Icon name={icons.maximize_2}/>
+      </button>
     </div>
     if library.performance is some(performance) { <LoopControls performance={performance}/> }
     <CountInControls settings={practice.settings}/>
   </footer>
+  if @shows_stage and library.performance is some(performance) {
+    <Stage performance={performance} on.close={@shows_stage = false}/>
+  }
 }
 
-pub view PlayButton() {
+pub view PlayButton(...button) {
   <button
     class="play primary"
     aria-label={if player.is_playing { "Pause" } else { "Play" }}
     disabled={player.bar is none}
     on.click={player.toggle()}
+    ...
   >
     <Icon name={if player.is_playing { icons.pause } else { icons.play }}/>
   </button>

@@ -1,0 +1,31 @@
+// Fills the window with the beat, so that the band can follow it from across the room.
+import icons { Icon }
+import widgets/dialog
+import ../rules/cues { cues, passage_from }
+import ../rules/performance { Performance }
+import ../state/player
+import ../state/practice
+import ./beat { Lamps, Readout }
+import ./deck { PlayButton }
+
+pub view Stage(performance: Performance, on.close) {
+  live cue = cues(performance).filter(it => it.at <= player.cursor).last()
+
+  <dialog.Dialog class="stage dark" aria-label="Big beat" on.close={on.close()}>
+    <button class="icon ghost leave" aria-label="Close" on.click={on.close()}>
+      <Icon name={icons.x}/>
+    </button>
+    <div class="place">
+      if @cue is some(cue) {
+        <b class="mark">{cue.mark}</b>
+        <span>"{player.cursor - cue.at + 1} of {passage_from(performance, cue.at).count()}"</span>
+      }
+      if practice.passage is not none { <span class="speed">"{player.speed}%"</span> }
+    </div>
+    if player.bar is some(bar) {
+      <Lamps bar={bar}/>
+      <Readout bar={bar}/>
+    }
+    <div class="start"><PlayButton autofocus/></div>
+  </dialog.Dialog>
+}

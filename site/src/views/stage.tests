@@ -1,0 +1,18 @@
+import test_tabs { css, open_tab, wait }
+import ../state/listener { FakeSpeaker }
+import ../state/speaker { Speaker }
+
+with test_tabs, Speaker = FakeSpeaker {}
+
+test "the big beat shows the mark, the bar and the speed, and plays on when it's closed" {
+  tab = open_tab("/")
+  tab.click("Loop C, pass 1")
+  tab.click("80% speed")
+  tab.click("Show a big beat")
+  tab.press("space")
+  wait(7s)
+  expect tab.texts(css(".stage :is(.place, .lit, .readout)"))
+    == ["C 2 of 4 80%", "2", "Bar 16, pass 1 6/8 = 48"]
+  tab.press("escape")
+  expect tab.count(css(".stage")) == 0 and tab.is_visible("Pause")
+}
