@@ -20,6 +20,7 @@
 [data-pass="5"] { --pass: #a5c454 }
 
 body { background: var(--desk) }
+.toasts { --toasts-inset: auto 1rem 8rem auto }
 
 .app { display: grid; grid-template: auto minmax(0, 1fr) auto / minmax(0, 1fr); height: 100dvh }
 
@@ -49,6 +50,15 @@ body { background: var(--desk) }
 .mark { padding: 0 0.25em; border: 1.5px solid; font: 700 1.1em / 1.15 var(--font-heading); white-space: nowrap }
 
 .playhead { position: absolute; inset-block: -0.3rem; width: 2px; background: var(--playhead); box-shadow: 0 0 0 1px var(--paper); pointer-events: none }
+
+/* On a small screen the panels scroll, between the toolbar and the deck. */
+@media (width < 56rem), (height < 36rem) {
+  .app > main { display: flex; flex-direction: column; padding-inline: 0.4rem; overflow-y: auto }
+  .panel { flex: none }
+  .written { max-height: max(42dvh, 14rem) }
+  .inspector { order: 1 }
+  .panel > header .hint { display: none }
+}
 
 /* Printing the page prints its chart. */
 @media screen { .on-paper { display: none } }

@@ -1,5 +1,7 @@
 // A click track editor, which unfolds a score's repeats so that any passage can be looped.
+import page
 import widgets/dialog
+import widgets/shortcuts
 import widgets/toasts
 import widgets/tooltips
 import ./state/library
@@ -7,6 +9,7 @@ import ./state/player
 import ./state/selection
 import ./state/speaker { Speaker, WebAudio }
 import ./views/deck { Deck }
+import ./views/help
 import ./views/inspector { Inspector }
 import ./views/played { PlayedTrack }
 import ./views/problems { Refused }
@@ -26,7 +29,18 @@ task start_each_piece_afresh {
 }
 
 view Page() {
-  <div class="app">
+  var listener = shortcuts.Listener()
+
+  fn press(key: KeyEvent) {
+    // Space is the only key that ticks a checkbox, and a menu finds its items by their letters.
+    if key.key == " " and page.exists("[type=checkbox]:focus") { return }
+    if page.exists("[role=menu]") { return }
+    if @listener.press(key, help.commands) is some(shortcut) and not key.repeat {
+      help.run(shortcut)
+    }
+  }
+
+  <div class="app" on.keydown={press(event)}>
     <Toolbar/>
     <main>
       <WrittenTrack/>

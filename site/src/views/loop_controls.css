@@ -40,3 +40,14 @@
 .count-in { display: grid; flex: none; gap: 0.3rem; width: 10rem; font-size: 0.85rem }
 .volume { display: flex; align-items: center; gap: 0.4rem }
 .volume input { flex: 1; width: 0; min-height: 0; height: 1.2rem }
+
+@media (width < 64rem) {
+  .loop-controls { flex-basis: 22rem }
+  .invitation { padding: 0.3rem; font-size: 0.75rem }
+  .summary { font-size: 0.78rem }
+  .ramp label { width: 3.9rem }
+  .ladder { flex-basis: 8rem }
+  .count-in { display: flex; align-items: center; gap: 0.6rem; width: 100%; white-space: nowrap }
+  .count-in select { width: auto }
+  .volume { flex: 1; max-width: 12rem }
+}

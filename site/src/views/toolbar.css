@@ -1,7 +1,7 @@
 .toolbar { display: flex; flex-wrap: wrap; align-items: center; gap: 0.3rem; padding: 0.45rem 0.9rem }
 
 #title {
-  flex: 1 1 16rem;
+  flex: 1 1 14rem;
   width: 0;
   border-color: transparent;
   background: none;
@@ -11,3 +11,8 @@
 }
 
 #title:hover, #title:focus { background: var(--paper) }
+
+@media (width < 40rem) {
+  .toolbar { justify-content: space-between; gap: 0; padding-inline: 0.5rem }
+  #title { flex-basis: 85% }
+}

@@ -2,10 +2,12 @@
 import icons { Icon }
 import ../state/library
 import ./chart { ChartDialog, ChartOnPaper }
+import ./help { Help }
 import ./pieces_menu { PiecesMenu }
 
 pub view Toolbar() {
   var shows_chart = false
+  var shows_help = false
 
   <header class="toolbar">
     <img src="/icon.svg" alt="" width="30" height="30"/>
@@ -40,7 +42,11 @@ pub view Toolbar() {
     <button disabled={library.performance is none} on.click={@shows_chart = true}>
       <Icon name={icons.printer}/>"Chart"
     </button>
+    <button class="icon ghost" aria-label="Help" data-tip="Help" on.click={@shows_help = true}>
+      <Icon name={icons.circle_question_mark}/>
+    </button>
   </header>
+  if @shows_help { <Help on.close={@shows_help = false}/> }
   if library.performance is some(performance) {
     if @shows_chart {
       <ChartDialog performance={performance} on.close={@shows_chart = false}/>

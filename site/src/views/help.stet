@@ -1,0 +1,59 @@
+// The keyboard shortcuts, and a page of help that lists them.
+import widgets/dialog
+import widgets/shortcuts { Command }
+import ../state/library
+import ../state/player
+import ../state/selection
+
+pub type Shortcut = toggle_play | rewind | loop_selection | duplicate | delete | undo | redo
+
+pub const commands: List<Command<Shortcut>> = [
+  Command { id: :toggle_play, label: "Play or pause", keys: "space" },
+  Command { id: :rewind, label: "Back to the start", keys: "0" },
+  Command { id: :loop_selection, label: "Loop the selected bars", keys: "l" },
+  Command { id: :duplicate, label: "Duplicate them", keys: "d" },
+  Command { id: :delete, label: "Delete them", keys: "delete" },
+  Command { id: :undo, label: "Undo", keys: "mod+z" },
+  Command { id: :redo, label: "Redo", keys: "mod+shift+z" },
+]
+
+pub fn run(shortcut: Shortcut) {
+  match shortcut {
+    :toggle_play => player.toggle()
+    :rewind => player.rewind()
+    :loop_selection => selection.loop_it()
+    :duplicate => selection.duplicate()
+    :delete => selection.delete()
+    :undo => library.step_back()
+    :redo => library.step_forward()
+  }
+}
+
+pub view Help(on.close) {
+  <dialog.Dialog class="help" aria-label="Help" on.close={on.close()}>
+    <div class="columns">
+      <section>
+        <h2>"How the signs are read"</h2>
+        <ul>
+          <li>"A repeat with no start goes back to the end of the last one, or to the top."</li>
+          <li>
+            "A plain jump is taken once. One that's “al Fine” or “al Coda” is taken every time, so it needs a Fine or a To Coda on its way."
+          </li>
+          <li>
+            "After a jump, repeats are left out and the last ending is played, unless you say otherwise."
+          </li>
+          <li>
+            "6/8, 9/8 and 12/8 click in threes. For uneven beats, write a meter such as 2+2+3/8."
+          </li>
+          <li>"A rit. or an accel. lasts until the next tempo that's written."</li>
+        </ul>
+      </section>
+      <section>
+        <h2>"Keys"</h2>
+        <shortcuts.Sheet commands={commands}/>
+        <p>"In the written track, ← and → select a bar, and Shift stretches the selection."</p>
+      </section>
+    </div>
+    <footer><button on.click={on.close()}>"Close"</button></footer>
+  </dialog.Dialog>
+}

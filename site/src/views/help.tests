@@ -1,0 +1,44 @@
+import test_tabs { css, open_tab }
+import ../state/listener { FakeSpeaker }
+import ../state/speaker { Speaker }
+import ./gestures { looped, open_piece, order, select }
+
+with test_tabs, Speaker = FakeSpeaker {}
+
+test "Space plays and pauses once for each press, and doesn't press the last button again" {
+  tab = open_piece("-, -")
+  tab.click("Ends here")
+  tab.key_down("space")
+  tab.key_repeat("space")
+  tab.key_up("space")
+  expect tab.is_visible("Pause") and order(tab) == "1 1 2"
+  tab.press_in("Pause", "space")
+  expect tab.is_visible("Play")
+}
+
+test "fields, checkboxes and menus keep their own keys" {
+  tab = open_piece("-, -")
+  tab.type("Rehearsal mark", "old 0")
+  tab.press_in("Before every lap", "space")
+  expect not tab.is_checked("Before every lap")
+  tab.click("Pieces")
+  tab.press("d")
+  expect tab.is_visible("Play") and order(tab) == "1 2" and looped(tab) == ""
+}
+
+test "the keys that the help lists edit and loop the selected bars" {
+  tab = open_piece("-, |: :|")
+  tab.click("Help")
+  expect tab.has_text(css("dialog"), "Loop the selected bars")
+  tab.click("Close")
+  select(tab, 2)
+  for (key, expected) in [
+    ("d", "1 2 2 3 3"), ("delete", "1 2 2"), ("ctrl+z", "1 2 2 3 3"), ("ctrl+shift+z", "1 2 2"),
+  ] {
+    tab.press(key)
+    expect order(tab) == expected
+  }
+
+  tab.press("l")
+  expect looped(tab) == "Loop bar 2 (pass 1) to bar 2 (pass 2)"
+}
