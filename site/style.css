@@ -19,7 +19,7 @@
 [data-pass="4"] { --pass: #6fabee }
 [data-pass="5"] { --pass: #a5c454 }
 
-body { background: var(--desk) }
+html, body { background: var(--desk) }
 .toasts { --toasts-inset: auto 1rem 8rem auto }
 
 .app { display: grid; grid-template: auto minmax(0, 1fr) auto / minmax(0, 1fr); height: 100dvh }
@@ -51,11 +51,13 @@ body { background: var(--desk) }
 
 .playhead { position: absolute; inset-block: -0.3rem; width: 2px; background: var(--playhead); box-shadow: 0 0 0 1px var(--paper); pointer-events: none }
 
-/* On a small screen the panels scroll, between the toolbar and the deck. */
+/* On a small screen the whole page scrolls, apart from Play and the beat. */
 @media (width < 56rem), (height < 36rem) {
-  .app > main { display: flex; flex-direction: column; padding-inline: 0.4rem; overflow-y: auto }
+  html { scroll-padding-bottom: 5rem }
+  .app { height: auto }
+  .app > main { display: flex; flex-direction: column; padding-inline: 0.4rem }
   .panel { flex: none }
-  .written { max-height: max(42dvh, 14rem) }
+  .written { max-height: max(38dvh, 14rem) }
   .inspector { order: 1 }
   .panel > header .hint { display: none }
 }
@@ -64,7 +66,7 @@ body { background: var(--desk) }
 @media screen { .on-paper { display: none } }
 
 @media print {
-  body { background: none }
+  html, body { background: none }
   .app, .app > main { display: block; height: auto }
   .app :is(.toolbar, .written, .inspector, .played, .deck, .stage) { display: none !important }
 }

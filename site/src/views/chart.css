@@ -9,4 +9,5 @@ p { margin: 0.3rem 0 0.8rem }
 
 .total { margin: 0.8rem 0 0; font-weight: 700 }
 
+@media screen and (width < 30rem) { .chart :global(tr > :nth-child(n + 6)) { display: none } }
 @media print { .buttons { display: none } }

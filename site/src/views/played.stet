@@ -7,6 +7,7 @@ import ../state/player
 import ./looper { Looper }
 import ./notation { pass_color }
 import ./scale { left_of, percent, width_of }
+import ./scrolling { keep_in_sight }
 
 // The track scrolls sideways if its bars would average fewer pixels than this.
 const narrowest_bar = 24
@@ -86,7 +87,7 @@ view Playhead(length: Int) {
   task stay_in_sight {
     restart on player.cursor
 
-    Window.scroll_into_view("playhead")
+    await keep_in_sight("playhead", "reel")
   }
 
   <span id="playhead" class="playhead" style.left="{100.0 * @time / F64(length)}%"></span>

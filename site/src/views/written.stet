@@ -7,6 +7,7 @@ import ../state/practice
 import ../state/selection
 import ./notation { Coda, Marking, Segno, TimeSignature, pass_color }
 import ./problems { Doubts }
+import ./scrolling { keep_in_sight }
 
 pub view WrittenTrack() {
   live passes = library.performance?.passes_by_bar() else []
@@ -123,7 +124,7 @@ view Playhead(at: Size) {
   task stay_in_sight {
     run while player.is_playing
 
-    Window.scroll_into_view("bar-{at + 1}")
+    await keep_in_sight("bar-{at + 1}", "sheet")
   }
 
   <span class="playhead" style.left="{100.0 * player.through_bar}%"></span>

@@ -1,0 +1,25 @@
+// Keeps the playheads in sight.
+import browser
+import page
+
+// The style sheet has the same test.
+const small_screen = "(width < 56rem), (height < 36rem)"
+const margin = 24.0
+
+// On a small screen the page itself scrolls, and `scroll_into_view` would pull it away from
+// whatever she's doing. So there, only the box is scrolled.
+pub fn keep_in_sight(id: Str, box_id: Str) {
+  if not Window.matches_media(small_screen) { return Window.scroll_into_view(id) }
+
+  await next_draw()
+  box = document.get_element_by_id(box_id) else return
+  frame = box.get_bounding_client_rect()
+  item = page.rect("#{id}") else return
+  if item.x < frame.left or item.x > frame.right - 2.0 * margin {
+    box.scroll_by(item.x - frame.left - margin, 0.0)
+  }
+
+  if item.y < frame.top or item.y + item.height > frame.bottom {
+    box.scroll_by(0.0, item.y - frame.top)
+  }
+}
