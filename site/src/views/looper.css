@@ -7,7 +7,7 @@
   border: solid var(--foreground);
   border-width: 3px;
   border-radius: 5px;
-  box-shadow: 0 0 0 100vw color-mix(in srgb, var(--paper) 50%, transparent);
+  box-shadow: 0 0 0 100vw color-mix(in srgb, var(--paper) 40%, transparent);
 }
 
 .loop::before, .loop::after { content: ""; position: absolute; inset-block: 0; width: 14px; cursor: ew-resize }

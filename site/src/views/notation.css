@@ -9,7 +9,7 @@ ellipse { stroke: currentColor }
 .signature {
   display: inline-grid;
   justify-items: center;
-  font: 700 1rem / 0.85 var(--font-heading);
+  font: 700 calc(var(--space) + 0.5rem) / 0.85 var(--font-heading);
   padding-left: 3px;
   letter-spacing: -0.05em;
 }

@@ -5,9 +5,11 @@
 .ruler { position: relative; display: flex; color: var(--muted-foreground); font-size: 0.65rem; line-height: 1rem }
 .ruler span { flex: 1 1 0; min-width: 0; background: var(--desk); box-shadow: inset 1px 0 var(--paper); text-align: center }
 .ruler .marked { box-shadow: inset 2px 0 var(--muted-foreground) }
+.ruler .now { background: var(--playhead); color: var(--paper); font-weight: 700 }
 
-svg { display: block; width: 100%; height: clamp(2.5rem, 7dvh, 6rem) }
+svg { display: block; width: 100%; height: clamp(2.5rem, 20dvh - 5.5rem, 9rem) }
 .ribbon { fill: var(--pass); fill-opacity: 0.38; stroke: var(--paper); vector-effect: non-scaling-stroke }
+.thread { fill: var(--playhead); fill-opacity: 0.7; stroke: var(--playhead); vector-effect: non-scaling-stroke }
 
 #playhead { scroll-margin-inline: 6rem }
 #lane { position: relative; height: 2.6rem; margin: 0; padding: 0; list-style: none }

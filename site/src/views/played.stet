@@ -40,7 +40,9 @@ pub view PlayedTrack(performance: Performance) {
 view Ribbons(performance: Performance) {
   <div class="ruler" aria-hidden="true">
     for at, bar in performance.bars key at {
-      <span class.marked={not bar.mark.is_empty()}>"{at + 1}"</span>
+      <span class.marked={not bar.mark.is_empty()} class.now={player.bar?.written == at}>
+        "{at + 1}"
+      </span>
     }
   </div>
   <svg viewBox="0 0 100 100" preserveAspectRatio="none" aria-hidden="true">
@@ -51,6 +53,10 @@ view Ribbons(performance: Performance) {
         data-pass={pass_color(performance.played[stretch.first].pass)}
       />
     }
+    <path
+      class="thread"
+      d={ribbon_outline(performance, Span { first: player.cursor, last: player.cursor })}
+    />
   </svg>
 }
 

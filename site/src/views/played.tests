@@ -1,4 +1,5 @@
 import test_tabs { css, open_tab }
+import ./gestures { open_piece, played, select }
 
 with test_tabs
 
@@ -34,4 +35,17 @@ test "a ribbon joins some written bars to the time when they're played" {
   // seconds.
   expect tab.attribute(css(".ribbon:nth-of-type(2)"), "d")
     == "M8.333 0 C8.333 55 19.321 45 19.321 100 H28.981 C28.981 45 25 55 25 0Z"
+}
+
+test "the bar that's being played is joined to its written bar" {
+  tab = open_piece("-, 2/4 |: :|")
+  tab.click(played(2, 2))
+  expect tab.texts(css(".ruler .now")) == ["2"]
+  expect tab.attribute(css(".thread"), "d")
+    == "M50 0 C50 55 75 45 75 100 H100 C100 45 100 55 100 0Z"
+
+  // The playhead's bar goes with the repeat.
+  select(tab, 2)
+  tab.click("Ends here")
+  expect tab.texts(css(".ruler .now")) == ["1"]
 }

@@ -2,6 +2,7 @@
 
 #sheet {
   --per-line: 8;
+  --space: 8px;
   display: grid;
   grid-template-columns: repeat(var(--per-line), minmax(0, 1fr));
   align-content: start;
@@ -12,6 +13,7 @@
   user-select: none;
 }
 
+@media (height > 54rem) and (width > 85rem) { #sheet { --space: 11px; row-gap: 0.3rem } }
 @container (width < 50rem) { #sheet { --per-line: 4 } }
 @container (width < 26rem) { #sheet { --per-line: 3 } }
 
@@ -59,9 +61,9 @@ i { font: italic 700 0.85rem / 1.1 var(--font-heading) }
   display: flex;
   align-items: center;
   gap: 2px;
-  height: 33px;
+  height: calc(4 * var(--space) + 1px);
   border-right: 1px solid;
-  background: repeating-linear-gradient(var(--staff-line) 0 1px, transparent 1px 8px);
+  background: repeating-linear-gradient(var(--staff-line) 0 1px, transparent 1px var(--space));
 }
 
 .looped .staff { background-color: color-mix(in srgb, #ff8a3d 24%, transparent) }
@@ -75,7 +77,7 @@ i { font: italic 700 0.85rem / 1.1 var(--font-heading) }
   content: "";
   display: block;
   width: 3px;
-  height: 15px;
+  height: calc(2 * var(--space));
   margin: auto;
   background: var(--muted-foreground);
   transform: skewX(-28deg);
@@ -89,8 +91,8 @@ i { font: italic 700 0.85rem / 1.1 var(--font-heading) }
   height: 100%;
   background:
     linear-gradient(90deg, currentColor 4px, transparent 0 6px, currentColor 0 7px, transparent 0),
-    var(--dot) 8px 9.5px / 6px 6px no-repeat,
-    var(--dot) 8px 17.5px / 6px 6px no-repeat;
+    var(--dot) 8px calc(1.5 * var(--space) - 2.5px) / 6px 6px no-repeat,
+    var(--dot) 8px calc(2.5 * var(--space) - 2.5px) / 6px 6px no-repeat;
 }
 
 .repeat.closes { transform: scaleX(-1) }
