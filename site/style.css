@@ -49,7 +49,7 @@ html, body { background: var(--desk) }
 /* A rehearsal mark is in a box wherever it appears. */
 .mark { padding: 0 0.25em; border: 1.5px solid; font: 700 1.1em / 1.15 var(--font-heading); white-space: nowrap }
 
-.playhead { position: absolute; inset-block: -0.3rem; width: 2px; background: var(--playhead); box-shadow: 0 0 0 1px var(--paper); pointer-events: none }
+.playhead { position: absolute; inset-block: -0.3rem; width: 2px; background: var(--playhead); box-shadow: 0 0 0 1px var(--paper); pointer-events: none; will-change: transform }
 
 /* On a small screen the whole page scrolls, apart from Play and the beat. */
 @media (width < 56rem), (height < 36rem) {

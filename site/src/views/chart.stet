@@ -63,8 +63,15 @@ view Chart(performance: Performance) {
       cards={false}
       empty="Give a bar a rehearsal mark, and its time will be listed here."
     >
-      view cell(cue, field) {
-        <Cell performance={performance} cue={cue} field={field}/>
+      // The table's own body draws only the rows in view, which leaves a long printout blank.
+      view body() {
+        for index, row in @table.page key row.id {
+          <data_table.TableRow table={@table} index={index} row={row}>
+            view cell(cue, field) {
+              <Cell performance={performance} cue={cue} field={field}/>
+            }
+          </data_table.TableRow>
+        }
       }
     </data_table.Table>
     <p class="total">

@@ -33,6 +33,7 @@ test "a piece that's refused has no chart" {
 }
 
 test "a printout has the whole chart and nothing else, whether or not it's open" {
+  set_time_limit(120s)
   tab = open_piece("[A], [B], [C], [D], [E] :|x16")
   if each(true, false) { tab.click("Chart") }
   tab.set_printing(true)

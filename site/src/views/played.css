@@ -12,7 +12,7 @@ svg { display: block; width: 100%; height: clamp(2.5rem, 20dvh - 5.5rem, 9rem) }
 .thread { fill: var(--playhead); fill-opacity: 0.7; stroke: var(--playhead); vector-effect: non-scaling-stroke }
 
 #playhead { scroll-margin-inline: 6rem }
-#lane { position: relative; height: 2.6rem; margin: 0; padding: 0; list-style: none }
+#lane { position: relative; height: 2.6rem; margin: 0; padding: 0; list-style: none; contain: strict }
 
 #lane li {
   position: absolute;

@@ -10,7 +10,7 @@ import ./scale { left_of, percent, width_of }
 import ./scrolling { keep_in_sight }
 
 // The track scrolls sideways if its bars would average fewer pixels than this.
-const narrowest_bar = 24
+const narrowest_bar = 28
 
 pub view PlayedTrack(performance: Performance) {
   <section class="panel played" aria-labelledby="played-title">

@@ -70,7 +70,7 @@ i { font: italic 700 0.85rem / 1.1 var(--font-heading) }
 .circling .staff { background-color: color-mix(in srgb, var(--wrong) 18%, transparent) }
 .culprit { border-radius: 0.3rem; outline: 2px solid; outline-offset: -1px; color: var(--wrong) }
 .bar:last-child .staff { border-right: 4px double }
-.beats { position: relative; display: flex; flex: 1; align-items: center; height: 100%; min-width: 0 }
+.beats { position: relative; display: flex; flex: 1; align-items: center; height: 100%; min-width: 0; contain: size layout }
 .slash { flex-basis: 0; min-width: 0 }
 
 .slash::before {
