@@ -2,6 +2,7 @@
 import json { Json }
 import storage
 import extra/undo
+import widgets/toasts
 import ../rules/examples
 import ../rules/performance { Performance, perform }
 import ../rules/problems { Explanation, explain }
@@ -27,6 +28,16 @@ pub live performance = if @outcome is :playable(playable) { some(playable) } els
 pub live problem = if @outcome is :refused(explanation) { some(explanation) } else { none }
 pub live can_undo = @history.can_undo()
 pub live can_redo = @history.can_redo()
+
+task report_unreadable {
+  run while @saved.is_unreadable
+
+  toasts.show(
+    "Your saved pieces couldn't be read, so these are the examples.",
+    kind: :error,
+    duration: 0s,
+  )
+}
 
 fn outcome_of(written: [Bar]) -> Outcome {
   :playable(perform(written) catch refusal { return :refused(explain(written, refusal)) })

@@ -1,5 +1,7 @@
 // Plays the piece. Clicks are handed to the speaker ahead of time, so that they're exact even when
 // the page is busy, and the screen follows the same beats by the clock.
+import browser
+import widgets/toasts
 import ../rules/clicks { tone_of }
 import ../rules/conductor { Beat, Plan, first_beat, next_beat }
 import ../rules/performance { Performance }
@@ -125,8 +127,10 @@ fn fall_silent() {
 action conduct(performance: Performance, plan: Plan) {
   restart if running
 
-  // With no sound, the beat still flashes.
-  _ = await Speaker.wake()
+  if await Speaker.wake() is not :ready {
+    toasts.show("This browser won't play sound, so the beat only flashes.", kind: :warning)
+  }
+
   var next =
     some(first_beat(performance, plan, @lap, Clock.monotonic_micros() + lead_time.micros()))
   while next is not none or not @upcoming.is_empty() or @progress < 1.0 {
@@ -150,6 +154,19 @@ task animate {
   loop {
     _ = await Window.next_frame()
     follow_clock()
+  }
+}
+
+// Nobody touches a phone that's on a music stand. The lock is a courtesy, so a refusal is ignored.
+task keep_screen_on {
+  if not navigator.supports("wakeLock") { return }
+  loop {
+    await until @is_playing
+    lock = some(await navigator.wake_lock.request()) catch _ { none }
+    await until not @is_playing
+    if lock is some(held) {
+      await held.release() catch _ {}
+    }
   }
 }
 

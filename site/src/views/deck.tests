@@ -69,4 +69,5 @@ test "the beat flashes in a browser that has no sound" {
   tab.click("Play")
   wait(1s)
   expect tab.texts(css(".lit")) == ["2"]
+  expect tab.has_text(css(".toast"), "the beat only flashes")
 }
