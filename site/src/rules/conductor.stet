@@ -28,7 +28,8 @@ pub data Beat {
 pub fn Beat.end(self) -> Int { @start + @length }
 pub fn Beat.is_count_in(self) -> Bool { @count_in > 0 }
 
-// What's true of every beat that's given out.
+// Every beat that's given out has the meter and tempo that are written for its bar, at its lap's
+// speed. For a count-in, that bar is the first of the passage.
 spec fn is_in_time(performance: Performance, plan: Plan, beat: Beat) -> Bool {
   if not (plan.span.first <= beat.bar <= plan.span.last < performance.played.size) { return false }
   if beat.count_in > 0 and beat.bar != plan.span.first { return false }
@@ -49,6 +50,7 @@ pub fn first_beat(performance: Performance, plan: Plan, lap: Size, start: Int) -
   require plan.span.last < performance.played.size
   claim is_in_time(performance, plan, result)
   claim result.count_in == plan.count_in and result.bar == plan.span.first and result.index == 0
+  claim result.lap == lap and result.start == start
 
   beat = Beat { lap, count_in: plan.count_in, bar: plan.span.first, index: 0, start }
   timed(performance, plan, beat)
@@ -68,6 +70,16 @@ pub fn next_beat(performance: Performance, plan: Plan, beat: Beat) -> Beat? {
     next.start == beat.start + beat.length
       and next.index == (if ends_bar { 0 } else { beat.index + 1 })
       and next.lap == (if ends_lap { beat.lap + 1 } else { beat.lap })
+  }
+
+  // A count-in runs down a bar at a time, and then no bar of the passage is skipped.
+  claim if result is some(next) and not ends_lap {
+    next.count_in == (if ends_bar { max(beat.count_in - 1, 0) } else { beat.count_in })
+      and next.bar == (if ends_bar and beat.count_in == 0 { beat.bar + 1 } else { beat.bar })
+  }
+
+  claim if result is some(next) and ends_lap {
+    next.bar == plan.span.first and (next.count_in == plan.count_in or not plan.counts_every_lap)
   }
 
   var next = Beat { ..beat, index: 0, start: beat.end() }

@@ -1,3 +1,4 @@
+import ./examples
 import ./performance { perform }
 import ./ramp { steady }
 import ./shorthand { bars_of }
@@ -57,4 +58,16 @@ test "the count-in can be two bars, none, or only before the first lap" {
 test "a plan that doesn't loop comes to an end" {
   expect lengths("2/4 :|", Plan { ..loop_of(0, 1), loops: false }, 99)
     == "(500) (500) | 500 500 | 500 500"
+}
+
+test "every downbeat clicks at just the time that the played track and the chart give" {
+  performance = perform(each(examples.night_ferry, examples.minuet).bars)
+  plan = Plan { ..loop_of(0, performance.played.size - 1), loops: false, count_in: 0 }
+  var downbeats = List<Int>(), next = some(first_beat(performance, plan, 0, 0))
+  while next is some(beat) {
+    if beat.index == 0 { downbeats.push(beat.start) }
+    next = next_beat(performance, plan, beat)
+  }
+
+  expect downbeats == performance.played.map(bar => bar.start)
 }
