@@ -75,7 +75,10 @@ pub fn open_piece(index: Size) {
 }
 
 pub fn add_piece(piece: Score) {
-  change_shelf(shelf => shelf = Shelf { pieces: shelf.pieces + [piece], open: shelf.pieces.size })
+  change_shelf(shelf => {
+    shelf.pieces.push(piece)
+    shelf.open = shelf.pieces.size - 1
+  })
 }
 
 // The last piece leaves a blank one in its place.

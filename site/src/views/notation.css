@@ -13,3 +13,5 @@ ellipse { stroke: currentColor }
   padding-left: 3px;
   letter-spacing: -0.05em;
 }
+
+.sum { font-size: 0.9rem }

@@ -43,5 +43,7 @@ pub view Marking(unit: Unit, bpm: Int) {
 }
 
 pub view TimeSignature(meter: Meter) {
-  <span class="signature"><span>{meter.top()}</span><span>"{meter.note}"</span></span>
+  <span class="signature">
+    <span class.sum={meter.top().has('+')}>{meter.top()}</span><span>"{meter.note}"</span>
+  </span>
 }
