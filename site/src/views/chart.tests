@@ -40,3 +40,9 @@ test "a printout has the whole chart and nothing else, whether or not it's open"
   expect tab.texts(css(".chart .mark")).size == 80
   expect tab.texts(css("h2, button")) == ["Test piece"]
 }
+
+test "a mark in the middle of a rit. has the tempo that's been reached" {
+  tab = open_piece("2/4 quarter=120 glide, [A], quarter=40")
+  tab.click("Chart")
+  expect tab.texts(css("dialog tbody tr", showing: ":")) == ["A 0:01.1 2 1 2/4 = 80 2 bars"]
+}

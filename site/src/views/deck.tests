@@ -1,6 +1,7 @@
 import test_tabs { css, open_tab, wait }
 import ../state/listener { FakeSpeaker, heard }
 import ../state/speaker { Speaker }
+import ./gestures { open_piece }
 
 with test_tabs, Speaker = FakeSpeaker {}
 
@@ -70,4 +71,11 @@ test "the beat flashes in a browser that has no sound" {
   wait(1s)
   expect tab.texts(css(".lit")) == ["2"]
   expect tab.has_text(css(".toast"), "the beat only flashes")
+}
+
+test "the readout follows a rit. from beat to beat" {
+  tab = open_piece("2/4 quarter=120 glide, quarter=40")
+  tab.click("Play")
+  wait(2s)
+  expect tab.texts(css(".readout, .lit")) == ["2", "Bar 1, pass 1 2/4 = 80"]
 }

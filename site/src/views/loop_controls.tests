@@ -86,3 +86,12 @@ test "settings are kept, and a speed that's out of range isn't taken" {
   expect tab.texts(css(".ladder button")) == ["50", "80", "100"]
   expect Speaker.set_volume.calls.last()?.args.percent == 30
 }
+
+test "a new goal starts the climb again, so that the speed never leaps" {
+  tab = practicing_c()
+  tab.click("100% speed")
+  tab.type("Goal %", "120")
+  tab.press("enter")
+  expect tab.texts(css(".ladder button")) == ["50", "80", "110", "120"]
+  expect speed(tab) == ["= 30", "50"]
+}

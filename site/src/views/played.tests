@@ -49,3 +49,9 @@ test "the bar that's being played is joined to its written bar" {
   tab.click("Ends here")
   expect tab.texts(css(".ruler .now")) == ["1"]
 }
+
+test "a pass has the same color on both tracks and on its ribbon" {
+  tab = open_piece("-, |: :|")
+  expect tab.texts(css("#lane [data-pass='2']")) == ["2 2nd"]
+  expect tab.count(css("#bar-2 [data-pass='2'], .ribbon[data-pass='2']")) == 2
+}

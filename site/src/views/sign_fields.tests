@@ -63,3 +63,14 @@ test "a loop is dropped when the order changes, and isn't left on other bars" {
   tab.click("Undo")
   expect looped(tab) == "Loop bar 19 (pass 3) to bar 24 (pass 1)"
 }
+
+test "with several bars selected, each sign goes at the end where it belongs" {
+  tab = open_piece("-, -, -")
+  select(tab, 2)
+  tab.press("shift+right")
+  for sign in ["Segno", "Coda", "To Coda", "Fine"] { tab.click(role(:button, sign)) }
+  tab.type("Jump", "D.C.")
+  expect tab.count(css("#bar-2 .sign")) == 2
+  expect tab.texts(css("#bar-2, #bar-3")) == ["2", "3 Fine, To Coda, D.C."]
+  expect tab.count(css(".inspector [aria-pressed=true]")) == 4
+}
