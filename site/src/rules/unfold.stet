@@ -36,6 +36,17 @@ pub fn unfold(bars: [Bar]) -> List<Place> {
   claim if never_ends(bars) { fails }
   claim if fails :endless(_) { never_ends(bars) }
 
+  // Each of the other refusals is true too.
+  claim if fails :too_long { place_after(bars, max_played_bars) is not none }
+  claim if fails :nothing_played { place_after(bars, 0) is none }
+  claim if fails :no_coda(at) {
+    at < bars.size and bars[at].has_to_coda and find_coda(bars, at) is none
+  }
+
+  claim if fails :no_target(at) {
+    at < bars.size and bars[at].jump is some(jump) and find_target(bars, at, jump.target) is none
+  }
+
   if lost_sign(bars) is some(refusal) { fail refusal }
   var places = List<Place>(), next = first_place(bars)
   while next is some(place) {
@@ -91,8 +102,6 @@ proof fn goes_round(bars: [Bar], earlier: Int, later: Int, played: Int) {
   require every i in 0..later { place_after(bars, i) is not none }
   claim place_after(bars, played) is not none
   decreases max(played, 0)
-
-  prove place_after(bars, 0) is not none
 
   if played >= later {
     stays_in_step(bars, earlier, later, played - later)
