@@ -78,8 +78,11 @@ pub fn next_beat(performance: Performance, plan: Plan, beat: Beat) -> Beat? {
       and next.bar == (if ends_bar and beat.count_in == 0 { beat.bar + 1 } else { beat.bar })
   }
 
+  // A later lap has the whole count-in if the plan asks for one before every lap, and otherwise
+  // none.
   claim if result is some(next) and ends_lap {
-    next.bar == plan.span.first and (next.count_in == plan.count_in or not plan.counts_every_lap)
+    next.bar == plan.span.first
+      and next.count_in == (if plan.counts_every_lap { plan.count_in } else { 0 })
   }
 
   var next = Beat { ..beat, index: 0, start: beat.end() }
