@@ -1,7 +1,7 @@
 // Gives the beats to click, one after another: a count-in, a passage, and then perhaps the same
 // again a little faster.
 import ./performance { Performance }
-import ./pulse { meter_at, tempo_at }
+import ./pulse { is_under_glide, meter_at, pulse_at, tempo_at }
 import ./ramp { Ramp }
 import ./score { Span }
 import ./tempo { Speed, at_speed, duration }
@@ -29,7 +29,8 @@ pub fn Beat.end(self) -> Int { @start + @length }
 pub fn Beat.is_count_in(self) -> Bool { @count_in > 0 }
 
 // Every beat that's given out has the meter and tempo that are written for its bar, at its lap's
-// speed. For a count-in, that bar is the first of the passage.
+// speed. For a count-in, that bar is the first of the passage. Only a written rit. or accel. moves
+// the tempo, and then a count-in holds the one that has been reached at the bar's first beat.
 spec fn is_in_time(performance: Performance, plan: Plan, beat: Beat) -> Bool {
   if not (plan.span.first <= beat.bar <= plan.span.last < performance.played.size) { return false }
   if beat.count_in > 0 and beat.bar != plan.span.first { return false }
@@ -37,9 +38,10 @@ spec fn is_in_time(performance: Performance, plan: Plan, beat: Beat) -> Bool {
   bar = performance.played[beat.bar]
   meter = meter_at(performance.bars, bar.written)
   tempo = tempo_at(performance.bars, bar.written)
+  pulse = pulse_at(performance.bars, bar.written)
   beat.index < meter.beats.size
-    and (bar.pulse.glide is not none or beat.bpm == tempo.bpm)
-    and (beat.count_in == 0 or beat.bpm == bar.pulse.bpm(0))
+    and (is_under_glide(performance.bars, bar.written) or beat.bpm == tempo.bpm)
+    and beat.bpm == pulse.bpm(if beat.count_in > 0 { 0 } else { beat.index })
     and beat.speed == plan.ramp.speed(beat.lap)
     and beat.bpm > 0
     and beat.length

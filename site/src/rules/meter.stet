@@ -39,9 +39,17 @@ pub fn Meter.top(self) -> Text {
 pub fn Meter.text(self) -> Text { "{@top()}/{@note}" }
 
 // How long one of the beats is, in sixteenth notes.
-pub fn Meter.sixteenths_in(self, beat: Int) -> Int { @beats[beat] * (16 / @note) }
+pub fn Meter.sixteenths_in(self, beat: Int) -> Int {
+  require 0 <= beat < @beats.size
+  claim result * @note == @beats[beat] * 16
+
+  @beats[beat] * (16 / @note)
+}
 
 pub fn Meter.sixteenths_before(self, beat: Int) -> Int {
+  require 0 <= beat <= @beats.size
+  claim result >= beat
+
   @beats[..beat].sum(notes => Int(notes)) * (16 / @note)
 }
 

@@ -32,6 +32,7 @@ pub type Performance { pub readonly bars: List<Bar>, pub readonly played: List<P
   // However a bar is reached, it has the meter and tempo that are written for it.
   claim every bar in @played { bar.pulse.meter == meter_at(@bars, bar.written) }
   claim every bar in @played { bar.pulse.tempo == tempo_at(@bars, bar.written) }
+  claim every bar in @played { bar.pulse == pulse_at(@bars, bar.written) }
   // Each bar starts just as the one before it ends.
   claim @played[0].start == 0
   claim every i in 1..@played.size { @played[i].start == @played[i - 1].end() }

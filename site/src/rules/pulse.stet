@@ -8,7 +8,9 @@ import ./tempo { Tempo, duration, moderate }
 pub data Glide { goal: Tempo, done: Int, length: Int }
 
 // In a glide, `tempo` is the one that it set out from.
-pub data Pulse { meter: Meter, tempo: Tempo, glide: Glide? = none }
+pub type Pulse { pub readonly meter: Meter, pub readonly tempo: Tempo, pub readonly glide: Glide? }
+  // The whole bar is within its glide.
+  claim if @glide is some(glide) { 0 <= glide.done <= glide.length - @meter.sixteenths() }
 
 pub fn meter_at(bars: [Bar], at: Size) -> Meter {
   require at < bars.size
@@ -17,6 +19,8 @@ pub fn meter_at(bars: [Bar], at: Size) -> Meter {
       result == written
     }
   }
+
+  claim if every i in 0..=at { bars[i].meter is none } { result == common_time }
 
   change = bars[..at + 1].find_last_where(bar => bar.meter is not none) else 0
   bars[change].meter else common_time
@@ -30,6 +34,8 @@ pub fn tempo_at(bars: [Bar], at: Size) -> Tempo {
     }
   }
 
+  claim if every i in 0..=at { bars[i].tempo is none } { result == moderate }
+
   bars[last_tempo_change(bars, at)].tempo else moderate
 }
 
@@ -37,11 +43,61 @@ fn last_tempo_change(bars: [Bar], at: Size) -> Size {
   bars[..at + 1].find_last_where(bar => bar.tempo is not none) else 0
 }
 
-// A glide that has no later tempo to head for does nothing.
+// A rit. or an accel. is written at or before this bar, and no tempo has put an end to it.
+pub spec fn is_under_glide(bars: [Bar], at: Size) -> Bool {
+  at < bars.size and any start in 0..=at {
+    bars[start].starts_glide and every i in start + 1..=at { bars[i].tempo is none }
+  }
+}
+
+// A glide runs from its sign up to the next tempo. A second sign on the way doesn't start it again.
+spec fn glides_between(bars: [Bar], start: Size, end: Size) -> Bool {
+  start < end < bars.size
+    and bars[start].starts_glide
+    and (start == 0 or bars[start].tempo is not none or not is_under_glide(bars, start - 1))
+    and bars[end].tempo is not none
+    and every i in start + 1..end { bars[i].tempo is none }
+}
+
+// How many sixteenth notes are written before this bar.
+spec fn sixteenths_before(bars: [Bar], at: Size) -> Int {
+  require at <= bars.size
+
+  if at == 0 {
+    0
+  } else {
+    sixteenths_before(bars, at - 1) + meter_at(bars, at - 1).sixteenths()
+  }
+}
+
 fn glide_at(bars: [Bar], at: Size) -> Glide? {
+  require at < bars.size
+
+  // A bar glides just when that's written. With no later tempo to head for, the sign does nothing.
+  spec has_goal = any end in at + 1..bars.size { bars[end].tempo is not none }
+  claim (result is not none) == (is_under_glide(bars, at) and has_goal)
+
+  // It heads for the next tempo, and is measured over the written bars on the way there.
+  claim every start in 0..=at {
+    every end in at + 1..bars.size {
+      if glides_between(bars, start, end) {
+        result is some(glide)
+          and bars[end].tempo == glide.goal
+          and glide.done == sixteenths_before(bars, at) - sixteenths_before(bars, start)
+          and glide.length == sixteenths_before(bars, end) - sixteenths_before(bars, start)
+      }
+    }
+  }
+
+  claim if result is some(glide) {
+    0 <= glide.done <= glide.length - meter_at(bars, at).sixteenths()
+  }
+
   since = last_tempo_change(bars, at)
   start = since + try bars[since..at + 1].find_where(bar => bar.starts_glide)
   end = at + 1 + try bars[at + 1..].find_where(bar => bar.tempo is not none)
+  proof notes_add_up(bars, start, at)
+  proof notes_add_up(bars, at + 1, end)
   Glide {
     goal: try bars[end].tempo,
     done: sixteenths_between(bars, start, at),
@@ -50,9 +106,16 @@ fn glide_at(bars: [Bar], at: Size) -> Glide? {
 }
 
 fn sixteenths_between(bars: [Bar], start: Size, end: Size) -> Int {
+  require start <= end < bars.size
+  claim result == sixteenths_before(bars, end) - sixteenths_before(bars, start)
+
   var bar_length = meter_at(bars, start).sixteenths(), total = 0
-  for bar in bars[start..end] {
-    bar_length = bar.meter?.sixteenths() else bar_length
+  for at in start..end {
+    invariant bar_length == meter_at(bars, max(at - 1, start)).sixteenths()
+    invariant total == sixteenths_before(bars, at) - sixteenths_before(bars, start)
+
+    proof meter_carries_on(bars, at)
+    bar_length = bars[at].meter?.sixteenths() else bar_length
     total += bar_length
   }
 
@@ -60,21 +123,45 @@ fn sixteenths_between(bars: [Bar], start: Size, end: Size) -> Int {
 }
 
 pub fn pulse_at(bars: [Bar], at: Size) -> Pulse {
+  require at < bars.size
+  claim result.meter == meter_at(bars, at) and result.tempo == tempo_at(bars, at)
+  claim result.glide == glide_at(bars, at)
+
   Pulse { meter: meter_at(bars, at), tempo: tempo_at(bars, at), glide: glide_at(bars, at) }
 }
 
 // The tempo that a glide is heading for, in the notes that this bar's marking counts.
 pub fn Pulse.goal_bpm(self) -> Int {
+  claim if @glide is some(glide) {
+    0
+      <= glide.goal.bpm * glide.goal.unit.sixteenths - result * @tempo.unit.sixteenths
+      < @tempo.unit.sixteenths
+  }
+
   glide = @glide else return @tempo.bpm
   glide.goal.bpm * glide.goal.unit.sixteenths / @tempo.unit.sixteenths
 }
 
 // The tempo of one beat. A glide changes it evenly, by whole numbers.
 pub fn Pulse.bpm(self, beat: Int) -> Int {
+  require 0 <= beat < @meter.beats.size
   claim if @glide is none { result == @tempo.bpm }
+
+  // To within one beat a minute, it has gone as much of the way as it has used of its notes.
+  claim if @glide is some(glide) {
+    used = glide.done + @meter.sixteenths_before(beat)
+    error = (result - @tempo.bpm) * glide.length - (@goal_bpm() - @tempo.bpm) * used
+    -glide.length < error < glide.length
+  }
+
+  // A glide never takes the band outside the two tempos that it joins, or to a standstill.
+  claim min(@tempo.bpm, @goal_bpm()) <= result <= max(@tempo.bpm, @goal_bpm())
+  claim result > 0
 
   glide = @glide else return @tempo.bpm
   done = glide.done + @meter.sixteenths_before(beat)
+  prove @meter.sixteenths_before(beat) < @meter.sixteenths()
+  proof is_part_of_the_way(@goal_bpm() - @tempo.bpm, done, glide.length)
   @tempo.bpm + (@goal_bpm() - @tempo.bpm) * done / glide.length
 }
 
@@ -87,4 +174,22 @@ pub fn Pulse.bar_length(self) -> Int {
   for beat in 0..@meter.beats.size { length += @beat_length(beat) }
 
   length
+}
+
+proof fn is_part_of_the_way(change: Int, used: Int, length: Int) {
+  require 0 <= used < length
+  claim min(change, 0) <= change * used / length <= max(change, 0)
+}
+
+proof fn meter_carries_on(bars: [Bar], at: Size) {
+  require at < bars.size
+  claim meter_at(bars, at)
+    == (bars[at].meter else if at == 0 { common_time } else { meter_at(bars, at - 1) })
+}
+
+proof fn notes_add_up(bars: [Bar], earlier: Size, later: Size) {
+  require earlier <= later <= bars.size
+  claim sixteenths_before(bars, earlier) <= sixteenths_before(bars, later)
+
+  if earlier < later { notes_add_up(bars, earlier, later - 1) }
 }
