@@ -113,3 +113,32 @@ fn timed(performance: Performance, plan: Plan, beat: Beat) -> Beat {
   written_length = duration(pulse.meter.sixteenths_in(beat.index), bpm, pulse.tempo.unit)
   Beat { ..beat, bpm, speed, length: at_speed(written_length, speed) }
 }
+
+// The beat falls where the chart says, on a clock that read `origin` at the top of the piece.
+spec fn agrees_with_chart(performance: Performance, beat: Beat, origin: Int) -> Bool {
+  bar = performance.played.get(beat.bar) else return false
+  beat.index < bar.pulse.meter.beats.size
+    and beat.start - origin == bar.start + bar.pulse.time_before(beat.index)
+}
+
+// At full speed, the clicks never drift from the chart: if one beat of a lap agrees with it, so
+// does the next. So every downbeat comes just at its bar's `start`, which is the time of its mark.
+pub proof fn keeps_to_the_chart(performance: Performance, plan: Plan, beat: Beat, origin: Int) {
+  require is_in_time(performance, plan, beat) and beat.count_in == 0 and beat.speed == 100
+  require agrees_with_chart(performance, beat, origin)
+  claim if next_beat(performance, plan, beat) is some(next) and next.lap == beat.lap {
+    next.count_in == 0
+      and next.speed == 100
+      and agrees_with_chart(performance, next, origin)
+      and (next.index > 0 or next.start - origin == performance.played[next.bar].start)
+  }
+
+  bar = performance.played[beat.bar]
+  prove bar.pulse == pulse_at(performance.bars, bar.written)
+  prove beat.bpm == bar.pulse.bpm(beat.index)
+  prove beat.length == bar.pulse.time_before(beat.index + 1) - bar.pulse.time_before(beat.index)
+  prove bar.length == bar.pulse.time_before(bar.pulse.meter.beats.size)
+  if beat.bar < plan.span.last {
+    prove performance.played[beat.bar + 1].start == bar.start + bar.length
+  }
+}

@@ -33,7 +33,8 @@ pub type Performance { pub readonly bars: List<Bar>, pub readonly played: List<P
   claim every bar in @played { bar.pulse.meter == meter_at(@bars, bar.written) }
   claim every bar in @played { bar.pulse.tempo == tempo_at(@bars, bar.written) }
   claim every bar in @played { bar.pulse == pulse_at(@bars, bar.written) }
-  // Each bar starts just as the one before it ends.
+  // Each bar lasts as long as its beats do, and starts just as the one before it ends.
+  claim every bar in @played { bar.length == bar.pulse.bar_length() }
   claim @played[0].start == 0
   claim every i in 1..@played.size { @played[i].start == @played[i - 1].end() }
 

@@ -5,7 +5,7 @@ import ./score { Bar }
 import ./tempo { Tempo, duration, moderate }
 
 // A rit. or an accel. that's `length` sixteenth notes long, of which `done` are before this bar.
-pub data Glide { goal: Tempo, done: Int, length: Int }
+pub data Glide { goal: Tempo, done: u32, length: u32 }
 
 // In a glide, `tempo` is the one that it set out from.
 pub type Pulse { pub readonly meter: Meter, pub readonly tempo: Tempo, pub readonly glide: Glide? }
@@ -100,8 +100,8 @@ fn glide_at(bars: [Bar], at: Size) -> Glide? {
   proof notes_add_up(bars, at + 1, end)
   Glide {
     goal: try bars[end].tempo,
-    done: sixteenths_between(bars, start, at),
-    length: sixteenths_between(bars, start, end),
+    done: u32(sixteenths_between(bars, start, at)),
+    length: u32(sixteenths_between(bars, start, end)),
   }
 }
 
@@ -157,6 +157,7 @@ pub fn Pulse.bpm(self, beat: Int) -> Int {
   // A glide never takes the band outside the two tempos that it joins, or to a standstill.
   claim min(@tempo.bpm, @goal_bpm()) <= result <= max(@tempo.bpm, @goal_bpm())
   claim result > 0
+  claim never panics
 
   glide = @glide else return @tempo.bpm
   done = glide.done + @meter.sixteenths_before(beat)
@@ -169,9 +170,34 @@ pub fn Pulse.beat_length(self, beat: Int) -> Int {
   duration(@meter.sixteenths_in(beat), @bpm(beat), @tempo.unit)
 }
 
+// How long the bar's first few beats last together, each at its own tempo.
+pub spec fn Pulse.time_before(self, beat: Int) -> Int {
+  require 0 <= beat <= @meter.beats.size
+
+  if beat == 0 { return 0 }
+  @time_before(beat - 1) + duration(@meter.sixteenths_in(beat - 1), @bpm(beat - 1), @tempo.unit)
+}
+
 pub fn Pulse.bar_length(self) -> Int {
+  claim result == @time_before(@meter.beats.size)
+
+  // A steady bar lasts as long as its notes do, less under a microsecond of rounding for each beat.
+  spec in_a_minute = @tempo.bpm * @tempo.unit.sixteenths
+  claim if @glide is none {
+    0 <= 60_000_000 * @meter.sixteenths() - result * in_a_minute <= @meter.beats.size * in_a_minute
+  }
+
+  claim result > 0
+
   var length = 0
-  for beat in 0..@meter.beats.size { length += @beat_length(beat) }
+  for beat in 0..@meter.beats.size {
+    invariant length == @time_before(beat) and length >= beat
+    invariant if @glide is none {
+      0 <= 60_000_000 * @meter.sixteenths_before(beat) - length * in_a_minute <= beat * in_a_minute
+    }
+
+    length += @beat_length(beat)
+  }
 
   length
 }

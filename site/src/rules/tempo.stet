@@ -25,11 +25,18 @@ pub const moderate = Tempo { bpm: 120 }
 pub fn duration(sixteenths: Int, bpm: Int, unit: Unit) -> Int {
   require bpm > 0
 
+  // It's their share of a minute, rounded down to a microsecond.
+  spec in_a_minute = bpm * unit.sixteenths
+  claim if sixteenths >= 0 {
+    0 <= 60_000_000 * sixteenths - result * in_a_minute < in_a_minute
+  }
+
   minute * sixteenths / (bpm * unit.sixteenths)
 }
 
 pub fn at_speed(written_length: Int, speed: Speed) -> Int {
   claim if speed == full_speed { result == written_length }
+  claim if written_length >= 0 { 0 <= written_length * 100 - result * speed < speed }
 
   written_length * full_speed / speed
 }
