@@ -1,4 +1,5 @@
 import ./shorthand { bars_of }
+import ./tangles { tangled_bars }
 
 // The tempo of every beat, with a line between bars.
 fn tempos(written: Str) -> Text {
@@ -29,4 +30,43 @@ test "an eighth note keeps its length through a change of meter" {
   bars = bars_of("4/4 quarter=60, 6/8, 2+2+3/8")
   expect [0, 1, 2].map(at => pulse_at(bars, at).bar_length()) == [4_000_000, 3_000_000, 3_500_000]
   expect pulse_at(bars, 2).beat_length(2) == 1_500_000
+}
+
+// A plain model, which reads the piece once from the top. It lays out every sixteenth note's tempo,
+// and goes back over a glide when it gets to the end of one.
+fn modeled_tempos(bars: [Bar]) -> List<List<Int>> {
+  var meter = Meter { beats: [1, 1, 1, 1], note: 4 }, tempo = Tempo { bpm: 120 }
+  var notes = List<Int>(), beats = List<List<Int>>()
+  var glide_start: Int? = none
+  for bar in bars {
+    if bar.tempo is some(next) {
+      if glide_start.take() is some(start) {
+        change = next.bpm * next.unit.sixteenths / tempo.unit.sixteenths - tempo.bpm
+        length = notes.size - start
+        for done in 0..length { notes[start + done] += change * done / length }
+      }
+
+      tempo = next
+    }
+
+    if bar.meter is some(next) { meter = next }
+    if bar.starts_glide and glide_start is none { glide_start = notes.size }
+    var starts = List<Int>()
+    for count in meter.beats {
+      starts.push(notes.size)
+      notes.grow_by(count * 16 / meter.note, tempo.bpm)
+    }
+
+    beats.push(starts)
+  }
+
+  beats.map(starts => starts.map(start => notes[start]))
+}
+
+test "every beat has the tempo that a plain model gives it" (seed: u64) {
+  bars = tangled_bars(seed)
+  for at, expected in modeled_tempos(bars) {
+    pulse = pulse_at(bars, at)
+    expect List.filled_by(pulse.meter.beats.size, beat => pulse.bpm(beat)) == expected
+  }
 }

@@ -1,4 +1,7 @@
-import test_tabs { css, open_tab }
+import test_tabs { css, open_tab, wait }
+import ../rules/tempo { clock_text }
+import ../state/listener { FakeSpeaker }
+import ../state/speaker { Speaker }
 import ./gestures { open_piece }
 
 with test_tabs
@@ -45,4 +48,21 @@ test "a mark in the middle of a rit. has the tempo that's been reached" {
   tab = open_piece("2/4 quarter=120 glide, [A], quarter=40")
   tab.click("Chart")
   expect tab.texts(css("dialog tbody tr", showing: ":")) == ["A 0:01.1 2 1 2/4 = 80 2 bars"]
+}
+
+// This covers what lies between the proved rules and the band: the plan, the player and the cells.
+test "each mark's downbeat is clicked at the time on the chart" with Speaker = FakeSpeaker {} {
+  tab = open_piece(
+    "[A] segno |: 2+2+3/8 quarter=97 glide, [B] 1. 5/16 :|, [C] 2. half=31 to-coda, [D] 6/8 DS al-coda, [E] coda"
+  )
+  tab.click("Play")
+  tab.hide()
+  wait(30s)
+  tab.show()
+  downbeats =
+    Speaker.click.calls.filter(call => call.args.tone == :downbeat).map(call => call.args.time)
+  tab.click("Chart")
+  expect downbeats.size == 8
+  expect tab.texts(css("dialog tbody tr > :nth-child(2)"))
+    == downbeats.map(time => clock_text(time - downbeats[0]))
 }
