@@ -1,7 +1,7 @@
 // A piece as it's played: every bar in order, with its pass, its pulse and its time.
 import ./passes { number_passes }
 import ./pulse { Pulse, meter_at, pulse_at, tempo_at }
-import ./route { Arrival }
+import ./route { Arrival, Place }
 import ./score { Bar, Span }
 import ./unfold { place_after, unfold }
 
@@ -19,7 +19,9 @@ pub type Performance { pub readonly bars: List<Bar>, pub readonly played: List<P
   // It follows the signs from the first bar to the end, and it does end.
   claim @played.size >= 1 and place_after(@bars, @played.size) is none
   claim every i, bar in @played {
-    place_after(@bars, i) is some(place) and place.bar == bar.written
+    place_after(@bars, i) is some(place)
+      and place.bar == bar.written
+      and place.arrival == bar.arrival
   }
   // Each played bar is one written bar on one numbered pass, and no two are the same.
   claim every bar in @played { bar.written < @bars.size and bar.pass >= 1 }
@@ -29,6 +31,7 @@ pub type Performance { pub readonly bars: List<Bar>, pub readonly played: List<P
         or @played[earlier].pass < @played[later].pass
     }
   }
+  claim every at in 0..@played.size { has_its_pass(@bars, @played, at) }
   // However a bar is reached, it has the meter and tempo that are written for it.
   claim every bar in @played { bar.pulse.meter == meter_at(@bars, bar.written) }
   claim every bar in @played { bar.pulse.tempo == tempo_at(@bars, bar.written) }
@@ -38,6 +41,22 @@ pub type Performance { pub readonly bars: List<Bar>, pub readonly played: List<P
   claim @played[0].start == 0
   claim every i in 1..@played.size { @played[i].start == @played[i - 1].end() }
 
+// A bar's pass is how many times it has been played. Under an ending, it's the pass of the bar that
+// was played just before, or one more than its own last pass if that's higher.
+spec fn has_its_pass(bars: [Bar], played: [PlayedBar], at: Size) -> Bool {
+  bar = played.get(at) else return false
+  written = bars.get(bar.written) else return false
+  if written.ending.is_empty() {
+    return bar.pass == 1 + played[..at].count(other => other.written == bar.written)
+  }
+
+  lead_in = if at == 0 { 1 } else { played[at - 1].pass }
+  bar.pass == lead_in
+    or bar.pass > lead_in and any earlier in 0..at {
+      played[earlier].written == bar.written and bar.pass == played[earlier].pass + 1
+    }
+}
+
 pub fn perform(bars: [Bar]) -> Performance {
   claim if succeeds { result.bars == bars }
 
@@ -45,6 +64,11 @@ pub fn perform(bars: [Bar]) -> Performance {
   passes = number_passes(bars, places)
   var played = List<PlayedBar>()
   for at, place in places {
+    invariant played.size == at
+    invariant every i, bar in played {
+      bar.written == places[i].bar and bar.arrival == places[i].arrival and bar.pass == passes[i]
+    }
+
     pulse = pulse_at(bars, place.bar)
     start = played.last()?.end() else 0
     length = pulse.bar_length()
@@ -58,7 +82,21 @@ pub fn perform(bars: [Bar]) -> Performance {
     })
   }
 
+  prove every at in 0..played.size { has_its_pass(bars, played, at) } by {
+    counts_agree(places[..at], played[..at], played[at].written)
+  }
+
   Performance { bars, played }
+}
+
+proof fn counts_agree(places: [Place], played: [PlayedBar], written: Size) {
+  require places.size == played.size and every i, bar in played { bar.written == places[i].bar }
+  claim played.count(other => other.written == written)
+    == places.count(other => other.bar == written)
+
+  if places.size > 0 {
+    counts_agree(places[..places.size - 1], played[..places.size - 1], written)
+  }
 }
 
 pub fn PlayedBar.end(self) -> Int { @start + @length }
