@@ -15,6 +15,8 @@ test "an endless piece is blamed on the jump that it never gets past" {
   expect said_of("to-coda, DC al-coda, coda, DC al-fine")
     == "The jump in bar 4 would repeat forever. "
       + "D.C. al Fine goes back to bar 1, but no Fine stops it, so it comes round to bar 4 again."
+  expect said_of("to-coda, segno, DC al-coda, coda, DS al-coda")
+    .starts_with("The jump in bar 5 would")
   expect said_of("to-coda, coda, DC al-coda").contains("its coda doesn't lead past the jump")
   expect said_of("-, DC al-coda, coda").contains("no To Coda leads out")
 }

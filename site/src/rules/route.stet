@@ -15,13 +15,16 @@ pub data Place {
   seeks_coda: Bool = false,
   // After a jump, the sections before this bar are played only for their last round.
   repeats_from: Size = 0,
-  // The one-time jumps before this bar are used up.
-  jumps_from: Size = 0,
+  // The bars whose jumps have been taken. Each is listed once, so a route that circles repeats a
+  // place.
+  taken_jumps: List<Size> = [],
 }
 
 // This is none if every bar is under an ending that never comes up.
 pub fn first_place(bars: [Bar]) -> Place? {
-  claim if result is some(first) { first.bar < bars.size }
+  claim if result is some(first) {
+    first.bar < bars.size and first.arrival != :jump and first.taken_jumps.is_empty()
+  }
 
   if bars.is_empty() { none } else { skip_endings(bars, Place {}) }
 }
@@ -30,6 +33,39 @@ pub fn first_place(bars: [Bar]) -> Place? {
 pub fn next_place(bars: [Bar], place: Place) -> Place? {
   require place.bar < bars.size
   claim if result is some(next) { next.bar < bars.size }
+
+  // The band is sent back only by a sign in this bar, and a jump lands on its target.
+  claim if result is some(next) and next.bar <= place.bar {
+    next.arrival == :jump or next.arrival == :repeat and bars[place.bar].closes_repeat is not none
+  }
+
+  claim if result is some(next) and next.arrival == :jump {
+    bars[place.bar].jump is some(jump)
+      and find_target(bars, place.bar, jump.target) == next.bar
+      and (jump.goal != :once or not place.taken_jumps.has(place.bar))
+  }
+
+  // A jump counts as taken from when it's taken, and no sooner.
+  claim if result is some(next) {
+    every at: Size {
+      next.taken_jumps.has(at)
+        == (place.taken_jumps.has(at) or at == place.bar and next.arrival == :jump)
+    }
+  }
+
+  // On its bar's last round, the band reads on past a jump only if it's a plain one that they've
+  // taken.
+  claim if result is some(next)
+      and next.arrival is :onward | :ending
+      and bars[place.bar].jump is some(jump) {
+    place.round < (bars[place.bar].ending.max() else section_at(bars, place.bar).rounds)
+      or jump.goal == :once and place.taken_jumps.has(place.bar)
+  }
+
+  // No bar is left out, unless it's under an ending or a To Coda leaps over it.
+  claim if result is some(next) and not (place.seeks_coda and bars[place.bar].has_to_coda) {
+    every skipped in place.bar + 1..next.bar { bars[skipped].is_ending() }
+  }
 
   bar = bars[place.bar]
   section = section_at(bars, place.bar)
@@ -48,27 +84,31 @@ pub fn next_place(bars: [Bar], place: Place) -> Place? {
   }
 
   if is_last_time and bar.jump is some(jump) {
-    if jump.goal != :once or place.bar >= place.jumps_from { return jump_back(bars, place, jump) }
+    if jump.goal != :once or not place.taken_jumps.has(place.bar) {
+      return jump_back(bars, place, jump)
+    }
   }
 
   skip_endings(bars, try move_on(bars, Place { ..place, arrival: :onward }))
 }
 
 fn jump_back(bars: [Bar], place: Place, jump: Jump) -> Place? {
+  var taken_jumps = place.taken_jumps
+  if not taken_jumps.has(place.bar) { taken_jumps.push(place.bar) }
   landing = Place {
     bar: try find_target(bars, place.bar, jump.target),
     arrival: :jump,
     seeks_fine: place.seeks_fine or jump.goal == :fine,
     seeks_coda: place.seeks_coda or jump.goal == :coda,
     repeats_from: if jump.takes_repeats { 0 } else { place.bar + 1 },
-    jumps_from: max(place.jumps_from, place.bar + 1),
+    taken_jumps,
   }
 
   land(bars, landing)
 }
 
 // A bar that's jumped to is always played, so landing in an ending picks that ending's round.
-fn land(bars: [Bar], place: Place) -> Place {
+fn land(bars: [Bar], take place: Place) -> Place {
   ending = bars[place.bar].ending
   own_round = if place.bar < place.repeats_from { ending.max() } else { ending.min() }
   Place { ..place, round: own_round else opening_round(bars, place) }
@@ -79,7 +119,7 @@ fn opening_round(bars: [Bar], place: Place) -> Int {
 }
 
 // Goes to the bar that's written next.
-fn move_on(bars: [Bar], place: Place) -> Place? {
+fn move_on(bars: [Bar], take place: Place) -> Place? {
   if place.bar + 1 >= bars.size { return none }
   next = Place { ..place, bar: place.bar + 1 }
   is_new_section = section_at(bars, next.bar).first == next.bar
@@ -87,9 +127,16 @@ fn move_on(bars: [Bar], place: Place) -> Place? {
 }
 
 // Passes over the endings that belong to other rounds.
-fn skip_endings(bars: [Bar], place: Place) -> Place? {
+fn skip_endings(bars: [Bar], take place: Place) -> Place? {
   require place.bar < bars.size
   claim if result is some(next) { next.bar < bars.size }
+  claim if result is some(next) {
+    next == Place { ..place, bar: next.bar, round: next.round, arrival: next.arrival }
+      and (next.arrival == place.arrival or place.arrival == :onward and next.arrival == :ending)
+      and next.bar >= place.bar
+      and every skipped in place.bar..next.bar { bars[skipped].is_ending() }
+  }
+
   decreases bars.size - place.bar
 
   bar = bars[place.bar]

@@ -43,6 +43,10 @@ test "a plain jump is taken once, to the nearest sign or mark" {
   expect order("-, segno DS, DC") == "1 2 2 3 1 2 3"
 }
 
+test "a plain jump that was leapt over is still taken when it's reached" {
+  expect order("to-coda, DC al-coda, segno, DS, coda, DS") == "1 2 1 5 6 3 4 3 4 5 6"
+}
+
 test "Fine and To Coda count only after a jump that names them" {
   expect order("-, fine, DC al-fine") == "1 2 3 1 2"
   expect order("-, fine to-coda, DC, coda") == "1 2 3 1 2 3 4"

@@ -23,6 +23,24 @@ pub spec fn never_ends(bars: [Bar]) -> Bool {
   every played: Int { place_after(bars, played) is not none }
 }
 
+// The player takes the jump in bar `at`, straight after the bar that has this position in the
+// route.
+pub spec fn takes_jump(bars: [Bar], at: Size, played: Int) -> Bool {
+  played >= 0
+    and place_after(bars, played) is some(place)
+    and place.bar == at
+    and place_after(bars, played + 1) is some(next)
+    and next.arrival == :jump
+}
+
+pub proof fn takes_a_plain_jump_once_at_most(bars: [Bar], at: Size, earlier: Int, later: Int) {
+  require at < bars.size and bars[at].jump is some(jump) and jump.goal == :once
+  require earlier < later and takes_jump(bars, at, earlier)
+  claim not takes_jump(bars, at, later)
+
+  stays_used_up(bars, at, earlier + 1, later)
+}
+
 pub fn unfold(bars: [Bar]) -> List<Place> {
   // The result is the whole of the route, so nothing is added, left out or cut short.
   claim if succeeds {
@@ -107,4 +125,14 @@ proof fn goes_round(bars: [Bar], earlier: Int, later: Int, played: Int) {
     stays_in_step(bars, earlier, later, played - later)
     goes_round(bars, earlier, later, played - later + earlier)
   }
+}
+
+proof fn stays_used_up(bars: [Bar], at: Size, earlier: Int, later: Int) {
+  require 0 <= earlier <= later
+  claim if place_after(bars, later) is some(now) {
+    place_after(bars, earlier) is some(before)
+      and (now.taken_jumps.has(at) or not before.taken_jumps.has(at))
+  }
+
+  if earlier < later { stays_used_up(bars, at, earlier, later - 1) }
 }
