@@ -1,6 +1,8 @@
 // How a player gets from one bar to the next. This file is the definition of what the signs mean.
-import ./score { Bar, Jump, find_coda, find_target }
+import ./score { Bar, Jump, find_coda, find_target, max_bars, max_times }
 import ./sections { section_at }
+
+part proofs/route
 
 // How a bar was reached. `ending` means that other endings were skipped on the way.
 pub type Arrival = onward | repeat | ending | jump | coda
@@ -20,11 +22,21 @@ pub data Place {
   taken_jumps: List<Size> = [],
 }
 
+pub spec fn has_only_plain_jumps(bars: [Bar]) -> Bool {
+  every bar in bars { bar.jump?.goal is none | some(:once) }
+}
+
 // This is none if every bar is under an ending that never comes up.
 pub fn first_place(bars: [Bar]) -> Place? {
   claim if result is some(first) {
     first.bar < bars.size and first.arrival != :jump and first.taken_jumps.is_empty()
   }
+
+  claim if result is some(first) {
+    not first.seeks_fine and not first.seeks_coda and first.round >= 1
+  }
+
+  claim never panics except ["deep recursion"]
 
   if bars.is_empty() { none } else { skip_endings(bars, Place {}) }
 }
@@ -33,6 +45,10 @@ pub fn first_place(bars: [Bar]) -> Place? {
 pub fn next_place(bars: [Bar], place: Place) -> Place? {
   require place.bar < bars.size
   claim if result is some(next) { next.bar < bars.size }
+
+  // A proof would take a call that doesn't return for the end of the piece.
+  claim never panics except ["deep recursion"]
+  claim terminates
 
   // The band is sent back only by a sign in this bar, and a jump lands on its target.
   claim if result is some(next) and next.bar <= place.bar {
@@ -135,6 +151,11 @@ fn skip_endings(bars: [Bar], take place: Place) -> Place? {
       and (next.arrival == place.arrival or place.arrival == :onward and next.arrival == :ending)
       and next.bar >= place.bar
       and every skipped in place.bar..next.bar { bars[skipped].is_ending() }
+  }
+
+  claim if result is some(next) {
+    (from, to) = (section_at(bars, place.bar).first, section_at(bars, next.bar).first)
+    from < to and next.round >= 1 or from == to and next.round == place.round
   }
 
   decreases bars.size - place.bar

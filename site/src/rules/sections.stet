@@ -1,6 +1,6 @@
 // Repeat signs and endings divide a piece into sections, each of which is played for some number of
 // rounds. A closing sign goes back to the start of its section, so repeats don't nest.
-import ./score { Bar }
+import ./score { Bar, max_times }
 
 pub data Section { first: Size, last: Size, rounds: Int }
 
@@ -18,6 +18,9 @@ fn rounds_called_for(bar: Bar) -> Int {
 pub fn section_at(bars: [Bar], at: Size) -> Section {
   require at < bars.size
   claim result.first <= at <= result.last < bars.size
+  claim result.first == 0 or is_boundary(bars[result.first - 1], bars[result.first])
+  claim every i in result.first + 1..=at { not is_boundary(bars[i - 1], bars[i]) }
+  claim 1 <= result.rounds <= max_times
 
   var first = at, last = at
   while first > 0 and not is_boundary(bars[first - 1], bars[first]) { first -= 1 }

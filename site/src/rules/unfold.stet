@@ -1,6 +1,9 @@
 // Unfolds the written bars into the order that they're played in, or refuses to.
-import ./route { Place, first_place, next_place }
-import ./score { Bar, find_coda, find_target }
+import ./route {
+  Place, first_place, gets_nearer_the_end, has_only_plain_jumps, most_bars_left, next_place,
+  plain_route_limit,
+}
+import ./score { Bar, find_coda, find_target, max_bars }
 
 pub const max_played_bars = 2000
 
@@ -39,6 +42,14 @@ pub proof fn takes_a_plain_jump_once_at_most(bars: [Bar], at: Size, earlier: Int
   claim not takes_jump(bars, at, later)
 
   stays_used_up(bars, at, earlier + 1, later)
+}
+
+// Repeats, endings and plain jumps always come to an end, however they're tangled.
+pub proof fn ends_without_al_fine_or_al_coda(bars: [Bar]) {
+  require bars.size <= max_bars and has_only_plain_jumps(bars)
+  claim not never_ends(bars)
+
+  runs_down(bars, plain_route_limit)
 }
 
 pub fn unfold(bars: [Bar]) -> List<Place> {
@@ -135,4 +146,20 @@ proof fn stays_used_up(bars: [Bar], at: Size, earlier: Int, later: Int) {
   }
 
   if earlier < later { stays_used_up(bars, at, earlier, later - 1) }
+}
+
+proof fn runs_down(bars: [Bar], played: Int) {
+  require bars.size <= max_bars and has_only_plain_jumps(bars) and played >= 0
+  claim if place_after(bars, played) is some(place) {
+    not place.seeks_coda
+      and place.round >= 1
+      and played + most_bars_left(bars, place) < plain_route_limit
+  }
+
+  if played > 0 {
+    runs_down(bars, played - 1)
+    if place_after(bars, played - 1) is some(place) and place_after(bars, played) is some(next) {
+      gets_nearer_the_end(bars, place, next)
+    }
+  }
 }

@@ -31,3 +31,7 @@ test "a piece may unfold to 2,000 bars, and no more" {
   expect unfold(bars_of(longest)).size == 2000
   expect unfold(bars_of("{longest}, -")) fails :too_long
 }
+
+test "an ending as long as the longest piece can be skipped" {
+  expect unfold(bars_of("-" + ", 2.".repeat(499))).size == 1
+}
