@@ -5,6 +5,8 @@ import ./route {
 }
 import ./score { Bar, find_coda, find_target, max_bars }
 
+part proofs/unfold
+
 pub const max_played_bars = 2000
 
 // `endless` holds the bars that would be played round and round, starting where a jump lands.
@@ -36,6 +38,33 @@ pub spec fn takes_jump(bars: [Bar], at: Size, played: Int) -> Bool {
     and next.arrival == :jump
 }
 
+// From this position on, the route is these bars in this order, and then the same again forever.
+spec fn circles_from(bars: [Bar], circuit: [Size], from: Int) -> Bool {
+  (every i, bar in circuit { place_after(bars, from + i)?.bar == bar }) and every ahead: Size {
+    place_after(bars, from + ahead) == place_after(bars, from + circuit.size + ahead)
+  }
+}
+
+// The jump in the circuit's last bar is taken on every lap of it.
+spec fn jumps_on_every_lap(bars: [Bar], circuit: [Size], from: Int) -> Bool {
+  last = circuit.last() else return false
+  every lap: Size {
+    takes_jump(bars, last, from + lap * circuit.size + circuit.size - 1)
+  }
+}
+
+// These are the bars that go round, and the last has an al Fine or an al Coda back to the first.
+pub spec fn is_circuit(bars: [Bar], circuit: [Size]) -> Bool {
+  last = circuit.last() else return false
+  last < bars.size
+    and bars[last].jump is some(jump)
+    and jump.goal != :once
+    and find_target(bars, last, jump.target) == circuit[0]
+    and any from in 0..max_played_bars {
+      circles_from(bars, circuit, from) and jumps_on_every_lap(bars, circuit, from)
+    }
+}
+
 pub proof fn takes_a_plain_jump_once_at_most(bars: [Bar], at: Size, earlier: Int, later: Int) {
   require at < bars.size and bars[at].jump is some(jump) and jump.goal == :once
   require earlier < later and takes_jump(bars, at, earlier)
@@ -64,6 +93,7 @@ pub fn unfold(bars: [Bar]) -> List<Place> {
   // A piece that would go on forever is refused, and no other is refused for that reason.
   claim if never_ends(bars) { fails }
   claim if fails :endless(_) { never_ends(bars) }
+  claim if fails :endless(circuit) { is_circuit(bars, circuit) }
 
   // Each of the other refusals is true too.
   claim if fails :too_long { place_after(bars, max_played_bars) is not none }
@@ -88,7 +118,9 @@ pub fn unfold(bars: [Bar]) -> List<Place> {
         goes_round(bars, earlier, places.size, played)
       }
 
-      fail Refusal.endless(places[earlier..].map(again => again.bar))
+      circuit = places[earlier..].map(again => again.bar)
+      proof comes_round(bars, circuit, earlier)
+      fail Refusal.endless(circuit)
     }
 
     if places.size == max_played_bars { fail Refusal.too_long }
@@ -113,53 +145,4 @@ fn lost_sign(bars: [Bar]) -> Refusal? {
   }
 
   none
-}
-
-// If the route is at the same place at two times, it stays in step with itself from then on.
-proof fn stays_in_step(bars: [Bar], earlier: Int, later: Int, ahead: Int) {
-  require 0 <= earlier < later and ahead >= 0
-  require place_after(bars, earlier) == place_after(bars, later)
-  claim place_after(bars, earlier + ahead) == place_after(bars, later + ahead)
-
-  if ahead > 0 { stays_in_step(bars, earlier, later, ahead - 1) }
-}
-
-// So every later place is one that it has been at before, and none of them is the end.
-proof fn goes_round(bars: [Bar], earlier: Int, later: Int, played: Int) {
-  require 0 <= earlier < later
-  require place_after(bars, earlier) == place_after(bars, later)
-  require every i in 0..later { place_after(bars, i) is not none }
-  claim place_after(bars, played) is not none
-  decreases max(played, 0)
-
-  if played >= later {
-    stays_in_step(bars, earlier, later, played - later)
-    goes_round(bars, earlier, later, played - later + earlier)
-  }
-}
-
-proof fn stays_used_up(bars: [Bar], at: Size, earlier: Int, later: Int) {
-  require 0 <= earlier <= later
-  claim if place_after(bars, later) is some(now) {
-    place_after(bars, earlier) is some(before)
-      and (now.taken_jumps.has(at) or not before.taken_jumps.has(at))
-  }
-
-  if earlier < later { stays_used_up(bars, at, earlier, later - 1) }
-}
-
-proof fn runs_down(bars: [Bar], played: Int) {
-  require bars.size <= max_bars and has_only_plain_jumps(bars) and played >= 0
-  claim if place_after(bars, played) is some(place) {
-    not place.seeks_coda
-      and place.round >= 1
-      and played + most_bars_left(bars, place) < plain_route_limit
-  }
-
-  if played > 0 {
-    runs_down(bars, played - 1)
-    if place_after(bars, played - 1) is some(place) and place_after(bars, played) is some(next) {
-      gets_nearer_the_end(bars, place, next)
-    }
-  }
 }
