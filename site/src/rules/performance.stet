@@ -3,7 +3,7 @@ import ./passes { number_passes }
 import ./pulse { Pulse, meter_at, pulse_at, tempo_at }
 import ./route { Arrival, Place }
 import ./score { Bar, Span }
-import ./unfold { place_after, unfold }
+import ./unfold { comes_round_in_time, has_lost_sign, is_circuit, is_playable, place_after, unfold }
 
 pub data PlayedBar {
   written: Size,
@@ -59,6 +59,9 @@ spec fn has_its_pass(bars: [Bar], played: [PlayedBar], at: Size) -> Bool {
 
 pub fn perform(bars: [Bar]) -> Performance {
   claim if succeeds { result.bars == bars }
+  claim succeeds == is_playable(bars)
+  claim if fails :endless(circuit) { is_circuit(bars, circuit) }
+  claim if comes_round_in_time(bars) and not has_lost_sign(bars) { fails :endless(_) }
 
   places = unfold(bars)
   passes = number_passes(bars, places)

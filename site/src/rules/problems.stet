@@ -1,15 +1,44 @@
 // Puts into words why a piece was refused, and what looks like a slip in one that wasn't.
-import ./performance { Performance }
+import ./performance { Performance, perform }
 import ./pulse { pulse_at }
 import ./route { Arrival }
 import ./score { Bar, Jump, Span }
 import ./sections { section_at }
-import ./unfold { Refusal, max_played_bars }
+import ./unfold {
+  Refusal, comes_round_in_time, has_lost_sign, is_circuit, is_playable, max_played_bars,
+}
 
 // `culprit` is the bar to blame, and `circuit` has the bars that would be played forever.
 pub data Explanation { title: Text, detail: Text, culprit: Size? = none, circuit: List<Size> = [] }
 
-pub fn explain(bars: [Bar], refusal: Refusal) -> Explanation {
+pub type Outcome = playable(Performance) | refused(Explanation)
+
+// This is what the page shows for a piece.
+pub fn outcome_of(bars: [Bar]) -> Outcome {
+  claim (result is :playable(_)) == is_playable(bars)
+  claim if result is :playable(performance) { performance.bars == bars }
+
+  // An endless jump is pointed out, and the bars that are shown in red are the ones at fault.
+  claim if comes_round_in_time(bars) and not has_lost_sign(bars) {
+    result is :refused(explanation) and not explanation.circuit.is_empty()
+  }
+
+  claim if result is :refused(explanation) and not explanation.circuit.is_empty() {
+    is_circuit(bars, explanation.circuit) and explanation.culprit == explanation.circuit.last()
+  }
+
+  :playable(perform(bars) catch refusal { return :refused(explain(bars, refusal)) })
+}
+
+fn explain(bars: [Bar], refusal: Refusal) -> Explanation {
+  claim if refusal is :endless(circuit) {
+    result.circuit == circuit and result.culprit == circuit.last()
+  } else {
+    result.circuit.is_empty()
+  }
+
+  claim if refusal is :no_target(at) | :no_coda(at) { result.culprit == at }
+
   match refusal {
     :endless(circuit) => explain_circuit(bars, circuit)
     :no_target(at) => Explanation {

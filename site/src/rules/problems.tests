@@ -1,4 +1,3 @@
-import ./performance { perform }
 import ./shorthand { bars_of }
 
 fn said_of(written: Str) -> Text {

@@ -65,6 +65,10 @@ pub fn Bar.is_ending(self) -> Bool { not @ending.is_empty() }
 pub fn find_target(bars: [Bar], from: Size, target: Target) -> Size? {
   require from < bars.size
   claim if result is some(landing) { landing <= from }
+  claim if result is some(landing) { is_target(bars, landing, target) }
+  claim every at in 0..=from {
+    if is_target(bars, at, target) { result is some(landing) and at <= landing }
+  }
 
   match target {
     :start => 0
@@ -73,9 +77,17 @@ pub fn find_target(bars: [Bar], from: Size, target: Target) -> Size? {
   }
 }
 
+spec fn is_target(bars: [Bar], at: Size, target: Target) -> Bool {
+  bar = bars.get(at) else return false
+  target == :start and at == 0
+    or target == :segno and bar.has_segno
+    or target is :mark(name) and bar.mark == name
+}
+
 // The bar that a To Coda leads to.
 pub fn find_coda(bars: [Bar], from: Size) -> Size? {
   claim if result is some(coda) { from < coda < bars.size and bars[coda].has_coda }
+  claim every at in from + 1..(result else bars.size) { not bars[at].has_coda }
 
   for at in from + 1..bars.size {
     if bars[at].has_coda { return at }

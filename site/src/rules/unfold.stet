@@ -65,6 +65,31 @@ pub spec fn is_circuit(bars: [Bar], circuit: [Size]) -> Bool {
     }
 }
 
+// Within the limit on played bars, a jump lands the player just where and how it has before.
+pub spec fn comes_round_in_time(bars: [Bar]) -> Bool {
+  any later in 0..=max_played_bars { lands_again(bars, later) }
+}
+
+spec fn lands_again(bars: [Bar], later: Int) -> Bool {
+  place_after(bars, later) is some(place)
+    and place.arrival == :jump
+    and any earlier in 0..later { place_after(bars, earlier) == place }
+}
+
+pub spec fn has_lost_sign(bars: [Bar]) -> Bool {
+  any at, bar in bars {
+    bar.has_to_coda and find_coda(bars, at) is none
+      or bar.jump is some(jump) and find_target(bars, at, jump.target) is none
+  }
+}
+
+// Every sign has somewhere to go, and the route ends after 1 to 2,000 bars.
+pub spec fn is_playable(bars: [Bar]) -> Bool {
+  not has_lost_sign(bars)
+    and place_after(bars, 0) is not none
+    and place_after(bars, max_played_bars) is none
+}
+
 pub proof fn takes_a_plain_jump_once_at_most(bars: [Bar], at: Size, earlier: Int, later: Int) {
   require at < bars.size and bars[at].jump is some(jump) and jump.goal == :once
   require earlier < later and takes_jump(bars, at, earlier)
@@ -94,6 +119,10 @@ pub fn unfold(bars: [Bar]) -> List<Place> {
   claim if never_ends(bars) { fails }
   claim if fails :endless(_) { never_ends(bars) }
   claim if fails :endless(circuit) { is_circuit(bars, circuit) }
+  claim if comes_round_in_time(bars) and not has_lost_sign(bars) { fails :endless(_) }
+
+  // A sound piece is never refused.
+  claim succeeds == is_playable(bars)
 
   // Each of the other refusals is true too.
   claim if fails :too_long { place_after(bars, max_played_bars) is not none }
@@ -111,6 +140,7 @@ pub fn unfold(bars: [Bar]) -> List<Place> {
   while next is some(place) {
     invariant next == place_after(bars, places.size) and places.size <= max_played_bars
     invariant every i, earlier in places { place_after(bars, i) == earlier }
+    invariant every i in 0..places.size { not lands_again(bars, i) }
 
     // A place decides all that follows it, so one that comes twice will keep coming.
     if place.arrival == :jump and places.find(place) is some(earlier) {
@@ -128,6 +158,10 @@ pub fn unfold(bars: [Bar]) -> List<Place> {
     next = next_place(bars, place)
   }
 
+  prove every later in places.size..=max_played_bars { place_after(bars, later) is none } by {
+    stays_ended(bars, places.size, later)
+  }
+
   if places.is_empty() { fail Refusal.nothing_played }
   places
 }
@@ -135,6 +169,7 @@ pub fn unfold(bars: [Bar]) -> List<Place> {
 // The first jump or To Coda that has nowhere to go.
 fn lost_sign(bars: [Bar]) -> Refusal? {
   claim result is not some(:endless(_))
+  claim (result is not none) == has_lost_sign(bars)
 
   for at, bar in bars {
     if bar.jump is some(jump) and find_target(bars, at, jump.target) is none {

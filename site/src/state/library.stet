@@ -4,11 +4,8 @@ import storage
 import extra/undo
 import widgets/toasts
 import ../rules/examples
-import ../rules/performance { Performance, perform }
-import ../rules/problems { Explanation, explain }
+import ../rules/problems { outcome_of }
 import ../rules/score { Bar, Score }
-
-pub type Outcome = playable(Performance) | refused(Explanation)
 
 data Shelf { pieces: List<Score>, open: Size } where open < pieces.size
 Shelf is Json
@@ -37,10 +34,6 @@ task report_unreadable {
     kind: :error,
     duration: 0s,
   )
-}
-
-fn outcome_of(written: [Bar]) -> Outcome {
-  :playable(perform(written) catch refusal { return :refused(explain(written, refusal)) })
 }
 
 pub fn change(make_change: fn(edit Score)) {

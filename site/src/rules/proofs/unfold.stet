@@ -90,3 +90,10 @@ proof fn jumps_again(bars: [Bar], at: Size, from: Int, size: Int, lap: Int) {
     stays_in_step(bars, from, from + size, lap * size)
   }
 }
+
+proof fn stays_ended(bars: [Bar], end: Int, later: Int) {
+  require 0 <= end <= later and place_after(bars, end) is none
+  claim place_after(bars, later) is none
+
+  if end < later { stays_ended(bars, end, later - 1) }
+}
