@@ -1,5 +1,5 @@
 // Changes to a score that touch more than one bar.
-import ./pulse { meter_at, tempo_at }
+import ./pulse { glide_start, meter_at, tempo_at }
 import ./score { Bar, EndingNumber, Mark, Score, Span, Target, find_target, max_bars }
 
 pub fn has_room(score: Score, more: Int) -> Bool { score.bars.size + more <= max_bars }
@@ -28,9 +28,19 @@ pub fn delete_bars(edit score: Score, span: Span) {
   bars.remove_range(span.first, span.last + 1)
   if span.first < bars.size {
     restate_pulse(edit bars, span.first, score.bars, span.last + 1)
+    if ends_a_glide(score.bars, span) {
+      bars[span.first].tempo = tempo_at(score.bars, span.last + 1)
+    }
   }
 
   score.bars = bars
+}
+
+// These bars have the tempo that stops an earlier rit. or accel., which would run on without it.
+fn ends_a_glide(bars: [Bar], span: Span) -> Bool {
+  span.first > 0
+    and glide_start(bars, span.first - 1) is not none
+    and bars[span.first..span.last + 1].any(bar => bar.tempo is not none)
 }
 
 // The copy has the same meters, tempos and repeats, but no marks or jumps, which name one place.

@@ -70,6 +70,15 @@ spec fn sixteenths_before(bars: [Bar], at: Size) -> Int {
   }
 }
 
+// The bar with the rit. or accel. that this one is under.
+pub fn glide_start(bars: [Bar], at: Size) -> Size? {
+  require at < bars.size
+  claim (result is not none) == is_under_glide(bars, at)
+
+  since = last_tempo_change(bars, at)
+  since + try bars[since..at + 1].find_where(bar => bar.starts_glide)
+}
+
 fn glide_at(bars: [Bar], at: Size) -> Glide? {
   require at < bars.size
 
@@ -93,8 +102,7 @@ fn glide_at(bars: [Bar], at: Size) -> Glide? {
     0 <= glide.done <= glide.length - meter_at(bars, at).sixteenths()
   }
 
-  since = last_tempo_change(bars, at)
-  start = since + try bars[since..at + 1].find_where(bar => bar.starts_glide)
+  start = try glide_start(bars, at)
   end = at + 1 + try bars[at + 1..].find_where(bar => bar.tempo is not none)
   proof notes_add_up(bars, start, at)
   proof notes_add_up(bars, at + 1, end)
