@@ -1,12 +1,36 @@
 // Changes to a score that touch more than one bar.
-import ./pulse { glide_start, meter_at, tempo_at }
+import ./pulse { carries_on, glide_start, is_under_glide, meter_at, tempo_at }
 import ./score { Bar, EndingNumber, Mark, Score, Span, Target, find_target, max_bars }
+
+part proofs/edits
+
+spec fn has_same_marking(bars: [Bar], at: Int, was: [Bar], from: Int) -> Bool {
+  0 <= at < bars.size
+    and 0 <= from < was.size
+    and meter_at(bars, at) == meter_at(was, from)
+    and tempo_at(bars, at) == tempo_at(was, from)
+}
+
+// A bar has the meter and tempo that it had, and hasn't been drawn into a rit. or an accel.
+spec fn keeps_its_pulse(bars: [Bar], at: Int, was: [Bar], from: Int) -> Bool {
+  has_same_marking(bars, at, was, from)
+    and (is_under_glide(was, from) or not is_under_glide(bars, at))
+}
 
 pub fn has_room(score: Score, more: Int) -> Bool { score.bars.size + more <= max_bars }
 
 // New bars carry on from the bar before them. At the very start, they match the bar after them.
 pub fn insert_bars(edit score: Score, at: Size, count: Size) {
   require count >= 1 and at <= score.bars.size and has_room(score, count)
+  claim score.bars.size == old score.bars.size + count
+  claim every i in 0..at { keeps_its_pulse(score.bars, i, old score.bars, i) }
+  claim every i in at..at + count {
+    has_same_marking(score.bars, i, old score.bars, max(at - 1, 0))
+  }
+
+  claim every i in at + count..score.bars.size {
+    keeps_its_pulse(score.bars, i, old score.bars, i - count)
+  }
 
   was = copy score.bars
   is_inside_ending = 0 < at < was.size and was[at - 1].is_ending() and was[at].is_ending()
@@ -17,22 +41,30 @@ pub fn insert_bars(edit score: Score, at: Size, count: Size) {
     bars[0].tempo = bars[count].tempo.take()
   }
 
+  proof after_inserting(bars, was, at, count)
   score.bars = bars
 }
 
 // The bars that are left keep their meters and tempos.
 pub fn delete_bars(edit score: Score, span: Span) {
   require span.last < score.bars.size and span.count() < score.bars.size
+  claim score.bars.size == old score.bars.size - span.count()
+  claim every i in 0..span.first { keeps_its_pulse(score.bars, i, old score.bars, i) }
+  claim every i in span.first..score.bars.size {
+    keeps_its_pulse(score.bars, i, old score.bars, i + span.count())
+  }
 
   var bars = score.bars
   bars.remove_range(span.first, span.last + 1)
   if span.first < bars.size {
-    restate_pulse(edit bars, span.first, score.bars, span.last + 1)
     if ends_a_glide(score.bars, span) {
       bars[span.first].tempo = tempo_at(score.bars, span.last + 1)
     }
+
+    restate_pulse(edit bars, span.first, score.bars, span.last + 1)
   }
 
+  proof after_deleting(bars, score.bars, span)
   score.bars = bars
 }
 
@@ -46,11 +78,21 @@ fn ends_a_glide(bars: [Bar], span: Span) -> Bool {
 // The copy has the same meters, tempos and repeats, but no marks or jumps, which name one place.
 pub fn duplicate_bars(edit score: Score, span: Span) {
   require span.last < score.bars.size and has_room(score, span.count())
+  claim score.bars.size == old score.bars.size + span.count()
+  claim every i in 0..=span.last { keeps_its_pulse(score.bars, i, old score.bars, i) }
+  claim every i in span.first..=span.last {
+    has_same_marking(score.bars, i + span.count(), old score.bars, i)
+  }
+
+  claim every i in span.last + 1..old score.bars.size {
+    keeps_its_pulse(score.bars, i + span.count(), old score.bars, i)
+  }
 
   end = span.last + 1
   copies = score.bars[span.first..end].map(without_landmarks)
   var bars = score.bars[..end].list() + copies + score.bars[end..].list()
   restate_pulse(edit bars, end, score.bars, span.first)
+  proof after_duplicating(bars, score.bars, span.first, end)
   score.bars = bars
 }
 
@@ -68,9 +110,20 @@ fn without_landmarks(bar: Bar) -> Bar {
 
 // Writes on a bar whatever it needs to have the meter and tempo that `original[from]` has.
 fn restate_pulse(edit bars: List<Bar>, at: Size, original: [Bar], from: Size) {
+  require at < bars.size and from < original.size
+  claim has_same_marking(bars, at, original, from)
+  claim bars.size == old bars.size and every i, bar in bars { i == at or bar == (old bars)[i] }
+  claim bars[at].starts_glide == (old bars)[at].starts_glide
+  claim bars[at].tempo is not none or (old bars)[at].tempo is none
+
+  spec before = bars
   (meter, tempo) = (meter_at(original, from), tempo_at(original, from))
-  if meter_at(bars, at) != meter { bars[at].meter = meter }
-  if tempo_at(bars, at) != tempo { bars[at].tempo = tempo }
+  (has_meter, has_tempo) = (meter_at(bars, at) == meter, tempo_at(bars, at) == tempo)
+  if not has_meter { bars[at].meter = meter }
+  if not has_tempo { bars[at].tempo = tempo }
+  proof start_alike(bars, before, at)
+  proof carries_on(before, at)
+  proof carries_on(bars, at)
 }
 
 // Jumps to this mark follow it to its new name.

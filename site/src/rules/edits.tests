@@ -1,5 +1,6 @@
 import ./meter { Meter }
 import ./shorthand { score_of }
+import ./tangles { tangle }
 import ./tempo { Tempo }
 
 fn pulses(bars: [Bar]) -> List<(Meter, Tempo)> {
@@ -79,4 +80,24 @@ test "deleting bars writes no tempo that isn't needed" {
   delete_bars(edit score, Span { first: 4, last: 4 })
   delete_bars(edit score, Span { first: 1, last: 2 })
   expect score == score_of("quarter=120, glide, -, quarter=60")
+}
+
+fn signs(bars: [Bar]) -> List<Bar> { bars.map(bar => Bar { ..bar, meter: none, tempo: none }) }
+
+test "adding, deleting or copying bars leaves the other bars' signs alone" (
+  seed: u64,
+  one: u8,
+  other: u8,
+) {
+  score = score_of(tangle(seed))
+  span = span_in(score, one, other)
+  (before, end, count) = (signs(score.bars), span.last + 1, span.count())
+  var added = copy score, copied = copy score, deleted = copy score
+  insert_bars(edit added, span.first, count)
+  expect signs(added.bars[..span.first]) + signs(added.bars[end..]) == before
+  duplicate_bars(edit copied, span)
+  expect signs(copied.bars[..end]) + signs(copied.bars[end + count..]) == before
+  if count == before.size { return }
+  delete_bars(edit deleted, span)
+  expect signs(deleted.bars) == before[..span.first].list() + before[end..].list()
 }

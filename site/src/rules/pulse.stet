@@ -4,6 +4,8 @@ import ./meter { Meter, common_time }
 import ./score { Bar }
 import ./tempo { Tempo, duration, moderate }
 
+part proofs/pulse
+
 // A rit. or an accel. that's `length` sixteenth notes long, of which `done` are before this bar.
 pub data Glide { goal: Tempo, done: u32, length: u32 }
 
@@ -122,7 +124,7 @@ fn sixteenths_between(bars: [Bar], start: Size, end: Size) -> Int {
     invariant bar_length == meter_at(bars, max(at - 1, start)).sixteenths()
     invariant total == sixteenths_before(bars, at) - sixteenths_before(bars, start)
 
-    proof meter_carries_on(bars, at)
+    proof carries_on(bars, at)
     bar_length = bars[at].meter?.sixteenths() else bar_length
     total += bar_length
   }
@@ -208,22 +210,4 @@ pub fn Pulse.bar_length(self) -> Int {
   }
 
   length
-}
-
-proof fn is_part_of_the_way(change: Int, used: Int, length: Int) {
-  require 0 <= used < length
-  claim min(change, 0) <= change * used / length <= max(change, 0)
-}
-
-proof fn meter_carries_on(bars: [Bar], at: Size) {
-  require at < bars.size
-  claim meter_at(bars, at)
-    == (bars[at].meter else if at == 0 { common_time } else { meter_at(bars, at - 1) })
-}
-
-proof fn notes_add_up(bars: [Bar], earlier: Size, later: Size) {
-  require earlier <= later <= bars.size
-  claim sixteenths_before(bars, earlier) <= sixteenths_before(bars, later)
-
-  if earlier < later { notes_add_up(bars, earlier, later - 1) }
 }
