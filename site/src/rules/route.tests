@@ -1,10 +1,10 @@
 import ./shorthand { bars_of }
 
-// The numbers of the first forty bars that are played.
+// The numbers of the first hundred bars that are played.
 fn order(written: Str) -> Text {
   bars = bars_of(written)
   var numbers = List<Text>(), next = first_place(bars)
-  while numbers.size < 40 and next is some(place) {
+  while numbers.size < 100 and next is some(place) {
     numbers.push("{place.bar + 1}")
     next = next_place(bars, place)
   }
@@ -79,4 +79,64 @@ test "a jump into an ending plays that ending" {
 
 test "a Fine in the coda is still sought after a jump on the way there" {
   expect order("to-coda, DC al-coda, coda fine, DC al-fine") == "1 2 1 3 4 1 2 1 3"
+}
+
+// A stretch of music as a musician knows it, with the bars that she'd play, counted from its first.
+table Strain    | written: Str           | in_full: Str    | last_time: Str {
+  plain         | "-, -"                 | "0 1"           | "0 1"
+  repeated      | "|:, :|"               | "0 1 0 1"       | "0 1"
+  vamp          | "|: :|x3"              | "0 0 0"         | "0"
+  two_endings   | "|:, 1., 1. :|, 2."    | "0 1 2 0 3"     | "0 3"
+  shared_ending | "|:, 1. 2. :|, 3., 3." | "0 1 0 1 0 2 3" | "0 2 3"
+  three_endings | "|:, 1. :|, 2. :|, 3." | "0 1 0 2 0 3"   | "0 3"
+}
+
+data Passage { written: Text, in_full: Text, last_time: Text }
+
+// Each strain is followed by a bar that has one of the signs.
+fn passages(strains: [Strain], signs: [Str]) -> List<Passage> {
+  var found = List<Passage>(), first = 1
+  for at, strain in strains {
+    last = first + bars_of(strain.written).size
+    found.push(Passage {
+      written: "{strain.written}, {signs[at]}",
+      in_full: "{numbered(strain.in_full, first)} {last}",
+      last_time: "{numbered(strain.last_time, first)} {last}",
+    })
+
+    first = last + 1
+  }
+
+  found
+}
+
+fn numbered(offsets: Str, first: Int) -> Text {
+  offsets.words()
+    .list()
+    .map(offset => "{first + (offset.to_int() else panic("it's a number"))}")
+    .join(" ")
+}
+
+test "every usual form, made of any strains, is played as a musician would" {
+  strains = [
+    Strain.all[each(0..6)],
+    Strain.all[each(0..6)],
+    Strain.all[each(0..6)],
+    Strain.all[each(0..6)],
+  ]
+  for target in ["DC", "DS"] {
+    for goal in ["-", "al-fine", "al-coda"] {
+      for repeats in ["-", "with-repeats"] {
+        parts = passages(strains, ["-", "fine to-coda", "{target} {goal} {repeats}", "-"])
+        written = "{parts[0].written}, segno {parts[1].written}, {parts[2].written}, coda {parts[3].written}"
+        var expected = parts[..3].map(passage => passage.in_full)
+        for passage in parts[if target == "DC" { 0 } else { 1 }..if goal == "-" { 3 } else { 2 }] {
+          expected.push(if repeats == "-" { passage.last_time } else { passage.in_full })
+        }
+
+        if goal != "al-fine" { expected.push(parts[3].in_full) }
+        expect order(written) == expected.join(" ")
+      }
+    }
+  }
 }
