@@ -33,7 +33,7 @@ export async function withPage({ stored, prepare = () => {} }, steps) {
     });
     await page.send("Page.navigate", { url: `http://127.0.0.1:${server.address().port}/` });
     while (!(await page.run(() => document.querySelector(".deck") !== null))) await sleep(50);
-    await steps(page);
+    return await steps(page);
   } finally {
     await send("Browser.close").catch(() => browser.kill());
     await closed;
