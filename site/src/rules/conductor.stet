@@ -134,8 +134,6 @@ pub proof fn keeps_to_the_chart(performance: Performance, plan: Plan, beat: Beat
   }
 
   bar = performance.played[beat.bar]
-  prove bar.pulse == pulse_at(performance.bars, bar.written)
-  prove beat.bpm == bar.pulse.bpm(beat.index)
   prove beat.length == bar.pulse.time_before(beat.index + 1) - bar.pulse.time_before(beat.index)
   prove bar.length == bar.pulse.time_before(bar.pulse.meter.beats.size)
   if beat.bar < plan.span.last {

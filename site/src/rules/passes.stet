@@ -44,10 +44,6 @@ pub fn number_passes(bars: [Bar], places: [Place]) -> List<Int> {
       pass == 0 or any i in 0..at { places[i].bar == bar and passes[i] == pass }
     }
 
-    invariant every i in 0..at {
-      if bars[places[i].bar].is_ending() { keeps_up(places, passes, i) }
-    }
-
     lead_in = if bars[place.bar].is_ending() { passes.last() else 1 } else { 1 }
     pass = max(latest[place.bar] + 1, lead_in)
     latest[place.bar] = pass

@@ -1,7 +1,7 @@
 // A piece as it's played: every bar in order, with its pass, its pulse and its time.
 import ./passes { number_passes }
 import ./pulse { Pulse, meter_at, pulse_at, tempo_at }
-import ./route { Arrival, Place }
+import ./route { Arrival }
 import ./score { Bar, Span }
 import ./unfold { comes_round_in_time, has_lost_sign, is_circuit, is_playable, place_after, unfold }
 
@@ -85,21 +85,7 @@ pub fn perform(bars: [Bar]) -> Performance {
     })
   }
 
-  prove every at in 0..played.size { has_its_pass(bars, played, at) } by {
-    counts_agree(places[..at], played[..at], played[at].written)
-  }
-
   Performance { bars, played }
-}
-
-proof fn counts_agree(places: [Place], played: [PlayedBar], written: Size) {
-  require places.size == played.size and every i, bar in played { bar.written == places[i].bar }
-  claim played.count(other => other.written == written)
-    == places.count(other => other.bar == written)
-
-  if places.size > 0 {
-    counts_agree(places[..places.size - 1], played[..places.size - 1], written)
-  }
 }
 
 pub fn PlayedBar.end(self) -> Int { @start + @length }

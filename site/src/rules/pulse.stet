@@ -106,7 +106,6 @@ fn glide_at(bars: [Bar], at: Size) -> Glide? {
 
   start = try glide_start(bars, at)
   end = at + 1 + try bars[at + 1..].find_where(bar => bar.tempo is not none)
-  proof notes_add_up(bars, start, at)
   proof notes_add_up(bars, at + 1, end)
   Glide {
     goal: try bars[end].tempo,
@@ -172,7 +171,6 @@ pub fn Pulse.bpm(self, beat: Int) -> Int {
   glide = @glide else return @tempo.bpm
   done = glide.done + @meter.sixteenths_before(beat)
   prove @meter.sixteenths_before(beat) < @meter.sixteenths()
-  proof is_part_of_the_way(@goal_bpm() - @tempo.bpm, done, glide.length)
   @tempo.bpm + (@goal_bpm() - @tempo.bpm) * done / glide.length
 }
 

@@ -158,9 +158,7 @@ pub fn unfold(bars: [Bar]) -> List<Place> {
     next = next_place(bars, place)
   }
 
-  prove every later in places.size..=max_played_bars { place_after(bars, later) is none } by {
-    stays_ended(bars, places.size, later)
-  }
+  prove every later in places.size..=max_played_bars { place_after(bars, later) is none }
 
   if places.is_empty() { fail Refusal.nothing_played }
   places

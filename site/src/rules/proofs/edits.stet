@@ -26,12 +26,6 @@ proof fn start_alike(bars: [Bar], was: [Bar], count: Size) {
   require count <= bars.size and count <= was.size
   require every i in 0..count { has_same_signs(bars[i], was[i]) }
   claim every i in 0..count { keeps_its_pulse(bars, i, was, i) }
-
-  prove every i in 0..count { keeps_its_pulse(bars, i, was, i) } by {
-    carries_on(bars, 0)
-    carries_on(was, 0)
-    stay_alike(bars, 0, was, 0, i)
-  }
 }
 
 proof fn end_alike(bars: [Bar], at: Size, was: [Bar], from: Size) {
@@ -99,8 +93,6 @@ proof fn after_deleting(bars: [Bar], was: [Bar], span: Span) {
   start_alike(bars, was, at)
   if at < bars.size {
     carries_on(bars, at)
-    carries_on(was, from)
-    if at > 0 { prove keeps_its_pulse(bars, at - 1, was, at - 1) }
     end_alike(bars, at, was, from)
   }
 }
@@ -124,9 +116,9 @@ proof fn after_duplicating(bars: [Bar], was: [Bar], first: Size, end: Size) {
     stay_alike(bars, end, was, first, i - first)
   }
 
-  // A glide that reaches the end of the copy has its sign in the copy, or else runs through the
-  // original.
   prove keeps_its_pulse(bars, end - 1, was, end - 1)
-  prove keeps_its_pulse(bars, end - 1 + count, was, end - 1)
+
+  // A glide that reaches the end of the copy has its sign in the copy, or else runs through the
+  // original. So the copy ends as the original does, and the later bars follow from there.
   end_alike(bars, end - 1 + count, was, end - 1)
 }

@@ -1,11 +1,6 @@
 // The lemmas behind the claims about meters, tempos and glides.
 part of pulse
 
-proof fn is_part_of_the_way(change: Int, used: Int, length: Int) {
-  require 0 <= used < length
-  claim min(change, 0) <= change * used / length <= max(change, 0)
-}
-
 // A bar takes whatever it doesn't say itself from the bar before it.
 pub proof fn carries_on(bars: [Bar], at: Size) {
   require at < bars.size

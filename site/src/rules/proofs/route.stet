@@ -42,7 +42,6 @@ pub proof fn gets_nearer_the_end(bars: [Bar], place: Place, next: Place) {
   if next.arrival == :jump {
     uses_up_a_jump(place.taken_jumps, next.taken_jumps, place.bar, bars.size)
   } else {
-    prove next.taken_jumps == place.taken_jumps
     (from, to) = (section_at(bars, place.bar).first, section_at(bars, next.bar).first)
     prove from < to
       or from == to

@@ -64,7 +64,6 @@ proof fn comes_round(bars: [Bar], circuit: [Size], from: Int) {
     stays_in_step(bars, from, from + size, ahead)
   }
 
-  prove takes_jump(bars, last, from + size - 1)
   prove every lap: Size { takes_jump(bars, last, from + lap * size + size - 1) } by {
     jumps_again(bars, last, from, size, lap)
   }
@@ -87,13 +86,5 @@ proof fn jumps_again(bars: [Bar], at: Size, from: Int, size: Int, lap: Int) {
   if lap > 0 {
     jumps_again(bars, at, from, size, lap - 1)
     stays_in_step(bars, from, from + size, lap * size - 1)
-    stays_in_step(bars, from, from + size, lap * size)
   }
-}
-
-proof fn stays_ended(bars: [Bar], end: Int, later: Int) {
-  require 0 <= end <= later and place_after(bars, end) is none
-  claim place_after(bars, later) is none
-
-  if end < later { stays_ended(bars, end, later - 1) }
 }
