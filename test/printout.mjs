@@ -28,13 +28,19 @@ for (const opensChart of [false, true]) {
 
     // The dialog fades in, and has no text until it has.
     await page.run(() => Promise.allSettled(document.getAnimations().map((it) => it.finished)));
-    const { data } = await page.send("Page.printToPDF");
-    const sheets = sheetsOf(Buffer.from(data, "base64"));
-    assert.ok(sheets.length > 1, "the chart needs several sheets");
-    for (const sheet of sheets) assert.ok(sheet.includes(headings) || sheet === total, sheet);
-
-    // The last sheet's total is drawn before its rows, though it stands below them.
-    assert.ok(sheets.at(-1).includes(total), "the last sheet has the total");
-    assert.equal(sheets.join("").replaceAll(headings, "").replace(total, ""), title + rows.join(""));
+    await checkPrintout(page, { landscape: false });
+    await checkPrintout(page, { landscape: true });
   });
+}
+
+// An upright sheet is narrow enough for the phone's layout, and a sideways one isn't.
+async function checkPrintout(page, paper) {
+  const { data } = await page.send("Page.printToPDF", paper);
+  const sheets = sheetsOf(Buffer.from(data, "base64"));
+  assert.ok(sheets.length > 1, "the chart needs several sheets");
+  for (const sheet of sheets) assert.ok(sheet.includes(headings) || sheet === total, sheet);
+
+  // The last sheet's total is drawn before its rows, though it stands below them.
+  assert.ok(sheets.at(-1).includes(total), "the last sheet has the total");
+  assert.equal(sheets.join("").replaceAll(headings, "").replace(total, ""), title + rows.join(""));
 }

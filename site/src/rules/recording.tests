@@ -1,6 +1,6 @@
 import codec
 import ./performance { perform }
-import ./ramp { Ramp }
+import ./ramp { Ramp, steady }
 import ./score { Span }
 import ./shorthand { bars_of }
 
@@ -36,4 +36,19 @@ test "a recording has the count-in, and a lap at each speed" {
 
 test "a recording that would be enormous is refused" {
   expect record(perform(bars_of("32/2 eighth=20")), two_laps) fails TooLong {}
+}
+
+test "a recording may last 20 minutes, and no longer" {
+  // Each bar lasts a minute.
+  performance = perform(bars_of("20/4 quarter=20, :|x10, 1/16"))
+  plan = Plan {
+    ..two_laps,
+    span: Span { first: 0, last: 19 },
+    loops: false,
+    ramp: steady,
+    count_in: 0,
+  }
+
+  expect beats_of(performance, plan).size == 400
+  expect record(performance, Plan { ..plan, span: Span { first: 0, last: 20 } }) fails TooLong {}
 }
