@@ -6,7 +6,7 @@ your pieces there. It's written in Stet, whose pages are experimental, and it ha
 in Chromium.
 
     stet run --watch    # serves it at http://127.0.0.1:8080
-    stet test
+    stet test           # with --scripts, also prints and listens in Chromium (test/)
     stet prove
     stet release        # writes the site to site/dist
 
@@ -29,43 +29,76 @@ The brief leaves these open, so they're this page's decisions.
   it repeats forever if nothing on its way leads out.
 - Such a piece is refused: it can't be played, charted or recorded, and the jump and the bars that
   it circles are shown in red. The edit itself is kept, so that signs can be written in any order.
+- A jump waits for the last time that a repeat plays its bar. A Fine, a To Coda or a repeat sign
+  that's due in the same bar comes first, and the page warns of a jump that's never taken.
 - After a jump, repeats are left out and the last ending is taken, unless the jump says otherwise.
 - Repeats don't nest. One with no opening sign goes back to the end of the last, or to the top.
-- A bar's pass is how many times it has been played, except that an ending keeps up with the bars
-  that lead into it. So a second ending is first played on pass 2.
+- A bar's pass is how many times it has been played, except that an ending keeps up with the bar
+  that's played just before it. So a second ending that follows a repeated bar starts on pass 2.
 - A bar has the meter and tempo that are written at or before it, however it's reached.
+- A rit. or accel. runs evenly from its sign to the next written tempo, and does nothing if there's
+  none. So adding or deleting bars within one, or changing which tempo is next, spreads it afresh.
 - Editing a bar pauses the click. A loop is dropped if the edit changes the order of playing.
 - A piece has at most 500 written bars and 2,000 played ones, and audio at most 20 minutes.
 
 ## The rules that it keeps
 
 These are **proved** of the code in site/src/rules, for every piece and every call that returns.
+Each says where its proof stops.
 
 - **Each played bar is one written bar on one numbered pass,** and no two have the same bar and
-  pass. Together they're the whole route through the signs, in order (performance.stet).
+  pass. Each pass is just as described above, under an ending too. Together they're the whole route
+  through the signs, in order (performance.stet).
+- **The route** goes back only at a repeat sign or a jump, and a jump lands on its nearest target.
+  It leaps over a bar only for an ending or a To Coda. It never reads on past a jump that's due, and
+  takes no plain jump twice. A piece with no al Fine or al Coda ends (route.stet, unfold.stet). How
+  often a repeat goes round, which ending is taken, and when a Fine or a To Coda counts are only
+  tested. The other proofs take route.stet as the definition of those.
+- **A piece that would go on forever is refused and pointed out.** The bars that are named do go
+  round forever, in that order, and the blamed bar has an al Fine or al Coda that's taken each time
+  round (unfold.stet, problems.stet). If a sign has nowhere to go, or the piece passes 2,000 bars
+  before a jump lands as it has before, it's refused for that instead. A piece whose signs all lead
+  somewhere, and which ends after 1 to 2,000 bars, is never refused.
 - **A count-in uses the meter and tempo of the place where the loop begins,** at that lap's speed.
-  It has whole bars, and the loop follows it with no gap and no bar skipped (conductor.stet).
-- **A piece that would go on forever is refused,** and one that's called endless really is
-  (unfold.stet). If it passes 2,000 bars before it comes round, it's refused as too long.
+  Within a rit. or accel., it holds the tempo that has been reached there. It has whole bars, and
+  the loop follows it with no gap and no bar skipped. Later laps have all of it with *Before every
+  lap*, and otherwise none (conductor.stet).
+- **A beat leaves its written tempo only under a written rit. or accel.** It's then within one beat
+  a minute of an even change, and never outside the two tempos. The second of those is first rounded
+  down to a whole number of the first one's notes (pulse.stet).
+- **The chart's times are the times of the clicks.** A bar lasts as long as its beats do at their
+  tempos, each rounded down to a microsecond. Through a lap at full speed, the clicks never drift
+  from those times (performance.stet, conductor.stet). The list that the chart is drawn from has
+  every playing of every mark, once and in order, with the time at which its bar starts (cues.stet).
+  Rounding that to a tenth of a second is only tested.
+- **Adding, deleting or duplicating bars** leaves every other bar with the meter and the tempo
+  marking that it was under, and puts none under a rit. or accel. that it wasn't under. A copy has
+  its original's meters and markings (edits.stet). That says nothing of the beats within a rit. or
+  accel., and it's only tested that the bars keep their other signs.
 - With a step above 0, each lap is faster than the last until the goal. It never slows down, rises
   by more than a step, or passes the goal (ramp.stet).
-- The list that the chart is drawn from has every playing of every mark, once and in order, with
-  the time at which its bar starts (cues.stet).
 
 These are **only tested**.
 
-- That the route reads the signs as a musician would. The proofs take route.stet as its definition.
-- Which jump is blamed for an endless piece, and the warnings about signs that do nothing.
-- How a meter divides into beats, how long a bar lasts, and the tempos within a rit. or accel.
-- Editing, undo, saving, files and the audio file.
-- All that the page draws, which bars a drag picks, and which clicks are handed to the speaker.
+- That the route reads the signs as a musician would. That's tried on odd cases by hand, and on every
+  mix of six kinds of strain with each form of D.C. and D.S.
+- How a meter divides into beats, the words of a refusal, and the warnings about idle signs.
+- The other edits, undo, saving, files and the audio file.
+- All that the page draws, which bars a drag picks, and how the settings become a plan to play.
+- The sound. test/sound.mjs has Web Audio render into a buffer, on a clock that it moves by hand. It
+  checks the clicks' times, pitches and volume, with Pause, a slow speaker and a frozen page.
+- The printout. test/printout.mjs prints 200 rows to a PDF, and reads each back from the sheets.
 
-No test hears the speaker itself, checks that the screen stays on, or splits a printout into sheets.
+These are **checked as it runs**: the limits on a piece and on the settings, as they're typed or read
+from a file or from storage, and any index or sum that the compiler couldn't prove safe.
+
+No test hears a real speaker, checks that the screen stays on, or sees how the ink lies on a sheet.
 
 ## The code
 
 site/src/rules has plain functions and their claims, site/src/state has the vars and the sound, and
-site/src/views has the markup. Each file's tests and styles are beside it.
+site/src/views has the markup. Each file's tests and styles are beside it, and the longer lemmas are
+in site/src/rules/proofs.
 
 The page uses Stet's look, data table, undo, dialogs, menus, toasts, tooltips, shortcuts, icons and
 file button. It leaves out extra/zoomable and extra/sortable, because a drag on either track has to
