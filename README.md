@@ -50,10 +50,11 @@ Each says where its proof stops.
   pass. Each pass is just as described above, under an ending too. Together they're the whole route
   through the signs, in order (performance.stet).
 - **The route** goes back only at a repeat sign or a jump, and a jump lands on its nearest target.
-  It leaps over a bar only for an ending or a To Coda. It never reads on past a jump that's due, and
-  takes no plain jump twice. A piece with no al Fine or al Coda ends (route.stet, unfold.stet). How
-  often a repeat goes round, which ending is taken, and when a Fine or a To Coda counts are only
-  tested. The other proofs take route.stet as the definition of those.
+  Once begun, it leaves out the bars ahead only for an ending, a To Coda or a Fine. It takes a jump
+  that's due, but no plain jump twice. A piece with no al Fine or al Coda ends (route.stet,
+  unfold.stet). Where the route begins, where a repeat goes back to and how often, which ending is
+  taken, and when a Fine or a To Coda counts are only tested. The proofs take route.stet as the
+  definition of those.
 - **A piece that would go on forever is refused and pointed out.** The bars that are named do go
   round forever, in that order, and the blamed bar has an al Fine or al Coda that's taken each time
   round (unfold.stet, problems.stet). If a sign has nowhere to go, or the piece passes 2,000 bars

@@ -83,6 +83,26 @@ pub fn next_place(bars: [Bar], place: Place) -> Place? {
     every skipped in place.bar + 1..next.bar { bars[skipped].is_ending() }
   }
 
+  // The piece stops only at a Fine, at a sign with nowhere to go, or when just endings are left.
+  spec here = bars[place.bar]
+  spec is_lost = here.has_to_coda and find_coda(bars, place.bar) is none
+    or here.jump is some(jump) and find_target(bars, place.bar, jump.target) is none
+  claim if result is none and not is_lost and not (place.seeks_fine and here.has_fine) {
+    every later in place.bar + 1..bars.size { bars[later].is_ending() }
+  }
+
+  // A jump that's due is taken, unless another sign in its bar comes first.
+  spec rounds = section_at(bars, place.bar).rounds
+  spec gives_way = place.seeks_fine and here.has_fine
+    or place.seeks_coda and here.has_to_coda
+    or here.closes_repeat is not none and place.round < rounds
+  claim if here.jump is some(jump)
+      and place.round >= (here.ending.max() else rounds)
+      and not gives_way
+      and not is_lost {
+    result?.arrival == :jump or jump.goal == :once and place.taken_jumps.has(place.bar)
+  }
+
   bar = bars[place.bar]
   section = section_at(bars, place.bar)
 
@@ -156,6 +176,10 @@ fn skip_endings(bars: [Bar], take place: Place) -> Place? {
   claim if result is some(next) {
     (from, to) = (section_at(bars, place.bar).first, section_at(bars, next.bar).first)
     from < to and next.round >= 1 or from == to and next.round == place.round
+  }
+
+  claim if result is none {
+    every skipped in place.bar..bars.size { bars[skipped].is_ending() }
   }
 
   decreases bars.size - place.bar
