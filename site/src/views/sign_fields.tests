@@ -74,3 +74,11 @@ test "with several bars selected, each sign goes at the end where it belongs" {
   expect tab.texts(css("#bar-2, #bar-3")) == ["2", "3 Fine, To Coda, D.C."]
   expect tab.count(css(".inspector [aria-pressed=true]")) == 4
 }
+
+test "relettering the marks from the top doesn't send a jump to another bar" {
+  tab = open_piece("[A], [B], back-to-A")
+  enter(tab, "Rehearsal mark", "B")
+  select(tab, 2)
+  enter(tab, "Rehearsal mark", "C")
+  expect order(tab) == "1 2 3 1 2 3"
+}
