@@ -126,8 +126,24 @@ fn restate_pulse(edit bars: List<Bar>, at: Size, original: [Bar], from: Size) {
   proof carries_on(bars, at)
 }
 
+// Where this bar's jump lands, if it has one with somewhere to go.
+fn landing_of(bars: [Bar], from: Size) -> Size? {
+  jump = try bars.get(from)?.jump
+  find_target(bars, from, jump.target)
+}
+
 // Jumps to this mark follow it to its new name.
 pub fn set_mark(edit score: Score, at: Size, name: Mark) {
+  require at < score.bars.size
+
+  // Renaming a mark never sends the band to another bar.
+  spec is_renamed = not name.is_empty() and not (old score.bars)[at].mark.is_empty()
+  claim every from in 0..score.bars.size {
+    if is_renamed and landing_of(old score.bars, from) is some(landing) {
+      landing_of(score.bars, from) == landing
+    }
+  }
+
   target = Target.mark(score.bars[at].mark)
   for from in at..score.bars.size {
     if name.is_empty() or find_target(score.bars, from, target) != at { break }
