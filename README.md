@@ -38,6 +38,8 @@ The brief leaves these open, so they're this page's decisions.
 - A bar has the meter and tempo that are written at or before it, however it's reached.
 - A rit. or accel. runs evenly from its sign to the next written tempo, and does nothing if there's
   none. So adding or deleting bars within one, or changing which tempo is next, spreads it afresh.
+- A jump to a mark goes to the nearest one of that name, and follows it when it's renamed. A new name
+  is refused if it would send a jump to another bar.
 - Editing a bar pauses the click. A loop is dropped if the edit changes the order of playing.
 - A piece has at most 500 written bars and 2,000 played ones, and audio at most 20 minutes.
 

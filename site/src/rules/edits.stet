@@ -132,9 +132,22 @@ fn landing_of(bars: [Bar], from: Size) -> Size? {
   find_target(bars, from, jump.target)
 }
 
+fn goes_to_mark(bars: [Bar], from: Size, at: Size) -> Bool {
+  bars.get(from)?.jump?.target is some(:mark(_)) and landing_of(bars, from) == at
+}
+
+// With two marks of one name, the jump in this bar would go to the wrong one.
+pub data MovesJump { bar: Size }
+
 // Jumps to this mark follow it to its new name.
 pub fn set_mark(edit score: Score, at: Size, name: Mark) {
   require at < score.bars.size
+  claim if fails { identical(score, old score) } else { score.bars[at].mark == name }
+
+  // A name that no other bar has is never refused.
+  claim if fails {
+    any i, bar in score.bars { i != at and bar.mark == name }
+  }
 
   // Renaming a mark never sends the band to another bar.
   spec is_renamed = not name.is_empty() and not (old score.bars)[at].mark.is_empty()
@@ -144,15 +157,36 @@ pub fn set_mark(edit score: Score, at: Size, name: Mark) {
     }
   }
 
-  target = Target.mark(score.bars[at].mark)
-  for from in at..score.bars.size {
-    if name.is_empty() or find_target(score.bars, from, target) != at { break }
-    if edit score.bars[from].jump is some(jump) and jump.target == target {
-      jump.target = :mark(name)
+  var bars = score.bars
+  bars[at].mark = name
+  if not name.is_empty() and not score.bars[at].mark.is_empty() {
+    for from in at..bars.size {
+      invariant bars.size == score.bars.size
+      invariant every i, bar in bars {
+        bar.mark == (if i == at { name } else { score.bars[i].mark })
+      }
+
+      invariant every i, bar in bars {
+        if i < from and goes_to_mark(score.bars, i, at) {
+          bar.jump?.target == :mark(name)
+        } else {
+          bar.jump == score.bars[i].jump
+        }
+      }
+
+      if goes_to_mark(score.bars, from, at) and edit bars[from].jump is some(jump) {
+        jump.target = :mark(name)
+      }
+    }
+
+    for from in 0..bars.size {
+      if landing_of(score.bars, from) is some(landing) and landing_of(bars, from) != landing {
+        fail MovesJump { bar: from }
+      }
     }
   }
 
-  score.bars[at].mark = name
+  score.bars = bars
 }
 
 pub fn has_ending(bars: [Bar], span: Span, number: EndingNumber) -> Bool {

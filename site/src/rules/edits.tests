@@ -60,6 +60,14 @@ test "renaming a mark takes along the jumps that land on it, and no others" {
   expect score == score_of("[Verse], back-to-Verse, DC, [A], back-to-A")
 }
 
+test "a mark may share its name, unless a jump would then go to the wrong one" {
+  var score = score_of("[A], [B], back-to-A, [C]")
+  expect set_mark(edit score, 0, "B") fails MovesJump { bar: 2 }
+  expect set_mark(edit score, 1, "A") fails MovesJump { bar: 2 }
+  set_mark(edit score, 0, "C")
+  expect score == score_of("[C], [B], back-to-C, [C]")
+}
+
 test "an ending is added to all of the bars before it's taken from any" {
   var score = score_of("2., 1.")
   toggle_ending(edit score, Span { first: 0, last: 1 }, 1)

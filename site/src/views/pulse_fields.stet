@@ -3,7 +3,7 @@ import widgets/toasts
 import ../rules/edits
 import ../rules/meter { Meter }
 import ../rules/pulse { meter_at, tempo_at }
-import ../rules/score { Bar }
+import ../rules/score { Bar, Mark }
 import ../rules/tempo { Bpm, Tempo, Unit }
 import ../state/library
 import ./inspector { Field }
@@ -11,13 +11,25 @@ import ./inspector { Field }
 const usual_meters = ["2/4", "3/4", "4/4", "5/4", "2/2", "6/8", "9/8", "12/8", "3+2/8", "2+2+3/8"]
 
 pub view MarkField(bars: [Bar], at: Size) {
+  fn set_mark(name: Mark) {
+    var renamed = copy library.score
+    edits.set_mark(edit renamed, at, name) catch jump {
+      return toasts.show(
+        "The jump in bar {jump.bar + 1} would go to the wrong “{name}”. Rename the other one first.",
+        kind: :error,
+      )
+    }
+
+    library.change(score => score = copy renamed)
+  }
+
   <Field name="Mark">
     <input
       aria-label="Rehearsal mark"
       placeholder="A, Verse…"
       maxlength="12"
       value={bars[at].mark}
-      on.change={library.change(score => edits.set_mark(edit score, at, value.trim()))}
+      on.change={set_mark(value.trim())}
     />
   </Field>
 }

@@ -78,7 +78,11 @@ test "with several bars selected, each sign goes at the end where it belongs" {
 test "relettering the marks from the top doesn't send a jump to another bar" {
   tab = open_piece("[A], [B], back-to-A")
   enter(tab, "Rehearsal mark", "B")
+  expect tab.has_text(css(".toast"), "The jump in bar 3 would go to the wrong “B”.")
+  expect tab.value("Rehearsal mark") == "A"
   select(tab, 2)
   enter(tab, "Rehearsal mark", "C")
-  expect order(tab) == "1 2 3 1 2 3"
+  select(tab, 1)
+  enter(tab, "Rehearsal mark", "B")
+  expect order(tab) == "1 2 3 1 2 3" and tab.is_visible("Back to B")
 }
