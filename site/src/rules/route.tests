@@ -69,6 +69,10 @@ test "a jump inside a repeat waits for the last round" {
   expect order("fine, |:, :| DC al-fine") == "1 2 3 2 3 1"
 }
 
+test "a To Coda inside a repeat doesn't start the repeat's count again" {
+  expect order("|:, segno to-coda, DS al-coda, coda :|") == "1 2 3 4 1 2 3 2 4"
+}
+
 test "a jump from the second ending can lead to a third" {
   expect order("segno |:, 1. :|, 2. DS, 3., -") == "1 2 1 3 1 4 5"
 }
