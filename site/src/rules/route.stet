@@ -61,6 +61,15 @@ pub fn next_place(bars: [Bar], place: Place) -> Place? {
       and (jump.goal != :once or not place.taken_jumps.has(place.bar))
   }
 
+  // A repeat's count goes up by one at its closing sign. Until the band leaves the repeat, only a
+  // jump back or a leap into an ending can change it otherwise.
+  claim if result is some(next)
+      and section_at(bars, next.bar).first == section_at(bars, place.bar).first {
+    next.round == (if next.arrival == :repeat { place.round + 1 } else { place.round })
+      or next.arrival == :jump
+      or next.arrival == :coda and bars[next.bar].is_ending()
+  }
+
   // A jump counts as taken from when it's taken, and no sooner.
   claim if result is some(next) {
     every at: Size {
