@@ -120,7 +120,9 @@ pub fn next_place(bars: [Bar], place: Place) -> Place? {
   if is_last_time and place.seeks_fine and bar.has_fine { return none }
   if is_last_time and place.seeks_coda and bar.has_to_coda {
     coda = try find_coda(bars, place.bar)
-    return land(bars, Place { ..place, bar: coda, arrival: :coda, seeks_coda: false })
+    leap = Place { ..place, bar: coda, arrival: :coda, seeks_coda: false }
+    keeps_round = section_at(bars, coda).first == section.first and not bars[coda].is_ending()
+    return if keeps_round { leap } else { land(bars, leap) }
   }
 
   if bar.closes_repeat is not none and place.round < section.rounds {
