@@ -36,8 +36,8 @@ test "an ending as long as the longest piece can be skipped" {
   expect unfold(bars_of("-" + ", 2.".repeat(499))).size == 1
 }
 
-test "an endless piece that passes 2,000 bars before it comes round is too long" {
+test "an endless piece that passes 2,000 bars before it comes round is still found out" {
   bars = "-, ".repeat(124)
   expect unfold(bars_of("{bars}:|x8 DC al-fine with-repeats")) fails :endless(_)
-  expect unfold(bars_of("{bars}:|x8, DC al-fine with-repeats")) fails :too_long
+  expect unfold(bars_of("{bars}:|x8, DC al-fine with-repeats")) fails :endless(_)
 }
