@@ -52,3 +52,10 @@ test "however the signs are tangled, a refusal blames a jump that's never used u
     expect refusal is :endless(_) and bars[culprit].jump?.goal is some(:fine | :coda)
   }
 }
+
+test "a piece's one endless jump is pointed out, however long the piece is" {
+  (size, times) = (each(2, 126, 500), each(2, 8, 16))
+  jump = "DC {each("al-fine", "al-coda")} {each("-", "with-repeats")}"
+  expect said_of("-, ".repeat(size - 1) + ":|x{times} {jump}")
+    .starts_with("The jump in bar {size} would repeat forever")
+}

@@ -3,11 +3,15 @@ import ./route {
   Place, first_place, gets_nearer_the_end, has_only_plain_jumps, most_bars_left, next_place,
   plain_route_limit,
 }
-import ./score { Bar, find_coda, find_target, max_bars }
+import ./score { Bar, find_coda, find_target, max_bars, max_times }
 
 part proofs/unfold
 
 pub const max_played_bars = 2000
+
+// An endless jump shows itself only when it's taken again. So the search for one goes on for long
+// enough to get twice through the longest piece, with all of its repeats.
+const max_followed_bars = 2 * max_bars * max_times
 
 // `endless` holds the bars that would be played round and round, starting where a jump lands.
 pub type Refusal =
@@ -60,14 +64,14 @@ pub spec fn is_circuit(bars: [Bar], circuit: [Size]) -> Bool {
     and bars[last].jump is some(jump)
     and jump.goal != :once
     and find_target(bars, last, jump.target) == circuit[0]
-    and any from in 0..max_played_bars {
+    and any from in 0..max_followed_bars {
       circles_from(bars, circuit, from) and jumps_on_every_lap(bars, circuit, from)
     }
 }
 
-// Within the limit on played bars, a jump lands the player just where and how it has before.
+// Before the search gives up, a jump lands the player just where and how it has before.
 pub spec fn comes_round_in_time(bars: [Bar]) -> Bool {
-  any later in 0..=max_played_bars { lands_again(bars, later) }
+  any later in 0..=max_followed_bars { lands_again(bars, later) }
 }
 
 spec fn lands_again(bars: [Bar], later: Int) -> Bool {

@@ -51,7 +51,7 @@ proof fn runs_down(bars: [Bar], played: Int) {
 }
 
 proof fn comes_round(bars: [Bar], circuit: [Size], from: Int) {
-  require 0 <= from < max_played_bars and circuit.size > 0
+  require 0 <= from < max_followed_bars and circuit.size > 0
   require every i, bar in circuit { place_after(bars, from + i)?.bar == bar }
   require place_after(bars, from) is some(landing) and landing.arrival == :jump
   require place_after(bars, from) == place_after(bars, from + circuit.size)
