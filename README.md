@@ -59,7 +59,7 @@ Each says where its proof stops.
   definition of those.
 - **A piece that would go on forever is refused and pointed out.** The bars that are named do go
   round forever, in that order, and the blamed bar has an al Fine or al Coda that's taken each time
-  round (unfold.stet, problems.stet). If a sign has nowhere to go, or the piece passes 2,000 bars
+  round (unfold.stet, problems.stet). If a sign has nowhere to go, or the piece passes 16,000 bars
   before a jump lands as it has before, it's refused for that instead. A piece whose signs all lead
   somewhere, and which ends after 1 to 2,000 bars, is never refused.
 - **A count-in uses the meter and tempo of the place where the loop begins,** at that lap's speed.

@@ -142,7 +142,7 @@ pub fn unfold(bars: [Bar]) -> List<Place> {
   if lost_sign(bars) is some(refusal) { fail refusal }
   var places = List<Place>(), next = first_place(bars)
   while next is some(place) {
-    invariant next == place_after(bars, places.size) and places.size <= max_played_bars
+    invariant next == place_after(bars, places.size) and places.size <= max_followed_bars
     invariant every i, earlier in places { place_after(bars, i) == earlier }
     invariant every i in 0..places.size { not lands_again(bars, i) }
 
@@ -157,13 +157,14 @@ pub fn unfold(bars: [Bar]) -> List<Place> {
       fail Refusal.endless(circuit)
     }
 
-    if places.size == max_played_bars { fail Refusal.too_long }
+    if places.size == max_followed_bars { fail Refusal.too_long }
     places.push(place)
     next = next_place(bars, place)
   }
 
-  prove every later in places.size..=max_played_bars { place_after(bars, later) is none }
+  prove every later in places.size..=max_followed_bars { place_after(bars, later) is none }
 
+  if places.size > max_played_bars { fail Refusal.too_long }
   if places.is_empty() { fail Refusal.nothing_played }
   places
 }

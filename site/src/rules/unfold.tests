@@ -41,3 +41,9 @@ test "an endless piece that passes 2,000 bars before it comes round is still fou
   expect unfold(bars_of("{bars}:|x8 DC al-fine with-repeats")) fails :endless(_)
   expect unfold(bars_of("{bars}:|x8, DC al-fine with-repeats")) fails :endless(_)
 }
+
+test "the search gives up after 16,000 bars, which takes more than one jump" {
+  expect unfold(
+    bars_of("-, ".repeat(498) + ":|x16 DC with-repeats, DC al-fine with-repeats")
+  ) fails :too_long
+}
