@@ -42,6 +42,14 @@ test "a mark that's left half typed goes on the bar that it was typed for" {
   expect tab.texts(css(".cue")) == ["Verse 0:02.0"] and tab.value("Rehearsal mark") == ""
 }
 
+test "on a phone, a tap on the next bar keeps the mark that was just typed" {
+  tab = open_piece("-, -, -")
+  tab.tap(css("#bar-2"))
+  tab.type("Rehearsal mark", "Verse")
+  tab.tap(css("#bar-3"))
+  expect tab.texts(css(".cue")) == ["Verse 0:02.0"] and tab.is_visible("Bar 3")
+}
+
 test "a change of tempo pauses the click, and keeps the loop" {
   tab = open_tab("/")
   tab.click("Loop C, pass 1")
