@@ -4,6 +4,7 @@ import ../rules/score { Span }
 import ../state/player
 import ../state/practice
 import ./scale { left_of, width_of }
+import ./typing { finish_typing }
 
 // These are in pixels.
 const shortest_drag = 6.0
@@ -31,6 +32,7 @@ pub view Looper(performance: Performance, children: view()) {
 
   fn press(event: PointerEvent) {
     if event.button != 0 { return }
+    if event.touch { finish_typing() }
     @drag = Drag { pointer: event.id, from_x: event.x, anchor: anchor_for(performance, event) }
   }
 

@@ -8,6 +8,7 @@ import ../state/selection
 import ./notation { Coda, Marking, Segno, TimeSignature, pass_color }
 import ./problems { Doubts }
 import ./scrolling { keep_in_sight }
+import ./typing { finish_typing }
 
 pub view WrittenTrack() {
   live passes = library.performance?.passes_by_bar() else []
@@ -35,6 +36,7 @@ pub view WrittenTrack() {
       aria-activedescendant="bar-{selection.active + 1}"
       tabindex="0"
       on.keydown={move_selection(event)}
+      on.pointerdown={if event.touch { finish_typing() }}
     >
       for at, bar in library.bars key at {
         <WrittenBar
