@@ -1,5 +1,5 @@
 import test_tabs { css }
-import ./gestures { open_piece, order, select }
+import ./gestures { looped, open_piece, order, select }
 
 with test_tabs
 
@@ -33,4 +33,13 @@ test "a piece can't grow past 500 bars" {
   tab = open_piece("-" + ", -".repeat(498))
   tab.click("Duplicate bars")
   expect tab.is_visible("500 bars") and tab.is_disabled("Duplicate bars")
+}
+
+test "a loop that was dropped doesn't come back on other bars" {
+  tab = open_piece("-, [A], [B]")
+  tab.click("Loop A, pass 1")
+  tab.click("Delete bars")
+  select(tab, 2)
+  tab.click("Duplicate bars")
+  expect looped(tab) == ""
 }
