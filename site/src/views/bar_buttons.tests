@@ -1,3 +1,4 @@
+import random
 import test_tabs { css }
 import ./gestures { looped, open_piece, order, select }
 
@@ -42,4 +43,18 @@ test "a loop that was dropped doesn't come back on other bars" {
   select(tab, 2)
   tab.click("Duplicate bars")
   expect looped(tab) == ""
+}
+
+const steps = ["Delete bars", "Duplicate bars", "rit./accel.", "Ends here", "Undo", "Redo"]
+
+test "after any edits, a loop is on the bar that was chosen, or else it's gone" {
+  var rng = random.new(u64(each(0..30)))
+  tab = open_piece("-, -, [A], -, -")
+  tab.click("Loop A, pass 1")
+  for _ in 0..8 {
+    step = steps[rng.below(steps.size)]
+    select(tab, 1 + rng.below(tab.count(css(".bar"))))
+    if tab.is_enabled(step) { tab.click(step) }
+    expect looped(tab) == "" or tab.texts(css(".looped .mark")) == ["A"]
+  }
 }
