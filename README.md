@@ -40,7 +40,8 @@ The brief leaves these open, so they're this page's decisions.
   none. So adding or deleting bars within one, or changing which tempo is next, spreads it afresh.
 - A jump to a mark goes to the nearest one of that name, and follows it when it's renamed. A new name
   is refused if it would send a jump to another bar.
-- Editing a bar pauses the click. A loop is dropped if the edit changes the order of playing.
+- Editing a bar pauses the click. A loop is dropped if the edit changes the order of playing,
+  and comes back if that's undone.
 - A piece has at most 500 written bars and 2,000 played ones, and audio at most 20 minutes.
 
 ## The rules that it keeps

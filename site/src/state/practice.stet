@@ -4,7 +4,7 @@ import storage
 import ../rules/conductor { CountIn, Plan }
 import ../rules/performance { Performance }
 import ../rules/ramp { Ramp, steady }
-import ../rules/score { Span }
+import ../rules/score { Bar, Span }
 import ./library
 
 pub type Volume = Int where 0 <= it <= 100
@@ -19,8 +19,9 @@ pub data Settings {
 pub Settings is Json
 
 // Played bars are chosen by their positions, which only mean something in the order that they were
-// chosen from. So a loop outlasts a change of tempo, but not a new repeat.
-data Choice { span: Span, order: List<Size> }
+// chosen from. So a loop outlasts a change of tempo, but not a new repeat. Later edits may give
+// other music the same order, so a dropped loop comes back only with the `bars` that it last had.
+data Choice { span: Span, order: List<Size>, bars: List<Bar>, is_dropped: Bool = false }
 
 live saved = storage.slot("practice", Settings {})
 pub live settings = @saved.value
@@ -29,7 +30,7 @@ var choice: Choice? = none
 live order = library.performance.map(it => it.played.map(bar => bar.written)) else []
 
 // The played bars that are looped.
-pub live passage = if @choice is some(chosen) and chosen.order == @order {
+pub live passage = if @choice is some(chosen) and chosen.order == @order and (not chosen.is_dropped or chosen.bars == library.bars) {
   some(chosen.span)
 } else {
   none
@@ -39,7 +40,17 @@ pub live passage = if @choice is some(chosen) and chosen.order == @order {
 pub live looped_bars =
   @passage.map(span => Set.of(@order[span.first..span.last + 1])) else Set<Size>()
 
-pub fn choose(span: Span?) { @choice = span.map(it => Choice { span: it, order: @order }) }
+pub fn choose(span: Span?) { @choice = span.map(it => Choice { span: it, order: @order, bars: library.bars }) }
+
+task follow_edits {
+  restart on library.bars
+
+  if @passage is some(span) {
+    choose(span)
+  } else if edit @choice is some(chosen) {
+    chosen.is_dropped = true
+  }
+}
 
 pub fn save(changed: Settings) { @saved.set(changed) }
 
