@@ -43,3 +43,6 @@ async function follow(steps) {
 }
 
 test("the screen stays on after a look at another tab", () => follow(["play", "hide", "show"]));
+
+test("the screen is kept on just while the page plays in sight, whichever changes first", () =>
+  follow("play pause hide play show hide pause show play hide pause play show pause".split(" ")));
