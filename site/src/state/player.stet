@@ -157,13 +157,23 @@ task animate {
   }
 }
 
+var is_in_sight = Window.is_visible()
+
+task follow_visibility {
+  loop {
+    await Window.wait_for(["visibilitychange"])
+    @is_in_sight = Window.is_visible()
+  }
+}
+
 // Nobody touches a phone that's on a music stand. The lock is a courtesy, so a refusal is ignored.
+// A browser takes it back from a hidden page, which has to ask again when it's shown.
 task keep_screen_on {
   if not navigator.supports("wakeLock") { return }
   loop {
-    await until @is_playing
+    await until @is_playing and @is_in_sight
     lock = some(await navigator.wake_lock.request()) catch _ { none }
-    await until not @is_playing
+    await until not (@is_playing and @is_in_sight)
     if lock is some(held) {
       await held.release() catch _ {}
     }
