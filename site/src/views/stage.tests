@@ -16,3 +16,11 @@ test "the big beat shows the mark, the bar and the speed, and plays on when it's
   tab.press("escape")
   expect tab.count(css(".stage")) == 0 and tab.is_visible("Pause")
 }
+
+test "Space still plays after a click on the big beat" {
+  tab = open_tab("/")
+  tab.click("Show a big beat")
+  tab.click(css(".stage .readout"))
+  tab.press("space")
+  expect tab.name_of(css(".stage .play")) == "Pause"
+}
