@@ -17,10 +17,15 @@ test "the big beat shows the mark, the bar and the speed, and plays on when it's
   expect tab.count(css(".stage")) == 0 and tab.is_visible("Pause")
 }
 
-test "Space still plays after a click on the big beat" {
+test "Space plays and pauses once for each press, wherever the focus is in the big beat" {
   tab = open_tab("/")
   tab.click("Show a big beat")
   tab.click(css(".stage .readout"))
-  tab.press("space")
-  expect tab.name_of(css(".stage .play")) == "Pause"
+  if each(true, false) { tab.focus(css(each(".stage .leave", ".stage .play"))) }
+  for label in ["Pause", "Play"] {
+    tab.key_down("space")
+    tab.key_repeat("space")
+    tab.key_up("space")
+    expect tab.name_of(css(".stage .play")) == label
+  }
 }
