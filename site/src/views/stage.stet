@@ -11,7 +11,12 @@ import ./deck { PlayButton }
 pub view Stage(performance: Performance, on.close) {
   live cue = cues(performance).filter(it => it.at <= player.cursor).last()
 
-  <dialog.Dialog class="stage dark" aria-label="Big beat" on.close={on.close()}>
+  <dialog.Dialog
+    class="stage dark"
+    aria-label="Big beat"
+    on.close={on.close()}
+    on.keydown={press(event)}
+  >
     <button class="icon ghost leave" aria-label="Close" on.click={on.close()}>
       <Icon name={icons.x}/>
     </button>
@@ -28,4 +33,11 @@ pub view Stage(performance: Performance, on.close) {
     }
     <div class="start"><PlayButton autofocus/></div>
   </dialog.Dialog>
+}
+
+// A key never leaves a dialog, so the page's own shortcut doesn't hear Space here.
+fn press(event: KeyEvent) {
+  if event.key != " " { return }
+  event.prevent_default()
+  if not event.repeat { player.toggle() }
 }
