@@ -49,3 +49,12 @@ test "a drag that's interrupted leaves the loop as it was" {
   expect looped(tab) == "Loop bar 15 (pass 1) to bar 18 (pass 1)"
   expect tab.bounding_box(css(".loop")) == frame
 }
+
+test "a loop across a jump can be made with the keys alone" {
+  tab = open_tab("/")
+  tab.focus("Loop Intro, pass 1")
+  tab.press("shift+tab")
+  for _ in 0..24 { tab.press("right") }
+  for _ in 0..4 { tab.press("shift+right") }
+  expect looped(tab) == "Loop bar 17 (pass 1) to bar 4 (pass 3)"
+}
