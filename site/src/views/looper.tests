@@ -1,5 +1,5 @@
 import test_tabs { css, open_tab }
-import ./gestures { begin_drag, looped, played }
+import ./gestures { begin_drag, looped, open_piece, played }
 
 with test_tabs
 
@@ -57,4 +57,36 @@ test "a loop across a jump can be made with the keys alone" {
   for _ in 0..24 { tab.press("right") }
   for _ in 0..4 { tab.press("shift+right") }
   expect looped(tab) == "Loop bar 17 (pass 1) to bar 4 (pass 3)"
+}
+
+const bars_in_order = ["bar 1 (pass 1)", "bar 2 (pass 1)", "bar 1 (pass 2)", "bar 2 (pass 2)"]
+
+test "the keys reach every loop that a drag can" {
+  first = each(0..4)
+  last = each(first..4)
+  tab = open_piece("-, DC")
+  tab.focus(css(".looper"))
+  tab.press("end")
+  for _ in first..3 { tab.press("left") }
+
+  // This goes past the end of the piece, and then comes back.
+  for _ in 0..5 { tab.press("shift+right") }
+  for _ in last..3 { tab.press("shift+left") }
+  to = if first == last { "" } else { " to {bars_in_order[last]}" }
+  expect looped(tab) == "Loop {bars_in_order[first]}{to}"
+}
+
+test "the keys move the playhead as a click does, and stop at either end" {
+  tab = open_piece("-, DC")
+  tab.focus(css(".looper"))
+  for (keys, expected) in [
+    ("left", "Bar 1, pass 1"),
+    ("right right", "Bar 1, pass 2"),
+    ("shift+right shift+left", "Bar 1, pass 2"),
+    ("shift+end right right", "Bar 2, pass 2"),
+    ("home", "Bar 1, pass 1"),
+  ] {
+    for key in keys.words() { tab.press(key) }
+    expect looped(tab) == "" and tab.texts(css(".readout b")) == [expected]
+  }
 }
