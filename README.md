@@ -15,9 +15,10 @@ in Chromium.
 - **Write.** Click a bar under *As written*, and give it a mark, a meter (3/4, 6/8, 2+2+3/8), a
   tempo, a rit. or accel., repeat signs, endings or a jump. *As played* shows the order that results,
   with a color for each pass.
-- **Loop.** Drag across either track, or press a mark, and then Play or Space. The loop climbs from
-  its start speed to its goal, a step on each lap. Pause keeps the speed that was reached. The
-  arrows beside the beat make it fill the window.
+- **Loop.** Drag across either track, or press a mark, and then Play or Space. Shift and the arrow
+  keys make a loop in *As played*, and a finger drags only there. The loop climbs from its start
+  speed to its goal, a step on each lap. Pause keeps the speed that was reached. The arrows beside
+  the beat make it fill the window.
 - **Take it away.** *Chart* prints the time of every rehearsal mark. *Pieces* saves a piece as a
   file, or its click as audio.
 

@@ -52,6 +52,7 @@ pub view Help(on.close) {
         <h2>"Keys"</h2>
         <shortcuts.Sheet commands={commands}/>
         <p>"In the written track, ← and → select a bar, and Shift stretches the selection."</p>
+        <p>"In the played track, they move the playhead, and Shift stretches a loop from there."</p>
       </section>
     </div>
     <footer><button on.click={on.close()}>"Close"</button></footer>

@@ -13,3 +13,8 @@
 .loop::before, .loop::after { content: ""; position: absolute; inset-block: 0; width: 14px; cursor: ew-resize }
 .loop::before { left: -12px }
 .loop::after { right: -12px }
+#loop-end { position: absolute; inset: 0 0 0 auto; scroll-margin-inline: 6rem }
+
+/* The ring is drawn inside, since the track is clipped. */
+.looper:focus-visible { outline: none }
+.looper:focus-visible::after { content: ""; position: absolute; inset: 0; border: 2px dashed var(--foreground); pointer-events: none }

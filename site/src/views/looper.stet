@@ -1,4 +1,4 @@
-// Lets a loop be dragged out over the played bars, and shows it there.
+// Lets a loop be made over the played bars, by a drag or by the keys, and shows it there.
 import ../rules/performance { Performance }
 import ../rules/score { Span }
 import ../state/player
@@ -53,6 +53,10 @@ pub view Looper(performance: Performance, children: view()) {
 
   <div
     class="looper"
+    role="group"
+    aria-label="Playhead and loop"
+    tabindex="0"
+    on.keydown={press_key(performance, event)}
     on.pointerdown={press(event)}
     on.pointermove={stretch(event)}
     on.pointerup={release(event)}
@@ -65,9 +69,35 @@ pub view Looper(performance: Performance, children: view()) {
         class="loop"
         style.left="{left_of(performance, span)}%"
         style.width="{width_of(performance, span)}%"
-      ></div>
+      >
+        <span id="loop-end"></span>
+      </div>
     }
   </div>
+}
+
+// The keys move the playhead. With Shift they move the end of a loop, which starts out empty.
+fn press_key(performance: Performance, event: KeyEvent) {
+  first = practice.passage?.first else player.cursor
+  from = if event.shift { practice.passage?.last else (first - 1) } else { player.cursor }
+  final = performance.played.size - 1
+  to = match event.key {
+    "ArrowLeft" => from - 1
+    "ArrowRight" => min(from + 1, final)
+    "Home" => 0
+    "End" => final
+    else => return
+  }
+
+  event.prevent_default()
+  if not event.shift {
+    player.go_to(max(to, 0))
+  } else if to >= first {
+    player.loop_over(Span { first, last: to })
+    Window.scroll_into_view("loop-end")
+  } else if practice.passage is not none {
+    player.go_to(first)
+  }
 }
 
 fn bar_under(performance: Performance, event: PointerEvent) -> Size {
