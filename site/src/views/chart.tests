@@ -44,6 +44,13 @@ test "a printout has the whole chart and nothing else, whether or not it's open"
   expect tab.texts(css("h2, button")) == ["Test piece"]
 }
 
+test "nothing else that's open is printed with the chart" {
+  tab = open_piece("[A]")
+  tab.click("Help")
+  tab.set_printing(true)
+  expect tab.texts(css("h2, button, .toast")) == ["Test piece"]
+}
+
 test "a mark in the middle of a rit. has the tempo that's been reached" {
   tab = open_piece("2/4 quarter=120 glide, [A], quarter=40")
   tab.click("Chart")
