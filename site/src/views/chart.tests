@@ -2,7 +2,7 @@ import test_tabs { css, open_tab, wait }
 import ../rules/tempo { clock_text }
 import ../state/listener { FakeSpeaker }
 import ../state/speaker { Speaker }
-import ./gestures { open_piece }
+import ./gestures { enter, open_piece, pick }
 
 with test_tabs
 
@@ -45,8 +45,14 @@ test "a printout has the whole chart and nothing else, whether or not it's open"
 }
 
 test "nothing else that's open is printed with the chart" {
+  set_time_limit(120s)
   tab = open_piece("[A]")
-  tab.click("Help")
+  match each("Help", "Show a big beat", "Pieces", "a question", "a toast") {
+    "a question" => pick(tab, "Delete this piece")
+    "a toast" => enter(tab, "Meter", "3/5")
+    button => tab.click(button)
+  }
+
   tab.set_printing(true)
   expect tab.texts(css("h2, button, .toast")) == ["Test piece"]
 }
