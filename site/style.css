@@ -68,5 +68,5 @@ html, body { background: var(--desk) }
 @media print {
   html, body { background: none }
   .app, .app > main { display: block; height: auto }
-  .app :is(.toolbar, .written, .inspector, .played, .deck, .stage) { display: none !important }
+  .app :is(.toolbar, .written, .inspector, .played, .deck, dialog:not(.chart-dialog)) { display: none !important }
 }
