@@ -36,6 +36,11 @@ test "bars and signs that do nothing are doubted" {
   expect said_of("-, glide") == "The rit. or accel. in bar 2 needs a later tempo to head for."
 }
 
+test "a rit. that's followed by the tempo it began at is doubted" {
+  expect said_of("quarter=120, glide, quarter=120")
+    == "The rit. or accel. in bar 2 changes no beat on its way to the next tempo."
+}
+
 const signs = ["-", "|:", ":|", "1.", "1. :|", "2.", "segno", "fine", "coda", "to-coda"]
 const jumps = ["-", "-", "-", "DC", "DS al-fine", "DS al-coda", "DC al-coda with-repeats"]
 
