@@ -1,4 +1,5 @@
 import ./shorthand { bars_of }
+import ./tangles { tangled_bars }
 
 fn said_of(written: Str) -> Text {
   bars = bars_of(written)
@@ -39,6 +40,22 @@ test "bars and signs that do nothing are doubted" {
 test "a rit. that's followed by the tempo it began at is doubted" {
   expect said_of("quarter=120, glide, quarter=120")
     == "The rit. or accel. in bar 2 changes no beat on its way to the next tempo."
+}
+
+test "a rit. or accel. is doubted just when it can't be heard" (seed: u64) {
+  bars = tangled_bars(seed)
+    .map(bar => Bar { meter: bar.meter, tempo: bar.tempo, starts_glide: bar.starts_glide })
+  doubted = doubts(perform(bars)).map(doubt => doubt.bar)
+  var is_heard = false
+  for at, bar in reverse bars {
+    pulse = pulse_at(bars, at)
+    for beat in 0..pulse.meter.beats.size {
+      if pulse.bpm(beat) != pulse.tempo.bpm { is_heard = true }
+    }
+
+    expect doubted.has(at) == (bar.starts_glide and not is_heard)
+    if bar.tempo is not none { is_heard = false }
+  }
 }
 
 const signs = ["-", "|:", ":|", "1.", "1. :|", "2.", "segno", "fine", "coda", "to-coda"]
