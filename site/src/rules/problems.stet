@@ -137,9 +137,18 @@ fn idle_sign(performance: Performance, at: Size) -> Text? {
     "No jump “al Fine” reaches the Fine in bar {at + 1}."
   } else if bar.starts_glide and pulse_at(bars, at).glide is none {
     "The rit. or accel. in bar {at + 1} needs a later tempo to head for."
+  } else if bar.starts_glide and not changes_a_beat(bars, at) {
+    "The rit. or accel. in bar {at + 1} changes no beat on its way to the next tempo."
   } else {
     none
   }
+}
+
+// A glide has gone furthest by its last beat.
+fn changes_a_beat(bars: [Bar], at: Size) -> Bool {
+  later_bars = bars[at + 1..].find_where(bar => bar.tempo is not none) else return false
+  pulse = pulse_at(bars, at + later_bars)
+  pulse.bpm(pulse.meter.beats.size - 1) != pulse.tempo.bpm
 }
 
 fn leaves_by(performance: Performance, at: Size, arrival: Arrival) -> Bool {
