@@ -58,6 +58,19 @@ test "a rit. or accel. is doubted just when it can't be heard" (seed: u64) {
   }
 }
 
+test "a repeat that overlaps a last ending is played in full, or else doubted" {
+  (size, times) = (each(1..=3), each(2, 3))
+  var bars = bars_of("|:, 1. :|" + ", -".repeat(4))
+  first = each(2, 3)
+  bars[first].opens_repeat = true
+  bars[first + size - 1].closes_repeat = times
+  for at in 2..each(2..=bars.size) { bars[at].ending = [2] }
+  performance = perform(bars)
+  passes = performance.passes_by_bar()
+  expect passes[first..first + size].all(it => it.size == times)
+    or not doubts(performance).is_empty()
+}
+
 const signs = ["-", "|:", ":|", "1.", "1. :|", "2.", "segno", "fine", "coda", "to-coda"]
 const jumps = ["-", "-", "-", "DC", "DS al-fine", "DS al-coda", "DC al-coda with-repeats"]
 
