@@ -30,7 +30,9 @@ var choice: Choice? = none
 live order = library.performance.map(it => it.played.map(bar => bar.written)) else []
 
 // The played bars that are looped.
-pub live passage = if @choice is some(chosen) and chosen.order == @order and (not chosen.is_dropped or chosen.bars == library.bars) {
+pub live passage = if @choice is some(chosen)
+    and chosen.order == @order
+    and (not chosen.is_dropped or chosen.bars == library.bars) {
   some(chosen.span)
 } else {
   none
@@ -40,7 +42,9 @@ pub live passage = if @choice is some(chosen) and chosen.order == @order and (no
 pub live looped_bars =
   @passage.map(span => Set.of(@order[span.first..span.last + 1])) else Set<Size>()
 
-pub fn choose(span: Span?) { @choice = span.map(it => Choice { span: it, order: @order, bars: library.bars }) }
+pub fn choose(span: Span?) {
+  @choice = span.map(it => Choice { span: it, order: @order, bars: library.bars })
+}
 
 task follow_edits {
   restart on library.bars
