@@ -49,6 +49,7 @@ pub fn Meter.sixteenths_in(self, beat: Int) -> Int {
 pub fn Meter.sixteenths_before(self, beat: Int) -> Int {
   require 0 <= beat <= @beats.size
   claim result >= beat
+  claim result * @note == @beats[..beat].sum(notes => Int(notes)) * 16
 
   @beats[..beat].sum(notes => Int(notes)) * (16 / @note)
 }

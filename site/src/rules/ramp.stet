@@ -34,6 +34,9 @@ pub proof fn rises_gently(ramp: Ramp, lap: Size, next_lap: Size) {
   claim ramp.speed(0) == ramp.start
   claim if ramp.step > 0 and ramp.speed(lap) < ramp.goal { ramp.speed(next_lap) > ramp.speed(lap) }
 
+  // Only the lap that reaches the goal may rise by less than a whole step.
+  claim ramp.speed(next_lap) == ramp.goal or ramp.speed(next_lap) == ramp.speed(lap) + ramp.step
+
   // The band is never slowed down, hurried by more than a step, or pushed past the goal.
   claim 0 <= ramp.speed(next_lap) - ramp.speed(lap) <= ramp.step
   claim ramp.speed(lap) <= ramp.goal

@@ -36,9 +36,16 @@ pub fn first_place(bars: [Bar]) -> Place? {
     not first.seeks_fine and not first.seeks_coda and first.round >= 1
   }
 
+  // The band starts at the top, and leaves out only endings.
+  claim every skipped in 0..(result?.bar else bars.size) { bars[skipped].is_ending() }
+  claim if not bars.is_empty() and bars[0].ending.is_empty() { result?.round == 1 }
   claim never panics except ["deep recursion"]
 
   if bars.is_empty() { none } else { skip_endings(bars, Place {}) }
+}
+
+spec fn is_its_round(bar: Bar, round: Int) -> Bool {
+  bar.ending.is_empty() or bar.ending.any(number => number == round)
 }
 
 // This is none when the piece is over.
@@ -111,6 +118,32 @@ pub fn next_place(bars: [Bar], place: Place) -> Place? {
       and not is_lost {
     result?.arrival == :jump or jump.goal == :once and place.taken_jumps.has(place.bar)
   }
+
+  // A Fine or a To Coda is sought only after a jump that names it, and is then obeyed when it's
+  // due.
+  spec is_due = place.round >= (here.ending.max() else rounds)
+  spec stops = is_due and place.seeks_fine and here.has_fine
+  spec leaps = is_due and place.seeks_coda and here.has_to_coda and not stops
+  claim if stops { result is none }
+  claim if leaps { result?.bar == find_coda(bars, place.bar) }
+  claim if result is some(next) {
+    goal = if next.arrival == :jump { here.jump?.goal } else { none }
+    next.seeks_fine == (place.seeks_fine or goal == :fine)
+      and next.seeks_coda == (place.seeks_coda and not leaps or goal == :coda)
+  }
+
+  // Otherwise, a closing sign with rounds to go sends the band back to the start of its section.
+  claim if result is some(next) and not leaps {
+    (next.arrival == :repeat) == (here.closes_repeat is not none and place.round < rounds)
+  }
+
+  claim if result is some(next) and next.arrival == :repeat {
+    start = section_at(bars, place.bar).first
+    next.bar >= start and every skipped in start..next.bar { bars[skipped].is_ending() }
+  }
+
+  // No ending is played on a round that isn't its own.
+  claim if result is some(next) { is_its_round(bars[next.bar], next.round) }
 
   bar = bars[place.bar]
   section = section_at(bars, place.bar)
@@ -189,6 +222,7 @@ fn skip_endings(bars: [Bar], take place: Place) -> Place? {
     from < to and next.round >= 1 or from == to and next.round == place.round
   }
 
+  claim if result is some(next) { is_its_round(bars[next.bar], next.round) }
   claim if result is none {
     every skipped in place.bar..bars.size { bars[skipped].is_ending() }
   }
