@@ -161,7 +161,6 @@ pub fn set_mark(edit score: Score, at: Size, name: Mark) {
   bars[at].mark = name
   if not name.is_empty() and not score.bars[at].mark.is_empty() {
     for from in at..bars.size {
-      invariant bars.size == score.bars.size
       invariant every i, bar in bars {
         bar.mark == (if i == at { name } else { score.bars[i].mark })
       }

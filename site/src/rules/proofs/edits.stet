@@ -116,8 +116,6 @@ proof fn after_duplicating(bars: [Bar], was: [Bar], first: Size, end: Size) {
     stay_alike(bars, end, was, first, i - first)
   }
 
-  prove keeps_its_pulse(bars, end - 1, was, end - 1)
-
   // A glide that reaches the end of the copy has its sign in the copy, or else runs through the
   // original. So the copy ends as the original does, and the later bars follow from there.
   end_alike(bars, end - 1 + count, was, end - 1)
