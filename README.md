@@ -10,6 +10,19 @@ in Chromium.
     stet prove
     stet release        # writes the site to site/dist
 
+## Questions for the owner
+
+- **Should a rit. or accel. have its own goal and its own end?** Today it heads for the next written
+  tempo. So one at a Fine speeds up if a faster trio is written next, and one in a first ending runs
+  on into the second. Adding, deleting or copying bars spreads it afresh, and a steady bar's copy
+  may land under it.
+- **Should a repeat be able to start under a last ending?** Today the bracket is read as the new
+  repeat's, and the page warns that bars are left out. Without the bracket, it plays as meant.
+- **Should codas be numbered?** Today an al Coda takes the first To Coda that it meets, so a second
+  one that's meant to pass that sign, on its way to a Coda II, is refused as endless.
+- **Should pieces be stored so as to outlast a crash?** Today a browser that's killed may lose its
+  last minute of edits. The safer storage needs a move that an older build couldn't follow.
+
 ## Using it
 
 - **Write.** Click a bar under *As written*, and give it a mark, a meter (3/4, 6/8, 2+2+3/8), a
@@ -34,6 +47,7 @@ The brief leaves these open, so they're this page's decisions.
   that's due in the same bar comes first, and the page warns of a jump that's never taken.
 - After a jump, repeats are left out and the last ending is taken, unless the jump says otherwise.
 - Repeats don't nest. One with no opening sign goes back to the end of the last, or to the top.
+  A leap to a coda within a repeat keeps its count.
 - A bar's pass is how many times it has been played, except that an ending keeps up with the bar
   that's played just before it. So a second ending that follows a repeated bar starts on pass 2.
 - A bar has the meter and tempo that are written at or before it, however it's reached.
@@ -53,12 +67,15 @@ Each says where its proof stops.
 - **Each played bar is one written bar on one numbered pass,** and no two have the same bar and
   pass. Each pass is just as described above, under an ending too. Together they're the whole route
   through the signs, in order (performance.stet).
-- **The route** goes back only at a repeat sign or a jump, and a jump lands on its nearest target.
-  Once begun, it leaves out the bars ahead only for an ending, a To Coda or a Fine. It takes a jump
-  that's due, but no plain jump twice. A piece with no al Fine or al Coda ends (route.stet,
-  unfold.stet). Where the route begins, where a repeat goes back to and how often, which ending is
-  taken, and when a Fine or a To Coda counts are only tested. The proofs take route.stet as the
-  definition of those.
+- **The route** starts at the top, and leaves out the bars ahead only for an ending, a To Coda or a
+  Fine. It goes back only at a repeat sign or a jump, and a jump lands on its nearest target. It
+  takes a jump that's due, but no plain jump twice. A Fine or a To Coda counts only after a jump that
+  names it, and is then obeyed when it's due. No ending is played on a round that isn't its own.
+  Within a repeat, only the closing sign, a jump or a leap into an ending changes the round. A piece
+  with no al Fine or al Coda ends (route.stet, unfold.stet). Which bars a repeat covers, how many
+  rounds it has, which round a jump lands on, and that an ending is played on its own round are only
+  tested. The proofs take route.stet and sections.stet as the definition of those, and so of whether
+  a piece ends.
 - **A piece that would go on forever is refused and pointed out.** The bars that are named do go
   round forever, in that order, and the blamed bar has an al Fine or al Coda that's taken each time
   round (unfold.stet, problems.stet). If a sign has nowhere to go, or the piece passes 16,000 bars
@@ -80,24 +97,29 @@ Each says where its proof stops.
   marking that it was under, and puts none under a rit. or accel. that it wasn't under. A copy has
   its original's meters and markings (edits.stet). That says nothing of the beats within a rit. or
   accel., and it's only tested that the bars keep their other signs.
-- With a step above 0, each lap is faster than the last until the goal. It never slows down, rises
-  by more than a step, or passes the goal (ramp.stet).
+- **Renaming a mark** never moves where a jump lands. That's checked on every call, and it's proved
+  that a name no other bar has is never refused (edits.stet). Adding or removing a mark can move one.
+- Each lap is a step faster than the last, until the one that reaches the goal. It never slows down,
+  rises by more than a step, or passes the goal (ramp.stet).
 
 These are **only tested**.
 
 - That the route reads the signs as a musician would. That's tried on odd cases by hand, and on every
   mix of six kinds of strain with each form of D.C. and D.S.
+- That a piece with just one jump comes round within those 16,000 bars, if it's endless.
 - How a meter divides into beats, the words of a refusal, and the warnings about idle signs.
 - The other edits, undo, saving, files and the audio file.
-- All that the page draws, which bars a drag picks, and how the settings become a plan to play.
+- All that the page draws, which bars a drag or the keys pick, when a loop is dropped, and how the
+  settings become a plan to play.
 - The sound. test/sound.mjs has Web Audio render into a buffer, on a clock that it moves by hand. It
   checks the clicks' times, pitches and volume, with Pause, a slow speaker and a frozen page.
 - The printout. test/printout.mjs prints 200 rows to a PDF, and reads each back from the sheets.
+- Keeping the screen on. test/screen.mjs watches Chromium's wake lock as the page is hidden and shown.
 
 These are **checked as it runs**: the limits on a piece and on the settings, as they're typed or read
 from a file or from storage, and any index or sum that the compiler couldn't prove safe.
 
-No test hears a real speaker, checks that the screen stays on, or sees how the ink lies on a sheet.
+No test hears a real speaker, runs on a real phone, or sees how the ink lies on a sheet.
 
 ## The code
 
