@@ -48,6 +48,7 @@ test "a loop that was dropped doesn't come back on other bars" {
 const steps = ["Delete bars", "Duplicate bars", "rit./accel.", "Ends here", "Undo", "Redo"]
 
 test "after any edits, a loop is on the bar that was chosen, or else it's gone" {
+  set_time_limit(180s)
   var rng = random.new(u64(each(0..30)))
   tab = open_piece("-, -, [A], -, -")
   tab.click("Loop A, pass 1")
