@@ -62,3 +62,10 @@ test "a change of tempo pauses the click, and keeps the loop" {
   expect tab.is_visible("Play") and looped(tab) == "Loop bar 15 (pass 1) to bar 18 (pass 1)"
   expect tab.texts(css(".readout")) == ["Bar 15, pass 1 6/8 = 70"]
 }
+
+test "a tempo of 500 changes nothing, and is told which tempos there are" {
+  tab = open_piece("quarter=120, -")
+  enter(tab, "Tempo", "500")
+  expect tab.has_text(css("body"), "from 20 to 400")
+  expect tab.is_visible("2 bars, 0:04.0") and tab.is_disabled("Undo")
+}
