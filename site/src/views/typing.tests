@@ -1,5 +1,5 @@
 import test_tabs { css }
-import ./gestures { open_piece, played, select }
+import ./gestures { enter, open_piece, played, select }
 
 with test_tabs
 
@@ -29,4 +29,42 @@ test "whatever is typed is kept, however the field is left" {
   }
 
   expect ["pieces", "practice"].any(key => (tab.stored(:local, key) else "").contains(entry.saved))
+}
+
+table Limit | field: Str     | least: Int | most: Int {
+  tempo     | "Tempo"        | 20         | 400
+  times     | "Times played" | 2          | 16
+  start     | "Start %"      | 25         | 200
+  step      | "Step %"       | 0          | 50
+  goal      | "Goal %"       | 25         | 200
+}
+
+test "every field for a number takes just its own, and says which when it refuses one" {
+  set_time_limit(180s)
+  limit = Limit.all[each(0..Limit.all.size)]
+  tab = open_piece("[A] quarter=90 :|x3, -")
+  tab.click("Loop A, pass 1")
+  expect tab.count(css("input[type=number], input[inputmode]")) == Limit.all.size
+  shown = tab.value(limit.field)
+  saved = ["pieces", "practice"].map(key => tab.stored(:local, key))
+  for typed in ["{limit.least - 1}", "{limit.most + 1}", "{limit.least}.5", "9".repeat(20)] {
+    enter(tab, limit.field, typed)
+    expect tab.texts(css("[role=alert], .toast")).size == 1
+    expect tab.has_text(css("body"), "a whole number from {limit.least} to {limit.most}.")
+    expect tab.value(limit.field) == shown
+    expect ["pieces", "practice"].map(key => tab.stored(:local, key)) == saved
+    tab.click("Dismiss")
+  }
+
+  for number in [limit.least, limit.most] {
+    enter(tab, limit.field, "{number}")
+    expect tab.value(limit.field) == "{number}" and not tab.has_text(css("body"), "a whole number")
+  }
+}
+
+test "a meter that's refused is told which numbers it may have" {
+  tab = open_piece("-")
+  enter(tab, "Meter", each("0/4", "33/4", "16+17/8", "3/5", "3/32"))
+  expect tab.has_text(css(".toast"), "1 to 32 notes in all, over 2, 4, 8 or 16")
+  expect tab.is_disabled("Undo")
 }
