@@ -1,7 +1,9 @@
 // How a loop speeds up. One time through a loop is a lap, and laps are counted from 0.
 import ./tempo { Speed, full_speed }
 
-pub type Step = Int where 0 <= it <= 50, "A step is from 0% to 50%."
+pub const max_step = 50
+
+pub type Step = Int where 0 <= it <= max_step, "A step is from 0% to 50%."
 
 pub data Ramp { start: Speed = 70, step: Step = 5, goal: Speed = full_speed } where start <= goal
 

@@ -12,11 +12,17 @@ pub table Unit   | sixteenths: Int | label: Str {
   half           | 8               | "half"
 }
 
-pub type Bpm = Int where 20 <= it <= 400, "A tempo is from 20 to 400."
+pub const min_bpm = 20
+pub const max_bpm = 400
+
+pub type Bpm = Int where min_bpm <= it <= max_bpm, "A tempo is from 20 to 400."
 pub data Tempo { bpm: Bpm, unit: Unit = :quarter }
 
+pub const min_speed = 25
+pub const max_speed = 200
+
 // A percentage of the written tempo.
-pub type Speed = Int where 25 <= it <= 200, "A speed is from 25% to 200%."
+pub type Speed = Int where min_speed <= it <= max_speed, "A speed is from 25% to 200%."
 
 pub const full_speed: Speed = 100
 pub const moderate = Tempo { bpm: 120 }

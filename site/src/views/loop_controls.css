@@ -17,7 +17,7 @@
 
 .ramp { display: flex; flex-wrap: wrap; align-items: end; gap: 0.4rem }
 .ramp label { width: 4.3rem; gap: 0.1rem; color: var(--muted-foreground); font-size: 0.75rem }
-.ramp input { width: 100%; min-width: 0; padding-right: 0.2rem }
+.ramp :global(input) { width: 100%; min-width: 0; padding-right: 0.2rem }
 
 .ladder { display: flex; flex: 1 1 10rem; align-items: end; min-width: 0; height: 3.2rem }
 

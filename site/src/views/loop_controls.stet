@@ -2,10 +2,12 @@
 import icons { Icon }
 import ../rules/conductor { CountIn }
 import ../rules/performance { Performance }
-import ../rules/ramp { Ramp }
+import ../rules/ramp { Ramp, max_step }
 import ../rules/score { Span }
+import ../rules/tempo { max_speed, min_speed }
 import ../state/player
 import ../state/practice { Settings }
+import ./number_field { NumberField }
 
 const most_labeled_rungs = 12
 
@@ -39,34 +41,27 @@ fn describe(performance: Performance, span: Span) -> Text {
 }
 
 view RampFields(ramp: Ramp) {
+  <Percent name="Start %" number={ramp.start} on.enter={player.set_ramp(ramp.starting_at(value))}/>
+  <Percent
+    name="Step %"
+    number={ramp.step}
+    least={0}
+    most={max_step}
+    on.enter={player.set_ramp(Ramp { ..ramp, step: value })}
+  />
+  <Percent name="Goal %" number={ramp.goal} on.enter={player.set_ramp(ramp.rising_to(value))}/>
+}
+
+view Percent(name: Str, number: Int, least: Int = min_speed, most: Int = max_speed, on.enter: Int) {
   <label>
-    "Start %"
-    <input
+    {name}
+    <NumberField
+      name={name}
+      number={number}
+      least={least}
+      most={most}
+      on.enter={if value is some(percent) { on.enter(percent) }}
       type="number"
-      min="25"
-      max="200"
-      value={ramp.start}
-      on.change={player.set_ramp(ramp.starting_at(value))}
-    />
-  </label>
-  <label>
-    "Step %"
-    <input
-      type="number"
-      min="0"
-      max="50"
-      value={ramp.step}
-      on.change={player.set_ramp(Ramp { ..ramp, step: value })}
-    />
-  </label>
-  <label>
-    "Goal %"
-    <input
-      type="number"
-      min="25"
-      max="200"
-      value={ramp.goal}
-      on.change={player.set_ramp(ramp.rising_to(value))}
     />
   </label>
 }

@@ -1,12 +1,13 @@
 // The fields for a bar's rehearsal mark, meter and tempo.
 import widgets/toasts
 import ../rules/edits
-import ../rules/meter { Meter }
+import ../rules/meter { Meter, max_notes }
 import ../rules/pulse { meter_at, tempo_at }
 import ../rules/score { Bar, Mark }
-import ../rules/tempo { Bpm, Tempo, Unit }
+import ../rules/tempo { Tempo, Unit, max_bpm, min_bpm }
 import ../state/library
 import ./inspector { Field }
+import ./number_field { NumberField }
 
 const usual_meters = ["2/4", "3/4", "4/4", "5/4", "2/2", "6/8", "9/8", "12/8", "3+2/8", "2+2+3/8"]
 
@@ -39,7 +40,10 @@ pub view MeterField(bars: [Bar], at: Size) {
   fn set_meter(typed: Str) {
     meter = Meter.parse(typed)
     if meter is none and not typed.is_blank() {
-      toasts.show("“{typed}” isn't a meter. Try 3/4, 6/8 or 2+2+3/8.", kind: :error)
+      toasts.show(
+        "“{typed}” isn't a meter. It takes 1 to {max_notes} notes in all, over 2, 4, 8 or 16, as in 3/4, 6/8 or 2+2+3/8.",
+        kind: :error,
+      )
     } else {
       library.change_bar(at, bar => bar.meter = meter)
     }
@@ -72,12 +76,14 @@ pub view TempoField(bars: [Bar], at: Size) {
     >
       for unit in Unit.all { <option value={unit.name}>{unit.label}</option> }
     </select>
-    <input
-      aria-label="Tempo"
+    <NumberField
+      name="Tempo"
+      number={bars[at].tempo?.bpm}
+      least={min_bpm}
+      most={max_bpm}
+      on.enter={set_tempo(value.map(bpm => Tempo { ..@tempo, bpm }))}
       inputmode="numeric"
       placeholder="{@tempo.bpm}"
-      value={bars[at].tempo?.bpm}
-      on.change={set_tempo(value.map(bpm => Tempo { ..@tempo, bpm }))}
     />
     <button
       data-tip="Change gradually, from here to the next tempo"

@@ -1,10 +1,11 @@
 // The controls for repeats, endings and jumps. A sign that stands at the start of a bar goes on the
 // first one that's selected, and a sign for the end of a bar goes on the last.
 import ../rules/edits
-import ../rules/score { Bar, Jump, Span, Target, max_ending }
+import ../rules/score { Bar, Jump, Span, Target, max_ending, max_times }
 import ../state/library
 import ./inspector { Field }
 import ./notation { Coda, Segno }
+import ./number_field { NumberField }
 
 pub view RepeatField(bars: [Bar], span: Span) {
   live last = bars[span.last]
@@ -28,13 +29,17 @@ pub view RepeatField(bars: [Bar], span: Span) {
     // Under an ending, the brackets say how many times it's played.
     if @last.closes_repeat is some(times) and not @last.is_ending() {
       "×"
-      <input
+      <NumberField
+        name="Times played"
+        number={times}
+        least={2}
+        most={max_times}
+        on.enter={
+          if value is some(count) {
+            library.change_bar(span.last, bar => bar.closes_repeat = count)
+          }
+        }
         type="number"
-        aria-label="Times played"
-        min="2"
-        max="16"
-        value={times}
-        on.change={library.change_bar(span.last, bar => bar.closes_repeat = value)}
       />
     }
   </Field>
