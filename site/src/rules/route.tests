@@ -36,6 +36,12 @@ test "the last ending needs no bracket" {
   expect order("|:, 1. :|") == "1 2 1"
 }
 
+test "a second ending may open the next repeat" {
+  expect order("|:, 1. :|, 2. |:, -, :|") == "1 2 1 3 4 5 3 4 5"
+  expect order("|:, 1. :|, 2. |:, -, 1. :|, 2.") == "1 2 1 3 4 5 3 4 6"
+  expect order("|:, 1. :|, 2. |:, -, 1. :|, 2. DC") == "1 2 1 3 4 5 3 4 6 1 3 4 6"
+}
+
 test "a plain jump is taken once, to the nearest sign or mark" {
   expect order("-, DC, -") == "1 2 1 2 3"
   expect order("segno, segno, DS, segno") == "1 2 3 2 3 4"
