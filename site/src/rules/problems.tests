@@ -58,7 +58,7 @@ test "a rit. or accel. is doubted just when it can't be heard" (seed: u64) {
   }
 }
 
-test "a repeat that overlaps a last ending is played in full, or else doubted" {
+test "a repeat that overlaps a last ending is played in full, and isn't doubted" {
   (size, times) = (each(1..=3), each(2, 3))
   var bars = bars_of("|:, 1. :|" + ", -".repeat(4))
   first = each(2, 3)
@@ -68,7 +68,7 @@ test "a repeat that overlaps a last ending is played in full, or else doubted" {
   performance = perform(bars)
   passes = performance.passes_by_bar()
   expect passes[first..first + size].all(it => it.size == times)
-    or not doubts(performance).is_empty()
+  expect doubts(performance).is_empty()
 }
 
 const signs = ["-", "|:", ":|", "1.", "1. :|", "2.", "segno", "fine", "coda", "to-coda"]

@@ -1,8 +1,10 @@
 import ./shorthand { bars_of }
+import ./tangles { tangle }
 
 // The numbers of the first hundred bars that are played.
-fn order(written: Str) -> Text {
-  bars = bars_of(written)
+fn order(written: Str) -> Text { order_of(bars_of(written)) }
+
+fn order_of(bars: [Bar]) -> Text {
   var numbers = List<Text>(), next = first_place(bars)
   while numbers.size < 100 and next is some(place) {
     numbers.push("{place.bar + 1}")
@@ -148,5 +150,45 @@ test "every usual form, made of any strains, is played as a musician would" {
         expect order(written) == expected.join(" ")
       }
     }
+  }
+}
+
+// A strain up to its last ending, with that ending's number.
+const lead_ins: List<(Text, Int)> = [
+  ("|:, 1. :|", 2),
+  ("|:, 1. 2. :|", 3),
+  ("|:, 1. :|, 2. :|", 3),
+  ("|:, :|", 3),
+  ("|:, 1. :|, 2. DC", 3),
+  ("|:, 1. :|, 2. |:, 1. 2. :|", 3),
+]
+
+test "any strain may open on any bar of a last ending, however far the bracket reaches" {
+  (lead_in, number) = lead_ins[each(0..lead_ins.size)]
+  strain = Strain.all[each(1..6)]
+  closed = lead_in + ", {number}.".repeat(each(0..3))
+  opening = bars_of(closed).size
+  var bars = bars_of("{closed}, {strain.written}, -")
+  for at in opening..each(opening + 1..=bars.size) {
+    if bars[at].is_ending() { break }
+    bars[at].ending = [number]
+  }
+
+  // The band gets to the opening bar just as they would if no repeat began there.
+  way_there = order("{closed}, {number}.")
+  way_on = numbered(strain.in_full[2..], opening + 1)
+  expect order_of(bars) == "{way_there} {way_on} {bars.size}"
+}
+
+test "whatever the other signs, a last ending's bracket has no say in the repeat under it" (
+  seed: u64,
+) {
+  plain = bars_of("segno |:, 1. :|, |: {tangle(seed)}")
+  var bars = copy plain
+  for at in 2..bars.size - 1 {
+    // The bracket mustn't run into an ending of the new repeat's.
+    if bars[at].is_ending() or bars[at + 1].ending == [2] { break }
+    bars[at].ending = [2]
+    expect order_of(bars) == order_of(plain)
   }
 }
