@@ -16,8 +16,6 @@ in Chromium.
   tempo. So one at a Fine speeds up if a faster trio is written next, and one in a first ending runs
   on into the second. Adding, deleting or copying bars spreads it afresh, and a steady bar's copy
   may land under it.
-- **Should a repeat be able to start under a last ending?** Today the bracket is read as the new
-  repeat's, and the page warns that bars are left out. Without the bracket, it plays as meant.
 - **Should codas be numbered?** Today an al Coda takes the first To Coda that it meets, so a second
   one that's meant to pass that sign, on its way to a Coda II, is refused as endless.
 - **Should pieces be stored so as to outlast a crash?** Today a browser that's killed may lose its
@@ -48,6 +46,10 @@ The brief leaves these open, so they're this page's decisions.
 - After a jump, repeats are left out and the last ending is taken, unless the jump says otherwise.
 - Repeats don't nest. One with no opening sign goes back to the end of the last, or to the top.
   A leap to a coda within a repeat keeps its count.
+- A repeat may open on any bar of a last ending. That bracket belongs to the repeat before it, so the
+  new one is played in full on every round, and may have endings of its own. A last ending has no
+  1, follows a closing sign or another ending, and has no higher ending straight after it. Any other
+  bracket over an opening sign is the new repeat's.
 - A bar's pass is how many times it has been played, except that an ending keeps up with the bar
   that's played just before it. So a second ending that follows a repeated bar starts on pass 2.
 - A bar has the meter and tempo that are written at or before it, however it's reached.

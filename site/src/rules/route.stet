@@ -1,6 +1,6 @@
 // How a player gets from one bar to the next. This file is the definition of what the signs mean.
 import ./score { Bar, Jump, find_coda, find_target, max_bars, max_times }
-import ./sections { section_at }
+import ./sections { own_ending, section_at }
 
 part proofs/route
 
@@ -44,8 +44,11 @@ pub fn first_place(bars: [Bar]) -> Place? {
   if bars.is_empty() { none } else { skip_endings(bars, Place {}) }
 }
 
-spec fn is_its_round(bar: Bar, round: Int) -> Bool {
-  bar.ending.is_empty() or bar.ending.any(number => number == round)
+spec fn is_its_round(bars: [Bar], place: Place) -> Bool {
+  require place.bar < bars.size
+
+  ending = own_ending(bars, place.bar)
+  ending.is_empty() or ending.any(number => number == place.round)
 }
 
 // This is none when the piece is over.
@@ -90,7 +93,7 @@ pub fn next_place(bars: [Bar], place: Place) -> Place? {
   claim if result is some(next)
       and next.arrival is :onward | :ending
       and bars[place.bar].jump is some(jump) {
-    place.round < (bars[place.bar].ending.max() else section_at(bars, place.bar).rounds)
+    place.round < (own_ending(bars, place.bar).max() else section_at(bars, place.bar).rounds)
       or jump.goal == :once and place.taken_jumps.has(place.bar)
   }
 
@@ -113,7 +116,7 @@ pub fn next_place(bars: [Bar], place: Place) -> Place? {
     or place.seeks_coda and here.has_to_coda
     or here.closes_repeat is not none and place.round < rounds
   claim if here.jump is some(jump)
-      and place.round >= (here.ending.max() else rounds)
+      and place.round >= (own_ending(bars, place.bar).max() else rounds)
       and not gives_way
       and not is_lost {
     result?.arrival == :jump or jump.goal == :once and place.taken_jumps.has(place.bar)
@@ -121,7 +124,7 @@ pub fn next_place(bars: [Bar], place: Place) -> Place? {
 
   // A Fine or a To Coda is sought only after a jump that names it, and is then obeyed when it's
   // due.
-  spec is_due = place.round >= (here.ending.max() else rounds)
+  spec is_due = place.round >= (own_ending(bars, place.bar).max() else rounds)
   spec stops = is_due and place.seeks_fine and here.has_fine
   spec leaps = is_due and place.seeks_coda and here.has_to_coda and not stops
   claim if stops { result is none }
@@ -143,13 +146,13 @@ pub fn next_place(bars: [Bar], place: Place) -> Place? {
   }
 
   // No ending is played on a round that isn't its own.
-  claim if result is some(next) { is_its_round(bars[next.bar], next.round) }
+  claim if result is some(next) { is_its_round(bars, next) }
 
   bar = bars[place.bar]
   section = section_at(bars, place.bar)
 
   // Words such as Fine and D.S. wait for the last time that the repeat plays their bar.
-  is_last_time = place.round >= (bar.ending.max() else section.rounds)
+  is_last_time = place.round >= (own_ending(bars, place.bar).max() else section.rounds)
   if is_last_time and place.seeks_fine and bar.has_fine { return none }
   if is_last_time and place.seeks_coda and bar.has_to_coda {
     coda = try find_coda(bars, place.bar)
@@ -189,7 +192,7 @@ fn jump_back(bars: [Bar], place: Place, jump: Jump) -> Place? {
 
 // A bar that's jumped to is always played, so landing in an ending picks that ending's round.
 fn land(bars: [Bar], take place: Place) -> Place {
-  ending = bars[place.bar].ending
+  ending = own_ending(bars, place.bar)
   own_round = if place.bar < place.repeats_from { ending.max() } else { ending.min() }
   Place { ..place, round: own_round else opening_round(bars, place) }
 }
@@ -222,15 +225,15 @@ fn skip_endings(bars: [Bar], take place: Place) -> Place? {
     from < to and next.round >= 1 or from == to and next.round == place.round
   }
 
-  claim if result is some(next) { is_its_round(bars[next.bar], next.round) }
+  claim if result is some(next) { is_its_round(bars, next) }
   claim if result is none {
     every skipped in place.bar..bars.size { bars[skipped].is_ending() }
   }
 
   decreases bars.size - place.bar
 
-  bar = bars[place.bar]
-  if not bar.is_ending() or bar.ending.any(number => number == place.round) { return place }
+  ending = own_ending(bars, place.bar)
+  if ending.is_empty() or ending.any(number => number == place.round) { return place }
   arrival = if place.arrival == :onward { Arrival.ending } else { place.arrival }
   skip_endings(bars, try move_on(bars, Place { ..place, arrival }))
 }

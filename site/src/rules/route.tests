@@ -44,6 +44,18 @@ test "a second ending may open the next repeat" {
   expect order("|:, 1. :|, 2. |:, -, 1. :|, 2. DC") == "1 2 1 3 4 5 3 4 6 1 3 4 6"
 }
 
+test "a last ending may hold whole repeats, and go on after them" {
+  expect order("|:, 1. :|, 2. |: :|, 2., 2. |: :|x3, 2. :|") == "1 2 1 3 3 4 5 5 5 6 6"
+  expect order("|:, 1. :|, 2. |: :|, 2. DC, 2. |: :|") == "1 2 1 3 3 4 1 3 4 5 5"
+}
+
+test "a repeat that opens under any other ending keeps that bracket for itself" {
+  expect order("|:, :|, 1. |:, 1. :|, 2.") == "1 2 1 2 3 4 5"
+  expect order("|:, 1. :|, 2., 1. 2. |: :|, 3.") == "1 2 1 3 4 4 5"
+  expect order("|:, 1. :|, 2. |: :|, 3., -") == "1 2 1 5"
+  expect order("-, 2. |:, :|") == "1 3 3"
+}
+
 test "a plain jump is taken once, to the nearest sign or mark" {
   expect order("-, DC, -") == "1 2 1 2 3"
   expect order("segno, segno, DS, segno") == "1 2 3 2 3 4"

@@ -1,33 +1,90 @@
 // Repeat signs and endings divide a piece into sections, each of which is played for some number of
 // rounds. A closing sign goes back to the start of its section, so repeats don't nest.
-import ./score { Bar, max_times }
+import ./score { Bar, EndingNumber, Span, max_times }
 
 pub data Section { first: Size, last: Size, rounds: Int }
 
-fn is_boundary(before: Bar, after: Bar) -> Bool {
-  after.opens_repeat
-    or not after.is_ending() and (before.is_ending() or before.closes_repeat is not none)
+// The run of bars that have the same ending as this one.
+fn bracket_at(bars: [Bar], at: Size) -> Span {
+  require at < bars.size
+  claim result.has(at) and result.last < bars.size
+
+  var first = at, last = at
+  while first > 0 and bars[first - 1].ending == bars[at].ending { first -= 1 }
+  while last + 1 < bars.size and bars[last + 1].ending == bars[at].ending { last += 1 }
+
+  Span { first, last }
+}
+
+// A last ending follows a closing sign or an earlier ending, and has no later one after it.
+fn is_last_ending(bars: [Bar], bracket: Span) -> Bool {
+  number = bars[bracket.first].ending.min() else return false
+  before = bars[..bracket.first].last() else return false
+  number > 1
+    and (before.is_ending() or before.closes_repeat is not none)
+    and (bars.get(bracket.last + 1)?.ending.min() else number) <= number
+}
+
+// If the latest opening sign is under a last ending, that bracket belongs to the repeat before it.
+// Endings then count only from the bar after the bracket.
+fn endings_count_from(bars: [Bar], at: Size) -> Size {
+  require at < bars.size
+
+  opening = bars[..at + 1].find_last_where(bar => bar.opens_repeat) else return 0
+  if not bars[opening].is_ending() { return 0 }
+  bracket = bracket_at(bars, opening)
+  if is_last_ending(bars, bracket) { bracket.last + 1 } else { 0 }
+}
+
+// The rounds of its own section that this bar is kept for. It's empty if it's played on them all.
+pub fn own_ending(bars: [Bar], at: Size) -> [EndingNumber] {
+  require at < bars.size
+
+  // A bracket gives way only to a repeat that opens under an ending.
+  claim result == bars[at].ending or result.is_empty() and any opening in 0..=at {
+    bars[opening].opens_repeat and bars[opening].is_ending()
+  }
+
+  if bars[at].is_ending() and at < endings_count_from(bars, at) { [] } else { bars[at].ending[..] }
+}
+
+// Whether a section starts at this bar, where only the endings from `counted` on are its own.
+fn is_boundary(bars: [Bar], at: Size, counted: Size) -> Bool {
+  require 0 < at < bars.size
+
+  is_ending = at >= counted and bars[at].is_ending()
+  follows_ending = at > counted and bars[at - 1].is_ending()
+  bars[at].opens_repeat or not is_ending and (follows_ending or bars[at - 1].closes_repeat is not none)
 }
 
 // An ending that closes with a repeat sign calls for one more round after its own.
-fn rounds_called_for(bar: Bar) -> Int {
-  last_round = bar.ending.max() else return bar.closes_repeat else 1
-  if bar.closes_repeat is none { last_round } else { last_round + 1 }
+fn rounds_called_for(bar: Bar, counts_ending: Bool) -> Int {
+  if counts_ending and bar.ending.max() is some(last_round) {
+    if bar.closes_repeat is none { last_round } else { last_round + 1 }
+  } else {
+    bar.closes_repeat else 1
+  }
 }
 
 pub fn section_at(bars: [Bar], at: Size) -> Section {
   require at < bars.size
   claim result.first <= at <= result.last < bars.size
-  claim result.first == 0 or is_boundary(bars[result.first - 1], bars[result.first])
-  claim every i in result.first + 1..=at { not is_boundary(bars[i - 1], bars[i]) }
+  claim result.first == 0 or is_boundary(bars, result.first, endings_count_from(bars, result.first))
+  claim every i in result.first + 1..=at { not is_boundary(bars, i, endings_count_from(bars, i)) }
   claim 1 <= result.rounds <= max_times
 
+  counted = endings_count_from(bars, at)
   var first = at, last = at
-  while first > 0 and not is_boundary(bars[first - 1], bars[first]) { first -= 1 }
-  while last + 1 < bars.size and not is_boundary(bars[last], bars[last + 1]) { last += 1 }
+  while first > 0 and not is_boundary(bars, first, counted) { first -= 1 }
+  while last + 1 < bars.size and not is_boundary(bars, last + 1, counted) { last += 1 }
 
   var rounds = 1
-  for bar in bars[first..last + 1] { rounds = max(rounds, rounds_called_for(bar)) }
+  for i in first..=last { rounds = max(rounds, rounds_called_for(bars[i], i >= counted)) }
+
+  // A last ending calls for its round even if the next repeat opens on its first bar.
+  if bars.get(last + 1) is some(next) and next.ending != bars[last].ending and own_ending(bars, last + 1).is_empty() {
+    rounds = max(rounds, next.ending.max() else 1)
+  }
 
   Section { first, last, rounds }
 }

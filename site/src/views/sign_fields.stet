@@ -2,6 +2,7 @@
 // first one that's selected, and a sign for the end of a bar goes on the last.
 import ../rules/edits
 import ../rules/score { Bar, Jump, Span, Target, max_ending, max_times }
+import ../rules/sections { own_ending }
 import ../state/library
 import ./inspector { Field }
 import ./notation { Coda, Segno }
@@ -26,8 +27,8 @@ pub view RepeatField(bars: [Bar], span: Span) {
     >
       "Ends here"
     </Toggle>
-    // Under an ending, the brackets say how many times it's played.
-    if @last.closes_repeat is some(times) and not @last.is_ending() {
+    // Under one of the repeat's own endings, the brackets say how many times it's played.
+    if @last.closes_repeat is some(times) and own_ending(bars, span.last).is_empty() {
       "×"
       <NumberField
         name="Times played"

@@ -86,3 +86,22 @@ test "relettering the marks from the top doesn't send a jump to another bar" {
   enter(tab, "Rehearsal mark", "B")
   expect order(tab) == "1 2 3 1 2 3" and tab.is_visible("Back to B")
 }
+
+test "a repeat that's started on a second ending is played, with no warning" {
+  tab = open_piece("|:, 1. :|, 2., -, -")
+  select(tab, 3)
+  tab.click("Starts here")
+  expect tab.texts(css(".doubts button")) == ["The repeat that starts in bar 3 has no end."]
+  select(tab, 5)
+  tab.click("Ends here")
+  expect order(tab) == "1 2 1 3 4 5 3 4 5" and tab.count(css(".doubts button")) == 0
+}
+
+test "a repeat that's wholly under a last ending has its own number of times" {
+  tab = open_piece("|:, 1. :|, 2. |: :|")
+  select(tab, 3)
+  enter(tab, "Times played", "3")
+  expect order(tab) == "1 2 1 3 3 3" and tab.texts(css("#bar-3")) == ["2. 3 ×3"]
+  select(tab, 2)
+  expect not tab.is_visible("Times played")
+}

@@ -1,6 +1,7 @@
 // The written track, which is laid out like a rhythm chart.
 import ../rules/pulse { Pulse, pulse_at }
 import ../rules/score { Bar }
+import ../rules/sections { own_ending }
 import ../state/library
 import ../state/player
 import ../state/practice
@@ -44,6 +45,7 @@ pub view WrittenTrack() {
           bar={bar}
           pulse={pulse_at(library.bars, at)}
           opens_ending={at == 0 or library.bars[at - 1].ending != bar.ending}
+          directions={directions_at(library.bars, at)}
           passes={@passes.get(at) else []}
           on.pointerdown={if event.button == 0 and not event.touch { drag_from(at, event.shift) }}
           on.pointerenter={if drag_from.running { selection.select(at, extends: true) }}
@@ -68,7 +70,15 @@ fn move_selection(event: KeyEvent) {
   event.prevent_default()
 }
 
-view WrittenBar(at: Size, bar: Bar, pulse: Pulse, opens_ending: Bool, passes: [Int], ...div) {
+view WrittenBar(
+  at: Size,
+  bar: Bar,
+  pulse: Pulse,
+  opens_ending: Bool,
+  directions: Str,
+  passes: [Int],
+  ...div,
+) {
   <div
     id="bar-{at + 1}"
     class="bar"
@@ -99,7 +109,7 @@ view WrittenBar(at: Size, bar: Bar, pulse: Pulse, opens_ending: Bool, passes: [I
       <span class="passes" role="img" aria-label="played {passes.size.with_noun("time", "times")}">
         for pass in passes { <span data-pass={pass_color(pass)}></span> }
       </span>
-      <i>{directions(bar)}</i>
+      <i>{directions}</i>
     </div>
   </div>
 }
@@ -136,10 +146,11 @@ fn glide_word(pulse: Pulse) -> Text {
   if pulse.goal_bpm() > pulse.tempo.bpm { "accel." } else { "rit." }
 }
 
-// The words at the end of a bar. Under an ending, the brackets say how often a repeat is played.
-fn directions(bar: Bar) -> Text {
+// The words at the end of a bar. A repeat's own endings say how often it's played.
+fn directions_at(bars: [Bar], at: Size) -> Text {
+  bar = bars[at]
   var words = List<Text>()
-  if bar.closes_repeat is some(times) and times > 2 and not bar.is_ending() {
+  if bar.closes_repeat is some(times) and times > 2 and own_ending(bars, at).is_empty() {
     words.push("×{times}")
   }
 
