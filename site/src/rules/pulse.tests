@@ -26,6 +26,21 @@ test "a glide is over at the next tempo, and does nothing if there isn't one" {
   expect tempos("2/4 glide, quarter=60, quarter=90 glide") == "120 90 | 60 60 | 90 90"
 }
 
+test "a rit. at a Fine slows down, though a faster trio is written next" {
+  expect tempos("quarter=120, to=60 fine, quarter=160, DC al-fine")
+    == "120 120 120 120 | 120 105 90 75 | 160 160 160 160 | 160 160 160 160"
+}
+
+test "a rit. in a first ending doesn't run on into the second" {
+  expect tempos("2/4, 1. :| to=60, 2., quarter=60") == "120 120 | 120 90 | 120 120 | 60 60"
+}
+
+test "a rit. is heard before an a tempo, and in the last bars" {
+  expect tempos("-, to=60, ~, {each("-", "quarter=120")}")
+    == "120 120 120 120 | 120 113 105 98 | 90 83 75 68 | 120 120 120 120"
+  expect tempos("2/4, to=60") == "120 120 | 120 90"
+}
+
 test "an eighth note keeps its length through a change of meter" {
   bars = bars_of("4/4 quarter=60, 6/8, 2+2+3/8")
   expect [0, 1, 2].map(at => pulse_at(bars, at).bar_length()) == [4_000_000, 3_000_000, 3_500_000]

@@ -18,7 +18,7 @@ pub fn score_of(text: Str) -> Score { Score { title: "Test piece", bars: bars_of
 
 fn write_sign(edit bar: Bar, word: Str) {
   match word {
-    "-" => {}
+    "-" | "~" => {}
     "|:" => bar.opens_repeat = true
     ":|" => bar.closes_repeat = 2
     "glide" => bar.starts_glide = true
@@ -35,12 +35,15 @@ fn write_sign(edit bar: Bar, word: Str) {
   }
 }
 
-// These are ":|x3", "back-to-A", "[A]", "3/4", "quarter=90" and "1.".
+// These are ":|x3", "back-to-A", "[A]", "3/4", "quarter=90", "1." and "to=60", which is a rit. or
+// an accel. that goes on through each "~".
 fn write_value(edit bar: Bar, word: Str) {
   if word.strip_prefix(":|x") is some(times) {
     bar.closes_repeat = number(times)
   } else if word.strip_prefix("back-to-") is some(name) {
     bar.jump = Jump { target: :mark(name) }
+  } else if word.starts_with("to=") {
+    bar.starts_glide = true
   } else if word.starts_with("[") {
     bar.mark = word[1..word.size - 1]
   } else if word.has('/') {
