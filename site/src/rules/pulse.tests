@@ -1,5 +1,6 @@
 import ./shorthand { bars_of }
-import ./tangles { tangled_bars }
+import ./tempo { Bpm }
+import ./tangles { tangle, tangled_bars }
 
 // The tempo of every beat, with a line between bars.
 fn tempos(written: Str) -> Text {
@@ -83,5 +84,38 @@ test "every beat has the tempo that a plain model gives it" (seed: u64) {
   for at, expected in modeled_tempos(bars) {
     pulse = pulse_at(bars, at)
     expect List.filled_by(pulse.meter.beats.size, beat => pulse.bpm(beat)) == expected
+  }
+}
+
+fn beats_of(bars: [Bar], first: Size, end: Size) -> List<Int> {
+  var beats = List<Int>()
+  for at in first..end {
+    pulse = pulse_at(bars, at)
+    for beat in 0..pulse.meter.beats.size { beats.push(pulse.bpm(beat)) }
+  }
+
+  beats
+}
+
+test "in any music, a glide heads for its own goal, and changes no beat outside its bars" (
+  seeds: (u64, u64),
+  from: Bpm,
+  goal: Bpm,
+  more: u8,
+) {
+  (before, after, later_bars) = (tangle(seeds.0), tangle(seeds.1), Int(more) % 4)
+  steady = bars_of("{before}, 4/4 quarter={from}{", -".repeat(later_bars)}, {after}")
+  bars = bars_of("{before}, 4/4 quarter={from} to={goal}{", ~".repeat(later_bars)}, {after}")
+  first = bars_of(before).size
+  end = first + 1 + later_bars
+  expect beats_of(bars, 0, first) == beats_of(steady, 0, first)
+  expect beats_of(bars, end, bars.size) == beats_of(steady, end, bars.size)
+
+  // It never turns back or overshoots, and its last step to the goal is as small as the others.
+  way = beats_of(bars, first, end) + [goal]
+  expect way[0] == from
+    and way == (if goal < from { way.sorted().reversed() } else { way.sorted() })
+  for at in 1..way.size {
+    expect (way[at] - way[at - 1]).abs() <= (goal - from).abs().ceil_div(way.size - 1)
   }
 }
