@@ -1,7 +1,7 @@
 // Gives the beats to click, one after another: a count-in, a passage, and then perhaps the same
 // again a little faster.
 import ./performance { Performance }
-import ./pulse { is_under_glide, meter_at, pulse_at, tempo_at }
+import ./pulse { meter_at, pulse_at, tempo_at }
 import ./ramp { Ramp }
 import ./score { Span }
 import ./tempo { Speed, at_speed, duration }
@@ -40,7 +40,7 @@ spec fn is_in_time(performance: Performance, plan: Plan, beat: Beat) -> Bool {
   tempo = tempo_at(performance.bars, bar.written)
   pulse = pulse_at(performance.bars, bar.written)
   beat.index < meter.beats.size
-    and (is_under_glide(performance.bars, bar.written) or beat.bpm == tempo.bpm)
+    and (performance.bars[bar.written].glide is not none or beat.bpm == tempo.bpm)
     and beat.bpm == pulse.bpm(if beat.count_in > 0 { 0 } else { beat.index })
     and beat.speed == plan.ramp.speed(beat.lap)
     and beat.bpm > 0

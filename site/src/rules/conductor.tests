@@ -39,7 +39,7 @@ test "after a jump, that's where the jump lands, and not the bar that was played
 }
 
 test "a count-in to the middle of a rit. is steady, at the tempo reached there" {
-  written = "2/4 quarter=120 glide, -, quarter=40"
+  written = "2/4 quarter=120 to=40, ~, quarter=40"
   expect lengths(written, loop_of(1, 1), 4) == "(750) (750) | 750 1000"
 }
 

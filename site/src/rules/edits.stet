@@ -1,6 +1,6 @@
 // Changes to a score that touch more than one bar.
-import ./pulse { carries_on, glide_start, is_under_glide, meter_at, tempo_at }
-import ./score { Bar, EndingNumber, Mark, Score, Span, Target, find_target, max_bars }
+import ./pulse { carries_on, glide_span, meter_at, tempo_at }
+import ./score { Bar, EndingNumber, GlideGoal, Mark, Score, Span, Target, find_target, max_bars }
 
 part proofs/edits
 
@@ -13,8 +13,7 @@ spec fn has_same_marking(bars: [Bar], at: Int, was: [Bar], from: Int) -> Bool {
 
 // A bar has the meter and tempo that it had, and hasn't been drawn into a rit. or an accel.
 spec fn keeps_its_pulse(bars: [Bar], at: Int, was: [Bar], from: Int) -> Bool {
-  has_same_marking(bars, at, was, from)
-    and (is_under_glide(was, from) or not is_under_glide(bars, at))
+  has_same_marking(bars, at, was, from) and (was[from].glide is none) == (bars[at].glide is none)
 }
 
 pub fn has_room(score: Score, more: Int) -> Bool { score.bars.size + more <= max_bars }
@@ -57,22 +56,11 @@ pub fn delete_bars(edit score: Score, span: Span) {
   var bars = score.bars
   bars.remove_range(span.first, span.last + 1)
   if span.first < bars.size {
-    if ends_a_glide(score.bars, span) {
-      bars[span.first].tempo = tempo_at(score.bars, span.last + 1)
-    }
-
     restate_pulse(edit bars, span.first, score.bars, span.last + 1)
   }
 
   proof after_deleting(bars, score.bars, span)
   score.bars = bars
-}
-
-// These bars have the tempo that stops an earlier rit. or accel., which would run on without it.
-fn ends_a_glide(bars: [Bar], span: Span) -> Bool {
-  span.first > 0
-    and glide_start(bars, span.first - 1) is not none
-    and bars[span.first..span.last + 1].any(bar => bar.tempo is not none)
 }
 
 // The copy has the same meters, tempos and repeats, but no marks or jumps, which name one place.
@@ -113,7 +101,7 @@ fn restate_pulse(edit bars: List<Bar>, at: Size, original: [Bar], from: Size) {
   require at < bars.size and from < original.size
   claim has_same_marking(bars, at, original, from)
   claim bars.size == old bars.size and every i, bar in bars { i == at or bar == (old bars)[i] }
-  claim bars[at].starts_glide == (old bars)[at].starts_glide
+  claim bars[at].glide == (old bars)[at].glide
   claim bars[at].tempo is not none or (old bars)[at].tempo is none
 
   spec before = bars
@@ -124,6 +112,36 @@ fn restate_pulse(edit bars: List<Bar>, at: Size, original: [Bar], from: Size) {
   proof start_alike(bars, before, at)
   proof carries_on(before, at)
   proof carries_on(bars, at)
+}
+
+// The glide over these bars is in the way of an edit.
+pub data GlideInTheWay { span: Span }
+
+fn in_the_way(bars: [Bar], at: Size) -> GlideInTheWay {
+  GlideInTheWay { span: glide_span(bars, at) else panic("this bar is under a glide") }
+}
+
+pub fn add_glide(edit score: Score, span: Span, goal: GlideGoal) {
+  require span.last < score.bars.size
+
+  var bars = score.bars
+  for at in span.first..=span.last {
+    if bars[at].glide is not none { fail in_the_way(score.bars, at) }
+    bars[at].glide = if at == span.first { :starts(goal) } else { :continues }
+  }
+
+  score.bars = bars
+}
+
+// Removes the whole of any glide that this bar is under.
+pub fn remove_glide(edit score: Score, at: Size) {
+  require at < score.bars.size
+
+  span = glide_span(score.bars, at) else return
+  var bars = score.bars
+  for under in span.first..=span.last { bars[under].glide = none }
+
+  score.bars = bars
 }
 
 // Where this bar's jump lands, if it has one with somewhere to go.

@@ -76,18 +76,18 @@ test "an ending is added to all of the bars before it's taken from any" {
   expect score == score_of("2., -")
 }
 
-test "deleting the tempo that ends a rit. doesn't let it run on into later bars" {
-  after = each("-", "glide")
-  var score = score_of("quarter=120, glide, quarter=80, quarter=120, {after}, -, quarter=60")
+test "deleting the tempo after a rit. doesn't let it run on into later bars" {
+  after = each("-", "to=60")
+  var score = score_of("quarter=120, to=80, quarter=80, quarter=120, {after}, -, quarter=60")
   delete_bars(edit score, Span { first: 2, last: 3 })
-  expect score == score_of("quarter=120, glide, quarter=120 {after}, -, quarter=60")
+  expect score == score_of("quarter=120, to=80, {after}, -, quarter=60")
 }
 
 test "deleting bars writes no tempo that isn't needed" {
-  var score = score_of("quarter=120, quarter=80, quarter=120, glide, -, -, quarter=60")
+  var score = score_of("quarter=120, quarter=80, quarter=120, to=60, ~, ~, quarter=60")
   delete_bars(edit score, Span { first: 4, last: 4 })
   delete_bars(edit score, Span { first: 1, last: 2 })
-  expect score == score_of("quarter=120, glide, -, quarter=60")
+  expect score == score_of("quarter=120, to=60, ~, quarter=60")
 }
 
 fn signs(bars: [Bar]) -> List<Bar> { bars.map(bar => Bar { ..bar, meter: none, tempo: none }) }

@@ -39,7 +39,7 @@ pub const night_ferry = Score {
     Bar { closes_repeat: 3 },
     Bar {},
     Bar {},
-    Bar { starts_glide: true },
+    Bar { glide: :starts(80) },
     Bar { tempo: Tempo { bpm: 80 } },
   ],
 }

@@ -1,6 +1,6 @@
 // Puts into words why a piece was refused, and what looks like a slip in one that wasn't.
 import ./performance { Performance, perform }
-import ./pulse { pulse_at }
+import ./pulse { glide_span, pulse_at }
 import ./route { Arrival }
 import ./score { Bar, Jump, Span }
 import ./sections { section_at }
@@ -135,10 +135,8 @@ fn idle_sign(performance: Performance, at: Size) -> Text? {
     "No jump “al Coda” reaches the To Coda in bar {at + 1}."
   } else if bar.has_fine and performance.played.last()?.written != at {
     "No jump “al Fine” reaches the Fine in bar {at + 1}."
-  } else if bar.starts_glide and pulse_at(bars, at).glide is none {
-    "The rit. or accel. in bar {at + 1} needs a later tempo to head for."
-  } else if bar.starts_glide and not changes_a_beat(bars, at) {
-    "The rit. or accel. in bar {at + 1} changes no beat on its way to the next tempo."
+  } else if bar.glide is some(:starts(goal)) and not changes_a_beat(bars, at) {
+    "The rit. or accel. in bar {at + 1} changes no beat on its way to {goal}."
   } else {
     none
   }
@@ -146,8 +144,8 @@ fn idle_sign(performance: Performance, at: Size) -> Text? {
 
 // A glide has gone furthest by its last beat.
 fn changes_a_beat(bars: [Bar], at: Size) -> Bool {
-  later_bars = bars[at + 1..].find_where(bar => bar.tempo is not none) else return false
-  pulse = pulse_at(bars, at + later_bars)
+  span = glide_span(bars, at) else return false
+  pulse = pulse_at(bars, span.last)
   pulse.bpm(pulse.meter.beats.size - 1) != pulse.tempo.bpm
 }
 

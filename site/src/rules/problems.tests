@@ -28,23 +28,22 @@ test "a sign with nowhere to go is told what it lacks" {
 }
 
 test "bars and signs that do nothing are doubted" {
-  expect said_of("segno |:, 1. :|, 2. to-coda, DS al-coda, coda glide, half=30") == ""
+  expect said_of("segno |:, 1. :|, 2. to-coda, DS al-coda, coda to=60, half=30") == ""
   expect said_of("fine, DC al-fine, -, -") == "Bars 3–4 will never be played."
   expect said_of("|:, |:, :|") == "The repeat that starts in bar 1 has no end."
   expect said_of("-, 1. :| DC, 2.") == "The jump in bar 2 is never taken."
   expect said_of("to-coda, DC, coda") == "No jump “al Coda” reaches the To Coda in bar 1."
   expect said_of("fine, DC") == "No jump “al Fine” reaches the Fine in bar 1."
-  expect said_of("-, glide") == "The rit. or accel. in bar 2 needs a later tempo to head for."
+  expect said_of("-, to=60") == ""
 }
 
-test "a rit. that's followed by the tempo it began at is doubted" {
-  expect said_of("quarter=120, glide, quarter=120")
-    == "The rit. or accel. in bar 2 changes no beat on its way to the next tempo."
+test "a rit. to the tempo that it began at is doubted" {
+  expect said_of("quarter=120, to=120, quarter=120")
+    == "The rit. or accel. in bar 2 changes no beat on its way to 120."
 }
 
 test "a rit. or accel. is doubted just when it can't be heard" (seed: u64) {
-  bars = tangled_bars(seed)
-    .map(bar => Bar { meter: bar.meter, tempo: bar.tempo, starts_glide: bar.starts_glide })
+  bars = tangled_bars(seed).map(bar => Bar { meter: bar.meter, tempo: bar.tempo, glide: bar.glide })
   doubted = doubts(perform(bars)).map(doubt => doubt.bar)
   var is_heard = false
   for at, bar in reverse bars {
@@ -53,8 +52,8 @@ test "a rit. or accel. is doubted just when it can't be heard" (seed: u64) {
       if pulse.bpm(beat) != pulse.tempo.bpm { is_heard = true }
     }
 
-    expect doubted.has(at) == (bar.starts_glide and not is_heard)
-    if bar.tempo is not none { is_heard = false }
+    expect doubted.has(at) == (bar.glide is some(:starts(_)) and not is_heard)
+    if bar.glide != :continues { is_heard = false }
   }
 }
 

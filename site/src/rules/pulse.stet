@@ -1,13 +1,13 @@
 // The meter and tempo of a written bar. They're read from the page, and not from the route, so a
 // jump back to a slow passage is slow again.
 import ./meter { Meter, common_time }
-import ./score { Bar }
+import ./score { Bar, GlideGoal, Span, continues_glide }
 import ./tempo { Tempo, duration, moderate }
 
 part proofs/pulse
 
 // A rit. or an accel. that's `length` sixteenth notes long, of which `done` are before this bar.
-pub data Glide { goal: Tempo, done: u32, length: u32 }
+pub data Glide { goal: GlideGoal, done: u32, length: u32 }
 
 // In a glide, `tempo` is the one that it set out from.
 pub type Pulse { pub readonly meter: Meter, pub readonly tempo: Tempo, pub readonly glide: Glide? }
@@ -38,27 +38,16 @@ pub fn tempo_at(bars: [Bar], at: Size) -> Tempo {
 
   claim if every i in 0..=at { bars[i].tempo is none } { result == moderate }
 
-  bars[last_tempo_change(bars, at)].tempo else moderate
+  change = bars[..at + 1].find_last_where(bar => bar.tempo is not none) else 0
+  bars[change].tempo else moderate
 }
 
-fn last_tempo_change(bars: [Bar], at: Size) -> Size {
-  bars[..at + 1].find_last_where(bar => bar.tempo is not none) else 0
-}
-
-// A rit. or an accel. is written at or before this bar, and no tempo has put an end to it.
-pub spec fn is_under_glide(bars: [Bar], at: Size) -> Bool {
-  at < bars.size and any start in 0..=at {
-    bars[start].starts_glide and every i in start + 1..=at { bars[i].tempo is none }
-  }
-}
-
-// A glide runs from its sign up to the next tempo. A second sign on the way doesn't start it again.
-spec fn glides_between(bars: [Bar], start: Size, end: Size) -> Bool {
-  start < end < bars.size
-    and bars[start].starts_glide
-    and (start == 0 or bars[start].tempo is not none or not is_under_glide(bars, start - 1))
-    and bars[end].tempo is not none
-    and every i in start + 1..end { bars[i].tempo is none }
+// These bars are the whole of one glide.
+pub spec fn glides_over(bars: [Bar], first: Size, last: Size) -> Bool {
+  first <= last < bars.size
+    and bars[first].glide is some(:starts(_))
+    and not continues_glide(bars, last + 1)
+    and every i in first + 1..=last { bars[i].glide == :continues }
 }
 
 // How many sixteenth notes are written before this bar.
@@ -72,30 +61,31 @@ spec fn sixteenths_before(bars: [Bar], at: Size) -> Int {
   }
 }
 
-// The bar with the rit. or accel. that this one is under.
-pub fn glide_start(bars: [Bar], at: Size) -> Size? {
+// The bars of the glide that this one is under.
+pub fn glide_span(bars: [Bar], at: Size) -> Span? {
   require at < bars.size
-  claim (result is not none) == is_under_glide(bars, at)
+  claim if result is some(span) { span.has(at) and glides_over(bars, span.first, span.last) }
 
-  since = last_tempo_change(bars, at)
-  since + try bars[since..at + 1].find_where(bar => bar.starts_glide)
+  first = try bars[..at + 1].find_last_where(bar => bar.glide != :continues)
+  if bars[first].glide is none { return none }
+  later = bars[at + 1..]
+  Span { first, last: at + (later.find_where(bar => bar.glide != :continues) else later.size) }
 }
 
 fn glide_at(bars: [Bar], at: Size) -> Glide? {
   require at < bars.size
 
-  // A bar glides just when that's written. With no later tempo to head for, the sign does nothing.
-  spec has_goal = any end in at + 1..bars.size { bars[end].tempo is not none }
-  claim (result is not none) == (is_under_glide(bars, at) and has_goal)
+  // A bar glides just when that's written on it.
+  claim if bars[at].glide is none { result is none }
 
-  // It heads for the next tempo, and is measured over the written bars on the way there.
-  claim every start in 0..=at {
-    every end in at + 1..bars.size {
-      if glides_between(bars, start, end) {
+  // It heads for its own goal, and is measured over its own bars.
+  claim every first in 0..=at {
+    every last in at..bars.size {
+      if glides_over(bars, first, last) {
         result is some(glide)
-          and bars[end].tempo == glide.goal
-          and glide.done == sixteenths_before(bars, at) - sixteenths_before(bars, start)
-          and glide.length == sixteenths_before(bars, end) - sixteenths_before(bars, start)
+          and bars[first].glide == :starts(glide.goal)
+          and glide.done == sixteenths_before(bars, at) - sixteenths_before(bars, first)
+          and glide.length == sixteenths_before(bars, last + 1) - sixteenths_before(bars, first)
       }
     }
   }
@@ -104,18 +94,18 @@ fn glide_at(bars: [Bar], at: Size) -> Glide? {
     0 <= glide.done <= glide.length - meter_at(bars, at).sixteenths()
   }
 
-  start = try glide_start(bars, at)
-  end = at + 1 + try bars[at + 1..].find_where(bar => bar.tempo is not none)
-  proof notes_add_up(bars, at + 1, end)
+  span = try glide_span(bars, at)
+  some(:starts(goal)) = bars[span.first].glide else panic("a glide starts with its goal")
+  proof notes_add_up(bars, at + 1, span.last + 1)
   Glide {
-    goal: try bars[end].tempo,
-    done: u32(sixteenths_between(bars, start, at)),
-    length: u32(sixteenths_between(bars, start, end)),
+    goal,
+    done: u32(sixteenths_between(bars, span.first, at)),
+    length: u32(sixteenths_between(bars, span.first, span.last + 1)),
   }
 }
 
 fn sixteenths_between(bars: [Bar], start: Size, end: Size) -> Int {
-  require start <= end < bars.size
+  require start <= end <= bars.size and start < bars.size
   claim result == sixteenths_before(bars, end) - sixteenths_before(bars, start)
 
   var bar_length = meter_at(bars, start).sixteenths(), total = 0
@@ -140,16 +130,7 @@ pub fn pulse_at(bars: [Bar], at: Size) -> Pulse {
 }
 
 // The tempo that a glide is heading for, in the notes that this bar's marking counts.
-pub fn Pulse.goal_bpm(self) -> Int {
-  claim if @glide is some(glide) {
-    0
-      <= glide.goal.bpm * glide.goal.unit.sixteenths - result * @tempo.unit.sixteenths
-      < @tempo.unit.sixteenths
-  }
-
-  glide = @glide else return @tempo.bpm
-  glide.goal.bpm * glide.goal.unit.sixteenths / @tempo.unit.sixteenths
-}
+pub fn Pulse.goal_bpm(self) -> Int { @glide?.goal else @tempo.bpm }
 
 // The tempo of one beat. A glide changes it evenly, by whole numbers.
 pub fn Pulse.bpm(self, beat: Int) -> Int {
@@ -163,7 +144,7 @@ pub fn Pulse.bpm(self, beat: Int) -> Int {
     -glide.length < error < glide.length
   }
 
-  // A glide never takes the band outside the two tempos that it joins, or to a standstill.
+  // A glide never takes the band outside its marking and its goal, or to a standstill.
   claim min(@tempo.bpm, @goal_bpm()) <= result <= max(@tempo.bpm, @goal_bpm())
   claim result > 0
   claim never panics

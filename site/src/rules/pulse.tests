@@ -17,14 +17,14 @@ test "a piece is in 4/4 at 120 until it says otherwise" {
   expect tempos("-, 2/4 quarter=90, -") == "120 120 120 120 | 90 90 | 90 90"
 }
 
-test "a glide changes evenly, and arrives at the next tempo" {
-  expect tempos("2/4 quarter=100, glide, 3/4, quarter=50")
+test "a glide changes evenly, and arrives at its goal" {
+  expect tempos("2/4 quarter=100, to=50, ~ 3/4, quarter=50")
     == "100 100 | 100 90 | 80 70 60 | 50 50 50"
-  expect tempos("2/4 quarter=60 glide, glide, half=50") == "60 70 | 80 90 | 50 50"
+  expect tempos("2/4 quarter=60 to=100, ~, half=50") == "60 70 | 80 90 | 50 50"
 }
 
-test "a glide is over at the next tempo, and does nothing if there isn't one" {
-  expect tempos("2/4 glide, quarter=60, quarter=90 glide") == "120 90 | 60 60 | 90 90"
+test "a glide that follows another starts from the marking again" {
+  expect tempos("2/4 to=60, to=60, quarter=90 to=100") == "120 90 | 120 90 | 90 95"
 }
 
 test "a rit. at a Fine slows down, though a faster trio is written next" {
@@ -53,20 +53,15 @@ test "an eighth note keeps its length through a change of meter" {
 fn modeled_tempos(bars: [Bar]) -> List<List<Int>> {
   var meter = Meter { beats: [1, 1, 1, 1], note: 4 }, tempo = Tempo { bpm: 120 }
   var notes = List<Int>(), beats = List<List<Int>>()
-  var glide_start: Int? = none
-  for bar in bars {
-    if bar.tempo is some(next) {
-      if glide_start.take() is some(start) {
-        change = next.bpm * next.unit.sixteenths / tempo.unit.sixteenths - tempo.bpm
-        length = notes.size - start
-        for done in 0..length { notes[start + done] += change * done / length }
-      }
-
-      tempo = next
+  var start = 0, goal = 0
+  for at, bar in bars {
+    if bar.tempo is some(next) { tempo = next }
+    if bar.meter is some(next) { meter = next }
+    if bar.glide is some(:starts(written)) {
+      start = notes.size
+      goal = written
     }
 
-    if bar.meter is some(next) { meter = next }
-    if bar.starts_glide and glide_start is none { glide_start = notes.size }
     var starts = List<Int>()
     for count in meter.beats {
       starts.push(notes.size)
@@ -74,9 +69,13 @@ fn modeled_tempos(bars: [Bar]) -> List<List<Int>> {
     }
 
     beats.push(starts)
+    if bar.glide is not none and bars.get(at + 1)?.glide != :continues {
+      length = notes.size - start
+      for done in 0..length { notes[start + done] += (goal - tempo.bpm) * done / length }
+    }
   }
 
-  beats.map(starts => starts.map(start => notes[start]))
+  beats.map(starts => starts.map(note => notes[note]))
 }
 
 test "every beat has the tempo that a plain model gives it" (seed: u64) {

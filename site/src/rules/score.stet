@@ -1,6 +1,7 @@
 // A piece as it's written. Bars are counted from 0 in the code, and from 1 on the page.
 import json { Json }
 import ./meter { Meter }
+import ./score_v1 { ScoreV1 }
 import ./tempo { Tempo }
 
 // These limits keep the page quick, whatever a file holds.
@@ -20,14 +21,21 @@ pub type Target = start | segno | mark(Mark)
 pub type Goal = once | fine | coda
 pub data Jump { target: Target, goal: Goal = :once, takes_repeats: Bool = false }
 
-// A meter or a tempo holds until the next one. A glide is a rit. or an accel., which lasts until
-// the next tempo. A segno or a coda stands at the start of its bar, and a Fine, a To Coda or a jump
-// at the end.
+// A goal is typed as a tempo is. The range is wider because an upgraded piece may head for a tempo
+// in another note, such as 400 halves, which are 1,600 eighths.
+pub type GlideGoal = Int where 5 <= it <= 1600
+
+// A glide is a rit. or an accel. Its first bar has its goal, in the notes that the bar's marking
+// counts, and each of its later bars continues it.
+pub type GlideSign = starts(goal: GlideGoal) | continues
+
+// A meter or a tempo holds until the next one. A segno or a coda stands at the start of its bar,
+// and a Fine, a To Coda or a jump at the end.
 pub data Bar {
   mark: Mark = "",
   meter: Meter? = none,
   tempo: Tempo? = none,
-  starts_glide: Bool = false,
+  glide: GlideSign? = none,
   opens_repeat: Bool = false,
   closes_repeat: Times? = none,
   ending: List<EndingNumber> = [],
@@ -39,7 +47,12 @@ pub data Bar {
 }
 
 pub data Score { title: Title, bars: List<Bar> } where 1 <= bars.size <= max_bars
-pub Score is Json
+
+pub Score is Json {
+  is_saved = true
+  version = 2
+  fn upgrade(take old: ScoreV1) -> Score { old.upgraded() }
+}
 
 pub fn Score.shown_title(self) -> Text {
   if @title.is_blank() { "Untitled" } else { @title }
@@ -59,7 +72,14 @@ pub fn Span.title(self) -> Text {
   if @first == @last { "Bar {@first + 1}" } else { "Bars {@first + 1}–{@last + 1}" }
 }
 
+pub fn Span.name(self) -> Text { @title().lower_ascii() }
+
 pub fn Bar.is_ending(self) -> Bool { not @ending.is_empty() }
+
+// A glide runs across the barline before this bar.
+pub fn continues_glide(bars: [Bar], at: Size) -> Bool {
+  at < bars.size and bars[at].glide == :continues
+}
 
 // The bar that a jump lands on. If several would do, it's the nearest.
 pub fn find_target(bars: [Bar], from: Size, target: Target) -> Size? {

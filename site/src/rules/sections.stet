@@ -41,9 +41,9 @@ pub fn own_ending(bars: [Bar], at: Size) -> [EndingNumber] {
   require at < bars.size
 
   // A bracket gives way only to a repeat that opens under an ending.
-  claim result == bars[at].ending or result.is_empty() and any opening in 0..=at {
-    bars[opening].opens_repeat and bars[opening].is_ending()
-  }
+  claim result == bars[at].ending
+    or result.is_empty()
+      and any opening in 0..=at { bars[opening].opens_repeat and bars[opening].is_ending() }
 
   if bars[at].is_ending() and at < endings_count_from(bars, at) { [] } else { bars[at].ending[..] }
 }
@@ -54,7 +54,8 @@ fn is_boundary(bars: [Bar], at: Size, counted: Size) -> Bool {
 
   is_ending = at >= counted and bars[at].is_ending()
   follows_ending = at > counted and bars[at - 1].is_ending()
-  bars[at].opens_repeat or not is_ending and (follows_ending or bars[at - 1].closes_repeat is not none)
+  bars[at].opens_repeat
+    or not is_ending and (follows_ending or bars[at - 1].closes_repeat is not none)
 }
 
 // An ending that closes with a repeat sign calls for one more round after its own.
@@ -79,10 +80,14 @@ pub fn section_at(bars: [Bar], at: Size) -> Section {
   while last + 1 < bars.size and not is_boundary(bars, last + 1, counted) { last += 1 }
 
   var rounds = 1
-  for i in first..=last { rounds = max(rounds, rounds_called_for(bars[i], i >= counted)) }
+  for i in first..=last {
+    rounds = max(rounds, rounds_called_for(bars[i], i >= counted))
+  }
 
   // A last ending calls for its round even if the next repeat opens on its first bar.
-  if bars.get(last + 1) is some(next) and next.ending != bars[last].ending and own_ending(bars, last + 1).is_empty() {
+  if bars.get(last + 1) is some(next)
+      and next.ending != bars[last].ending
+      and own_ending(bars, last + 1).is_empty() {
     rounds = max(rounds, next.ending.max() else 1)
   }
 

@@ -18,10 +18,10 @@ pub fn score_of(text: Str) -> Score { Score { title: "Test piece", bars: bars_of
 
 fn write_sign(edit bar: Bar, word: Str) {
   match word {
-    "-" | "~" => {}
+    "-" => {}
     "|:" => bar.opens_repeat = true
     ":|" => bar.closes_repeat = 2
-    "glide" => bar.starts_glide = true
+    "~" => bar.glide = :continues
     "segno" => bar.has_segno = true
     "coda" => bar.has_coda = true
     "fine" => bar.has_fine = true
@@ -42,8 +42,8 @@ fn write_value(edit bar: Bar, word: Str) {
     bar.closes_repeat = number(times)
   } else if word.strip_prefix("back-to-") is some(name) {
     bar.jump = Jump { target: :mark(name) }
-  } else if word.starts_with("to=") {
-    bar.starts_glide = true
+  } else if word.strip_prefix("to=") is some(goal) {
+    bar.glide = :starts(number(goal))
   } else if word.starts_with("[") {
     bar.mark = word[1..word.size - 1]
   } else if word.has('/') {

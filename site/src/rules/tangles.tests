@@ -11,18 +11,22 @@ const choices: List<List<Text>> = [
     "-", "-", "-", "-", "-", "quarter=120", "quarter=120", "dotted_quarter=67", "half=400",
     "eighth=21",
   ],
-  ["-", "-", "-", "glide"],
   ["-", "-", "-", "|:", ":|", ":|x3", "1.", "1. :|", "2."],
   ["-", "-", "segno", "fine", "coda", "to-coda"],
   ["-", "-", "-", "-", "-", "-", "-", "-", "DC", "DS with-repeats", "DC al-fine", "DS al-coda"],
 ]
 
+const glides = ["-", "-", "-", "-", "-", "-", "to=20", "to=119", "to=120", "to=400"]
+
 // The segno and the coda at the ends give every sign somewhere to go.
 pub fn tangle(seed: u64) -> Text {
-  var rng = random.new(seed), written = "segno, "
+  var rng = random.new(seed), written = "segno, ", glide = "-"
   for _ in 0..=rng.below(10) {
-    for row in choices { written.add("{row[rng.below(row.size)]} ") }
-    written.add(", ")
+    var bar = ""
+    for row in choices { bar.add("{row[rng.below(row.size)]} ") }
+    goes_on = glide != "-" and not bar.has('=') and rng.below(4) > 0
+    glide = if goes_on { "~" } else { glides[rng.below(glides.size)] }
+    written.add("{bar}{glide}, ")
   }
 
   written + "coda"

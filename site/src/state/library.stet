@@ -8,7 +8,7 @@ import ../rules/problems { outcome_of }
 import ../rules/score { Bar, Score }
 
 data Shelf { pieces: List<Score>, open: Size } where open < pieces.size
-Shelf is Json
+Shelf is Json { is_saved = true }
 
 const first_shelf = Shelf { pieces: [examples.night_ferry, examples.minuet], open: 0 }
 

@@ -1,6 +1,6 @@
 import random
 import test_tabs { css }
-import ./gestures { looped, open_piece, order, select }
+import ./gestures { enter, looped, open_piece, order, select }
 
 with test_tabs
 
@@ -45,7 +45,7 @@ test "a loop that was dropped doesn't come back on other bars" {
   expect looped(tab) == ""
 }
 
-const steps = ["Delete bars", "Duplicate bars", "rit./accel.", "Ends here", "Undo", "Redo"]
+const steps = ["Delete bars", "Duplicate bars", "Rit. or accel. goal", "Ends here", "Undo", "Redo"]
 
 test "after any edits, a loop is on the bar that was chosen, or else it's gone" {
   set_time_limit(180s)
@@ -55,7 +55,12 @@ test "after any edits, a loop is on the bar that was chosen, or else it's gone" 
   for _ in 0..8 {
     step = steps[rng.below(steps.size)]
     select(tab, 1 + rng.below(tab.count(css(".bar"))))
-    if tab.is_enabled(step) { tab.click(step) }
+    if step == "Rit. or accel. goal" {
+      enter(tab, step, if tab.value(step) == "" { "60" } else { "" })
+    } else if tab.is_enabled(step) {
+      tab.click(step)
+    }
+
     expect looped(tab) == "" or tab.texts(css(".looped .mark")) == ["A"]
   }
 }

@@ -58,7 +58,7 @@ test "nothing else that's open is printed with the chart" {
 }
 
 test "a mark in the middle of a rit. has the tempo that's been reached" {
-  tab = open_piece("2/4 quarter=120 glide, [A], quarter=40")
+  tab = open_piece("2/4 quarter=120 to=40, [A] ~, quarter=40")
   tab.click("Chart")
   expect tab.texts(css("dialog tbody tr", showing: ":")) == ["A 0:01.1 2 1 2/4 = 80 2 bars"]
 }
@@ -66,7 +66,7 @@ test "a mark in the middle of a rit. has the tempo that's been reached" {
 // This covers what lies between the proved rules and the band: the plan, the player and the cells.
 test "each mark's downbeat is clicked at the time on the chart" with Speaker = FakeSpeaker {} {
   tab = open_piece(
-    "[A] segno |: 2+2+3/8 quarter=97 glide, [B] 1. 5/16 :|, [C] 2. half=31 to-coda, [D] 6/8 DS al-coda, [E] coda"
+    "[A] segno |: 2+2+3/8 quarter=97 to=62, [B] ~ 1. 5/16 :|, [C] 2. half=31 to-coda, [D] 6/8 DS al-coda, [E] coda"
   )
   tab.click("Play")
   tab.hide()

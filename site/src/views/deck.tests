@@ -74,7 +74,7 @@ test "the beat flashes in a browser that has no sound" {
 }
 
 test "the readout follows a rit. from beat to beat" {
-  tab = open_piece("2/4 quarter=120 glide, quarter=40")
+  tab = open_piece("2/4 quarter=120 to=40, quarter=40")
   tab.click("Play")
   wait(2s)
   expect tab.texts(css(".readout, .lit")) == ["2", "Bar 1, pass 1 2/4 = 80"]

@@ -36,7 +36,9 @@ pub view Help(on.close) {
         <h2>"How the signs are read"</h2>
         <ul>
           <li>"A repeat with no start goes back to the end of the last one, or to the top."</li>
-          <li>"A repeat may start on any bar of a last ending, and is played in full each time."</li>
+          <li>
+            "A repeat may start on any bar of a last ending, and is played in full each time."
+          </li>
           <li>
             "A plain jump is taken once. One that's “al Fine” or “al Coda” is taken every time, so it needs a Fine or a To Coda on its way."
           </li>

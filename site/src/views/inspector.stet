@@ -7,6 +7,7 @@ import ../state/player
 import ../state/practice
 import ../state/selection
 import ./bar_buttons { BarButtons }
+import ./glide_field { GlideField }
 import ./notation { pass_color }
 import ./pulse_fields { MarkField, MeterField, TempoField }
 import ./sign_fields { EndingField, JumpField, RepeatField, SignsField }
@@ -23,6 +24,7 @@ pub view Inspector(bars: [Bar], span: Span) {
         <MeterField bars={bars} at={span.first}/>
       </div>
       <TempoField bars={bars} at={span.first}/>
+      <GlideField bars={bars} span={span}/>
       <RepeatField bars={bars} span={span}/>
       <EndingField bars={bars} span={span}/>
       <SignsField bars={bars} span={span}/>

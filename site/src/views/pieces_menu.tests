@@ -1,4 +1,4 @@
-import test_tabs { css, open_tab, role }
+import test_tabs { css, open_blank_tab, open_tab, role }
 import ./gestures { enter, looped, open_piece, order, pick, select }
 
 with test_tabs
@@ -41,13 +41,51 @@ test "a piece that another tab has turned to isn't deleted by mistake" {
 }
 
 test "a piece goes to another device as a file" {
-  tab = open_piece("[A] 3+2/8 half=40 |: glide, 1. :|, 2. eighth=90 fine, back-to-A al-fine")
+  tab = open_piece("[A] 3+2/8 half=40 |: to=22, ~ 1. :|, 2. eighth=90 fine, back-to-A al-fine")
   pick(tab, "Save as a file")
   file = tab.downloads()[0]
   other = open_tab("/", browser: "drummer")
   other.add_file(file.name, "application/json", file.body)
   other.type(css("input[type=file]"), "Test piece.json")
   expect other.texts(css(".written, .played")) == tab.texts(css(".written, .played"))
+}
+
+// This is from before a rit. had a goal, less the fields that were empty.
+const old_night_ferry = [
+  `{"title":"Old Ferry","bars":[`,
+  `{"mark":"Intro","meter":{"beats":[1,1,1,1],"note":4},"tempo":{"bpm":120,"unit":"quarter"}},{},`,
+  `{"mark":"A","opens_repeat":true,"has_segno":true},{},{},{},{"ending":[1]},`,
+  `{"closes_repeat":2,"ending":[1]},{"ending":[2]},{"ending":[2],"has_to_coda":true},`,
+  `{"mark":"B","meter":{"beats":[2,2,3],"note":8},"opens_repeat":true},{},{},`,
+  `{"meter":{"beats":[1,1,1],"note":4},"closes_repeat":2},`,
+  `{"mark":"C","meter":{"beats":[3,3],"note":8},"tempo":{"bpm":60,"unit":"dotted_quarter"}},{},{},`,
+  `{"jump":{"target":"segno","goal":"coda"}},`,
+  `{"mark":"D","meter":{"beats":[1,1,1,1],"note":4},"tempo":{"bpm":120,"unit":"quarter"},`,
+  `"opens_repeat":true,"has_coda":true},{"closes_repeat":3},{},{},`,
+  `{"starts_glide":true},{"tempo":{"bpm":80,"unit":"quarter"}}]}`,
+].join("")
+
+test "an old piece opens with its rit. and its chart, from storage or from a file" {
+  tab = open_blank_tab()
+  if each(true, false) {
+    tab.store(:local, "pieces", `{"open": 0, "pieces": [` + old_night_ferry + "]}")
+    tab.visit("/")
+  } else {
+    tab.visit("/")
+    tab.add_file("old.json", "application/json", old_night_ferry)
+    tab.type(css("input[type=file]"), "old.json")
+  }
+
+  // It's saved again in today's form, which mustn't be taken for the old one.
+  expect tab.value("Title") == "Old Ferry"
+  enter(tab, "Title", "Night Ferry")
+  tab.reload()
+  expect tab.texts(css("#bar-22, #bar-23, #bar-24")) == ["22", "rit. to 80 23", "= 80 24"]
+  fresh = open_tab("/", browser: "drummer")
+  tab.click("Chart")
+  fresh.click("Chart")
+  expect tab.texts(css(".chart")) == fresh.texts(css(".chart"))
+  expect tab.is_visible("Ends at 1:22.8, after 42 bars.")
 }
 
 test "a file that isn't a piece is turned away" {

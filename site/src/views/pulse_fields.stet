@@ -85,12 +85,5 @@ pub view TempoField(bars: [Bar], at: Size) {
       inputmode="numeric"
       placeholder="{@tempo.bpm}"
     />
-    <button
-      data-tip="Change gradually, from here to the next tempo"
-      aria-pressed={bars[at].starts_glide}
-      on.click={library.change_bar(at, bar => bar.starts_glide = not bars[at].starts_glide)}
-    >
-      "rit./accel."
-    </button>
   </Field>
 }

@@ -19,12 +19,6 @@ test "a meter and a tempo hold from their bar on, until they're cleared" {
   expect tab.is_visible("3 bars, 0:06.0")
 }
 
-test "a glide is called an accel. if the next tempo is faster" {
-  tab = open_piece("2/4 quarter=60, quarter=180")
-  tab.click("rit./accel.")
-  expect tab.is_visible("accel.") and tab.is_visible("2 bars, 0:02.2")
-}
-
 test "an entry that makes no sense changes nothing" {
   tab = open_piece("3/4 quarter=60, -")
   enter(tab, "Meter", "3/5")

@@ -4,13 +4,14 @@ import ./gestures { enter, open_piece, played, select }
 with test_tabs
 
 // `saved` is how the entry looks in the browser's storage.
-table Entry | field: Str       | typed: Str | saved: Str {
-  title     | "Title"          | "Blues"    | `"title":"Blues"`
-  mark      | "Rehearsal mark" | "Verse"    | `"mark":"Verse"`
-  meter     | "Meter"          | "3/16"     | `"note":16`
-  tempo     | "Tempo"          | "77"       | `"bpm":77`
-  times     | "Times played"   | "5"        | `"closes_repeat":5`
-  speed     | "Start %"        | "44"       | `"start":44`
+table Entry | field: Str            | typed: Str | saved: Str {
+  title     | "Title"               | "Blues"    | `"title":"Blues"`
+  mark      | "Rehearsal mark"      | "Verse"    | `"mark":"Verse"`
+  meter     | "Meter"               | "3/16"     | `"note":16`
+  tempo     | "Tempo"               | "77"       | `"bpm":77`
+  glide     | "Rit. or accel. goal" | "66"       | `"starts":66`
+  times     | "Times played"        | "5"        | `"closes_repeat":5`
+  speed     | "Start %"             | "44"       | `"start":44`
 }
 
 type Exit = click_a_bar | tap_a_bar | tap_a_played_bar | reload
@@ -31,12 +32,13 @@ test "whatever is typed is kept, however the field is left" {
   expect ["pieces", "practice"].any(key => (tab.stored(:local, key) else "").contains(entry.saved))
 }
 
-table Limit | field: Str     | least: Int | most: Int {
-  tempo     | "Tempo"        | 20         | 400
-  times     | "Times played" | 2          | 16
-  start     | "Start %"      | 25         | 200
-  step      | "Step %"       | 0          | 50
-  goal      | "Goal %"       | 25         | 200
+table Limit | field: Str            | least: Int | most: Int {
+  tempo     | "Tempo"               | 20         | 400
+  glide     | "Rit. or accel. goal" | 20         | 400
+  times     | "Times played"        | 2          | 16
+  start     | "Start %"             | 25         | 200
+  step      | "Step %"              | 0          | 50
+  goal      | "Goal %"              | 25         | 200
 }
 
 test "every field for a number takes just its own, and says which when it refuses one" {

@@ -96,7 +96,7 @@ view WrittenBar(
       if at == 0 or bar.tempo is not none {
         <Marking unit={pulse.tempo.unit} bpm={pulse.tempo.bpm}/>
       }
-      if bar.starts_glide { <i>{glide_word(pulse)}</i> }
+      if bar.glide is some(:starts(goal)) { <i>"{glide_word(pulse)} to {goal}"</i> }
     </div>
     if bar.is_ending() {
       <div class="ending" class.opens={opens_ending} class.closes={bar.closes_repeat is not none}>

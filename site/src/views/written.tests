@@ -8,7 +8,7 @@ test "the written track shows each bar's signs" {
   expect tab.texts(css(".bar")).join(" | ")
     == "Intro = 120 4 4 1 | 2 | A 3 | 4 | 5 | 6 | 1. 7 | 8 | 2. 9 | 10 To Coda | "
       + "B 2+2+3 8 11 | 12 | 13 | 3 4 14 | C = 60 6 8 15 | 16 | 17 | 18 D.S. al Coda | "
-      + "D = 120 4 4 19 | 20 ×3 | 21 | 22 | rit. 23 | = 80 24"
+      + "D = 120 4 4 19 | 20 ×3 | 21 | 22 | rit. to 80 23 | = 80 24"
   expect tab.name_of(css("#bar-3 .sign")) == "Segno"
   expect tab.name_of(css("#bar-19 .sign")) == "Coda"
   expect tab.name_of(css("#bar-3 .repeat")) == "Repeat starts"

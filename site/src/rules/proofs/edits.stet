@@ -3,7 +3,7 @@
 part of edits
 
 spec fn has_same_signs(one: Bar, other: Bar) -> Bool {
-  one.meter == other.meter and one.tempo == other.tempo and one.starts_glide == other.starts_glide
+  one.meter == other.meter and one.tempo == other.tempo and one.glide == other.glide
 }
 
 proof fn stay_alike(bars: [Bar], at: Size, was: [Bar], from: Size, ahead: Size) {
@@ -54,7 +54,7 @@ proof fn after_inserting(bars: [Bar], was: [Bar], at: Size, count: Size) {
   require every i in max(at, 1)..at + count { has_same_signs(bars[i], Bar {}) }
   require every i in max(at, 1) + count..bars.size { has_same_signs(bars[i], was[i - count]) }
   require at > 0 or has_same_signs(bars[0], Bar { meter: was[0].meter, tempo: was[0].tempo })
-  require at > 0 or has_same_signs(bars[count], Bar { starts_glide: was[0].starts_glide })
+  require at > 0 or has_same_signs(bars[count], Bar { glide: was[0].glide })
   claim every i in 0..at { keeps_its_pulse(bars, i, was, i) }
   claim every i in at..at + count { has_same_marking(bars, i, was, max(at - 1, 0)) }
   claim every i in at + count..bars.size { keeps_its_pulse(bars, i, was, i - count) }
@@ -83,8 +83,8 @@ proof fn after_deleting(bars: [Bar], was: [Bar], span: Span) {
   require every i in at + 1..bars.size { has_same_signs(bars[i], was[i - at + from]) }
   require if at < bars.size {
     has_same_marking(bars, at, was, from)
-      and bars[at].starts_glide == was[from].starts_glide
-      and (bars[at].tempo is not none or was[from].tempo is none and not ends_a_glide(was, span))
+      and bars[at].glide == was[from].glide
+      and (bars[at].tempo is not none or was[from].tempo is none)
   }
 
   claim every i in 0..at { keeps_its_pulse(bars, i, was, i) }
@@ -103,8 +103,7 @@ proof fn after_duplicating(bars: [Bar], was: [Bar], first: Size, end: Size) {
   require first < end <= was.size and bars.size == was.size + count
   require every i in 0..end { has_same_signs(bars[i], was[i]) }
   require every i in end + 1..bars.size { has_same_signs(bars[i], was[i - count]) }
-  require has_same_marking(bars, end, was, first)
-    and bars[end].starts_glide == was[first].starts_glide
+  require has_same_marking(bars, end, was, first) and bars[end].glide == was[first].glide
   require bars[end].tempo is not none or was[first].tempo is none
 
   claim every i in 0..end { keeps_its_pulse(bars, i, was, i) }

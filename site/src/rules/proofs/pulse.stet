@@ -8,8 +8,6 @@ pub proof fn carries_on(bars: [Bar], at: Size) {
     == (bars[at].meter else if at == 0 { common_time } else { meter_at(bars, at - 1) })
   claim tempo_at(bars, at)
     == (bars[at].tempo else if at == 0 { moderate } else { tempo_at(bars, at - 1) })
-  claim is_under_glide(bars, at)
-    == (bars[at].starts_glide or at > 0 and bars[at].tempo is none and is_under_glide(bars, at - 1))
 }
 
 proof fn notes_add_up(bars: [Bar], earlier: Size, later: Size) {

@@ -1,0 +1,55 @@
+// The field for a rit. or an accel.
+import widgets/toasts
+import ../rules/edits
+import ../rules/pulse { glide_span, pulse_at }
+import ../rules/score { Bar, GlideGoal, Span }
+import ../rules/tempo { max_bpm, min_bpm }
+import ../state/library
+import ./inspector { Field }
+import ./number_field { NumberField }
+
+// If the selected bars are within a glide, this changes it. Otherwise it writes one over them.
+pub view GlideField(bars: [Bar], span: Span) {
+  live reach = if glide_span(bars, span.first) is some(found) and found.has(span.last) {
+    some(found)
+  } else {
+    none
+  }
+
+  live goal = @reach.map(it => pulse_at(bars, it.first).goal_bpm())
+
+  fn write(goal: GlideGoal) {
+    var changed = copy library.score
+    if @reach is not none { edits.remove_glide(edit changed, span.first) }
+    edits.add_glide(edit changed, @reach else span, goal) catch other {
+      return toasts.show(
+        "That would overlap the rit. or accel. in {other.span.name()}. Remove that one first.",
+        kind: :error,
+      )
+    }
+
+    library.change(score => score = copy changed)
+  }
+
+  fn remove() {
+    if @reach is not none {
+      library.change(score => edits.remove_glide(edit score, span.first))
+    }
+  }
+
+  <Field name="Rit./accel.">
+    "to"
+    <NumberField
+      name="Rit. or accel. goal"
+      number={@goal}
+      least={min_bpm}
+      most={max_bpm}
+      on.enter={if value is some(goal) { write(goal) } else { remove() }}
+      inputmode="numeric"
+      placeholder="its goal, over {span.name()}"
+    />
+    if @reach is not none {
+      <button aria-label="Remove the rit. or accel." on.click={remove()}>"Remove"</button>
+    }
+  </Field>
+}
