@@ -1,6 +1,9 @@
 // Changes to a score that touch more than one bar.
 import ./pulse { carries_on, glide_span, meter_at, tempo_at }
-import ./score { Bar, EndingNumber, GlideGoal, Mark, Score, Span, Target, find_target, max_bars }
+import ./score {
+  Bar, EndingNumber, GlideGoal, Mark, Score, Span, Target, continues_glide, find_target, max_bars,
+}
+import ./tempo { Tempo }
 
 part proofs/edits
 
@@ -19,6 +22,7 @@ spec fn keeps_its_pulse(bars: [Bar], at: Int, was: [Bar], from: Int) -> Bool {
 pub fn has_room(score: Score, more: Int) -> Bool { score.bars.size + more <= max_bars }
 
 // New bars carry on from the bar before them. At the very start, they match the bar after them.
+// Between two bars of a glide, they join it.
 pub fn insert_bars(edit score: Score, at: Size, count: Size) {
   require count >= 1 and at <= score.bars.size and has_room(score, count)
   claim score.bars.size == old score.bars.size + count
@@ -33,7 +37,11 @@ pub fn insert_bars(edit score: Score, at: Size, count: Size) {
 
   was = copy score.bars
   is_inside_ending = 0 < at < was.size and was[at - 1].is_ending() and was[at].is_ending()
-  blank = if is_inside_ending { Bar { ending: was[at].ending } } else { Bar {} }
+  blank = Bar {
+    ending: if is_inside_ending { was[at].ending } else { [] },
+    glide: if continues_glide(was, at) { :continues } else { none },
+  }
+
   var bars = was[..at].list() + List.filled(count, blank) + was[at..].list()
   if at == 0 {
     bars[0].meter = bars[count].meter.take()
@@ -44,7 +52,7 @@ pub fn insert_bars(edit score: Score, at: Size, count: Size) {
   score.bars = bars
 }
 
-// The bars that are left keep their meters and tempos.
+// The bars that are left keep their meters and tempos, and a glide that loses bars keeps its goal.
 pub fn delete_bars(edit score: Score, span: Span) {
   require span.last < score.bars.size and span.count() < score.bars.size
   claim score.bars.size == old score.bars.size - span.count()
@@ -56,6 +64,10 @@ pub fn delete_bars(edit score: Score, span: Span) {
   var bars = score.bars
   bars.remove_range(span.first, span.last + 1)
   if span.first < bars.size {
+    if glide_span(score.bars, span.last + 1) is some(glide) and glide.first >= span.first {
+      bars[span.first].glide = score.bars[glide.first].glide
+    }
+
     restate_pulse(edit bars, span.first, score.bars, span.last + 1)
   }
 
@@ -63,7 +75,8 @@ pub fn delete_bars(edit score: Score, span: Span) {
   score.bars = bars
 }
 
-// The copy has the same meters, tempos and repeats, but no marks or jumps, which name one place.
+// The copy has the same meters, tempos, glides and repeats, but no marks or jumps, which name one
+// place.
 pub fn duplicate_bars(edit score: Score, span: Span) {
   require span.last < score.bars.size and has_room(score, span.count())
   claim score.bars.size == old score.bars.size + span.count()
@@ -77,6 +90,10 @@ pub fn duplicate_bars(edit score: Score, span: Span) {
   }
 
   end = span.last + 1
+  for edge in [span.first, end] {
+    if continues_glide(score.bars, edge) { fail GlideClash.splits(glide_over(score.bars, edge)) }
+  }
+
   copies = score.bars[span.first..end].map(without_landmarks)
   var bars = score.bars[..end].list() + copies + score.bars[end..].list()
   restate_pulse(edit bars, end, score.bars, span.first)
@@ -114,11 +131,21 @@ fn restate_pulse(edit bars: List<Bar>, at: Size, original: [Bar], from: Size) {
   proof carries_on(bars, at)
 }
 
-// The glide over these bars is in the way of an edit.
-pub data GlideInTheWay { span: Span }
+// Why an edit wasn't made. Each case has the bars of the glide that's in the way.
+pub type GlideClash = overlaps(Span) | splits(Span) | holds_tempo(glide: Span, bar: Size)
 
-fn in_the_way(bars: [Bar], at: Size) -> GlideInTheWay {
-  GlideInTheWay { span: glide_span(bars, at) else panic("this bar is under a glide") }
+fn glide_over(bars: [Bar], at: Size) -> Span {
+  glide_span(bars, at) else panic("this bar is under a glide")
+}
+
+pub fn set_tempo(edit score: Score, at: Size, tempo: Tempo?) {
+  require at < score.bars.size
+
+  if tempo is not none and continues_glide(score.bars, at) {
+    fail GlideClash.holds_tempo(glide: glide_over(score.bars, at), bar: at)
+  }
+
+  score.bars[at].tempo = tempo
 }
 
 pub fn add_glide(edit score: Score, span: Span, goal: GlideGoal) {
@@ -126,7 +153,11 @@ pub fn add_glide(edit score: Score, span: Span, goal: GlideGoal) {
 
   var bars = score.bars
   for at in span.first..=span.last {
-    if bars[at].glide is not none { fail in_the_way(score.bars, at) }
+    if bars[at].glide is not none { fail GlideClash.overlaps(glide_over(score.bars, at)) }
+    if at > span.first and bars[at].tempo is not none {
+      fail GlideClash.holds_tempo(glide: span, bar: at)
+    }
+
     bars[at].glide = if at == span.first { :starts(goal) } else { :continues }
   }
 

@@ -1,4 +1,6 @@
 import ./meter { Meter }
+import ./pulse { pulse_at }
+import ./score { GlideSign }
 import ./shorthand { score_of }
 import ./tangles { tangle }
 import ./tempo { Tempo }
@@ -11,6 +13,20 @@ fn span_in(score: Score, one: u8, other: u8) -> Span {
   Span.between(Int(one) % score.bars.size, Int(other) % score.bars.size)
 }
 
+fn lengths(bars: [Bar]) -> List<Int> {
+  List.filled_by(bars.size, at => pulse_at(bars, at).bar_length())
+}
+
+// Some glide has bars both inside and outside the span.
+fn splits_a_glide(bars: [Bar], span: Span) -> Bool {
+  for at in span.first..=span.last {
+    glide = glide_span(bars, at) else continue
+    if not (span.has(glide.first) and span.has(glide.last)) { return true }
+  }
+
+  false
+}
+
 test "deleting bars changes no other bar's meter or tempo" (score: Score, one: u8, other: u8) {
   span = span_in(score, one, other)
   if span.count() == score.bars.size { return }
@@ -20,13 +36,45 @@ test "deleting bars changes no other bar's meter or tempo" (score: Score, one: u
   expect pulses(edited.bars) == expected
 }
 
-test "a copy has the meters and tempos of its original" (score: Score, one: u8, other: u8) {
-  span = span_in(score, one, other)
-  if not has_room(score, span.count()) { return }
-  var edited = copy score
-  duplicate_bars(edit edited, span)
-  before = pulses(score.bars)
-  expect pulses(edited.bars) == before[..span.last + 1].list() + before[span.first..].list()
+test "a copy has the meters, tempos and length of its original" (
+  drawn: Score,
+  seed: u64,
+  one: u8,
+  other: u8,
+) {
+  for score in [drawn, score_of(tangle(seed))] {
+    span = span_in(score, one, other)
+    if not has_room(score, span.count()) { continue }
+    var edited = copy score
+    if splits_a_glide(score.bars, span) {
+      expect duplicate_bars(edit edited, span) fails :splits(_)
+      expect edited == score
+      continue
+    }
+
+    duplicate_bars(edit edited, span)
+    (before, lasted) = (pulses(score.bars), lengths(score.bars))
+    expect pulses(edited.bars) == before[..span.last + 1].list() + before[span.first..].list()
+    expect lengths(edited.bars) == lasted[..span.last + 1].list() + lasted[span.first..].list()
+  }
+}
+
+test "bars join a glide only between two of its own" {
+  var score = score_of("quarter=90 to=60, ~, to=70")
+  for at in reverse 0..=3 { insert_bars(edit score, at, 1) }
+  expect score == score_of("quarter=90, to=60, ~, ~, -, to=70, -")
+}
+
+test "a glide that loses bars keeps its goal and its marking, and never joins its neighbor" {
+  (first, last, expected) = each(
+    (0, 0, "quarter=90 to=60, half=50 to=70, ~, ~"),
+    (1, 2, "quarter=90 to=60, half=50 to=70, ~"),
+    (2, 4, "quarter=90 to=60, ~"),
+    (3, 3, "quarter=90 to=60, ~, half=50 to=70, ~"),
+  )
+  var score = score_of("quarter=90 to=60, ~, half=50 to=70, ~, ~")
+  delete_bars(edit score, Span { first, last })
+  expect score == score_of(expected)
 }
 
 test "a copy keeps its repeats, but not its marks or jumps" {
@@ -90,7 +138,19 @@ test "deleting bars writes no tempo that isn't needed" {
   expect score == score_of("quarter=120, to=60, ~, quarter=60")
 }
 
-fn signs(bars: [Bar]) -> List<Bar> { bars.map(bar => Bar { ..bar, meter: none, tempo: none }) }
+// Each bar of a glide is given its goal, since any of them may become the first.
+fn signs(bars: [Bar]) -> List<Bar> {
+  List.filled_by(bars.size, at => {
+    goal = pulse_at(bars, at).glide?.goal
+    Bar { ..bars[at], meter: none, tempo: none, glide: goal.map(it => GlideSign.starts(it)) }
+  })
+}
+
+fn signs_outside(bars: [Bar], first: Size, end: Size) -> List<Bar> {
+  var others = signs(bars)
+  others.remove_range(first, end)
+  others
+}
 
 test "adding, deleting or copying bars leaves the other bars' signs alone" (
   seed: u64,
@@ -102,9 +162,12 @@ test "adding, deleting or copying bars leaves the other bars' signs alone" (
   (before, end, count) = (signs(score.bars), span.last + 1, span.count())
   var added = copy score, copied = copy score, deleted = copy score
   insert_bars(edit added, span.first, count)
-  expect signs(added.bars[..span.first]) + signs(added.bars[end..]) == before
-  duplicate_bars(edit copied, span)
-  expect signs(copied.bars[..end]) + signs(copied.bars[end + count..]) == before
+  expect signs_outside(added.bars, span.first, end) == before
+  if not splits_a_glide(score.bars, span) {
+    duplicate_bars(edit copied, span)
+    expect signs_outside(copied.bars, end, end + count) == before
+  }
+
   if count == before.size { return }
   delete_bars(edit deleted, span)
   expect signs(deleted.bars) == before[..span.first].list() + before[end..].list()

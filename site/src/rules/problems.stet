@@ -1,4 +1,6 @@
-// Puts into words why a piece was refused, and what looks like a slip in one that wasn't.
+// Puts into words why a piece or an edit was refused, and what looks like a slip in a piece that
+// wasn't.
+import ./edits { GlideClash }
 import ./performance { Performance, perform }
 import ./pulse { glide_span, pulse_at }
 import ./route { Arrival }
@@ -88,6 +90,16 @@ fn explain_circuit(bars: [Bar], circuit: [Size]) -> Explanation {
 
 fn jump_at(bars: [Bar], at: Size) -> Jump {
   bars[at].jump else panic("only a jump is blamed for this")
+}
+
+pub fn explain_clash(clash: GlideClash) -> Text {
+  match clash {
+    :overlaps(glide) =>
+      "That would overlap the rit. or accel. in {glide.name()}. Remove that one first."
+    :splits(glide) =>
+      "That's only part of the rit. or accel. in {glide.name()}. Select all of it to duplicate it."
+    :holds_tempo(glide, bar) => "A rit. or accel. over {glide.name()} can't have a tempo in bar {bar + 1}. Only its first bar can have one."
+  }
 }
 
 // Gathers bars that follow each other on the page.

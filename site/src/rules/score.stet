@@ -46,7 +46,8 @@ pub data Bar {
   jump: Jump? = none,
 }
 
-pub data Score { title: Title, bars: List<Bar> } where 1 <= bars.size <= max_bars
+pub data Score { title: Title, bars: List<Bar> }
+  where 1 <= bars.size <= max_bars and has_whole_glides(bars)
 
 pub Score is Json {
   is_saved = true
@@ -79,6 +80,22 @@ pub fn Bar.is_ending(self) -> Bool { not @ending.is_empty() }
 // A glide runs across the barline before this bar.
 pub fn continues_glide(bars: [Bar], at: Size) -> Bool {
   at < bars.size and bars[at].glide == :continues
+}
+
+// Every glide has a first bar and no gap, and no tempo is written within one after its first bar.
+pub fn has_whole_glides(bars: [Bar]) -> Bool {
+  claim result == every at, bar in bars {
+    if bar.glide == :continues {
+      at > 0 and bars[at - 1].glide is not none and bar.tempo is none
+    }
+  }
+
+  for at, bar in bars {
+    if bar.glide != :continues { continue }
+    if at == 0 or bars[at - 1].glide is none or bar.tempo is not none { return false }
+  }
+
+  true
 }
 
 // The bar that a jump lands on. If several would do, it's the nearest.

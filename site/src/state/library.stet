@@ -3,8 +3,9 @@ import json { Json }
 import storage
 import extra/undo
 import widgets/toasts
+import ../rules/edits { GlideClash }
 import ../rules/examples
-import ../rules/problems { outcome_of }
+import ../rules/problems { explain_clash, outcome_of }
 import ../rules/score { Bar, Score }
 
 data Shelf { pieces: List<Score>, open: Size } where open < pieces.size
@@ -38,6 +39,18 @@ task report_unreadable {
 
 pub fn change(make_change: fn(edit Score)) {
   change_shelf(shelf => make_change(edit shelf.pieces[shelf.open]))
+}
+
+// If a glide is in the way, this says why, changes nothing and returns false.
+pub fn try_change(make_change: fn(edit Score) fails GlideClash) -> Bool {
+  var changed = copy @score
+  make_change(edit changed) catch clash {
+    toasts.show(explain_clash(clash), kind: :error)
+    return false
+  }
+
+  change(score => score = copy changed)
+  true
 }
 
 pub fn change_bar(at: Size, make_change: fn(edit Bar)) {

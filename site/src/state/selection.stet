@@ -46,8 +46,9 @@ fn add(at: Size, count: Size) {
 pub fn duplicate() {
   original = @span
   if not can_add(original.count()) { return }
-  library.change(score => edits.duplicate_bars(edit score, original))
-  select_new(original.last + 1, original.count())
+  if library.try_change(score => edits.duplicate_bars(edit score, original)) {
+    select_new(original.last + 1, original.count())
+  }
 }
 
 pub fn delete() {

@@ -1,5 +1,4 @@
 // The field for a rit. or an accel.
-import widgets/toasts
 import ../rules/edits
 import ../rules/pulse { glide_span, pulse_at }
 import ../rules/score { Bar, GlideGoal, Span }
@@ -19,16 +18,10 @@ pub view GlideField(bars: [Bar], span: Span) {
   live goal = @reach.map(it => pulse_at(bars, it.first).goal_bpm())
 
   fn write(goal: GlideGoal) {
-    var changed = copy library.score
-    if @reach is not none { edits.remove_glide(edit changed, span.first) }
-    edits.add_glide(edit changed, @reach else span, goal) catch other {
-      return toasts.show(
-        "That would overlap the rit. or accel. in {other.span.name()}. Remove that one first.",
-        kind: :error,
-      )
-    }
-
-    library.change(score => score = copy changed)
+    _ = library.try_change(score => {
+      if @reach is not none { edits.remove_glide(edit score, span.first) }
+      edits.add_glide(edit score, @reach else span, goal)
+    })
   }
 
   fn remove() {

@@ -5,9 +5,13 @@ with test_tabs
 
 const goal = "Rit. or accel. goal"
 
-fn write_glide(tab: BrowserTab, first: Int, last: Int, typed: Str) {
+fn select_bars(tab: BrowserTab, first: Int, last: Int) {
   select(tab, first)
   for _ in first..last { tab.press("shift+right") }
+}
+
+fn write_glide(tab: BrowserTab, first: Int, last: Int, typed: Str) {
+  select_bars(tab, first, last)
   enter(tab, goal, typed)
 }
 
@@ -51,4 +55,53 @@ test "a glide that would overlap another isn't written" {
   expect tab.texts(css(".cue")) == ["B 0:07.3"]
     and tab.value(goal) == ""
     and tab.is_disabled("Undo")
+}
+
+test "deleting or adding one of a glide's bars spreads it afresh" {
+  tab = open_piece("quarter=120, to=60, ~, [B]")
+  select(tab, 2)
+  tab.click("Delete bars")
+  expect tab.texts(css(".cue")) == ["B 0:04.5"]
+  tab.click("Undo")
+  tab.click("Add bars")
+  tab.click("1 bar after")
+  expect tab.texts(css(".cue")) == ["B 0:10.1"]
+}
+
+test "a copy of a whole glide has its own" {
+  tab = open_piece("quarter=120, to=60, ~, [B]")
+  select_bars(tab, 2, 3)
+  tab.click("Duplicate bars")
+  expect tab.texts(css(".cue")) == ["B 0:12.6"]
+  enter(tab, goal, "90")
+  expect tab.texts(css("#bar-2, #bar-4")) == ["rit. to 60 2", "rit. to 90 4"]
+}
+
+test "part of a glide isn't duplicated" {
+  tab = open_piece("quarter=120, to=60, ~, [B]")
+  (first, last) = each((1, 2), (3, 3), (3, 4))
+  select_bars(tab, first, last)
+  tab.click("Duplicate bars")
+  expect tab.has_text(css(".toast"), "That's only part of the rit. or accel. in bars 2–3.")
+  expect tab.is_visible("4 bars, 0:09.3") and tab.is_disabled("Undo")
+  expect tab.texts(css("[aria-selected=true] .bar-number"))[0] == "{first}"
+}
+
+test "a tempo may be on a glide's first bar, and on no other" {
+  tab = open_piece("quarter=120, to=60, ~, [B]")
+  select(tab, 3)
+  if each(true, false) { enter(tab, "Tempo", "100") } else { tab.type("Note counted", "half") }
+  expect tab.has_text(css(".toast"), "over bars 2–3 can't have a tempo in bar 3.")
+  expect tab.value("Tempo") == "" and tab.value("Note counted") == "quarter"
+  expect tab.is_visible("4 bars, 0:09.3") and tab.is_disabled("Undo")
+  select(tab, 2)
+  enter(tab, "Tempo", "40")
+  expect tab.is_visible("accel. to 60")
+}
+
+test "a glide isn't written across a tempo" {
+  tab = open_piece("-, -, quarter=90")
+  write_glide(tab, 1, 3, "60")
+  expect tab.has_text(css(".toast"), "over bars 1–3 can't have a tempo in bar 3.")
+  expect tab.value(goal) == "" and tab.is_disabled("Undo")
 }

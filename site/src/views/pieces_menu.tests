@@ -98,6 +98,21 @@ test "a file that isn't a piece is turned away" {
     and tab.value("Title") == "Night Ferry"
 }
 
+test "a file opens only if its glides are whole" {
+  tab = open_tab("/")
+  (bars, title) = each(
+    (`{"glide": {"starts": 60}}, {"glide": "continues"}`, "Odd"),
+    (`{"glide": "continues"}`, "Night Ferry"),
+    (`{"glide": {"starts": 60}}, {}, {"glide": "continues"}`, "Night Ferry"),
+    (`{"glide": {"starts": 60}}, {"glide": "continues", "tempo": {"bpm": 90}}`, "Night Ferry"),
+    (`{"glide": {"starts": 0}}`, "Night Ferry"),
+  )
+  file = `{"stet_version": 2, "title": "Odd", "bars": [` + bars + "]}"
+  tab.add_file("odd.json", "application/json", file)
+  tab.type(css("input[type=file]"), "odd.json")
+  expect tab.value("Title") == title
+}
+
 test "the piece or its loop can be saved as audio" {
   tab = open_piece("1/4 quarter=300, [A]")
   pick(tab, "Save the click as audio")

@@ -66,7 +66,9 @@ pub view MeterField(bars: [Bar], at: Size) {
 pub view TempoField(bars: [Bar], at: Size) {
   live tempo = tempo_at(bars, at)
 
-  fn set_tempo(marking: Tempo?) { library.change_bar(at, bar => bar.tempo = marking) }
+  fn set_tempo(marking: Tempo?) {
+    _ = library.try_change(score => edits.set_tempo(edit score, at, marking))
+  }
 
   <Field name="Tempo">
     <select
