@@ -43,6 +43,11 @@ test "a count-in to the middle of a rit. is steady, at the tempo reached there" 
   expect lengths(written, loop_of(1, 1), 4) == "(750) (750) | 750 1000"
 }
 
+test "a count-in to the bar after a rit. is a tempo" {
+  performance = perform(bars_of("quarter=120, to=60, ~, [B]"))
+  expect [2, 3].map(bar => first_beat(performance, loop_of(bar, 3), 0, 0).bpm) == [90, 120]
+}
+
 test "each lap is faster until the goal, and so is its count-in" {
   plan = Plan { ..loop_of(0, 0), ramp: Ramp { start: 50, step: 30, goal: 100 } }
   expect lengths("1/4 quarter=60", plan, 8)

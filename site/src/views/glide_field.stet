@@ -17,10 +17,10 @@ pub view GlideField(bars: [Bar], span: Span) {
 
   live goal = @reach.map(it => pulse_at(bars, it.first).goal_bpm())
 
-  fn write(goal: GlideGoal) {
+  fn write(over: Span, goal: GlideGoal) {
     _ = library.try_change(score => {
       if @reach is not none { edits.remove_glide(edit score, span.first) }
-      edits.add_glide(edit score, @reach else span, goal)
+      edits.add_glide(edit score, over, goal)
     })
   }
 
@@ -37,11 +37,21 @@ pub view GlideField(bars: [Bar], span: Span) {
       number={@goal}
       least={min_bpm}
       most={max_bpm}
-      on.enter={if value is some(goal) { write(goal) } else { remove() }}
+      on.enter={if value is some(goal) { write(@reach else span, goal) } else { remove() }}
       inputmode="numeric"
       placeholder="its goal, over {span.name()}"
     />
-    if @reach is not none {
+    // A finger selects only one bar, so this is how it makes a longer glide.
+    if @reach is some(reach) and @goal is some(goal) {
+      "through bar"
+      <NumberField
+        name="Through bar"
+        number={reach.last + 1}
+        least={reach.first + 1}
+        most={bars.size}
+        on.enter={if value is some(last) { write(Span { ..reach, last: last - 1 }, goal) }}
+        inputmode="numeric"
+      />
       <button aria-label="Remove the rit. or accel." on.click={remove()}>"Remove"</button>
     }
   </Field>

@@ -39,6 +39,8 @@ test "a glide covers the selected bars, and is changed or removed from any of th
   expect tab.texts(css("#bar-2")) == ["rit. to 40 2"] and tab.texts(css(".cue")) == ["B 0:08.1"]
   if each(true, false) { tab.click("Remove the rit. or accel.") } else { enter(tab, goal, "") }
   expect tab.texts(css(".cue")) == ["B 0:06.0"] and tab.value(goal) == ""
+  tab.click("Undo")
+  expect tab.value(goal) == "40"
 }
 
 test "a glide is called an accel. if its goal is faster" {
@@ -104,4 +106,18 @@ test "a glide isn't written across a tempo" {
   write_glide(tab, 1, 3, "60")
   expect tab.has_text(css(".toast"), "over bars 1–3 can't have a tempo in bar 3.")
   expect tab.value(goal) == "" and tab.is_disabled("Undo")
+}
+
+test "the written track shows how far a glide reaches, which is changed by its last bar" {
+  tab = open_piece("quarter=120, to=60, -, [B] to=200")
+  select(tab, 2)
+  expect [1, 2, 3].map(bar => tab.count(css("#bar-{bar} .reach"))) == [0, 1, 0]
+  enter(tab, "Through bar", "3")
+  expect [2, 3, 4].map(bar => tab.name_of(css("#bar-{bar} .reach")))
+    == ["rit. goes on", "rit. ends", "accel. ends"]
+  enter(tab, "Through bar", "4")
+  expect tab.has_text(css(".toast"), "That would overlap the rit. or accel. in bar 4.")
+  expect tab.value("Through bar") == "3" and tab.texts(css(".cue")) == ["B 0:07.3"]
+  enter(tab, "Through bar", "2")
+  expect tab.texts(css(".cue")) == ["B 0:06.5"]
 }

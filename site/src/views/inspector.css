@@ -3,7 +3,8 @@
 .fields { display: grid; gap: 0.5rem; padding: 0.3rem 0.8rem 0.6rem 1rem; overflow-y: auto }
 .pair { display: grid; grid-template-columns: 1fr 1fr; gap: 0.7rem }
 
-.field { display: grid; grid-template-columns: 3.3rem minmax(0, 1fr); font-size: 0.82rem }
+.field { display: grid; grid-template-columns: 4.2rem minmax(0, 1fr); font-size: 0.82rem }
+.pair > .field:last-child { grid-template-columns: 3.3rem minmax(0, 1fr) }
 .field > span { color: var(--muted-foreground); line-height: 1.8rem }
 .field > div { display: flex; flex-wrap: wrap; align-items: center; gap: 0.25rem }
 

@@ -35,6 +35,7 @@ test "whatever is typed is kept, however the field is left" {
 table Limit | field: Str            | least: Int | most: Int {
   tempo     | "Tempo"               | 20         | 400
   glide     | "Rit. or accel. goal" | 20         | 400
+  reach     | "Through bar"         | 1          | 2
   times     | "Times played"        | 2          | 16
   start     | "Start %"             | 25         | 200
   step      | "Step %"              | 0          | 50
@@ -44,7 +45,7 @@ table Limit | field: Str            | least: Int | most: Int {
 test "every field for a number takes just its own, and says which when it refuses one" {
   set_time_limit(180s)
   limit = Limit.all[each(0..Limit.all.size)]
-  tab = open_piece("[A] quarter=90 :|x3, -")
+  tab = open_piece("[A] quarter=90 to=60 :|x3, -")
   tab.click("Loop A, pass 1")
   expect tab.count(css("input[type=number], input[inputmode]")) == Limit.all.size
   shown = tab.value(limit.field)

@@ -17,10 +17,10 @@
 @container (width < 50rem) { #sheet { --per-line: 4 } }
 @container (width < 26rem) { #sheet { --per-line: 3 } }
 
-/* The bars of a line share their four rows, so that the staff runs straight across. */
+/* The bars of a line share their five rows, so that the staff runs straight across. */
 .bar {
   display: grid;
-  grid-row: span 4;
+  grid-row: span 5;
   grid-template: subgrid / minmax(0, 1fr);
   margin-bottom: 0.5rem;
   padding-top: 0.3rem;
@@ -45,7 +45,13 @@
 
 i { font: italic 700 0.85rem / 1.1 var(--font-heading) }
 
+/* A dashed line runs from a rit. or an accel. to a hook at its closing barline. */
+.glide { grid-row: 2; display: flex; align-items: center; gap: 0.2rem; min-height: 0.95rem; margin-bottom: 0.2rem }
+.reach { flex: 1 0 0.4rem; height: 0.4rem; margin-top: 0.4rem; border-top: 1.5px dashed }
+.reach.ends { border-right: 1.5px solid; margin-right: 2px }
+
 .ending {
+  grid-row: 3;
   height: 0.85rem;
   margin-bottom: 0.2rem;
   padding-left: 0.25rem;
@@ -57,7 +63,7 @@ i { font: italic 700 0.85rem / 1.1 var(--font-heading) }
 .ending.closes { border-right: 1.5px solid; margin-right: 2px }
 
 .staff {
-  grid-row: 3;
+  grid-row: 4;
   display: flex;
   align-items: center;
   gap: 2px;
@@ -97,7 +103,7 @@ i { font: italic 700 0.85rem / 1.1 var(--font-heading) }
 
 .repeat.closes { transform: scaleX(-1) }
 
-.below { grid-row: 4; display: flex; flex-wrap: wrap; align-items: center; align-self: start; gap: 0 0.25rem; padding: 0.15rem 0.2rem }
+.below { grid-row: 5; display: flex; flex-wrap: wrap; align-items: center; align-self: start; gap: 0 0.25rem; padding: 0.15rem 0.2rem }
 .below i { margin-left: auto; text-align: right }
 .bar-number { color: var(--muted-foreground); font-size: 0.7rem }
 .passes { display: flex; flex-wrap: wrap; gap: 2px }

@@ -1,6 +1,6 @@
 // The written track, which is laid out like a rhythm chart.
 import ../rules/pulse { Pulse, pulse_at }
-import ../rules/score { Bar }
+import ../rules/score { Bar, continues_glide }
 import ../rules/sections { own_ending }
 import ../state/library
 import ../state/player
@@ -45,6 +45,7 @@ pub view WrittenTrack() {
           bar={bar}
           pulse={pulse_at(library.bars, at)}
           opens_ending={at == 0 or library.bars[at - 1].ending != bar.ending}
+          ends_glide={not continues_glide(library.bars, at + 1)}
           directions={directions_at(library.bars, at)}
           passes={@passes.get(at) else []}
           on.pointerdown={if event.button == 0 and not event.touch { drag_from(at, event.shift) }}
@@ -75,6 +76,7 @@ view WrittenBar(
   bar: Bar,
   pulse: Pulse,
   opens_ending: Bool,
+  ends_glide: Bool,
   directions: Str,
   passes: [Int],
   ...div,
@@ -96,8 +98,18 @@ view WrittenBar(
       if at == 0 or bar.tempo is not none {
         <Marking unit={pulse.tempo.unit} bpm={pulse.tempo.bpm}/>
       }
-      if bar.glide is some(:starts(goal)) { <i>"{glide_word(pulse)} to {goal}"</i> }
     </div>
+    if bar.glide is some(sign) {
+      <div class="glide">
+        if sign is :starts(goal) { <i>"{glide_word(pulse)} to {goal}"</i> }
+        <span
+          class="reach"
+          class.ends={ends_glide}
+          role="img"
+          aria-label="{glide_word(pulse)} {if ends_glide { "ends" } else { "goes on" }}"
+        ></span>
+      </div>
+    }
     if bar.is_ending() {
       <div class="ending" class.opens={opens_ending} class.closes={bar.closes_repeat is not none}>
         if opens_ending { {bar.ending.map(number => "{number}.").join(" ")} }
