@@ -1,22 +1,32 @@
 // Changes to a score that touch more than one bar.
-import ./pulse { carries_on, glide_span, meter_at, tempo_at }
+import ./pulse {
+  carries_on, glide_span, has_same_marking, keeps_its_tempo, meter_at, moves_along, pulse_at,
+  tempo_at,
+}
 import ./score {
-  Bar, EndingNumber, GlideGoal, Mark, Score, Span, Target, continues_glide, find_target, max_bars,
+  Bar, EndingNumber, GlideGoal, Mark, Score, Span, Target, continues_glide, find_target,
+  has_whole_glides, max_bars,
 }
 import ./tempo { Tempo }
 
 part proofs/edits
 
-spec fn has_same_marking(bars: [Bar], at: Int, was: [Bar], from: Int) -> Bool {
-  0 <= at < bars.size
-    and 0 <= from < was.size
-    and meter_at(bars, at) == meter_at(was, from)
-    and tempo_at(bars, at) == tempo_at(was, from)
-}
-
-// A bar has the meter and tempo that it had, and hasn't been drawn into a rit. or an accel.
+// A bar has the meter and tempo that it had, and is under a glide just if it was.
 spec fn keeps_its_pulse(bars: [Bar], at: Int, was: [Bar], from: Int) -> Bool {
   has_same_marking(bars, at, was, from) and (was[from].glide is none) == (bars[at].glide is none)
+}
+
+// Each of a bar's beats is as long as it was, since a pulse is all that they depend on.
+spec fn keeps_its_beats(bars: [Bar], at: Int, was: [Bar], from: Int) -> Bool {
+  0 <= at < bars.size and 0 <= from < was.size and pulse_at(bars, at) == pulse_at(was, from)
+}
+
+// This bar's glide starts before the bar `end`, and reaches the bar `first`.
+spec fn glide_meets(bars: [Bar], at: Size, first: Size, end: Size) -> Bool {
+  at < bars.size
+    and glide_span(bars, at) is some(glide)
+    and glide.first < end
+    and first <= glide.last
 }
 
 pub fn has_room(score: Score, more: Int) -> Bool { score.bars.size + more <= max_bars }
@@ -25,6 +35,7 @@ pub fn has_room(score: Score, more: Int) -> Bool { score.bars.size + more <= max
 // Between two bars of a glide, they join it.
 pub fn insert_bars(edit score: Score, at: Size, count: Size) {
   require count >= 1 and at <= score.bars.size and has_room(score, count)
+  claim never panics
   claim score.bars.size == old score.bars.size + count
   claim every i in 0..at { keeps_its_pulse(score.bars, i, old score.bars, i) }
   claim every i in at..at + count {
@@ -33,6 +44,16 @@ pub fn insert_bars(edit score: Score, at: Size, count: Size) {
 
   claim every i in at + count..score.bars.size {
     keeps_its_pulse(score.bars, i, old score.bars, i - count)
+  }
+
+  claim every i in at..at + count {
+    (score.bars[i].glide is not none) == continues_glide(old score.bars, at)
+  }
+
+  // Only a glide that gains bars is spread afresh.
+  claim every i in 0..old score.bars.size {
+    glide_meets(old score.bars, i, at, at)
+      or keeps_its_beats(score.bars, if i < at { i } else { i + count }, old score.bars, i)
   }
 
   was = copy score.bars
@@ -49,16 +70,30 @@ pub fn insert_bars(edit score: Score, at: Size, count: Size) {
   }
 
   proof after_inserting(bars, was, at, count)
+  proof others_keep_their_beats(bars, was, at, at, count)
   score.bars = bars
 }
 
 // The bars that are left keep their meters and tempos, and a glide that loses bars keeps its goal.
 pub fn delete_bars(edit score: Score, span: Span) {
   require span.last < score.bars.size and span.count() < score.bars.size
+  claim never panics
   claim score.bars.size == old score.bars.size - span.count()
   claim every i in 0..span.first { keeps_its_pulse(score.bars, i, old score.bars, i) }
   claim every i in span.first..score.bars.size {
     keeps_its_pulse(score.bars, i, old score.bars, i + span.count())
+  }
+
+  // Only a glide that loses bars is spread afresh.
+  claim every i in 0..old score.bars.size {
+    span.has(i)
+      or glide_meets(old score.bars, i, span.first, span.last + 1)
+      or keeps_its_beats(
+        score.bars,
+        if i < span.first { i } else { i - span.count() },
+        old score.bars,
+        i,
+      )
   }
 
   var bars = score.bars
@@ -68,10 +103,18 @@ pub fn delete_bars(edit score: Score, span: Span) {
       bars[span.first].glide = score.bars[glide.first].glide
     }
 
+    // Within a glide there's no tempo to restate, so it stays whole.
+    proof if bars[span.first].glide == :continues {
+      keeps_its_tempo(score.bars, span.first - 1, span.last + 1)
+      start_alike(bars, score.bars, span.first)
+      carries_on(bars, span.first)
+    }
+
     restate_pulse(edit bars, span.first, score.bars, span.last + 1)
   }
 
   proof after_deleting(bars, score.bars, span)
+  proof others_keep_their_beats(bars, score.bars, span.first, span.last + 1, -span.count())
   score.bars = bars
 }
 
@@ -79,14 +122,21 @@ pub fn delete_bars(edit score: Score, span: Span) {
 // place.
 pub fn duplicate_bars(edit score: Score, span: Span) {
   require span.last < score.bars.size and has_room(score, span.count())
-  claim score.bars.size == old score.bars.size + span.count()
-  claim every i in 0..=span.last { keeps_its_pulse(score.bars, i, old score.bars, i) }
-  claim every i in span.first..=span.last {
-    has_same_marking(score.bars, i + span.count(), old score.bars, i)
+  claim never panics
+  claim fails
+    == (continues_glide(old score.bars, span.first)
+      or continues_glide(old score.bars, span.last + 1))
+  claim if fails {
+    identical(score, old score)
+  } else {
+    score.bars.size == old score.bars.size + span.count()
   }
 
-  claim every i in span.last + 1..old score.bars.size {
-    keeps_its_pulse(score.bars, i + span.count(), old score.bars, i)
+  claim every i in 0..=span.last { keeps_its_beats(score.bars, i, old score.bars, i) }
+
+  // That goes for the copy too, and for the bars after it.
+  claim every i in span.first..old score.bars.size {
+    fails or keeps_its_beats(score.bars, i + span.count(), old score.bars, i)
   }
 
   end = span.last + 1
@@ -98,6 +148,7 @@ pub fn duplicate_bars(edit score: Score, span: Span) {
   var bars = score.bars[..end].list() + copies + score.bars[end..].list()
   restate_pulse(edit bars, end, score.bars, span.first)
   proof after_duplicating(bars, score.bars, span.first, end)
+  proof others_keep_their_beats(bars, score.bars, end, span.first, span.count())
   score.bars = bars
 }
 
@@ -120,6 +171,9 @@ fn restate_pulse(edit bars: List<Bar>, at: Size, original: [Bar], from: Size) {
   claim bars.size == old bars.size and every i, bar in bars { i == at or bar == (old bars)[i] }
   claim bars[at].glide == (old bars)[at].glide
   claim bars[at].tempo is not none or (old bars)[at].tempo is none
+  claim if tempo_at(old bars, at) == tempo_at(original, from) {
+    bars[at].tempo == (old bars)[at].tempo
+  }
 
   spec before = bars
   (meter, tempo) = (meter_at(original, from), tempo_at(original, from))
@@ -140,6 +194,8 @@ fn glide_over(bars: [Bar], at: Size) -> Span {
 
 pub fn set_tempo(edit score: Score, at: Size, tempo: Tempo?) {
   require at < score.bars.size
+  claim fails == (tempo is not none and continues_glide(old score.bars, at))
+  claim if fails { identical(score, old score) } else { score.bars[at].tempo == tempo }
 
   if tempo is not none and continues_glide(score.bars, at) {
     fail GlideClash.holds_tempo(glide: glide_over(score.bars, at), bar: at)
@@ -150,6 +206,19 @@ pub fn set_tempo(edit score: Score, at: Size, tempo: Tempo?) {
 
 pub fn add_glide(edit score: Score, span: Span, goal: GlideGoal) {
   require span.last < score.bars.size
+  claim fails == any i in span.first..=span.last {
+    (old score.bars)[i].glide is not none
+      or i > span.first and (old score.bars)[i].tempo is not none
+  }
+
+  claim if fails {
+    identical(score, old score)
+  } else {
+    glide_span(score.bars, span.first) == span and score.bars[span.first].glide == :starts(goal)
+  }
+
+  claim score.bars.size == old score.bars.size
+  claim every i, bar in old score.bars { span.has(i) or score.bars[i] == bar }
 
   var bars = score.bars
   for at in span.first..=span.last {

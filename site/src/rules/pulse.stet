@@ -1,7 +1,7 @@
 // The meter and tempo of a written bar. They're read from the page, and not from the route, so a
 // jump back to a slow passage is slow again.
-import ./meter { Meter, common_time }
-import ./score { Bar, GlideGoal, Span, continues_glide }
+import ./meter { Meter, common_time, max_notes }
+import ./score { Bar, GlideGoal, Span, continues_glide, has_whole_glides, max_bars }
 import ./tempo { Tempo, duration, moderate }
 
 part proofs/pulse
@@ -42,6 +42,13 @@ pub fn tempo_at(bars: [Bar], at: Size) -> Tempo {
   bars[change].tempo else moderate
 }
 
+pub spec fn has_same_marking(bars: [Bar], at: Int, was: [Bar], from: Int) -> Bool {
+  0 <= at < bars.size
+    and 0 <= from < was.size
+    and meter_at(bars, at) == meter_at(was, from)
+    and tempo_at(bars, at) == tempo_at(was, from)
+}
+
 // These bars are the whole of one glide.
 pub spec fn glides_over(bars: [Bar], first: Size, last: Size) -> Bool {
   first <= last < bars.size
@@ -53,6 +60,7 @@ pub spec fn glides_over(bars: [Bar], first: Size, last: Size) -> Bool {
 // How many sixteenth notes are written before this bar.
 spec fn sixteenths_before(bars: [Bar], at: Size) -> Int {
   require at <= bars.size
+  claim 0 <= result <= at * max_notes * max_notes * 8
 
   if at == 0 {
     0
@@ -65,6 +73,7 @@ spec fn sixteenths_before(bars: [Bar], at: Size) -> Int {
 pub fn glide_span(bars: [Bar], at: Size) -> Span? {
   require at < bars.size
   claim if result is some(span) { span.has(at) and glides_over(bars, span.first, span.last) }
+  claim if has_whole_glides(bars) { (result is none) == (bars[at].glide is none) }
 
   first = try bars[..at + 1].find_last_where(bar => bar.glide != :continues)
   if bars[first].glide is none { return none }
@@ -77,6 +86,7 @@ fn glide_at(bars: [Bar], at: Size) -> Glide? {
 
   // A bar glides just when that's written on it.
   claim if bars[at].glide is none { result is none }
+  claim if bars[at].glide is not none and has_whole_glides(bars) { result is not none }
 
   // It heads for its own goal, and is measured over its own bars.
   claim every first in 0..=at {
@@ -106,7 +116,7 @@ fn glide_at(bars: [Bar], at: Size) -> Glide? {
 
 fn sixteenths_between(bars: [Bar], start: Size, end: Size) -> Int {
   require start <= end <= bars.size and start < bars.size
-  claim result == sixteenths_before(bars, end) - sixteenths_before(bars, start)
+  claim result == sixteenths_before(bars, end) - sixteenths_before(bars, start) and result >= 0
 
   var bar_length = meter_at(bars, start).sixteenths(), total = 0
   for at in start..end {
@@ -153,6 +163,26 @@ pub fn Pulse.bpm(self, beat: Int) -> Int {
   done = glide.done + @meter.sixteenths_before(beat)
   prove @meter.sixteenths_before(beat) < @meter.sixteenths()
   @tempo.bpm + (@goal_bpm() - @tempo.bpm) * done / glide.length
+}
+
+// Of two beats under one glide, the later is at least as near to the goal.
+pub proof fn never_turns_back(bars: [Bar], at: Size, beat: Size, later: Size, later_beat: Size) {
+  require has_whole_glides(bars)
+    and at <= later < bars.size <= max_bars
+    and (at < later or beat <= later_beat)
+  require glide_span(bars, at) is some(span) and span.has(later)
+  require beat < meter_at(bars, at).beats.size and later_beat < meter_at(bars, later).beats.size
+
+  spec goal = pulse_at(bars, at).goal_bpm()
+  claim (goal - pulse_at(bars, later).bpm(later_beat)).abs()
+    <= (goal - pulse_at(bars, at).bpm(beat)).abs()
+
+  meter = meter_at(bars, at)
+  beats_add_up(meter, beat, if at < later { meter.beats.size } else { later_beat })
+  if at < later { notes_add_up(bars, at + 1, later) }
+  prove glide_span(bars, later) == glide_span(bars, at)
+  keeps_its_tempo(bars, at, later)
+  gets_nearer(pulse_at(bars, at), beat, pulse_at(bars, later), later_beat)
 }
 
 pub fn Pulse.beat_length(self, beat: Int) -> Int {

@@ -24,6 +24,9 @@ pub data ScoreV1 { title: Title, bars: List<BarV1> } where 1 <= bars.size <= max
 pub ScoreV1 is Json
 
 pub fn ScoreV1.upgraded(self) -> Score {
+  // Every old piece opens.
+  claim never panics
+
   Score { title: @title, bars: List.filled_by(@bars.size, at => upgraded_bar(@bars, at)) }
 }
 

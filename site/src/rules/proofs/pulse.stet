@@ -16,3 +16,63 @@ proof fn notes_add_up(bars: [Bar], earlier: Size, later: Size) {
 
   if earlier < later { notes_add_up(bars, earlier, later - 1) }
 }
+
+proof fn beats_add_up(meter: Meter, earlier: Size, later: Size) {
+  require earlier <= later <= meter.beats.size
+  claim meter.sixteenths_before(earlier) <= meter.sixteenths_before(later)
+
+  if earlier < later { beats_add_up(meter, earlier, later - 1) }
+}
+
+pub proof fn keeps_its_tempo(bars: [Bar], at: Size, later: Size) {
+  require at <= later < bars.size and every i in at + 1..=later { bars[i].tempo is none }
+  claim tempo_at(bars, later) == tempo_at(bars, at)
+
+  if at < later {
+    keeps_its_tempo(bars, at, later - 1)
+    carries_on(bars, later)
+  }
+}
+
+proof fn gets_nearer(pulse: Pulse, beat: Size, later: Pulse, later_beat: Size) {
+  require beat < pulse.meter.beats.size and later_beat < later.meter.beats.size
+  require pulse.tempo == later.tempo
+  require pulse.glide is some(one)
+    and later.glide is some(other)
+    and one.goal == other.goal
+    and one.length == other.length
+    and one.done + pulse.meter.sixteenths_before(beat)
+      <= other.done + later.meter.sixteenths_before(later_beat)
+  claim (pulse.goal_bpm() - later.bpm(later_beat)).abs()
+    <= (pulse.goal_bpm() - pulse.bpm(beat)).abs()
+}
+
+proof fn notes_move_along(bars: [Bar], was: [Bar], shift: Int, first: Size, end: Size) {
+  require first <= end <= was.size and 0 <= first + shift and end + shift <= bars.size
+  require every i in first..end { has_same_marking(bars, i + shift, was, i) }
+  claim sixteenths_before(bars, end + shift) - sixteenths_before(bars, first + shift)
+    == sixteenths_before(was, end) - sixteenths_before(was, first)
+
+  if first < end { notes_move_along(bars, was, shift, first, end - 1) }
+}
+
+// A bar keeps its pulse if it keeps its marking, and any glide that it's under has moved whole.
+pub proof fn moves_along(bars: [Bar], was: [Bar], shift: Int, from: Size) {
+  require bars.size <= max_bars and was.size <= max_bars
+  require has_same_marking(bars, from + shift, was, from)
+  require if glide_span(was, from) is some(span) {
+    (every i in span.first..=span.last {
+      has_same_marking(bars, i + shift, was, i) and bars[i + shift].glide == was[i].glide
+    }) and not continues_glide(bars, span.last + shift + 1)
+  } else {
+    bars[from + shift].glide is none
+  }
+
+  claim pulse_at(bars, from + shift) == pulse_at(was, from)
+
+  if glide_span(was, from) is some(span) {
+    prove glides_over(bars, span.first + shift, span.last + shift)
+    notes_move_along(bars, was, shift, span.first, from)
+    notes_move_along(bars, was, shift, span.first, span.last + 1)
+  }
+}
