@@ -27,7 +27,18 @@ fn splits_a_glide(bars: [Bar], span: Span) -> Bool {
   false
 }
 
-test "deleting bars changes no other bar's meter or tempo" (score: Score, one: u8, other: u8) {
+// Drawn bars seldom have whole glides, so this leaves out the signs that would break one.
+fn score_from(drawn: [Bar]) -> Score {
+  var bars = if drawn.is_empty() { [Bar {}] } else { drawn[..min(drawn.size, max_bars)].list() }
+  for at in 0..bars.size {
+    if not has_whole_glides(bars[..at + 1]) { bars[at].glide = none }
+  }
+
+  Score { title: "", bars }
+}
+
+test "deleting bars changes no other bar's meter or tempo" (drawn: List<Bar>, one: u8, other: u8) {
+  score = score_from(drawn)
   span = span_in(score, one, other)
   if span.count() == score.bars.size { return }
   var edited = copy score, expected = pulses(score.bars)
@@ -37,12 +48,12 @@ test "deleting bars changes no other bar's meter or tempo" (score: Score, one: u
 }
 
 test "a copy has the meters, tempos and length of its original" (
-  drawn: Score,
+  drawn: List<Bar>,
   seed: u64,
   one: u8,
   other: u8,
 ) {
-  for score in [drawn, score_of(tangle(seed))] {
+  for score in [score_from(drawn), score_of(tangle(seed))] {
     span = span_in(score, one, other)
     if not has_room(score, span.count()) { continue }
     var edited = copy score

@@ -17,7 +17,10 @@ test "going back restores the meter and tempo that are written there" {
 test "any signs at all are either refused, or played with time for every beat" (bars: List<Bar>) {
   performance = perform(bars) catch _ { return }
   for bar in performance.played {
-    for beat in 0..bar.pulse.meter.beats.size { expect bar.pulse.beat_length(beat) >= 18_750 }
+    // These are sixteenths at 400 halves a minute, and at the highest goal that an old piece can
+    // have.
+    shortest = if bar.pulse.goal_bpm() <= 400 { 18_750 } else { 4_687 }
+    for beat in 0..bar.pulse.meter.beats.size { expect bar.pulse.beat_length(beat) >= shortest }
   }
 }
 
