@@ -1,6 +1,6 @@
 // How a player gets from one bar to the next. This file is the definition of what the signs mean.
 import ./score { Bar, Jump, find_coda, find_target, max_bars, max_times }
-import ./sections { own_ending, section_at }
+import ./sections { own_ending, section_at, starts_section }
 
 part proofs/route
 
@@ -205,7 +205,7 @@ fn opening_round(bars: [Bar], place: Place) -> Int {
 fn move_on(bars: [Bar], take place: Place) -> Place? {
   if place.bar + 1 >= bars.size { return none }
   next = Place { ..place, bar: place.bar + 1 }
-  is_new_section = section_at(bars, next.bar).first == next.bar
+  is_new_section = starts_section(bars, next.bar)
   if is_new_section { Place { ..next, round: opening_round(bars, next) } } else { next }
 }
 

@@ -93,3 +93,11 @@ pub fn section_at(bars: [Bar], at: Size) -> Section {
 
   Section { first, last, rounds }
 }
+
+// This spares a walk through the whole section.
+pub fn starts_section(bars: [Bar], at: Size) -> Bool {
+  require 0 < at < bars.size
+  claim result == (section_at(bars, at).first == at)
+
+  is_boundary(bars, at, endings_count_from(bars, at))
+}
