@@ -10,22 +10,12 @@ in Chromium.
     stet prove
     stet release        # writes the site to site/dist
 
-## Questions for the owner
-
-- **Should a rit. or accel. have its own goal and its own end?** Today it heads for the next written
-  tempo. So one at a Fine speeds up if a faster trio is written next, and one in a first ending runs
-  on into the second. Adding, deleting or copying bars spreads it afresh, and a steady bar's copy
-  may land under it.
-- **Should codas be numbered?** Today an al Coda takes the first To Coda that it meets, so a second
-  one that's meant to pass that sign, on its way to a Coda II, is refused as endless.
-- **Should pieces be stored so as to outlast a crash?** Today a browser that's killed may lose its
-  last minute of edits. The safer storage needs a move that an older build couldn't follow.
-
 ## Using it
 
 - **Write.** Click a bar under *As written*, and give it a mark, a meter (3/4, 6/8, 2+2+3/8), a
-  tempo, a rit. or accel., repeat signs, endings or a jump. *As played* shows the order that results,
-  with a color for each pass.
+  tempo, repeat signs, endings or a jump. *As played* shows the order that results, with a color for
+  each pass. For a rit. or accel., select its bars and type its goal. From any of those bars, you
+  can then change its goal or its last bar, or remove it.
 - **Loop.** Drag across either track, or press a mark, and then Play or Space. Shift and the arrow
   keys make a loop in *As played*, and a finger drags only there. The loop climbs from its start
   speed to its goal, a step on each lap. Pause keeps the speed that was reached. The arrows beside
@@ -53,13 +43,26 @@ The brief leaves these open, so they're this page's decisions.
 - A bar's pass is how many times it has been played, except that an ending keeps up with the bar
   that's played just before it. So a second ending that follows a repeated bar starts on pass 2.
 - A bar has the meter and tempo that are written at or before it, however it's reached.
-- A rit. or accel. runs evenly from its sign to the next written tempo, and does nothing if there's
-  none. So adding or deleting bars within one, or changing which tempo is next, spreads it afresh.
+- A rit. or accel. covers its own bars, on every pass. It runs evenly from their marking to its goal,
+  which is counted in that marking's note, and the next bar is a tempo. The goal keeps its number
+  if the marking is changed, so the word may change. The page warns of one that changes no beat.
+- Bars that are added between two of its bars join it, and deleting some shortens it. An edit is
+  refused if it would overlap two, put a tempo within one after its first bar, or copy part of one.
+- In a piece that was saved before they had goals, each runs up to the next written tempo, and is
+  dropped if there's none. If that tempo counts another note, the goal may be from 5 to 1,600.
 - A jump to a mark goes to the nearest one of that name, and follows it when it's renamed. A new name
   is refused if it would send a jump to another bar.
 - Editing a bar pauses the click. A loop is dropped if the edit changes the order of playing,
   and comes back if that's undone.
+
+## Limits
+
 - A piece has at most 500 written bars and 2,000 played ones, and audio at most 20 minutes.
+- A tempo or a goal is typed from 20 to 400. A field that refuses a number says which it takes.
+- Codas aren't numbered. An al Coda takes the first To Coda that it meets, so a second one that's
+  meant to pass that sign, on its way to a Coda II, is refused as endless.
+- A browser that's killed may lose its last minute of edits.
+- A build from before a rit. had a goal can't read the pieces or files that this one saves.
 
 ## The rules that it keeps
 
@@ -72,12 +75,13 @@ Each says where its proof stops.
 - **The route** starts at the top, and leaves out the bars ahead only for an ending, a To Coda or a
   Fine. It goes back only at a repeat sign or a jump, and a jump lands on its nearest target. It
   takes a jump that's due, but no plain jump twice. A Fine or a To Coda counts only after a jump that
-  names it, and is then obeyed when it's due. No ending is played on a round that isn't its own.
-  Within a repeat, only the closing sign, a jump or a leap into an ending changes the round. A piece
-  with no al Fine or al Coda ends (route.stet, unfold.stet). Which bars a repeat covers, how many
-  rounds it has, which round a jump lands on, and that an ending is played on its own round are only
-  tested. The proofs take route.stet and sections.stet as the definition of those, and so of whether
-  a piece ends.
+  names it, and is then obeyed when it's due. No ending is played on a round that isn't its own,
+  apart from a last ending's bars from an opening sign on. Within a repeat, only the closing sign, a
+  jump or a leap into an ending changes the round. A piece with no al Fine or al Coda ends
+  (route.stet, unfold.stet). Which bars a repeat covers, how many rounds it has, which ending is a
+  last one, which round a jump lands on, and that a bar under a bracket is played when it's due are
+  only tested. The proofs take route.stet and sections.stet as the definition of those, and so of
+  whether a piece ends.
 - **A piece that would go on forever is refused and pointed out.** The bars that are named do go
   round forever, in that order, and the blamed bar has an al Fine or al Coda that's taken each time
   round (unfold.stet, problems.stet). If a sign has nowhere to go, or the piece passes 16,000 bars
@@ -87,18 +91,20 @@ Each says where its proof stops.
   Within a rit. or accel., it holds the tempo that has been reached there. It has whole bars, and
   the loop follows it with no gap and no bar skipped. Later laps have all of it with *Before every
   lap*, and otherwise none (conductor.stet).
-- **A beat leaves its written tempo only under a written rit. or accel.** It's then within one beat
-  a minute of an even change, and never outside the two tempos. The second of those is first rounded
-  down to a whole number of the first one's notes (pulse.stet).
+- **A rit. or accel. changes no beat outside its own bars.** Within them, each beat is within one beat
+  a minute of an even change from the marking to the goal. It never moves away from the goal, or
+  passes it (pulse.stet). One is written over just the bars that are asked for, and is refused just
+  if another, or a tempo, is in the way (edits.stet).
 - **The chart's times are the times of the clicks.** A bar lasts as long as its beats do at their
   tempos, each rounded down to a microsecond. Through a lap at full speed, the clicks never drift
   from those times (performance.stet, conductor.stet). The list that the chart is drawn from has
   every playing of every mark, once and in order, with the time at which its bar starts (cues.stet).
   Rounding that to a tenth of a second is only tested.
 - **Adding, deleting or duplicating bars** leaves every other bar with the meter and the tempo
-  marking that it was under, and puts none under a rit. or accel. that it wasn't under. A copy has
-  its original's meters and markings (edits.stet). That says nothing of the beats within a rit. or
-  accel., and it's only tested that the bars keep their other signs.
+  marking that it was under. Its beats keep their lengths too, except within a rit. or accel. that
+  gained or lost bars. Each bar of a copy has its original's beats, and a copy is refused just if it
+  would take part of a rit. or accel. (edits.stet). It's only tested that one that gains or loses
+  bars keeps its goal, and that the bars keep their other signs.
 - **Renaming a mark** never moves where a jump lands. That's checked on every call, and it's proved
   that a name no other bar has is never refused (edits.stet). Adding or removing a mark can move one.
 - Each lap is a step faster than the last, until the one that reaches the goal. It never slows down,
@@ -110,6 +116,7 @@ These are **only tested**.
   mix of six kinds of strain with each form of D.C. and D.S.
 - That a piece with just one jump comes round within those 16,000 bars, if it's endless.
 - How a meter divides into beats, the words of a refusal, and the warnings about idle signs.
+- That an old piece keeps the length of every beat. A model of the old rule checks that.
 - The other edits, undo, saving, files and the audio file.
 - All that the page draws, which bars a drag or the keys pick, when a loop is dropped, and how the
   settings become a plan to play.

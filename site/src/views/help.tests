@@ -42,3 +42,10 @@ test "the keys that the help lists edit and loop the selected bars" {
   tab.press("l")
   expect looped(tab) == "Loop bar 2 (pass 1) to bar 2 (pass 2)"
 }
+
+test "the help explains a rit., and a repeat under a last ending" {
+  tab = open_tab("/")
+  tab.click("Help")
+  expect tab.has_text(css("dialog"), "select its bars and type its goal")
+  expect tab.has_text(css("dialog"), "A repeat may start on any bar of a last ending")
+}
