@@ -161,6 +161,8 @@ pub fn Pulse.bpm(self, beat: Int) -> Int {
 
   glide = @glide else return @tempo.bpm
   done = glide.done + @meter.sixteenths_before(beat)
+
+  // A beat starts before its bar ends, so it falls short of the glide's end.
   prove @meter.sixteenths_before(beat) < @meter.sixteenths()
   @tempo.bpm + (@goal_bpm() - @tempo.bpm) * done / glide.length
 }

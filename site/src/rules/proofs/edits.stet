@@ -15,7 +15,6 @@ proof fn stay_alike(bars: [Bar], at: Size, was: [Bar], from: Size, ahead: Size) 
   if ahead > 0 {
     stay_alike(bars, at, was, from, ahead - 1)
     carries_on(bars, at + ahead)
-    carries_on(was, from + ahead)
   }
 }
 
@@ -57,14 +56,11 @@ proof fn after_inserting(bars: [Bar], was: [Bar], at: Size, count: Size) {
   claim every i in at + count..bars.size { has_same_marking(bars, i, was, i - count) }
 
   start_alike(bars, was, at)
-  carries_on(bars, 0)
-  carries_on(was, 0)
   prove every i in at..at + count { has_same_marking(bars, i, was, max(at - 1, 0)) } by {
     blanks_carry_on(bars, max(at - 1, 0), i)
   }
 
   if at < was.size {
-    blanks_carry_on(bars, max(at - 1, 0), at + count - 1)
     carries_on(bars, at + count)
     carries_on(was, at)
     end_alike(bars, at + count, was, at)
@@ -84,10 +80,7 @@ proof fn after_deleting(bars: [Bar], was: [Bar], span: Span) {
   claim every i in at..bars.size { has_same_marking(bars, i, was, i + span.count()) }
 
   start_alike(bars, was, at)
-  if at < bars.size {
-    carries_on(bars, at)
-    end_alike(bars, at, was, from)
-  }
+  if at < bars.size { end_alike(bars, at, was, from) }
 }
 
 proof fn after_duplicating(bars: [Bar], was: [Bar], first: Size, end: Size) {

@@ -28,10 +28,7 @@ pub proof fn keeps_its_tempo(bars: [Bar], at: Size, later: Size) {
   require at <= later < bars.size and every i in at + 1..=later { bars[i].tempo is none }
   claim tempo_at(bars, later) == tempo_at(bars, at)
 
-  if at < later {
-    keeps_its_tempo(bars, at, later - 1)
-    carries_on(bars, later)
-  }
+  if at < later { keeps_its_tempo(bars, at, later - 1) }
 }
 
 proof fn gets_nearer(pulse: Pulse, beat: Size, later: Pulse, later_beat: Size) {

@@ -40,6 +40,7 @@ pub proof fn gets_nearer_the_end(bars: [Bar], place: Place, next: Place) {
   claim most_bars_left(bars, next) < most_bars_left(bars, place)
 
   if next.arrival == :jump {
+    // One jump fewer is left, which outweighs the bars that are gone back over.
     uses_up_a_jump(place.taken_jumps, next.taken_jumps, place.bar, bars.size)
   } else {
     (from, to) = (section_at(bars, place.bar).first, section_at(bars, next.bar).first)
