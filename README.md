@@ -44,7 +44,7 @@ The brief leaves these open, so they're this page's decisions.
   that's played just before it. So a second ending that follows a repeated bar starts on pass 2.
 - A bar has the meter and tempo that are written at or before it, however it's reached.
 - A rit. or accel. covers its own bars, on every pass. It runs evenly from their marking to its goal,
-  which is counted in that marking's note, and the next bar is a tempo. The goal keeps its number
+  which is counted in that marking's note, and the next bar is *a tempo*. The goal keeps its number
   if the marking is changed, so the word may change. The page warns of one that changes no beat.
 - Bars that are added between two of its bars join it, and deleting some shortens it. An edit is
   refused if it would overlap two, put a tempo within one after its first bar, or copy part of one.

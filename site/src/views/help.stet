@@ -51,7 +51,7 @@ pub view Help(on.close) {
           <li>
             "For a rit. or an accel., select its bars and type its goal, in the note that their tempo counts. It gets there at its last barline."
           </li>
-          <li>"The bar after it is a tempo. To stay at the goal, write a tempo there."</li>
+          <li>"The bar after it is “a tempo”. To stay at the goal, write a tempo there."</li>
           <li>
             "Select any of its bars to change or remove it. Two can't overlap, only its first bar can have a tempo, and it's duplicated only as a whole."
           </li>
