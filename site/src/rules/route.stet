@@ -77,7 +77,7 @@ pub fn next_place(bars: [Bar], place: Place) -> Place? {
       and section_at(bars, next.bar).first == section_at(bars, place.bar).first {
     next.round == (if next.arrival == :repeat { place.round + 1 } else { place.round })
       or next.arrival == :jump
-      or next.arrival == :coda and bars[next.bar].is_ending()
+      or next.arrival == :coda and not own_ending(bars, next.bar).is_empty()
   }
 
   // A jump counts as taken from when it's taken, and no sooner.
@@ -157,7 +157,8 @@ pub fn next_place(bars: [Bar], place: Place) -> Place? {
   if is_last_time and place.seeks_coda and bar.has_to_coda {
     coda = try find_coda(bars, place.bar)
     leap = Place { ..place, bar: coda, arrival: :coda, seeks_coda: false }
-    keeps_round = section_at(bars, coda).first == section.first and not bars[coda].is_ending()
+    keeps_round =
+      section_at(bars, coda).first == section.first and own_ending(bars, coda).is_empty()
     return if keeps_round { leap } else { land(bars, leap) }
   }
 

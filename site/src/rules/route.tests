@@ -91,6 +91,8 @@ test "a jump inside a repeat waits for the last round" {
 
 test "a To Coda inside a repeat doesn't start the repeat's count again" {
   expect order("|:, segno to-coda, DS al-coda, coda :|") == "1 2 3 4 1 2 3 2 4"
+  expect order("|:, 1. :|, 2. |:, 2. segno to-coda, 2. DS al-coda, 2. coda :|")
+    == "1 2 1 3 4 5 6 3 4 5 4 6"
 }
 
 test "a jump from the second ending can lead to a third" {
