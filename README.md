@@ -74,14 +74,14 @@ Each says where its proof stops.
   through the signs, in order (performance.stet).
 - **The route** starts at the top, and leaves out the bars ahead only for an ending, a To Coda or a
   Fine. It goes back only at a repeat sign or a jump, and a jump lands on its nearest target. It
-  takes a jump that's due, but no plain jump twice. A Fine or a To Coda counts only after a jump that
-  names it, and is then obeyed when it's due. No ending is played on a round that isn't its own,
-  apart from a last ending's bars from an opening sign on. Within a repeat, only the closing sign, a
-  jump or a leap into an ending changes the round. A piece with no al Fine or al Coda ends
-  (route.stet, unfold.stet). Which bars a repeat covers, how many rounds it has, which ending is a
-  last one, which round a jump lands on, and that a bar under a bracket is played when it's due are
-  only tested. The proofs take route.stet and sections.stet as the definition of those, and so of
-  whether a piece ends.
+  takes a jump that's due, but no plain jump twice. A Fine or a To Coda counts only after a jump
+  that names it, and is then obeyed when it's due. No ending is played on a round that isn't its
+  own, apart from a last ending's bars from an opening sign on, which count as plain bars. Within a
+  repeat, only the closing sign, a jump or a leap into an ending changes the round. A piece with no
+  al Fine or al Coda ends (route.stet, unfold.stet). Which bars a repeat covers, how many rounds it
+  has, which ending is a last one, which round a jump lands on, and that a bar under a bracket is
+  played when it's due are only tested. The proofs take route.stet and sections.stet as the
+  definition of those, and so of whether a piece ends.
 - **A piece that would go on forever is refused and pointed out.** The bars that are named do go
   round forever, in that order, and the blamed bar has an al Fine or al Coda that's taken each time
   round (unfold.stet, problems.stet). If a sign has nowhere to go, or the piece passes 16,000 bars

@@ -26,6 +26,10 @@ pub spec fn has_only_plain_jumps(bars: [Bar]) -> Bool {
   every bar in bars { bar.jump?.goal is none | some(:once) }
 }
 
+spec fn has_own_ending(bars: [Bar], at: Size) -> Bool {
+  at < bars.size and not own_ending(bars, at).is_empty()
+}
+
 // This is none if every bar is under an ending that never comes up.
 pub fn first_place(bars: [Bar]) -> Place? {
   claim if result is some(first) {
@@ -37,7 +41,7 @@ pub fn first_place(bars: [Bar]) -> Place? {
   }
 
   // The band starts at the top, and leaves out only endings.
-  claim every skipped in 0..(result?.bar else bars.size) { bars[skipped].is_ending() }
+  claim every skipped in 0..(result?.bar else bars.size) { has_own_ending(bars, skipped) }
   claim if not bars.is_empty() and bars[0].ending.is_empty() { result?.round == 1 }
   claim never panics except ["deep recursion"]
 
@@ -77,7 +81,7 @@ pub fn next_place(bars: [Bar], place: Place) -> Place? {
       and section_at(bars, next.bar).first == section_at(bars, place.bar).first {
     next.round == (if next.arrival == :repeat { place.round + 1 } else { place.round })
       or next.arrival == :jump
-      or next.arrival == :coda and not own_ending(bars, next.bar).is_empty()
+      or next.arrival == :coda and has_own_ending(bars, next.bar)
   }
 
   // A jump counts as taken from when it's taken, and no sooner.
@@ -99,7 +103,7 @@ pub fn next_place(bars: [Bar], place: Place) -> Place? {
 
   // No bar is left out, unless it's under an ending or a To Coda leaps over it.
   claim if result is some(next) and not (place.seeks_coda and bars[place.bar].has_to_coda) {
-    every skipped in place.bar + 1..next.bar { bars[skipped].is_ending() }
+    every skipped in place.bar + 1..next.bar { has_own_ending(bars, skipped) }
   }
 
   // The piece stops only at a Fine, at a sign with nowhere to go, or when just endings are left.
@@ -107,7 +111,7 @@ pub fn next_place(bars: [Bar], place: Place) -> Place? {
   spec is_lost = here.has_to_coda and find_coda(bars, place.bar) is none
     or here.jump is some(jump) and find_target(bars, place.bar, jump.target) is none
   claim if result is none and not is_lost and not (place.seeks_fine and here.has_fine) {
-    every later in place.bar + 1..bars.size { bars[later].is_ending() }
+    every later in place.bar + 1..bars.size { has_own_ending(bars, later) }
   }
 
   // A jump that's due is taken, unless another sign in its bar comes first.
@@ -142,7 +146,7 @@ pub fn next_place(bars: [Bar], place: Place) -> Place? {
 
   claim if result is some(next) and next.arrival == :repeat {
     start = section_at(bars, place.bar).first
-    next.bar >= start and every skipped in start..next.bar { bars[skipped].is_ending() }
+    next.bar >= start and every skipped in start..next.bar { has_own_ending(bars, skipped) }
   }
 
   // No ending is played on a round that isn't its own.
@@ -218,7 +222,7 @@ fn skip_endings(bars: [Bar], take place: Place) -> Place? {
     next == Place { ..place, bar: next.bar, round: next.round, arrival: next.arrival }
       and (next.arrival == place.arrival or place.arrival == :onward and next.arrival == :ending)
       and next.bar >= place.bar
-      and every skipped in place.bar..next.bar { bars[skipped].is_ending() }
+      and every skipped in place.bar..next.bar { has_own_ending(bars, skipped) }
   }
 
   claim if result is some(next) {
@@ -228,7 +232,7 @@ fn skip_endings(bars: [Bar], take place: Place) -> Place? {
 
   claim if result is some(next) { is_its_round(bars, next) }
   claim if result is none {
-    every skipped in place.bar..bars.size { bars[skipped].is_ending() }
+    every skipped in place.bar..bars.size { has_own_ending(bars, skipped) }
   }
 
   decreases bars.size - place.bar
