@@ -55,9 +55,29 @@ The brief leaves these open, so they're this page's decisions.
 - Editing a bar pauses the click. A loop is dropped if the edit changes the order of playing,
   and comes back if that's undone.
 
+## Pickups, cut bars and fermatas
+
+- A pickup holds only the end of its meter, and a cut bar only the start. Its length is whole
+  sixteenths, and less than its meter. Beats keep their places. Part of a beat takes its share of
+  the time, and clicks only if the beat starts in it. Times run from the first note.
+- A pickup has no number, and is named for the bar written after it, as in "pickup to 9". One that's
+  last, or is followed by another pickup, is numbered like any bar. Totals leave out the unnumbered.
+- A count-in has whole, steady bars. Before a pickup, it then counts that bar's missing start.
+- A later lap with no count-in still has that start counted, at its own speed, unless the loop ends
+  on a cut bar of just that length.
+- A bar may have one fermata, on a beat that starts in it. After that beat it adds 1 to 8 more, each
+  as long as that beat is when whole, on every pass and at the loop's speed. Its lamp stays lit.
+  They're silent, except that the last has a count-in click if anything follows.
+- A rit. or accel. is spread over the notes that its bars really hold. A fermata takes no share.
+- An edit is refused if it would leave a short bar no shorter than its meter, or a fermata without
+  its beat, and a file like that doesn't open. Added bars are whole and have no fermata. A copy has
+  its original's length and fermata.
+- None of these signs changes the order of playing.
+
 ## Limits
 
-- A piece has at most 500 written bars and 2,000 played ones, and audio at most 20 minutes.
+- A piece has at most 500 written bars and 2,000 played ones, counting every pickup. Audio lasts at
+  most 20 minutes.
 - A tempo or a goal is typed from 20 to 400. A field that refuses a number says which it takes.
 - Codas aren't numbered. An al Coda takes the first To Coda that it meets, so a second one that's
   meant to pass that sign, on its way to a Coda II, is refused as endless.
