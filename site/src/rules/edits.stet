@@ -61,6 +61,8 @@ pub fn insert_bars(edit score: Score, at: Size, count: Size) {
   blank = Bar {
     ending: if is_inside_ending { was[at].ending } else { [] },
     glide: if continues_glide(was, at) { :continues } else { none },
+    short: none,
+    fermata: none,
   }
 
   var bars = was[..at].list() + List.filled(count, blank) + was[at..].list()

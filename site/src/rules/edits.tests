@@ -27,11 +27,15 @@ fn splits_a_glide(bars: [Bar], span: Span) -> Bool {
   false
 }
 
-// Drawn bars seldom have whole glides, so this leaves out the signs that would break one.
+// Drawn bars seldom have whole glides or fit their meters, so this leaves out the signs that no
+// score can have.
 fn score_from(drawn: [Bar]) -> Score {
   var bars = if drawn.is_empty() { [Bar {}] } else { drawn[..min(drawn.size, max_bars)].list() }
   for at in 0..bars.size {
     if not has_whole_glides(bars[..at + 1]) { bars[at].glide = none }
+    meter = meter_at(bars, at)
+    if not bars[at].fits(meter) { bars[at].fermata = none }
+    if not bars[at].fits(meter) { bars[at].short = none }
   }
 
   Score { title: "", bars }

@@ -5,6 +5,9 @@ pub const max_notes = 32
 pub type NoteValue = Int where it == 2 or it == 4 or it == 8 or it == 16
 pub type NoteCount = Int where 1 <= it <= max_notes
 
+// How much a short bar holds, in sixteenth notes.
+pub type Length = Int where it >= 1
+
 // Each beat gets one click, and lasts some number of notes. So 3/4 has the beats [1, 1, 1], 6/8 has
 // [3, 3], and 7/8 may have [2, 2, 3].
 pub data Meter { beats: List<NoteCount>, note: NoteValue } where 1 <= beats.size <= max_notes
@@ -55,6 +58,23 @@ pub fn Meter.sixteenths_before(self, beat: Int) -> Int {
 }
 
 pub fn Meter.sixteenths(self) -> Int { @sixteenths_before(@beats.size) }
+
+// Reads a length such as "1/4" or "3/8", if it comes to whole sixteenths.
+pub fn parse_length(text: Str) -> Length? {
+  (top, some(bottom)) = text.cut('/') else return none
+  (count, note) = (try top.trim().to_int(), try bottom.trim().to_int())
+  sixteenths = try count.checked_mul(16)
+  if note < 1 or sixteenths % note != 0 { return none }
+  Length.of(sixteenths / note)
+}
+
+// A length is given in this meter's own notes, or else in the longest shorter ones that make it up.
+pub fn Meter.length_text(self, length: Length) -> Text {
+  var note: Int = @note
+  while length % (16 / note) != 0 { note *= 2 }
+
+  "{length / (16 / note)}/{note}"
+}
 
 // How much of the bar has gone by, when `progress` of this beat has.
 pub fn Meter.fraction_at(self, beat: Int, progress: F64) -> F64 {

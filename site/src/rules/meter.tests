@@ -21,3 +21,18 @@ test "a plain meter reads back as it was typed" {
   text = "{each(1..=32)}/{each(2, 4, 8, 16)}"
   expect Meter.parse(text)?.text() == text
 }
+
+test "a length is any fraction that comes to whole sixteenths" {
+  expect ["1/4", " 3 / 8 ", "1/16", "1/1", "2/32"].map(text => parse_length(text) else 0)
+    == [4, 6, 1, 16, 1]
+  expect parse_length(
+    each("", "1", "/4", "0/4", "-1/4", "-1/-4", "1/0", "1/3", "3/32", "9223372036854775807/4")
+  ) is none
+}
+
+test "a length is shown in its meter's notes where it can be, and reads back" {
+  expect [4, 8, 6, 1].map(length => common_time.length_text(length))
+    == ["1/4", "2/4", "3/8", "1/16"]
+  (meter, sixteenths) = (Meter { beats: [1], note: each(2, 4, 8, 16) }, each(1..=20))
+  expect parse_length(meter.length_text(sixteenths)) == sixteenths
+}

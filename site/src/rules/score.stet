@@ -1,6 +1,7 @@
-// A piece as it's written. Bars are counted from 0 in the code, and from 1 on the page.
+// A piece as it's written. Bars and beats are counted from 0 in the code, and from 1 on the page.
 import json { Json }
-import ./meter { Meter }
+import ./meter { Length, Meter, common_time }
+import ./pulse { carries_on, meter_at }
 import ./score_v1 { ScoreV1 }
 import ./tempo { Tempo }
 
@@ -8,6 +9,7 @@ import ./tempo { Tempo }
 pub const max_bars = 500
 pub const max_times = 16
 pub const max_ending = 6
+pub const max_added = 8
 
 pub type Title = Text where it.char_count() <= 60, "A title has at most 60 characters."
 pub type Mark = Text where it.char_count() <= 12, "A mark has at most 12 characters."
@@ -29,6 +31,12 @@ pub type GlideGoal = Int where 5 <= it <= 1600
 // counts, and each of its later bars continues it.
 pub type GlideSign = starts(goal: GlideGoal) | continues
 
+// A pickup holds only the end of its meter, and a cut bar only the start.
+pub type Short = pickup(Length) | cut(Length)
+
+pub type AddedBeats = Int where 1 <= it <= max_added
+pub data Fermata { beat: Size, adds: AddedBeats }
+
 // A meter or a tempo holds until the next one. A segno or a coda stands at the start of its bar,
 // and a Fine, a To Coda or a jump at the end.
 pub data Bar {
@@ -36,6 +44,8 @@ pub data Bar {
   meter: Meter? = none,
   tempo: Tempo? = none,
   glide: GlideSign? = none,
+  short: Short? = none,
+  fermata: Fermata? = none,
   opens_repeat: Bool = false,
   closes_repeat: Times? = none,
   ending: List<EndingNumber> = [],
@@ -47,7 +57,7 @@ pub data Bar {
 }
 
 pub data Score { title: Title, bars: List<Bar> }
-  where 1 <= bars.size <= max_bars and has_whole_glides(bars)
+  where 1 <= bars.size <= max_bars and has_whole_glides(bars) and find_misfit(bars) is none
 
 pub Score is Json {
   is_saved = true
@@ -76,6 +86,56 @@ pub fn Span.title(self) -> Text {
 pub fn Span.name(self) -> Text { @title().lower_ascii() }
 
 pub fn Bar.is_ending(self) -> Bool { not @ending.is_empty() }
+
+pub fn Bar.is_pickup(self) -> Bool { @short is some(:pickup(_)) }
+
+pub fn Short.length(self) -> Length {
+  match self {
+    :pickup(length) | :cut(length) => length
+  }
+}
+
+// The part of its meter that a bar holds, in sixteenth notes from the meter's start.
+pub data Extent { start: Int, end: Int }
+
+pub fn Extent.has(self, sixteenth: Int) -> Bool { @start <= sixteenth < @end }
+pub fn Extent.length(self) -> Int { @end - @start }
+
+// `whole` is the length of the bar's meter.
+pub fn Bar.extent(self, whole: Int) -> Extent {
+  match @short {
+    some(:pickup(length)) if length < whole => Extent { start: whole - length, end: whole }
+    some(:cut(length)) if length < whole => Extent { start: 0, end: length }
+    else => Extent { start: 0, end: whole }
+  }
+}
+
+pub fn Bar.has_start_of(self, meter: Meter, beat: Size) -> Bool {
+  beat < meter.beats.size and @extent(meter.sixteenths()).has(meter.sixteenths_before(beat))
+}
+
+// A short bar is shorter than its meter, and a fermata is on a beat that starts in its bar.
+pub fn Bar.fits(self, meter: Meter) -> Bool {
+  if @short is some(short) and short.length() >= meter.sixteenths() { return false }
+  if @fermata is some(fermata) { @has_start_of(meter, fermata.beat) } else { true }
+}
+
+// The first bar that doesn't fit its meter.
+pub fn find_misfit(bars: [Bar]) -> Size? {
+  claim if result is some(at) { at < bars.size and not bars[at].fits(meter_at(bars, at)) }
+  claim every at in 0..(result else bars.size) { bars[at].fits(meter_at(bars, at)) }
+
+  var meter = common_time
+  for at, bar in bars {
+    invariant meter == (if at == 0 { common_time } else { meter_at(bars, at - 1) })
+
+    proof carries_on(bars, at)
+    if bar.meter is some(written) { meter = copy written }
+    if not bar.fits(meter) { return at }
+  }
+
+  none
+}
 
 // A glide runs across the barline before this bar.
 pub fn continues_glide(bars: [Bar], at: Size) -> Bool {

@@ -1,6 +1,6 @@
 // Lets a test write a piece on one line, with a comma between bars, as in "[A] |: 3/4, 1. :|, 2.".
-import ./meter { Meter }
-import ./score { Bar, Jump, Score }
+import ./meter { Length, Meter, parse_length }
+import ./score { Bar, Fermata, Jump, Score }
 import ./tempo { Tempo, Unit }
 
 pub fn bars_of(text: Str) -> List<Bar> {
@@ -36,7 +36,8 @@ fn write_sign(edit bar: Bar, word: Str) {
 }
 
 // These are ":|x3", "back-to-A", "[A]", "3/4", "quarter=90", "1." and "to=60", which is a rit. or
-// an accel. that goes on through each "~".
+// an accel. that goes on through each "~". There are also "pickup:1/4", "cut:3/4" and "hold:3+2",
+// which is a fermata on beat 3 that adds 2.
 fn write_value(edit bar: Bar, word: Str) {
   if word.strip_prefix(":|x") is some(times) {
     bar.closes_repeat = number(times)
@@ -44,6 +45,12 @@ fn write_value(edit bar: Bar, word: Str) {
     bar.jump = Jump { target: :mark(name) }
   } else if word.strip_prefix("to=") is some(goal) {
     bar.glide = :starts(number(goal))
+  } else if word.strip_prefix("pickup:") is some(text) {
+    bar.short = :pickup(length(text))
+  } else if word.strip_prefix("cut:") is some(text) {
+    bar.short = :cut(length(text))
+  } else if word.strip_prefix("hold:") is some(text) and text.cut('+') is (beat, some(adds)) {
+    bar.fermata = Fermata { beat: number(beat) - 1, adds: number(adds) }
   } else if word.starts_with("[") {
     bar.mark = word[1..word.size - 1]
   } else if word.has('/') {
@@ -56,3 +63,4 @@ fn write_value(edit bar: Bar, word: Str) {
 }
 
 fn number(text: Str) -> Int { text.to_int() else panic("that isn't a number") }
+fn length(text: Str) -> Length { parse_length(text) else panic("that isn't a length") }

@@ -113,6 +113,24 @@ test "a file opens only if its glides are whole" {
   expect tab.value("Title") == title
 }
 
+test "a file opens only if its short bars and fermatas fit their meters" {
+  tab = open_tab("/")
+  (bars, title) = each(
+    (`{"short": {"pickup": 4}, "fermata": {"beat": 3, "adds": 8}}, {"short": {"cut": 15}}`, "Odd"),
+    (`{"short": {"pickup": 16}}`, "Night Ferry"),
+    (`{"short": {"cut": 0}}`, "Night Ferry"),
+    (`{"meter": {"beats": [3, 3], "note": 8}}, {"short": {"cut": 12}}`, "Night Ferry"),
+    (`{"short": {"cut": 12}, "fermata": {"beat": 3, "adds": 1}}`, "Night Ferry"),
+    (`{"fermata": {"beat": 4, "adds": 1}}`, "Night Ferry"),
+    (`{"fermata": {"beat": 0, "adds": 0}}`, "Night Ferry"),
+    (`{"fermata": {"beat": 0, "adds": 9}}`, "Night Ferry"),
+  )
+  file = `{"stet_version": 2, "title": "Odd", "bars": [` + bars + "]}"
+  tab.add_file("odd.json", "application/json", file)
+  tab.type(css("input[type=file]"), "odd.json")
+  expect tab.value("Title") == title
+}
+
 test "the piece or its loop can be saved as audio" {
   tab = open_piece("1/4 quarter=300, [A]")
   pick(tab, "Save the click as audio")
