@@ -1,9 +1,9 @@
 // Gives the beats to click, one after another: a count-in, a passage, and then perhaps the same
 // again a little faster.
 import ./performance { Performance }
-import ./pulse { meter_at, pulse_at, tempo_at }
+import ./pulse { Pulse, meter_at, pulse_at, tempo_at }
 import ./ramp { Ramp }
-import ./score { Span }
+import ./score { Extent, Span }
 import ./tempo { Speed, at_speed, duration }
 
 pub type CountIn = Int where 0 <= it <= 2
@@ -11,10 +11,14 @@ pub type CountIn = Int where 0 <= it <= 2
 // `span` is of played bars.
 pub data Plan { span: Span, loops: Bool, ramp: Ramp, count_in: CountIn, counts_every_lap: Bool }
 
+// A count-in has whole bars, of which `left` are left, including this one. Before a pickup, it goes
+// on through that bar's missing start.
+pub type Phase = count_in(left: CountIn) | missing_start | music
+
+// This is only part of a beat where a pickup starts or a cut bar ends partway through one.
 pub data Beat {
   lap: Size,
-  // How many bars of count-in are left, including this one.
-  count_in: CountIn,
+  phase: Phase,
   // The played bar that this is in, or is counting in.
   bar: Size,
   index: Size,
@@ -23,86 +27,172 @@ pub data Beat {
   bpm: Int = 0,
   speed: Speed = 100,
   length: Int = 0,
+  clicks: Bool = true,
 }
 
 pub fn Beat.end(self) -> Int { @start + @length }
-pub fn Beat.is_count_in(self) -> Bool { @count_in > 0 }
+pub fn Beat.is_count_in(self) -> Bool { @phase is :count_in(_) | :missing_start }
+
+// The part of the bar's meter that a phase goes through.
+fn extent_of(pulse: Pulse, phase: Phase) -> Extent {
+  match phase {
+    :count_in(_) => Extent { start: 0, end: pulse.meter.sixteenths() }
+    :missing_start => Extent { start: 0, end: pulse.extent.start }
+    :music => pulse.extent
+  }
+}
+
+// Where a beat starts and ends in its bar's meter, in sixteenth notes.
+spec fn starts_at(pulse: Pulse, beat: Beat) -> Int {
+  require beat.index < pulse.meter.beats.size
+
+  max(
+    pulse.meter.sixteenths_before(beat.index),
+    if beat.is_count_in() { 0 } else { pulse.extent.start },
+  )
+}
+
+spec fn ends_at(pulse: Pulse, beat: Beat) -> Int {
+  require beat.index < pulse.meter.beats.size
+
+  min(pulse.meter.sixteenths_before(beat.index + 1), phase_ends_at(pulse, beat))
+}
+
+spec fn phase_ends_at(pulse: Pulse, beat: Beat) -> Int {
+  match beat.phase {
+    :count_in(_) => pulse.meter.sixteenths()
+    :missing_start => pulse.extent.start
+    else => pulse.extent.end
+  }
+}
 
 // Every beat that's given out has the meter and tempo that are written for its bar, at its lap's
 // speed. For a count-in, that bar is the first of the passage. Only a written rit. or accel. moves
 // the tempo, and then a count-in holds the one that has been reached at the bar's first beat.
 spec fn is_in_time(performance: Performance, plan: Plan, beat: Beat) -> Bool {
   if not (plan.span.first <= beat.bar <= plan.span.last < performance.played.size) { return false }
-  if beat.count_in > 0 and beat.bar != plan.span.first { return false }
+  if beat.is_count_in() and beat.bar != plan.span.first { return false }
 
   bar = performance.played[beat.bar]
   meter = meter_at(performance.bars, bar.written)
   tempo = tempo_at(performance.bars, bar.written)
   pulse = pulse_at(performance.bars, bar.written)
-  beat.index < meter.beats.size
+  if beat.index >= meter.beats.size { return false }
+
+  sixteenths = ends_at(pulse, beat) - starts_at(pulse, beat)
+  sixteenths > 0
     and (performance.bars[bar.written].glide is not none or beat.bpm == tempo.bpm)
-    and beat.bpm == pulse.bpm(if beat.count_in > 0 { 0 } else { beat.index })
+    and beat.bpm == pulse.bpm(if beat.is_count_in() { pulse.first_beat() } else { beat.index })
     and beat.speed == plan.ramp.speed(beat.lap)
     and beat.bpm > 0
-    and beat.length
-      == at_speed(duration(meter.sixteenths_in(beat.index), beat.bpm, tempo.unit), beat.speed)
+    and beat.length == at_speed(duration(sixteenths, beat.bpm, tempo.unit), beat.speed)
+    and beat.clicks == (starts_at(pulse, beat) == meter.sixteenths_before(beat.index))
+}
+
+// The beat starts at the top of the meter if it's counted, and otherwise at its bar's first note.
+spec fn opens_phase(performance: Performance, beat: Beat) -> Bool {
+  bar = performance.played.get(beat.bar) else return false
+  beat.index == (if beat.is_count_in() { 0 } else { bar.pulse.first_beat() })
 }
 
 pub fn first_beat(performance: Performance, plan: Plan, lap: Size, start: Int) -> Beat {
   require plan.span.last < performance.played.size
   claim is_in_time(performance, plan, result)
-  claim result.count_in == plan.count_in and result.bar == plan.span.first and result.index == 0
+  claim result.phase == (if plan.count_in > 0 { Phase.count_in(plan.count_in) } else { :music })
+  claim result.bar == plan.span.first and opens_phase(performance, result)
   claim result.lap == lap and result.start == start
 
-  beat = Beat { lap, count_in: plan.count_in, bar: plan.span.first, index: 0, start }
-  timed(performance, plan, beat)
+  phase = if plan.count_in > 0 { Phase.count_in(plan.count_in) } else { :music }
+  opening(performance, plan, Beat { lap, phase, bar: plan.span.first, index: 0, start })
 }
 
 // This is none after the last beat of a plan that doesn't loop.
 pub fn next_beat(performance: Performance, plan: Plan, beat: Beat) -> Beat? {
-  spec ends_bar = beat.index + 1 >= performance.played[beat.bar].pulse.meter.beats.size
-  spec ends_lap = ends_bar and beat.count_in == 0 and beat.bar >= plan.span.last
+  require beat.bar < performance.played.size
+  require beat.index < performance.played[beat.bar].pulse.meter.beats.size
+
+  spec here = performance.played[beat.bar].pulse
+  spec ends_bar = ends_at(here, beat) == phase_ends_at(here, beat)
+  spec ends_lap = ends_bar and not beat.is_count_in() and beat.bar >= plan.span.last
   claim (result is none) == (ends_lap and not plan.loops)
   claim if result is some(next) and is_in_time(performance, plan, beat) {
     is_in_time(performance, plan, next)
   }
 
-  // There's never a gap, a bar that's cut short, or a change of speed partway through a lap.
+  // There's never a gap, a beat that's left out, or a change of speed partway through a lap.
   claim if result is some(next) {
     next.start == beat.start + beat.length
-      and next.index == (if ends_bar { 0 } else { beat.index + 1 })
+      and (if ends_bar { opens_phase(performance, next) } else { next.index == beat.index + 1 })
       and next.lap == (if ends_lap { beat.lap + 1 } else { beat.lap })
   }
 
-  // A count-in runs down a bar at a time, and then no bar of the passage is skipped.
+  // A count-in runs down a bar at a time, and counts any missing start. Then no bar of the passage
+  // is skipped.
   claim if result is some(next) and not ends_lap {
-    next.count_in == (if ends_bar { max(beat.count_in - 1, 0) } else { beat.count_in })
-      and next.bar == (if ends_bar and beat.count_in == 0 { beat.bar + 1 } else { beat.bar })
+    next.bar == (if ends_bar and not beat.is_count_in() { beat.bar + 1 } else { beat.bar })
+      and next.phase == match beat.phase {
+        _ if not ends_bar => beat.phase
+        :count_in(left) if left > 1 => Phase.count_in(left - 1)
+        :count_in(_) if here.extent.start > 0 => Phase.missing_start
+        else => Phase.music
+      }
   }
 
-  // A later lap has the whole count-in if the plan asks for one before every lap, and otherwise
-  // none.
+  // A later lap has the whole count-in if the plan asks for one before every lap. Otherwise it has
+  // just a pickup's missing start, and not even that after a cut bar of the same length.
   claim if result is some(next) and ends_lap {
+    missing = performance.played[plan.span.first].pulse.extent.start
+    closing = performance.bars[performance.played[plan.span.last].written]
     next.bar == plan.span.first
-      and next.count_in == (if plan.counts_every_lap { plan.count_in } else { 0 })
+      and next.phase
+        == if plan.counts_every_lap and plan.count_in > 0 {
+          Phase.count_in(plan.count_in)
+        } else if missing == 0 or closing.short is some(:cut(length)) and length == missing {
+          Phase.music
+        } else {
+          Phase.missing_start
+        }
   }
 
-  var next = Beat { ..beat, index: 0, start: beat.end() }
-  if beat.index + 1 < performance.played[beat.bar].pulse.meter.beats.size {
-    next.index = beat.index + 1
+  pulse = performance.played[beat.bar].pulse
+  var next = Beat { ..beat, start: beat.end() }
+  if pulse.meter.sixteenths_before(beat.index + 1) < extent_of(pulse, beat.phase).end {
+    next.index += 1
+    return timed(performance, plan, next)
+  }
+
+  if beat.phase is :count_in(left) and left > 1 {
+    next.phase = :count_in(left - 1)
+  } else if beat.phase is :count_in(_) and pulse.extent.start > 0 {
+    next.phase = :missing_start
   } else if beat.is_count_in() {
-    next.count_in -= 1
+    next.phase = :music
   } else if beat.bar < plan.span.last {
     next.bar += 1
   } else if plan.loops {
     next.lap += 1
     next.bar = plan.span.first
-    next.count_in = if plan.counts_every_lap { plan.count_in } else { 0 }
+    next.phase = between_laps(performance, plan)
   } else {
     return none
   }
 
-  timed(performance, plan, next)
+  opening(performance, plan, next)
+}
+
+// With no count-in, a pickup's missing start keeps the meter from limping, unless the loop's last
+// bar is cut to stand in for it.
+fn between_laps(performance: Performance, plan: Plan) -> Phase {
+  if plan.counts_every_lap and plan.count_in > 0 { return :count_in(plan.count_in) }
+  missing = performance.played[plan.span.first].pulse.extent.start
+  last = performance.bars[performance.played[plan.span.last].written]
+  if missing > 0 and last.short != :cut(missing) { :missing_start } else { :music }
+}
+
+// Moves a beat to the first place that its phase has in its bar.
+fn opening(performance: Performance, plan: Plan, beat: Beat) -> Beat {
+  index = if beat.is_count_in() { 0 } else { performance.played[beat.bar].pulse.first_beat() }
+  timed(performance, plan, Beat { ..beat, index })
 }
 
 // A count-in is steady even if it leads into a rit., so it takes the tempo of the first beat.
@@ -110,8 +200,12 @@ fn timed(performance: Performance, plan: Plan, beat: Beat) -> Beat {
   pulse = performance.played[beat.bar].pulse
   bpm = pulse.bpm(if beat.is_count_in() { 0 } else { beat.index })
   speed = plan.ramp.speed(beat.lap)
-  written_length = duration(pulse.meter.sixteenths_in(beat.index), bpm, pulse.tempo.unit)
-  Beat { ..beat, bpm, speed, length: at_speed(written_length, speed) }
+  extent = extent_of(pulse, beat.phase)
+  from = pulse.meter.sixteenths_before(beat.index)
+  sixteenths =
+    min(from + pulse.meter.sixteenths_in(beat.index), extent.end) - max(from, extent.start)
+  length = at_speed(duration(sixteenths, bpm, pulse.tempo.unit), speed)
+  Beat { ..beat, bpm, speed, length, clicks: from >= extent.start }
 }
 
 // The beat falls where the chart says, on a clock that read `origin` at the top of the piece.
@@ -124,13 +218,13 @@ spec fn agrees_with_chart(performance: Performance, beat: Beat, origin: Int) -> 
 // At full speed, the clicks never drift from the chart: if one beat of a lap agrees with it, so
 // does the next. So every downbeat comes just at its bar's `start`, which is the time of its mark.
 pub proof fn keeps_to_the_chart(performance: Performance, plan: Plan, beat: Beat, origin: Int) {
-  require is_in_time(performance, plan, beat) and beat.count_in == 0 and beat.speed == 100
+  require is_in_time(performance, plan, beat) and not beat.is_count_in() and beat.speed == 100
   require agrees_with_chart(performance, beat, origin)
   claim if next_beat(performance, plan, beat) is some(next) and next.lap == beat.lap {
-    next.count_in == 0
+    not next.is_count_in()
       and next.speed == 100
       and agrees_with_chart(performance, next, origin)
-      and (next.index > 0 or next.start - origin == performance.played[next.bar].start)
+      and (next.bar == beat.bar or next.start - origin == performance.played[next.bar].start)
   }
 
   bar = performance.played[beat.bar]

@@ -1,3 +1,4 @@
+import ./clicks { tone_of }
 import ./examples
 import ./performance { perform }
 import ./ramp { steady }
@@ -63,6 +64,54 @@ test "the count-in can be two bars, none, or only before the first lap" {
 test "a plan that doesn't loop comes to an end" {
   expect lengths("2/4 :|", Plan { ..loop_of(0, 1), loops: false }, 99)
     == "(500) (500) | 500 500 | 500 500"
+}
+
+// Each click's time in milliseconds and its beat, with a count-in's in brackets.
+fn clicks(written: Str, plan: Plan, count: Int) -> Text {
+  performance = perform(bars_of(written))
+  var words = List<Text>(), next = some(first_beat(performance, plan, 0, 0))
+  while words.size < count and next is some(beat) {
+    word = "{beat.index + 1}@{(beat.start + 500) / 1000}"
+    if beat.clicks {
+      words.push(if tone_of(beat) is :beat | :downbeat { word } else { "({word})" })
+    }
+
+    next = next_beat(performance, plan, beat)
+  }
+
+  words.join(" ")
+}
+
+test "a count-in has its whole bars, and then a pickup's missing start" {
+  expect clicks("pickup:1/4, -", loop_of(0, 1), 9)
+    == "(1@0) (2@500) (3@1000) (4@1500) (1@2000) (2@2500) (3@3000) 4@3500 1@4000"
+  expect clicks("pickup:1/4, -", Plan { ..loop_of(0, 1), count_in: 0 }, 2) == "4@0 1@500"
+  expect clicks("2/4 cut:1/8, -", Plan { ..loop_of(0, 1), count_in: 2 }, 6)
+    == "(1@0) (2@500) (1@1000) (2@1500) 1@2000 1@2250"
+}
+
+test "part of a beat takes its share of the time, and clicks only if the beat starts in it" {
+  expect clicks("6/8 dotted_quarter=60 pickup:1/8, -", loop_of(0, 1), 5)
+    == "(1@0) (2@1000) (1@2000) (2@3000) 1@4000"
+  expect clicks("pickup:3/8, cut:5/16, -", Plan { ..loop_of(0, 2), count_in: 0 }, 4)
+    == "4@250 1@750 2@1250 1@1375"
+}
+
+test "a later lap has a pickup's missing start, at its own speed" {
+  ramp = Ramp { start: 50, step: 50, goal: 100 }
+  expect clicks("2/4 pickup:1/4, -", Plan { ..loop_of(0, 1), count_in: 0, ramp }, 6)
+    == "2@0 1@1000 2@2000 (1@3000) 2@3500 1@4000"
+}
+
+test "that's left out only after a cut bar of just that length" {
+  (last, expected) = each(
+    ("cut:2/4", "3@0 1@500 2@1000 3@1500 1@2000"),
+    ("4/4 cut:2/4", "3@0 1@500 2@1000 3@1500 1@2000"),
+    ("cut:1/4", "3@0 1@500 (1@1000) (2@1500) 3@2000"),
+    ("2/4", "3@0 1@500 2@1000 (1@1500) (2@2000)"),
+    ("pickup:2/4", "3@0 2@500 3@1000 (1@1500) (2@2000)"),
+  )
+  expect clicks("3/4 pickup:1/4, {last}", Plan { ..loop_of(0, 1), count_in: 0 }, 5) == expected
 }
 
 test "every downbeat clicks at just the time that the played track and the chart give" {

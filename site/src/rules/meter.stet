@@ -59,6 +59,18 @@ pub fn Meter.sixteenths_before(self, beat: Int) -> Int {
 
 pub fn Meter.sixteenths(self) -> Int { @sixteenths_before(@beats.size) }
 
+// The beat that this sixteenth note of the bar is in.
+pub fn Meter.beat_at(self, sixteenth: Int) -> Size {
+  require 0 <= sixteenth < @sixteenths()
+  claim result < @beats.size
+  claim @sixteenths_before(result) <= sixteenth < @sixteenths_before(result + 1)
+
+  var beat = 0
+  while @sixteenths_before(beat + 1) <= sixteenth { beat += 1 }
+
+  beat
+}
+
 // Reads a length such as "1/4" or "3/8", if it comes to whole sixteenths.
 pub fn parse_length(text: Str) -> Length? {
   (top, some(bottom)) = text.cut('/') else return none
@@ -74,9 +86,4 @@ pub fn Meter.length_text(self, length: Length) -> Text {
   while length % (16 / note) != 0 { note *= 2 }
 
   "{length / (16 / note)}/{note}"
-}
-
-// How much of the bar has gone by, when `progress` of this beat has.
-pub fn Meter.fraction_at(self, beat: Int, progress: F64) -> F64 {
-  (F64(@sixteenths_before(beat)) + progress * F64(@sixteenths_in(beat))) / F64(@sixteenths())
 }

@@ -20,7 +20,9 @@ test "any signs at all are either refused, or played with time for every beat" (
     // These are sixteenths at 400 halves a minute, and at the highest goal that an old piece can
     // have.
     shortest = if bar.pulse.goal_bpm() <= 400 { 18_750 } else { 4_687 }
-    for beat in 0..bar.pulse.meter.beats.size { expect bar.pulse.beat_length(beat) >= shortest }
+    for beat in bar.pulse.first_beat()..=bar.pulse.last_beat() {
+      expect bar.pulse.beat_length(beat) >= shortest
+    }
   }
 }
 

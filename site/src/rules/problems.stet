@@ -158,7 +158,7 @@ fn idle_sign(performance: Performance, at: Size) -> Text? {
 fn changes_a_beat(bars: [Bar], at: Size) -> Bool {
   span = glide_span(bars, at) else return false
   pulse = pulse_at(bars, span.last)
-  pulse.bpm(pulse.meter.beats.size - 1) != pulse.tempo.bpm
+  pulse.bpm(pulse.last_beat()) != pulse.tempo.bpm
 }
 
 fn leaves_by(performance: Performance, at: Size, arrival: Arrival) -> Bool {

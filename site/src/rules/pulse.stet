@@ -1,7 +1,7 @@
 // The meter and tempo of a written bar. They're read from the page, and not from the route, so a
 // jump back to a slow passage is slow again.
 import ./meter { Meter, common_time, max_notes }
-import ./score { Bar, GlideGoal, Span, continues_glide, has_whole_glides, max_bars }
+import ./score { Bar, Extent, GlideGoal, Span, continues_glide, has_whole_glides, max_bars }
 import ./tempo { Tempo, duration, moderate }
 
 part proofs/pulse
@@ -10,9 +10,15 @@ part proofs/pulse
 pub data Glide { goal: GlideGoal, done: u32, length: u32 }
 
 // In a glide, `tempo` is the one that it set out from.
-pub type Pulse { pub readonly meter: Meter, pub readonly tempo: Tempo, pub readonly glide: Glide? }
+pub type Pulse {
+  pub readonly meter: Meter,
+  pub readonly tempo: Tempo,
+  pub readonly glide: Glide?,
+  pub readonly extent: Extent,
+}
+  claim 0 <= @extent.start < @extent.end <= @meter.sixteenths()
   // The whole bar is within its glide.
-  claim if @glide is some(glide) { 0 <= glide.done <= glide.length - @meter.sixteenths() }
+  claim if @glide is some(glide) { 0 <= glide.done <= glide.length - @extent.length() }
 
 pub fn meter_at(bars: [Bar], at: Size) -> Meter {
   require at < bars.size
@@ -49,6 +55,12 @@ pub spec fn has_same_marking(bars: [Bar], at: Int, was: [Bar], from: Int) -> Boo
     and tempo_at(bars, at) == tempo_at(was, from)
 }
 
+fn extent_at(bars: [Bar], at: Size) -> Extent {
+  require at < bars.size
+
+  bars[at].extent(meter_at(bars, at).sixteenths())
+}
+
 // These bars are the whole of one glide.
 pub spec fn glides_over(bars: [Bar], first: Size, last: Size) -> Bool {
   first <= last < bars.size
@@ -57,7 +69,7 @@ pub spec fn glides_over(bars: [Bar], first: Size, last: Size) -> Bool {
     and every i in first + 1..=last { bars[i].glide == :continues }
 }
 
-// How many sixteenth notes are written before this bar.
+// How many sixteenth notes the bars before this one really hold.
 spec fn sixteenths_before(bars: [Bar], at: Size) -> Int {
   require at <= bars.size
   claim 0 <= result <= at * max_notes * max_notes * 8
@@ -65,7 +77,7 @@ spec fn sixteenths_before(bars: [Bar], at: Size) -> Int {
   if at == 0 {
     0
   } else {
-    sixteenths_before(bars, at - 1) + meter_at(bars, at - 1).sixteenths()
+    sixteenths_before(bars, at - 1) + extent_at(bars, at - 1).length()
   }
 }
 
@@ -101,7 +113,7 @@ fn glide_at(bars: [Bar], at: Size) -> Glide? {
   }
 
   claim if result is some(glide) {
-    0 <= glide.done <= glide.length - meter_at(bars, at).sixteenths()
+    0 <= glide.done <= glide.length - extent_at(bars, at).length()
   }
 
   span = try glide_span(bars, at)
@@ -118,14 +130,14 @@ fn sixteenths_between(bars: [Bar], start: Size, end: Size) -> Int {
   require start <= end <= bars.size and start < bars.size
   claim result == sixteenths_before(bars, end) - sixteenths_before(bars, start) and result >= 0
 
-  var bar_length = meter_at(bars, start).sixteenths(), total = 0
+  var whole = meter_at(bars, start).sixteenths(), total = 0
   for at in start..end {
-    invariant bar_length == meter_at(bars, max(at - 1, start)).sixteenths()
+    invariant whole == meter_at(bars, max(at - 1, start)).sixteenths()
     invariant total == sixteenths_before(bars, at) - sixteenths_before(bars, start)
 
     proof carries_on(bars, at)
-    bar_length = bars[at].meter?.sixteenths() else bar_length
-    total += bar_length
+    whole = bars[at].meter?.sixteenths() else whole
+    total += bars[at].extent(whole).length()
   }
 
   total
@@ -134,9 +146,37 @@ fn sixteenths_between(bars: [Bar], start: Size, end: Size) -> Int {
 pub fn pulse_at(bars: [Bar], at: Size) -> Pulse {
   require at < bars.size
   claim result.meter == meter_at(bars, at) and result.tempo == tempo_at(bars, at)
-  claim result.glide == glide_at(bars, at)
+  claim result.glide == glide_at(bars, at) and result.extent == extent_at(bars, at)
 
-  Pulse { meter: meter_at(bars, at), tempo: tempo_at(bars, at), glide: glide_at(bars, at) }
+  meter = meter_at(bars, at)
+  Pulse {
+    meter,
+    tempo: tempo_at(bars, at),
+    glide: glide_at(bars, at),
+    extent: bars[at].extent(meter.sixteenths()),
+  }
+}
+
+// Beats keep their places in the meter, so a short bar may have just part of its first or its last.
+pub fn Pulse.first_beat(self) -> Size { @meter.beat_at(@extent.start) }
+pub fn Pulse.last_beat(self) -> Size { @meter.beat_at(@extent.end - 1) }
+
+// How many of the sixteenth notes that the bar holds come before this beat.
+pub fn Pulse.held_before(self, beat: Int) -> Int {
+  require 0 <= beat <= @meter.beats.size
+
+  @meter.sixteenths_before(beat).clamp(@extent.start, @extent.end) - @extent.start
+}
+
+pub fn Pulse.held_in(self, beat: Int) -> Int {
+  require 0 <= beat < @meter.beats.size
+
+  @held_before(beat + 1) - @held_before(beat)
+}
+
+// How much of the bar has gone by, when `progress` of this beat has.
+pub fn Pulse.fraction_at(self, beat: Int, progress: F64) -> F64 {
+  (F64(@held_before(beat)) + progress * F64(@held_in(beat))) / F64(@extent.length())
 }
 
 // The tempo that a glide is heading for, in the notes that this bar's marking counts.
@@ -149,7 +189,7 @@ pub fn Pulse.bpm(self, beat: Int) -> Int {
 
   // To within one beat a minute, it has gone as much of the way as it has used of its notes.
   claim if @glide is some(glide) {
-    used = glide.done + @meter.sixteenths_before(beat)
+    used = glide.done + @held_before(beat)
     error = (result - @tempo.bpm) * glide.length - (@goal_bpm() - @tempo.bpm) * used
     -glide.length < error < glide.length
   }
@@ -160,10 +200,7 @@ pub fn Pulse.bpm(self, beat: Int) -> Int {
   claim never panics
 
   glide = @glide else return @tempo.bpm
-  done = glide.done + @meter.sixteenths_before(beat)
-
-  // A beat starts before its bar ends, so it falls short of the glide's end.
-  prove @meter.sixteenths_before(beat) < @meter.sixteenths()
+  done = glide.done + @held_before(beat)
   @tempo.bpm + (@goal_bpm() - @tempo.bpm) * done / glide.length
 }
 
@@ -188,7 +225,7 @@ pub proof fn never_turns_back(bars: [Bar], at: Size, beat: Size, later: Size, la
 }
 
 pub fn Pulse.beat_length(self, beat: Int) -> Int {
-  duration(@meter.sixteenths_in(beat), @bpm(beat), @tempo.unit)
+  duration(@held_in(beat), @bpm(beat), @tempo.unit)
 }
 
 // How long the bar's first few beats last together, each at its own tempo.
@@ -196,7 +233,7 @@ pub spec fn Pulse.time_before(self, beat: Int) -> Int {
   require 0 <= beat <= @meter.beats.size
 
   if beat == 0 { return 0 }
-  @time_before(beat - 1) + duration(@meter.sixteenths_in(beat - 1), @bpm(beat - 1), @tempo.unit)
+  @time_before(beat - 1) + duration(@held_in(beat - 1), @bpm(beat - 1), @tempo.unit)
 }
 
 pub fn Pulse.bar_length(self) -> Int {
@@ -205,16 +242,16 @@ pub fn Pulse.bar_length(self) -> Int {
   // A steady bar lasts as long as its notes do, less under a microsecond of rounding for each beat.
   spec in_a_minute = @tempo.bpm * @tempo.unit.sixteenths
   claim if @glide is none {
-    0 <= 60_000_000 * @meter.sixteenths() - result * in_a_minute <= @meter.beats.size * in_a_minute
+    0 <= 60_000_000 * @extent.length() - result * in_a_minute <= @meter.beats.size * in_a_minute
   }
 
   claim result > 0
 
   var length = 0
   for beat in 0..@meter.beats.size {
-    invariant length == @time_before(beat) and length >= beat
+    invariant length == @time_before(beat) and length >= @held_before(beat)
     invariant if @glide is none {
-      0 <= 60_000_000 * @meter.sixteenths_before(beat) - length * in_a_minute <= beat * in_a_minute
+      0 <= 60_000_000 * @held_before(beat) - length * in_a_minute <= beat * in_a_minute
     }
 
     length += @beat_length(beat)

@@ -6,10 +6,7 @@ import ./tangles { tangle, tangled_bars }
 fn tempos(written: Str) -> Text {
   bars = bars_of(written)
   List
-    .filled_by(bars.size, at => {
-      pulse = pulse_at(bars, at)
-      List.filled_by(pulse.meter.beats.size, beat => "{pulse.bpm(beat)}").join(" ")
-    })
+    .filled_by(bars.size, at => { beats_of(bars, at, at + 1).map(bpm => "{bpm}").join(" ") })
     .join(" | ")
 }
 
@@ -46,6 +43,12 @@ test "an eighth note keeps its length through a change of meter" {
   bars = bars_of("4/4 quarter=60, 6/8, 2+2+3/8")
   expect [0, 1, 2].map(at => pulse_at(bars, at).bar_length()) == [4_000_000, 3_000_000, 3_500_000]
   expect pulse_at(bars, 2).beat_length(2) == 1_500_000
+}
+
+test "a glide is spread over the notes that its bars really hold" {
+  expect tempos("-, to=60, ~ cut:2/4, -")
+    == "120 120 120 120 | 120 110 100 90 | 80 70 | 120 120 120 120"
+  expect tempos("6/8 quarter=100 pickup:1/8 to=30, ~") == "100 | 90 60"
 }
 
 // A plain model, which reads the piece once from the top. It lays out every sixteenth note's tempo,
@@ -90,7 +93,7 @@ fn beats_of(bars: [Bar], first: Size, end: Size) -> List<Int> {
   var beats = List<Int>()
   for at in first..end {
     pulse = pulse_at(bars, at)
-    for beat in 0..pulse.meter.beats.size { beats.push(pulse.bpm(beat)) }
+    for beat in pulse.first_beat()..=pulse.last_beat() { beats.push(pulse.bpm(beat)) }
   }
 
   beats

@@ -21,6 +21,7 @@ pub fn record(performance: Performance, plan: Plan) -> List<u8> {
   sound_start = file.size
   file.grow_by(size, 0)
   for beat in beats {
+    if not beat.clicks { continue }
     at = sound_start + offset_of(beat.start)
     sound = sounds[Int(tone_of(beat))]
     for i in 0..min(sound.size, file.size - at) { file[at + i] = sound[i] }

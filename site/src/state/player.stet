@@ -43,7 +43,7 @@ pub live bar = library.performance?.played.get(@cursor)
 
 // How far through its bar the playhead is, from 0 to 1. It waits at the start during a count-in.
 pub live through_bar = if @beat is some(beat) and not beat.is_count_in() and @bar is some(bar) {
-  bar.pulse.meter.fraction_at(beat.index, @progress)
+  bar.pulse.fraction_at(beat.index, @progress)
 } else {
   0.0
 }
@@ -135,7 +135,7 @@ action conduct(performance: Performance, plan: Plan) {
     some(first_beat(performance, plan, @lap, Clock.monotonic_micros() + lead_time.micros()))
   while next is not none or not @upcoming.is_empty() or @progress < 1.0 {
     while next is some(due) and due.start < Clock.monotonic_micros() + lookahead.micros() {
-      Speaker.click(due.start, tone_of(due))
+      if due.clicks { Speaker.click(due.start, tone_of(due)) }
       @upcoming.push_back(due)
       next = next_beat(performance, plan, due)
     }

@@ -27,6 +27,8 @@
   animation: fade 0.3s ease-out forwards;
 }
 
+.flash.steady { animation-duration: 0s }
+
 @keyframes fade { to { opacity: 0.8; box-shadow: none } }
 @media (prefers-reduced-motion: reduce) { .flash { animation-duration: 0s } }
 

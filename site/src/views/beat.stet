@@ -6,13 +6,15 @@ import ./notation { Marking }
 
 pub view Lamps(bar: PlayedBar) {
   live sounding = player.beat?.index
+  live begins = player.beat?.clicks else false
 
   <div class="lamps" class.counting={player.beat?.is_count_in() else false} aria-hidden="true">
     for index, notes in bar.pulse.meter.beats key index {
       <span class="lamp" class.lit={@sounding == index} style.flex-grow="{notes}">
-        // The key starts the flash afresh, even in a bar that has only one beat.
+        // The key starts the flash afresh, even in a bar that has only one beat. A beat that has
+        // already begun just stays lit.
         if @sounding == index {
-          <span class="flash" key={player.beat?.start else 0}></span>
+          <span class="flash" class.steady={not @begins} key={player.beat?.start else 0}></span>
         }
         <b>"{index + 1}"</b>
       </span>

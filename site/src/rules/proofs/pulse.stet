@@ -38,8 +38,7 @@ proof fn gets_nearer(pulse: Pulse, beat: Size, later: Pulse, later_beat: Size) {
     and later.glide is some(other)
     and one.goal == other.goal
     and one.length == other.length
-    and one.done + pulse.meter.sixteenths_before(beat)
-      <= other.done + later.meter.sixteenths_before(later_beat)
+    and one.done + pulse.held_before(beat) <= other.done + later.held_before(later_beat)
   claim (pulse.goal_bpm() - later.bpm(later_beat)).abs()
     <= (pulse.goal_bpm() - pulse.bpm(beat)).abs()
 }
