@@ -16,6 +16,7 @@ pub table Tone   | pitch: F64 | loudness: F64 {
 }
 
 pub fn tone_of(beat: Beat) -> Tone {
+  if beat.phase is :added(_) { return :count_beat }
   match (beat.is_count_in(), beat.index) {
     (true, 0) => :count_downbeat
     (true, _) => :count_beat

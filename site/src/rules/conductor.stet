@@ -3,7 +3,7 @@
 import ./performance { Performance }
 import ./pulse { Pulse, meter_at, pulse_at, tempo_at }
 import ./ramp { Ramp }
-import ./score { Extent, Span }
+import ./score { AddedBeats, Extent, Span }
 import ./tempo { Speed, at_speed, duration }
 
 pub type CountIn = Int where 0 <= it <= 2
@@ -12,8 +12,9 @@ pub type CountIn = Int where 0 <= it <= 2
 pub data Plan { span: Span, loops: Bool, ramp: Ramp, count_in: CountIn, counts_every_lap: Bool }
 
 // A count-in has whole bars, of which `left` are left, including this one. Before a pickup, it goes
-// on through that bar's missing start.
-pub type Phase = count_in(left: CountIn) | missing_start | music
+// on through that bar's missing start. The beats that a fermata adds are numbered from 1, and have
+// the index of the beat that it holds.
+pub type Phase = count_in(left: CountIn) | missing_start | music | added(number: AddedBeats)
 
 // This is only part of a beat where a pickup starts or a cut bar ends partway through one.
 pub data Beat {
@@ -33,12 +34,16 @@ pub data Beat {
 pub fn Beat.end(self) -> Int { @start + @length }
 pub fn Beat.is_count_in(self) -> Bool { @phase is :count_in(_) | :missing_start }
 
+pub fn Beat.added(self) -> Int {
+  if @phase is :added(number) { number } else { 0 }
+}
+
 // The part of the bar's meter that a phase goes through.
 fn extent_of(pulse: Pulse, phase: Phase) -> Extent {
   match phase {
     :count_in(_) => Extent { start: 0, end: pulse.meter.sixteenths() }
     :missing_start => Extent { start: 0, end: pulse.extent.start }
-    :music => pulse.extent
+    :music | :added(_) => pulse.extent
   }
 }
 
@@ -79,14 +84,26 @@ spec fn is_in_time(performance: Performance, plan: Plan, beat: Beat) -> Bool {
   pulse = pulse_at(performance.bars, bar.written)
   if beat.index >= meter.beats.size { return false }
 
-  sixteenths = ends_at(pulse, beat) - starts_at(pulse, beat)
-  sixteenths > 0
+  own = ends_at(pulse, beat) - starts_at(pulse, beat)
+  sixteenths = if beat.added() > 0 { meter.sixteenths_in(beat.index) } else { own }
+  own > 0
+    and beat.added() <= pulse.added_after(beat.index)
     and (performance.bars[bar.written].glide is not none or beat.bpm == tempo.bpm)
     and beat.bpm == pulse.bpm(if beat.is_count_in() { pulse.first_beat() } else { beat.index })
     and beat.speed == plan.ramp.speed(beat.lap)
     and beat.bpm > 0
     and beat.length == at_speed(duration(sixteenths, beat.bpm, tempo.unit), beat.speed)
-    and beat.clicks == (starts_at(pulse, beat) == meter.sixteenths_before(beat.index))
+    and (beat.added() > 0
+      or beat.clicks == (starts_at(pulse, beat) == meter.sixteenths_before(beat.index)))
+    and (beat.added() == 0 or beat.clicks == brings_back(pulse, plan, beat))
+}
+
+// Of the beats that a fermata adds, only the last clicks, and only if anything follows.
+spec fn brings_back(pulse: Pulse, plan: Plan, beat: Beat) -> Bool {
+  require beat.index < pulse.meter.beats.size
+
+  beat.added() == pulse.added_after(beat.index)
+    and (plan.loops or beat.bar < plan.span.last or ends_at(pulse, beat) < pulse.extent.end)
 }
 
 // The beat starts at the top of the meter if it's counted, and otherwise at its bar's first note.
@@ -112,7 +129,8 @@ pub fn next_beat(performance: Performance, plan: Plan, beat: Beat) -> Beat? {
   require beat.index < performance.played[beat.bar].pulse.meter.beats.size
 
   spec here = performance.played[beat.bar].pulse
-  spec ends_bar = ends_at(here, beat) == phase_ends_at(here, beat)
+  spec holds = not beat.is_count_in() and beat.added() < here.added_after(beat.index)
+  spec ends_bar = not holds and ends_at(here, beat) == phase_ends_at(here, beat)
   spec ends_lap = ends_bar and not beat.is_count_in() and beat.bar >= plan.span.last
   claim (result is none) == (ends_lap and not plan.loops)
   claim if result is some(next) and is_in_time(performance, plan, beat) {
@@ -122,15 +140,21 @@ pub fn next_beat(performance: Performance, plan: Plan, beat: Beat) -> Beat? {
   // There's never a gap, a beat that's left out, or a change of speed partway through a lap.
   claim if result is some(next) {
     next.start == beat.start + beat.length
-      and (if ends_bar { opens_phase(performance, next) } else { next.index == beat.index + 1 })
+      and (if ends_bar {
+        opens_phase(performance, next)
+      } else {
+        next.index == (if holds { beat.index } else { beat.index + 1 })
+      })
       and next.lap == (if ends_lap { beat.lap + 1 } else { beat.lap })
   }
 
   // A count-in runs down a bar at a time, and counts any missing start. Then no bar of the passage
-  // is skipped.
+  // is skipped, and every fermata is held in full.
   claim if result is some(next) and not ends_lap {
     next.bar == (if ends_bar and not beat.is_count_in() { beat.bar + 1 } else { beat.bar })
       and next.phase == match beat.phase {
+        _ if holds => Phase.added(beat.added() + 1)
+        :added(_) => Phase.music
         _ if not ends_bar => beat.phase
         :count_in(left) if left > 1 => Phase.count_in(left - 1)
         :count_in(_) if here.extent.start > 0 => Phase.missing_start
@@ -156,7 +180,13 @@ pub fn next_beat(performance: Performance, plan: Plan, beat: Beat) -> Beat? {
 
   pulse = performance.played[beat.bar].pulse
   var next = Beat { ..beat, start: beat.end() }
-  if pulse.meter.sixteenths_before(beat.index + 1) < extent_of(pulse, beat.phase).end {
+  if not beat.is_count_in() and beat.added() < pulse.added_after(beat.index) {
+    next.phase = :added(beat.added() + 1)
+    return timed(performance, plan, next)
+  }
+
+  if beat.phase is :added(_) { next.phase = :music }
+  if not is_last_in_bar(pulse, beat) {
     next.index += 1
     return timed(performance, plan, next)
   }
@@ -180,6 +210,10 @@ pub fn next_beat(performance: Performance, plan: Plan, beat: Beat) -> Beat? {
   opening(performance, plan, next)
 }
 
+fn is_last_in_bar(pulse: Pulse, beat: Beat) -> Bool {
+  pulse.meter.sixteenths_before(beat.index + 1) >= extent_of(pulse, beat.phase).end
+}
+
 // With no count-in, a pickup's missing start keeps the meter from limping, unless the loop's last
 // bar is cut to stand in for it.
 fn between_laps(performance: Performance, plan: Plan) -> Phase {
@@ -200,19 +234,31 @@ fn timed(performance: Performance, plan: Plan, beat: Beat) -> Beat {
   pulse = performance.played[beat.bar].pulse
   bpm = pulse.bpm(if beat.is_count_in() { 0 } else { beat.index })
   speed = plan.ramp.speed(beat.lap)
-  extent = extent_of(pulse, beat.phase)
-  from = pulse.meter.sixteenths_before(beat.index)
-  sixteenths =
-    min(from + pulse.meter.sixteenths_in(beat.index), extent.end) - max(from, extent.start)
+  var sixteenths = pulse.meter.sixteenths_in(beat.index), clicks = true
+  if beat.phase is :added(number) {
+    is_followed = plan.loops or beat.bar < plan.span.last or not is_last_in_bar(pulse, beat)
+    clicks = number == pulse.added_after(beat.index) and is_followed
+  } else {
+    (extent, from) = (extent_of(pulse, beat.phase), pulse.meter.sixteenths_before(beat.index))
+    sixteenths = min(from + sixteenths, extent.end) - max(from, extent.start)
+    clicks = from >= extent.start
+  }
+
   length = at_speed(duration(sixteenths, bpm, pulse.tempo.unit), speed)
-  Beat { ..beat, bpm, speed, length, clicks: from >= extent.start }
+  Beat { ..beat, bpm, speed, length, clicks }
 }
 
 // The beat falls where the chart says, on a clock that read `origin` at the top of the piece.
 spec fn agrees_with_chart(performance: Performance, beat: Beat, origin: Int) -> Bool {
   bar = performance.played.get(beat.bar) else return false
-  beat.index < bar.pulse.meter.beats.size
-    and beat.start - origin == bar.start + bar.pulse.time_before(beat.index)
+  if beat.index >= bar.pulse.meter.beats.size { return false }
+  if beat.added() == 0 {
+    return beat.start - origin == bar.start + bar.pulse.time_before(beat.index)
+  }
+
+  // This added beat and those after it fill the time up to the next written one.
+  left = bar.pulse.added_after(beat.index) - beat.added() + 1
+  beat.start + left * beat.length - origin == bar.start + bar.pulse.time_before(beat.index + 1)
 }
 
 // At full speed, the clicks never drift from the chart: if one beat of a lap agrees with it, so
@@ -228,7 +274,6 @@ pub proof fn keeps_to_the_chart(performance: Performance, plan: Plan, beat: Beat
   }
 
   bar = performance.played[beat.bar]
-  prove beat.length == bar.pulse.time_before(beat.index + 1) - bar.pulse.time_before(beat.index)
   prove bar.length == bar.pulse.time_before(bar.pulse.meter.beats.size)
   if beat.bar < plan.span.last {
     prove performance.played[beat.bar + 1].start == bar.start + bar.length

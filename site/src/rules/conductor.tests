@@ -114,6 +114,25 @@ test "that's left out only after a cut bar of just that length" {
   expect clicks("3/4 pickup:1/4, {last}", Plan { ..loop_of(0, 1), count_in: 0 }, 5) == expected
 }
 
+test "a fermata adds silent beats, and the last has a count-in click" {
+  plan = Plan { ..loop_of(0, 1), loops: false, count_in: 0 }
+  expect clicks("hold:3+2, -", plan, 6) == "1@0 2@500 3@1000 (3@2000) 4@2500 1@3000"
+  expect clicks("2+3/8 cut:3/8 hold:2+2, -", plan, 4) == "1@0 2@500 (2@1500) 1@2250"
+}
+
+test "a fermata has no click if nothing follows it" {
+  plan = Plan { ..loop_of(0, 0), count_in: 0 }
+  expect clicks("2/4 hold:2+1, -", plan, 4) == "1@0 2@500 (2@1000) 1@1500"
+  expect clicks("2/4 hold:2+1", Plan { ..plan, loops: false }, 4) == "1@0 2@500"
+  expect clicks("2/4 hold:1+1", Plan { ..plan, loops: false }, 4) == "1@0 (1@500) 2@1000"
+}
+
+test "a fermata follows the loop's speed, and isn't in its count-in" {
+  plan = Plan { ..loop_of(0, 0), ramp: Ramp { start: 50, step: 0, goal: 50 } }
+  expect clicks("hold:3+2", plan, 10)
+    == "(1@0) (2@1000) (3@2000) (4@3000) 1@4000 2@5000 3@6000 (3@8000) 4@9000 (1@10000)"
+}
+
 test "every downbeat clicks at just the time that the played track and the chart give" {
   performance = perform(each(examples.night_ferry, examples.minuet).bars)
   plan = Plan { ..loop_of(0, performance.played.size - 1), loops: false, count_in: 0 }

@@ -1,7 +1,9 @@
 // The meter and tempo of a written bar. They're read from the page, and not from the route, so a
 // jump back to a slow passage is slow again.
 import ./meter { Meter, common_time, max_notes }
-import ./score { Bar, Extent, GlideGoal, Span, continues_glide, has_whole_glides, max_bars }
+import ./score {
+  Bar, Extent, Fermata, GlideGoal, Span, continues_glide, has_whole_glides, max_bars,
+}
 import ./tempo { Tempo, duration, moderate }
 
 part proofs/pulse
@@ -15,7 +17,11 @@ pub type Pulse {
   pub readonly tempo: Tempo,
   pub readonly glide: Glide?,
   pub readonly extent: Extent,
+  pub readonly fermata: Fermata?,
 }
+  claim if @fermata is some(fermata) {
+    fermata.beat < @meter.beats.size and @extent.has(@meter.sixteenths_before(fermata.beat))
+  }
   claim 0 <= @extent.start < @extent.end <= @meter.sixteenths()
   // The whole bar is within its glide.
   claim if @glide is some(glide) { 0 <= glide.done <= glide.length - @extent.length() }
@@ -147,6 +153,7 @@ pub fn pulse_at(bars: [Bar], at: Size) -> Pulse {
   require at < bars.size
   claim result.meter == meter_at(bars, at) and result.tempo == tempo_at(bars, at)
   claim result.glide == glide_at(bars, at) and result.extent == extent_at(bars, at)
+  claim if bars[at].fits(result.meter) { result.fermata == bars[at].fermata }
 
   meter = meter_at(bars, at)
   Pulse {
@@ -154,6 +161,7 @@ pub fn pulse_at(bars: [Bar], at: Size) -> Pulse {
     tempo: tempo_at(bars, at),
     glide: glide_at(bars, at),
     extent: bars[at].extent(meter.sixteenths()),
+    fermata: if bars[at].fits(meter) { bars[at].fermata } else { none },
   }
 }
 
@@ -174,9 +182,28 @@ pub fn Pulse.held_in(self, beat: Int) -> Int {
   @held_before(beat + 1) - @held_before(beat)
 }
 
-// How much of the bar has gone by, when `progress` of this beat has.
-pub fn Pulse.fraction_at(self, beat: Int, progress: F64) -> F64 {
-  (F64(@held_before(beat)) + progress * F64(@held_in(beat))) / F64(@extent.length())
+// How many beats a fermata adds after this one.
+pub fn Pulse.added_after(self, beat: Int) -> Int {
+  if @fermata is some(fermata) and fermata.beat == beat { fermata.adds } else { 0 }
+}
+
+// The time that goes by before this beat, as a number of sixteenth notes. A fermata counts here.
+pub fn Pulse.spent_before(self, beat: Int) -> Int {
+  require 0 <= beat <= @meter.beats.size
+
+  if @fermata is some(fermata) and fermata.beat < beat {
+    @held_before(beat) + fermata.adds * @meter.sixteenths_in(fermata.beat)
+  } else {
+    @held_before(beat)
+  }
+}
+
+// How much of the bar has gone by, when `progress` of this beat has. If `added` isn't 0, it's
+// progress through that one of the beats that the fermata adds.
+pub fn Pulse.fraction_at(self, beat: Int, added: Int, progress: F64) -> F64 {
+  (own, whole) = (F64(@held_in(beat)), F64(@meter.sixteenths_in(beat)))
+  within = if added == 0 { progress * own } else { own + (F64(added - 1) + progress) * whole }
+  (F64(@spent_before(beat)) + within) / F64(@spent_before(@meter.beats.size))
 }
 
 // The tempo that a glide is heading for, in the notes that this bar's marking counts.
@@ -224,8 +251,11 @@ pub proof fn never_turns_back(bars: [Bar], at: Size, beat: Size, later: Size, la
   gets_nearer(pulse_at(bars, at), beat, pulse_at(bars, later), later_beat)
 }
 
+// This includes any beats that a fermata adds, each as long as this one is when whole.
 pub fn Pulse.beat_length(self, beat: Int) -> Int {
-  duration(@held_in(beat), @bpm(beat), @tempo.unit)
+  bpm = @bpm(beat)
+  duration(@held_in(beat), bpm, @tempo.unit)
+    + @added_after(beat) * duration(@meter.sixteenths_in(beat), bpm, @tempo.unit)
 }
 
 // How long the bar's first few beats last together, each at its own tempo.
@@ -233,16 +263,21 @@ pub spec fn Pulse.time_before(self, beat: Int) -> Int {
   require 0 <= beat <= @meter.beats.size
 
   if beat == 0 { return 0 }
-  @time_before(beat - 1) + duration(@held_in(beat - 1), @bpm(beat - 1), @tempo.unit)
+  @time_before(beat - 1)
+    + duration(@held_in(beat - 1), @bpm(beat - 1), @tempo.unit)
+    + @added_after(beat - 1) * duration(@meter.sixteenths_in(beat - 1), @bpm(beat - 1), @tempo.unit)
 }
 
 pub fn Pulse.bar_length(self) -> Int {
   claim result == @time_before(@meter.beats.size)
 
-  // A steady bar lasts as long as its notes do, less under a microsecond of rounding for each beat.
+  // A steady bar lasts as long as its notes and its fermata do, less under a microsecond of
+  // rounding for each beat.
   spec in_a_minute = @tempo.bpm * @tempo.unit.sixteenths
   claim if @glide is none {
-    0 <= 60_000_000 * @extent.length() - result * in_a_minute <= @meter.beats.size * in_a_minute
+    0
+      <= 60_000_000 * @spent_before(@meter.beats.size) - result * in_a_minute
+      <= (@meter.beats.size + (@fermata?.adds else 0)) * in_a_minute
   }
 
   claim result > 0
@@ -251,7 +286,8 @@ pub fn Pulse.bar_length(self) -> Int {
   for beat in 0..@meter.beats.size {
     invariant length == @time_before(beat) and length >= @held_before(beat)
     invariant if @glide is none {
-      0 <= 60_000_000 * @held_before(beat) - length * in_a_minute <= beat * in_a_minute
+      added = if @fermata is some(fermata) and fermata.beat < beat { Int(fermata.adds) } else { 0 }
+      0 <= 60_000_000 * @spent_before(beat) - length * in_a_minute <= (beat + added) * in_a_minute
     }
 
     length += @beat_length(beat)

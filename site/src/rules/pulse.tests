@@ -51,6 +51,11 @@ test "a glide is spread over the notes that its bars really hold" {
   expect tempos("6/8 quarter=100 pickup:1/8 to=30, ~") == "100 | 90 60"
 }
 
+test "a fermata takes no share of a glide, and is as long as its own beat there" {
+  expect tempos("to=60, ~ cut:2/4 hold:2+1") == "120 110 100 90 | 80 70"
+  expect pulse_at(bars_of("2/4 to=40 hold:2+3"), 0).bar_length() == 500_000 + 4 * 750_000
+}
+
 // A plain model, which reads the piece once from the top. It lays out every sixteenth note's tempo,
 // and goes back over a glide when it gets to the end of one.
 fn modeled_tempos(bars: [Bar]) -> List<List<Int>> {

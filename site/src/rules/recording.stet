@@ -38,6 +38,10 @@ fn beats_of(performance: Performance, plan: Plan) -> List<Beat> {
     next = next_beat(performance, plan, beat)
   }
 
+  // A loop goes on, but nothing follows the end of the file for a fermata to bring the band back
+  // to.
+  edit last = beats[beats.size - 1]
+  if last.phase is :added(_) { last.clicks = false }
   beats
 }
 

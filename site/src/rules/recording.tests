@@ -34,6 +34,13 @@ test "a recording has the count-in, and a lap at each speed" {
     == "52494646ac58010057415645666d742010000000010001002256000044ac0000020010006461746188580100"
 }
 
+test "a recording is silent where the click is, and brings nobody back at its end" {
+  plan = Plan { ..two_laps, span: Span { first: 0, last: 1 }, count_in: 0 }
+  file = record(perform(bars_of("2/4 quarter=300 pickup:1/8, hold:2+2")), plan)
+  expect onsets(file) == [200, 600, 1400, 1800, 2000, 2200, 2400]
+  expect file.size == 44 + 2 * 3 * 22_050
+}
+
 test "a recording that would be enormous is refused" {
   expect record(perform(bars_of("32/2 eighth=20")), two_laps) fails TooLong {}
 }

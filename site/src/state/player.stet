@@ -43,7 +43,7 @@ pub live bar = library.performance?.played.get(@cursor)
 
 // How far through its bar the playhead is, from 0 to 1. It waits at the start during a count-in.
 pub live through_bar = if @beat is some(beat) and not beat.is_count_in() and @bar is some(bar) {
-  bar.pulse.fraction_at(beat.index, @progress)
+  bar.pulse.fraction_at(beat.index, beat.added(), @progress)
 } else {
   0.0
 }

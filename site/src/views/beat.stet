@@ -6,7 +6,7 @@ import ./notation { Marking }
 
 pub view Lamps(bar: PlayedBar) {
   live sounding = player.beat?.index
-  live begins = player.beat?.clicks else false
+  live begins = player.beat is some(beat) and beat.clicks and beat.added() == 0
 
   <div class="lamps" class.counting={player.beat?.is_count_in() else false} aria-hidden="true">
     for index, notes in bar.pulse.meter.beats key index {

@@ -79,3 +79,30 @@ test "the readout follows a rit. from beat to beat" {
   wait(2s)
   expect tab.texts(css(".readout, .lit")) == ["2", "Bar 1, pass 1 2/4 = 80"]
 }
+
+test "a pickup is counted in, and flashes its own beat" {
+  tab = open_piece("pickup:1/4, [A], -, -, cut:3/4")
+  tab.click("Play")
+  wait(3500ms)
+  expect tab.texts(css(".readout b, .counting .lit")) == ["3", "Count-in"]
+  wait(500ms)
+  expect tab.texts(css(".lit")) == ["4"] and tab.count(css(".counting")) == 0
+  expect heard(9) == "| (500) (500) (500) (500) | (500) (500) (500) 500 | 500"
+}
+
+test "a fermata keeps its lamp lit, without flashing again" {
+  tab = open_piece("-, hold:3+2, [B]")
+  tab.type("Count-in", "0")
+  tab.click("Play")
+  wait(3s)
+  var lamps = List<Text>()
+  for _ in 0..4 {
+    wait(500ms)
+    lamps.push("{tab.texts(css(".lit")).join("")} {tab.count(css(".flash:not(.steady)"))}")
+    expect tab.texts(css(".readout b")) == ["Bar 2, pass 1"]
+  }
+
+  expect lamps == ["3 1", "3 0", "3 0", "4 1"]
+  expect heard(5, after: 4) == "| 500 500 1000 (500) 500"
+  expect tab.texts(css(".cue")) == ["B 0:05.0"]
+}
