@@ -2,7 +2,7 @@ import ./meter { Meter }
 import ./pulse { pulse_at }
 import ./score { GlideSign }
 import ./shorthand { score_of }
-import ./tangles { tangle }
+import ./tangles { tangle, uneven_bars }
 import ./tempo { Tempo }
 
 fn pulses(bars: [Bar]) -> List<(Meter, Tempo)> {
@@ -57,7 +57,7 @@ test "a copy has the meters, tempos and length of its original" (
   one: u8,
   other: u8,
 ) {
-  for score in [score_from(drawn), score_of(tangle(seed))] {
+  for score in [score_from(drawn), score_of(tangle(seed)), score_from(uneven_bars(seed))] {
     span = span_in(score, one, other)
     if not has_room(score, span.count()) { continue }
     var edited = copy score
@@ -96,6 +96,13 @@ test "a copy keeps its repeats, but not its marks or jumps" {
   var score = score_of("[A] segno |:, fine :| DS")
   duplicate_bars(edit score, Span { first: 0, last: 1 })
   expect score == score_of("[A] segno |:, fine :| DS, |:, :|")
+}
+
+test "added bars are whole and have no fermata, and a copy has its original's" {
+  var score = score_of("3/4 pickup:1/4 hold:3+1, cut:2/4 hold:1+8")
+  duplicate_bars(edit score, Span { first: 1, last: 1 })
+  for at in [2, 1, 0] { insert_bars(edit score, at, 1) }
+  expect score == score_of("3/4, pickup:1/4 hold:3+1, -, cut:2/4 hold:1+8, -, cut:2/4 hold:1+8")
 }
 
 test "bars that are added at the start take over the opening meter and tempo" {
@@ -172,7 +179,7 @@ test "adding, deleting or copying bars leaves the other bars' signs alone" (
   one: u8,
   other: u8,
 ) {
-  score = score_of(tangle(seed))
+  score = each(score_of(tangle(seed)), score_from(uneven_bars(seed)))
   span = span_in(score, one, other)
   (before, end, count) = (signs(score.bars), span.last + 1, span.count())
   var added = copy score, copied = copy score, deleted = copy score

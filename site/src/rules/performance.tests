@@ -1,4 +1,5 @@
 import ./shorthand { bars_of }
+import ./tangles { tangled_bars, uneven_bars }
 import ./tempo { second }
 
 test "going back restores the meter and tempo that are written there" {
@@ -32,4 +33,13 @@ test "written bars are looped where they're played together" {
   expect performance.visits_to(written) == [Span { first: 1, last: 2 }, Span { first: 4, last: 5 }]
   expect performance.best_visit_to(written) == Span { first: 4, last: 5 }
   expect perform(bars_of("-, 2.")).best_visit_to(Span { first: 1, last: 1 }) is none
+}
+
+fn route_of(bars: [Bar]) -> List<(Size, Int, Arrival)>? {
+  performance = perform(bars) catch _ { return none }
+  performance.played.map(bar => (bar.written, bar.pass, bar.arrival))
+}
+
+test "pickups, cut bars and fermatas never change the order of playing" (seed: u64) {
+  expect route_of(uneven_bars(seed)) == route_of(tangled_bars(seed))
 }

@@ -1,6 +1,7 @@
 // Makes up pieces that are crowded with signs, which a generated list of bars seldom is.
 import random
-import ./score { Bar }
+import ./pulse { meter_at }
+import ./score { Bar, Fermata }
 import ./shorthand { bars_of }
 
 // A bar gets one choice from each row.
@@ -33,3 +34,23 @@ pub fn tangle(seed: u64) -> Text {
 }
 
 pub fn tangled_bars(seed: u64) -> List<Bar> { bars_of(tangle(seed)) }
+
+// The same piece, crowded with pickups, cut bars and fermatas too. Many of the lengths are whole
+// quarters, so that a cut bar often makes up a pickup.
+pub fn uneven_bars(seed: u64) -> List<Bar> {
+  var rng = random.new(seed +% 1), bars = tangled_bars(seed)
+  for at in 0..bars.size {
+    meter = meter_at(bars, at)
+    length = if rng.below(3) > 0 { 4 * (1 + rng.below(3)) } else { 1 + rng.below(15) }
+    if length < meter.sixteenths() and rng.below(3) > 0 {
+      bars[at].short = if rng.below(2) == 0 { :pickup(length) } else { :cut(length) }
+    }
+
+    beat = rng.below(6)
+    if bars[at].has_start_of(meter, beat) {
+      bars[at].fermata = Fermata { beat, adds: 1 + rng.below(8) }
+    }
+  }
+
+  bars
+}
