@@ -18,7 +18,7 @@ const rows = Array.from({ length: marks.length * passes }, (_, at) => {
   const reachedBy = pass > 0 && bar === 0 ? "Repeat" : "";
   return [marks[bar], time, bar + 1, pass + 1, "4/4", "=120", "1bar", reachedBy].join("");
 });
-const title = "LongPieceTimesarefromthefirstbeat,atthewrittentempo.";
+const title = "LongPieceTimesarefromthefirstnote,atthewrittentempo.";
 const headings = "MarkTimeBarPassMeterTempoLengthReachedby";
 const total = "Endsat6:40.0,after200bars.";
 

@@ -1,4 +1,5 @@
 // A piece as it's played: every bar in order, with its pass, its pulse and its time.
+import ./names { BarName, name_at }
 import ./passes { number_passes }
 import ./pulse { Pulse, meter_at, pulse_at, tempo_at }
 import ./route { Arrival }
@@ -7,6 +8,7 @@ import ./unfold { comes_round_in_time, has_lost_sign, is_circuit, is_playable, p
 
 pub data PlayedBar {
   written: Size,
+  name: BarName,
   pass: Int,
   arrival: Arrival,
   pulse: Pulse,
@@ -77,6 +79,7 @@ pub fn perform(bars: [Bar]) -> Performance {
     length = pulse.bar_length()
     played.push(PlayedBar {
       written: place.bar,
+      name: name_at(bars, place.bar),
       pass: passes[at],
       arrival: place.arrival,
       pulse,
@@ -90,9 +93,16 @@ pub fn perform(bars: [Bar]) -> Performance {
 
 pub fn PlayedBar.end(self) -> Int { @start + @length }
 
-pub fn PlayedBar.name(self) -> Text { "Bar {@written + 1}, pass {@pass}" }
+pub fn PlayedBar.title(self) -> Text { "{@name.title()}, pass {@pass}" }
 
 pub fn Performance.length(self) -> Int { @played[@played.size - 1].end() }
+
+pub fn Performance.whole(self) -> Span { Span { first: 0, last: @played.size - 1 } }
+
+// A total of played bars leaves out the pickups that have no number.
+pub fn Performance.bars_in(self, span: Span) -> Int {
+  @played[span.first..span.last + 1].count(bar => not bar.name.is_pickup)
+}
 
 // The passes that each written bar is played on.
 pub fn Performance.passes_by_bar(self) -> List<List<Int>> {

@@ -4,7 +4,7 @@ import ./tempo { second }
 
 test "going back restores the meter and tempo that are written there" {
   performance = perform(bars_of("3/4 quarter=60, |:, 2/4 quarter=120 :|, -"))
-  expect performance.played.map(bar => "{bar.name()} at {bar.start / second}") == [
+  expect performance.played.map(bar => "{bar.title()} at {bar.start / second}") == [
     "Bar 1, pass 1 at 0",
     "Bar 2, pass 1 at 3",
     "Bar 3, pass 1 at 6",

@@ -1,6 +1,7 @@
 // Puts into words why a piece or an edit was refused, and what looks like a slip in a piece that
 // wasn't.
 import ./edits { GlideClash }
+import ./names { bar_text, span_text, span_title }
 import ./performance { Performance, perform }
 import ./pulse { glide_span, pulse_at }
 import ./route { Arrival }
@@ -44,7 +45,7 @@ fn explain(bars: [Bar], refusal: Refusal) -> Explanation {
   match refusal {
     :endless(circuit) => explain_circuit(bars, circuit)
     :no_target(at) => Explanation {
-      title: "The jump in bar {at + 1} has nowhere to go",
+      title: "The jump in {bar_text(bars, at)} has nowhere to go",
       detail: match jump_at(bars, at).target {
         :mark(name) => "Put the mark {name} on an earlier bar, or choose another jump."
         else => "Put a segno on the bar that it should go back to."
@@ -52,13 +53,13 @@ fn explain(bars: [Bar], refusal: Refusal) -> Explanation {
       culprit: at,
     }
     :no_coda(at) => Explanation {
-      title: "The To Coda in bar {at + 1} has nowhere to go",
+      title: "The To Coda in {bar_text(bars, at)} has nowhere to go",
       detail: "Put a coda sign on a later bar.",
       culprit: at,
     }
     :too_long => Explanation {
       title: "This piece is too long to play",
-      detail: "It unfolds to more than {max_played_bars.with_commas()} bars. Try fewer repeats.",
+      detail: "It unfolds to more than {max_played_bars.with_commas()} {if bars.any(bar => bar.is_pickup()) { "bars and pickups" } else { "bars" }}. Try fewer repeats.",
     }
     :nothing_played => Explanation {
       title: "No bar would be played",
@@ -81,8 +82,8 @@ fn explain_circuit(bars: [Bar], circuit: [Size]) -> Explanation {
   }
 
   Explanation {
-    title: "The jump in bar {at + 1} would repeat forever",
-    detail: "{jump.text()} goes back to bar {circuit[0] + 1}, but {reason}, so it comes round to bar {at + 1} again.",
+    title: "The jump in {bar_text(bars, at)} would repeat forever",
+    detail: "{jump.text()} goes back to {bar_text(bars, circuit[0])}, but {reason}, so it comes round to {bar_text(bars, at)} again.",
     culprit: at,
     circuit,
   }
@@ -92,13 +93,12 @@ fn jump_at(bars: [Bar], at: Size) -> Jump {
   bars[at].jump else panic("only a jump is blamed for this")
 }
 
-pub fn explain_clash(clash: GlideClash) -> Text {
+pub fn explain_clash(bars: [Bar], clash: GlideClash) -> Text {
   match clash {
     :overlaps(glide) =>
-      "That would overlap the rit. or accel. in {glide.name()}. Remove that one first."
-    :splits(glide) =>
-      "That's only part of the rit. or accel. in {glide.name()}. Select all of it to duplicate it."
-    :holds_tempo(glide, bar) => "A rit. or accel. over {glide.name()} can't have a tempo in bar {bar + 1}. Only its first bar can have one."
+      "That would overlap the rit. or accel. in {span_text(bars, glide)}. Remove that one first."
+    :splits(glide) => "That's only part of the rit. or accel. in {span_text(bars, glide)}. Select all of it to duplicate it."
+    :holds_tempo(glide, bar) => "A rit. or accel. over {span_text(bars, glide)} can't have a tempo in {bar_text(bars, bar)}. Only its first bar can have one."
   }
 }
 
@@ -130,7 +130,10 @@ pub fn doubts(performance: Performance) -> List<Doubt> {
   }
 
   for run in runs_of(unplayed) {
-    found.push(Doubt { bar: run.first, text: "{run.title()} will never be played." })
+    found.push(Doubt {
+      bar: run.first,
+      text: "{span_title(performance.bars, run)} will never be played.",
+    })
   }
 
   found.sorted_by(doubt => doubt.bar)
@@ -140,15 +143,15 @@ fn idle_sign(performance: Performance, at: Size) -> Text? {
   bars = performance.bars
   bar = bars[at]
   if bar.opens_repeat and section_at(bars, at).rounds == 1 {
-    "The repeat that starts in bar {at + 1} has no end."
+    "The repeat that starts in {bar_text(bars, at)} has no end."
   } else if bar.jump is not none and not leaves_by(performance, at, :jump) {
-    "The jump in bar {at + 1} is never taken."
+    "The jump in {bar_text(bars, at)} is never taken."
   } else if bar.has_to_coda and not leaves_by(performance, at, :coda) {
-    "No jump “al Coda” reaches the To Coda in bar {at + 1}."
+    "No jump “al Coda” reaches the To Coda in {bar_text(bars, at)}."
   } else if bar.has_fine and performance.played.last()?.written != at {
-    "No jump “al Fine” reaches the Fine in bar {at + 1}."
+    "No jump “al Fine” reaches the Fine in {bar_text(bars, at)}."
   } else if bar.glide is some(:starts(goal)) and not changes_a_beat(bars, at) {
-    "The rit. or accel. in bar {at + 1} changes no beat on its way to {goal}."
+    "The rit. or accel. in {bar_text(bars, at)} changes no beat on its way to {goal}."
   } else {
     none
   }

@@ -37,6 +37,31 @@ test "bars and signs that do nothing are doubted" {
   expect said_of("-, to=60") == ""
 }
 
+test "bars are called what they are in the parts" {
+  (written, expected) = each(
+    ("-, DS", "The jump in bar 2 has nowhere to go."),
+    ("pickup:1/4 to-coda, -", "The To Coda in the pickup to 1 has"),
+    (
+      "-, DC al-fine",
+      "back to the pickup to 1, but no Fine stops it, so it comes round to bar 2 again.",
+    ),
+    ("fine, DC al-fine, pickup:1/4, -", "Pickup to 3 through bar 3 will never be played."),
+    ("|:", "The repeat that starts in bar 1 has no end."),
+    ("-, 1. :| DC, 2.", "The jump in bar 2 is never taken."),
+    ("to-coda, DC, coda", "reaches the To Coda in bar 1."),
+    ("fine, DC", "reaches the Fine in bar 1."),
+    ("cut:1/4 to=60", "The rit. or accel. in bar 1 changes no beat"),
+  )
+  opening = if written.starts_with("pickup") { "" } else { "pickup:1/4, " }
+  expect said_of(opening + written).contains(expected)
+}
+
+test "the limit on played bars counts pickups" {
+  written = "pickup:1/4, -, ".repeat(62) + ":|x16"
+  expect said_of(written) == ""
+  expect said_of(written + ", pickup:1/4").contains("more than 2,000 bars and pickups")
+}
+
 test "a rit. to the tempo that it began at is doubted" {
   expect said_of("quarter=120, to=120, quarter=120")
     == "The rit. or accel. in bar 2 changes no beat on its way to 120."

@@ -1,4 +1,5 @@
-// A piece as it's written. Bars and beats are counted from 0 in the code, and from 1 on the page.
+// A piece as it's written. Bars and beats are counted from 0 in the code. names.stet says what the
+// page calls each bar.
 import json { Json }
 import ./meter { Length, Meter, common_time }
 import ./pulse { carries_on, meter_at }
@@ -78,12 +79,6 @@ pub fn Span.between(one: Size, other: Size) -> Span {
 
 pub fn Span.has(self, bar: Int) -> Bool { @first <= bar <= @last }
 pub fn Span.count(self) -> Int { @last - @first + 1 }
-
-pub fn Span.title(self) -> Text {
-  if @first == @last { "Bar {@first + 1}" } else { "Bars {@first + 1}–{@last + 1}" }
-}
-
-pub fn Span.name(self) -> Text { @title().lower_ascii() }
 
 pub fn Bar.is_ending(self) -> Bool { not @ending.is_empty() }
 

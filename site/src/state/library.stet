@@ -45,7 +45,7 @@ pub fn change(make_change: fn(edit Score)) {
 pub fn try_change(make_change: fn(edit Score) fails GlideClash) -> Bool {
   var changed = copy @score
   make_change(edit changed) catch clash {
-    toasts.show(explain_clash(clash), kind: :error)
+    toasts.show(explain_clash(@bars, clash), kind: :error)
     return false
   }
 

@@ -27,7 +27,7 @@ pub view Readout(bar: PlayedBar) {
 
   <p class="readout">
     <b>
-      if player.beat?.is_count_in() else false { "Count-in" } else { {bar.name()} }
+      if player.beat?.is_count_in() else false { "Count-in" } else { {bar.title()} }
     </b>
     <span>{bar.pulse.meter.text()}</span>
     <Marking unit={bar.pulse.tempo.unit} bpm={@bpm}/>

@@ -56,7 +56,7 @@ view Chart(performance: Performance) {
 
   <article class="chart">
     <h2>{library.score.shown_title()}</h2>
-    <p class="muted">"Times are from the first beat, at the written tempo."</p>
+    <p class="muted">"Times are from the first note, at the written tempo."</p>
     <data_table.Table
       table={@table}
       label="Rehearsal marks"
@@ -75,7 +75,7 @@ view Chart(performance: Performance) {
       }
     </data_table.Table>
     <p class="total">
-      "Ends at {clock_text(performance.length())}, after {performance.played.size.with_noun("bar", "bars")}."
+      "Ends at {clock_text(performance.length())}, after {performance.bars_in(performance.whole()).with_noun("bar", "bars")}."
     </p>
     unplayed = unplayed_marks(performance)
     if not unplayed.is_empty() { <p>"Never played: {unplayed.join(", ")}"</p> }
@@ -83,18 +83,24 @@ view Chart(performance: Performance) {
 }
 
 view Cell(performance: Performance, cue: Cue, field: Str) {
-  pulse = performance.played[cue.at].pulse
+  bar = performance.played[cue.at]
+  pulse = bar.pulse
 
   match field {
     "mark" => <b class="mark">{cue.mark}</b>
     "time" => <b>{clock_text(cue.time)}</b>
-    "bar" => "{cue.written + 1}"
+    "bar" => "{bar.name.label()}"
     "pass" => "{cue.pass}"
     "meter" => "{pulse.meter.text()}"
     "tempo" => <Marking unit={pulse.tempo.unit} bpm={pulse.bpm(0)}/>
-    "length" => "{passage_from(performance, cue.at).count().with_noun("bar", "bars")}"
+    "length" => "{length_from(performance, cue.at)}"
     else => "{way_to(performance, cue.at)}"
   }
+}
+
+fn length_from(performance: Performance, at: Size) -> Text {
+  count = performance.bars_in(passage_from(performance, at))
+  if count == 0 { "pickup" } else { count.with_noun("bar", "bars") }
 }
 
 fn way_to(performance: Performance, at: Size) -> Text {

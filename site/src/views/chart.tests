@@ -79,3 +79,15 @@ test "each mark's downbeat is clicked at the time on the chart" with Speaker = F
   expect tab.texts(css("dialog tbody tr > :nth-child(2)"))
     == downbeats.map(time => clock_text(time - downbeats[0]))
 }
+
+test "a chart runs from a pickup, and leaves it out of its numbers and totals" {
+  tab = open_piece("[Up] pickup:1/4, [A], -, -, cut:3/4")
+  expect tab.texts(css(".bar-number")) == ["pickup to 1", "1", "2", "3", "4"]
+  expect tab.texts(css(".ruler span")) == ["→1", "1", "2", "3", "4"]
+  expect tab.is_visible("4 bars") and tab.is_visible("4 bars, 0:08.0")
+  expect tab.texts(css("#inspector-title, .readout b")) == ["Pickup to 1", "Pickup to 1, pass 1"]
+  tab.click("Chart")
+  expect tab.texts(css("dialog tbody tr", showing: ":"))
+    == ["Up 0:00.0 pickup to 1 1 4/4 = 120 pickup", "A 0:00.5 1 1 4/4 = 120 4 bars"]
+  expect tab.is_visible("Ends at 0:08.0, after 4 bars.")
+}

@@ -1,11 +1,13 @@
 // The field for a rit. or an accel.
+import widgets/toasts
 import ../rules/edits
+import ../rules/names { BarName, find_bar, is_numbered, name_at, span_text }
 import ../rules/pulse { glide_span, pulse_at }
 import ../rules/score { Bar, GlideGoal, Span }
 import ../rules/tempo { max_bpm, min_bpm }
 import ../state/library
 import ./inspector { Field }
-import ./number_field { NumberField }
+import ./number_field { NumberField, whole_number }
 
 // If the selected bars are within a glide, this changes it. Otherwise it writes one over them.
 pub view GlideField(bars: [Bar], span: Span) {
@@ -39,20 +41,47 @@ pub view GlideField(bars: [Bar], span: Span) {
       most={max_bpm}
       on.enter={if value is some(goal) { write(@reach else span, goal) } else { remove() }}
       inputmode="numeric"
-      placeholder="its goal, over {span.name()}"
+      placeholder="its goal, over {span_text(bars, span)}"
     />
     // A finger selects only one bar, so this is how it makes a longer glide.
     if @reach is some(reach) and @goal is some(goal) {
-      "through bar"
-      <NumberField
-        name="Through bar"
-        number={reach.last + 1}
-        least={reach.first + 1}
-        most={bars.size}
-        on.enter={if value is some(last) { write(Span { ..reach, last: last - 1 }, goal) }}
-        inputmode="numeric"
+      <LastBarField
+        bars={bars}
+        reach={reach}
+        on.enter={write(Span { ..reach, last: value }, goal)}
       />
       <button aria-label="Remove the rit. or accel." on.click={remove()}>"Remove"</button>
     }
   </Field>
+}
+
+// This takes a bar's number or a pickup's name, and gives `on.enter` that bar's position.
+view LastBarField(bars: [Bar], reach: Span, on.enter: Size) {
+  live last = name_at(bars, reach.last)
+  live pickup = first_pickup_from(bars, reach.first)
+
+  fn read_entry(typed: Str) {
+    if typed.is_blank() { return }
+    label = whole_number(typed).map(number => "{number}") else typed.trim().lower_ascii()
+    if find_bar(bars, label) is some(at) and at >= reach.first { return on.enter(at) }
+    (least, most) = (name_at(bars, reach.first).number, name_at(bars, bars.size - 1).number)
+    or_name = @pickup.map(it => ", or a name such as “{it.label()}”") else ""
+    toasts.show("Through bar takes a whole number from {least} to {most}{or_name}.", kind: :error)
+  }
+
+  if @last.is_pickup { "through the" } else { "through bar" }
+  <input
+    aria-label="Through bar"
+    inputmode={if @pickup is none { "numeric" } else { "text" }}
+    value={@last.label()}
+    on.change={read_entry(value)}
+  />
+}
+
+fn first_pickup_from(bars: [Bar], first: Size) -> BarName? {
+  for at in first..bars.size {
+    if not is_numbered(bars, at) { return name_at(bars, at) }
+  }
+
+  none
 }

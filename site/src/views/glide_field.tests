@@ -121,3 +121,23 @@ test "the written track shows how far a glide reaches, which is changed by its l
   enter(tab, "Through bar", "2")
   expect tab.texts(css(".cue")) == ["B 0:06.5"]
 }
+
+test "a glide's last bar is given by its number in the parts, or by a pickup's name" {
+  tab = open_piece("pickup:1/4, to=60, cut:3/4, pickup:1/4, -")
+  select(tab, 2)
+  expect tab.value("Through bar") == "1"
+  for (typed, shown, ends_in) in [("2", "2", 3), ("3", "3", 5), ("Pickup to 3", "pickup to 3", 4)] {
+    enter(tab, "Through bar", typed)
+    expect tab.value("Through bar") == shown and tab.count(css("#bar-{ends_in} .reach.ends")) == 1
+  }
+
+  enter(tab, "Through bar", each("4", "pickup to 1", "pickup to 2"))
+  expect tab.has_text(css(".toast"), "from 1 to 3, or a name such as “pickup to 3”.")
+  expect tab.value("Through bar") == "pickup to 3"
+  select(tab, 4)
+  enter(tab, "Tempo", "90")
+  expect tab.has_text(
+    css("body"),
+    "over bar 1 through the pickup to 3 can't have a tempo in the pickup to 3.",
+  )
+}

@@ -1,5 +1,6 @@
 // The panel for the selected bars.
 import icons { Icon }
+import ../rules/names { span_title }
 import ../rules/performance { Performance }
 import ../rules/score { Bar, Span }
 import ../state/library
@@ -15,7 +16,7 @@ import ./sign_fields { EndingField, JumpField, RepeatField, SignsField }
 pub view Inspector(bars: [Bar], span: Span) {
   <section class="panel inspector" aria-labelledby="inspector-title">
     <header>
-      <h2 id="inspector-title">{span.title()}</h2>
+      <h2 id="inspector-title">{span_title(bars, span)}</h2>
       <BarButtons/>
     </header>
     <div class="fields" key={span.first}>
@@ -59,7 +60,7 @@ view Visits(performance: Performance, span: Span) {
       >
         <Icon name={icons.repeat}/>
         "Pass {first.pass}"
-        if first.written != span.first { " from bar {first.written + 1}" }
+        if first.written != span.first { " from {first.name.text()}" }
       </button>
     }
   </Field>

@@ -36,8 +36,8 @@ pub view LoopControls(performance: Performance) {
 
 fn describe(performance: Performance, span: Span) -> Text {
   (first, last) = (performance.played[span.first], performance.played[span.last])
-  from = "bar {first.written + 1} (pass {first.pass})"
-  if span.count() == 1 { from } else { "{from} to bar {last.written + 1} (pass {last.pass})" }
+  from = "{first.name.text()} (pass {first.pass})"
+  if span.count() == 1 { from } else { "{from} to {last.name.text()} (pass {last.pass})" }
 }
 
 view RampFields(ramp: Ramp) {

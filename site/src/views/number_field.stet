@@ -22,7 +22,7 @@ pub view NumberField(name: Str, number: Int?, least: Int, most: Int, on.enter: I
 }
 
 // A keyboard may give the digits of any script.
-fn whole_number(typed: Str) -> Int? {
+pub fn whole_number(typed: Str) -> Int? {
   var plain = ""
   for char in unicode.trim(typed).chars {
     if unicode.digit_value(char) is some(digit) {

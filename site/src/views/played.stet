@@ -1,5 +1,6 @@
 // The played track, which is drawn to scale in time. Ribbons join it to the written bars.
 import ../rules/cues { cues, passage_from }
+import ../rules/names { name_at }
 import ../rules/performance { Performance }
 import ../rules/score { Span }
 import ../rules/tempo { clock_text }
@@ -17,7 +18,7 @@ pub view PlayedTrack(performance: Performance) {
     <header>
       <h2 id="played-title">"As played"</h2>
       <p>
-        "{performance.played.size.with_noun("bar", "bars")}, {clock_text(performance.length())}"
+        "{performance.bars_in(performance.whole()).with_noun("bar", "bars")}, {clock_text(performance.length())}"
       </p>
       <p class="hint">"Click to play from a bar. Drag, or press a mark, to loop."</p>
     </header>
@@ -41,7 +42,8 @@ view Ribbons(performance: Performance) {
   <div class="ruler" aria-hidden="true">
     for at, bar in performance.bars key at {
       <span class.marked={not bar.mark.is_empty()} class.now={player.bar?.written == at}>
-        "{at + 1}"
+        name = name_at(performance.bars, at)
+        if name.is_pickup { "→{name.number}" } else { "{name.number}" }
       </span>
     }
   </div>
@@ -74,13 +76,18 @@ view Lane(performance: Performance) {
     for at, bar in performance.played key at {
       span = Span { first: at, last: at }
       <li
-        aria-label={bar.name()}
+        aria-label={bar.title()}
         data-pass={pass_color(bar.pass)}
         class.leapt-to={bar.arrival != :onward}
         style.left="{left_of(performance, span)}%"
         style.width="{width_of(performance, span)}%"
       >
-        <b>"{bar.written + 1}"</b>
+        if bar.name.is_pickup {
+          <small>"pickup"</small>
+          <b>"to {bar.name.number}"</b>
+        } else {
+          <b>"{bar.name.number}"</b>
+        }
         <small>{ordinal(bar.pass)}</small>
       </li>
     }

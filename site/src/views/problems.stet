@@ -1,5 +1,6 @@
 // Points out what's wrong with a piece.
 import icons { Icon }
+import ../rules/names { bar_text, span_title }
 import ../rules/performance { Performance }
 import ../rules/problems { Explanation, doubts, runs_of }
 import ../rules/score { Jump }
@@ -14,12 +15,12 @@ pub view Refused(explanation: Explanation) {
       <h2>{explanation.title}</h2>
       <p>{explanation.detail}</p>
       if not explanation.circuit.is_empty() {
-        route = runs_of(explanation.circuit).map(run => run.title()).join(" → ")
+        route = runs_of(explanation.circuit).map(run => span_title(library.bars, run)).join(" → ")
         <p class="circuit">"{route} → and round again"</p>
       }
       if explanation.culprit is some(at) {
         <div class="row">
-          <button on.click={selection.show(at)}>"Show bar {at + 1}"</button>
+          <button on.click={selection.show(at)}>"Show {bar_text(library.bars, at)}"</button>
           if not explanation.circuit.is_empty() {
             <button on.click={take_once(at)}>"Take the jump just once"</button>
           }

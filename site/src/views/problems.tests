@@ -39,3 +39,11 @@ test "a doubt leads to its bar, and doesn't stop the piece from being played" {
   tab.click("The repeat that starts in bar 2 has no end.")
   expect tab.is_visible("Bar 2") and tab.is_enabled("Play")
 }
+
+test "an endless jump is blamed by its number in the parts" {
+  tab = open_piece("pickup:1/4, [A], -, -, cut:3/4 DC al-fine")
+  expect tab.is_visible("The jump in bar 4 would repeat forever")
+  expect tab.is_visible("Pickup to 1 through bar 4 → and round again")
+  tab.click("Show bar 4")
+  expect tab.is_visible("Bar 4") and tab.value("Jump") == "D.C."
+}

@@ -2,6 +2,7 @@
 import widgets/toasts
 import ../rules/edits
 import ../rules/meter { Meter, max_notes }
+import ../rules/names { bar_text }
 import ../rules/pulse { meter_at, tempo_at }
 import ../rules/score { Bar, Mark }
 import ../rules/tempo { Tempo, Unit, max_bpm, min_bpm }
@@ -16,7 +17,7 @@ pub view MarkField(bars: [Bar], at: Size) {
     var renamed = copy library.score
     edits.set_mark(edit renamed, at, name) catch jump {
       return toasts.show(
-        "The jump in bar {jump.bar + 1} would go to the wrong “{name}”. Rename the other one first.",
+        "The jump in {bar_text(bars, jump.bar)} would go to the wrong “{name}”. Rename the other one first.",
         kind: :error,
       )
     }

@@ -3,6 +3,7 @@ import icons { Icon }
 import widgets/dialog
 import ../rules/cues { cues, passage_from }
 import ../rules/performance { Performance }
+import ../rules/score { Span }
 import ../state/player
 import ../state/practice
 import ./beat { Lamps, Readout }
@@ -23,7 +24,7 @@ pub view Stage(performance: Performance, on.close) {
     <div class="place">
       if @cue is some(cue) {
         <b class="mark">{cue.mark}</b>
-        <span>"{player.cursor - cue.at + 1} of {passage_from(performance, cue.at).count()}"</span>
+        <span>{place_in(performance, passage_from(performance, cue.at), player.cursor)}</span>
       }
       if practice.passage is not none { <span class="speed">"{player.speed}%"</span> }
     </div>
@@ -33,6 +34,11 @@ pub view Stage(performance: Performance, on.close) {
     }
     <div class="start"><PlayButton autofocus/></div>
   </dialog.Dialog>
+}
+
+fn place_in(performance: Performance, passage: Span, at: Size) -> Text {
+  if performance.played[at].name.is_pickup { return "pickup" }
+  "{performance.bars_in(Span { ..passage, last: at })} of {performance.bars_in(passage)}"
 }
 
 // A key never leaves a dialog, so the page's own shortcut doesn't hear Space here.

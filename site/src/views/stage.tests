@@ -1,6 +1,7 @@
 import test_tabs { css, open_tab, wait }
 import ../state/listener { FakeSpeaker }
 import ../state/speaker { Speaker }
+import ./gestures { open_piece }
 
 with test_tabs, Speaker = FakeSpeaker {}
 
@@ -28,4 +29,18 @@ test "Space plays and pauses once for each press, wherever the focus is in the b
     tab.key_up("space")
     expect tab.name_of(css(".stage .play")) == label
   }
+}
+
+test "the big beat doesn't count a pickup among its mark's bars" {
+  tab = open_piece("[A] pickup:1/4, -, cut:3/4, pickup:1/4, -")
+  tab.type("Count-in", "0")
+  tab.click("Show a big beat")
+  tab.press("space")
+  var places = List<Text>()
+  for pause in [500ms, 1s, 2s, 1s, 1s] {
+    wait(pause)
+    places.push(tab.texts(css(".place span")).join(""))
+  }
+
+  expect places == ["pickup", "1 of 3", "2 of 3", "pickup", "3 of 3"]
 }

@@ -1,4 +1,5 @@
 // The written track, which is laid out like a rhythm chart.
+import ../rules/names { BarName, name_at, numbered_before }
 import ../rules/pulse { Pulse, pulse_at }
 import ../rules/score { Bar, continues_glide }
 import ../rules/sections { own_ending }
@@ -26,7 +27,7 @@ pub view WrittenTrack() {
   <section class="panel written" aria-labelledby="written-title">
     <header>
       <h2 id="written-title">"As written"</h2>
-      <p>{library.bars.size.with_noun("bar", "bars")}</p>
+      <p>{numbered_before(library.bars, library.bars.size).with_noun("bar", "bars")}</p>
       <p class="hint">"Click a bar to edit it. Drag to loop."</p>
     </header>
     <div
@@ -42,6 +43,7 @@ pub view WrittenTrack() {
       for at, bar in library.bars key at {
         <WrittenBar
           at={at}
+          name={name_at(library.bars, at)}
           bar={bar}
           pulse={pulse_at(library.bars, at)}
           opens_ending={at == 0 or library.bars[at - 1].ending != bar.ending}
@@ -73,6 +75,7 @@ fn move_selection(event: KeyEvent) {
 
 view WrittenBar(
   at: Size,
+  name: BarName,
   bar: Bar,
   pulse: Pulse,
   opens_ending: Bool,
@@ -117,7 +120,7 @@ view WrittenBar(
     }
     <Staff at={at} bar={bar} pulse={pulse}/>
     <div class="below">
-      <span class="bar-number">"{at + 1}"</span>
+      <span class="bar-number">{name.label()}</span>
       <span class="passes" role="img" aria-label="played {passes.size.with_noun("time", "times")}">
         for pass in passes { <span data-pass={pass_color(pass)}></span> }
       </span>

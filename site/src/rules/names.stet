@@ -1,0 +1,68 @@
+// What the bars are called. These are the numbers in the band's parts, which leave out pickups.
+import ./score { Bar, Span }
+
+// A pickup that has no number of its own is named for the bar written after it.
+pub data BarName { number: Int, is_pickup: Bool }
+
+pub fn is_numbered(bars: [Bar], at: Size) -> Bool {
+  require at < bars.size
+
+  not bars[at].is_pickup() or at + 1 == bars.size or bars[at + 1].is_pickup()
+}
+
+pub fn numbered_before(bars: [Bar], end: Size) -> Int {
+  require end <= bars.size
+
+  var count = 0
+  for at in 0..end {
+    if is_numbered(bars, at) { count += 1 }
+  }
+
+  count
+}
+
+pub fn name_at(bars: [Bar], at: Size) -> BarName {
+  require at < bars.size
+
+  BarName { number: numbered_before(bars, at) + 1, is_pickup: not is_numbered(bars, at) }
+}
+
+// These are for a column of bars, a sentence and a heading.
+pub fn BarName.label(self) -> Text {
+  if @is_pickup { "pickup to {@number}" } else { "{@number}" }
+}
+
+pub fn BarName.text(self) -> Text {
+  if @is_pickup { "the {@label()}" } else { "bar {@number}" }
+}
+
+pub fn BarName.title(self) -> Text {
+  if @is_pickup { "Pickup to {@number}" } else { "Bar {@number}" }
+}
+
+pub fn bar_text(bars: [Bar], at: Size) -> Text { name_at(bars, at).text() }
+
+pub fn span_title(bars: [Bar], span: Span) -> Text {
+  (first, last) = (name_at(bars, span.first), name_at(bars, span.last))
+  if first == last {
+    first.title()
+  } else if first.is_pickup or last.is_pickup {
+    "{first.title()} through {last.text()}"
+  } else {
+    "Bars {first.number}–{last.number}"
+  }
+}
+
+pub fn span_text(bars: [Bar], span: Span) -> Text {
+  words = span_title(bars, span).lower_ascii()
+  if is_numbered(bars, span.first) { words } else { "the {words}" }
+}
+
+// The bar that has this label.
+pub fn find_bar(bars: [Bar], label: Str) -> Size? {
+  for at in 0..bars.size {
+    if name_at(bars, at).label() == label { return at }
+  }
+
+  none
+}
