@@ -1,11 +1,12 @@
 // Changes to a score that touch more than one bar.
+import ./meter { Meter }
 import ./pulse {
   carries_on, glide_span, has_same_marking, keeps_its_tempo, meter_at, moves_along, pulse_at,
   tempo_at,
 }
 import ./score {
-  Bar, EndingNumber, GlideGoal, Mark, Score, Span, Target, continues_glide, find_target,
-  has_whole_glides, max_bars,
+  Bar, EndingNumber, GlideGoal, Mark, Score, Span, Target, continues_glide, find_misfit,
+  find_target, has_whole_glides, max_bars,
 }
 import ./tempo { Tempo }
 
@@ -120,8 +121,8 @@ pub fn delete_bars(edit score: Score, span: Span) {
   score.bars = bars
 }
 
-// The copy has the same meters, tempos, glides and repeats, but no marks or jumps, which name one
-// place.
+// The copy has the same meters, tempos, glides, lengths, fermatas and repeats, but no marks or
+// jumps, which name one place.
 pub fn duplicate_bars(edit score: Score, span: Span) {
   require span.last < score.bars.size and has_room(score, span.count())
   claim never panics
@@ -204,6 +205,23 @@ pub fn set_tempo(edit score: Score, at: Size, tempo: Tempo?) {
   }
 
   score.bars[at].tempo = tempo
+}
+
+// The bar at this position would have been like this, which doesn't fit the meter.
+pub data Misfit { at: Size, bar: Bar, meter: Meter }
+
+// Gives a bar a new meter, length or fermata. A meter holds on, so it has to suit later bars too.
+pub fn reshape_bar(edit score: Score, at: Size, bar: Bar) {
+  require at < score.bars.size
+  require bar.tempo == score.bars[at].tempo and bar.glide == score.bars[at].glide
+
+  var bars = score.bars
+  bars[at] = bar
+  if find_misfit(bars) is some(misfit) {
+    fail Misfit { at: misfit, bar: bars[misfit], meter: meter_at(bars, misfit) }
+  }
+
+  score.bars = bars
 }
 
 pub fn add_glide(edit score: Score, span: Span, goal: GlideGoal) {

@@ -1,6 +1,6 @@
 // Puts into words why a piece or an edit was refused, and what looks like a slip in a piece that
 // wasn't.
-import ./edits { GlideClash }
+import ./edits { GlideClash, Misfit }
 import ./names { bar_text, span_text, span_title }
 import ./performance { Performance, perform }
 import ./pulse { glide_span, pulse_at }
@@ -100,6 +100,17 @@ pub fn explain_clash(bars: [Bar], clash: GlideClash) -> Text {
     :splits(glide) => "That's only part of the rit. or accel. in {span_text(bars, glide)}. Select all of it to duplicate it."
     :holds_tempo(glide, bar) => "A rit. or accel. over {span_text(bars, glide)} can't have a tempo in {bar_text(bars, bar)}. Only its first bar can have one."
   }
+}
+
+// The bar is named as it is in `bars`, which the refused edit has left alone.
+pub fn explain_misfit(bars: [Bar], misfit: Misfit) -> Text {
+  (bar, meter, name) = (misfit.bar, misfit.meter, bar_text(bars, misfit.at))
+  if bar.short is some(short) and short.length() >= meter.sixteenths() {
+    return "That would leave {name} with a length of {meter.length_text(short.length())}, which is no shorter than its meter of {meter.text()}."
+  }
+
+  fermata = bar.fermata else panic("only a length or a fermata can fail to fit")
+  "That would leave the fermata in {name} without its beat, since beat {fermata.beat + 1} wouldn't start in that bar."
 }
 
 // Gathers bars that follow each other on the page.

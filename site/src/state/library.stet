@@ -3,9 +3,9 @@ import json { Json }
 import storage
 import extra/undo
 import widgets/toasts
-import ../rules/edits { GlideClash }
+import ../rules/edits { GlideClash, Misfit, reshape_bar }
 import ../rules/examples
-import ../rules/problems { explain_clash, outcome_of }
+import ../rules/problems { explain_clash, explain_misfit, outcome_of }
 import ../rules/score { Bar, Score }
 
 data Shelf { pieces: List<Score>, open: Size } where open < pieces.size
@@ -41,11 +41,16 @@ pub fn change(make_change: fn(edit Score)) {
   change_shelf(shelf => make_change(edit shelf.pieces[shelf.open]))
 }
 
-// If a glide is in the way, this says why, changes nothing and returns false.
-pub fn try_change(make_change: fn(edit Score) fails GlideClash) -> Bool {
+// If the change is refused, this says why, changes nothing and returns false.
+pub fn try_change(make_change: fn(edit Score) fails GlideClash | Misfit) -> Bool {
   var changed = copy @score
-  make_change(edit changed) catch clash {
-    toasts.show(explain_clash(@bars, clash), kind: :error)
+  make_change(edit changed) catch refusal {
+    reason = match refusal {
+      GlideClash(clash) => explain_clash(@bars, clash)
+      Misfit(misfit) => explain_misfit(@bars, misfit)
+    }
+
+    toasts.show(reason, kind: :error)
     return false
   }
 
@@ -55,6 +60,13 @@ pub fn try_change(make_change: fn(edit Score) fails GlideClash) -> Bool {
 
 pub fn change_bar(at: Size, make_change: fn(edit Bar)) {
   change(score => make_change(edit score.bars[at]))
+}
+
+// This is for a bar's meter, length or fermata, which may not fit.
+pub fn reshape(at: Size, make_change: fn(edit Bar)) {
+  var bar = copy @bars[at]
+  make_change(edit bar)
+  _ = try_change(score => reshape_bar(edit score, at, bar))
 }
 
 fn change_shelf(make_change: fn(edit Shelf)) {

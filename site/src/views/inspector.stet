@@ -9,6 +9,7 @@ import ../state/practice
 import ../state/selection
 import ./bar_buttons { BarButtons }
 import ./glide_field { GlideField }
+import ./length_fields { FermataField, ShortField }
 import ./notation { pass_color }
 import ./pulse_fields { MarkField, MeterField, TempoField }
 import ./sign_fields { EndingField, JumpField, RepeatField, SignsField }
@@ -26,6 +27,8 @@ pub view Inspector(bars: [Bar], span: Span) {
       </div>
       <TempoField bars={bars} at={span.first}/>
       <GlideField bars={bars} span={span}/>
+      <ShortField bars={bars} at={span.first}/>
+      <FermataField bars={bars} at={span.first}/>
       <RepeatField bars={bars} span={span}/>
       <EndingField bars={bars} span={span}/>
       <SignsField bars={bars} span={span}/>

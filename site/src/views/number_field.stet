@@ -3,12 +3,20 @@
 import unicode
 import widgets/toasts
 
-// `on.enter` is given none if the field has been emptied.
-pub view NumberField(name: Str, number: Int?, least: Int, most: Int, on.enter: Int?, ...input) {
+// `on.enter` is given none if the field has been emptied. `reason` is added to a refusal.
+pub view NumberField(
+  name: Str,
+  number: Int?,
+  least: Int,
+  most: Int,
+  reason: Str = "",
+  on.enter: Int?,
+  ...input,
+) {
   fn read_entry(typed: Str) {
     if typed.is_blank() { return on.enter(none) }
     if whole_number(typed) is some(entry) and least <= entry <= most { return on.enter(entry) }
-    toasts.show("{name} takes a whole number from {least} to {most}.", kind: :error)
+    toasts.show("{name} takes a whole number from {least} to {most}. {reason}".trim(), kind: :error)
   }
 
   <input

@@ -46,7 +46,7 @@ pub view MeterField(bars: [Bar], at: Size) {
         kind: :error,
       )
     } else {
-      library.change_bar(at, bar => bar.meter = meter)
+      library.reshape(at, bar => bar.meter = meter)
     }
   }
 

@@ -10,6 +10,9 @@ table Entry | field: Str            | typed: Str | saved: Str {
   meter     | "Meter"               | "3/16"     | `"note":16`
   tempo     | "Tempo"               | "77"       | `"bpm":77`
   glide     | "Rit. or accel. goal" | "66"       | `"starts":66`
+  pickup    | "Pickup length"       | "3/8"      | `"pickup":6`
+  cut       | "Cut length"          | "3/4"      | `"cut":12`
+  fermata   | "Fermata's beat"      | "2"        | `"beat":1`
   times     | "Times played"        | "5"        | `"closes_repeat":5`
   speed     | "Start %"             | "44"       | `"start":44`
 }
@@ -36,6 +39,8 @@ table Limit | field: Str            | least: Int | most: Int {
   tempo     | "Tempo"               | 20         | 400
   glide     | "Rit. or accel. goal" | 20         | 400
   reach     | "Through bar"         | 1          | 2
+  fermata   | "Fermata's beat"      | 1          | 4
+  added     | "Beats added"         | 1          | 8
   times     | "Times played"        | 2          | 16
   start     | "Start %"             | 25         | 200
   step      | "Step %"              | 0          | 50
@@ -45,7 +50,7 @@ table Limit | field: Str            | least: Int | most: Int {
 test "every field for a number takes just its own, and says which when it refuses one" {
   set_time_limit(180s)
   limit = Limit.all[each(0..Limit.all.size)]
-  tab = open_piece("[A] quarter=90 to=60 :|x3, -")
+  tab = open_piece("[A] quarter=90 to=60 hold:2+2 :|x3, -")
   tab.click("Loop A, pass 1")
   expect tab.count(css("input[type=number], input[inputmode]")) == Limit.all.size
   shown = tab.value(limit.field)
