@@ -23,6 +23,13 @@ pub view Coda() {
   </svg>
 }
 
+pub view FermataSign(beat: Int) {
+  <svg class="sign" viewBox="0 0 20 20" role="img" aria-label="Fermata on beat {beat}">
+    <path d="M1.5 17a8.5 10 0 0 1 17 0" stroke-width="2"/>
+    <circle cx="10" cy="15.5" r="2"/>
+  </svg>
+}
+
 pub view Marking(unit: Unit, bpm: Int) {
   <span class="marking">
     <svg class="note" viewBox="0 0 14 20" role="img" aria-label="{unit.label} note">

@@ -64,6 +64,7 @@ i { font: italic 700 0.85rem / 1.1 var(--font-heading) }
 
 .staff {
   grid-row: 4;
+  align-self: end;
   display: flex;
   align-items: center;
   gap: 2px;
@@ -77,7 +78,7 @@ i { font: italic 700 0.85rem / 1.1 var(--font-heading) }
 .culprit { border-radius: 0.3rem; outline: 2px solid; outline-offset: -1px; color: var(--wrong) }
 .bar:last-child .staff { border-right: 4px double }
 .beats { position: relative; display: flex; flex: 1; align-items: center; height: 100%; min-width: 0; contain: size layout }
-.slash { flex-basis: 0; min-width: 0 }
+.slash { position: relative; flex-basis: 0; min-width: 0 }
 
 .slash::before {
   content: "";
@@ -88,6 +89,14 @@ i { font: italic 700 0.85rem / 1.1 var(--font-heading) }
   background: var(--muted-foreground);
   transform: skewX(-28deg);
 }
+
+/* This beat has begun before its pickup does, and so has no click. */
+.slash.begun::before { opacity: 0.35 }
+
+.staff.held { margin-top: 1rem }
+.hold { flex-basis: 0; border-top: 3px dotted var(--muted-foreground) }
+.fermata { position: absolute; bottom: calc(3 * var(--space)); left: calc(50% - 0.55rem); display: flex; align-items: end }
+.fermata small { color: inherit; font-size: 0.7rem; font-weight: 600; line-height: 1.2 }
 
 /* A thick line, a thin one and two dots. */
 .repeat {

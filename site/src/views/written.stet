@@ -7,7 +7,7 @@ import ../state/library
 import ../state/player
 import ../state/practice
 import ../state/selection
-import ./notation { Coda, Marking, Segno, TimeSignature, pass_color }
+import ./notation { Coda, FermataSign, Marking, Segno, TimeSignature, pass_color }
 import ./problems { Doubts }
 import ./scrolling { keep_in_sight }
 import ./typing { finish_typing }
@@ -101,6 +101,11 @@ view WrittenBar(
       if at == 0 or bar.tempo is not none {
         <Marking unit={pulse.tempo.unit} bpm={pulse.tempo.bpm}/>
       }
+      match bar.short {
+        some(:pickup(length)) => <i>"{pulse.meter.length_text(length)} pickup"</i>
+        some(:cut(length)) => <i>"cut to {pulse.meter.length_text(length)}"</i>
+        none => {}
+      }
     </div>
     if bar.glide is some(sign) {
       <div class="glide">
@@ -130,14 +135,14 @@ view WrittenBar(
 }
 
 view Staff(at: Size, bar: Bar, pulse: Pulse) {
-  <div class="staff">
+  <div class="staff" class.held={bar.fermata is not none}>
     if bar.opens_repeat {
       <span class="repeat" role="img" aria-label="Repeat starts"></span>
     }
     if at == 0 or bar.meter is not none { <TimeSignature meter={pulse.meter}/> }
     <div class="beats">
-      for index, notes in pulse.meter.beats key index {
-        <span class="slash" style.flex-grow="{notes}"></span>
+      for index in pulse.first_beat()..=pulse.last_beat() {
+        <Slash pulse={pulse} index={index}/>
       }
       if player.bar?.written == at { <Playhead at={at}/> }
     </div>
@@ -145,6 +150,24 @@ view Staff(at: Size, bar: Bar, pulse: Pulse) {
       <span class="repeat closes" role="img" aria-label="Repeat ends"></span>
     }
   </div>
+}
+
+// A fermata's beats have room after its own, so that the playhead keeps an even pace.
+view Slash(pulse: Pulse, index: Size) {
+  added = pulse.added_after(index)
+
+  <span
+    class="slash"
+    class.begun={pulse.meter.sixteenths_before(index) < pulse.extent.start}
+    style.flex-grow="{pulse.held_in(index)}"
+  >
+    if added > 0 {
+      <span class="fermata"><FermataSign beat={index + 1}/><small>"+{added}"</small></span>
+    }
+  </span>
+  if added > 0 {
+    <span class="hold" style.flex-grow="{added * pulse.meter.sixteenths_in(index)}"></span>
+  }
 }
 
 view Playhead(at: Size) {

@@ -1,5 +1,5 @@
 import test_tabs { css, open_tab }
-import ./gestures { looped }
+import ./gestures { looped, open_piece }
 
 with test_tabs
 
@@ -48,4 +48,14 @@ test "a click selects a bar without looping it, and the keys stretch the selecti
   tab.press("home")
   tab.press("left")
   expect tab.is_visible("Bar 1")
+}
+
+test "a short bar shows its length and just its own beats, and a fermata is over its beat" {
+  tab = open_piece("pickup:3/8, hold:3+2, cut:3/4, pickup:1/4 hold:4+1")
+  expect tab.texts(css(".bar"))
+    == ["= 120 3/8 pickup 4 4 pickup to 1", "+2 1", "cut to 3/4 2", "1/4 pickup +1 3"]
+  expect [1, 2, 3, 4].map(bar => tab.count(css("#bar-{bar} .slash"))) == [2, 4, 3, 1]
+  expect tab.count(css(".begun")) == 1 and tab.count(css("#bar-1 .begun:first-child")) == 1
+  expect tab.name_of(css("#bar-2 .slash:nth-child(3) .sign")) == "Fermata on beat 3"
+  expect tab.name_of(css("#bar-4 .sign")) == "Fermata on beat 4"
 }
