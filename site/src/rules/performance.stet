@@ -129,11 +129,6 @@ pub fn Performance.stretches(self) -> List<Span> {
   stretches
 }
 
-// The played bar that's sounding at a time, or else the nearest.
-pub fn Performance.bar_at(self, time: Int) -> Size {
-  @played.find_last_where(bar => bar.start <= time) else 0
-}
-
 pub fn Performance.length_of(self, span: Span) -> Int {
   @played[span.last].end() - @played[span.first].start
 }

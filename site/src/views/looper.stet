@@ -3,7 +3,7 @@ import ../rules/performance { Performance }
 import ../rules/score { Span }
 import ../state/player
 import ../state/practice
-import ./scale { left_of, width_of }
+import ./scale { Scale }
 import ./typing { finish_typing }
 
 // These are in pixels.
@@ -14,7 +14,7 @@ const handle_reach = 7.0
 // click.
 data Drag { pointer: Int, from_x: F64, anchor: Size, span: Span? = none }
 
-pub view Looper(performance: Performance, children: view()) {
+pub view Looper(performance: Performance, scale: Scale, children: view()) {
   var drag: Drag? = none
 
   task cancel_on_escape {
@@ -33,13 +33,13 @@ pub view Looper(performance: Performance, children: view()) {
   fn press(event: PointerEvent) {
     if event.button != 0 { return }
     if event.touch { finish_typing() }
-    @drag = Drag { pointer: event.id, from_x: event.x, anchor: anchor_for(performance, event) }
+    @drag = Drag { pointer: event.id, from_x: event.x, anchor: anchor_for(scale, event) }
   }
 
   fn stretch(event: PointerEvent) {
     if edit @drag is some(held) and held.pointer == event.id {
       if held.span is none and (event.x - held.from_x).abs() < shortest_drag { return }
-      held.span = Span.between(held.anchor, bar_under(performance, event))
+      held.span = Span.between(held.anchor, bar_under(scale, event))
     }
   }
 
@@ -47,7 +47,7 @@ pub view Looper(performance: Performance, children: view()) {
     if @drag?.pointer != event.id { return }
     match @drag.take()?.span {
       some(span) => player.loop_over(span)
-      none => player.go_to(bar_under(performance, event))
+      none => player.go_to(bar_under(scale, event))
     }
   }
 
@@ -65,11 +65,7 @@ pub view Looper(performance: Performance, children: view()) {
     children()
     shown = if @drag?.span is some(dragged) { some(dragged) } else { practice.passage }
     if shown is some(span) and span.last < performance.played.size {
-      <div
-        class="loop"
-        style.left="{left_of(performance, span)}%"
-        style.width="{width_of(performance, span)}%"
-      >
+      <div class="loop" style.left="{scale.left_of(span)}%" style.width="{scale.width_of(span)}%">
         <span id="loop-end"></span>
       </div>
     }
@@ -100,19 +96,16 @@ fn press_key(performance: Performance, event: KeyEvent) {
   }
 }
 
-fn bar_under(performance: Performance, event: PointerEvent) -> Size {
-  time = event.x / event.width * F64(performance.length())
-  performance.bar_at(time.to_int_clamped(0, performance.length()))
-}
+fn bar_under(scale: Scale, event: PointerEvent) -> Size { scale.bar_at(event.x / event.width) }
 
 // A press on either edge of the loop moves just that edge.
-fn anchor_for(performance: Performance, event: PointerEvent) -> Size {
+fn anchor_for(scale: Scale, event: PointerEvent) -> Size {
   if practice.passage is some(span) {
-    left = left_of(performance, span) / 100.0 * event.width
-    right = left + width_of(performance, span) / 100.0 * event.width
+    left = scale.left_of(span) / 100.0 * event.width
+    right = left + scale.width_of(span) / 100.0 * event.width
     if (event.x - left).abs() <= handle_reach { return span.last }
     if (event.x - right).abs() <= handle_reach { return span.first }
   }
 
-  bar_under(performance, event)
+  bar_under(scale, event)
 }

@@ -1,4 +1,4 @@
-// The played track, which is drawn to scale in time. Ribbons join it to the written bars.
+// The played track, which is laid out by time. Ribbons join it to the written bars.
 import ../rules/cues { cues, passage_from }
 import ../rules/names { name_at }
 import ../rules/performance { Performance }
@@ -7,13 +7,23 @@ import ../rules/tempo { clock_text }
 import ../state/player
 import ./looper { Looper }
 import ./notation { pass_color }
-import ./scale { left_of, percent, width_of }
+import ./scale { Scale, percent, scale_of }
 import ./scrolling { keep_in_sight }
 
-// The track scrolls sideways if its bars would average fewer pixels than this.
-const narrowest_bar = 28
+// At most this many pixels of the window's width are beside the track.
+const margins = 80
 
 pub view PlayedTrack(performance: Performance) {
+  var window_width = Window.size().0
+  live scale = scale_of(performance, @window_width - margins)
+
+  task follow_window {
+    loop {
+      await Window.wait_for(["resize"])
+      @window_width = Window.size().0
+    }
+  }
+
   <section class="panel played" aria-labelledby="played-title">
     <header>
       <h2 id="played-title">"As played"</h2>
@@ -23,22 +33,19 @@ pub view PlayedTrack(performance: Performance) {
       <p class="hint">"Click to play from a bar. Drag, or press a mark, to loop."</p>
     </header>
     <div id="reel">
-      <div
-        class="tape"
-        style.min-width="{max(performance.played.size, performance.bars.size) * narrowest_bar}px"
-      >
-        <Ribbons performance={performance}/>
-        <Looper performance={performance}>
-          <Lane performance={performance}/>
-          <Playhead length={performance.length()}/>
+      <div class="tape" style.min-width="{@scale.least_width}px">
+        <Ribbons performance={performance} scale={@scale}/>
+        <Looper performance={performance} scale={@scale}>
+          <Lane performance={performance} scale={@scale}/>
+          <Playhead scale={@scale}/>
         </Looper>
-        <Marks performance={performance}/>
+        <Marks performance={performance} scale={@scale}/>
       </div>
     </div>
   </section>
 }
 
-view Ribbons(performance: Performance) {
+view Ribbons(performance: Performance, scale: Scale) {
   <div class="ruler" aria-hidden="true">
     for at, bar in performance.bars key at {
       <span class.marked={not bar.mark.is_empty()} class.now={player.bar?.written == at}>
@@ -51,27 +58,27 @@ view Ribbons(performance: Performance) {
     for stretch in performance.stretches() key stretch.first {
       <path
         class="ribbon"
-        d={ribbon_outline(performance, stretch)}
+        d={ribbon_outline(performance, scale, stretch)}
         data-pass={pass_color(performance.played[stretch.first].pass)}
       />
     }
     <path
       class="thread"
-      d={ribbon_outline(performance, Span { first: player.cursor, last: player.cursor })}
+      d={ribbon_outline(performance, scale, Span { first: player.cursor, last: player.cursor })}
     />
   </svg>
 }
 
-fn ribbon_outline(performance: Performance, stretch: Span) -> Text {
+fn ribbon_outline(performance: Performance, scale: Scale, stretch: Span) -> Text {
   written = performance.played[stretch.first].written
   top_left = percent(written, performance.bars.size)
   top_right = percent(written + stretch.count(), performance.bars.size)
-  left = left_of(performance, stretch)
-  right = percent(performance.played[stretch.last].end(), performance.length())
+  left = scale.left_of(stretch)
+  right = scale.right_of(stretch)
   "M{top_left} 0 C{top_left} 55 {left} 45 {left} 100 H{right} C{right} 45 {top_right} 55 {top_right} 0Z"
 }
 
-view Lane(performance: Performance) {
+view Lane(performance: Performance, scale: Scale) {
   <ol id="lane" aria-label="Played bars">
     for at, bar in performance.played key at {
       span = Span { first: at, last: at }
@@ -79,8 +86,8 @@ view Lane(performance: Performance) {
         aria-label={bar.title()}
         data-pass={pass_color(bar.pass)}
         class.leapt-to={bar.arrival != :onward}
-        style.left="{left_of(performance, span)}%"
-        style.width="{width_of(performance, span)}%"
+        style.left="{scale.left_of(span)}%"
+        style.width="{scale.width_of(span)}%"
       >
         if bar.name.is_pickup {
           <small>"pickup"</small>
@@ -94,19 +101,21 @@ view Lane(performance: Performance) {
   </ol>
 }
 
-view Playhead(length: Int) {
-  live time = player.bar.map(bar => F64(bar.start) + player.through_bar * F64(bar.length)) else 0.0
-
+view Playhead(scale: Scale) {
   task stay_in_sight {
     restart on player.cursor
 
     await keep_in_sight("playhead", "reel")
   }
 
-  <span id="playhead" class="playhead" style.left="{100.0 * @time / F64(length)}%"></span>
+  <span
+    id="playhead"
+    class="playhead"
+    style.left="{scale.partway_through(player.cursor, player.through_bar)}%"
+  ></span>
 }
 
-view Marks(performance: Performance) {
+view Marks(performance: Performance, scale: Scale) {
   <div class="cues">
     for cue in cues(performance) key cue.at {
       passage = passage_from(performance, cue.at)
@@ -114,8 +123,8 @@ view Marks(performance: Performance) {
         class="cue plain"
         aria-label="Loop {cue.mark}, pass {cue.pass}"
         on.click={player.loop_over(passage)}
-        style.left="{left_of(performance, passage)}%"
-        style.width="{width_of(performance, passage)}%"
+        style.left="{scale.left_of(passage)}%"
+        style.width="{scale.width_of(passage)}%"
       >
         <b class="mark">{cue.mark}</b>
         <span>{clock_text(cue.time)}</span>

@@ -1,5 +1,5 @@
 import test_tabs { css, open_tab }
-import ./gestures { open_piece, played, select }
+import ./gestures { looped, open_piece, played, select }
 
 with test_tabs
 
@@ -54,4 +54,34 @@ test "a pass has the same color on both tracks and on its ribbon" {
   tab = open_piece("-, |: :|")
   expect tab.texts(css("#lane [data-pass='2']")) == ["2 2nd"]
   expect tab.count(css("#bar-2 [data-pass='2'], .ribbon[data-pass='2']")) == 2
+}
+
+test "on a phone, a pickup and its mark can be read and pressed" {
+  set_time_limit(120s)
+  (mark, length) = each(("Up", "1/4"), ("WWWWWWWWWWWW", "1/16"))
+  tab = open_piece("-, cut:1/16, [{mark}] pickup:{length}, [A]{", -".repeat(30)}")
+  tab.resize(390, 800)
+  pickup = css("#lane [aria-label='Pickup to 3, pass 1']")
+  expect tab.texts(pickup) == ["pickup to 3 1st"] and not tab.overflows_horizontally(pickup)
+  expect tab.bounding_box(pickup).width > 43.9 and tab.bounding_box(played(2, 1)).width > 23.9
+  (own, next) =
+    (tab.bounding_box(css(".cue .mark", text: mark)), tab.bounding_box("Loop A, pass 1"))
+  expect own.x + own.width < next.x and (own.x - tab.bounding_box(pickup).x).abs() < 1.0
+  tab.tap("Loop {mark}, pass 1")
+  expect looped(tab) == "Loop the pickup to 3 (pass 1)"
+  expect (tab.bounding_box(css(".loop")).width - tab.bounding_box(pickup).width).abs() < 1.0
+  tab.tap("Clear the loop")
+  for (bar, name) in [(pickup, "Pickup to 3, pass 1"), (played(3, 1), "Bar 3, pass 1")] {
+    tab.tap(bar)
+    expect tab.texts(css(".readout b")) == [name]
+    expect (tab.bounding_box(css("#playhead")).x - tab.bounding_box(bar).x).abs() < 1.0
+  }
+}
+
+test "where there's room, a pickup and a fermata are to scale" {
+  tab = open_piece("pickup:1/4, -, hold:1+4")
+  whole = tab.bounding_box(played(1, 1)).width
+  expect (4.0 * tab.bounding_box(css("#lane li:first-child")).width - whole).abs() < 1.0
+  expect (tab.bounding_box(played(2, 1)).width - 2.0 * whole).abs() < 1.0
+  expect not tab.overflows_horizontally(css("#reel"))
 }
