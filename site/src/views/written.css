@@ -5,6 +5,7 @@
   --space: 8px;
   display: grid;
   grid-template-columns: repeat(var(--per-line), minmax(0, 1fr));
+  grid-auto-rows: max-content;
   align-content: start;
   flex: 1;
   padding: 0 1rem 0.5rem;

@@ -59,3 +59,8 @@ test "a short bar shows its length and just its own beats, and a fermata is over
   expect tab.name_of(css("#bar-2 .slash:nth-child(3) .sign")) == "Fermata on beat 3"
   expect tab.name_of(css("#bar-4 .sign")) == "Fermata on beat 4"
 }
+
+test "signs that take two lines above a pickup aren't cut off, though the track scrolls" {
+  tab = open_piece("[Minuet] pickup:1/4{", -".repeat(60)}")
+  expect tab.bounding_box(css("#bar-1 .mark")).y >= tab.bounding_box(css("#bar-1")).y
+}
