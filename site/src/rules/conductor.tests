@@ -136,11 +136,15 @@ test "a fermata follows the loop's speed, and isn't in its count-in" {
 test "every downbeat clicks at just the time that the played track and the chart give" {
   performance = perform(each(examples.night_ferry, examples.minuet).bars)
   plan = Plan { ..loop_of(0, performance.played.size - 1), loops: false, count_in: 0 }
-  var downbeats = List<Int>(), next = some(first_beat(performance, plan, 0, 0))
+  var starts = List<Int>()
+  var downbeats = List<Int>()
+  var next = some(first_beat(performance, plan, 0, 0))
   while next is some(beat) {
-    if beat.index == 0 { downbeats.push(beat.start) }
+    if beat.bar == starts.size { starts.push(beat.start) }
+    if beat.clicks and tone_of(beat) == :downbeat { downbeats.push(beat.start) }
     next = next_beat(performance, plan, beat)
   }
 
-  expect downbeats == performance.played.map(bar => bar.start)
+  expect starts == performance.played.map(bar => bar.start)
+  expect downbeats == performance.played.filter(bar => not bar.name.is_pickup).map(bar => bar.start)
 }

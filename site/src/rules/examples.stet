@@ -1,6 +1,6 @@
 // The pieces that the page comes with.
 import ./meter { Meter, common_time }
-import ./score { Bar, Jump, Score }
+import ./score { Bar, Fermata, Jump, Score }
 import ./tempo { Tempo }
 
 const seven_eight = Meter { beats: [2, 2, 3], note: 8 }
@@ -50,15 +50,15 @@ pub const minuet = Score {
     + strain(Bar { mark: "A" }, Bar { has_fine: true })
     + strain(
       Bar { mark: "Trio", tempo: Tempo { bpm: 112 } },
-      Bar { jump: Jump { target: :start, goal: :fine } },
+      Bar { fermata: Fermata { beat: 0, adds: 2 }, jump: Jump { target: :start, goal: :fine } },
     ),
 }
 
-// Eight bars between repeat signs.
+// A pickup and eight bars, between repeat signs. The last is cut to leave room for the next pickup.
 fn strain(first: Bar, last: Bar) -> List<Bar> {
-  var bars = List.filled(8, Bar {})
-  bars[0] = Bar { ..first, opens_repeat: true }
-  bars[7] = Bar { ..last, closes_repeat: 2 }
+  var bars = List.filled(9, Bar {})
+  bars[0] = Bar { ..first, short: :pickup(4), opens_repeat: true }
+  bars[8] = Bar { ..last, short: :cut(8), closes_repeat: 2 }
   bars
 }
 

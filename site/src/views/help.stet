@@ -58,6 +58,21 @@ pub view Help(on.close) {
         </ul>
       </section>
       <section>
+        <h2>"Pickups and fermatas"</h2>
+        <ul>
+          <li>
+            "A pickup holds only the end of its meter, and a cut bar only the start. Type its length, such as 1/4 or 3/8, beside “Short bar”."
+          </li>
+          <li>
+            "A pickup is named for the next bar, as in “pickup to 9”. It's numbered only if it's last, or another pickup follows."
+          </li>
+          <li>
+            "A count-in goes on through a pickup's missing start. That's counted between laps too, unless the loop ends on a cut bar of just that length."
+          </li>
+          <li>
+            "For a fermata, give its beat, and how many more it adds. They're silent, but the last clicks to bring the band back."
+          </li>
+        </ul>
         <h2>"Keys"</h2>
         <shortcuts.Sheet commands={commands}/>
         <p>"In the written track, ← and → select a bar, and Shift stretches the selection."</p>

@@ -1,7 +1,7 @@
 import test_tabs { css, open_tab }
 import ../state/listener { FakeSpeaker }
 import ../state/speaker { Speaker }
-import ./gestures { looped, open_piece, order, select }
+import ./gestures { looped, open_piece, order, pick, select }
 
 with test_tabs, Speaker = FakeSpeaker {}
 
@@ -48,4 +48,15 @@ test "the help explains a rit., and a repeat under a last ending" {
   tab.click("Help")
   expect tab.has_text(css("dialog"), "select its bars and type its goal")
   expect tab.has_text(css("dialog"), "A repeat may start on any bar of a last ending")
+}
+
+test "the help explains pickups, cut bars and fermatas, and an example has them" {
+  tab = open_tab("/")
+  pick(tab, "Minuet and Trio")
+  expect tab.is_visible("pickup to 9")
+    and tab.texts(css("#bar-27")) == ["cut to 2/4 +2 24 D.C. al Fine"]
+  tab.click("Help")
+  for words in ["a cut bar only the start", "“pickup to 9”", "For a fermata, give its beat"] {
+    expect tab.has_text(css("dialog"), words)
+  }
 }

@@ -15,8 +15,8 @@ test "each piece keeps its own bars, and opens at its start" {
   enter(tab, "Title", "Blues")
   pick(tab, "Minuet and Trio")
 
-  // That's 48 bars of three beats at 132, and 16 at 112.
-  expect tab.is_visible("64 bars, 1:31.2")
+  // That's 48 bars of three beats at 132, and 16 at 112, where a fermata twice adds two beats.
+  expect tab.is_visible("64 bars, 1:33.3")
   tab.reload()
   tab.click("Pieces")
   expect tab.texts(role(:menuitemradio)) == ["Night Ferry", "Minuet and Trio", "Blues"]
