@@ -65,14 +65,20 @@ const old_night_ferry = [
   `{"starts_glide":true},{"tempo":{"bpm":80,"unit":"quarter"}}]}`,
 ].join("")
 
+// This is from after that, but before pickups and fermatas.
+const later_night_ferry = old_night_ferry
+  .replace(`{"title"`, `{"stet_version":2,"title"`)
+  .replace(`"starts_glide":true`, `"glide":{"starts":80}`)
+
 test "an old piece opens with its rit. and its chart, from storage or from a file" {
   tab = open_blank_tab()
+  saved = each(old_night_ferry, later_night_ferry)
   if each(true, false) {
-    tab.store(:local, "pieces", `{"open": 0, "pieces": [` + old_night_ferry + "]}")
+    tab.store(:local, "pieces", `{"open": 0, "pieces": [` + saved + "]}")
     tab.visit("/")
   } else {
     tab.visit("/")
-    tab.add_file("old.json", "application/json", old_night_ferry)
+    tab.add_file("old.json", "application/json", saved)
     tab.type(css("input[type=file]"), "old.json")
   }
 
@@ -81,6 +87,7 @@ test "an old piece opens with its rit. and its chart, from storage or from a fil
   enter(tab, "Title", "Night Ferry")
   tab.reload()
   expect tab.texts(css("#bar-22, #bar-23, #bar-24")) == ["22", "rit. to 80 23", "= 80 24"]
+  expect tab.texts(css(".bar-number")) == List.filled_by(24, at => "{at + 1}")
   fresh = open_tab("/", browser: "drummer")
   tab.click("Chart")
   fresh.click("Chart")
