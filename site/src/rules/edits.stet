@@ -333,10 +333,13 @@ pub fn has_ending(bars: [Bar], span: Span, number: EndingNumber) -> Bool {
 // Puts all of the bars under this ending, or takes them out if they're all under it already.
 pub fn toggle_ending(edit score: Score, span: Span, number: EndingNumber) {
   is_adding = not has_ending(score.bars, span, number)
+  var bars = score.bars
   for at in span.first..=span.last {
-    edit ending = score.bars[at].ending
+    edit ending = bars[at].ending
     ending.retain(other => other != number)
     if is_adding { ending.push(number) }
     ending.sort()
   }
+
+  score.bars = bars
 }
