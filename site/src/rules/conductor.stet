@@ -1,7 +1,9 @@
 // Gives the beats to click, one after another: a count-in, a passage, and then perhaps the same
 // again a little faster.
 import ./performance { Performance }
-import ./pulse { Pulse, meter_at, pulse_at, tempo_at }
+import ./pulse {
+  Pulse, ends_at_its_last_note, meter_at, pulse_at, starts_at_its_first_note, tempo_at,
+}
 import ./ramp { Ramp }
 import ./score { AddedBeats, Extent, Span }
 import ./tempo { Speed, at_speed, duration }
@@ -71,12 +73,22 @@ spec fn phase_ends_at(pulse: Pulse, beat: Beat) -> Int {
   }
 }
 
+// The beat is one that its bar really has, or that's counted before the passage's first bar.
+spec fn has_its_place(performance: Performance, plan: Plan, beat: Beat) -> Bool {
+  if not (plan.span.first <= beat.bar <= plan.span.last < performance.played.size) { return false }
+  if beat.is_count_in() and beat.bar != plan.span.first { return false }
+
+  pulse = performance.played[beat.bar].pulse
+  beat.index < pulse.meter.beats.size
+    and starts_at(pulse, beat) < ends_at(pulse, beat)
+    and beat.added() <= pulse.added_after(beat.index)
+}
+
 // Every beat that's given out has the meter and tempo that are written for its bar, at its lap's
 // speed. For a count-in, that bar is the first of the passage. Only a written rit. or accel. moves
 // the tempo, and then a count-in holds the one that has been reached at the bar's first beat.
 spec fn is_in_time(performance: Performance, plan: Plan, beat: Beat) -> Bool {
-  if not (plan.span.first <= beat.bar <= plan.span.last < performance.played.size) { return false }
-  if beat.is_count_in() and beat.bar != plan.span.first { return false }
+  if not has_its_place(performance, plan, beat) { return false }
 
   bar = performance.played[beat.bar]
   meter = meter_at(performance.bars, bar.written)
@@ -86,9 +98,7 @@ spec fn is_in_time(performance: Performance, plan: Plan, beat: Beat) -> Bool {
 
   own = ends_at(pulse, beat) - starts_at(pulse, beat)
   sixteenths = if beat.added() > 0 { meter.sixteenths_in(beat.index) } else { own }
-  own > 0
-    and beat.added() <= pulse.added_after(beat.index)
-    and (performance.bars[bar.written].glide is not none or beat.bpm == tempo.bpm)
+  (performance.bars[bar.written].glide is not none or beat.bpm == tempo.bpm)
     and beat.bpm == pulse.bpm(if beat.is_count_in() { pulse.first_beat() } else { beat.index })
     and beat.speed == plan.ramp.speed(beat.lap)
     and beat.bpm > 0
@@ -231,8 +241,12 @@ fn opening(performance: Performance, plan: Plan, beat: Beat) -> Beat {
 
 // A count-in is steady even if it leads into a rit., so it takes the tempo of the first beat.
 fn timed(performance: Performance, plan: Plan, beat: Beat) -> Beat {
+  claim if has_its_place(performance, plan, beat) { is_in_time(performance, plan, result) }
+  claim (result.lap, result.phase, result.bar, result.index, result.start)
+    == (beat.lap, beat.phase, beat.bar, beat.index, beat.start)
+
   pulse = performance.played[beat.bar].pulse
-  bpm = pulse.bpm(if beat.is_count_in() { 0 } else { beat.index })
+  bpm = pulse.bpm(if beat.is_count_in() { pulse.first_beat() } else { beat.index })
   speed = plan.ramp.speed(beat.lap)
   var sixteenths = pulse.meter.sixteenths_in(beat.index), clicks = true
   if beat.phase is :added(number) {
@@ -248,21 +262,44 @@ fn timed(performance: Performance, plan: Plan, beat: Beat) -> Beat {
   Beat { ..beat, bpm, speed, length, clicks }
 }
 
+// The band never trips on the way in. From one counted beat to whatever follows it, the tempo holds
+// and the meter goes straight on, and the music starts with its bar's first note.
+pub proof fn brings_the_band_in(performance: Performance, plan: Plan, beat: Beat) {
+  require is_in_time(performance, plan, beat) and beat.is_count_in()
+
+  spec pulse = performance.played[plan.span.first].pulse
+  claim if next_beat(performance, plan, beat) returns following {
+    following is some(next)
+      and next.bar == plan.span.first
+      and next.start == beat.end()
+      and (next.bpm, next.speed) == (beat.bpm, beat.speed)
+      and next.index < pulse.meter.beats.size
+      and (starts_at(pulse, next) == ends_at(pulse, beat)
+        or starts_at(pulse, next) == 0 and ends_at(pulse, beat) == pulse.meter.sixteenths())
+      and (next.is_count_in()
+        or next.phase == :music and starts_at(pulse, next) == pulse.extent.start)
+  }
+}
+
+// How far into its bar a beat starts, or else one of those that its fermata adds.
+spec fn time_into_bar(pulse: Pulse, index: Size, added: Int) -> Int {
+  require index < pulse.meter.beats.size
+
+  if added == 0 { return pulse.time_before(index) }
+  pulse.time_before(index)
+    + duration(pulse.held_in(index), pulse.bpm(index), pulse.tempo.unit)
+    + (added - 1) * duration(pulse.meter.sixteenths_in(index), pulse.bpm(index), pulse.tempo.unit)
+}
+
 // The beat falls where the chart says, on a clock that read `origin` at the top of the piece.
 spec fn agrees_with_chart(performance: Performance, beat: Beat, origin: Int) -> Bool {
   bar = performance.played.get(beat.bar) else return false
-  if beat.index >= bar.pulse.meter.beats.size { return false }
-  if beat.added() == 0 {
-    return beat.start - origin == bar.start + bar.pulse.time_before(beat.index)
-  }
-
-  // This added beat and those after it fill the time up to the next written one.
-  left = bar.pulse.added_after(beat.index) - beat.added() + 1
-  beat.start + left * beat.length - origin == bar.start + bar.pulse.time_before(beat.index + 1)
+  beat.index < bar.pulse.meter.beats.size
+    and beat.start - origin == bar.start + time_into_bar(bar.pulse, beat.index, beat.added())
 }
 
 // At full speed, the clicks never drift from the chart: if one beat of a lap agrees with it, so
-// does the next. So every downbeat comes just at its bar's `start`, which is the time of its mark.
+// does the next. So every bar begins just at its `start`, which is the time of its mark.
 pub proof fn keeps_to_the_chart(performance: Performance, plan: Plan, beat: Beat, origin: Int) {
   require is_in_time(performance, plan, beat) and not beat.is_count_in() and beat.speed == 100
   require agrees_with_chart(performance, beat, origin)
@@ -274,8 +311,35 @@ pub proof fn keeps_to_the_chart(performance: Performance, plan: Plan, beat: Beat
   }
 
   bar = performance.played[beat.bar]
-  prove bar.length == bar.pulse.time_before(bar.pulse.meter.beats.size)
+  (pulse, index) = (bar.pulse, beat.index)
+  prove pulse == pulse_at(performance.bars, bar.written)
+  prove beat.bpm == pulse.bpm(index)
+  prove pulse.held_in(index) == ends_at(pulse, beat) - starts_at(pulse, beat)
+  prove beat.length
+    == time_into_bar(pulse, index, beat.added() + 1) - time_into_bar(pulse, index, beat.added())
+  prove time_into_bar(pulse, index, pulse.added_after(index) + 1) == pulse.time_before(index + 1)
+  prove bar.length == pulse.time_before(pulse.meter.beats.size)
+  if is_last_in_bar(pulse, beat) {
+    ends_at_its_last_note(pulse, index + 1, pulse.meter.beats.size)
+  }
+
   if beat.bar < plan.span.last {
-    prove performance.played[beat.bar + 1].start == bar.start + bar.length
+    later = performance.played[beat.bar + 1]
+    prove later.start == bar.start + bar.length
+    starts_at_its_first_note(later.pulse, later.pulse.first_beat())
+  }
+
+  if next_beat(performance, plan, beat) is some(next) and next.lap == beat.lap {
+    if beat.added() < pulse.added_after(index) {
+      prove next.bar == beat.bar and next.index == index and next.added() == beat.added() + 1
+      prove agrees_with_chart(performance, next, origin)
+    } else if not is_last_in_bar(pulse, beat) {
+      prove next.bar == beat.bar and next.index == index + 1 and next.added() == 0
+      prove agrees_with_chart(performance, next, origin)
+    } else {
+      prove next.bar == beat.bar + 1 and next.added() == 0
+      prove next.start - origin == performance.played[next.bar].start
+      prove agrees_with_chart(performance, next, origin)
+    }
   }
 }

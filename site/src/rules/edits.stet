@@ -1,8 +1,8 @@
 // Changes to a score that touch more than one bar.
 import ./meter { Meter }
 import ./pulse {
-  carries_on, glide_span, has_same_marking, keeps_its_tempo, meter_at, moves_along, pulse_at,
-  tempo_at,
+  carries_on, glide_span, has_same_marking, has_same_shape, keeps_its_tempo, meter_at, moves_along,
+  pulse_at, tempo_at,
 }
 import ./score {
   Bar, EndingNumber, GlideGoal, Mark, Score, Span, Target, continues_glide, find_misfit,
@@ -12,9 +12,11 @@ import ./tempo { Tempo }
 
 part proofs/edits
 
-// A bar has the meter and tempo that it had, and is under a glide just if it was.
+// A bar has the meter, tempo, length and fermata that it had, and is under a glide just if it was.
 spec fn keeps_its_pulse(bars: [Bar], at: Int, was: [Bar], from: Int) -> Bool {
-  has_same_marking(bars, at, was, from) and (was[from].glide is none) == (bars[at].glide is none)
+  has_same_marking(bars, at, was, from)
+    and has_same_shape(bars[at], was[from])
+    and (was[from].glide is none) == (bars[at].glide is none)
 }
 
 // Each of a bar's beats is as long as it was, since a pulse is all that they depend on.
@@ -41,6 +43,8 @@ pub fn insert_bars(edit score: Score, at: Size, count: Size) {
   claim every i in 0..at { keeps_its_pulse(score.bars, i, old score.bars, i) }
   claim every i in at..at + count {
     has_same_marking(score.bars, i, old score.bars, max(at - 1, 0))
+      and score.bars[i].short is none
+      and score.bars[i].fermata is none
   }
 
   claim every i in at + count..score.bars.size {
@@ -172,7 +176,7 @@ fn restate_pulse(edit bars: List<Bar>, at: Size, original: [Bar], from: Size) {
   require at < bars.size and from < original.size
   claim has_same_marking(bars, at, original, from)
   claim bars.size == old bars.size and every i, bar in bars { i == at or bar == (old bars)[i] }
-  claim bars[at].glide == (old bars)[at].glide
+  claim bars[at].glide == (old bars)[at].glide and has_same_shape(bars[at], (old bars)[at])
   claim bars[at].tempo is not none or (old bars)[at].tempo is none
   claim if tempo_at(old bars, at) == tempo_at(original, from) {
     bars[at].tempo == (old bars)[at].tempo
@@ -215,13 +219,31 @@ pub fn reshape_bar(edit score: Score, at: Size, bar: Bar) {
   require at < score.bars.size
   require bar.tempo == score.bars[at].tempo and bar.glide == score.bars[at].glide
 
-  var bars = score.bars
-  bars[at] = bar
+  // It's refused just if some bar wouldn't fit, and the one that's named is such a bar.
+  spec wanted = with_bar(old score.bars, at, bar)
+  claim succeeds == every i, it in wanted { it.fits(meter_at(wanted, i)) }
+  claim if fails { identical(score, old score) } else { score.bars == wanted }
+  claim if fails Misfit { at: named, .. } {
+    named < wanted.size and not wanted[named].fits(meter_at(wanted, named))
+  }
+
+  bars = with_bar(score.bars, at, bar)
   if find_misfit(bars) is some(misfit) {
     fail Misfit { at: misfit, bar: bars[misfit], meter: meter_at(bars, misfit) }
   }
 
   score.bars = bars
+}
+
+fn with_bar(bars: [Bar], at: Size, bar: Bar) -> List<Bar> {
+  require at < bars.size
+  claim result.size == bars.size and every i, it in result {
+    it == (if i == at { bar } else { bars[i] })
+  }
+
+  var changed = bars.list()
+  changed[at] = bar
+  changed
 }
 
 pub fn add_glide(edit score: Score, span: Span, goal: GlideGoal) {

@@ -62,6 +62,7 @@ pub fn Meter.sixteenths(self) -> Int { @sixteenths_before(@beats.size) }
 // The beat that this sixteenth note of the bar is in.
 pub fn Meter.beat_at(self, sixteenth: Int) -> Size {
   require 0 <= sixteenth < @sixteenths()
+  claim never panics
   claim result < @beats.size
   claim @sixteenths_before(result) <= sixteenth < @sixteenths_before(result + 1)
 

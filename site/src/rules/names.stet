@@ -10,11 +10,25 @@ pub fn is_numbered(bars: [Bar], at: Size) -> Bool {
   not bars[at].is_pickup() or at + 1 == bars.size or bars[at + 1].is_pickup()
 }
 
+spec fn numbered(bars: [Bar], end: Size) -> Int {
+  require end <= bars.size
+  claim 0 <= result <= end
+
+  if end == 0 {
+    0
+  } else {
+    numbered(bars, end - 1) + (if is_numbered(bars, end - 1) { 1 } else { 0 })
+  }
+}
+
 pub fn numbered_before(bars: [Bar], end: Size) -> Int {
   require end <= bars.size
+  claim result == numbered(bars, end)
 
   var count = 0
   for at in 0..end {
+    invariant count == numbered(bars, at)
+
     if is_numbered(bars, at) { count += 1 }
   }
 
@@ -25,6 +39,35 @@ pub fn name_at(bars: [Bar], at: Size) -> BarName {
   require at < bars.size
 
   BarName { number: numbered_before(bars, at) + 1, is_pickup: not is_numbered(bars, at) }
+}
+
+// The numbers run up from 1 without a gap, and a pickup that has none leads to the bar that it
+// names.
+pub proof fn follows_the_parts(bars: [Bar], at: Size, next: Size) {
+  require next == at + 1 and next < bars.size
+  claim name_at(bars, 0).number == 1 and not name_at(bars, bars.size - 1).is_pickup
+  claim if bars[at].short is some(:pickup(_)) and bars[next].short is not some(:pickup(_)) {
+    name_at(bars, at).is_pickup
+      and name_at(bars, next) == BarName { number: name_at(bars, at).number, is_pickup: false }
+  } else {
+    not name_at(bars, at).is_pickup and name_at(bars, next).number == name_at(bars, at).number + 1
+  }
+}
+
+pub proof fn no_two_share_a_name(bars: [Bar], at: Size, later: Size) {
+  require at < later < bars.size
+  claim name_at(bars, at) != name_at(bars, later)
+  claim name_at(bars, at).label() != name_at(bars, later).label()
+
+  numbers_rise(bars, at + 1, later)
+  if at + 1 < later { numbers_rise(bars, at + 2, later) }
+}
+
+proof fn numbers_rise(bars: [Bar], at: Size, later: Size) {
+  require at <= later <= bars.size
+  claim numbered(bars, at) <= numbered(bars, later)
+
+  if at < later { numbers_rise(bars, at, later - 1) }
 }
 
 // These are for a column of bars, a sentence and a heading.

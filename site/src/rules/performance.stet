@@ -38,8 +38,12 @@ pub type Performance { pub readonly bars: List<Bar>, pub readonly played: List<P
   claim every bar in @played { bar.pulse.meter == meter_at(@bars, bar.written) }
   claim every bar in @played { bar.pulse.tempo == tempo_at(@bars, bar.written) }
   claim every bar in @played { bar.pulse == pulse_at(@bars, bar.written) }
+  claim every bar in @played { bar.name == name_at(@bars, bar.written) }
   // Each bar lasts as long as its beats do, and starts just as the one before it ends.
   claim every bar in @played { bar.length == bar.pulse.bar_length() }
+  claim every bar in @played {
+    bar.length == bar.pulse.time_before(bar.pulse.meter.beats.size)
+  }
   claim @played[0].start == 0
   claim every i in 1..@played.size { @played[i].start == @played[i - 1].end() }
 

@@ -67,6 +67,10 @@ fn extent_at(bars: [Bar], at: Size) -> Extent {
   bars[at].extent(meter_at(bars, at).sixteenths())
 }
 
+pub spec fn has_same_shape(one: Bar, other: Bar) -> Bool {
+  one.short == other.short and one.fermata == other.fermata
+}
+
 // These bars are the whole of one glide.
 pub spec fn glides_over(bars: [Bar], first: Size, last: Size) -> Bool {
   first <= last < bars.size
@@ -166,7 +170,16 @@ pub fn pulse_at(bars: [Bar], at: Size) -> Pulse {
 }
 
 // Beats keep their places in the meter, so a short bar may have just part of its first or its last.
-pub fn Pulse.first_beat(self) -> Size { @meter.beat_at(@extent.start) }
+pub fn Pulse.first_beat(self) -> Size {
+  claim never panics
+  claim result < @meter.beats.size and @held_before(result) == 0 and @held_in(result) > 0
+
+  // So the tempo of beat 0, which the chart shows, is the one that the bar opens at.
+  claim @bpm(result) == @bpm(0)
+
+  @meter.beat_at(@extent.start)
+}
+
 pub fn Pulse.last_beat(self) -> Size { @meter.beat_at(@extent.end - 1) }
 
 // How many of the sixteenth notes that the bar holds come before this beat.
@@ -274,21 +287,18 @@ pub fn Pulse.bar_length(self) -> Int {
   // A steady bar lasts as long as its notes and its fermata do, less under a microsecond of
   // rounding for each beat.
   spec in_a_minute = @tempo.bpm * @tempo.unit.sixteenths
+  spec added = @fermata?.adds else 0
+  spec notes = @extent.length() + added * @meter.sixteenths_in(@fermata?.beat else 0)
   claim if @glide is none {
-    0
-      <= 60_000_000 * @spent_before(@meter.beats.size) - result * in_a_minute
-      <= (@meter.beats.size + (@fermata?.adds else 0)) * in_a_minute
+    0 <= 60_000_000 * notes - result * in_a_minute <= (@meter.beats.size + added) * in_a_minute
   }
 
   claim result > 0
 
+  proof if @glide is none { rounds_down(self, @meter.beats.size) }
   var length = 0
   for beat in 0..@meter.beats.size {
     invariant length == @time_before(beat) and length >= @held_before(beat)
-    invariant if @glide is none {
-      added = if @fermata is some(fermata) and fermata.beat < beat { Int(fermata.adds) } else { 0 }
-      0 <= 60_000_000 * @spent_before(beat) - length * in_a_minute <= (beat + added) * in_a_minute
-    }
 
     length += @beat_length(beat)
   }

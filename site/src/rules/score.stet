@@ -98,6 +98,12 @@ pub fn Extent.length(self) -> Int { @end - @start }
 
 // `whole` is the length of the bar's meter.
 pub fn Bar.extent(self, whole: Int) -> Extent {
+  claim if @short is none { result.start == 0 and result.end == whole }
+  claim if @short is some(short) and short.length() < whole {
+    result.length() == short.length()
+      and (if @is_pickup() { result.end == whole } else { result.start == 0 })
+  }
+
   match @short {
     some(:pickup(length)) if length < whole => Extent { start: whole - length, end: whole }
     some(:cut(length)) if length < whole => Extent { start: 0, end: length }

@@ -106,12 +106,15 @@ proof fn others_keep_their_beats(bars: [Bar], was: [Bar], end: Size, moved: Size
   require has_whole_glides(was) and end <= was.size and end <= bars.size and moved <= was.size
   require bars.size == was.size + shift and bars.size <= max_bars and was.size <= max_bars
   require every i in 0..end {
-    has_same_marking(bars, i, was, i) and bars[i].glide == was[i].glide
+    has_same_marking(bars, i, was, i)
+      and has_same_shape(bars[i], was[i])
+      and bars[i].glide == was[i].glide
   }
 
   require continues_glide(was, end) or not continues_glide(bars, end)
   require every i in moved..was.size {
     has_same_marking(bars, i + shift, was, i)
+      and has_same_shape(bars[i + shift], was[i])
       and (bars[i + shift].glide == was[i].glide or i == moved and continues_glide(was, i))
   }
 

@@ -45,20 +45,27 @@ proof fn gets_nearer(pulse: Pulse, beat: Size, later: Pulse, later_beat: Size) {
 
 proof fn notes_move_along(bars: [Bar], was: [Bar], shift: Int, first: Size, end: Size) {
   require first <= end <= was.size and 0 <= first + shift and end + shift <= bars.size
-  require every i in first..end { has_same_marking(bars, i + shift, was, i) }
+  require every i in first..end {
+    has_same_marking(bars, i + shift, was, i) and has_same_shape(bars[i + shift], was[i])
+  }
+
   claim sixteenths_before(bars, end + shift) - sixteenths_before(bars, first + shift)
     == sixteenths_before(was, end) - sixteenths_before(was, first)
 
   if first < end { notes_move_along(bars, was, shift, first, end - 1) }
 }
 
-// A bar keeps its pulse if it keeps its marking, and any glide that it's under has moved whole.
+// A bar keeps its pulse if it keeps its marking and shape, and any glide that it's under has moved
+// whole.
 pub proof fn moves_along(bars: [Bar], was: [Bar], shift: Int, from: Size) {
   require bars.size <= max_bars and was.size <= max_bars
   require has_same_marking(bars, from + shift, was, from)
+  require has_same_shape(bars[from + shift], was[from])
   require if glide_span(was, from) is some(span) {
     (every i in span.first..=span.last {
-      has_same_marking(bars, i + shift, was, i) and bars[i + shift].glide == was[i].glide
+      has_same_marking(bars, i + shift, was, i)
+        and has_same_shape(bars[i + shift], was[i])
+        and bars[i + shift].glide == was[i].glide
     }) and not continues_glide(bars, span.last + shift + 1)
   } else {
     bars[from + shift].glide is none
@@ -70,5 +77,49 @@ pub proof fn moves_along(bars: [Bar], was: [Bar], shift: Int, from: Size) {
     prove glides_over(bars, span.first + shift, span.last + shift)
     notes_move_along(bars, was, shift, span.first, from)
     notes_move_along(bars, was, shift, span.first, span.last + 1)
+  }
+}
+
+proof fn rounds_down(pulse: Pulse, beat: Size) {
+  require pulse.glide is none and beat <= pulse.meter.beats.size
+
+  spec in_a_minute = pulse.tempo.bpm * pulse.tempo.unit.sixteenths
+  spec added = if pulse.fermata is some(it) and it.beat < beat { Int(it.adds) } else { 0 }
+  claim 0
+    <= 60_000_000 * pulse.spent_before(beat) - pulse.time_before(beat) * in_a_minute
+    <= (beat + added) * in_a_minute
+
+  if beat > 0 {
+    rounds_down(pulse, beat - 1)
+    (own, whole, adds) =
+      (pulse.held_in(beat - 1), pulse.meter.sixteenths_in(beat - 1), pulse.added_after(beat - 1))
+    own_time = duration(own, pulse.tempo.bpm, pulse.tempo.unit)
+    whole_time = duration(whole, pulse.tempo.bpm, pulse.tempo.unit)
+    prove own >= 0 and whole >= 0 and adds >= 0
+    prove pulse.spent_before(beat) == pulse.spent_before(beat - 1) + own + adds * whole
+    prove pulse.time_before(beat) == pulse.time_before(beat - 1) + own_time + adds * whole_time
+    prove 0 <= 60_000_000 * own - own_time * in_a_minute <= in_a_minute
+    prove 0 <= 60_000_000 * whole - whole_time * in_a_minute <= in_a_minute
+    prove 0 <= adds * (60_000_000 * whole - whole_time * in_a_minute) <= adds * in_a_minute
+  }
+}
+
+// The beats that a short bar lacks take no time.
+pub proof fn starts_at_its_first_note(pulse: Pulse, beat: Size) {
+  require beat <= pulse.meter.beats.size
+    and pulse.meter.sixteenths_before(beat) <= pulse.extent.start
+  claim pulse.time_before(beat) == 0
+
+  if beat > 0 { starts_at_its_first_note(pulse, beat - 1) }
+}
+
+pub proof fn ends_at_its_last_note(pulse: Pulse, beat: Size, later: Size) {
+  require beat <= later <= pulse.meter.beats.size
+    and pulse.meter.sixteenths_before(beat) >= pulse.extent.end
+  claim pulse.time_before(later) == pulse.time_before(beat)
+
+  if beat < later {
+    beats_add_up(pulse.meter, beat, later - 1)
+    ends_at_its_last_note(pulse, beat, later - 1)
   }
 }
