@@ -27,8 +27,6 @@ pub fn numbered_before(bars: [Bar], end: Size) -> Int {
 
   var count = 0
   for at in 0..end {
-    invariant count == numbered(bars, at)
-
     if is_numbered(bars, at) { count += 1 }
   }
 
@@ -58,16 +56,6 @@ pub proof fn no_two_share_a_name(bars: [Bar], at: Size, later: Size) {
   require at < later < bars.size
   claim name_at(bars, at) != name_at(bars, later)
   claim name_at(bars, at).label() != name_at(bars, later).label()
-
-  numbers_rise(bars, at + 1, later)
-  if at + 1 < later { numbers_rise(bars, at + 2, later) }
-}
-
-proof fn numbers_rise(bars: [Bar], at: Size, later: Size) {
-  require at <= later <= bars.size
-  claim numbered(bars, at) <= numbered(bars, later)
-
-  if at < later { numbers_rise(bars, at, later - 1) }
 }
 
 // These are for a column of bars, a sentence and a heading.

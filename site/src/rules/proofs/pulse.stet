@@ -80,6 +80,7 @@ pub proof fn moves_along(bars: [Bar], was: [Bar], shift: Int, from: Size) {
   }
 }
 
+// Each beat of a steady bar loses less than a microsecond.
 proof fn rounds_down(pulse: Pulse, beat: Size) {
   require pulse.glide is none and beat <= pulse.meter.beats.size
 
@@ -95,10 +96,11 @@ proof fn rounds_down(pulse: Pulse, beat: Size) {
       (pulse.held_in(beat - 1), pulse.meter.sixteenths_in(beat - 1), pulse.added_after(beat - 1))
     own_time = duration(own, pulse.tempo.bpm, pulse.tempo.unit)
     whole_time = duration(whole, pulse.tempo.bpm, pulse.tempo.unit)
-    prove own >= 0 and whole >= 0 and adds >= 0
     prove pulse.spent_before(beat) == pulse.spent_before(beat - 1) + own + adds * whole
     prove pulse.time_before(beat) == pulse.time_before(beat - 1) + own_time + adds * whole_time
     prove 0 <= 60_000_000 * own - own_time * in_a_minute <= in_a_minute
+
+    // Each added beat is rounded down by itself.
     prove 0 <= 60_000_000 * whole - whole_time * in_a_minute <= in_a_minute
     prove 0 <= adds * (60_000_000 * whole - whole_time * in_a_minute) <= adds * in_a_minute
   }
