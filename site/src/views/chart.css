@@ -7,6 +7,7 @@ p { margin: 0.3rem 0 0.8rem }
 /* Each column is only as wide as its cells, so that they all fit on a sheet of paper. */
 .chart :global(table) { width: 100%; min-width: 0 !important; table-layout: auto }
 
+.bar-name { white-space: normal }
 .total { margin: 0.8rem 0 0; font-weight: 700 }
 
 @media screen and (width < 30rem) { .chart :global(tr > :nth-child(n + 6)) { display: none } }

@@ -89,7 +89,7 @@ view Cell(performance: Performance, cue: Cue, field: Str) {
   match field {
     "mark" => <b class="mark">{cue.mark}</b>
     "time" => <b>{clock_text(cue.time)}</b>
-    "bar" => "{bar.name.label()}"
+    "bar" => <span class="bar-name">{bar.name.label()}</span>
     "pass" => "{cue.pass}"
     "meter" => "{pulse.meter.text()}"
     "tempo" => <Marking unit={pulse.tempo.unit} bpm={pulse.bpm(0)}/>

@@ -91,3 +91,12 @@ test "a chart runs from a pickup, and leaves it out of its numbers and totals" {
     == ["Up 0:00.0 pickup to 1 1 4/4 = 120 pickup", "A 0:00.5 1 1 4/4 = 120 4 bars"]
   expect tab.is_visible("Ends at 0:08.0, after 4 bars.")
 }
+
+test "a pickup's name doesn't push the meter off a phone's chart" {
+  tab = open_piece("[Upbeat] pickup:1/4, [A]")
+  tab.resize(390, 800)
+  tab.click("Chart")
+  (meter, chart) =
+    (tab.bounding_box(css("dialog th", text: "Meter")), tab.bounding_box(css(".chart")))
+  expect meter.x + meter.width < chart.x + chart.width + 1.0
+}

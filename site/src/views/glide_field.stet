@@ -72,6 +72,7 @@ view LastBarField(bars: [Bar], reach: Span, on.enter: Size) {
   if @last.is_pickup { "through the" } else { "through bar" }
   <input
     aria-label="Through bar"
+    class.named={@last.is_pickup}
     inputmode={if @pickup is none { "numeric" } else { "text" }}
     value={@last.label()}
     on.change={read_entry(value)}

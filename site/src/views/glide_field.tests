@@ -141,3 +141,8 @@ test "a glide's last bar is given by its number in the parts, or by a pickup's n
     "over bar 1 through the pickup to 3 can't have a tempo in the pickup to 3.",
   )
 }
+
+test "a pickup's name isn't cut off there" {
+  tab = open_piece("to=60, ~ pickup:1/4, -")
+  expect not tab.overflows_horizontally("Through bar")
+}

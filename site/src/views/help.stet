@@ -64,7 +64,7 @@ pub view Help(on.close) {
             "A pickup holds only the end of its meter, and a cut bar only the start. Type its length, such as 1/4 or 3/8, beside “Short bar”."
           </li>
           <li>
-            "A pickup is named for the next bar, as in “pickup to 9”. It's numbered only if it's last, or another pickup follows."
+            "A pickup is named for the next bar, as in “pickup to 9”. It's numbered only if it's last, or another pickup follows. To end a rit. on one, type its name."
           </li>
           <li>
             "A count-in goes on through a pickup's missing start. That's counted between laps too, unless the loop ends on a cut bar of just that length."

@@ -1,0 +1,1 @@
+.named { flex-basis: 7rem }
