@@ -15,7 +15,8 @@ in Chromium.
 - **Write.** Click a bar under *As written*, and give it a mark, a meter (3/4, 6/8, 2+2+3/8), a
   tempo, repeat signs, endings or a jump. *As played* shows the order that results, with a color for
   each pass. For a rit. or accel., select its bars and type its goal. From any of those bars, you
-  can then change its goal or its last bar, or remove it.
+  can then change its goal or its last bar, or remove it. Type a length beside *Short bar* for a
+  pickup or a cut bar, and a beat beside *Fermata*. *Minuet and Trio* has all three.
 - **Loop.** Drag across either track, or press a mark, and then Play or Space. Shift and the arrow
   keys make a loop in *As played*, and a finger drags only there. The loop climbs from its start
   speed to its goal, a step on each lap. Pause keeps the speed that was reached. The arrows beside
@@ -74,6 +75,20 @@ The brief leaves these open, so they're this page's decisions.
   its original's length and fermata.
 - None of these signs changes the order of playing.
 
+These are this page's own decisions about them.
+
+- Play, a resume and a new speed all start afresh. So with no count-in, they start on the pickup
+  itself, whichever lap has been reached.
+- In a loop, something always follows a fermata, even if it's a count-in. At the end of an audio
+  file nothing does, so there its last beat is silent.
+- A pickup that starts partway through a beat lights that beat's lamp, without a flash.
+- A length is shown in its meter's notes where it can be, so 1/4 in 6/8 reads 2/8. A length or a
+  fermata goes on the first bar that's selected, and a new fermata adds one beat.
+- A rit. or accel. can end on a pickup, whose name is typed in place of a bar's number.
+- *As played* is to scale in time, except that a short bar is widened if it would be hard to read or
+  press. A pickup is also widened to make room for its mark.
+- Where a pickup has no count, in the chart's *Length* and in the big beat, it reads "pickup".
+
 ## Limits
 
 - A piece has at most 500 written bars and 2,000 played ones, counting every pickup. Audio lasts at
@@ -82,7 +97,9 @@ The brief leaves these open, so they're this page's decisions.
 - Codas aren't numbered. An al Coda takes the first To Coda that it meets, so a second one that's
   meant to pass that sign, on its way to a Coda II, is refused as endless.
 - A browser that's killed may lose its last minute of edits.
-- A build from before a rit. had a goal can't read the pieces or files that this one saves.
+- A build from before a rit. had a goal can't read the pieces or files that this one saves. A later
+  one from before pickups reads them without their short bars and fermatas, and drops those if it
+  saves.
 
 ## The rules that it keeps
 
@@ -109,22 +126,34 @@ Each says where its proof stops.
   somewhere, and which ends after 1 to 2,000 bars, is never refused.
 - **A count-in uses the meter and tempo of the place where the loop begins,** at that lap's speed.
   Within a rit. or accel., it holds the tempo that has been reached there. It has whole bars, and
-  the loop follows it with no gap and no bar skipped. Later laps have all of it with *Before every
-  lap*, and otherwise none (conductor.stet).
-- **A rit. or accel. changes no beat outside its own bars.** Within them, each beat is within one beat
-  a minute of an even change from the marking to the goal. It never moves away from the goal, or
-  passes it (pulse.stet). One is written over just the bars that are asked for, and is refused just
-  if another, or a tempo, is in the way (edits.stet).
-- **The chart's times are the times of the clicks.** A bar lasts as long as its beats do at their
-  tempos, each rounded down to a microsecond. Through a lap at full speed, the clicks never drift
-  from those times (performance.stet, conductor.stet). The list that the chart is drawn from has
-  every playing of every mark, once and in order, with the time at which its bar starts (cues.stet).
-  Rounding that to a tenth of a second is only tested.
-- **Adding, deleting or duplicating bars** leaves every other bar with the meter and the tempo
-  marking that it was under. Its beats keep their lengths too, except within a rit. or accel. that
-  gained or lost bars. Each bar of a copy has its original's beats, and a copy is refused just if it
-  would take part of a rit. or accel. (edits.stet). It's only tested that one that gains or loses
-  bars keeps its goal, and that the bars keep their other signs.
+  then a pickup's missing start. It's steady, and brings the band in at their place in the bar, with
+  no gap and no bar skipped. Later laps have all of it with *Before every lap*. Otherwise they have
+  just the missing start, and not that after a cut bar of its length (conductor.stet).
+- **A short bar plays just its own part of its meter,** and part of a beat clicks only if the beat
+  starts in it. A fermata is held in full, by beats as long as its own is when whole. Only the last
+  of them clicks, and only if anything follows (score.stet, conductor.stet). Which sound a click
+  has is only tested.
+- **No two written bars share a name,** as the chart gives it. The numbers run from 1 without a gap,
+  and leave out just the pickups that are described above. Each played bar has its written bar's
+  name (names.stet, performance.stet). That the page and its totals use those is only tested.
+- **A rit. or accel. changes no beat outside its own bars.** Within them, each beat is within one
+  beat a minute of an even change from the marking to the goal, over the notes that they hold. It
+  never moves away from the goal, or passes it (pulse.stet). One is written over just the bars that
+  are asked for, and is refused just if another, or a tempo, is in the way (edits.stet).
+- **The chart's times are the times of the clicks.** A bar lasts as long as its beats and its
+  fermata do at their tempos, each rounded down to a microsecond. Through a lap at full speed, the
+  clicks never drift from those times (performance.stet, conductor.stet). The list that the chart is
+  drawn from has every playing of every mark, once and in order, with the time at which its bar
+  starts (cues.stet). Rounding that to a tenth of a second is only tested.
+- **Adding, deleting or duplicating bars** leaves every other bar with its length, its fermata, and
+  the meter and tempo marking that it was under. Its beats keep their lengths too, except within a
+  rit. or accel. that gained or lost bars. Added bars are whole, and have no fermata. Each bar of a
+  copy has its original's beats, and a copy is refused just if it would take part of a rit. or
+  accel. (edits.stet). It's only tested that one that gains or loses bars keeps its goal, and that
+  the bars keep their other signs.
+- **A new meter, length or fermata is refused** just if some bar then wouldn't fit its meter. The
+  piece is left as it was, and such a bar is blamed (edits.stet). The proof takes `Bar.fits` as the
+  definition of fitting, which is only tested.
 - **Renaming a mark** never moves where a jump lands. That's checked on every call, and it's proved
   that a name no other bar has is never refused (edits.stet). Adding or removing a mark can move one.
 - Each lap is a step faster than the last, until the one that reaches the goal. It never slows down,
@@ -136,6 +165,8 @@ These are **only tested**.
   mix of six kinds of strain with each form of D.C. and D.S.
 - That a piece with just one jump comes round within those 16,000 bars, if it's endless.
 - How a meter divides into beats, the words of a refusal, and the warnings about idle signs.
+- That pickups, cut bars and fermatas leave the order of playing alone. That's tried on drawn
+  pieces, whose clicks are also compared with a plain model that goes a sixteenth at a time.
 - That an old piece keeps the length of every beat. A model of the old rule checks that.
 - The other edits, undo, saving, files and the audio file.
 - All that the page draws, which bars a drag or the keys pick, when a loop is dropped, and how the
@@ -145,8 +176,9 @@ These are **only tested**.
 - The printout. test/printout.mjs prints 200 rows to a PDF, and reads each back from the sheets.
 - Keeping the screen on. test/screen.mjs watches Chromium's wake lock as the page is hidden and shown.
 
-These are **checked as it runs**: the limits on a piece and on the settings, as they're typed or read
-from a file or from storage, and any index or sum that the compiler couldn't prove safe.
+These are **checked as it runs**: the limits on a piece and on the settings, and that every length
+and fermata fits, as they're typed or read from a file or from storage, and any index or sum that
+the compiler couldn't prove safe.
 
 No test hears a real speaker, runs on a real phone, or sees how the ink lies on a sheet.
 
