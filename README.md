@@ -89,6 +89,27 @@ These are this page's own decisions about them.
   press. A pickup is also widened to make room for its mark.
 - Where a pickup has no count, in the chart's *Length* and in the big beat, it reads "pickup".
 
+## Bar numbers
+
+- A bar may be given a whole number from 1 to 999. The bars written after it count on from there, up
+  to the next typed number, and may pass 999. Until the first, they count from 1.
+- A pickup is named for the bar written after it, and one that's unnumbered has no number to set.
+- A typed number stays with its bar, and goes if that bar is deleted.
+- Every label and message uses these numbers, but totals and the chart's lengths count bars.
+- Numbering changes no click, time or loop, and nothing in the order of playing.
+
+These are this page's own decisions about them.
+
+- **No two bars may share a number,** so that a bar that's called is never in doubt. An edit that
+  would give two the same one is refused, and a file like that doesn't open. That goes for typing or
+  clearing a number, for adding, copying or deleting bars, and for making or unmaking a pickup. So
+  parts that start again from 1 can't be followed within one piece.
+- Numbers may go down as well as up, as in 101 to 104 and then 57 to 60.
+- A number goes on the first bar that's selected. Added bars and copies have no typed number.
+- If a bar becomes an unnumbered pickup, its typed number is set aside. That counts for nothing
+  until the bar is numbered again, and can be removed meanwhile.
+- Typing a number is an edit like any other, so it pauses the click.
+
 ## Limits
 
 - A piece has at most 500 written bars and 2,000 played ones, counting every pickup. Audio lasts at
@@ -99,7 +120,7 @@ These are this page's own decisions about them.
 - A browser that's killed may lose its last minute of edits.
 - A build from before a rit. had a goal can't read the pieces or files that this one saves. A later
   one from before pickups reads them without their short bars and fermatas, and drops those if it
-  saves.
+  saves. One from before typed numbers does the same with those.
 
 ## The rules that it keeps
 
