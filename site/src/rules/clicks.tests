@@ -4,7 +4,7 @@ import ./meter { Meter }
 import ./performance { Performance, perform }
 import ./ramp { Ramp }
 import ./score { Bar, Span }
-import ./tangles { uneven_bars }
+import ./tangles { renumbered, uneven_bars }
 import ./tempo { Tempo }
 
 // `beat` is the length of the beat that starts on this sixteenth, or 0 if none does.
@@ -144,7 +144,7 @@ test "three laps of any loop click as the model does, to the millisecond" (
   count_in: CountIn,
   counts_every_lap: Bool,
 ) {
-  bars = uneven_bars(seed)
+  bars = renumbered(uneven_bars(seed), seed)
   performance = perform(bars) catch _ { return }
   first = Int(ends.0) % performance.played.size
   span = Span { first, last: min(first + Int(ends.1) % 5, performance.played.size - 1) }

@@ -64,6 +64,7 @@ pub fn insert_bars(edit score: Score, at: Size, count: Size) {
   was = copy score.bars
   is_inside_ending = 0 < at < was.size and was[at - 1].is_ending() and was[at].is_ending()
   blank = Bar {
+    number: none,
     ending: if is_inside_ending { was[at].ending } else { [] },
     glide: if continues_glide(was, at) { :continues } else { none },
     short: none,
@@ -125,8 +126,8 @@ pub fn delete_bars(edit score: Score, span: Span) {
   score.bars = bars
 }
 
-// The copy has the same meters, tempos, glides, lengths, fermatas and repeats, but no marks or
-// jumps, which name one place.
+// The copy has the same meters, tempos, glides, lengths, fermatas and repeats, but no marks,
+// typed numbers or jumps, which name one place.
 pub fn duplicate_bars(edit score: Score, span: Span) {
   require span.last < score.bars.size and has_room(score, span.count())
   claim never panics
@@ -162,6 +163,7 @@ pub fn duplicate_bars(edit score: Score, span: Span) {
 fn without_landmarks(bar: Bar) -> Bar {
   Bar {
     ..bar,
+    number: none,
     mark: "",
     has_segno: false,
     has_coda: false,

@@ -194,3 +194,12 @@ test "adding, deleting or copying bars leaves the other bars' signs alone" (
   delete_bars(edit deleted, span)
   expect signs(deleted.bars) == before[..span.first].list() + before[end..].list()
 }
+
+test "a typed number stays with its own bar, and isn't copied" {
+  var score = score_of("#57 3/4, -, #101, -")
+  insert_bars(edit score, 0, 1)
+  duplicate_bars(edit score, Span { first: 3, last: 3 })
+  expect score == score_of("3/4, #57, -, #101, -, -")
+  delete_bars(edit score, Span { first: 0, last: 1 })
+  expect score == score_of("3/4, #101, -, -")
+}

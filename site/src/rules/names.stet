@@ -1,5 +1,6 @@
 // What the bars are called. These are the numbers in the band's parts, which leave out pickups.
-import ./score { Bar, Span }
+// They count on from the last one that was typed, or else from 1.
+import ./score { Bar, Span, TypedNumber }
 
 // A pickup that has no number of its own is named for the bar written after it.
 pub data BarName { number: Int, is_pickup: Bool }
@@ -33,10 +34,30 @@ pub fn numbered_before(bars: [Bar], end: Size) -> Int {
   count
 }
 
+// The number that's typed on this bar. It's set aside while the bar is an unnumbered pickup.
+pub fn typed_number(bars: [Bar], at: Size) -> TypedNumber? {
+  require at < bars.size
+
+  if is_numbered(bars, at) { bars[at].number } else { none }
+}
+
+// The number of the last numbered bar before this position, or 0 if there's none.
+fn number_before(bars: [Bar], end: Size) -> Int {
+  require end <= bars.size
+
+  var number = 0
+  for at in 0..end {
+    if is_numbered(bars, at) { number = bars[at].number else (number + 1) }
+  }
+
+  number
+}
+
 pub fn name_at(bars: [Bar], at: Size) -> BarName {
   require at < bars.size
 
-  BarName { number: numbered_before(bars, at) + 1, is_pickup: not is_numbered(bars, at) }
+  is_pickup = not is_numbered(bars, at)
+  BarName { number: number_before(bars, if is_pickup { at + 2 } else { at + 1 }), is_pickup }
 }
 
 // The numbers run up from 1 without a gap, and a pickup that has none leads to the bar that it
@@ -77,7 +98,7 @@ pub fn span_title(bars: [Bar], span: Span) -> Text {
   (first, last) = (name_at(bars, span.first), name_at(bars, span.last))
   if first == last {
     first.title()
-  } else if first.is_pickup or last.is_pickup {
+  } else if first.is_pickup or last.is_pickup or last.number < first.number {
     "{first.title()} through {last.text()}"
   } else {
     "Bars {first.number}–{last.number}"

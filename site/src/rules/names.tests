@@ -26,3 +26,20 @@ test "some bars are named by their ends" {
   span = Span { first, last }
   expect span_title(bars, span) == title and span_text(bars, span) == text
 }
+
+test "bars count on from a typed number, up to the next" {
+  expect labels("-, -, #57, -, #101, -, #20") == "1, 2, 57, 58, 101, 102, 20"
+  expect labels("#999, -") == "999, 1000"
+}
+
+test "a pickup is named for a typed number after it, and only a numbered one has its own" {
+  expect labels("up, #33, -, up, #50") == "pickup to 33, 33, 34, pickup to 50, 50"
+  expect labels("#7 up, up, -, #20 up") == "7, pickup to 8, 8, 20"
+  expect labels("-, #57 up, -") == "1, pickup to 2, 2"
+}
+
+test "bars whose numbers go down aren't given as a range" {
+  bars = bars_of("#60, #101, #7")
+  expect span_text(bars, Span { first: 0, last: 1 }) == "bars 60–101"
+  expect span_text(bars, Span { first: 1, last: 2 }) == "bar 101 through bar 7"
+}

@@ -1,5 +1,6 @@
+import ./names { BarName }
 import ./shorthand { bars_of }
-import ./tangles { tangled_bars, uneven_bars }
+import ./tangles { renumbered, tangled_bars, uneven_bars }
 import ./tempo { second }
 
 test "going back restores the meter and tempo that are written there" {
@@ -42,4 +43,23 @@ fn route_of(bars: [Bar]) -> List<(Size, Int, Arrival)>? {
 
 test "pickups, cut bars and fermatas never change the order of playing" (seed: u64) {
   expect route_of(uneven_bars(seed)) == route_of(tangled_bars(seed))
+}
+
+fn without_names(bars: [Bar]) -> List<PlayedBar> {
+  perform(bars).played
+    .map(bar => PlayedBar { ..bar, name: BarName { number: 0, is_pickup: false } })
+}
+
+test "typed numbers change nothing about a performance but its bars' names" (seed: u64) {
+  bars = uneven_bars(seed)
+  plain = without_names(bars) catch refusal {
+    _ = perform(renumbered(bars, seed)) catch other {
+      expect other == refusal
+      return
+    }
+
+    panic("the piece is played only when it's numbered")
+  }
+
+  expect without_names(renumbered(bars, seed)) == plain
 }

@@ -12,10 +12,14 @@ pub const max_times = 16
 pub const max_ending = 6
 pub const max_added = 8
 
+// The bars after a typed number may count on past this.
+pub const max_typed_number = 999
+
 pub type Title = Text where it.char_count() <= 60, "A title has at most 60 characters."
 pub type Mark = Text where it.char_count() <= 12, "A mark has at most 12 characters."
 pub type Times = Int where 2 <= it <= max_times, "A repeat is played from 2 to 16 times."
 pub type EndingNumber = Int where 1 <= it <= max_ending
+pub type TypedNumber = Int where 1 <= it <= max_typed_number
 
 // Where a jump goes back to.
 pub type Target = start | segno | mark(Mark)
@@ -41,6 +45,7 @@ pub data Fermata { beat: Size, adds: AddedBeats }
 // A meter or a tempo holds until the next one. A segno or a coda stands at the start of its bar,
 // and a Fine, a To Coda or a jump at the end.
 pub data Bar {
+  number: TypedNumber? = none,
   mark: Mark = "",
   meter: Meter? = none,
   tempo: Tempo? = none,

@@ -37,7 +37,7 @@ fn write_sign(edit bar: Bar, word: Str) {
 
 // These are ":|x3", "back-to-A", "[A]", "3/4", "quarter=90", "1." and "to=60", which is a rit. or
 // an accel. that goes on through each "~". There are also "pickup:1/4", "cut:3/4" and "hold:3+2",
-// which is a fermata on beat 3 that adds 2.
+// which is a fermata on beat 3 that adds 2. "#57" is a typed number.
 fn write_value(edit bar: Bar, word: Str) {
   if word.strip_prefix(":|x") is some(times) {
     bar.closes_repeat = number(times)
@@ -51,6 +51,8 @@ fn write_value(edit bar: Bar, word: Str) {
     bar.short = :cut(length(text))
   } else if word.strip_prefix("hold:") is some(text) and text.cut('+') is (beat, some(adds)) {
     bar.fermata = Fermata { beat: number(beat) - 1, adds: number(adds) }
+  } else if word.strip_prefix("#") is some(typed) {
+    bar.number = number(typed)
   } else if word.starts_with("[") {
     bar.mark = word[1..word.size - 1]
   } else if word.has('/') {

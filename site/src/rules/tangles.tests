@@ -54,3 +54,13 @@ pub fn uneven_bars(seed: u64) -> List<Bar> {
 
   bars
 }
+
+// The same bars, with numbers typed on some. These are low, so that two bars often have one number.
+pub fn renumbered(bars: [Bar], seed: u64) -> List<Bar> {
+  var rng = random.new(seed +% 2), typed = bars.list()
+  for edit bar in typed {
+    if rng.below(4) == 0 { bar.number = 1 + rng.below(30) }
+  }
+
+  typed
+}
