@@ -1,5 +1,6 @@
 // Changes to a score that touch more than one bar.
 import ./meter { Meter }
+import ./names { find_shared_number }
 import ./pulse {
   carries_on, glide_span, has_same_marking, has_same_shape, keeps_its_tempo, meter_at, moves_along,
   pulse_at, tempo_at,
@@ -33,6 +34,15 @@ spec fn glide_meets(bars: [Bar], at: Size, first: Size, end: Size) -> Bool {
 }
 
 pub fn has_room(score: Score, more: Int) -> Bool { score.bars.size + more <= max_bars }
+
+// The edit would have given two bars this number.
+pub data SharedNumber { number: Int }
+
+// An edit that may renumber some bars ends with this.
+fn replace_bars(edit score: Score, take bars: List<Bar>) {
+  if find_shared_number(bars) is some(number) { fail SharedNumber { number } }
+  score.bars = bars
+}
 
 // New bars carry on from the bar before them. At the very start, they match the bar after them.
 // Between two bars of a glide, they join it.
@@ -79,7 +89,7 @@ pub fn insert_bars(edit score: Score, at: Size, count: Size) {
 
   proof after_inserting(bars, was, at, count)
   proof others_keep_their_beats(bars, was, at, at, count)
-  score.bars = bars
+  replace_bars(edit score, bars)
 }
 
 // The bars that are left keep their meters and tempos, and a glide that loses bars keeps its goal.
@@ -123,7 +133,7 @@ pub fn delete_bars(edit score: Score, span: Span) {
 
   proof after_deleting(bars, score.bars, span)
   proof others_keep_their_beats(bars, score.bars, span.first, span.last + 1, -span.count())
-  score.bars = bars
+  replace_bars(edit score, bars)
 }
 
 // The copy has the same meters, tempos, glides, lengths, fermatas and repeats, but no marks,
@@ -157,7 +167,7 @@ pub fn duplicate_bars(edit score: Score, span: Span) {
   restate_pulse(edit bars, end, score.bars, span.first)
   proof after_duplicating(bars, score.bars, span.first, end)
   proof others_keep_their_beats(bars, score.bars, end, span.first, span.count())
-  score.bars = bars
+  replace_bars(edit score, bars)
 }
 
 fn without_landmarks(bar: Bar) -> Bar {
@@ -216,7 +226,8 @@ pub fn set_tempo(edit score: Score, at: Size, tempo: Tempo?) {
 // The bar at this position would have been like this, which doesn't fit the meter.
 pub data Misfit { at: Size, bar: Bar, meter: Meter }
 
-// Gives a bar a new meter, length or fermata. A meter holds on, so it has to suit later bars too.
+// Gives a bar a new meter, length, fermata or number. A meter holds on and a number counts on, so
+// they have to suit later bars too.
 pub fn reshape_bar(edit score: Score, at: Size, bar: Bar) {
   require at < score.bars.size
   require bar.tempo == score.bars[at].tempo and bar.glide == score.bars[at].glide
@@ -234,7 +245,7 @@ pub fn reshape_bar(edit score: Score, at: Size, bar: Bar) {
     fail Misfit { at: misfit, bar: bars[misfit], meter: meter_at(bars, misfit) }
   }
 
-  score.bars = bars
+  replace_bars(edit score, bars)
 }
 
 fn with_bar(bars: [Bar], at: Size, bar: Bar) -> List<Bar> {

@@ -1,8 +1,9 @@
 import ./meter { Meter }
+import ./names { modeled_labels }
 import ./pulse { pulse_at }
 import ./score { GlideSign }
 import ./shorthand { score_of }
-import ./tangles { tangle, uneven_bars }
+import ./tangles { renumbered, tangle, uneven_bars }
 import ./tempo { Tempo }
 
 fn pulses(bars: [Bar]) -> List<(Meter, Tempo)> {
@@ -28,10 +29,11 @@ fn splits_a_glide(bars: [Bar], span: Span) -> Bool {
 }
 
 // Drawn bars seldom have whole glides or fit their meters, so this leaves out the signs that no
-// score can have.
+// score can have. Typed numbers are tried by the last test here, since they can refuse any edit.
 fn score_from(drawn: [Bar]) -> Score {
   var bars = if drawn.is_empty() { [Bar {}] } else { drawn[..min(drawn.size, max_bars)].list() }
   for at in 0..bars.size {
+    bars[at].number = none
     if not has_whole_glides(bars[..at + 1]) { bars[at].glide = none }
     meter = meter_at(bars, at)
     if not bars[at].fits(meter) { bars[at].fermata = none }
@@ -202,4 +204,57 @@ test "a typed number stays with its own bar, and isn't copied" {
   expect score == score_of("3/4, #57, -, #101, -, -")
   delete_bars(edit score, Span { first: 0, last: 1 })
   expect score == score_of("3/4, #101, -, -")
+}
+
+fn shares_a_name(bars: [Bar]) -> Bool { Set.of(modeled_labels(bars)).size < bars.size }
+
+// `wanted` has the numbers and lengths that the edit should leave.
+fn expect_numbering(score: Score, wanted: [Bar], change: fn(edit Score) fails SharedNumber) {
+  var edited = copy score
+  if shares_a_name(wanted) {
+    expect change(edit edited) fails SharedNumber { .. }
+    expect edited == score
+  } else {
+    change(edit edited)
+    expect edited.bars.map(bar => (bar.number, bar.short))
+      == wanted.map(bar => (bar.number, bar.short))
+  }
+}
+
+test "an edit is refused just if two bars would share a name, and otherwise keeps typed numbers" (
+  seed: u64,
+  one: u8,
+  other: u8,
+) {
+  bars = renumbered(uneven_bars(seed).map(bar => Bar { ..bar, glide: none, fermata: none }), seed)
+  if shares_a_name(bars) { return }
+  score = Score { title: "", bars }
+  span = span_in(score, one, other)
+  (at, end, count) = (span.first, span.last + 1, span.count())
+  added = bars[..at].list() + List.filled(count, Bar {}) + bars[at..].list()
+  expect_numbering(score, added, it => insert_bars(edit it, at, count))
+
+  copies = bars[at..end].map(bar => Bar { short: bar.short })
+  expect_numbering(score, bars[..end].list() + copies + bars[end..].list(), it => {
+    duplicate_bars(edit it, span) catch GlideClash(_) { panic("there are no glides") }
+  })
+
+  if count < bars.size {
+    expect_numbering(
+      score,
+      bars[..at].list() + bars[end..].list(),
+      it => delete_bars(edit it, span),
+    )
+  }
+
+  for bar in [
+    Bar { ..bars[at], number: 1 + Int(other) % 30 },
+    Bar { ..bars[at], number: none },
+    Bar { ..bars[at], short: :pickup(1) },
+    Bar { ..bars[at], short: none },
+  ] {
+    expect_numbering(score, with_bar(bars, at, bar), it => {
+      reshape_bar(edit it, at, bar) catch Misfit(_) { panic("a sixteenth fits any of the meters") }
+    })
+  }
 }

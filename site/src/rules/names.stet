@@ -60,6 +60,26 @@ pub fn name_at(bars: [Bar], at: Size) -> BarName {
   BarName { number: number_before(bars, if is_pickup { at + 2 } else { at + 1 }), is_pickup }
 }
 
+// The first number that a bar has when an earlier one has it too.
+pub fn find_shared_number(bars: [Bar]) -> Int? {
+  // So every piece that was saved before numbers could be typed still opens.
+  claim if every bar in bars { bar.number is none } { result is none }
+
+  var used = Set<Int>(), number = 0
+  for at, bar in bars {
+    invariant if every it in bars { it.number is none } {
+      every other in used { other <= number }
+    }
+
+    if not is_numbered(bars, at) { continue }
+    number = bar.number else (number + 1)
+    if used.has(number) { return number }
+    used.add(number)
+  }
+
+  none
+}
+
 // The numbers run up from 1 without a gap, and a pickup that has none leads to the bar that it
 // names.
 pub proof fn follows_the_parts(bars: [Bar], at: Size, next: Size) {

@@ -1,4 +1,5 @@
 import ./shorthand { bars_of }
+import ./tangles { renumbered, uneven_bars }
 
 fn labels(written: Str) -> Text {
   bars = bars_of(written.replace("up", "pickup:1/4"))
@@ -42,4 +43,31 @@ test "bars whose numbers go down aren't given as a range" {
   bars = bars_of("#60, #101, #7")
   expect span_text(bars, Span { first: 0, last: 1 }) == "bars 60–101"
   expect span_text(bars, Span { first: 1, last: 2 }) == "bar 101 through bar 7"
+}
+
+// A plain model, which looks back from each bar for a typed number, and counts the bars since.
+pub fn modeled_labels(bars: [Bar]) -> List<Text> {
+  counted = List.filled_by(bars.size, at => at).filter(at => {
+    bars[at].short is not some(:pickup(_)) or at == bars.size - 1 or bars[at + 1].is_pickup()
+  })
+
+  var all = List<Text>()
+  for i, at in counted {
+    since = counted[..i + 1].find_last_where(it => bars[it].number is not none) else 0
+    number = (bars[counted[since]].number else 1) + i - since
+    if all.size < at { all.push("pickup to {number}") }
+    all.push("{number}")
+  }
+
+  all
+}
+
+test "any bars are named as the model says, and a number is found just if two have it" (seed: u64) {
+  bars = renumbered(uneven_bars(seed), seed)
+  expected = modeled_labels(bars)
+  expect List.filled_by(bars.size, at => name_at(bars, at).label()) == expected
+  match find_shared_number(bars) {
+    some(number) => expect expected.count(label => label == "{number}") > 1
+    none => expect Set.of(expected).size == bars.size
+  }
 }

@@ -1,6 +1,6 @@
 // Puts into words why a piece or an edit was refused, and what looks like a slip in a piece that
 // wasn't.
-import ./edits { GlideClash, Misfit }
+import ./edits { GlideClash, Misfit, SharedNumber }
 import ./names { bar_text, span_text, span_title }
 import ./performance { Performance, perform }
 import ./pulse { glide_span, pulse_at }
@@ -111,6 +111,10 @@ pub fn explain_misfit(bars: [Bar], misfit: Misfit) -> Text {
 
   fermata = bar.fermata else panic("only a length or a fermata can fail to fit")
   "That would leave the fermata in {name} without its beat, since beat {fermata.beat + 1} wouldn't start in that bar."
+}
+
+pub fn explain_shared_number(shared: SharedNumber) -> Text {
+  "That would give two bars the number {shared.number}. Each needs its own, so change a typed number to make room."
 }
 
 // Gathers bars that follow each other on the page.

@@ -2,6 +2,7 @@
 // page calls each bar.
 import json { Json }
 import ./meter { Length, Meter, common_time }
+import ./names { find_shared_number }
 import ./pulse { carries_on, meter_at }
 import ./score_v1 { ScoreV1 }
 import ./tempo { Tempo }
@@ -63,7 +64,10 @@ pub data Bar {
 }
 
 pub data Score { title: Title, bars: List<Bar> }
-  where 1 <= bars.size <= max_bars and has_whole_glides(bars) and find_misfit(bars) is none
+  where 1 <= bars.size <= max_bars
+    and has_whole_glides(bars)
+    and find_misfit(bars) is none
+    and find_shared_number(bars) is none
 
 pub Score is Json {
   is_saved = true

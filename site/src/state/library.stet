@@ -3,9 +3,9 @@ import json { Json }
 import storage
 import extra/undo
 import widgets/toasts
-import ../rules/edits { GlideClash, Misfit, reshape_bar }
+import ../rules/edits { GlideClash, Misfit, SharedNumber, reshape_bar }
 import ../rules/examples
-import ../rules/problems { explain_clash, explain_misfit, outcome_of }
+import ../rules/problems { explain_clash, explain_misfit, explain_shared_number, outcome_of }
 import ../rules/score { Bar, Score }
 
 data Shelf { pieces: List<Score>, open: Size } where open < pieces.size
@@ -42,12 +42,13 @@ pub fn change(make_change: fn(edit Score)) {
 }
 
 // If the change is refused, this says why, changes nothing and returns false.
-pub fn try_change(make_change: fn(edit Score) fails GlideClash | Misfit) -> Bool {
+pub fn try_change(make_change: fn(edit Score) fails GlideClash | Misfit | SharedNumber) -> Bool {
   var changed = copy @score
   make_change(edit changed) catch refusal {
     reason = match refusal {
       GlideClash(clash) => explain_clash(@bars, clash)
       Misfit(misfit) => explain_misfit(@bars, misfit)
+      SharedNumber(shared) => explain_shared_number(shared)
     }
 
     toasts.show(reason, kind: :error)
@@ -62,7 +63,7 @@ pub fn change_bar(at: Size, make_change: fn(edit Bar)) {
   change(score => make_change(edit score.bars[at]))
 }
 
-// This is for a bar's meter, length or fermata, which may not fit.
+// This is for a bar's meter, length, fermata or number, which may not suit the other bars.
 pub fn reshape(at: Size, make_change: fn(edit Bar)) {
   var bar = copy @bars[at]
   make_change(edit bar)

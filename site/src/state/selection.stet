@@ -39,8 +39,7 @@ pub fn add_after(count: Size) { add(@span.last + 1, count) }
 
 fn add(at: Size, count: Size) {
   if not can_add(count) { return }
-  library.change(score => edits.insert_bars(edit score, at, count))
-  select_new(at, count)
+  if library.try_change(score => edits.insert_bars(edit score, at, count)) { select_new(at, count) }
 }
 
 pub fn duplicate() {
@@ -54,8 +53,7 @@ pub fn duplicate() {
 pub fn delete() {
   if not @can_delete { return }
   unwanted = @span
-  library.change(score => edits.delete_bars(edit score, unwanted))
-  select(unwanted.first)
+  if library.try_change(score => edits.delete_bars(edit score, unwanted)) { select(unwanted.first) }
 }
 
 fn select_new(at: Size, count: Size) {

@@ -64,3 +64,18 @@ test "after any edits, a loop is on the bar that was chosen, or else it's gone" 
     expect looped(tab) == "" or tab.texts(css(".looped .mark")) == ["A"]
   }
 }
+
+test "bars aren't added, copied or deleted if two would then share a number" {
+  (written, button, shared) = each(
+    ("#57, -, #59", "Add bars", 59),
+    ("#57, -, #59", "Duplicate bars", 59),
+    ("#57, -, #1", "Delete bars", 1),
+  )
+  tab = open_piece(written)
+  before = order(tab)
+  tab.click(button)
+  if button == "Add bars" { tab.click("4 bars after") }
+  expect tab.has_text(css(".toast"), "That would give two bars the number {shared}.")
+  expect order(tab) == before and tab.is_disabled("Undo")
+  expect tab.texts(css("#inspector-title")) == ["Bar 57"]
+}

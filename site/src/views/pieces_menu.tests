@@ -138,6 +138,22 @@ test "a file opens only if its short bars and fermatas fit their meters" {
   expect tab.value("Title") == title
 }
 
+test "a file opens only if its typed numbers are in range, and no two bars share a number" {
+  tab = open_tab("/")
+  (bars, title) = each(
+    (`{"number": 999}, {}, {"number": 1}`, "Odd"),
+    (`{"number": 0}`, "Night Ferry"),
+    (`{"number": 1000}`, "Night Ferry"),
+    (`{"number": 2.5}`, "Night Ferry"),
+    (`{}, {}, {"number": 2}`, "Night Ferry"),
+    (`{"number": 9}, {"number": 8}, {}`, "Night Ferry"),
+  )
+  file = `{"stet_version": 2, "title": "Odd", "bars": [` + bars + "]}"
+  tab.add_file("odd.json", "application/json", file)
+  tab.type(css("input[type=file]"), "odd.json")
+  expect tab.value("Title") == title
+}
+
 test "the piece or its loop can be saved as audio" {
   tab = open_piece("1/4 quarter=300, [A]")
   pick(tab, "Save the click as audio")
