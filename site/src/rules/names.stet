@@ -1,6 +1,6 @@
 // What the bars are called. These are the numbers in the band's parts, which leave out pickups.
 // They count on from the last one that was typed, or else from 1.
-import ./score { Bar, Span, TypedNumber }
+import ./score { Bar, Span }
 
 // A pickup that has no number of its own is named for the bar written after it.
 pub data BarName { number: Int, is_pickup: Bool }
@@ -34,14 +34,8 @@ pub fn numbered_before(bars: [Bar], end: Size) -> Int {
   count
 }
 
-// The number that's typed on this bar. It's set aside while the bar is an unnumbered pickup.
-pub fn typed_number(bars: [Bar], at: Size) -> TypedNumber? {
-  require at < bars.size
-
-  if is_numbered(bars, at) { bars[at].number } else { none }
-}
-
-// The number of the last numbered bar before this position, or 0 if there's none.
+// The number of the last numbered bar before this position, or 0 if there's none. A number
+// that's typed on an unnumbered pickup is set aside.
 fn number_before(bars: [Bar], end: Size) -> Int {
   require end <= bars.size
 

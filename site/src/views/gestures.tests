@@ -38,3 +38,10 @@ pub fn pick(tab: BrowserTab, item: Str) {
   tab.click("Pieces")
   tab.click(item)
 }
+
+pub fn chart(tab: BrowserTab) -> List<Text> {
+  tab.click("Chart")
+  rows = tab.texts(css("dialog tbody tr", showing: ":")) + tab.texts(css(".total"))
+  tab.click("Close")
+  rows
+}

@@ -8,6 +8,7 @@ import ../state/player
 import ../state/practice
 import ../state/selection
 import ./bar_buttons { BarButtons }
+import ./bar_number_field { BarNumberField }
 import ./glide_field { GlideField }
 import ./length_fields { FermataField, ShortField }
 import ./notation { pass_color }
@@ -21,6 +22,7 @@ pub view Inspector(bars: [Bar], span: Span) {
       <BarButtons/>
     </header>
     <div class="fields" key={span.first}>
+      <BarNumberField bars={bars} at={span.first}/>
       <div class="pair">
         <MarkField bars={bars} at={span.first}/>
         <MeterField bars={bars} at={span.first}/>

@@ -2,7 +2,7 @@
 import test_tabs { BrowserTab, css, open_tab, wait }
 import ../state/listener { FakeSpeaker }
 import ../state/speaker { Speaker }
-import ./gestures { enter, looped, open_piece, pick }
+import ./gestures { chart, enter, looped, open_piece, pick }
 
 with test_tabs, Speaker = FakeSpeaker {}
 
@@ -36,13 +36,6 @@ fn loop_over(tab: BrowserTab, first: Int, last: Int, speed: Str) {
   for _ in 0..first { tab.press("right") }
   for _ in first..=last { tab.press("shift+right") }
   enter(tab, "Start %", speed)
-}
-
-fn chart(tab: BrowserTab) -> List<Text> {
-  tab.click("Chart")
-  rows = tab.texts(css("dialog tbody tr", showing: ":")) + tab.texts(css(".total"))
-  tab.click("Close")
-  rows
 }
 
 test "a pickup comes after the count-in and its own missing start" {

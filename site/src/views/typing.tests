@@ -6,6 +6,7 @@ with test_tabs
 // `saved` is how the entry looks in the browser's storage.
 table Entry | field: Str            | typed: Str | saved: Str {
   title     | "Title"               | "Blues"    | `"title":"Blues"`
+  number    | "Bar number"          | "57"       | `"number":57`
   mark      | "Rehearsal mark"      | "Verse"    | `"mark":"Verse"`
   meter     | "Meter"               | "3/16"     | `"note":16`
   tempo     | "Tempo"               | "77"       | `"bpm":77`
@@ -36,6 +37,7 @@ test "whatever is typed is kept, however the field is left" {
 }
 
 table Limit | field: Str            | least: Int | most: Int {
+  number    | "Bar number"          | 1          | 999
   tempo     | "Tempo"               | 20         | 400
   glide     | "Rit. or accel. goal" | 20         | 400
   reach     | "Through bar"         | 1          | 2

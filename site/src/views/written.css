@@ -116,5 +116,6 @@ i { font: italic 700 0.85rem / 1.1 var(--font-heading) }
 .below { grid-row: 5; display: flex; flex-wrap: wrap; align-items: center; align-self: start; gap: 0 0.25rem; padding: 0.15rem 0.2rem }
 .below i { margin-left: auto; text-align: right }
 .bar-number { color: var(--muted-foreground); font-size: 0.7rem }
+.bar-number.typed { padding: 0 0.35em; border-radius: 1em; background: var(--foreground); color: var(--paper); font-weight: 700 }
 .passes { display: flex; flex-wrap: wrap; gap: 2px }
 .passes span { width: 6px; height: 6px; border-radius: 50%; background: var(--pass) }

@@ -84,6 +84,8 @@ view WrittenBar(
   passes: [Int],
   ...div,
 ) {
+  live is_typed = bar.number is not none and not name.is_pickup
+
   <div
     id="bar-{at + 1}"
     class="bar"
@@ -92,6 +94,7 @@ view WrittenBar(
     class.culprit={library.problem?.culprit == at}
     role="option"
     aria-selected={selection.span.has(at)}
+    aria-description={if @is_typed { some("Its number is typed") } else { none }}
     ...
   >
     <div class="above">
@@ -125,7 +128,7 @@ view WrittenBar(
     }
     <Staff at={at} bar={bar} pulse={pulse}/>
     <div class="below">
-      <span class="bar-number">{name.label()}</span>
+      <span class="bar-number" class.typed={@is_typed}>{name.label()}</span>
       <span class="passes" role="img" aria-label="played {passes.size.with_noun("time", "times")}">
         for pass in passes { <span data-pass={pass_color(pass)}></span> }
       </span>
