@@ -2,12 +2,15 @@
 import widgets/toasts
 import ../rules/edits
 import ../rules/names { BarName, find_bar, is_numbered, name_at, span_text }
+import ../rules/problems { runs_of }
 import ../rules/pulse { glide_span, pulse_at }
 import ../rules/score { Bar, GlideGoal, Span }
 import ../rules/tempo { max_bpm, min_bpm }
 import ../state/library
 import ./inspector { Field }
 import ./number_field { NumberField, whole_number }
+
+const most_listed_runs = 6
 
 // If the selected bars are within a glide, this changes it. Otherwise it writes one over them.
 pub view GlideField(bars: [Bar], span: Span) {
@@ -64,9 +67,8 @@ view LastBarField(bars: [Bar], reach: Span, on.enter: Size) {
     if typed.is_blank() { return }
     label = whole_number(typed).map(number => "{number}") else typed.trim().lower_ascii()
     if find_bar(bars, label) is some(at) and at >= reach.first { return on.enter(at) }
-    (least, most) = (name_at(bars, reach.first).number, name_at(bars, bars.size - 1).number)
     or_name = @pickup.map(it => ", or a name such as “{it.label()}”") else ""
-    toasts.show("Through bar takes a whole number from {least} to {most}{or_name}.", kind: :error)
+    toasts.show("Through bar takes {numbers_from(bars, reach.first)}{or_name}.", kind: :error)
   }
 
   if @last.is_pickup { "through the" } else { "through bar" }
@@ -77,6 +79,19 @@ view LastBarField(bars: [Bar], reach: Span, on.enter: Size) {
     value={@last.label()}
     on.change={read_entry(value)}
   />
+}
+
+// Says which numbers the bars have from this one on. They may skip, or go down.
+fn numbers_from(bars: [Bar], first: Size) -> Text {
+  names = List.filled_by(bars.size - first, ahead => name_at(bars, first + ahead))
+  runs = runs_of(names.filter(name => not name.is_pickup).map(name => Size(name.number)))
+  if runs is [run] { return "a whole number from {run.first} to {run.last}" }
+
+  var listed =
+    runs.map(run => if run.count() == 1 { "{run.first}" } else { "{run.first}–{run.last}" })
+  if listed.size > most_listed_runs { listed = listed[..most_listed_runs].list() + ["and so on"] }
+
+  "the number of a bar ({listed.join(", ")})"
 }
 
 fn first_pickup_from(bars: [Bar], first: Size) -> BarName? {

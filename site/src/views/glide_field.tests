@@ -146,3 +146,28 @@ test "a pickup's name isn't cut off there" {
   tab = open_piece("to=60, ~ pickup:1/4, -")
   expect not tab.overflows_horizontally("Through bar")
 }
+
+test "a glide's last bar is given by its typed number, and not by one that's skipped" {
+  tab = open_piece("#57 [A], -, -, -, #101 [B], -, -, -")
+  write_glide(tab, 4, 4, "60")
+  expect tab.value("Through bar") == "60"
+  enter(tab, "Through bar", "101")
+  expect tab.count(css(".reach")) == 2 and tab.count(css("#bar-4 .reach, #bar-5 .reach.ends")) == 2
+  enter(tab, "Through bar", each("80", "59", "5", "105"))
+  expect tab.has_text(css(".toast"), "Through bar takes the number of a bar (60, 101–104).")
+  expect tab.value("Through bar") == "101" and tab.count(css(".reach")) == 2
+}
+
+test "that number may be lower than its first bar's, or over 999" {
+  tab = open_piece("#50 to=60, #7, #999, -, #10, #20, #30, #40, pickup:1/4, -")
+  for (typed, ends_in) in [("7", 2), ("1000", 4), ("pickup to 41", 9)] {
+    enter(tab, "Through bar", typed)
+    expect tab.value("Through bar") == typed and tab.count(css("#bar-{ends_in} .reach.ends")) == 1
+  }
+
+  enter(tab, "Through bar", "8")
+  expect tab.has_text(
+    css(".toast"),
+    "(50, 7, 999–1000, 10, 20, 30, and so on), or a name such as “pickup to 41”.",
+  )
+}
