@@ -1,6 +1,7 @@
 .inspector > header { align-items: center; gap: 0; padding: 0.4rem 0.6rem 0.2rem 1rem }
 .inspector > header h2 { flex: 1 }
 .fields { display: grid; gap: 0.5rem; padding: 0.3rem 0.8rem 0.6rem 1rem; overflow-y: auto }
+@media (width >= 56rem) { .fields { gap: 0.3rem } }
 .pair { display: grid; grid-template-columns: 1fr 1fr; gap: 0.7rem }
 
 .field { display: grid; grid-template-columns: 4.2rem minmax(0, 1fr); font-size: 0.82rem }

@@ -1,5 +1,5 @@
 import test_tabs { css, open_tab }
-import ./gestures { looped, open_piece, played, select }
+import ./gestures { enter, looped, open_piece, played, select }
 
 with test_tabs
 
@@ -84,4 +84,25 @@ test "where there's room, a pickup and a fermata are to scale" {
   expect (4.0 * tab.bounding_box(css("#lane li:first-child")).width - whole).abs() < 1.0
   expect (tab.bounding_box(played(2, 1)).width - 2.0 * whole).abs() < 1.0
   expect not tab.overflows_horizontally(css("#reel"))
+}
+
+test "on a phone, 999 can be typed, and the numbers after it can be read on both tracks" {
+  set_time_limit(120s)
+  (written, last) = each(
+    ("-, -, -, -, -, -, -, -", "1006"),
+    ("-, -, cut:1/8, pickup:1/16, 3/4{", -".repeat(8)}, 4/4{", -".repeat(7)}", "1018"),
+  )
+  tab = open_piece(written)
+  tab.resize(390, 800)
+  tab.tap("Bar number")
+  enter(tab, "Bar number", "999")
+  expect tab.texts(css(".bar:last-child .bar-number, #lane li:last-child b")) == [last, last]
+  expect not tab.overflows_horizontally(css("html"))
+  for at in 1..=tab.count(css(".bar")) {
+    number = tab.bounding_box(css("#lane li:nth-child({at}) b"))
+    expect number.width + 4.0 < tab.bounding_box(css("#lane li:nth-child({at})")).width
+    for place in ["#bar-{at} .below", ".ruler span:nth-child({at})"] {
+      expect not tab.overflows_horizontally(css(place))
+    }
+  }
 }
