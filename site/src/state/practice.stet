@@ -21,6 +21,7 @@ pub Settings is Json
 // Played bars are chosen by their positions, which only mean something in the order that they were
 // chosen from. So a loop outlasts a change of tempo, but not a new repeat. Later edits may give
 // other music the same order, so a dropped loop comes back only with the `bars` that it last had.
+// Their numbers are left out of that.
 data Choice { span: Span, order: List<Size>, bars: List<Bar>, is_dropped: Bool = false }
 
 live saved = storage.slot("practice", Settings {})
@@ -28,11 +29,12 @@ pub live settings = @saved.value
 
 var choice: Choice? = none
 live order = library.performance.map(it => it.played.map(bar => bar.written)) else []
+live music = library.bars.map(bar => Bar { ..bar, number: none })
 
 // The played bars that are looped.
 pub live passage = if @choice is some(chosen)
     and chosen.order == @order
-    and (not chosen.is_dropped or chosen.bars == library.bars) {
+    and (not chosen.is_dropped or chosen.bars == @music) {
   some(chosen.span)
 } else {
   none
@@ -43,7 +45,7 @@ pub live looped_bars =
   @passage.map(span => Set.of(@order[span.first..span.last + 1])) else Set<Size>()
 
 pub fn choose(span: Span?) {
-  @choice = span.map(it => Choice { span: it, order: @order, bars: library.bars })
+  @choice = span.map(it => Choice { span: it, order: @order, bars: @music })
 }
 
 task follow_edits {

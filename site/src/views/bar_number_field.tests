@@ -152,3 +152,13 @@ test "the minuet is numbered as it was" {
   expect names.filter(name => not name.starts_with("pickup"))
     == List.filled_by(24, at => "{at + 1}")
 }
+
+test "numbering doesn't stop a dropped loop from coming back" {
+  tab = open_piece("-, [A], [B]")
+  tab.click("Loop A, pass 1")
+  tab.click("Ends here")
+  expect looped(tab) == ""
+  enter(tab, field, "57")
+  tab.click("Ends here")
+  expect looped(tab) == "Loop bar 58 (pass 1)"
+}
