@@ -56,6 +56,16 @@ pub view Help(on.close) {
             "Select any of its bars to change or remove it. Two can't overlap, only its first bar can have a tempo, and it's duplicated only as a whole."
           </li>
         </ul>
+        <h2>"Bar numbers"</h2>
+        <ul>
+          <li>
+            "To match the band's parts, select a bar and type its number, from 1 to 999. Later bars count on from it, up to the next one that you've numbered. Clear the field to count on from the bar before."
+          </li>
+          <li>
+            "A typed number is on a solid badge. It stays with its bar, and isn't copied. It's set aside while that bar is an unnumbered pickup."
+          </li>
+          <li>"Two bars can't share a number, so an edit that would lead to that is refused."</li>
+        </ul>
       </section>
       <section>
         <h2>"Pickups and fermatas"</h2>

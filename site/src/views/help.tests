@@ -60,3 +60,11 @@ test "the help explains pickups, cut bars and fermatas, and an example has them"
     expect tab.has_text(css("dialog"), words)
   }
 }
+
+test "the help explains bar numbers" {
+  tab = open_tab("/")
+  tab.click("Help")
+  for words in ["type its number, from 1 to 999", "Two bars can't share a number"] {
+    expect tab.has_text(css("dialog"), words)
+  }
+}
