@@ -1,6 +1,6 @@
 // Changes to a score that touch more than one bar.
 import ./meter { Meter }
-import ./names { find_shared_number }
+import ./names { find_shared_number, has_no_typed_number, shares_number }
 import ./pulse {
   carries_on, glide_span, has_same_marking, has_same_shape, keeps_its_tempo, meter_at, moves_along,
   pulse_at, tempo_at,
@@ -49,25 +49,38 @@ fn replace_bars(edit score: Score, take bars: List<Bar>) {
 pub fn insert_bars(edit score: Score, at: Size, count: Size) {
   require count >= 1 and at <= score.bars.size and has_room(score, count)
   claim never panics
-  claim score.bars.size == old score.bars.size + count
+  claim if has_no_typed_number(old score.bars) { succeeds }
+  claim if fails {
+    identical(score, old score)
+  } else {
+    score.bars.size == old score.bars.size + count
+  }
+
   claim every i in 0..at { keeps_its_pulse(score.bars, i, old score.bars, i) }
   claim every i in at..at + count {
-    has_same_marking(score.bars, i, old score.bars, max(at - 1, 0))
-      and score.bars[i].short is none
-      and score.bars[i].fermata is none
+    fails
+      or has_same_marking(score.bars, i, old score.bars, max(at - 1, 0))
+        and score.bars[i].short is none
+        and score.bars[i].fermata is none
+        and score.bars[i].number is none
   }
 
   claim every i in at + count..score.bars.size {
-    keeps_its_pulse(score.bars, i, old score.bars, i - count)
+    fails or keeps_its_pulse(score.bars, i, old score.bars, i - count)
   }
 
   claim every i in at..at + count {
-    (score.bars[i].glide is not none) == continues_glide(old score.bars, at)
+    fails or (score.bars[i].glide is not none) == continues_glide(old score.bars, at)
+  }
+
+  claim every i, bar in old score.bars {
+    fails or score.bars[if i < at { i } else { i + count }].number == bar.number
   }
 
   // Only a glide that gains bars is spread afresh.
   claim every i in 0..old score.bars.size {
-    glide_meets(old score.bars, i, at, at)
+    fails
+      or glide_meets(old score.bars, i, at, at)
       or keeps_its_beats(score.bars, if i < at { i } else { i + count }, old score.bars, i)
   }
 
@@ -96,15 +109,27 @@ pub fn insert_bars(edit score: Score, at: Size, count: Size) {
 pub fn delete_bars(edit score: Score, span: Span) {
   require span.last < score.bars.size and span.count() < score.bars.size
   claim never panics
-  claim score.bars.size == old score.bars.size - span.count()
+  claim if has_no_typed_number(old score.bars) { succeeds }
+  claim if fails {
+    identical(score, old score)
+  } else {
+    score.bars.size == old score.bars.size - span.count()
+  }
+
   claim every i in 0..span.first { keeps_its_pulse(score.bars, i, old score.bars, i) }
   claim every i in span.first..score.bars.size {
-    keeps_its_pulse(score.bars, i, old score.bars, i + span.count())
+    fails or keeps_its_pulse(score.bars, i, old score.bars, i + span.count())
+  }
+
+  claim every i, bar in score.bars {
+    fails
+      or bar.number == (old score.bars)[if i < span.first { i } else { i + span.count() }].number
   }
 
   // Only a glide that loses bars is spread afresh.
   claim every i in 0..old score.bars.size {
-    span.has(i)
+    fails
+      or span.has(i)
       or glide_meets(old score.bars, i, span.first, span.last + 1)
       or keeps_its_beats(
         score.bars,
@@ -141,9 +166,10 @@ pub fn delete_bars(edit score: Score, span: Span) {
 pub fn duplicate_bars(edit score: Score, span: Span) {
   require span.last < score.bars.size and has_room(score, span.count())
   claim never panics
-  claim fails
+  claim (fails :splits(_))
     == (continues_glide(old score.bars, span.first)
       or continues_glide(old score.bars, span.last + 1))
+  claim if has_no_typed_number(old score.bars) { succeeds or fails :splits(_) }
   claim if fails {
     identical(score, old score)
   } else {
@@ -157,6 +183,12 @@ pub fn duplicate_bars(edit score: Score, span: Span) {
     fails or keeps_its_beats(score.bars, i + span.count(), old score.bars, i)
   }
 
+  claim every i, bar in old score.bars {
+    fails or score.bars[if i <= span.last { i } else { i + span.count() }].number == bar.number
+  }
+
+  claim every i in span.first..=span.last { fails or score.bars[i + span.count()].number is none }
+
   end = span.last + 1
   for edge in [span.first, end] {
     if continues_glide(score.bars, edge) { fail GlideClash.splits(glide_over(score.bars, edge)) }
@@ -167,6 +199,8 @@ pub fn duplicate_bars(edit score: Score, span: Span) {
   restate_pulse(edit bars, end, score.bars, span.first)
   proof after_duplicating(bars, score.bars, span.first, end)
   proof others_keep_their_beats(bars, score.bars, end, span.first, span.count())
+  prove has_whole_glides(bars)
+  prove every i, bar in bars { bar.fits(meter_at(bars, i)) }
   replace_bars(edit score, bars)
 }
 
@@ -189,6 +223,7 @@ fn restate_pulse(edit bars: List<Bar>, at: Size, original: [Bar], from: Size) {
   claim has_same_marking(bars, at, original, from)
   claim bars.size == old bars.size and every i, bar in bars { i == at or bar == (old bars)[i] }
   claim bars[at].glide == (old bars)[at].glide and has_same_shape(bars[at], (old bars)[at])
+  claim bars[at].number == (old bars)[at].number
   claim bars[at].tempo is not none or (old bars)[at].tempo is none
   claim if tempo_at(old bars, at) == tempo_at(original, from) {
     bars[at].tempo == (old bars)[at].tempo
@@ -232,9 +267,12 @@ pub fn reshape_bar(edit score: Score, at: Size, bar: Bar) {
   require at < score.bars.size
   require bar.tempo == score.bars[at].tempo and bar.glide == score.bars[at].glide
 
-  // It's refused just if some bar wouldn't fit, and the one that's named is such a bar.
+  // It's refused just if some bar wouldn't fit or two would share a number, and says truly which.
   spec wanted = with_bar(old score.bars, at, bar)
-  claim succeeds == every i, it in wanted { it.fits(meter_at(wanted, i)) }
+  claim succeeds
+    == ((every i, it in wanted { it.fits(meter_at(wanted, i)) })
+      and every number: Int { not shares_number(wanted, number) })
+  claim if fails SharedNumber { number } { shares_number(wanted, number) }
   claim if fails { identical(score, old score) } else { score.bars == wanted }
   claim if fails Misfit { at: named, .. } {
     named < wanted.size and not wanted[named].fits(meter_at(wanted, named))

@@ -1,6 +1,6 @@
 // What the bars are called. These are the numbers in the band's parts, which leave out pickups.
 // They count on from the last one that was typed, or else from 1.
-import ./score { Bar, Span }
+import ./score { Bar, Score, Span, max_typed_number }
 
 // A pickup that has no number of its own is named for the bar written after it.
 pub data BarName { number: Int, is_pickup: Bool }
@@ -36,8 +36,22 @@ pub fn numbered_before(bars: [Bar], end: Size) -> Int {
 
 // The number of the last numbered bar before this position, or 0 if there's none. A number
 // that's typed on an unnumbered pickup is set aside.
+spec fn last_number(bars: [Bar], end: Size) -> Int {
+  require end <= bars.size
+  claim 0 <= result <= max_typed_number + end
+
+  if end == 0 {
+    0
+  } else if is_numbered(bars, end - 1) {
+    bars[end - 1].number else (last_number(bars, end - 1) + 1)
+  } else {
+    last_number(bars, end - 1)
+  }
+}
+
 fn number_before(bars: [Bar], end: Size) -> Int {
   require end <= bars.size
+  claim result == last_number(bars, end)
 
   var number = 0
   for at in 0..end {
@@ -54,14 +68,48 @@ pub fn name_at(bars: [Bar], at: Size) -> BarName {
   BarName { number: number_before(bars, if is_pickup { at + 2 } else { at + 1 }), is_pickup }
 }
 
+pub spec fn has_no_typed_number(bars: [Bar]) -> Bool {
+  every bar in bars { bar.number is none }
+}
+
+spec fn has_number(bars: [Bar], at: Size, number: Int) -> Bool {
+  at < bars.size and is_numbered(bars, at) and last_number(bars, at + 1) == number
+}
+
+pub spec fn shares_number(bars: [Bar], number: Int) -> Bool {
+  any later in 0..bars.size {
+    has_number(bars, later, number) and any at in 0..later { has_number(bars, at, number) }
+  }
+}
+
 // The first number that a bar has when an earlier one has it too.
 pub fn find_shared_number(bars: [Bar]) -> Int? {
+  claim if result is some(shared) { shares_number(bars, shared) }
+  claim if result is none {
+    every number: Int { not shares_number(bars, number) }
+  }
+
   // So every piece that was saved before numbers could be typed still opens.
-  claim if every bar in bars { bar.number is none } { result is none }
+  claim if has_no_typed_number(bars) { result is none }
 
   var used = Set<Int>(), number = 0
   for at, bar in bars {
-    invariant if every it in bars { it.number is none } {
+    invariant number == last_number(bars, at)
+    invariant every other in used {
+      any i in 0..at { has_number(bars, i, other) }
+    }
+
+    invariant every i in 0..at {
+      not is_numbered(bars, i) or used.has(last_number(bars, i + 1))
+    }
+
+    invariant every later in 0..at {
+      every i in 0..later {
+        not is_numbered(bars, later) or not has_number(bars, i, last_number(bars, later + 1))
+      }
+    }
+
+    invariant if has_no_typed_number(bars) {
       every other in used { other <= number }
     }
 
@@ -74,23 +122,43 @@ pub fn find_shared_number(bars: [Bar]) -> Int? {
   none
 }
 
-// The numbers run up from 1 without a gap, and a pickup that has none leads to the bar that it
-// names.
-pub proof fn follows_the_parts(bars: [Bar], at: Size, next: Size) {
-  require next == at + 1 and next < bars.size
-  claim name_at(bars, 0).number == 1 and not name_at(bars, bars.size - 1).is_pickup
-  claim if bars[at].short is some(:pickup(_)) and bars[next].short is not some(:pickup(_)) {
-    name_at(bars, at).is_pickup
-      and name_at(bars, next) == BarName { number: name_at(bars, at).number, is_pickup: false }
-  } else {
-    not name_at(bars, at).is_pickup and name_at(bars, next).number == name_at(bars, at).number + 1
+// A bar has the number that's typed on it, or else counts on from the last, starting at 1. A pickup
+// that has none leads to the bar that it names.
+pub proof fn follows_the_parts(bars: [Bar], at: Size) {
+  require at < bars.size
+
+  spec name = name_at(bars, at)
+  spec leads_in = bars[at].short is some(:pickup(_))
+    and at + 1 < bars.size
+    and bars[at + 1].short is not some(:pickup(_))
+  claim name.is_pickup == leads_in
+  claim if leads_in {
+    name_at(bars, at + 1) == BarName { number: name.number, is_pickup: false }
+  }
+
+  claim if not leads_in and bars[at].number is some(typed) { name.number == typed }
+
+  // Up to one pickup stands between a bar and the one that it counts on from.
+  claim if not leads_in and bars[at].number is none {
+    behind = if at > 0 and name_at(bars, at - 1).is_pickup { 2 } else { 1 }
+    name.number == (if at < behind { 1 } else { name_at(bars, at - behind).number + 1 })
   }
 }
 
-pub proof fn no_two_share_a_name(bars: [Bar], at: Size, later: Size) {
-  require at < later < bars.size
-  claim name_at(bars, at) != name_at(bars, later)
-  claim name_at(bars, at).label() != name_at(bars, later).label()
+// With no typed number, the numbers run up from 1 without a gap.
+pub proof fn counts_from_one(bars: [Bar], at: Size) {
+  require at < bars.size and has_no_typed_number(bars)
+  claim name_at(bars, at).number == numbered(bars, at) + 1
+
+  if at > 0 { counts_from_one(bars, at - 1) }
+}
+
+pub proof fn no_two_share_a_name(score: Score, at: Size, later: Size) {
+  require at < later < score.bars.size
+  claim name_at(score.bars, at) != name_at(score.bars, later)
+  claim name_at(score.bars, at).label() != name_at(score.bars, later).label()
+
+  prove not shares_number(score.bars, name_at(score.bars, at).number)
 }
 
 // These are for a column of bars, a sentence and a heading.

@@ -138,3 +138,16 @@ proof fn others_keep_their_beats(bars: [Bar], was: [Bar], end: Size, moved: Size
     if not glide_meets(was, i, moved, moved) { moves_along(bars, was, shift, i) }
   }
 }
+
+spec fn differ_only_in_numbers(bars: [Bar], was: [Bar]) -> Bool {
+  bars.size == was.size and every i, bar in bars { bar == Bar { ..was[i], number: bar.number } }
+}
+
+// However a piece is renumbered, each beat of each bar is as long as it was.
+pub proof fn numbers_change_no_beat(score: Score, was: Score) {
+  require differ_only_in_numbers(score.bars, was.bars)
+  claim every i in 0..was.bars.size { keeps_its_beats(score.bars, i, was.bars, i) }
+
+  start_alike(score.bars, was.bars, was.bars.size)
+  others_keep_their_beats(score.bars, was.bars, was.bars.size, was.bars.size, 0)
+}
