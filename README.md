@@ -16,7 +16,8 @@ in Chromium.
   tempo, repeat signs, endings or a jump. *As played* shows the order that results, with a color for
   each pass. For a rit. or accel., select its bars and type its goal. From any of those bars, you
   can then change its goal or its last bar, or remove it. Type a length beside *Short bar* for a
-  pickup or a cut bar, and a beat beside *Fermata*. *Minuet and Trio* has all three.
+  pickup or a cut bar, and a beat beside *Fermata*. *Minuet and Trio* has all three. To match
+  the band's parts, type a bar's *Number*. A typed one is on a solid badge.
 - **Loop.** Drag across either track, or press a mark, and then Play or Space. Shift and the arrow
   keys make a loop in *As played*, and a finger drags only there. The loop climbs from its start
   speed to its goal, a step on each lap. Pause keeps the speed that was reached. The arrows beside
@@ -103,12 +104,14 @@ These are this page's own decisions about them.
 - **No two bars may share a number,** so that a bar that's called is never in doubt. An edit that
   would give two the same one is refused, and a file like that doesn't open. That goes for typing or
   clearing a number, for adding, copying or deleting bars, and for making or unmaking a pickup. So
-  parts that start again from 1 can't be followed within one piece.
+  parts that use a number twice, as when a trio starts again from 1, need two pieces.
 - Numbers may go down as well as up, as in 101 to 104 and then 57 to 60.
 - A number goes on the first bar that's selected. Added bars and copies have no typed number.
 - If a bar becomes an unnumbered pickup, its typed number is set aside. That counts for nothing
   until the bar is numbered again, and can be removed meanwhile.
 - Typing a number is an edit like any other, so it pauses the click.
+- Once a number is typed, *As played* stretches until its numbers fit, and stays to scale. A whole
+  bar that's under half the average length may still be too narrow for its own.
 
 ## Limits
 
@@ -154,9 +157,15 @@ Each says where its proof stops.
   starts in it. A fermata is held in full, by beats as long as its own is when whole. Only the last
   of them clicks, and only if anything follows (score.stet, conductor.stet). Which sound a click
   has is only tested.
-- **No two written bars share a name,** as the chart gives it. The numbers run from 1 without a gap,
-  and leave out just the pickups that are described above. Each played bar has its written bar's
-  name (names.stet, performance.stet). That the page and its totals use those is only tested.
+- **A bar has the number that's typed on it,** or else counts on from the last. The numbers leave
+  out just the pickups that are described above, and with none typed they run from 1 without a gap.
+  Each played bar has its written bar's name (names.stet, performance.stet). That the page uses
+  those, and that its totals count bars, is only tested.
+- **No two written bars share a name,** as the chart gives it. That's checked on every edit, and as
+  a piece is read. It's proved that the check finds a shared number just if there is one, and so
+  never in a piece with none typed (names.stet).
+- **Numbering changes no beat's length** (proofs/edits.stet). That it leaves the order of playing,
+  the clicks and the loop alone is only tested.
 - **A rit. or accel. changes no beat outside its own bars.** Within them, each beat is within one
   beat a minute of an even change from the marking to the goal, over the notes that they hold. It
   never moves away from the goal, or passes it (pulse.stet). One is written over just the bars that
@@ -166,15 +175,17 @@ Each says where its proof stops.
   clicks never drift from those times (performance.stet, conductor.stet). The list that the chart is
   drawn from has every playing of every mark, once and in order, with the time at which its bar
   starts (cues.stet). Rounding that to a tenth of a second is only tested.
-- **Adding, deleting or duplicating bars** leaves every other bar with its length, its fermata, and
-  the meter and tempo marking that it was under. Its beats keep their lengths too, except within a
-  rit. or accel. that gained or lost bars. Added bars are whole, and have no fermata. Each bar of a
-  copy has its original's beats, and a copy is refused just if it would take part of a rit. or
-  accel. (edits.stet). It's only tested that one that gains or loses bars keeps its goal, and that
-  the bars keep their other signs.
-- **A new meter, length or fermata is refused** just if some bar then wouldn't fit its meter. The
-  piece is left as it was, and such a bar is blamed (edits.stet). The proof takes `Bar.fits` as the
-  definition of fitting, which is only tested.
+- **Adding, deleting or duplicating bars** leaves every other bar with its length, its fermata, its
+  typed number, and the meter and tempo marking that it was under. Its beats keep their lengths too,
+  except within a rit. or accel. that gained or lost bars. Added bars are whole, and have no fermata
+  or typed number. Each bar of a copy has its original's beats and no typed number, and a copy is
+  refused if it would take part of a rit. or accel. In a piece with no typed number nothing else is
+  refused, and a refusal changes nothing (edits.stet). It's only tested that the other refusals are
+  just those for a shared number, that a rit. or accel. that gains or loses bars keeps its goal, and
+  that the bars keep their other signs.
+- **A new meter, length, fermata or number is refused** just if some bar then wouldn't fit its
+  meter, or two would share a number. The piece is left as it was, and such a bar or number is
+  blamed (edits.stet). The proof takes `Bar.fits` as the definition of fitting, which is only tested.
 - **Renaming a mark** never moves where a jump lands. That's checked on every call, and it's proved
   that a name no other bar has is never refused (edits.stet). Adding or removing a mark can move one.
 - Each lap is a step faster than the last, until the one that reaches the goal. It never slows down,
@@ -197,9 +208,9 @@ These are **only tested**.
 - The printout. test/printout.mjs prints 200 rows to a PDF, and reads each back from the sheets.
 - Keeping the screen on. test/screen.mjs watches Chromium's wake lock as the page is hidden and shown.
 
-These are **checked as it runs**: the limits on a piece and on the settings, and that every length
-and fermata fits, as they're typed or read from a file or from storage, and any index or sum that
-the compiler couldn't prove safe.
+These are **checked as it runs**: the limits on a piece and on the settings, that every length and
+fermata fits and that no number is shared, as they're typed or read from a file or from storage, and
+any index or sum that the compiler couldn't prove safe.
 
 No test hears a real speaker, runs on a real phone, or sees how the ink lies on a sheet.
 
