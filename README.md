@@ -128,68 +128,77 @@ These are this page's own decisions about them.
 ## The rules that it keeps
 
 These are **proved** of the code in site/src/rules, for every piece and every call that returns.
-Each says where its proof stops.
+The proofs cover the order, names, times and beats that the page works out. That it then draws and
+sounds them is only tested.
 
 - **Each played bar is one written bar on one numbered pass,** and no two have the same bar and
-  pass. Each pass is just as described above, under an ending too. Together they're the whole route
-  through the signs, in order (performance.stet).
-- **The route** starts at the top, and leaves out the bars ahead only for an ending, a To Coda or a
-  Fine. It goes back only at a repeat sign or a jump, and a jump lands on its nearest target. It
-  takes a jump that's due, but no plain jump twice. A Fine or a To Coda counts only after a jump
-  that names it, and is then obeyed when it's due. No ending is played on a round that isn't its
-  own, apart from a last ending's bars from an opening sign on, which count as plain bars. Within a
-  repeat, only the closing sign, a jump or a leap into an ending changes the round. A piece with no
-  al Fine or al Coda ends (route.stet, unfold.stet). Which bars a repeat covers, how many rounds it
-  has, which ending is a last one, which round a jump lands on, and that a bar under a bracket is
-  played when it's due are only tested. The proofs take route.stet and sections.stet as the
-  definition of those, and so of whether a piece ends.
+  pass. Passes are numbered as described above, under an ending too. The played bars are the whole
+  route through the signs, in order (performance.stet).
+- **The route keeps these rules** (route.stet, unfold.stet).
+  - It starts at the top, and skips bars only for an ending, a To Coda or a Fine.
+  - It goes back only at a repeat sign or a jump. A jump lands on its nearest target.
+  - It takes a jump that's due, but no plain jump twice.
+  - A Fine or a To Coda counts only after a jump that names it, and is then obeyed when it's due.
+  - No ending is played on the wrong round, or time through its repeat. Where a new repeat opens
+    under a last ending, the bars from there on count as plain bars.
+  - Within a repeat, only the closing sign, a jump or a leap into an ending changes the round.
+  - A piece with no al Fine or al Coda ends.
+
+  **That doesn't prove that the order is the one that a band would play.** It's only tested which
+  bars a repeat covers, how many rounds it has, which ending is the last, that an ending is played
+  when it's due, and which repeats and endings are played after a jump. REVIEWS.md has two forms in
+  which the order after a jump is wrong.
 - **A piece that would go on forever is refused and pointed out.** The bars that are named do go
   round forever, in that order, and the blamed bar has an al Fine or al Coda that's taken each time
-  round (unfold.stet, problems.stet). If a sign has nowhere to go, or the piece passes 16,000 bars
-  before a jump lands as it has before, it's refused for that instead. A piece whose signs all lead
-  somewhere, and which ends after 1 to 2,000 bars, is never refused.
+  round. It's refused for another reason instead if a sign has nowhere to go, or if the search gives
+  up after 16,000 bars. A piece whose signs all lead somewhere, and which ends after 1 to 2,000
+  bars, is never refused (unfold.stet, problems.stet). Whether a piece ends is judged by the page's
+  own route, so a wrong order can also make a sound piece seem endless.
 - **A count-in uses the meter and tempo of the place where the loop begins,** at that lap's speed.
-  Within a rit. or accel., it holds the tempo that has been reached there. It has whole bars, and
-  then a pickup's missing start. It's steady, and brings the band in at their place in the bar, with
-  no gap and no bar skipped. Later laps have all of it with *Before every lap*. Otherwise they have
-  just the missing start, and not that after a cut bar of its length (conductor.stet).
+  Within a rit. or accel., it holds the tempo that has been reached there. It has whole, steady
+  bars, and then a pickup's missing start, and brings the band in with no gap. With *Before every
+  lap*, later laps have all of it. Otherwise they have just the missing start, unless the loop ends
+  on a cut bar of that length (conductor.stet).
+- **Each lap is a step faster than the last,** until the one that reaches the goal. It never slows
+  down, rises by more than a step, or passes the goal (ramp.stet).
 - **A short bar plays just its own part of its meter,** and part of a beat clicks only if the beat
-  starts in it. A fermata is held in full, by beats as long as its own is when whole. Only the last
-  of them clicks, and only if anything follows (score.stet, conductor.stet). Which sound a click
-  has is only tested.
-- **A bar has the number that's typed on it,** or else counts on from the last. The numbers leave
-  out just the pickups that are described above, and with none typed they run from 1 without a gap.
-  Each played bar has its written bar's name (names.stet, performance.stet). That the page uses
-  those, and that its totals count bars, is only tested.
-- **No two written bars share a name,** as the chart gives it. That's checked on every edit, and as
-  a piece is read. It's proved that the check finds a shared number just if there is one, and so
-  never in a piece with none typed (names.stet).
+  starts in it. A fermata adds all of its beats, each as long as the held beat is when whole. Only
+  the last of them clicks, and only if anything follows (score.stet, conductor.stet). Which sound a
+  click has is only tested.
+- **A bar has the number that's typed on it,** or else counts on from the bar before. Only the
+  pickups that are described above have no number. With none typed, the numbers run from 1 without a
+  gap. Each played bar has its written bar's name (names.stet, performance.stet). That totals count
+  bars is only tested.
+- **No two written bars share a name.** That's checked on every edit, and as a piece is read. It's
+  proved that the check misses no shared number and raises no false alarm, and that a piece with no
+  typed number always passes it (names.stet).
 - **Numbering changes no beat's length** (proofs/edits.stet). That it leaves the order of playing,
   the clicks and the loop alone is only tested.
-- **A rit. or accel. changes no beat outside its own bars.** Within them, each beat is within one
-  beat a minute of an even change from the marking to the goal, over the notes that they hold. It
-  never moves away from the goal, or passes it (pulse.stet). One is written over just the bars that
-  are asked for, and is refused just if another, or a tempo, is in the way (edits.stet).
+- **A rit. or accel. changes no beat outside its own bars.** Within them, the tempo moves evenly from
+  the marking to the goal, to within one beat a minute. It never moves away from the goal, or passes
+  it (pulse.stet). A new one covers just the bars that are asked for, and is refused exactly when
+  another one or a tempo is in the way (edits.stet).
 - **The chart's times are the times of the clicks.** A bar lasts as long as its beats and its
-  fermata do at their tempos, each rounded down to a microsecond. Through a lap at full speed, the
-  clicks never drift from those times (performance.stet, conductor.stet). The list that the chart is
-  drawn from has every playing of every mark, once and in order, with the time at which its bar
-  starts (cues.stet). Rounding that to a tenth of a second is only tested.
-- **Adding, deleting or duplicating bars** leaves every other bar with its length, its fermata, its
-  typed number, and the meter and tempo marking that it was under. Its beats keep their lengths too,
-  except within a rit. or accel. that gained or lost bars. Added bars are whole, and have no fermata
-  or typed number. Each bar of a copy has its original's beats and no typed number, and a copy is
-  refused if it would take part of a rit. or accel. In a piece with no typed number nothing else is
-  refused, and a refusal changes nothing (edits.stet). It's only tested that the other refusals are
-  just those for a shared number, that a rit. or accel. that gains or loses bars keeps its goal, and
-  that the bars keep their other signs.
-- **A new meter, length, fermata or number is refused** just if some bar then wouldn't fit its
-  meter, or two would share a number. The piece is left as it was, and such a bar or number is
-  blamed (edits.stet). The proof takes `Bar.fits` as the definition of fitting, which is only tested.
-- **Renaming a mark** never moves where a jump lands. That's checked on every call, and it's proved
+  fermata do, each rounded down to a microsecond. Through a lap at full speed, the clicks never
+  drift from those times (performance.stet, conductor.stet). The chart's list has every playing of
+  every mark, once and in order, with the time at which its bar starts (cues.stet). Rounding that to
+  a tenth of a second, and the *Length* column, are only tested.
+- **Adding, deleting or duplicating bars leaves the other bars' timing and typed numbers alone**
+  (edits.stet).
+  - Each keeps its meter, tempo marking, length, fermata and typed number. Its beats keep their
+    lengths too, except within a rit. or accel. that gained or lost bars.
+  - Added bars are whole, and have no fermata or typed number.
+  - A copy has its original's beats and no typed number. Copying part of a rit. or accel. is refused.
+  - With no typed number, nothing else is refused while the piece keeps 1 to 500 bars. A refusal
+    changes nothing.
+
+  It's only tested that bars keep their marks, repeats and jumps, that a rit. or accel. that gains
+  or loses bars keeps its goal, and that typed numbers cause a refusal only if one would be shared.
+- **A new meter, length, fermata or number is refused** when some bar then wouldn't fit its meter, or
+  two would share a number, and at no other time. The piece is left as it was, and the right bar or
+  number is blamed (edits.stet). Whether a length or a fermata fits its meter is only tested.
+- **Renaming a mark never moves where a jump lands.** That's checked on every call, and it's proved
   that a name no other bar has is never refused (edits.stet). Adding or removing a mark can move one.
-- Each lap is a step faster than the last, until the one that reaches the goal. It never slows down,
-  rises by more than a step, or passes the goal (ramp.stet).
 
 These are **only tested**.
 
