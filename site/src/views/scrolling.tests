@@ -1,6 +1,7 @@
-import test_tabs { css, open_tab, wait }
+import test_tabs { BoundingBox, BrowserTab, css, open_tab, wait }
 import ../state/listener { FakeSpeaker }
 import ../state/speaker { Speaker }
+import ./gestures { looped, open_piece }
 
 with test_tabs, Speaker = FakeSpeaker {}
 
@@ -18,4 +19,98 @@ test "on a phone, both tracks follow the playhead while the page stays put" {
   expect tab.bounding_box(css("#playhead")).overlaps(tab.bounding_box(css("#reel")))
   expect tab.bounding_box(css(".written")).y == top
   expect not tab.overflows_horizontally(css("html"))
+}
+
+// `box` is the part that scrolls.
+table Track | box: Literal | bar: Literal {
+  written   | "#sheet"     | "#sheet .bar"
+  played    | "#reel"      | "#lane li"
+}
+
+fn Track.place_of(self, tab: BrowserTab, number: Int) -> BoundingBox {
+  tab.bounding_box(css("{@bar}:nth-child({number})"))
+}
+
+// The middle of a bar, measured from the track's box, which stays put as the bars scroll.
+fn Track.point_of(self, tab: BrowserTab, number: Int) -> (F64, F64) {
+  (frame, bar) = (tab.bounding_box(css(@box)), @place_of(tab, number))
+  (bar.x + bar.width / 2.0 - frame.x, bar.y + bar.height / 2.0 - frame.y)
+}
+
+fn Track.scroll_to(self, tab: BrowserTab, number: Int) {
+  (x, y) = @point_of(tab, number)
+  if self == :played {
+    tab.scroll_by(css(@box), x - 150.0, 0.0)
+  } else {
+    tab.scroll_by(css(@box), 0.0, y - 100.0)
+  }
+}
+
+fn shows_both_playheads(tab: BrowserTab) -> Bool {
+  Track.all.all(track => {
+    tab.bounding_box(css("{track.box} .playhead")).overlaps(tab.bounding_box(css(track.box)))
+  })
+}
+
+table Hand         | track: Track | is_finger: Bool | width: Int {
+  mouse_on_written | :written     | false           | 1366
+  mouse_on_played  | :played      | false           | 1366
+  finger           | :played      | true            | 390
+}
+
+fn Hand.press(self, tab: BrowserTab, point: (F64, F64)) {
+  if @is_finger { return tab.finger_down(css(@track.box), point.0, point.1) }
+  tab.point_at(css(@track.box), point.0, point.1)
+  tab.pointer_down()
+}
+
+fn Hand.move(self, tab: BrowserTab, point: (F64, F64)) {
+  if @is_finger { return tab.finger_move(css(@track.box), point.0, point.1) }
+  tab.point_at(css(@track.box), point.0, point.1)
+}
+
+fn Hand.lift(self, tab: BrowserTab) {
+  if @is_finger { tab.finger_up() } else { tab.pointer_up() }
+}
+
+fn open_96_bars(width: Int) -> BrowserTab {
+  tab = open_piece("-" + ", -".repeat(95))
+  tab.resize(width, 768)
+  tab.set_frame_rate(4)
+  tab
+}
+
+test "a slow drag far from the playhead loops its own bars while the click plays" {
+  set_time_limit(120s)
+  hand = Hand.all[each(0..Hand.all.size)]
+  tab = open_96_bars(hand.width)
+  tab.click("Play")
+  wait(2500ms)
+  hand.track.scroll_to(tab, 73)
+  points = [73, 74, 75, 76].map(number => hand.track.point_of(tab, number))
+  hand.press(tab, points[0])
+  for point in points[1..] {
+    wait(1s)
+    hand.move(tab, point)
+  }
+
+  hand.lift(tab)
+  expect looped(tab) == "Loop bar 73 (pass 1) to bar 76 (pass 1)"
+}
+
+test "after a drag is canceled, the playhead is back in sight by the next barline" {
+  set_time_limit(120s)
+  hand = Hand.mouse_on_played
+  tab = open_96_bars(hand.width)
+  tab.click("Play")
+  wait(2500ms)
+  hand.track.scroll_to(tab, 73)
+  hand.press(tab, hand.track.point_of(tab, 73))
+  hand.move(tab, hand.track.point_of(tab, 76))
+  wait(3s)
+  expect not shows_both_playheads(tab)
+  tab.press("escape")
+  hand.lift(tab)
+  wait(1s)
+  expect looped(tab) == "" and shows_both_playheads(tab)
 }
