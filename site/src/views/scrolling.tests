@@ -1,3 +1,4 @@
+import random
 import test_tabs { BoundingBox, BrowserTab, css, open_tab, wait }
 import ../state/listener { FakeSpeaker }
 import ../state/speaker { Speaker }
@@ -76,7 +77,7 @@ fn Hand.lift(self, tab: BrowserTab) {
 fn open_96_bars(width: Int) -> BrowserTab {
   tab = open_piece("-" + ", -".repeat(95))
   tab.resize(width, 768)
-  tab.set_frame_rate(4)
+  tab.set_frame_rate(1)
   tab
 }
 
@@ -113,4 +114,46 @@ test "after a drag is canceled, the playhead is back in sight by the next barlin
   hand.lift(tab)
   wait(1s)
   expect looped(tab) == "" and shows_both_playheads(tab)
+}
+
+// These are the ways in which the playhead gets to another bar.
+type Passing = barline | new_lap | end_of_piece
+
+test "whatever the click does during a drag, neither track moves until it's over" {
+  set_time_limit(300s)
+  (which, passing) = (each(0..Hand.all.size), each(0..Passing.all.size))
+  (hand, happening) = (Hand.all[which], Passing.all[passing])
+  var rng = random.new(u64(10 * which + passing))
+  tab = open_96_bars(hand.width)
+  tab.store(:local, "practice", `{"count_in": 0, "ramp": {"start": 100}}`)
+  match happening {
+    :barline => {}
+    :new_lap => for _ in 0..2 { tab.press_in(css(".looper"), "shift+right") }
+    :end_of_piece => tab.press_in(css(".looper"), "end")
+  }
+
+  tab.click("Play")
+  first = 40 + rng.below(20)
+  last = first + 1 + rng.below(2)
+  for track in Track.all { track.scroll_to(tab, first) }
+  tab.hover(css(hand.track.box))
+  places = Track.all.map(track => track.place_of(tab, first))
+  (from, to) = if rng.below(2) == 0 { (first, last) } else { (last, first) }
+  (start, end) = (hand.track.point_of(tab, from), hand.track.point_of(tab, to))
+  hand.press(tab, start)
+  for point in [start, end] {
+    hand.move(tab, point)
+    wait(2500ms)
+    expect Track.all.map(track => track.place_of(tab, first)) == places
+  }
+
+  hand.lift(tab)
+  expect looped(tab) == "Loop bar {first} (pass 1) to bar {last} (pass 1)"
+  expect hand.track.place_of(tab, first) == places[Int(hand.track)]
+
+  if happening == :end_of_piece { tab.click("Play") }
+  for track in Track.all { track.scroll_to(tab, 1) }
+  expect not shows_both_playheads(tab)
+  wait(3s)
+  expect shows_both_playheads(tab)
 }
