@@ -21,7 +21,8 @@ in Chromium.
 - **Loop.** Drag across either track, or press a mark, and then Play or Space. Shift and the arrow
   keys make a loop in *As played*, and a finger drags only there. The loop climbs from its start
   speed to its goal, a step on each lap. Pause keeps the speed that was reached. The arrows beside
-  the beat make it fill the window.
+  the beat make it fill the window. Neither track follows the playhead while you hold a drag, and
+  Escape cancels one in *As played*.
 - **Take it away.** *Chart* prints the time of every rehearsal mark. *Pieces* saves a piece as a
   file, or its click as audio.
 

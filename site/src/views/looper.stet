@@ -4,6 +4,7 @@ import ../rules/score { Span }
 import ../state/player
 import ../state/practice
 import ./scale { Scale }
+import ./scrolling { hold_tracks_still }
 import ./typing { finish_typing }
 
 // These are in pixels.
@@ -16,6 +17,12 @@ data Drag { pointer: Int, from_x: F64, anchor: Size, span: Span? = none }
 
 pub view Looper(performance: Performance, scale: Scale, children: view()) {
   var drag: Drag? = none
+
+  task hold_still {
+    run while @drag is not none
+
+    await hold_tracks_still()
+  }
 
   task cancel_on_escape {
     run while @drag is not none

@@ -6,9 +6,20 @@ import page
 const small_screen = "(width < 56rem), (height < 36rem)"
 const margin = 24.0
 
+// How many drags are being held. A mouse and a finger may each have one.
+var drags = 0
+
+// Neither track follows its playhead until the task that awaits this is stopped.
+pub fn hold_tracks_still() {
+  @drags += 1
+  on_exit(() => @drags -= 1)
+  await until false
+}
+
 // On a small screen the page itself scrolls, and `scroll_into_view` would pull it away from
 // whatever she's doing. So there, only the box is scrolled.
 pub fn keep_in_sight(id: Str, box_id: Str) {
+  await until @drags == 0
   if not Window.matches_media(small_screen) { return Window.scroll_into_view(id) }
 
   await next_draw()

@@ -9,7 +9,7 @@ import ../state/practice
 import ../state/selection
 import ./notation { Coda, FermataSign, Marking, Segno, TimeSignature, pass_color }
 import ./problems { Doubts }
-import ./scrolling { keep_in_sight }
+import ./scrolling { hold_tracks_still, keep_in_sight }
 import ./typing { finish_typing }
 
 pub view WrittenTrack() {
@@ -22,6 +22,12 @@ pub view WrittenTrack() {
     selection.select(at, extends: extends)
     await Window.wait_for(["pointerup", "pointercancel"])
     if selection.span.count() > 1 { selection.loop_it() }
+  }
+
+  task hold_still {
+    run while drag_from.running
+
+    await hold_tracks_still()
   }
 
   <section class="panel written" aria-labelledby="written-title">
