@@ -107,6 +107,14 @@ test "a Fine in the coda is still sought after a jump on the way there" {
   expect order("to-coda, DC al-coda, coda fine, DC al-fine") == "1 2 1 3 4 1 2 1 3"
 }
 
+test "a jump that's met on the way decides the repeats only up to its own bar" {
+  scherzo = "segno, to-coda, DS al-coda, coda |:, 1. :|, 2. fine, -, DC al-fine"
+  expect order(scherzo) == "1 2 3 1 2 4 5 4 6 7 8 1 2 3 1 2 4 6"
+  expect order("{scherzo} with-repeats") == "1 2 3 1 2 4 5 4 6 7 8 1 2 3 1 2 4 5 4 6"
+  expect order("segno |:, :| to-coda, DS al-coda with-repeats, coda |:, :| fine, -, DC al-fine")
+    == "1 2 1 2 3 1 2 1 2 4 5 4 5 6 7 1 2 3 1 2 1 2 4 5"
+}
+
 // A stretch of music as a musician knows it, with the bars that she'd play, counted from its first.
 table Strain    | written: Str           | in_full: Str    | last_time: Str {
   plain         | "-, -"                 | "0 1"           | "0 1"

@@ -2,7 +2,7 @@ import test_tabs { css, open_tab, wait }
 import ../rules/tempo { clock_text }
 import ../state/listener { FakeSpeaker }
 import ../state/speaker { Speaker }
-import ./gestures { enter, open_piece, pick }
+import ./gestures { chart, enter, open_piece, pick, select }
 
 with test_tabs
 
@@ -99,4 +99,17 @@ test "a pickup's name doesn't push the meter off a phone's chart" {
   (meter, chart) =
     (tab.bounding_box(css("dialog th", text: "Meter")), tab.bounding_box(css(".chart")))
   expect meter.x + meter.width < chart.x + chart.width + 1.0
+}
+
+test "a repeat that a D.C. leaves out has no row, though a D.S. comes on the way to it" {
+  tab = open_piece("segno, to-coda, DS al-coda, [B] coda |:, 1. :|, 2. fine, -, DC al-fine")
+  expect chart(tab) == [
+    "B 0:10.0 4 1 4/4 = 120 2 bars To Coda",
+    "B 0:14.0 4 2 4/4 = 120 9 bars Repeat",
+    "B 0:32.0 4 3 4/4 = 120 2 bars To Coda",
+    "Ends at 0:36.0, after 18 bars.",
+  ]
+  select(tab, 8)
+  tab.click("Take the repeats again")
+  expect tab.is_visible("20 bars, 0:40.0")
 }
