@@ -22,6 +22,9 @@ pub data Place {
   taken_jumps: List<Size> = [],
 }
 
+// Whether a repeat that the band joins at this bar is played only for its last round.
+fn Place.leaves_out_repeat(self, at: Size) -> Bool { at < @repeats_from }
+
 pub spec fn has_only_plain_jumps(bars: [Bar]) -> Bool {
   every bar in bars { bar.jump?.goal is none | some(:once) }
 }
@@ -38,6 +41,11 @@ pub fn first_place(bars: [Bar]) -> Place? {
 
   claim if result is some(first) {
     not first.seeks_fine and not first.seeks_coda and first.round >= 1
+  }
+
+  // Until a jump is taken, so is every repeat.
+  claim if result is some(first) {
+    every at: Size { not first.leaves_out_repeat(at) }
   }
 
   // The band starts at the top, and leaves out only endings.
@@ -149,6 +157,26 @@ pub fn next_place(bars: [Bar], place: Place) -> Place? {
     next.bar >= start and every skipped in start..next.bar { has_own_ending(bars, skipped) }
   }
 
+  // A jump decides about the repeats up to its own bar. Past that, and at any other step, the
+  // choice stays as it was.
+  claim if result is some(next) {
+    every at: Size {
+      if next.arrival == :jump and at <= place.bar {
+        here.jump?.takes_repeats == not next.leaves_out_repeat(at)
+      } else {
+        next.leaves_out_repeat(at) == place.leaves_out_repeat(at)
+      }
+    }
+  }
+
+  // The band joins a repeat on its first round, or on its last if that choice leaves it out.
+  claim if result is some(next) and not has_own_ending(bars, next.bar) {
+    joined = section_at(bars, next.bar)
+    if next.arrival == :jump or joined.first != section_at(bars, place.bar).first {
+      next.round == (if next.leaves_out_repeat(next.bar) { joined.rounds } else { 1 })
+    }
+  }
+
   // No ending is played on a round that isn't its own.
   claim if result is some(next) { is_its_round(bars, next) }
 
@@ -198,12 +226,12 @@ fn jump_back(bars: [Bar], place: Place, jump: Jump) -> Place? {
 // A bar that's jumped to is always played, so landing in an ending picks that ending's round.
 fn land(bars: [Bar], take place: Place) -> Place {
   ending = own_ending(bars, place.bar)
-  own_round = if place.bar < place.repeats_from { ending.max() } else { ending.min() }
+  own_round = if place.leaves_out_repeat(place.bar) { ending.max() } else { ending.min() }
   Place { ..place, round: own_round else opening_round(bars, place) }
 }
 
 fn opening_round(bars: [Bar], place: Place) -> Int {
-  if place.bar < place.repeats_from { section_at(bars, place.bar).rounds } else { 1 }
+  if place.leaves_out_repeat(place.bar) { section_at(bars, place.bar).rounds } else { 1 }
 }
 
 // Goes to the bar that's written next.

@@ -1,3 +1,5 @@
+import random
+import ./score { Goal }
 import ./shorthand { bars_of }
 import ./tangles { tangle }
 
@@ -172,6 +174,56 @@ test "every usual form, made of any strains, is played as a musician would" {
         expect order(written) == expected.join(" ")
       }
     }
+  }
+}
+
+// A plain model of a piece whose signs all stand between its strains. Each jump pencils its choice
+// over every strain up to its own, and a strain is played as its pencil mark says.
+fn modeled_order(parts: [Passage], signs: [Bar]) -> Text {
+  var is_in_full = List.filled(parts.size, true), played = List<Text>()
+  var at = 0, sought = Set<Goal>(), used = Set<Int>()
+  while at < parts.size and played.size < 100 {
+    played.push(if is_in_full[at] { parts[at].in_full } else { parts[at].last_time })
+    if signs[at].has_fine and sought.has(:fine) { break }
+    if signs[at].has_to_coda and sought.has(:coda) {
+      _ = sought.swap_remove(:coda)
+      at += 1 + (signs[at + 1..].find_where(it => it.has_coda) else panic("the last has a coda"))
+    } else if signs[at].jump is some(jump) and not used.has(at) {
+      if jump.goal == :once { used.add(at) } else { sought.add(jump.goal) }
+      for earlier in 0..=at { is_in_full[earlier] = jump.takes_repeats }
+      segno = signs[..at + 1].find_last_where(it => it.has_segno) else panic("the first has one")
+      at = if jump.target == :start { 0 } else { segno }
+    } else {
+      at += 1
+    }
+  }
+
+  numbers = played.join(" ").words().list()
+  numbers[..min(numbers.size, 100)].join(" ")
+}
+
+fn one_of(edit rng: random.Rng, words: [Str]) -> Text { words[rng.below(words.size)] }
+
+test "however many jumps there are, each strain is played as the latest from there on chose" {
+  var rng = random.new(u64(each(0..20)))
+  for _ in 0..50 {
+    size = 2 + rng.below(5)
+    var strains = List<Strain>(), starts = List<Text>(), ends = List<Text>()
+    for at in 0..size {
+      strains.push(Strain.all[rng.below(Strain.all.size)])
+      segno = if at == 0 { "segno" } else { one_of(edit rng, ["-", "segno"]) }
+      coda = if at == size - 1 { "coda" } else { one_of(edit rng, ["-", "coda"]) }
+      leap = if at == size - 1 { "-" } else { one_of(edit rng, ["-", "to-coda"]) }
+      fine = one_of(edit rng, ["-", "-", "fine"])
+      jump = one_of(edit rng, ["-", "-", "DC", "DS", "DC al-fine", "DS al-coda", "DC al-coda"])
+      starts.push("{segno} {coda}")
+      ends.push("{leap} {fine} {jump} {one_of(edit rng, ["-", "with-repeats"])}")
+    }
+
+    parts = passages(strains, ends.map(it => it[..]))
+    written = List.filled_by(size, at => "{starts[at]} {parts[at].written}").join(", ")
+    signs = bars_of(List.filled_by(size, at => "{starts[at]} {ends[at]}").join(", "))
+    expect (written, order(written)) == (written, modeled_order(parts, signs))
   }
 }
 
