@@ -7,6 +7,9 @@ part proofs/route
 // How a bar was reached. `ending` means that other endings were skipped on the way.
 pub type Arrival = onward | repeat | ending | jump | coda
 
+// What a jump has decided about the repeats up to its own bar.
+pub data RepeatChoice { through: Size, takes_repeats: Bool }
+
 // A bar that's being played, and all that the player has to remember to find the next one.
 pub data Place {
   bar: Size = 0,
@@ -15,15 +18,18 @@ pub data Place {
   round: Int = 1,
   seeks_fine: Bool = false,
   seeks_coda: Bool = false,
-  // After a jump, the sections before this bar are played only for their last round.
-  repeats_from: Size = 0,
+  // The latest is first. One that has been wholly overruled is dropped, so a route that circles
+  // repeats a place.
+  choices: List<RepeatChoice> = [],
   // The bars whose jumps have been taken. Each is listed once, so a route that circles repeats a
   // place.
   taken_jumps: List<Size> = [],
 }
 
 // Whether a repeat that the band joins at this bar is played only for its last round.
-fn Place.leaves_out_repeat(self, at: Size) -> Bool { at < @repeats_from }
+fn Place.leaves_out_repeat(self, at: Size) -> Bool {
+  @choices.first_where(choice => at <= choice.through)?.takes_repeats == false
+}
 
 pub spec fn has_only_plain_jumps(bars: [Bar]) -> Bool {
   every bar in bars { bar.jump?.goal is none | some(:once) }
@@ -211,12 +217,13 @@ pub fn next_place(bars: [Bar], place: Place) -> Place? {
 fn jump_back(bars: [Bar], place: Place, jump: Jump) -> Place? {
   var taken_jumps = place.taken_jumps
   if not taken_jumps.has(place.bar) { taken_jumps.push(place.bar) }
+  choice = RepeatChoice { through: place.bar, takes_repeats: jump.takes_repeats }
   landing = Place {
     bar: try find_target(bars, place.bar, jump.target),
     arrival: :jump,
     seeks_fine: place.seeks_fine or jump.goal == :fine,
     seeks_coda: place.seeks_coda or jump.goal == :coda,
-    repeats_from: if jump.takes_repeats { 0 } else { place.bar + 1 },
+    choices: [choice] + place.choices.filter(earlier => earlier.through > place.bar),
     taken_jumps,
   }
 
@@ -256,6 +263,10 @@ fn skip_endings(bars: [Bar], take place: Place) -> Place? {
   claim if result is some(next) {
     (from, to) = (section_at(bars, place.bar).first, section_at(bars, next.bar).first)
     from < to and next.round >= 1 or from == to and next.round == place.round
+  }
+
+  claim if result is some(next) and next.bar > place.bar and not has_own_ending(bars, next.bar) {
+    next.round == opening_round(bars, next)
   }
 
   claim if result is some(next) { is_its_round(bars, next) }

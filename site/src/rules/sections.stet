@@ -99,5 +99,8 @@ pub fn starts_section(bars: [Bar], at: Size) -> Bool {
   require 0 < at < bars.size
   claim result == (section_at(bars, at).first == at)
 
+  // A section's endings come last in it.
+  claim if not own_ending(bars, at - 1).is_empty() and own_ending(bars, at).is_empty() { result }
+
   is_boundary(bars, at, endings_count_from(bars, at))
 }

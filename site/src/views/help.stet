@@ -46,6 +46,9 @@ pub view Help(on.close) {
             "After a jump, repeats are left out and the last ending is played, unless you say otherwise."
           </li>
           <li>
+            "A jump decides that only up to its own bar. Past there, an earlier jump's choice holds again. Music that's new after a jump still takes its repeats."
+          </li>
+          <li>
             "6/8, 9/8 and 12/8 click in threes. For uneven beats, write a meter such as 2+2+3/8."
           </li>
           <li>

@@ -50,6 +50,14 @@ test "the help explains a rit., and a repeat under a last ending" {
   expect tab.has_text(css("dialog"), "A repeat may start on any bar of a last ending")
 }
 
+test "the help says which repeats are played after a jump" {
+  tab = open_tab("/")
+  tab.click("Help")
+  for words in ["only up to its own bar", "new after a jump still takes its repeats"] {
+    expect tab.has_text(css("dialog"), words)
+  }
+}
+
 test "the help explains pickups, cut bars and fermatas, and an example has them" {
   tab = open_tab("/")
   pick(tab, "Minuet and Trio")
