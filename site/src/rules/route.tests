@@ -117,6 +117,13 @@ test "a jump that's met on the way decides the repeats only up to its own bar" {
     == "1 2 1 2 3 1 2 1 2 4 5 4 5 6 7 1 2 3 1 2 1 2 4 5"
 }
 
+test "after a jump, the band takes the ending that leads on" {
+  expect order("|:, 1. 3. :|, 2., DC, -") == "1 2 1 3 4 1 3 4 5"
+  expect order("|:, 1. 3. :|, 2. fine, DC al-fine, -") == "1 2 1 3 4 1 3"
+  expect order("|:, 1. :|, 2. DC, 3.") == "1 2 1 3 1 4"
+  expect order("|:, 1. :|, 2., DC") == "1 2 1 3 4 1 3 4"
+}
+
 // A stretch of music as a musician knows it, with the bars that she'd play, counted from its first.
 table Strain    | written: Str           | in_full: Str    | last_time: Str {
   plain         | "-, -"                 | "0 1"           | "0 1"

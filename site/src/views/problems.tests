@@ -47,3 +47,9 @@ test "an endless jump is blamed by its number in the parts" {
   tab.click("Show bar 4")
   expect tab.is_visible("Bar 4") and tab.value("Jump") == "D.C."
 }
+
+test "a Fine in the ending that leads on is reached, though an earlier one has a higher number" {
+  tab = open_piece("|:, 1. 3. :|, 2. fine, DC al-fine, -")
+  expect order(tab) == "1 2 1 3 4 1 3" and tab.is_visible("7 bars, 0:14.0")
+  expect tab.texts(css(".doubts button")) == ["Bar 5 will never be played."]
+}
