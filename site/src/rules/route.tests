@@ -132,6 +132,7 @@ table Strain    | written: Str           | in_full: Str    | last_time: Str {
   two_endings   | "|:, 1., 1. :|, 2."    | "0 1 2 0 3"     | "0 3"
   shared_ending | "|:, 1. 2. :|, 3., 3." | "0 1 0 1 0 2 3" | "0 2 3"
   three_endings | "|:, 1. :|, 2. :|, 3." | "0 1 0 2 0 3"   | "0 3"
+  spare_number  | "|:, 1. 3. :|, 2."     | "0 1 0 2"       | "0 2"
 }
 
 data Passage { written: Text, in_full: Text, last_time: Text }
@@ -162,10 +163,10 @@ fn numbered(offsets: Str, first: Int) -> Text {
 
 test "every usual form, made of any strains, is played as a musician would" {
   strains = [
-    Strain.all[each(0..6)],
-    Strain.all[each(0..6)],
-    Strain.all[each(0..6)],
-    Strain.all[each(0..6)],
+    Strain.all[each(0..Strain.all.size)],
+    Strain.all[each(0..Strain.all.size)],
+    Strain.all[each(0..Strain.all.size)],
+    Strain.all[each(0..Strain.all.size)],
   ]
   for target in ["DC", "DS"] {
     for goal in ["-", "al-fine", "al-coda"] {
@@ -180,6 +181,33 @@ test "every usual form, made of any strains, is played as a musician would" {
         if goal != "al-fine" { expected.push(parts[3].in_full) }
         expect order(written) == expected.join(" ")
       }
+    }
+  }
+}
+
+test "however endings are numbered, a jump leaves by the highest that leads on, and finds its Fine" {
+  // Each of the numbers 1 to 4 goes on one of three brackets, or on none.
+  owners = [each(0..4), each(0..4), each(0..4), each(0..4)]
+  for closers in 0..8 {
+    var bars = bars_of("|:"), way_on: Size? = none, highest = 0
+    for bracket in 0..3 {
+      var bar = Bar { closes_repeat: if (closers >> bracket) % 2 == 1 { 2 } else { none } }
+      for at, owner in owners {
+        if owner == bracket { bar.ending.push(at + 1) }
+      }
+
+      number = bar.ending.max() else continue
+      if bar.closes_repeat is none and number > highest { (way_on, highest) = (bars.size, number) }
+      bars.push(bar)
+    }
+
+    ending = way_on.map(at => " {at + 1}") else ""
+    last = bars.size + 1
+    expect order_of(bars + bars_of("DC")).ends_with("{last} 1{ending} {last}")
+    for (fine, tail) in [(0, ""), (way_on else 0, ending)] {
+      var with_fine = bars + bars_of("DC al-fine")
+      with_fine[fine].has_fine = true
+      expect order_of(with_fine).ends_with("{last} 1{tail}")
     }
   }
 }
@@ -240,13 +268,15 @@ const lead_ins: List<(Text, Int)> = [
   ("|:, 1. 2. :|", 3),
   ("|:, 1. :|, 2. :|", 3),
   ("|:, :|", 3),
+  ("|:, 1. 3. :|", 2),
+  ("|:, 1. 3. :|, 2. DC", 4),
   ("|:, 1. :|, 2. DC", 3),
   ("|:, 1. :|, 2. |:, 1. 2. :|", 3),
 ]
 
 test "any strain may open on any bar of a last ending, however far the bracket reaches" {
   (lead_in, number) = lead_ins[each(0..lead_ins.size)]
-  strain = Strain.all[each(1..6)]
+  strain = Strain.all[each(1..Strain.all.size)]
   closed = lead_in + ", {number}.".repeat(each(0..3))
   opening = bars_of(closed).size
   var bars = bars_of("{closed}, {strain.written}, -")
