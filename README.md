@@ -37,8 +37,12 @@ The brief leaves these open, so they're this page's decisions.
 - A jump waits for the last time that a repeat plays its bar. A Fine, a To Coda or a repeat sign
   that's due in the same bar comes first, and the page warns of a jump that's never taken.
 - After a jump, repeats are left out and the last ending is taken, unless the jump says otherwise.
-- A jump decides that only up to its own bar. Past there, an earlier jump's choice holds again. Music
-  that's new after a jump, being written after every jump that's been taken, still takes its repeats.
+  That's the highest ending that leads on, meeting no closing sign, so of "1. 3." and "2." it's the
+  second. Its round is the repeat's last for a jump, a Fine or a To Coda too. If every ending closes
+  the repeat, none is played.
+- A jump decides about repeats only up to its own bar. Past there, an earlier jump's choice holds
+  again. Music that's new after a jump, being written after every jump that's been taken, still
+  takes its repeats. A repeat with a jump inside it goes by the choice for the bar where it's joined.
 - Repeats don't nest. One with no opening sign goes back to the end of the last, or to the top.
   A leap to a coda within a repeat keeps its count.
 - A repeat may open on any bar of a last ending. That bracket belongs to the repeat before it, so the

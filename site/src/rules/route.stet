@@ -69,6 +69,17 @@ spec fn is_its_round(bars: [Bar], place: Place) -> Bool {
   ending.is_empty() or ending.any(number => number == place.round)
 }
 
+// The repeat won't play this bar on a later round. An ending that has no number up to the round
+// that the band leaves on can only be leapt into, and then all of its numbers count.
+spec fn is_its_last_round(bars: [Bar], place: Place) -> Bool {
+  require place.bar < bars.size
+
+  (ending, last) = (own_ending(bars, place.bar), section_at(bars, place.bar).last_round)
+  if ending.is_empty() { return place.round >= last }
+  comes_up = ending.any(number => number <= last)
+  every number in ending { number <= place.round or comes_up and number > last }
+}
+
 // This is none when the piece is over.
 pub fn next_place(bars: [Bar], place: Place) -> Place? {
   require place.bar < bars.size
@@ -111,8 +122,7 @@ pub fn next_place(bars: [Bar], place: Place) -> Place? {
   claim if result is some(next)
       and next.arrival is :onward | :ending
       and bars[place.bar].jump is some(jump) {
-    place.round < (own_ending(bars, place.bar).max() else section_at(bars, place.bar).rounds)
-      or jump.goal == :once and place.taken_jumps.has(place.bar)
+    not is_its_last_round(bars, place) or jump.goal == :once and place.taken_jumps.has(place.bar)
   }
 
   // No bar is left out, unless it's under an ending or a To Coda leaps over it.
@@ -134,7 +144,7 @@ pub fn next_place(bars: [Bar], place: Place) -> Place? {
     or place.seeks_coda and here.has_to_coda
     or here.closes_repeat is not none and place.round < rounds
   claim if here.jump is some(jump)
-      and place.round >= (own_ending(bars, place.bar).max() else rounds)
+      and is_its_last_round(bars, place)
       and not gives_way
       and not is_lost {
     result?.arrival == :jump or jump.goal == :once and place.taken_jumps.has(place.bar)
@@ -142,7 +152,7 @@ pub fn next_place(bars: [Bar], place: Place) -> Place? {
 
   // A Fine or a To Coda is sought only after a jump that names it, and is then obeyed when it's
   // due.
-  spec is_due = place.round >= (own_ending(bars, place.bar).max() else rounds)
+  spec is_due = is_its_last_round(bars, place)
   spec stops = is_due and place.seeks_fine and here.has_fine
   spec leaps = is_due and place.seeks_coda and here.has_to_coda and not stops
   claim if stops { result is none }
@@ -179,7 +189,7 @@ pub fn next_place(bars: [Bar], place: Place) -> Place? {
   claim if result is some(next) and not has_own_ending(bars, next.bar) {
     joined = section_at(bars, next.bar)
     if next.arrival == :jump or joined.first != section_at(bars, place.bar).first {
-      next.round == (if next.leaves_out_repeat(next.bar) { joined.rounds } else { 1 })
+      next.round == (if next.leaves_out_repeat(next.bar) { joined.last_round } else { 1 })
     }
   }
 
@@ -190,7 +200,7 @@ pub fn next_place(bars: [Bar], place: Place) -> Place? {
   section = section_at(bars, place.bar)
 
   // Words such as Fine and D.S. wait for the last time that the repeat plays their bar.
-  is_last_time = place.round >= (own_ending(bars, place.bar).max() else section.rounds)
+  is_last_time = place.round >= section.last_round_of(own_ending(bars, place.bar))
   if is_last_time and place.seeks_fine and bar.has_fine { return none }
   if is_last_time and place.seeks_coda and bar.has_to_coda {
     coda = try find_coda(bars, place.bar)
@@ -233,12 +243,17 @@ fn jump_back(bars: [Bar], place: Place, jump: Jump) -> Place? {
 // A bar that's jumped to is always played, so landing in an ending picks that ending's round.
 fn land(bars: [Bar], take place: Place) -> Place {
   ending = own_ending(bars, place.bar)
-  own_round = if place.leaves_out_repeat(place.bar) { ending.max() } else { ending.min() }
-  Place { ..place, round: own_round else opening_round(bars, place) }
+  round = if place.leaves_out_repeat(place.bar) {
+    section_at(bars, place.bar).last_round_of(ending)
+  } else {
+    ending.min() else 1
+  }
+
+  Place { ..place, round }
 }
 
 fn opening_round(bars: [Bar], place: Place) -> Int {
-  if place.leaves_out_repeat(place.bar) { section_at(bars, place.bar).rounds } else { 1 }
+  if place.leaves_out_repeat(place.bar) { section_at(bars, place.bar).last_round } else { 1 }
 }
 
 // Goes to the bar that's written next.

@@ -91,6 +91,11 @@ test "a jump inside a repeat waits for the last round" {
   expect order("fine, |:, :| DC al-fine") == "1 2 3 2 3 1"
 }
 
+test "a sign doesn't wait for a round that never comes" {
+  expect order("|: DC, 1. 3. :|, 2.") == "1 2 1 1 3"
+  expect order("|: fine, 1. 3. :|, 2., DC al-fine with-repeats") == "1 2 1 3 4 1 2 1"
+}
+
 test "a To Coda inside a repeat doesn't start the repeat's count again" {
   expect order("|:, segno to-coda, DS al-coda, coda :|") == "1 2 3 4 1 2 3 2 4"
   expect order("|:, 1. :|, 2. |:, 2. segno to-coda, 2. DS al-coda, 2. coda :|")
@@ -120,6 +125,7 @@ test "a jump that's met on the way decides the repeats only up to its own bar" {
 test "after a jump, the band takes the ending that leads on" {
   expect order("|:, 1. 3. :|, 2., DC, -") == "1 2 1 3 4 1 3 4 5"
   expect order("|:, 1. 3. :|, 2. fine, DC al-fine, -") == "1 2 1 3 4 1 3"
+  expect order("|:, 1. 3. segno :|, 2., DS") == "1 2 1 3 4 2 1 3 4"
   expect order("|:, 1. :|, 2. DC, 3.") == "1 2 1 3 1 4"
   expect order("|:, 1. :|, 2., DC") == "1 2 1 3 4 1 3 4"
 }

@@ -1,8 +1,10 @@
 // Repeat signs and endings divide a piece into sections, each of which is played for some number of
 // rounds. A closing sign goes back to the start of its section, so repeats don't nest.
-import ./score { Bar, EndingNumber, Span, max_times }
+import ./score { Bar, EndingNumber, Span, max_ending, max_times }
 
-pub data Section { first: Size, last: Size, rounds: Int }
+// The band leaves on `last_round`. That's before all the rounds are up if it has the highest ending
+// that leads on, as with "1. 3." and "2.".
+pub data Section { first: Size, last: Size, rounds: Int, last_round: Int }
 
 // The run of bars that have the same ending as this one.
 fn bracket_at(bars: [Bar], at: Size) -> Span {
@@ -67,12 +69,39 @@ fn rounds_called_for(bar: Bar, counts_ending: Bool) -> Int {
   }
 }
 
+// The highest round that has an ending and meets no closing sign. Only the endings from `counted`
+// on are the section's own, and `shared` is one that the next repeat opens under.
+fn highest_way_on(bars: [Bar], span: Span, counted: Size, shared: [EndingNumber]) -> EndingNumber? {
+  require span.last < bars.size
+
+  var has_ending = [false; max_ending + 1], is_sent_back = [false; max_ending + 1]
+  for number in shared { has_ending[number] = true }
+  for i in span.first..=span.last {
+    closes = bars[i].closes_repeat is not none
+    if i < counted or not bars[i].is_ending() {
+      if closes { return none }
+      continue
+    }
+
+    for number in bars[i].ending {
+      has_ending[number] = true
+      if closes { is_sent_back[number] = true }
+    }
+  }
+
+  for round in reverse 1..=max_ending {
+    if has_ending[round] and not is_sent_back[round] { return round }
+  }
+
+  none
+}
+
 pub fn section_at(bars: [Bar], at: Size) -> Section {
   require at < bars.size
   claim result.first <= at <= result.last < bars.size
   claim result.first == 0 or is_boundary(bars, result.first, endings_count_from(bars, result.first))
   claim every i in result.first + 1..=at { not is_boundary(bars, i, endings_count_from(bars, i)) }
-  claim 1 <= result.rounds <= max_times
+  claim 1 <= result.last_round <= result.rounds <= max_times
 
   counted = endings_count_from(bars, at)
   var first = at, last = at
@@ -85,13 +114,24 @@ pub fn section_at(bars: [Bar], at: Size) -> Section {
   }
 
   // A last ending calls for its round even if the next repeat opens on its first bar.
+  var shared = List<EndingNumber>()
   if bars.get(last + 1) is some(next)
       and next.ending != bars[last].ending
       and own_ending(bars, last + 1).is_empty() {
-    rounds = max(rounds, next.ending.max() else 1)
+    shared = copy next.ending
   }
 
-  Section { first, last, rounds }
+  rounds = max(rounds, shared.max() else 1)
+  last_round = highest_way_on(bars, Span { first, last }, counted, shared) else rounds
+  Section { first, last, rounds, last_round }
+}
+
+// The last round on which a bar of this section is played. An ending's numbers above the section's
+// last round count only if it has no others.
+pub fn Section.last_round_of(self, ending: [EndingNumber]) -> Int {
+  claim if ending.is_empty() { result == @last_round } else { ending.any(it => it == result) }
+
+  ending.filter(number => number <= @last_round).max() else (ending.max() else @last_round)
 }
 
 // This spares a walk through the whole section.

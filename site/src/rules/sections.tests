@@ -1,5 +1,18 @@
 import ./tangles { tangled_bars }
 
+// Plays each round in turn, and keeps the last that gets out through an ending.
+fn modeled_way_on(bars: [Bar]) -> Int? {
+  var found: Int? = none
+  for round in 1..=max_ending {
+    played = bars.filter(bar => not bar.is_ending() or bar.ending.has(round))
+    if played.any(bar => bar.is_ending()) and played.all(bar => bar.closes_repeat is none) {
+      found = round
+    }
+  }
+
+  found
+}
+
 // A plain model, in which every bracket belongs to the section that it's in.
 fn modeled_sections(bars: [Bar]) -> List<Section> {
   var sections = List<Section>(), first = 0, rounds = 1
@@ -16,7 +29,8 @@ fn modeled_sections(bars: [Bar]) -> List<Section> {
       continue
     }
 
-    sections.push(Section { first, last: at, rounds })
+    last_round = modeled_way_on(bars[first..at + 1]) else rounds
+    sections.push(Section { first, last: at, rounds, last_round })
     first = at + 1
     rounds = 1
   }

@@ -43,7 +43,7 @@ pub view Help(on.close) {
             "A plain jump is taken once. One that's “al Fine” or “al Coda” is taken every time, so it needs a Fine or a To Coda on its way."
           </li>
           <li>
-            "After a jump, repeats are left out and the last ending is played, unless you say otherwise."
+            "After a jump, repeats are left out and the last ending that leads on is played, unless you say otherwise."
           </li>
           <li>
             "A jump decides that only up to its own bar. Past there, an earlier jump's choice holds again. Music that's new after a jump still takes its repeats."
