@@ -110,6 +110,11 @@ test "a jump into an ending plays that ending" {
   expect order("|:, 1. segno :|, 2., DS") == "1 2 1 3 4 2 1 3 4"
 }
 
+test "a jump into an early ending that leaves out the repeats goes on to the last round" {
+  expect order("|:, 1. segno :|, 2. :|, 3., DS") == "1 2 1 3 1 4 5 2 1 4 5"
+  expect order("|:, 1. segno :|, 2. :|, 3., DS with-repeats") == "1 2 1 3 1 4 5 2 1 3 1 4 5"
+}
+
 test "a Fine in the coda is still sought after a jump on the way there" {
   expect order("to-coda, DC al-coda, coda fine, DC al-fine") == "1 2 1 3 4 1 2 1 3"
 }
