@@ -314,3 +314,56 @@ test "whatever the other signs, a last ending's bracket has no say in the repeat
     expect order_of(bars) == order_of(plain)
   }
 }
+
+const repeat_signs = [
+  "-", "-", "|:", "|:", ":|", ":|x3", "1. :|", "1. :|", "2. :|", "1. 3. :|", "2.", "3.", "4. :|",
+]
+
+const road_signs = ["-", "-", "segno", "segno", "coda", "to-coda", "fine"]
+const jump_signs = ["-", "-", "-", "-", "DC", "DS", "DS", "DS al-coda", "DC al-fine"]
+
+test "wherever the signs fall, what a jump has left out isn't repeated unless a later one asks" {
+  var rng = random.new(u64(each(0..20)))
+  for _ in 0..250 {
+    var written = "segno, "
+    for _ in 0..2 + rng.below(8) {
+      for signs in [repeat_signs[..], road_signs[..], jump_signs[..]] {
+        written.add("{one_of(edit rng, signs)} ")
+      }
+
+      written.add("{one_of(edit rng, ["-", "-", "with-repeats"])}, ")
+    }
+
+    written.add("coda")
+    expect repeated_unasked(bars_of(written)).map(at => "bar {at + 1} of {written}") is none
+  }
+}
+
+// Finds a bar that's played twice with no jump between, though it's under no ending and its repeat
+// is written before a jump that left the repeats out. A later jump may have asked for them. A leap to
+// a coda in an ending counts as a jump here, since the ending's closing sign is obeyed once.
+fn repeated_unasked(bars: [Bar]) -> Size? {
+  var is_left_out = List.filled(bars.size, false), since_jump = Set<Size>()
+  var place = try first_place(bars)
+  for _ in 0..100 {
+    if since_jump.has(place.bar) and is_left_out[place.bar] and not bars[place.bar].is_ending() {
+      return place.bar
+    }
+
+    since_jump.add(place.bar)
+    next = try next_place(bars, place)
+    if next.arrival == :coda and bars[next.bar].is_ending() { since_jump = Set<Size>() }
+    if next.arrival == :jump and bars[place.bar].jump is some(jump) {
+      since_jump = Set<Size>()
+      for at in 0..bars.size {
+        section = section_at(bars, at)
+        if jump.takes_repeats and section.first <= place.bar { is_left_out[at] = false }
+        if not jump.takes_repeats and section.last <= place.bar { is_left_out[at] = true }
+      }
+    }
+
+    place = next
+  }
+
+  none
+}
