@@ -43,6 +43,8 @@ The brief leaves these open, so they're this page's decisions.
 - A jump decides about repeats only up to its own bar. Past there, an earlier jump's choice holds
   again. Music that's new after a jump, being written after every jump that's been taken, still
   takes its repeats. A repeat with a jump inside it goes by the choice for the bar where it's joined.
+- A bar that's leapt to is always played. If it's in an early ending of a repeat that's left out, the
+  closing sign sends the band back just once, for the last round.
 - Repeats don't nest. One with no opening sign goes back to the end of the last, or to the top.
   A leap to a coda within a repeat keeps its count.
 - A repeat may open on any bar of a last ending. That bracket belongs to the repeat before it, so the

@@ -1,6 +1,6 @@
 // How a player gets from one bar to the next. This file is the definition of what the signs mean.
 import ./score { Bar, Jump, find_coda, find_target, max_bars, max_times }
-import ./sections { own_ending, section_at, starts_section }
+import ./sections { Section, own_ending, section_at, starts_section }
 
 part proofs/route
 
@@ -100,13 +100,19 @@ pub fn next_place(bars: [Bar], place: Place) -> Place? {
       and (jump.goal != :once or not place.taken_jumps.has(place.bar))
   }
 
-  // A repeat's count goes up by one at its closing sign. Until the band leaves the repeat, only a
-  // jump back or a leap into an ending can change it otherwise.
+  // A repeat's count goes up by one at its closing sign, or else to its last round if the repeat is
+  // left out. Until the band leaves it, only a jump back or a leap into an ending can change the
+  // count otherwise.
   claim if result is some(next)
       and section_at(bars, next.bar).first == section_at(bars, place.bar).first {
-    next.round == (if next.arrival == :repeat { place.round + 1 } else { place.round })
-      or next.arrival == :jump
-      or next.arrival == :coda and has_own_ending(bars, next.bar)
+    this = section_at(bars, place.bar)
+    if next.arrival == :repeat and place.leaves_out_repeat(place.bar) {
+      place.round < next.round and (next.round == this.last_round or next.round == this.rounds)
+    } else {
+      next.round == (if next.arrival == :repeat { place.round + 1 } else { place.round })
+        or next.arrival == :jump
+        or next.arrival == :coda and has_own_ending(bars, next.bar)
+    }
   }
 
   // A jump counts as taken from when it's taken, and no sooner.
@@ -211,8 +217,8 @@ pub fn next_place(bars: [Bar], place: Place) -> Place? {
   }
 
   if bar.closes_repeat is not none and place.round < section.rounds {
-    again = Place { ..place, bar: section.first, arrival: :repeat, round: place.round + 1 }
-    return skip_endings(bars, again)
+    round = next_round(section, place)
+    return skip_endings(bars, Place { ..place, bar: section.first, arrival: :repeat, round })
   }
 
   if is_last_time and bar.jump is some(jump) {
@@ -222,6 +228,13 @@ pub fn next_place(bars: [Bar], place: Place) -> Place? {
   }
 
   skip_endings(bars, try move_on(bars, Place { ..place, arrival: :onward }))
+}
+
+// A leap into an early ending can bring the band to the closing sign of a repeat that's left out.
+// They then go back just once, for a round that leads on.
+fn next_round(section: Section, place: Place) -> Int {
+  if not place.leaves_out_repeat(place.bar) { return place.round + 1 }
+  if place.round < section.last_round { section.last_round } else { section.rounds }
 }
 
 fn jump_back(bars: [Bar], place: Place, jump: Jump) -> Place? {

@@ -340,8 +340,8 @@ test "wherever the signs fall, what a jump has left out isn't repeated unless a 
 }
 
 // Finds a bar that's played twice with no jump between, though it's under no ending and its repeat
-// is written before a jump that left the repeats out. A later jump may have asked for them. A leap to
-// a coda in an ending counts as a jump here, since the ending's closing sign is obeyed once.
+// is written before a jump that left the repeats out. A later jump may have asked for them. A leap
+// to a coda in an ending counts as a jump here, since the ending's closing sign is obeyed once.
 fn repeated_unasked(bars: [Bar]) -> Size? {
   var is_left_out = List.filled(bars.size, false), since_jump = Set<Size>()
   var place = try first_place(bars)
