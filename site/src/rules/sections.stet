@@ -69,31 +69,22 @@ fn rounds_called_for(bar: Bar, counts_ending: Bool) -> Int {
   }
 }
 
-// The highest round that has an ending and meets no closing sign. Only the endings from `counted`
-// on are the section's own, and `shared` is one that the next repeat opens under.
-fn highest_way_on(bars: [Bar], span: Span, counted: Size, shared: [EndingNumber]) -> EndingNumber? {
+// Whether this round has an ending and meets no closing sign. Only the endings from `counted` on
+// are the section's own, and `shared` is one that the next repeat opens under.
+fn leads_on(bars: [Bar], span: Span, counted: Size, shared: [EndingNumber], round: Int) -> Bool {
   require span.last < bars.size
 
-  var has_ending = [false; max_ending + 1], is_sent_back = [false; max_ending + 1]
-  for number in shared { has_ending[number] = true }
+  var has_ending = shared.any(number => number == round)
   for i in span.first..=span.last {
-    closes = bars[i].closes_repeat is not none
-    if i < counted or not bars[i].is_ending() {
-      if closes { return none }
-      continue
+    if i >= counted and bars[i].is_ending() {
+      if not bars[i].ending.any(number => number == round) { continue }
+      has_ending = true
     }
 
-    for number in bars[i].ending {
-      has_ending[number] = true
-      if closes { is_sent_back[number] = true }
-    }
+    if bars[i].closes_repeat is not none { return false }
   }
 
-  for round in reverse 1..=max_ending {
-    if has_ending[round] and not is_sent_back[round] { return round }
-  }
-
-  none
+  has_ending
 }
 
 pub fn section_at(bars: [Bar], at: Size) -> Section {
@@ -122,7 +113,13 @@ pub fn section_at(bars: [Bar], at: Size) -> Section {
   }
 
   rounds = max(rounds, shared.max() else 1)
-  last_round = highest_way_on(bars, Span { first, last }, counted, shared) else rounds
+  var last_round = rounds
+  if bars[last].is_ending() {
+    for round in 1..=min(rounds, max_ending) {
+      if leads_on(bars, Span { first, last }, counted, shared, round) { last_round = round }
+    }
+  }
+
   Section { first, last, rounds, last_round }
 }
 
