@@ -56,6 +56,16 @@ test "bars are called what they are in the parts" {
   expect said_of(opening + written).contains(expected)
 }
 
+test "a range of unplayed bars is split wherever the numbers don't count on" {
+  expect said_of("#57, fine, -, DC al-fine, #101, -, #5, #200")
+    == "Bars 101–102 will never be played. Bar 5 will never be played. Bar 200 will never be played."
+  expect said_of("#150, fine, DC al-fine, #101, #200")
+    == "Bar 101 will never be played. Bar 200 will never be played."
+  expect said_of("fine, DC al-fine, -, -, -") == "Bars 3–5 will never be played."
+  expect said_of("fine, DC al-fine, -, #4, pickup:1/4, -, pickup:1/4, #9")
+    == "Bars 3–5 will never be played. Pickup to 9 through bar 9 will never be played."
+}
+
 test "the limit on played bars counts pickups" {
   written = "pickup:1/4, -, ".repeat(62) + ":|x16"
   expect said_of(written) == ""

@@ -53,3 +53,8 @@ test "a Fine in the ending that leads on is reached, though an earlier one has a
   expect order(tab) == "1 2 1 3 4 1 3" and tab.is_visible("7 bars, 0:14.0")
   expect tab.texts(css(".doubts button")) == ["Bar 5 will never be played."]
 }
+
+test "the bars that go round forever are named just as they're numbered" {
+  tab = open_piece("#150, #101 segno, -, #5, #200 DS al-fine")
+  expect tab.texts(css(".circuit")) == ["Bars 101–102 → Bar 5 → Bar 200 → and round again"]
+}
