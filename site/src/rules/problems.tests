@@ -1,5 +1,6 @@
+import ./names { find_shared_number, modeled_labels }
 import ./shorthand { bars_of }
-import ./tangles { tangled_bars }
+import ./tangles { renumbered, tangled_bars, uneven_bars }
 
 fn said_of(written: Str) -> Text {
   bars = bars_of(written)
@@ -64,6 +65,44 @@ test "a range of unplayed bars is split wherever the numbers don't count on" {
   expect said_of("fine, DC al-fine, -, -, -") == "Bars 3–5 will never be played."
   expect said_of("fine, DC al-fine, -, #4, pickup:1/4, -, pickup:1/4, #9")
     == "Bars 3–5 will never be played. Pickup to 9 through bar 9 will never be played."
+}
+
+// Reads "Bar 5", "Bars 3–5" or "Pickup to 3 through bar 4" as someone with the parts would, and
+// gives the label of every bar that it names. A pickup is within a range if both its neighbors are.
+fn labels_named(title: Str, labels: [Text]) -> List<Text> {
+  words = title.lower_ascii().replace("bars ", "").replace("bar ", "").replace("the ", "")
+  ends = words.replace(" through ", "–").split_text("–").list().map(rank)
+  var named = List<Text>()
+  for it in ends[0]..=ends[ends.size - 1] {
+    label = if it % 2 == 0 { "{it / 2}" } else { "pickup to {(it + 1) / 2}" }
+    if it % 2 == 0 or labels.has(label) { named.push(label) }
+  }
+
+  named
+}
+
+// A pickup comes just before the bar that it's named for.
+fn rank(label: Str) -> Int {
+  number = label.replace("pickup to ", "").to_int() else panic("a label ends in a number")
+  if label.starts_with("pickup") { 2 * number - 1 } else { 2 * number }
+}
+
+test "however bars are numbered, the warnings name every unplayed one and no other" (seed: u64) {
+  bars = renumbered(bars_of("fine, DC al-fine") + uneven_bars(seed), seed)
+  if find_shared_number(bars) is not none { return }
+  performance = perform(bars) catch _ { return }
+  labels = modeled_labels(bars)
+  var named = List<Text>(), unplayed = List<Text>()
+  for at, label in labels {
+    if performance.played.all(bar => bar.written != at) { unplayed.push(label) }
+  }
+
+  for doubt in doubts(performance) {
+    title = doubt.text.strip_suffix(" will never be played.") else continue
+    named.append(labels_named(title, labels))
+  }
+
+  expect named == unplayed
 }
 
 test "the limit on played bars counts pickups" {
