@@ -115,6 +115,8 @@ These are this page's own decisions about them.
   clearing a number, for adding, copying or deleting bars, and for making or unmaking a pickup. So
   parts that use a number twice, as when a trio starts again from 1, need two pieces.
 - Numbers may go down as well as up, as in 101 to 104 and then 57 to 60.
+- A list of unplayed bars, or of an endless jump's, is split wherever the numbers don't count on. A
+  selection, a loop or a rit. is one stretch, and is named by its two ends.
 - A number goes on the first bar that's selected. Added bars and copies have no typed number.
 - If a bar becomes an unnumbered pickup, its typed number is set aside. That counts for nothing
   until the bar is numbered again, and can be removed meanwhile.

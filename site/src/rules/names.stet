@@ -161,6 +161,11 @@ pub proof fn no_two_share_a_name(score: Score, at: Size, later: Size) {
   prove not shares_number(score.bars, name_at(score.bars, at).number)
 }
 
+// A pickup has the number of the bar that it leads to.
+pub fn BarName.counts_on_from(self, before: BarName) -> Bool {
+  @number == (if before.is_pickup { before.number } else { before.number + 1 })
+}
+
 // These are for a column of bars, a sentence and a heading.
 pub fn BarName.label(self) -> Text {
   if @is_pickup { "pickup to {@number}" } else { "{@number}" }

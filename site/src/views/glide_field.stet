@@ -84,7 +84,7 @@ view LastBarField(bars: [Bar], reach: Span, on.enter: Size) {
 // Says which numbers the bars have from this one on. They may skip, or go down.
 fn numbers_from(bars: [Bar], first: Size) -> Text {
   names = List.filled_by(bars.size - first, ahead => name_at(bars, first + ahead))
-  runs = runs_of(names.filter(name => not name.is_pickup).map(name => Size(name.number)))
+  runs = runs_of(names.filter(name => not name.is_pickup).map(name => Size(name.number)), _ => true)
   if runs is [run] { return "a whole number from {run.first} to {run.last}" }
 
   var listed =

@@ -2,7 +2,7 @@
 import icons { Icon }
 import ../rules/names { bar_text, span_title }
 import ../rules/performance { Performance }
-import ../rules/problems { Explanation, doubts, runs_of }
+import ../rules/problems { Explanation, doubts, ranges_of }
 import ../rules/score { Jump }
 import ../state/library
 import ../state/selection
@@ -15,7 +15,8 @@ pub view Refused(explanation: Explanation) {
       <h2>{explanation.title}</h2>
       <p>{explanation.detail}</p>
       if not explanation.circuit.is_empty() {
-        route = runs_of(explanation.circuit).map(run => span_title(library.bars, run)).join(" → ")
+        ranges = ranges_of(library.bars, explanation.circuit)
+        route = ranges.map(range => span_title(library.bars, range)).join(" → ")
         <p class="circuit">"{route} → and round again"</p>
       }
       if explanation.culprit is some(at) {
