@@ -1,7 +1,9 @@
-import test_tabs { css }
-import ./gestures { enter, open_piece, played, select }
+import test_tabs { BrowserTab, css, wait }
+import ../state/listener { FakeSpeaker, heard }
+import ../state/speaker { Speaker }
+import ./gestures { enter, looped, open_piece, played, select }
 
-with test_tabs
+with test_tabs, Speaker = FakeSpeaker {}
 
 // `saved` is how the entry looks in the browser's storage.
 table Entry | field: Str            | typed: Str | saved: Str {
@@ -33,7 +35,40 @@ test "whatever is typed is kept, however the field is left" {
     :reload => tab.reload()
   }
 
-  expect ["pieces", "practice"].any(key => (tab.stored(:local, key) else "").contains(entry.saved))
+  expect entry.is_saved(tab)
+}
+
+fn Entry.is_saved(self, tab: BrowserTab) -> Bool {
+  ["pieces", "practice"].any(key => (tab.stored(:local, key) else "").contains(@saved))
+}
+
+fn press(tab: BrowserTab, target: Str, is_finger: Bool) {
+  if is_finger { tab.tap(target) } else { tab.click(target) }
+}
+
+test "Pause saves what was being typed, and stops the click" {
+  set_time_limit(120s)
+  entry = each(Entry.mark, Entry.tempo, Entry.number)
+  tab = open_piece("-" + ", -".repeat(15))
+  tab.set_frame_rate(2)
+  tab.click("Play")
+  wait(1s)
+  tab.type(entry.field, entry.typed)
+  clicks = Speaker.click.calls.size
+  press(tab, "Pause", each(false, true))
+  expect entry.is_saved(tab) and tab.name_of(css(".play")) == "Play"
+  wait(2s)
+  expect Speaker.click.calls.size == clicks
+}
+
+test "Play saves a tempo that was being typed, and counts in at it" {
+  set_time_limit(120s)
+  tab = open_piece("-" + ", -".repeat(15))
+  tab.set_frame_rate(2)
+  tab.type("Tempo", "90")
+  press(tab, "Play", each(false, true))
+  wait(3s)
+  expect heard(5) == "| (666) (666) (666) (666) | 666" and tab.is_visible("Pause")
 }
 
 table Limit | field: Str            | least: Int | most: Int {
