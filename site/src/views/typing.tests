@@ -3,7 +3,7 @@ import ../state/listener { FakeSpeaker, heard }
 import ../state/speaker { Speaker }
 import ./gestures { enter, looped, open_piece, played, select }
 
-with test_tabs, Speaker = FakeSpeaker {}
+with test_tabs
 
 // `saved` is how the entry looks in the browser's storage.
 table Entry | field: Str            | typed: Str | saved: Str {
@@ -46,7 +46,7 @@ fn press(tab: BrowserTab, target: Str, is_finger: Bool) {
   if is_finger { tab.tap(target) } else { tab.click(target) }
 }
 
-test "Pause saves what was being typed, and stops the click" {
+test "Pause saves what was being typed, and stops the click" with Speaker = FakeSpeaker {} {
   set_time_limit(120s)
   entry = each(Entry.mark, Entry.tempo, Entry.number)
   tab = open_piece("-" + ", -".repeat(15))
@@ -61,7 +61,7 @@ test "Pause saves what was being typed, and stops the click" {
   expect Speaker.click.calls.size == clicks
 }
 
-test "Play saves a tempo that was being typed, and counts in at it" {
+test "Play saves a tempo that was being typed, and counts in at it" with Speaker = FakeSpeaker {} {
   set_time_limit(120s)
   tab = open_piece("-" + ", -".repeat(15))
   tab.set_frame_rate(2)
@@ -69,6 +69,109 @@ test "Play saves a tempo that was being typed, and counts in at it" {
   press(tab, "Play", each(false, true))
   wait(3s)
   expect heard(5) == "| (666) (666) (666) (666) | 666" and tab.is_visible("Pause")
+}
+
+// Saving an entry may move the control that's pressed, or change what it's for. The press should
+// leave the page showing `outcome`.
+table Press  | field: Str            | typed: Str | control: Str                         | outcome: Str {
+  pause      | "Start %"             | "50"       | "Pause"                              | "Bar 1, pass 1"
+  rung       | "Start %"             | "50"       | "80% speed"                          | "at 80%"
+  moved_mark | "Tempo"               | "20"       | "Loop B, pass 1"                     | "Loop bar 2 (pass 1) to bar 3 (pass 1)"
+  later_mark | "Times played"        | "4"        | "Loop B, pass 1"                     | "Loop bar 2 (pass 1) to bar 3 (pass 1)"
+  moved_bar  | "Tempo"               | "40"       | "#lane [aria-label='Bar 4, pass 1']" | "Bar 4, pass 1"
+  later_bar  | "Times played"        | "4"        | "#lane [aria-label='Bar 3, pass 1']" | "Bar 3, pass 1"
+  sign       | "Rit. or accel. goal" | "66"       | "Fine"                               | "Fine, D.C."
+  box        | "Rit. or accel. goal" | "66"       | "Take the repeats again"             | "D.C., with repeats"
+}
+
+const busy_piece = "[A] :| DC, [B] quarter=120, -, [C], -"
+
+test "whatever is being typed, a press saves it and then does what its control showed"
+    with Speaker = FakeSpeaker {} {
+  set_time_limit(180s)
+  step = Press.all[each(0..Press.all.size)]
+  is_finger = each(false, true)
+  tab = open_piece(busy_piece)
+  tab.set_frame_rate(2)
+  tab.click("Loop A, pass 1")
+  tab.click("Play")
+  tab.type(step.field, step.typed)
+  press(
+    tab,
+    if step.control.starts_with("#") { css(step.control) } else { step.control },
+    is_finger,
+  )
+  wait(1s)
+  expect tab.texts(css(".summary > *, .readout b, .below i")).has(step.outcome)
+  tab.reload()
+  tab.click("Loop A, pass 1")
+  expect tab.value(step.field) == step.typed
+}
+
+test "a drag straight after typing loops the bars that were under it" {
+  set_time_limit(120s)
+  (field, typed, expected) = each(
+    ("Tempo", "40", "Loop bar 2 (pass 1) to bar 4 (pass 1)"),
+    ("Times played", "4", "Loop bar 2 (pass 1) to bar 4 (pass 1)"),
+    ("Bar number", "201", "Loop bar 202 (pass 1) to bar 204 (pass 1)"),
+  )
+  tab = open_piece(busy_piece)
+  tab.type(field, typed)
+  (lane, edge) = (css(".looper"), tab.bounding_box(css(".looper")).x)
+  places = [2, 4].map(bar => tab.bounding_box(played(bar, 1)).x + 30.0 - edge)
+  if each(false, true) {
+    tab.finger_down(lane, places[0], 20.0)
+    tab.finger_move(lane, places[1], 20.0)
+    tab.finger_up()
+  } else {
+    tab.point_at(lane, places[0], 20.0)
+    tab.pointer_down()
+    tab.point_at(lane, places[1], 20.0)
+    tab.pointer_up()
+  }
+
+  expect looped(tab) == expected and not tab.is_focused(field) and tab.value(field) == typed
+}
+
+test "a click on a written bar selects just that one, though the entry pushes it down the page" {
+  tab = open_piece("-" + ", -".repeat(15))
+  tab.type("Rit. or accel. goal", "66")
+  tab.point_at(css("#bar-10"), 40.0, 4.0)
+  tab.pointer_down()
+  wait(200ms)
+  tab.pointer_up()
+  expect tab.texts(css("#inspector-title")) == ["Bar 10"] and looped(tab) == ""
+}
+
+test "a press on Undo while it's disabled saves the entry, and doesn't undo it" {
+  tab = open_piece("-, -")
+  tab.type("Rehearsal mark", "Verse")
+  (bar, undo) = (tab.bounding_box(css(".toolbar")), tab.bounding_box("Undo"))
+  (x, y) = (undo.x + undo.width / 2.0 - bar.x, undo.y + undo.height / 2.0 - bar.y)
+  if each(false, true) {
+    tab.finger_down(css(".toolbar"), x, y)
+    tab.finger_up()
+  } else {
+    tab.point_at(css(".toolbar"), x, y)
+    tab.pointer_down()
+    tab.pointer_up()
+  }
+
+  expect Entry.mark.is_saved(tab)
+}
+
+test "Pause doesn't start the click again if the piece ends while it's held down"
+    with Speaker = FakeSpeaker {} {
+  tab = open_piece("-")
+  tab.click("Play")
+  tab.hover("Pause")
+  tab.pointer_down()
+  wait(5s)
+  expect tab.is_visible("Play")
+  tab.pointer_up()
+  expect tab.is_visible("Play")
+  tab.press("enter")
+  expect tab.is_visible("Pause")
 }
 
 table Limit | field: Str            | least: Int | most: Int {
