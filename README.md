@@ -18,6 +18,9 @@ in Chromium.
   can then change its goal or its last bar, or remove it. Type a length beside *Short bar* for a
   pickup or a cut bar, and a beat beside *Fermata*. *Minuet and Trio* has all three. To match
   the band's parts, type a bar's *Number*. A typed one is on a solid badge.
+- **Press** anything while you're typing, by mouse or finger. That saves the entry, and then does
+  what the control showed, so Pause always stops the click. If the entry takes away the bar, pass or
+  speed that was pressed, it's only saved.
 - **Loop.** Drag across either track, or press a mark, and then Play or Space. Shift and the arrow
   keys make a loop in *As played*, and a finger drags only there. The loop climbs from its start
   speed to its goal, a step on each lap. Pause keeps the speed that was reached. The arrows beside

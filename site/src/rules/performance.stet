@@ -103,6 +103,11 @@ pub fn Performance.length(self) -> Int { @played[@played.size - 1].end() }
 
 pub fn Performance.whole(self) -> Span { Span { first: 0, last: @played.size - 1 } }
 
+// Where a written bar is played on this pass.
+pub fn Performance.find(self, written: Size, pass: Int) -> Size? {
+  @played.find_where(bar => bar.written == written and bar.pass == pass)
+}
+
 // A total of played bars leaves out the pickups that have no number.
 pub fn Performance.bars_in(self, span: Span) -> Int {
   @played[span.first..span.last + 1].count(bar => not bar.name.is_pickup)

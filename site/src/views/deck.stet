@@ -48,11 +48,23 @@ pub view Deck() {
 }
 
 pub view PlayButton(...button) {
+  // The click may stop during a press, as when that saves an entry. So this is what the button
+  // showed when the pointer went down.
+  var showed_pause: Bool? = none
+
+  fn press(event: PointerEvent) {
+    shown = @showed_pause.take()
+    is_by_key = event.click_count == 0
+    is_pause = if is_by_key { player.is_playing } else { shown else player.is_playing }
+    if is_pause { player.pause() } else { player.play() }
+  }
+
   <button
     class="play primary"
     aria-label={if player.is_playing { "Pause" } else { "Play" }}
     disabled={player.bar is none}
-    on.click={player.toggle()}
+    on.pointerdown={@showed_pause = player.is_playing}
+    on.click={press(event)}
     ...
   >
     <Icon name={if player.is_playing { icons.pause } else { icons.play }}/>

@@ -54,7 +54,7 @@ view Visits(performance: Performance, span: Span) {
   <Field name="Loop">
     visits = performance.visits_to(span)
     if visits.is_empty() { <small>"This is never played."</small> }
-    for visit in visits key visit.first {
+    for visit in visits key performance.played[visit.first].title() {
       first = performance.played[visit.first]
       is_looped = practice.passage == visit
       <button

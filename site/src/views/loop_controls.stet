@@ -70,7 +70,7 @@ view Percent(name: Str, number: Int, least: Int = min_speed, most: Int = max_spe
 view Ladder(ramp: Ramp) {
   <div class="ladder" role="group" aria-label="Speeds">
     top = ramp.top_lap()
-    for lap in 0..=top {
+    for lap in 0..=top key ramp.speed(lap) {
       speed = ramp.speed(lap)
       <button
         class="plain"

@@ -1,11 +1,13 @@
 // Lets a loop be made over the played bars, by a drag or by the keys, and shows it there.
+import browser
 import ../rules/performance { Performance }
 import ../rules/score { Span }
+import ../state/library
 import ../state/player
 import ../state/practice
 import ./scale { Scale }
 import ./scrolling { hold_tracks_still }
-import ./typing { finish_typing }
+import ./typing { move_focus_to }
 
 // These are in pixels.
 const shortest_drag = 6.0
@@ -19,7 +21,7 @@ pub view Looper(performance: Performance, scale: Scale, children: view()) {
   var drag: Drag? = none
 
   task hold_still {
-    run while @drag is not none
+    run while @drag is not none or release.running
 
     await hold_tracks_still()
   }
@@ -37,10 +39,13 @@ pub view Looper(performance: Performance, scale: Scale, children: view()) {
     @drag = none
   }
 
-  fn press(event: PointerEvent) {
+  // An `on.pointerdown` would run only after an entry had been saved, and had moved the bars.
+  fn press(looper: Element, event: browser.PointerEvent) {
     if event.button != 0 { return }
-    if event.touch { finish_typing() }
-    @drag = Drag { pointer: event.id, from_x: event.x, anchor: anchor_for(scale, event) }
+    looper.set_pointer_capture(event.pointer_id)
+    frame = looper.get_bounding_client_rect()
+    x = event.client_x - frame.left
+    @drag = Drag { pointer: event.pointer_id, from_x: x, anchor: anchor_for(scale, x, frame.width) }
   }
 
   fn stretch(event: PointerEvent) {
@@ -50,12 +55,19 @@ pub view Looper(performance: Performance, scale: Scale, children: view()) {
     }
   }
 
-  fn release(event: PointerEvent) {
-    if @drag?.pointer != event.id { return }
-    match @drag.take()?.span {
-      some(span) => player.loop_over(span)
-      none => player.go_to(bar_under(scale, event))
-    }
+  // Taking the focus saves what was being typed. That may change the order of playing, so the bars
+  // are then found again.
+  action release(event: PointerEvent) {
+    restart if running
+
+    dragged = @drag.take()?.span
+    span = dragged else Span.between(bar_under(scale, event), bar_under(scale, event))
+    ends = [span.first, span.last].map(at => performance.played[at])
+    move_focus_to(document.element(".looper"))
+    await next_draw()
+    first = library.performance?.find(ends[0].written, ends[0].pass) else return
+    last = library.performance?.find(ends[1].written, ends[1].pass) else return
+    if dragged is none { player.go_to(first) } else { player.loop_over(Span.between(first, last)) }
   }
 
   <div
@@ -64,9 +76,9 @@ pub view Looper(performance: Performance, scale: Scale, children: view()) {
     aria-label="Playhead and loop"
     tabindex="0"
     on.keydown={press_key(performance, event)}
-    on.pointerdown={press(event)}
+    on.mount={element.on_pointerdown(event => press(element, event))}
     on.pointermove={stretch(event)}
-    on.pointerup={release(event)}
+    on.pointerup={if @drag?.pointer == event.id { release(event) }}
     on.pointercancel={@drag = none}
   >
     children()
@@ -106,13 +118,13 @@ fn press_key(performance: Performance, event: KeyEvent) {
 fn bar_under(scale: Scale, event: PointerEvent) -> Size { scale.bar_at(event.x / event.width) }
 
 // A press on either edge of the loop moves just that edge.
-fn anchor_for(scale: Scale, event: PointerEvent) -> Size {
+fn anchor_for(scale: Scale, x: F64, width: F64) -> Size {
   if practice.passage is some(span) {
-    left = scale.left_of(span) / 100.0 * event.width
-    right = left + scale.width_of(span) / 100.0 * event.width
-    if (event.x - left).abs() <= handle_reach { return span.last }
-    if (event.x - right).abs() <= handle_reach { return span.first }
+    left = scale.left_of(span) / 100.0 * width
+    right = left + scale.width_of(span) / 100.0 * width
+    if (x - left).abs() <= handle_reach { return span.last }
+    if (x - right).abs() <= handle_reach { return span.first }
   }
 
-  bar_under(scale, event)
+  scale.bar_at(x / width)
 }

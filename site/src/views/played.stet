@@ -117,7 +117,7 @@ view Playhead(scale: Scale) {
 
 view Marks(performance: Performance, scale: Scale) {
   <div class="cues">
-    for cue in cues(performance) key cue.at {
+    for cue in cues(performance) key (cue.written, cue.pass) {
       passage = passage_from(performance, cue.at)
       <button
         class="cue plain"

@@ -2,13 +2,36 @@
 // finger takes it only after the tap has replaced the field, and a closing page never does.
 import browser
 
+const focused_field = "input:focus"
+
 pub fn finish_typing() {
-  if document.query_selector("input:focus") is some(field) { field.blur() }
+  if document.query_selector(focused_field) is some(field) { field.blur() }
 }
+
+// This gives a control the focus as a press does, which saves any entry.
+pub fn move_focus_to(control: Element) { control.focus(focus_visible: false, prevent_scroll: true) }
 
 task finish_before_leaving {
   loop {
     await Window.wait_for(["beforeunload", "pagehide"])
     finish_typing()
   }
+}
+
+// Saving an entry can move a control out from under the pointer. So the field keeps the focus until
+// the press is over, and is saved just before the control hears the click.
+task finish_after_a_press {
+  window.on_mousedown(event => if control_left_for(event) is not none { event.prevent_default() })
+  window.on_click(
+    event => if control_left_for(event) is some(control) { move_focus_to(control) },
+    capture: true,
+  )
+
+  await until false
+}
+
+// The control that's being pressed, if a field has the focus.
+fn control_left_for(event: Event) -> Element? {
+  if document.query_selector(focused_field) is none { return none }
+  event.target?.as<Element>()?.closest("button, label:has([type=checkbox]), .looper")
 }

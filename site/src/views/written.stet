@@ -15,13 +15,24 @@ import ./typing { finish_typing }
 pub view WrittenTrack() {
   live passes = library.performance?.passes_by_bar() else []
 
+  // A press saves what was being typed, which may push another bar under the pointer. That isn't a
+  // drag, until the pointer has left this point or she has scrolled.
+  var pressed_at: (F64, F64)? = none
+
   // The drag may end anywhere in the window.
-  action drag_from(at: Size, extends: Bool) {
+  action drag_from(at: Size, event: PointerEvent) {
     restart if running
 
-    selection.select(at, extends: extends)
+    @pressed_at = (event.client_x, event.client_y)
+    selection.select(at, extends: event.shift)
     await Window.wait_for(["pointerup", "pointercancel"])
     if selection.span.count() > 1 { selection.loop_it() }
+  }
+
+  fn drag_to(at: Size, event: PointerEvent) {
+    if drag_from.running and @pressed_at != (event.client_x, event.client_y) {
+      selection.select(at, extends: true)
+    }
   }
 
   task hold_still {
@@ -44,6 +55,7 @@ pub view WrittenTrack() {
       aria-activedescendant="bar-{selection.active + 1}"
       tabindex="0"
       on.keydown={move_selection(event)}
+      on.wheel={@pressed_at = none}
       on.pointerdown={if event.touch { finish_typing() }}
     >
       for at, bar in library.bars key at {
@@ -56,8 +68,8 @@ pub view WrittenTrack() {
           ends_glide={not continues_glide(library.bars, at + 1)}
           directions={directions_at(library.bars, at)}
           passes={@passes.get(at) else []}
-          on.pointerdown={if event.button == 0 and not event.touch { drag_from(at, event.shift) }}
-          on.pointerenter={if drag_from.running { selection.select(at, extends: true) }}
+          on.pointerdown={if event.button == 0 and not event.touch { drag_from(at, event) }}
+          on.pointerenter={drag_to(at, event)}
           on.pointerup={if event.touch { selection.select(at) }}
         />
       }
