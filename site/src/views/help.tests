@@ -1,7 +1,7 @@
 import test_tabs { css, open_tab }
 import ../state/listener { FakeSpeaker }
 import ../state/speaker { Speaker }
-import ./gestures { looped, open_piece, order, pick, select }
+import ./gestures { begin_drag, looped, open_piece, order, pick, played, select }
 
 with test_tabs, Speaker = FakeSpeaker {}
 
@@ -41,6 +41,24 @@ test "the keys that the help lists edit and loop the selected bars" {
 
   tab.press("l")
   expect looped(tab) == "Loop bar 2 (pass 1) to bar 2 (pass 2)"
+}
+
+test "Delete and D change no bar after a loop is dragged, or a mark or Play is pressed" {
+  tab = open_piece("[A]" + ", -".repeat(15))
+  begin_drag(tab, played(11, 1), played(14, 1))
+  tab.pointer_up()
+  if each(none, some("Loop A, pass 1"), some("Play")) is some(control) { tab.click(control) }
+  for key in ["delete", "d"] {
+    tab.press(key)
+    expect tab.count(css(".bar")) == 16 and tab.texts(css("#bar-1 .mark")) == ["A"]
+    expect tab.is_disabled("Undo")
+  }
+
+  select(tab, 5)
+  tab.press("delete")
+  expect tab.count(css(".bar")) == 15
+  tab.press("d")
+  expect tab.count(css(".bar")) == 16
 }
 
 test "the help explains a rit., and a repeat under a last ending" {
