@@ -61,6 +61,44 @@ test "Delete and D change no bar after a loop is dragged, or a mark or Play is p
   expect tab.count(css(".bar")) == 16
 }
 
+const places_for_bars = ["#bar-3", "#written-title", "#inspector-title", ".visit"]
+
+const other_places = [
+  "#lane li:nth-child(3)", "#played-title", ".ruler", ".cue", ".play", ".lamps", ".invitation",
+  ".count-in label", ".toolbar img",
+]
+
+test "Delete and D change bars just when the last press was in As written or the bars' panel" {
+  set_time_limit(120s)
+  is_finger = each(false, true)
+  tab = open_piece("[A], -, -, -")
+  tab.set_frame_rate(2)
+  tab.press("delete")
+  expect tab.is_disabled("Undo")
+
+  // She comes to each place from the other kind.
+  for place in other_places[..] + places_for_bars[..] {
+    is_for_bars = places_for_bars.has(place)
+    tab.click(css(if is_for_bars { "#played-title" } else { "#bar-3" }))
+    if is_finger { tab.tap(css(place)) } else { tab.click(css(place)) }
+    tab.press("d")
+    expect (place, tab.count(css(".bar"))) == (place, if is_for_bars { 5 } else { 4 })
+    tab.press("delete")
+    expect (place, tab.count(css(".bar"))) == (place, 4)
+    if looped(tab) != "" { tab.click("Clear the loop") }
+  }
+}
+
+test "a finger's drag in As played leaves As written, as far as the keys go" {
+  tab = open_piece("[A], -, -, -")
+  select(tab, 1)
+  tab.finger_down(css(".looper"), 400.0, 20.0)
+  tab.finger_move(css(".looper"), 800.0, 20.0)
+  tab.finger_up()
+  tab.press("delete")
+  expect looped(tab) == "Loop bar 2 (pass 1) to bar 3 (pass 1)" and tab.is_disabled("Undo")
+}
+
 test "the help explains a rit., and a repeat under a last ending" {
   tab = open_tab("/")
   tab.click("Help")
