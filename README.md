@@ -17,7 +17,8 @@ in Chromium.
   each pass. For a rit. or accel., select its bars and type its goal. From any of those bars, you
   can then change its goal or its last bar, or remove it. Type a length beside *Short bar* for a
   pickup or a cut bar, and a beat beside *Fermata*. *Minuet and Trio* has all three. To match
-  the band's parts, type a bar's *Number*. A typed one is on a solid badge.
+  the band's parts, type a bar's *Number*. A typed one is on a solid badge. The Delete and D keys
+  change bars only while you're in *As written* or the selected bars' panel.
 - **Press** anything while you're typing, by mouse or finger. That saves the entry, and then does
   what the control showed, so Pause always stops the click. If the entry takes away the bar, pass or
   speed that was pressed, it's only saved.

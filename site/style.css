@@ -38,6 +38,7 @@ html, body { background: var(--desk) }
   border-radius: 0.7rem;
   background: var(--paper);
   box-shadow: 0 1px 3px rgb(60 40 10 / 0.14);
+  outline: none;
 }
 
 .panel > header { display: flex; flex-wrap: wrap; align-items: baseline; gap: 0 0.75rem; padding: 0.6rem 1rem 0.3rem }

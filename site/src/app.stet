@@ -35,7 +35,9 @@ view Page() {
     // Space is the only key that ticks a checkbox, and a menu finds its items by their letters.
     if key.key == " " and page.exists("[type=checkbox]:focus") { return }
     if page.exists("[role=menu]") { return }
-    if @listener.press(key, help.commands) is some(shortcut) and not key.repeat {
+    is_at_bars = page.exists(":is(.written, .inspector):focus-within")
+    commands = help.commands.filter(command => is_at_bars or not command.id.changes_bars())
+    if @listener.press(key, commands) is some(shortcut) and not key.repeat {
       help.run(shortcut)
     }
   }

@@ -7,6 +7,9 @@ import ../state/selection
 
 pub type Shortcut = toggle_play | rewind | loop_selection | duplicate | delete | undo | redo
 
+// These act on the selection, so they work only where she's working on it.
+pub fn Shortcut.changes_bars(self) -> Bool { self is :duplicate | :delete }
+
 pub const commands: List<Command<Shortcut>> = [
   Command { id: :toggle_play, label: "Play or pause", keys: "space" },
   Command { id: :rewind, label: "Back to the start", keys: "0" },
@@ -88,6 +91,9 @@ pub view Help(on.close) {
         </ul>
         <h2>"Keys"</h2>
         <shortcuts.Sheet commands={commands}/>
+        <p>
+          "Delete and D change bars only while you're in “As written” or the selected bars' panel."
+        </p>
         <p>"In the written track, ← and → select a bar, and Shift stretches the selection."</p>
         <p>"In the played track, they move the playhead, and Shift stretches a loop from there."</p>
       </section>

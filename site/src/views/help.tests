@@ -30,6 +30,7 @@ test "the keys that the help lists edit and loop the selected bars" {
   tab = open_piece("-, |: :|")
   tab.click("Help")
   expect tab.has_text(css("dialog"), "Loop the selected bars")
+  expect tab.has_text(css("dialog"), "Delete and D change bars only while you're in “As written”")
   tab.click("Close")
   select(tab, 2)
   for (key, expected) in [

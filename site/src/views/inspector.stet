@@ -16,7 +16,7 @@ import ./pulse_fields { MarkField, MeterField, TempoField }
 import ./sign_fields { EndingField, JumpField, RepeatField, SignsField }
 
 pub view Inspector(bars: [Bar], span: Span) {
-  <section class="panel inspector" aria-labelledby="inspector-title">
+  <section class="panel inspector" aria-labelledby="inspector-title" tabindex="-1">
     <header>
       <h2 id="inspector-title">{span_title(bars, span)}</h2>
       <BarButtons/>

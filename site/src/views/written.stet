@@ -41,7 +41,7 @@ pub view WrittenTrack() {
     await hold_tracks_still()
   }
 
-  <section class="panel written" aria-labelledby="written-title">
+  <section class="panel written" aria-labelledby="written-title" tabindex="-1">
     <header>
       <h2 id="written-title">"As written"</h2>
       <p>{numbered_before(library.bars, library.bars.size).with_noun("bar", "bars")}</p>
