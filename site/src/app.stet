@@ -37,9 +37,7 @@ view Page() {
     if page.exists("[role=menu]") { return }
     is_at_bars = page.exists(":is(.written, .inspector):focus-within")
     commands = help.commands.filter(command => is_at_bars or not command.id.changes_bars())
-    if @listener.press(key, commands) is some(shortcut) and not key.repeat {
-      help.run(shortcut)
-    }
+    if @listener.press(key, commands) is some(shortcut) and not key.repeat { help.run(shortcut) }
   }
 
   <div class="app" on.keydown={press(event)}>

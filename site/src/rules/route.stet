@@ -27,7 +27,7 @@ pub data Place {
 }
 
 // Whether a repeat that the band joins at this bar is played only for its last round.
-fn Place.leaves_out_repeat(self, at: Size) -> Bool {
+pub fn Place.leaves_out_repeat(self, at: Size) -> Bool {
   @choices.first_where(choice => at <= choice.through)?.takes_repeats == false
 }
 

@@ -102,6 +102,25 @@ pub proof fn takes_a_plain_jump_once_at_most(bars: [Bar], at: Size, earlier: Int
   stays_used_up(bars, at, earlier + 1, later)
 }
 
+// The player takes a jump that's written at or after bar `at`, and that asks for the repeats.
+spec fn asks_for_repeat(bars: [Bar], at: Size, played: Int) -> Bool {
+  place_after(bars, played) is some(place)
+    and at <= place.bar
+    and takes_jump(bars, place.bar, played)
+    and bars[place.bar].jump?.takes_repeats == true
+}
+
+// After a jump that leaves out the repeats, one that's written before it stays left out until a
+// jump taken since asks for it.
+pub proof fn stays_left_out(bars: [Bar], at: Size, jumped: Size, earlier: Int, later: Int) {
+  require at <= jumped < bars.size and bars[jumped].jump?.takes_repeats == false
+  require earlier < later and takes_jump(bars, jumped, earlier)
+  require every since in earlier + 1..later { not asks_for_repeat(bars, at, since) }
+  claim if place_after(bars, later) is some(place) { place.leaves_out_repeat(at) }
+
+  if earlier + 1 < later { stays_left_out(bars, at, jumped, earlier, later - 1) }
+}
+
 // Repeats, endings and plain jumps always come to an end, however they're tangled.
 pub proof fn ends_without_al_fine_or_al_coda(bars: [Bar]) {
   require bars.size <= max_bars and has_only_plain_jumps(bars)
