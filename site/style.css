@@ -47,9 +47,6 @@ html, body { background: var(--desk) }
 .panel > header p { color: var(--muted-foreground); font-size: 0.82rem }
 .panel > header .hint { margin-left: auto }
 
-/* Saving an entry may enable a button, which mustn't then take the press that did the saving. */
-.app:has(input:focus) button:disabled { pointer-events: none }
-
 /* A rehearsal mark is in a box wherever it appears. */
 .mark { padding: 0 0.25em; border: 1.5px solid; font: 700 1.1em / 1.15 var(--font-heading); white-space: nowrap }
 

@@ -115,8 +115,10 @@ pub fn section_at(bars: [Bar], at: Size) -> Section {
   rounds = max(rounds, shared.max() else 1)
   var last_round = rounds
   if bars[last].is_ending() {
-    for round in 1..=min(rounds, max_ending) {
-      if leads_on(bars, Span { first, last }, counted, shared, round) { last_round = round }
+    for round in reverse 1..=min(rounds, max_ending) {
+      if not leads_on(bars, Span { first, last }, counted, shared, round) { continue }
+      last_round = round
+      break
     }
   }
 

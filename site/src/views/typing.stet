@@ -30,8 +30,26 @@ task finish_after_a_press {
   await until false
 }
 
+var was_disabled = false
+
+// A disabled button hears no mousedown, so its entry is saved at once. If that enables the button,
+// as it does Undo, the rest of the press mustn't count.
+task ignore_a_disabled_button {
+  window.on_pointerdown(event => @was_disabled = pressed(event, ":disabled") is not none)
+  window.on_click(
+    event => if @was_disabled and event.detail > 0 { event.stop_propagation() },
+    capture: true,
+  )
+
+  await until false
+}
+
 // The control that's being pressed, if a field has the focus.
 fn control_left_for(event: Event) -> Element? {
   if document.query_selector(focused_field) is none { return none }
-  event.target?.as<Element>()?.closest("button, label:has([type=checkbox]), .looper")
+  pressed(event, "button, label:has([type=checkbox]), .looper")
+}
+
+fn pressed(event: Event, selector: Str) -> Element? {
+  event.target?.as<Element>()?.closest(selector)
 }
