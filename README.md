@@ -157,12 +157,15 @@ sounds them is only tested.
   - No ending is played on the wrong round, or time through its repeat. Where a new repeat opens
     under a last ending, the bars from there on count as plain bars.
   - Within a repeat, only the closing sign, a jump or a leap into an ending changes the round.
+  - A jump decides about the repeats up to its own bar, and no further. One that it leaves out stays
+    left out until a later jump asks for it.
+  - Unless it's entered at an ending, a repeat is joined on its last round if it's left out, and
+    otherwise on its first.
   - A piece with no al Fine or al Coda ends.
 
   **That doesn't prove that the order is the one that a band would play.** It's only tested which
-  bars a repeat covers, how many rounds it has, which ending is the last, that an ending is played
-  when it's due, and which repeats and endings are played after a jump. REVIEWS.md has two forms in
-  which the order after a jump is wrong.
+  bars a repeat covers, how many rounds it has, which round and ending are its last, that the band
+  isn't sent back on that round, and that an ending is played when it's due.
 - **A piece that would go on forever is refused and pointed out.** The bars that are named do go
   round forever, in that order, and the blamed bar has an al Fine or al Coda that's taken each time
   round. It's refused for another reason instead if a sign has nowhere to go, or if the search gives
@@ -218,15 +221,19 @@ sounds them is only tested.
 These are **only tested**.
 
 - That the route reads the signs as a musician would. That's tried on odd cases by hand, and on every
-  mix of six kinds of strain with each form of D.C. and D.S.
+  mix of seven kinds of strain with each form of D.C. and D.S. Drawn forms with several jumps are
+  compared with a plain model, and a jump is tried over every numbering of up to three endings
+  from 1 to 4.
 - That a piece with just one jump comes round within those 16,000 bars, if it's endless.
-- How a meter divides into beats, the words of a refusal, and the warnings about idle signs.
+- How a meter divides into beats, the words of a refusal, and the warnings about idle signs and
+  unplayed bars.
 - That pickups, cut bars and fermatas leave the order of playing alone. That's tried on drawn
   pieces, whose clicks are also compared with a plain model that goes a sixteenth at a time.
 - That an old piece keeps the length of every beat. A model of the old rule checks that.
 - The other edits, undo, saving, files and the audio file.
 - All that the page draws, which bars a drag or the keys pick, when a loop is dropped, and how the
-  settings become a plan to play.
+  settings become a plan to play. So too that the tracks hold still during a drag, that a press
+  after typing does what it showed, and where Delete and D work.
 - The sound. test/sound.mjs has Web Audio render into a buffer, on a clock that it moves by hand. It
   checks the clicks' times, pitches and volume, with Pause, a slow speaker and a frozen page.
 - The printout. test/printout.mjs prints 200 rows to a PDF, and reads each back from the sheets.

@@ -120,7 +120,7 @@ test "after a drag is canceled, the playhead is back in sight by the next barlin
 type Passing = barline | new_lap | end_of_piece
 
 test "whatever the click does during a drag, neither track moves until it's over" {
-  set_time_limit(300s)
+  set_time_limit(120s)
   (which, passing) = (each(0..Hand.all.size), each(0..Passing.all.size))
   (hand, happening) = (Hand.all[which], Passing.all[passing])
   var rng = random.new(u64(10 * which + passing))
