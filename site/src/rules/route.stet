@@ -49,7 +49,7 @@ pub fn first_place(bars: [Bar]) -> Place? {
     not first.seeks_fine and not first.seeks_coda and first.round >= 1
   }
 
-  // Until a jump is taken, so is every repeat.
+  // No repeat is left out before a jump has been taken.
   claim if result is some(first) {
     every at: Size { not first.leaves_out_repeat(at) }
   }
@@ -106,7 +106,8 @@ pub fn next_place(bars: [Bar], place: Place) -> Place? {
   claim if result is some(next)
       and section_at(bars, next.bar).first == section_at(bars, place.bar).first {
     this = section_at(bars, place.bar)
-    if next.arrival == :repeat and place.leaves_out_repeat(place.bar) {
+    is_left_out = place.leaves_out_repeat(this.first) and place.leaves_out_repeat(place.bar)
+    if next.arrival == :repeat and is_left_out {
       place.round < next.round and (next.round == this.last_round or next.round == this.rounds)
     } else {
       next.round == (if next.arrival == :repeat { place.round + 1 } else { place.round })
@@ -233,7 +234,8 @@ pub fn next_place(bars: [Bar], place: Place) -> Place? {
 // A leap into an early ending can bring the band to the closing sign of a repeat that's left out.
 // They then go back just once, for a round that leads on.
 fn next_round(section: Section, place: Place) -> Int {
-  if not place.leaves_out_repeat(place.bar) { return place.round + 1 }
+  is_left_out = place.leaves_out_repeat(section.first) and place.leaves_out_repeat(place.bar)
+  if not is_left_out { return place.round + 1 }
   if place.round < section.last_round { section.last_round } else { section.rounds }
 }
 

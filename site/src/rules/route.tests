@@ -115,6 +115,11 @@ test "a jump into an early ending that leaves out the repeats goes on to the las
   expect order("|:, 1. segno :|, 2. :|, 3., DS with-repeats") == "1 2 1 3 1 4 5 2 1 3 1 4 5"
 }
 
+test "a jump inside a repeat that asks for it gets all of its rounds, even after a D.C." {
+  expect order("|: segno, to-coda, DS al-coda with-repeats, coda :|x3, fine, DC al-fine")
+    .ends_with("5 6 1 2 3 1 2 3 4 1 2 3 4 1 2 4 5")
+}
+
 test "a Fine in the coda is still sought after a jump on the way there" {
   expect order("to-coda, DC al-coda, coda fine, DC al-fine") == "1 2 1 3 4 1 2 1 3"
 }
