@@ -2,7 +2,7 @@ import test_tabs { css, open_tab, wait }
 import ../rules/tempo { clock_text }
 import ../state/listener { FakeSpeaker }
 import ../state/speaker { Speaker }
-import ./gestures { chart, enter, open_piece, pick, select }
+import ./gestures { chart, enter, is_in_sight, open_piece, pick, select }
 
 with test_tabs
 
@@ -112,4 +112,13 @@ test "a repeat that a D.C. leaves out has no row, though a D.S. comes on the way
   select(tab, 8)
   tab.click("Take the repeats again")
   expect tab.is_visible("20 bars, 0:40.0")
+}
+
+test "a long chart opens with Print and its first row in sight" {
+  (width, height) = each((390, 844), (1366, 768))
+  tab = open_piece(List.filled_by(60, at => "[M{at}]").join(", "))
+  tab.resize(width, height)
+  tab.click("Chart")
+  expect is_in_sight(tab, "Print") and is_in_sight(tab, css("dialog tr", showing: "M0"))
+  expect not is_in_sight(tab, css(".total"))
 }

@@ -45,3 +45,9 @@ pub fn chart(tab: BrowserTab) -> List<Text> {
   tab.click("Close")
   rows
 }
+
+// Whether all of the target's height shows in the open dialog.
+pub fn is_in_sight(tab: BrowserTab, target: Str) -> Bool {
+  (frame, box) = (tab.bounding_box(css("dialog")), tab.bounding_box(target))
+  frame.y <= box.y and box.y + box.height <= frame.y + frame.height
+}

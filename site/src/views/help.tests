@@ -1,7 +1,7 @@
-import test_tabs { css, open_tab }
+import test_tabs { BrowserTab, becomes_true, css, open_tab, role }
 import ../state/listener { FakeSpeaker }
 import ../state/speaker { Speaker }
-import ./gestures { begin_drag, looped, open_piece, order, pick, played, select }
+import ./gestures { begin_drag, is_in_sight, looped, open_piece, order, pick, played, select }
 
 with test_tabs, Speaker = FakeSpeaker {}
 
@@ -132,4 +132,47 @@ test "the help explains bar numbers" {
   for words in ["type its number, from 1 to 999", "Two bars can't share a number"] {
     expect tab.has_text(css("dialog"), words)
   }
+}
+
+fn shows_top_of_help(tab: BrowserTab) -> Bool {
+  is_in_sight(tab, css("h2", text: "How the signs are read"))
+    and is_in_sight(tab, css("dialog li", showing: "A repeat with no start"))
+}
+
+test "the help opens at its top, in a window or on a phone" {
+  (width, height, is_finger) = each((1366, 768, false), (390, 844, true), (844, 390, true))
+  tab = open_tab("/")
+  tab.resize(width, height)
+  if is_finger { tab.tap("Help") } else { tab.click("Help") }
+  expect shows_top_of_help(tab)
+}
+
+test "the help is back at its top after it's been read to its end" {
+  tab = open_tab("/")
+  tab.resize(390, 844)
+  tab.tap("Help")
+  tab.scroll_by(css("dialog"), 0.0, 5000.0)
+  expect is_in_sight(tab, "Close") and not shows_top_of_help(tab)
+  tab.tap("Close")
+  tab.tap("Help")
+  expect shows_top_of_help(tab)
+}
+
+test "the keys alone open, scroll and close the help, and change no bar meanwhile" {
+  tab = open_piece("-" + ", -".repeat(15))
+  tab.resize(1366, 768)
+  select(tab, 3)
+  tab.press("shift+tab")
+  expect tab.is_focused(role(:button, "Help"))
+  tab.press("enter")
+  expect shows_top_of_help(tab) and not is_in_sight(tab, "Close")
+  tab.press("delete")
+  tab.press("end")
+  expect becomes_true(5s, () => is_in_sight(tab, "Close"))
+  tab.press("tab")
+  expect tab.is_focused("Close")
+  tab.press("delete")
+  tab.press(each("escape", "enter"))
+  expect tab.count(css("dialog")) == 0 and tab.is_focused(role(:button, "Help"))
+  expect tab.count(css(".bar")) == 16 and tab.is_disabled("Undo")
 }
