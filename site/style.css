@@ -22,6 +22,9 @@
 html, body { background: var(--desk) }
 .toasts { --toasts-inset: auto 1rem 8rem auto }
 
+/* A long question's buttons stay in sight, so that it isn't scrolled down to them as it opens. */
+.confirm-buttons { position: sticky; bottom: 0; background: var(--popover); box-shadow: 0 1.5rem var(--popover) }
+
 .app { display: grid; grid-template: auto minmax(0, 1fr) auto / minmax(0, 1fr); height: 100dvh }
 
 .app > main {

@@ -36,7 +36,8 @@ pub view Help(on.close) {
   <dialog.Dialog class="help" aria-label="Help" on.close={on.close()}>
     <div class="columns">
       <section>
-        <h2>"How the signs are read"</h2>
+        // Otherwise Close would get the focus, and the dialog would scroll down to it.
+        <h2 tabindex="-1" autofocus>"How the signs are read"</h2>
         <ul>
           <li>"A repeat with no start goes back to the end of the last one, or to the top."</li>
           <li>

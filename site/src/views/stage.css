@@ -1,9 +1,10 @@
+/* The lamps shrink if the rest needs their room, so that nothing is scrolled out of sight. */
 .stage {
   --lamp-height: 40dvh;
   inset: 0;
-  display: grid;
-  grid-template-columns: minmax(0, 1fr);
-  align-content: center;
+  display: flex;
+  flex-direction: column;
+  justify-content: center;
   gap: 3dvh;
   width: 100vw;
   max-width: none;
@@ -23,4 +24,4 @@
 .place { display: flex; flex-wrap: wrap; align-items: center; gap: 0.5em; font-size: 2em; line-height: 1.2 }
 .mark { border-width: 0.05em }
 .speed { margin-left: auto; color: var(--primary-text); font-weight: 700 }
-.start { justify-self: center }
+.start { align-self: center }
