@@ -1,7 +1,9 @@
-import test_tabs { css, open_tab }
+import test_tabs { BoundingBox, BrowserTab, css, open_tab, wait }
+import ../state/listener { FakeSpeaker }
+import ../state/speaker { Speaker }
 import ./gestures { looped, open_piece }
 
-with test_tabs
+with test_tabs, Speaker = FakeSpeaker {}
 
 test "the written track shows each bar's signs" {
   tab = open_tab("/")
@@ -63,4 +65,37 @@ test "a short bar shows its length and just its own beats, and a fermata is over
 test "signs that take two lines above a pickup aren't cut off, though the track scrolls" {
   tab = open_piece("[Minuet] pickup:1/4{", -".repeat(60)}")
   expect tab.bounding_box(css("#bar-1 .mark")).y >= tab.bounding_box(css("#bar-1")).y
+}
+
+fn expect_clear_playhead(tab: BrowserTab) {
+  line = tab.bounding_box(css("#sheet .playhead"))
+  staff = tab.bounding_box(css(".staff:has(.playhead)"))
+  expect line.y <= staff.y and line.y + line.height >= staff.y + staff.height
+
+  // The playhead has an edge of the paper's color, which is a pixel wide and isn't in its box.
+  painted = BoundingBox {
+    x: line.x - 1.0,
+    y: line.y - 1.0,
+    width: line.width + 2.0,
+    height: line.height + 2.0,
+  }
+
+  expect tab.bounding_boxes(css(".typed")).filter(badge => badge.overlaps(painted)) == []
+}
+
+test "the playhead crosses the staff and keeps clear of 57 and 999, at rest and as it plays" {
+  set_time_limit(120s)
+  (width, height) = each((390, 844), (1366, 768))
+  tab = open_piece("#57, -, -, -, #999, -, -, -")
+  tab.resize(width, height)
+  tab.set_frame_rate(8)
+  expect_clear_playhead(tab)
+  tab.type("Count-in", "0")
+  tab.click("Play")
+  for _ in 0..44 {
+    wait(250ms)
+    expect_clear_playhead(tab)
+  }
+
+  expect tab.count(css("#bar-6 .playhead")) == 1
 }
