@@ -1,3 +1,4 @@
+import random
 import test_tabs { BoundingBox, BrowserTab, css, open_tab, wait }
 import ../state/listener { FakeSpeaker }
 import ../state/speaker { Speaker }
@@ -72,11 +73,12 @@ fn expect_clear_playhead(tab: BrowserTab) {
   staff = tab.bounding_box(css(".staff:has(.playhead)"))
   expect line.y <= staff.y and line.y + line.height >= staff.y + staff.height
 
-  // The playhead has an edge of the paper's color, which is a pixel wide and isn't in its box.
+  // This is all that it paints on its way across the bar. It has an edge of the paper's color,
+  // which is a pixel wide and isn't in its box.
   painted = BoundingBox {
-    x: line.x - 1.0,
+    x: staff.x - 1.0,
     y: line.y - 1.0,
-    width: line.width + 2.0,
+    width: staff.width + line.width + 2.0,
     height: line.height + 2.0,
   }
 
@@ -98,4 +100,25 @@ test "the playhead crosses the staff and keeps clear of 57 and 999, at rest and 
   }
 
   expect tab.count(css("#bar-6 .playhead")) == 1
+}
+
+// These move the staff, or the start of its beats, or crowd the rows above and below it.
+const crowding_signs = [
+  "-", "[Verse] segno coda quarter=90", "2+2+3/8", "hold:1+2", "cut:1/8", "pickup:1/8", "to=60",
+  "|: :|x16", "fine to-coda",
+]
+
+test "the playhead keeps clear of every badge, whatever signs the bars have, in any window" {
+  set_time_limit(120s)
+  (width, height) = each((320, 568), (844, 390), (1366, 768), (1920, 1080))
+  var rng = random.new(u64(width)), signs = List<Text>()
+  for sign in crowding_signs { signs.extend([sign, sign]) }
+  rng.shuffle(edit signs)
+  bars = List.filled_by(signs.size, at => "#{50 * at + 1 + rng.below(40)} {signs[at]}")
+  tab = open_piece(bars.join(", "))
+  tab.resize(width, height)
+  for bar in 1..=bars.size {
+    while tab.count(css("#bar-{bar} .playhead")) == 0 { tab.press_in(css(".looper"), "right") }
+    expect_clear_playhead(tab)
+  }
 }
