@@ -17,8 +17,9 @@ in Chromium.
   each pass. For a rit. or accel., select its bars and type its goal. From any of those bars, you
   can then change its goal or its last bar, or remove it. Type a length beside *Short bar* for a
   pickup or a cut bar, and a beat beside *Fermata*. *Minuet and Trio* has all three. To match
-  the band's parts, type a bar's *Number*. A typed one is on a solid badge. The Delete and D keys
-  change bars only while you're in *As written* or the selected bars' panel.
+  the band's parts, type a bar's *Number*. A typed one is on a solid badge, which the playhead never
+  covers. The Delete and D keys change bars only while you're in *As written* or the selected bars'
+  panel.
 - **Press** anything while you're typing, by mouse or finger. That saves the entry, and then does
   what the control showed, so Pause always stops the click. If the entry takes away the bar, pass or
   speed that was pressed, it's only saved.
@@ -237,6 +238,7 @@ These are **only tested**.
   settings become a plan to play. So too that the tracks hold still during a drag, that a press
   after typing does what it showed, and where Delete and D work.
 - That each dialog and menu opens at its top, by mouse, finger and keys, in five sizes of window.
+- That the playhead crosses the whole staff, and keeps clear of its marks and typed numbers.
 - The sound. test/sound.mjs has Web Audio render into a buffer, on a clock that it moves by hand. It
   checks the clicks' times, pitches and volume, with Pause, a slow speaker and a frozen page.
 - The printout. test/printout.mjs prints 200 rows to a PDF, and reads each back from the sheets.

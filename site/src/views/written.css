@@ -91,6 +91,9 @@ i { font: italic 700 0.85rem / 1.1 var(--font-heading) }
   transform: skewX(-28deg);
 }
 
+/* It keeps to the staff, since a mark is just above that and a typed number's badge just below. */
+.beats > .playhead { inset-block: 0 }
+
 /* This beat has begun before its pickup does, and so has no click. */
 .slash.begun::before { opacity: 0.35 }
 

@@ -82,7 +82,8 @@ fn expect_clear_playhead(tab: BrowserTab) {
     height: line.height + 2.0,
   }
 
-  expect tab.bounding_boxes(css(".typed")).filter(badge => badge.overlaps(painted)) == []
+  expect tab.bounding_boxes(css("#sheet :is(.typed, .mark)")).filter(box => box.overlaps(painted))
+    == []
 }
 
 test "the playhead crosses the staff and keeps clear of 57 and 999, at rest and as it plays" {
@@ -102,18 +103,23 @@ test "the playhead crosses the staff and keeps clear of 57 and 999, at rest and 
   expect tab.count(css("#bar-6 .playhead")) == 1
 }
 
+test "the playhead doesn't cut into a mark that's just above the staff" {
+  expect_clear_playhead(open_piece("#57 [Intro], -"))
+}
+
 // These move the staff, or the start of its beats, or crowd the rows above and below it.
 const crowding_signs = [
   "-", "[Verse] segno coda quarter=90", "2+2+3/8", "hold:1+2", "cut:1/8", "pickup:1/8", "to=60",
   "|: :|x16", "fine to-coda",
 ]
 
-test "the playhead keeps clear of every badge, whatever signs the bars have, in any window" {
+test "the playhead keeps clear of every badge and mark, whatever the signs, in any window" {
   set_time_limit(120s)
   (width, height) = each((320, 568), (844, 390), (1366, 768), (1920, 1080))
   var rng = random.new(u64(width)), signs = List<Text>()
   for sign in crowding_signs { signs.extend([sign, sign]) }
   rng.shuffle(edit signs)
+  signs.push("coda")
   bars = List.filled_by(signs.size, at => "#{50 * at + 1 + rng.below(40)} {signs[at]}")
   tab = open_piece(bars.join(", "))
   tab.resize(width, height)
