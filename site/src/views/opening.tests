@@ -3,18 +3,23 @@ import json
 import test_tabs { BrowserTab, css, open_blank_tab, role }
 import ../rules/score { Score }
 import ../rules/shorthand { bars_of }
+import ./gestures { pick }
 
 with test_tabs
 
-// These have the widest title and marks that can be typed.
-fn open_long_pieces() -> BrowserTab {
-  marks = List.filled_by(20, at => "[WWWWWWWWWW{at.zero_pad(2)}]").join(", ")
-  piece = Score { title: "WWWWWWWWW ".repeat(6), bars: bars_of(marks) }
-  pieces = json.encode(List.filled(30, piece))
+// The last of them is open.
+fn open_pieces(pieces: List<Score>) -> BrowserTab {
   tab = open_blank_tab()
-  tab.store(:local, "pieces", `{"open": 29, "pieces": ` + pieces + "}")
+  shelf = "\{\"open\": {pieces.size - 1}, \"pieces\": {json.encode(pieces)}}"
+  tab.store(:local, "pieces", shelf)
   tab.visit("/")
   tab
+}
+
+// This has the widest title and marks that can be typed.
+fn wide_piece() -> Score {
+  marks = List.filled_by(20, at => "[WWWWWWWWWW{at.zero_pad(2)}]").join(", ")
+  Score { title: "WWWWWWWWW ".repeat(6), bars: bars_of(marks) }
 }
 
 // `box` is the part that scrolls, and `top` is the first thing to read in it.
@@ -53,7 +58,7 @@ test "every dialog and menu opens at its top each time, in any window and by any
 
   // The last two are small windows, or large ones whose text is much enlarged.
   (width, height) = each((1366, 768), (390, 844), (844, 390), (320, 256), (340, 170))
-  tab = open_long_pieces()
+  tab = open_pieces(List.filled(30, wide_piece()))
   tab.resize(width, height)
   var astray = List<(Opening, Hand)>()
   for opening in Opening.all {
@@ -64,6 +69,30 @@ test "every dialog and menu opens at its top each time, in any window and by any
       tab.scroll_by(css(opening.box), 0.0, 5000.0)
       tab.press("escape")
     }
+  }
+
+  expect astray == []
+}
+
+test "every part of a piece opens at its start, however far the last piece was scrolled" {
+  set_time_limit(120s)
+
+  // Each Fine is warned of. The other piece is endless, and names each bar that it circles.
+  (written, boxes) = each(
+    ("fine" + ", fine".repeat(95), "#sheet #reel .fields .doubts"),
+    (List.filled_by(96, at => "#{10 * at + 1}").join(", ") + " DC al-fine", "#sheet .circuit"),
+  )
+  bars = bars_of(written)
+  tab = open_pieces([Score { title: "One", bars }, Score { title: "Two", bars }])
+  tab.resize(1366, 600)
+  var astray = List<Text>()
+  for at, box in boxes.words().list() {
+    contents = css("{box} > :first-child")
+    start = tab.bounding_box(contents)
+    tab.scroll_by(css(box), 500.0, 500.0)
+    expect tab.bounding_box(contents) != start
+    pick(tab, if at % 2 == 0 { "One" } else { "Two" })
+    if tab.bounding_box(contents) != start { astray.push(box) }
   }
 
   expect astray == []

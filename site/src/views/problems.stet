@@ -17,7 +17,7 @@ pub view Refused(explanation: Explanation) {
       if not explanation.circuit.is_empty() {
         ranges = ranges_of(library.bars, explanation.circuit)
         route = ranges.map(range => span_title(library.bars, range)).join(" → ")
-        <p class="circuit">"{route} → and round again"</p>
+        <p class="circuit"><span>"{route} → and round again"</span></p>
       }
       if explanation.culprit is some(at) {
         <div class="row">
