@@ -30,8 +30,9 @@ in Chromium.
   Escape cancels one in *As played*.
 - **Take it away.** *Chart* prints the time of every rehearsal mark. *Pieces* saves a piece as a
   file, or its click as audio.
-- **Read.** Whatever you open starts at its top, in a window of any size. In *Help*, the keys scroll
-  and Tab goes to Close. The big beat's lamps shrink if its words need the room.
+- **Read.** Whatever you open starts at its top, in a window of any size, and so does each part of a
+  piece that you turn to. In *Help*, the keys scroll and Tab goes to Close. The big beat's lamps
+  shrink if its words need the room.
 
 ## How the signs are read
 
@@ -237,7 +238,8 @@ These are **only tested**.
 - All that the page draws, which bars a drag or the keys pick, when a loop is dropped, and how the
   settings become a plan to play. So too that the tracks hold still during a drag, that a press
   after typing does what it showed, and where Delete and D work.
-- That each dialog and menu opens at its top, by mouse, finger and keys, in five sizes of window.
+- That each dialog and menu opens at its top, by mouse, finger and keys, in five sizes of window,
+  and that each part of a piece does.
 - That the playhead crosses the whole staff, and keeps clear of its marks and typed numbers.
 - The sound. test/sound.mjs has Web Audio render into a buffer, on a clock that it moves by hand. It
   checks the clicks' times, pitches and volume, with Pause, a slow speaker and a frozen page.

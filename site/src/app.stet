@@ -25,7 +25,7 @@ task start_each_piece_afresh {
   player.pause()
   player.go_to(0)
   selection.select(0)
-  Window.scroll("sheet", 0, 0)
+  for box in ["sheet", "doubts", "fields", "reel", "circuit"] { Window.scroll(box, 0, 0) }
 }
 
 view Page() {

@@ -21,7 +21,7 @@ pub view Inspector(bars: [Bar], span: Span) {
       <h2 id="inspector-title">{span_title(bars, span)}</h2>
       <BarButtons/>
     </header>
-    <div class="fields" key={span.first}>
+    <div id="fields" class="fields" key={span.first}>
       <BarNumberField bars={bars} at={span.first}/>
       <div class="pair">
         <MarkField bars={bars} at={span.first}/>

@@ -17,7 +17,7 @@ pub view Refused(explanation: Explanation) {
       if not explanation.circuit.is_empty() {
         ranges = ranges_of(library.bars, explanation.circuit)
         route = ranges.map(range => span_title(library.bars, range)).join(" → ")
-        <p class="circuit"><span>"{route} → and round again"</span></p>
+        <p id="circuit" class="circuit"><span>"{route} → and round again"</span></p>
       }
       if explanation.culprit is some(at) {
         <div class="row">
@@ -36,7 +36,7 @@ fn take_once(at: Size) {
 }
 
 pub view Doubts(performance: Performance) {
-  <div class="doubts" role="status">
+  <div id="doubts" class="doubts" role="status">
     for doubt in doubts(performance) key doubt.bar {
       <button class="plain" on.click={selection.show(doubt.bar)}>
         <Icon name={icons.triangle_alert}/>
