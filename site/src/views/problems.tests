@@ -58,3 +58,14 @@ test "the bars that go round forever are named just as they're numbered" {
   tab = open_piece("#150, #101 segno, -, #5, #200 DS al-fine")
   expect tab.texts(css(".circuit")) == ["Bars 101–102 → Bar 5 → Bar 200 → and round again"]
 }
+
+test "no warning is squeezed into another, however many there are" {
+  width = each(1366, 390)
+  heights = [1, each(3, 8, 20)].map(count => {
+    tab = open_piece("fine, ".repeat(count) + "-")
+    tab.resize(width, 800)
+    tab.bounding_boxes(css(".doubts button")).map(row => row.height.round())
+  })
+
+  expect heights[1].size > 1 and heights[1].all(height => height >= heights[0][0])
+}
