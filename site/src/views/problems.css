@@ -15,7 +15,7 @@ h2 { margin: 0; color: var(--wrong); font: 700 1.35rem var(--font-heading) }
 p { margin: 0 }
 .circuit { max-height: 3rem; overflow-y: auto; font-weight: 600 }
 
-.doubts { display: grid; flex: none; max-height: 4.5rem; overflow-y: auto; border-radius: 0 0 0.7rem 0.7rem }
+.doubts { display: grid; grid-auto-rows: max-content; flex: none; max-height: 4.5rem; overflow-y: auto; border-radius: 0 0 0.7rem 0.7rem }
 
 .doubts button {
   display: flex;
