@@ -108,6 +108,7 @@ test "a jump from the second ending can lead to a third" {
 
 test "a jump into an ending plays that ending" {
   expect order("|:, 1. segno :|, 2., DS") == "1 2 1 3 4 2 1 3 4"
+  expect order("|:, 1. segno, 1. :|, 2., DS, -") == "1 2 3 1 4 5 2 3 1 4 5 6"
 }
 
 test "a jump into an early ending that leaves out the repeats goes on to the last round" {
