@@ -139,6 +139,14 @@ These are this page's own decisions about them.
 - A tempo or a goal is typed from 20 to 400. A field that refuses a number says which it takes.
 - Codas aren't numbered. An al Coda takes the first To Coda that it meets, so a second one that's
   meant to pass that sign, on its way to a Coda II, is refused as endless.
+- Deleting a bar takes its repeat sign without a word, and a new mark of the same name can take a
+  jump.
+- A closing sign after a finished repeat goes back only to that repeat's end, with no warning.
+- Tabs share the open piece, and Redo may change a piece that's out of sight.
+- A speaker that lags 0.4 s loses the first click, and one that lags 2 s loses them all.
+- While the click plays, a track that you've scrolled away returns to the playhead at the next
+  barline.
+- Very wide marks on neighboring bars overlap in *As written*.
 - A browser that's killed may lose its last minute of edits.
 - A build from before a rit. had a goal can't read the pieces or files that this one saves. A later
   one from before pickups reads them without their short bars and fermatas, and drops those if it
