@@ -1,7 +1,8 @@
 import test_tabs { BrowserTab, becomes_true, css, open_tab, role }
 import ../state/listener { FakeSpeaker }
 import ../state/speaker { Speaker }
-import ./gestures { begin_drag, is_in_sight, looped, open_piece, order, pick, played, select }
+import ./gestures { is_in_sight, looped, looper, open_piece, order, pick, played, select }
+import ./hands { Hand }
 
 with test_tabs, Speaker = FakeSpeaker {}
 
@@ -46,8 +47,7 @@ test "the keys that the help lists edit and loop the selected bars" {
 
 test "Delete and D change no bar after a loop is dragged, or a mark or Play is pressed" {
   tab = open_piece("[A]" + ", -".repeat(15))
-  begin_drag(tab, played(11, 1), played(14, 1))
-  tab.pointer_up()
+  Hand.mouse.drag(tab, looper, played(11, 1), played(14, 1)).lift()
   if each(none, some("Loop A, pass 1"), some("Play")) is some(control) { tab.click(control) }
   for key in ["delete", "d"] {
     tab.press(key)
@@ -71,7 +71,7 @@ const other_places = [
 
 test "Delete and D change bars just when the last press was in As written or the bars' panel" {
   set_time_limit(120s)
-  is_finger = each(false, true)
+  hand = each(Hand.mouse, Hand.finger)
   tab = open_piece("[A], -, -, -")
   tab.set_frame_rate(2)
   tab.press("delete")
@@ -81,7 +81,7 @@ test "Delete and D change bars just when the last press was in As written or the
   for place in other_places[..] + places_for_bars[..] {
     is_for_bars = places_for_bars.has(place)
     tab.click(css(if is_for_bars { "#played-title" } else { "#bar-3" }))
-    if is_finger { tab.tap(css(place)) } else { tab.click(css(place)) }
+    hand.press(tab, css(place))
     tab.press("d")
     expect (place, tab.count(css(".bar"))) == (place, if is_for_bars { 5 } else { 4 })
     tab.press("delete")
@@ -93,9 +93,7 @@ test "Delete and D change bars just when the last press was in As written or the
 test "a finger's drag in As played leaves As written, as far as the keys go" {
   tab = open_piece("[A], -, -, -")
   select(tab, 1)
-  tab.finger_down(css(".looper"), 400.0, 20.0)
-  tab.finger_move(css(".looper"), 800.0, 20.0)
-  tab.finger_up()
+  Hand.finger.drag(tab, looper, played(2, 1), played(3, 1)).lift()
   tab.press("delete")
   expect looped(tab) == "Loop bar 2 (pass 1) to bar 3 (pass 1)" and tab.is_disabled("Undo")
 }
@@ -140,10 +138,11 @@ fn shows_top_of_help(tab: BrowserTab) -> Bool {
 }
 
 test "the help opens at its top, in a window or on a phone" {
-  (width, height, is_finger) = each((1366, 768, false), (390, 844, true), (844, 390, true))
+  (width, height, hand) =
+    each((1366, 768, Hand.mouse), (390, 844, Hand.finger), (844, 390, Hand.finger))
   tab = open_tab("/")
   tab.resize(width, height)
-  if is_finger { tab.tap("Help") } else { tab.click("Help") }
+  hand.press(tab, "Help")
   expect shows_top_of_help(tab)
 }
 

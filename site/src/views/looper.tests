@@ -1,31 +1,29 @@
 import test_tabs { css, open_tab }
-import ./gestures { begin_drag, looped, open_piece, played }
+import ./gestures { looped, looper, open_piece, played }
+import ./hands { Hand }
 
 with test_tabs
 
 test "a loop is dragged out either way, even across a jump" {
   tab = open_tab("/")
-  begin_drag(tab, played(17, 1), played(4, 3))
-  tab.pointer_up()
+  Hand.mouse.drag(tab, looper, played(17, 1), played(4, 3)).lift()
   expect looped(tab) == "Loop bar 17 (pass 1) to bar 4 (pass 3)"
   (frame, last) = (tab.bounding_box(css(".loop")), tab.bounding_box(played(4, 3)))
   expect (frame.x - tab.bounding_box(played(17, 1)).x).abs() < 1.0
   expect (frame.x + frame.width - last.x - last.width).abs() < 1.0
   expect tab.texts(css(".looped .bar-number")) == ["3", "4", "17", "18"]
 
-  begin_drag(tab, played(3, 2), played(8, 1))
-  tab.pointer_up()
+  Hand.mouse.drag(tab, looper, played(3, 2), played(8, 1)).lift()
   expect looped(tab) == "Loop bar 8 (pass 1) to bar 3 (pass 2)"
 }
 
 test "one edge of a loop can be moved, as far as the end of the piece" {
   tab = open_tab("/")
   tab.click("Loop C, pass 1")
-  (lane, frame) = (tab.bounding_box(css(".looper")), tab.bounding_box(css(".loop")))
-  tab.point_at(css(".looper"), frame.x + frame.width - lane.x, 20.0)
-  tab.pointer_down()
-  tab.point_at(css(".looper"), lane.width + 15.0, 20.0)
-  tab.pointer_up()
+  (lane, frame) = (tab.bounding_box(looper), tab.bounding_box(css(".loop")))
+  hold = Hand.mouse.hold(tab, looper, (frame.x + frame.width - lane.x, 20.0))
+  hold.move_to((lane.width + 15.0, 20.0))
+  hold.lift()
   expect looped(tab) == "Loop bar 15 (pass 1) to bar 24 (pass 1)"
 }
 
@@ -40,11 +38,10 @@ test "a drag that's interrupted leaves the loop as it was" {
   tab = open_tab("/")
   tab.click("Loop C, pass 1")
   frame = tab.bounding_box(css(".loop"))
-  begin_drag(tab, played(1, 1), played(4, 1))
+  hold = Hand.mouse.drag(tab, looper, played(1, 1), played(4, 1))
   tab.press("escape")
-  tab.pointer_up()
-  tab.finger_down(css(".looper"), 20.0, 20.0)
-  tab.finger_move(css(".looper"), 200.0, 20.0)
+  hold.lift()
+  Hand.finger.hold(tab, looper, (20.0, 20.0)).move_to((200.0, 20.0))
   tab.cancel_touch()
   expect looped(tab) == "Loop bar 15 (pass 1) to bar 18 (pass 1)"
   expect tab.bounding_box(css(".loop")) == frame
@@ -65,7 +62,7 @@ test "the keys reach every loop that a drag can" {
   first = each(0..4)
   last = each(first..4)
   tab = open_piece("-, DC")
-  tab.focus(css(".looper"))
+  tab.focus(looper)
   tab.press("end")
   for _ in first..3 { tab.press("left") }
 
@@ -78,7 +75,7 @@ test "the keys reach every loop that a drag can" {
 
 test "the keys move the playhead as a click does, and stop at either end" {
   tab = open_piece("-, DC")
-  tab.focus(css(".looper"))
+  tab.focus(looper)
   for (keys, expected) in [
     ("left", "Bar 1, pass 1"),
     ("right right", "Bar 1, pass 2"),

@@ -4,6 +4,7 @@ import test_tabs { BrowserTab, css, open_blank_tab, role }
 import ../rules/score { Score }
 import ../rules/shorthand { bars_of }
 import ./gestures { pick }
+import ./hands { Hand }
 
 with test_tabs
 
@@ -30,16 +31,6 @@ table Opening | button: Str       | item: Str           | box: Str      | top: S
   question    | "Pieces"          | "Delete this piece" | "dialog"      | "h2"
   pieces      | "Pieces"          | ""                  | "[role=menu]" | "button:first-child"
   add_bars    | "Add bars"        | ""                  | "[role=menu]" | "button:first-child"
-}
-
-type Hand = mouse | finger | keys
-
-fn Hand.press(self, tab: BrowserTab, target: Str) {
-  match self {
-    :mouse => tab.click(target)
-    :finger => tab.tap(target)
-    :keys => tab.press_in(target, "enter")
-  }
 }
 
 // Its first line isn't above its box, and there's nothing to scroll back to.

@@ -2,7 +2,8 @@ import random
 import test_tabs { BoundingBox, BrowserTab, css, open_tab, wait }
 import ../state/listener { FakeSpeaker }
 import ../state/speaker { Speaker }
-import ./gestures { looped, open_piece }
+import ./gestures { looped, looper, open_piece }
+import ./hands { Hand, Hold, middle_of }
 
 with test_tabs, Speaker = FakeSpeaker {}
 
@@ -28,14 +29,15 @@ table Track | box: Literal | bar: Literal {
   played    | "#reel"      | "#lane li"
 }
 
+fn Track.bar_at(self, number: Int) -> Text { css("{@bar}:nth-child({number})") }
+
 fn Track.place_of(self, tab: BrowserTab, number: Int) -> BoundingBox {
-  tab.bounding_box(css("{@bar}:nth-child({number})"))
+  tab.bounding_box(@bar_at(number))
 }
 
-// The middle of a bar, measured from the track's box, which stays put as the bars scroll.
+// This is measured from the track's box, which stays put as the bars scroll.
 fn Track.point_of(self, tab: BrowserTab, number: Int) -> (F64, F64) {
-  (frame, bar) = (tab.bounding_box(css(@box)), @place_of(tab, number))
-  (bar.x + bar.width / 2.0 - frame.x, bar.y + bar.height / 2.0 - frame.y)
+  middle_of(tab, @bar_at(number), css(@box))
 }
 
 fn Track.scroll_to(self, tab: BrowserTab, number: Int) {
@@ -53,25 +55,15 @@ fn shows_both_playheads(tab: BrowserTab) -> Bool {
   })
 }
 
-table Hand         | track: Track | is_finger: Bool | width: Int {
-  mouse_on_written | :written     | false           | 1366
-  mouse_on_played  | :played      | false           | 1366
-  finger           | :played      | true            | 390
+// These are the ways to drag out a loop, each in a window that suits it.
+table Way          | track: Track | hand: Hand | width: Int {
+  mouse_on_written | :written     | :mouse     | 1366
+  mouse_on_played  | :played      | :mouse     | 1366
+  finger           | :played      | :finger    | 390
 }
 
-fn Hand.press(self, tab: BrowserTab, point: (F64, F64)) {
-  if @is_finger { return tab.finger_down(css(@track.box), point.0, point.1) }
-  tab.point_at(css(@track.box), point.0, point.1)
-  tab.pointer_down()
-}
-
-fn Hand.move(self, tab: BrowserTab, point: (F64, F64)) {
-  if @is_finger { return tab.finger_move(css(@track.box), point.0, point.1) }
-  tab.point_at(css(@track.box), point.0, point.1)
-}
-
-fn Hand.lift(self, tab: BrowserTab) {
-  if @is_finger { tab.finger_up() } else { tab.pointer_up() }
+fn Way.hold(self, tab: BrowserTab, point: (F64, F64)) -> Hold {
+  @hand.hold(tab, css(@track.box), point)
 }
 
 fn open_96_bars(width: Int) -> BrowserTab {
@@ -83,35 +75,35 @@ fn open_96_bars(width: Int) -> BrowserTab {
 
 test "a slow drag far from the playhead loops its own bars while the click plays" {
   set_time_limit(120s)
-  hand = Hand.all[each(0..Hand.all.size)]
-  tab = open_96_bars(hand.width)
+  way = Way.all[each(0..Way.all.size)]
+  tab = open_96_bars(way.width)
   tab.click("Play")
   wait(2500ms)
-  hand.track.scroll_to(tab, 73)
-  points = [73, 74, 75, 76].map(number => hand.track.point_of(tab, number))
-  hand.press(tab, points[0])
+  way.track.scroll_to(tab, 73)
+  points = [73, 74, 75, 76].map(number => way.track.point_of(tab, number))
+  hold = way.hold(tab, points[0])
   for point in points[1..] {
     wait(1s)
-    hand.move(tab, point)
+    hold.move_to(point)
   }
 
-  hand.lift(tab)
+  hold.lift()
   expect looped(tab) == "Loop bar 73 (pass 1) to bar 76 (pass 1)"
 }
 
 test "after a drag is canceled, the playhead is back in sight by the next barline" {
   set_time_limit(120s)
-  hand = Hand.mouse_on_played
-  tab = open_96_bars(hand.width)
+  way = Way.mouse_on_played
+  tab = open_96_bars(way.width)
   tab.click("Play")
   wait(2500ms)
-  hand.track.scroll_to(tab, 73)
-  hand.press(tab, hand.track.point_of(tab, 73))
-  hand.move(tab, hand.track.point_of(tab, 76))
+  way.track.scroll_to(tab, 73)
+  hold = way.hold(tab, way.track.point_of(tab, 73))
+  hold.move_to(way.track.point_of(tab, 76))
   wait(3s)
   expect not shows_both_playheads(tab)
   tab.press("escape")
-  hand.lift(tab)
+  hold.lift()
   wait(1s)
   expect looped(tab) == "" and shows_both_playheads(tab)
 }
@@ -121,35 +113,35 @@ type Passing = barline | new_lap | end_of_piece
 
 test "whatever the click does during a drag, neither track moves until it's over" {
   set_time_limit(120s)
-  (which, passing) = (each(0..Hand.all.size), each(0..Passing.all.size))
-  (hand, happening) = (Hand.all[which], Passing.all[passing])
+  (which, passing) = (each(0..Way.all.size), each(0..Passing.all.size))
+  (way, happening) = (Way.all[which], Passing.all[passing])
   var rng = random.new(u64(10 * which + passing))
-  tab = open_96_bars(hand.width)
+  tab = open_96_bars(way.width)
   tab.store(:local, "practice", `{"count_in": 0, "ramp": {"start": 100}}`)
   match happening {
     :barline => {}
-    :new_lap => for _ in 0..2 { tab.press_in(css(".looper"), "shift+right") }
-    :end_of_piece => tab.press_in(css(".looper"), "end")
+    :new_lap => for _ in 0..2 { tab.press_in(looper, "shift+right") }
+    :end_of_piece => tab.press_in(looper, "end")
   }
 
   tab.click("Play")
   first = 40 + rng.below(20)
   last = first + 1 + rng.below(2)
   for track in Track.all { track.scroll_to(tab, first) }
-  tab.hover(css(hand.track.box))
+  tab.hover(css(way.track.box))
   places = Track.all.map(track => track.place_of(tab, first))
   (from, to) = if rng.below(2) == 0 { (first, last) } else { (last, first) }
-  (start, end) = (hand.track.point_of(tab, from), hand.track.point_of(tab, to))
-  hand.press(tab, start)
+  (start, end) = (way.track.point_of(tab, from), way.track.point_of(tab, to))
+  hold = way.hold(tab, start)
   for point in [start, end] {
-    hand.move(tab, point)
+    hold.move_to(point)
     wait(2500ms)
     expect Track.all.map(track => track.place_of(tab, first)) == places
   }
 
-  hand.lift(tab)
+  hold.lift()
   expect looped(tab) == "Loop bar {first} (pass 1) to bar {last} (pass 1)"
-  expect hand.track.place_of(tab, first) == places[Int(hand.track)]
+  expect way.track.place_of(tab, first) == places[Int(way.track)]
 
   if happening == :end_of_piece { tab.click("Play") }
   for track in Track.all { track.scroll_to(tab, 1) }

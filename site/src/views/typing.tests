@@ -1,7 +1,8 @@
 import test_tabs { BrowserTab, css, wait }
 import ../state/listener { FakeSpeaker, heard }
 import ../state/speaker { Speaker }
-import ./gestures { enter, looped, open_piece, played, select }
+import ./gestures { enter, looped, looper, open_piece, played, select }
+import ./hands { Hand, middle_of }
 
 with test_tabs
 
@@ -42,10 +43,6 @@ fn Entry.is_saved(self, tab: BrowserTab) -> Bool {
   ["pieces", "practice"].any(key => (tab.stored(:local, key) else "").contains(@saved))
 }
 
-fn press(tab: BrowserTab, target: Str, is_finger: Bool) {
-  if is_finger { tab.tap(target) } else { tab.click(target) }
-}
-
 test "Pause saves what was being typed, and stops the click" with Speaker = FakeSpeaker {} {
   set_time_limit(120s)
   entry = each(Entry.mark, Entry.tempo, Entry.number)
@@ -55,7 +52,7 @@ test "Pause saves what was being typed, and stops the click" with Speaker = Fake
   wait(1s)
   tab.type(entry.field, entry.typed)
   clicks = Speaker.click.calls.size
-  press(tab, "Pause", each(false, true))
+  each(Hand.mouse, Hand.finger).press(tab, "Pause")
   expect entry.is_saved(tab) and tab.name_of(css(".play")) == "Play"
   wait(2s)
   expect Speaker.click.calls.size == clicks
@@ -66,7 +63,7 @@ test "Play saves a tempo that was being typed, and counts in at it" with Speaker
   tab = open_piece("-" + ", -".repeat(15))
   tab.set_frame_rate(2)
   tab.type("Tempo", "90")
-  press(tab, "Play", each(false, true))
+  each(Hand.mouse, Hand.finger).press(tab, "Play")
   wait(3s)
   expect heard(5) == "| (666) (666) (666) (666) | 666" and tab.is_visible("Pause")
 }
@@ -90,17 +87,13 @@ test "whatever is being typed, a press saves it and then does what its control s
     with Speaker = FakeSpeaker {} {
   set_time_limit(180s)
   step = Press.all[each(0..Press.all.size)]
-  is_finger = each(false, true)
+  hand = each(Hand.mouse, Hand.finger)
   tab = open_piece(busy_piece)
   tab.set_frame_rate(2)
   tab.click("Loop A, pass 1")
   tab.click("Play")
   tab.type(step.field, step.typed)
-  press(
-    tab,
-    if step.control.starts_with("#") { css(step.control) } else { step.control },
-    is_finger,
-  )
+  hand.press(tab, if step.control.starts_with("#") { css(step.control) } else { step.control })
   wait(1s)
   expect tab.texts(css(".summary > *, .readout b, .below i")).has(step.outcome)
   tab.reload()
@@ -117,46 +110,24 @@ test "a drag straight after typing loops the bars that were under it" {
   )
   tab = open_piece(busy_piece)
   tab.type(field, typed)
-  (lane, edge) = (css(".looper"), tab.bounding_box(css(".looper")).x)
-  places = [2, 4].map(bar => tab.bounding_box(played(bar, 1)).x + 30.0 - edge)
-  if each(false, true) {
-    tab.finger_down(lane, places[0], 20.0)
-    tab.finger_move(lane, places[1], 20.0)
-    tab.finger_up()
-  } else {
-    tab.point_at(lane, places[0], 20.0)
-    tab.pointer_down()
-    tab.point_at(lane, places[1], 20.0)
-    tab.pointer_up()
-  }
-
+  each(Hand.mouse, Hand.finger).drag(tab, looper, played(2, 1), played(4, 1)).lift()
   expect looped(tab) == expected and not tab.is_focused(field) and tab.value(field) == typed
 }
 
 test "a click on a written bar selects just that one, though the entry pushes it down the page" {
   tab = open_piece("-" + ", -".repeat(15))
   tab.type("Rit. or accel. goal", "66")
-  tab.point_at(css("#bar-10"), 40.0, 4.0)
-  tab.pointer_down()
+  hold = Hand.mouse.hold(tab, css("#bar-10"), (40.0, 4.0))
   wait(200ms)
-  tab.pointer_up()
+  hold.lift()
   expect tab.texts(css("#inspector-title")) == ["Bar 10"] and looped(tab) == ""
 }
 
 test "a press on Undo while it's disabled saves the entry, and doesn't undo it" {
   tab = open_piece("-, -")
   tab.type("Rehearsal mark", "Verse")
-  (bar, undo) = (tab.bounding_box(css(".toolbar")), tab.bounding_box("Undo"))
-  (x, y) = (undo.x + undo.width / 2.0 - bar.x, undo.y + undo.height / 2.0 - bar.y)
-  if each(false, true) {
-    tab.finger_down(css(".toolbar"), x, y)
-    tab.finger_up()
-  } else {
-    tab.point_at(css(".toolbar"), x, y)
-    tab.pointer_down()
-    tab.pointer_up()
-  }
-
+  toolbar = css(".toolbar")
+  each(Hand.mouse, Hand.finger).hold(tab, toolbar, middle_of(tab, "Undo", toolbar)).lift()
   expect Entry.mark.is_saved(tab)
 }
 
