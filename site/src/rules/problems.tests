@@ -1,5 +1,5 @@
 import ./names { find_shared_number, modeled_labels }
-import ./shorthand { bars_of }
+import ./shorthand { bars_of, plain_bars }
 import ./tangles { renumbered, tangled_bars, uneven_bars }
 
 fn said_of(written: Str) -> Text {
@@ -133,7 +133,7 @@ test "a rit. or accel. is doubted just when it can't be heard" (seed: u64) {
 
 test "a repeat that overlaps a last ending is played in full, and isn't doubted" {
   (size, times) = (each(1..=3), each(2, 3))
-  var bars = bars_of("|:, 1. :|" + ", -".repeat(4))
+  var bars = bars_of("|:, 1. :|, {plain_bars(4)}")
   first = each(2, 3)
   bars[first].opens_repeat = true
   bars[first + size - 1].closes_repeat = times
@@ -164,6 +164,6 @@ test "however the signs are tangled, a refusal blames a jump that's never used u
 test "a piece's one endless jump is pointed out, however long the piece is" {
   (size, times) = (each(2, 126, 500), each(2, 8, 16))
   jump = "DC {each("al-fine", "al-coda")} {each("-", "with-repeats")}"
-  expect said_of("-, ".repeat(size - 1) + ":|x{times} {jump}")
+  expect said_of("{plain_bars(size - 1)}, :|x{times} {jump}")
     .starts_with("The jump in bar {size} would repeat forever")
 }

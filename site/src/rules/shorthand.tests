@@ -14,6 +14,9 @@ pub fn bars_of(text: Str) -> List<Bar> {
   bars
 }
 
+// A run of bars with no signs.
+pub fn plain_bars(count: Size) -> Text { List.filled(count, "-").join(", ") }
+
 pub fn score_of(text: Str) -> Score { Score { title: "Test piece", bars: bars_of(text) } }
 
 fn write_sign(edit bar: Bar, word: Str) {

@@ -1,4 +1,4 @@
-import ./shorthand { bars_of }
+import ./shorthand { bars_of, plain_bars }
 
 test "a jump in search of a Fine that it never meets is endless" {
   expect unfold(bars_of("-, DC al-fine")) fails :endless([0, 1])
@@ -27,7 +27,7 @@ test "a piece in which no bar comes up is refused" {
 }
 
 test "a piece may unfold to 2,000 bars, and no more" {
-  longest = "-, ".repeat(124) + ":|x16"
+  longest = "{plain_bars(124)}, :|x16"
   expect unfold(bars_of(longest)).size == 2000
   expect unfold(bars_of("{longest}, -")) fails :too_long
 }
@@ -37,13 +37,13 @@ test "an ending as long as the longest piece can be skipped" {
 }
 
 test "an endless piece that passes 2,000 bars before it comes round is still found out" {
-  bars = "-, ".repeat(124)
-  expect unfold(bars_of("{bars}:|x8 DC al-fine with-repeats")) fails :endless(_)
-  expect unfold(bars_of("{bars}:|x8, DC al-fine with-repeats")) fails :endless(_)
+  bars = plain_bars(124)
+  expect unfold(bars_of("{bars}, :|x8 DC al-fine with-repeats")) fails :endless(_)
+  expect unfold(bars_of("{bars}, :|x8, DC al-fine with-repeats")) fails :endless(_)
 }
 
 test "the search gives up after 16,000 bars, which takes more than one jump" {
   expect unfold(
-    bars_of("-, ".repeat(498) + ":|x16 DC with-repeats, DC al-fine with-repeats")
+    bars_of("{plain_bars(498)}, :|x16 DC with-repeats, DC al-fine with-repeats")
   ) fails :too_long
 }

@@ -1,5 +1,6 @@
 import random
 import test_tabs { css }
+import ../rules/shorthand { plain_bars }
 import ./gestures { enter, looped, open_piece, order, select }
 
 with test_tabs
@@ -31,7 +32,7 @@ test "the last bar can't be deleted" {
 }
 
 test "a piece can't grow past 500 bars" {
-  tab = open_piece("-" + ", -".repeat(498))
+  tab = open_piece(plain_bars(499))
   tab.click("Duplicate bars")
   expect tab.is_visible("500 bars") and tab.is_disabled("Duplicate bars")
 }

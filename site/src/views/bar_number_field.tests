@@ -1,4 +1,5 @@
 import test_tabs { BrowserTab, css, open_tab }
+import ../rules/shorthand { plain_bars }
 import ./gestures { chart, enter, looped, open_piece, order, pick, select }
 
 with test_tabs
@@ -102,7 +103,7 @@ test "anything but a whole number from 1 to 999 is refused, and leaves nothing t
 
 test "nothing that's typed or cleared gives two bars one number" {
   (piece, name, typed, shared) = each(
-    ("-, -, -", field, "1", 1),
+    (plain_bars(3), field, "1", 1),
     ("#9, -, -", field, "8", 9),
     ("-, -, #9", field, "9", 9),
     ("-, #57, #2", field, "", 2),

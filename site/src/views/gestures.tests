@@ -1,6 +1,7 @@
 // Steps and questions that the page tests share.
 import json
 import test_tabs { BrowserTab, css, open_blank_tab }
+import ../rules/score { Score }
 import ../rules/shorthand { score_of }
 
 pub const looper = css(".looper")
@@ -9,13 +10,18 @@ pub fn played(bar: Int, pass: Int) -> Text { css("#lane [aria-label='Bar {bar}, 
 
 pub fn looped(tab: BrowserTab) -> Text { tab.texts(css(".summary p")).join("") }
 
-// Opens the page with a piece that's given in shorthand.
-pub fn open_piece(written: Str) -> BrowserTab {
+// Saves a shelf, given the JSON of each piece, and opens the page. The last of the pieces is open.
+pub fn open_saved(pieces: [Text]) -> BrowserTab {
   tab = open_blank_tab()
-  tab.store(:local, "pieces", `{"open": 0, "pieces": [` + json.encode(score_of(written)) + "]}")
+  tab.store(:local, "pieces", "\{\"open\": {pieces.size - 1}, \"pieces\": [{pieces.join(",")}]}")
   tab.visit("/")
   tab
 }
+
+pub fn open_pieces(pieces: [Score]) -> BrowserTab { open_saved(pieces.map(it => json.encode(it))) }
+
+// Opens the page with a piece that's given in shorthand.
+pub fn open_piece(written: Str) -> BrowserTab { open_pieces([score_of(written)]) }
 
 pub fn select(tab: BrowserTab, bar: Int) { tab.click(css("#bar-{bar}")) }
 

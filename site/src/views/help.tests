@@ -1,4 +1,5 @@
 import test_tabs { BrowserTab, becomes_true, css, open_tab, role }
+import ../rules/shorthand { plain_bars }
 import ../state/listener { FakeSpeaker }
 import ../state/speaker { Speaker }
 import ./gestures { is_in_sight, looped, looper, open_piece, order, pick, played, select }
@@ -7,7 +8,7 @@ import ./hands { Hand }
 with test_tabs, Speaker = FakeSpeaker {}
 
 test "Space plays and pauses once for each press, and doesn't press the last button again" {
-  tab = open_piece("-, -")
+  tab = open_piece(plain_bars(2))
   tab.click("Ends here")
   tab.key_down("space")
   tab.key_repeat("space")
@@ -18,7 +19,7 @@ test "Space plays and pauses once for each press, and doesn't press the last but
 }
 
 test "fields, checkboxes and menus keep their own keys" {
-  tab = open_piece("-, -")
+  tab = open_piece(plain_bars(2))
   tab.type("Rehearsal mark", "old 0")
   tab.press_in("Before every lap", "space")
   expect not tab.is_checked("Before every lap")
@@ -46,7 +47,7 @@ test "the keys that the help lists edit and loop the selected bars" {
 }
 
 test "Delete and D change no bar after a loop is dragged, or a mark or Play is pressed" {
-  tab = open_piece("[A]" + ", -".repeat(15))
+  tab = open_piece("[A], {plain_bars(15)}")
   Hand.mouse.drag(tab, looper, played(11, 1), played(14, 1)).lift()
   if each(none, some("Loop A, pass 1"), some("Play")) is some(control) { tab.click(control) }
   for key in ["delete", "d"] {
@@ -158,7 +159,7 @@ test "the help is back at its top after it's been read to its end" {
 }
 
 test "the keys alone open, scroll and close the help, and change no bar meanwhile" {
-  tab = open_piece("-" + ", -".repeat(15))
+  tab = open_piece(plain_bars(16))
   tab.resize(1366, 768)
   select(tab, 3)
   tab.press("shift+tab")

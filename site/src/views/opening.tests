@@ -1,21 +1,11 @@
 // Whatever is opened to be read starts at its top.
-import json
-import test_tabs { BrowserTab, css, open_blank_tab, role }
+import test_tabs { BrowserTab, css, role }
 import ../rules/score { Score }
 import ../rules/shorthand { bars_of }
-import ./gestures { pick }
+import ./gestures { open_pieces, pick }
 import ./hands { Hand }
 
 with test_tabs
-
-// The last of them is open.
-fn open_pieces(pieces: List<Score>) -> BrowserTab {
-  tab = open_blank_tab()
-  shelf = "\{\"open\": {pieces.size - 1}, \"pieces\": {json.encode(pieces)}}"
-  tab.store(:local, "pieces", shelf)
-  tab.visit("/")
-  tab
-}
 
 // This has the widest title and marks that can be typed.
 fn wide_piece() -> Score {

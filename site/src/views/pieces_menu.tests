@@ -1,5 +1,5 @@
-import test_tabs { css, open_blank_tab, open_tab, role }
-import ./gestures { enter, looped, open_piece, order, pick, select }
+import test_tabs { css, open_tab, role }
+import ./gestures { enter, looped, open_piece, open_saved, order, pick, select }
 
 with test_tabs
 
@@ -71,13 +71,10 @@ const later_night_ferry = old_night_ferry
   .replace(`"starts_glide":true`, `"glide":{"starts":80}`)
 
 test "an old piece opens with its rit. and its chart, from storage or from a file" {
-  tab = open_blank_tab()
   saved = each(old_night_ferry, later_night_ferry)
-  if each(true, false) {
-    tab.store(:local, "pieces", `{"open": 0, "pieces": [` + saved + "]}")
-    tab.visit("/")
-  } else {
-    tab.visit("/")
+  is_stored = each(true, false)
+  tab = if is_stored { open_saved([saved]) } else { open_tab("/") }
+  if not is_stored {
     tab.add_file("old.json", "application/json", saved)
     tab.type(css("input[type=file]"), "old.json")
   }

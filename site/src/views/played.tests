@@ -1,4 +1,5 @@
 import test_tabs { css, open_tab }
+import ../rules/shorthand { plain_bars }
 import ./gestures { enter, looped, open_piece, played, select }
 
 with test_tabs
@@ -59,7 +60,7 @@ test "a pass has the same color on both tracks and on its ribbon" {
 test "on a phone, a pickup and its mark can be read and pressed" {
   set_time_limit(120s)
   (mark, length) = each(("Up", "1/4"), ("WWWWWWWWWWWW", "1/16"))
-  tab = open_piece("-, cut:1/16, [{mark}] pickup:{length}, [A]{", -".repeat(30)}")
+  tab = open_piece("-, cut:1/16, [{mark}] pickup:{length}, [A], {plain_bars(30)}")
   tab.resize(390, 800)
   pickup = css("#lane [aria-label='Pickup to 3, pass 1']")
   expect tab.texts(pickup) == ["pickup to 3 1st"] and not tab.overflows_horizontally(pickup)
@@ -89,8 +90,8 @@ test "where there's room, a pickup and a fermata are to scale" {
 test "on a phone, 999 can be typed, and the numbers after it can be read on both tracks" {
   set_time_limit(120s)
   (written, last) = each(
-    ("-, -, -, -, -, -, -, -", "1006"),
-    ("-, -, cut:1/8, pickup:1/16, 3/4{", -".repeat(8)}, 4/4{", -".repeat(7)}", "1018"),
+    (plain_bars(8), "1006"),
+    ("-, -, cut:1/8, pickup:1/16, 3/4, {plain_bars(8)}, 4/4, {plain_bars(7)}", "1018"),
   )
   tab = open_piece(written)
   tab.resize(390, 800)

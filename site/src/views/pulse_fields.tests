@@ -1,4 +1,5 @@
 import test_tabs { css, open_tab, wait }
+import ../rules/shorthand { plain_bars }
 import ../state/listener { FakeSpeaker }
 import ../state/speaker { Speaker }
 import ./gestures { enter, looped, open_piece, select }
@@ -6,7 +7,7 @@ import ./gestures { enter, looped, open_piece, select }
 with test_tabs, Speaker = FakeSpeaker {}
 
 test "a meter and a tempo hold from their bar on, until they're cleared" {
-  tab = open_piece("-, -, -")
+  tab = open_piece(plain_bars(3))
   select(tab, 2)
   enter(tab, "Meter", "3/4")
   enter(tab, "Tempo", "60")
@@ -29,7 +30,7 @@ test "an entry that makes no sense changes nothing" {
 }
 
 test "a mark that's left half typed goes on the bar that it was typed for" {
-  tab = open_piece("-, -, -")
+  tab = open_piece(plain_bars(3))
   select(tab, 2)
   tab.type("Rehearsal mark", "Verse")
   select(tab, 3)
@@ -37,7 +38,7 @@ test "a mark that's left half typed goes on the bar that it was typed for" {
 }
 
 test "on a phone, a tap on the next bar keeps the mark that was just typed" {
-  tab = open_piece("-, -, -")
+  tab = open_piece(plain_bars(3))
   tab.tap(css("#bar-2"))
   tab.type("Rehearsal mark", "Verse")
   tab.tap(css("#bar-3"))

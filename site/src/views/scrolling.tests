@@ -1,5 +1,6 @@
 import random
 import test_tabs { BoundingBox, BrowserTab, css, open_tab, wait }
+import ../rules/shorthand { plain_bars }
 import ../state/listener { FakeSpeaker }
 import ../state/speaker { Speaker }
 import ./gestures { looped, looper, open_piece }
@@ -67,7 +68,7 @@ fn Way.hold(self, tab: BrowserTab, point: (F64, F64)) -> Hold {
 }
 
 fn open_96_bars(width: Int) -> BrowserTab {
-  tab = open_piece("-" + ", -".repeat(95))
+  tab = open_piece(plain_bars(96))
   tab.resize(width, 768)
   tab.set_frame_rate(1)
   tab

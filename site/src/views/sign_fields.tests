@@ -1,10 +1,11 @@
 import test_tabs { css, open_tab, role }
+import ../rules/shorthand { plain_bars }
 import ./gestures { enter, looped, open_piece, order, select }
 
 with test_tabs
 
 test "a repeat goes round the selected bars, as many times as it's told" {
-  tab = open_piece("-, -, -, -")
+  tab = open_piece(plain_bars(4))
   select(tab, 2)
   tab.press("shift+right")
   tab.click("Starts here")
@@ -27,7 +28,7 @@ test "endings are put on bars by number" {
 }
 
 test "a D.S. al Coda is built from its four signs" {
-  tab = open_piece("-, -, -, -, -")
+  tab = open_piece(plain_bars(5))
   for (bar, sign) in [(2, "Segno"), (3, "To Coda"), (5, "Coda")] {
     select(tab, bar)
     tab.click(role(:button, sign))
@@ -65,7 +66,7 @@ test "a loop is dropped when the order changes, and isn't left on other bars" {
 }
 
 test "with several bars selected, each sign goes at the end where it belongs" {
-  tab = open_piece("-, -, -")
+  tab = open_piece(plain_bars(3))
   select(tab, 2)
   tab.press("shift+right")
   for sign in ["Segno", "Coda", "To Coda", "Fine"] { tab.click(role(:button, sign)) }

@@ -1,4 +1,5 @@
 import test_tabs { BrowserTab, css, wait }
+import ../rules/shorthand { plain_bars }
 import ../state/listener { FakeSpeaker, heard }
 import ../state/speaker { Speaker }
 import ./gestures { enter, looped, looper, open_piece, played, select }
@@ -46,7 +47,7 @@ fn Entry.is_saved(self, tab: BrowserTab) -> Bool {
 test "Pause saves what was being typed, and stops the click" with Speaker = FakeSpeaker {} {
   set_time_limit(120s)
   entry = each(Entry.mark, Entry.tempo, Entry.number)
-  tab = open_piece("-" + ", -".repeat(15))
+  tab = open_piece(plain_bars(16))
   tab.set_frame_rate(2)
   tab.click("Play")
   wait(1s)
@@ -60,7 +61,7 @@ test "Pause saves what was being typed, and stops the click" with Speaker = Fake
 
 test "Play saves a tempo that was being typed, and counts in at it" with Speaker = FakeSpeaker {} {
   set_time_limit(120s)
-  tab = open_piece("-" + ", -".repeat(15))
+  tab = open_piece(plain_bars(16))
   tab.set_frame_rate(2)
   tab.type("Tempo", "90")
   each(Hand.mouse, Hand.finger).press(tab, "Play")
@@ -115,7 +116,7 @@ test "a drag straight after typing loops the bars that were under it" {
 }
 
 test "a click on a written bar selects just that one, though the entry pushes it down the page" {
-  tab = open_piece("-" + ", -".repeat(15))
+  tab = open_piece(plain_bars(16))
   tab.type("Rit. or accel. goal", "66")
   hold = Hand.mouse.hold(tab, css("#bar-10"), (40.0, 4.0))
   wait(200ms)
@@ -124,7 +125,7 @@ test "a click on a written bar selects just that one, though the entry pushes it
 }
 
 test "a press on Undo while it's disabled saves the entry, and doesn't undo it" {
-  tab = open_piece("-, -")
+  tab = open_piece(plain_bars(2))
   tab.type("Rehearsal mark", "Verse")
   toolbar = css(".toolbar")
   each(Hand.mouse, Hand.finger).hold(tab, toolbar, middle_of(tab, "Undo", toolbar)).lift()

@@ -1,5 +1,6 @@
 import random
 import test_tabs { BoundingBox, BrowserTab, css, open_tab, wait }
+import ../rules/shorthand { plain_bars }
 import ../state/listener { FakeSpeaker }
 import ../state/speaker { Speaker }
 import ./gestures { looped, open_piece }
@@ -64,7 +65,7 @@ test "a short bar shows its length and just its own beats, and a fermata is over
 }
 
 test "signs that take two lines above a pickup aren't cut off, though the track scrolls" {
-  tab = open_piece("[Minuet] pickup:1/4{", -".repeat(60)}")
+  tab = open_piece("[Minuet] pickup:1/4, {plain_bars(60)}")
   expect tab.bounding_box(css("#bar-1 .mark")).y >= tab.bounding_box(css("#bar-1")).y
 }
 
