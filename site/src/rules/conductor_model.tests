@@ -1,4 +1,6 @@
-// Compares all that's heard with a plain model, which walks through one sixteenth note at a time.
+// Compares all that the conductor gives out with a plain model, which walks through one sixteenth
+// note at a time.
+import ./clicks { Tone, tone_of }
 import ./conductor { CountIn, Plan, first_beat, next_beat }
 import ./meter { Meter }
 import ./performance { Performance, perform }
