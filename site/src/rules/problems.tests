@@ -1,6 +1,6 @@
 import ./names { find_shared_number, modeled_labels }
 import ./shorthand { bars_of, plain_bars }
-import ./tangles { renumbered, tangled_bars, uneven_bars }
+import ./tangles { between_segno_and_coda, pick_bar, renumbered, tangled_bars, uneven_bars }
 
 fn said_of(written: Str) -> Text {
   bars = bars_of(written)
@@ -144,16 +144,16 @@ test "a repeat that overlaps a last ending is played in full, and isn't doubted"
   expect doubts(performance).is_empty()
 }
 
-const signs = ["-", "|:", ":|", "1.", "1. :|", "2.", "segno", "fine", "coda", "to-coda"]
-const jumps = ["-", "-", "-", "DC", "DS al-fine", "DS al-coda", "DC al-coda with-repeats"]
+const signs_and_jumps: List<List<Text>> = [
+  ["-", "|:", ":|", "1.", "1. :|", "2.", "segno", "fine", "coda", "to-coda"],
+  ["-", "-", "-", "DC", "DS al-fine", "DS al-coda", "DC al-coda with-repeats"],
+]
 
-// The segno and the coda at the ends give every sign somewhere to go.
 test "however the signs are tangled, a refusal blames a jump that's never used up" (
   picks: List<(u8, u8)>,
 ) {
-  middle =
-    picks.map(((sign, jump)) => "{signs[Int(sign) % signs.size]} {jumps[Int(jump) % jumps.size]}, ")
-  bars = bars_of("segno, {middle.join("")}coda")
+  middle = picks.map(((sign, jump)) => pick_bar(signs_and_jumps, [Int(sign), Int(jump)]))
+  bars = bars_of(between_segno_and_coda(middle))
   _ = perform(bars) catch refusal {
     if refusal is :too_long { return }
     culprit = explain(bars, refusal).culprit else panic("an endless piece has a culprit")

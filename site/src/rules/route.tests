@@ -1,7 +1,7 @@
 import random
 import ./score { Goal }
 import ./shorthand { bars_of }
-import ./tangles { tangle }
+import ./tangles { between_segno_and_coda, draw_bar, one_of, tangle }
 
 // The numbers of the first hundred bars that are played.
 fn order(written: Str) -> Text { order_of(bars_of(written)) }
@@ -254,8 +254,6 @@ fn modeled_order(parts: [Passage], signs: [Bar]) -> Text {
   numbers[..min(numbers.size, 100)].join(" ")
 }
 
-fn one_of(edit rng: random.Rng, words: [Str]) -> Text { words[rng.below(words.size)] }
-
 test "however many jumps there are, each strain is played as the latest from there on chose" {
   var rng = random.new(u64(each(0..20)))
   for _ in 0..50 {
@@ -321,26 +319,19 @@ test "whatever the other signs, a last ending's bracket has no say in the repeat
   }
 }
 
-const repeat_signs = [
-  "-", "-", "|:", "|:", ":|", ":|x3", "1. :|", "1. :|", "2. :|", "1. 3. :|", "2.", "3.", "4. :|",
+const repeats_and_jumps: List<List<Text>> = [
+  ["-", "-", "|:", "|:", ":|", ":|x3", "1. :|", "1. :|", "2. :|", "1. 3. :|", "2.", "3.", "4. :|"],
+  ["-", "-", "segno", "segno", "coda", "to-coda", "fine"],
+  ["-", "-", "-", "-", "DC", "DS", "DS", "DS al-coda", "DC al-fine"],
+  ["-", "-", "with-repeats"],
 ]
-
-const road_signs = ["-", "-", "segno", "segno", "coda", "to-coda", "fine"]
-const jump_signs = ["-", "-", "-", "-", "DC", "DS", "DS", "DS al-coda", "DC al-fine"]
 
 test "wherever the signs fall, what a jump has left out isn't repeated unless a later one asks" {
   var rng = random.new(u64(each(0..20)))
   for _ in 0..250 {
-    var written = "segno, "
-    for _ in 0..2 + rng.below(8) {
-      for signs in [repeat_signs[..], road_signs[..], jump_signs[..]] {
-        written.add("{one_of(edit rng, signs)} ")
-      }
-
-      written.add("{one_of(edit rng, ["-", "-", "with-repeats"])}, ")
-    }
-
-    written.add("coda")
+    size = 2 + rng.below(8)
+    written =
+      between_segno_and_coda(List.filled_by(size, _ => draw_bar(edit rng, repeats_and_jumps)))
     expect repeated_unasked(bars_of(written)).map(at => "bar {at + 1} of {written}") is none
   }
 }

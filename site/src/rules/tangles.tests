@@ -4,8 +4,22 @@ import ./pulse { meter_at }
 import ./score { Bar, Fermata }
 import ./shorthand { bars_of }
 
-// A bar gets one choice from each row.
-const choices: List<List<Text>> = [
+pub fn one_of(edit rng: random.Rng, words: [Str]) -> Text { words[rng.below(words.size)] }
+
+// A mix is some rows of signs, and a bar gets one from each. A sign that's listed twice is twice as
+// likely. Each pick may be any number, since it wraps round its row.
+pub fn pick_bar(mix: [List<Text>], picks: [Int]) -> Text {
+  List.filled_by(mix.size, row => mix[row][picks[row] % mix[row].size]).join(" ")
+}
+
+pub fn draw_bar(edit rng: random.Rng, mix: [List<Text>]) -> Text {
+  pick_bar(mix, mix.map(row => rng.below(row.size)))
+}
+
+// A segno and a coda at the ends give every sign somewhere to go.
+pub fn between_segno_and_coda(bars: List<Text>) -> Text { (["segno"] + bars + ["coda"]).join(", ") }
+
+const every_kind: List<List<Text>> = [
   ["-", "-", "[A]"],
   ["-", "-", "-", "3/4", "6/8", "2+2+3/8", "1/2", "5/16"],
   [
@@ -19,18 +33,16 @@ const choices: List<List<Text>> = [
 
 const glides = ["-", "-", "-", "-", "-", "-", "to=20", "to=119", "to=120", "to=400"]
 
-// The segno and the coda at the ends give every sign somewhere to go.
 pub fn tangle(seed: u64) -> Text {
-  var rng = random.new(seed), written = "segno, ", glide = "-"
+  var rng = random.new(seed), bars = List<Text>(), glide = "-"
   for _ in 0..=rng.below(10) {
-    var bar = ""
-    for row in choices { bar.add("{row[rng.below(row.size)]} ") }
+    bar = draw_bar(edit rng, every_kind)
     goes_on = glide != "-" and not bar.has('=') and rng.below(4) > 0
-    glide = if goes_on { "~" } else { glides[rng.below(glides.size)] }
-    written.add("{bar}{glide}, ")
+    glide = if goes_on { "~" } else { one_of(edit rng, glides) }
+    bars.push("{bar} {glide}")
   }
 
-  written + "coda"
+  between_segno_and_coda(bars)
 }
 
 pub fn tangled_bars(seed: u64) -> List<Bar> { bars_of(tangle(seed)) }
