@@ -31,6 +31,13 @@ test "the last bar can't be deleted" {
   expect tab.is_visible("1 bar, 0:03.0") and tab.is_disabled("Delete bars")
 }
 
+test "a deleted bar takes its repeat sign with it, without a word" {
+  tab = open_piece("-, -, |:, -, -, :|")
+  select(tab, 3)
+  tab.click("Delete bars")
+  expect order(tab) == "1 2 3 4 5 1 2 3 4 5" and tab.count(css(".toast, .doubts button")) == 0
+}
+
 test "a piece can't grow past 500 bars" {
   tab = open_piece(plain_bars(499))
   tab.click("Duplicate bars")

@@ -1,6 +1,6 @@
 import test_tabs { css, open_tab }
 import ../rules/shorthand { plain_bars }
-import ./gestures { enter, looped, open_piece, played, select }
+import ./gestures { enter, looped, open_piece, order, played, select }
 
 with test_tabs
 
@@ -16,6 +16,13 @@ test "the played track has every bar on each of its passes" {
       "3 3rd, 4 3rd, 5 3rd, 6 3rd, 9 3rd, 10 3rd",
       "19 1st, 20 1st, 19 2nd, 20 2nd, 19 3rd, 20 3rd, 21 1st, 22 1st, 23 1st, 24 1st",
     ].join(", ")
+}
+
+test "endings keep up with their repeat's passes when a D.C. takes it again" {
+  tab = open_piece("|:, 1. 2. :|, 3., -, DC with-repeats, -")
+  expect order(tab) == "1 2 1 2 1 3 4 5 1 2 1 2 1 3 4 5 6"
+  passes = [3, 2, 4].map(bar => tab.texts(css("#lane [aria-label^='Bar {bar},'] small")).join(" "))
+  expect passes == ["3rd 6th", "1st 2nd 4th 5th", "1st 2nd"]
 }
 
 test "each mark is under its bar, with its time" {

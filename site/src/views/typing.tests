@@ -1,8 +1,9 @@
 import test_tabs { BrowserTab, css, wait }
-import ../rules/shorthand { plain_bars }
+import ../rules/score { Score }
+import ../rules/shorthand { plain_bars, score_of }
 import ../state/listener { FakeSpeaker, heard }
 import ../state/speaker { Speaker }
-import ./gestures { enter, looped, looper, open_piece, played, select }
+import ./gestures { enter, looped, looper, open_piece, open_pieces, pick, played, select }
 import ./hands { Hand, middle_of }
 
 with test_tabs
@@ -144,6 +145,71 @@ test "Pause doesn't start the click again if the piece ends while it's held down
   expect tab.is_visible("Play")
   tab.press("enter")
   expect tab.is_visible("Pause")
+}
+
+test "Add bars saves a mark on the bar that it was typed for, and on no new one" {
+  set_time_limit(120s)
+  tab = open_piece(plain_bars(4))
+  hand = each(Hand.mouse, Hand.finger)
+  tab.type("Rehearsal mark", "A")
+  hand.press(tab, "Add bars")
+  hand.press(tab, "4 bars after")
+  expect tab.count(css(".bar")) == 8 and tab.count(css(".bar .mark")) == 1
+  expect tab.texts(css("#bar-1 .mark")) == ["A"]
+}
+
+test "turning to another piece saves a mark in the piece that it was typed for" {
+  set_time_limit(120s)
+  tab = open_pieces([Score { ..score_of(plain_bars(6)), title: "Other" }, score_of(plain_bars(4))])
+  hand = each(Hand.mouse, Hand.finger)
+  tab.type("Rehearsal mark", "A")
+  hand.press(tab, "Pieces")
+  hand.press(tab, "Other")
+  expect tab.count(css(".bar")) == 6 and tab.count(css(".bar .mark")) == 0
+  expect tab.value("Rehearsal mark") == ""
+  pick(tab, "Test piece")
+  expect tab.texts(css("#bar-1 .mark")) == ["A"]
+}
+
+test "Chart saves a mark, and then lists it" {
+  set_time_limit(120s)
+  tab = open_piece(plain_bars(4))
+  tab.type("Rehearsal mark", "A")
+  each(Hand.mouse, Hand.finger).press(tab, "Chart")
+  expect tab.texts(css("dialog tbody tr", showing: ":")) == ["A 0:00.0 1 1 4/4 = 120 4 bars"]
+}
+
+test "Undo takes back the entry that it saves, and not the edit before it" {
+  set_time_limit(120s)
+  tab = open_piece(plain_bars(4))
+  enter(tab, "Tempo", "90")
+  tab.type("Rehearsal mark", "A")
+  each(Hand.mouse, Hand.finger).press(tab, "Undo")
+  expect tab.count(css(".bar .mark")) == 0 and tab.value("Rehearsal mark") == ""
+  expect tab.value("Tempo") == "90"
+}
+
+test "Play plays though the entry is refused" with Speaker = FakeSpeaker {} {
+  set_time_limit(120s)
+  tab = open_piece(plain_bars(4))
+  tab.set_frame_rate(2)
+  tab.type("Tempo", "900")
+  each(Hand.mouse, Hand.finger).press(tab, "Play")
+  expect tab.has_text(css(".toast"), "Tempo takes a whole number from 20 to 400.")
+  wait(3s)
+  expect heard(5) == "| (500) (500) (500) (500) | 500" and tab.is_visible("Pause")
+}
+
+test "the big beat counts in at a tempo that was being typed" with Speaker = FakeSpeaker {} {
+  set_time_limit(120s)
+  tab = open_piece(plain_bars(4))
+  tab.set_frame_rate(2)
+  hand = each(Hand.mouse, Hand.finger)
+  tab.type("Tempo", "90")
+  hand.press(tab, "Show a big beat")
+  hand.press(tab, css(".stage .play"))
+  wait(3s)
+  expect heard(5) == "| (666) (666) (666) (666) | 666"
 }
 
 table Limit | field: Str            | least: Int | most: Int {
