@@ -6,6 +6,7 @@ import ../state/practice
 import ./beat { Lamps, Readout }
 import ./loop_controls { CountInControls, LoopControls }
 import ./stage { Stage }
+import ./typing { TwoWayButton }
 
 pub view Deck() {
   var shows_stage = false
@@ -47,26 +48,16 @@ pub view Deck() {
   }
 }
 
+// The click may stop while this is held down, at an edit or at the end of the piece.
 pub view PlayButton(...button) {
-  // The click may stop during a press, as when that saves an entry. So this is what the button
-  // showed when the pointer went down.
-  var showed_pause: Bool? = none
-
-  fn press(event: PointerEvent) {
-    shown = @showed_pause.take()
-    is_by_key = event.click_count == 0
-    is_pause = if is_by_key { player.is_playing } else { shown else player.is_playing }
-    if is_pause { player.pause() } else { player.play() }
-  }
-
-  <button
+  <TwoWayButton
     class="play primary"
     aria-label={if player.is_playing { "Pause" } else { "Play" }}
     disabled={player.bar is none}
-    on.pointerdown={@showed_pause = player.is_playing}
-    on.click={press(event)}
+    is_on={player.is_playing}
+    on.press={if value { player.pause() } else { player.play() }}
     ...
   >
     <Icon name={if player.is_playing { icons.pause } else { icons.play }}/>
-  </button>
+  </TwoWayButton>
 }

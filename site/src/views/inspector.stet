@@ -21,6 +21,8 @@ pub view Inspector(bars: [Bar], span: Span) {
       <h2 id="inspector-title">{span_title(bars, span)}</h2>
       <BarButtons/>
     </header>
+    // With the key, another bar gets fields of its own, which start at the panel's top. Otherwise
+    // an entry that hadn't been saved would stay in its field, and go on the wrong bar.
     <div id="fields" class="fields" key={span.first}>
       <BarNumberField bars={bars} at={span.first}/>
       <div class="pair">

@@ -7,7 +7,7 @@ import ../state/player
 import ../state/practice
 import ./scale { Scale }
 import ./scrolling { hold_tracks_still }
-import ./typing { move_focus_to }
+import ./typing { ActsOnRelease, PressPoint, save_entry_for }
 
 // These are in pixels.
 const shortest_drag = 6.0
@@ -39,13 +39,8 @@ pub view Looper(performance: Performance, scale: Scale, children: view()) {
     @drag = none
   }
 
-  // An `on.pointerdown` would run only after an entry had been saved, and had moved the bars.
-  fn press(looper: Element, event: browser.PointerEvent) {
-    if event.button != 0 { return }
-    looper.set_pointer_capture(event.pointer_id)
-    frame = looper.get_bounding_client_rect()
-    x = event.client_x - frame.left
-    @drag = Drag { pointer: event.pointer_id, from_x: x, anchor: anchor_for(scale, x, frame.width) }
+  fn begin(press: PressPoint) {
+    @drag = Drag { pointer: press.pointer, from_x: press.x, anchor: anchor_for(scale, press) }
   }
 
   fn stretch(event: PointerEvent) {
@@ -55,28 +50,26 @@ pub view Looper(performance: Performance, scale: Scale, children: view()) {
     }
   }
 
-  // Taking the focus saves what was being typed. That may change the order of playing, so the bars
-  // are then found again.
+  // An entry may change the order of playing, so each end is kept as a written bar and a pass.
   action release(event: PointerEvent) {
     restart if running
 
     dragged = @drag.take()?.span
     span = dragged else Span.between(bar_under(scale, event), bar_under(scale, event))
     ends = [span.first, span.last].map(at => performance.played[at])
-    move_focus_to(document.element(".looper"))
-    await next_draw()
+    await save_entry_for(document.element(".looper"))
     first = library.performance?.find(ends[0].written, ends[0].pass) else return
     last = library.performance?.find(ends[1].written, ends[1].pass) else return
     if dragged is none { player.go_to(first) } else { player.loop_over(Span.between(first, last)) }
   }
 
-  <div
+  <ActsOnRelease
     class="looper"
     role="group"
     aria-label="Playhead and loop"
     tabindex="0"
     on.keydown={press_key(performance, event)}
-    on.mount={element.on_pointerdown(event => press(element, event))}
+    on.press={begin(value)}
     on.pointermove={stretch(event)}
     on.pointerup={if @drag?.pointer == event.id { release(event) }}
     on.pointercancel={@drag = none}
@@ -88,7 +81,7 @@ pub view Looper(performance: Performance, scale: Scale, children: view()) {
         <span id="loop-end"></span>
       </div>
     }
-  </div>
+  </ActsOnRelease>
 }
 
 // The keys move the playhead. With Shift they move the end of a loop, which starts out empty.
@@ -118,7 +111,8 @@ fn press_key(performance: Performance, event: KeyEvent) {
 fn bar_under(scale: Scale, event: PointerEvent) -> Size { scale.bar_at(event.x / event.width) }
 
 // A press on either edge of the loop moves just that edge.
-fn anchor_for(scale: Scale, x: F64, width: F64) -> Size {
+fn anchor_for(scale: Scale, press: PressPoint) -> Size {
+  (x, width) = (press.x, press.width)
   if practice.passage is some(span) {
     left = scale.left_of(span) / 100.0 * width
     right = left + scale.width_of(span) / 100.0 * width

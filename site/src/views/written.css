@@ -1,6 +1,6 @@
 .written { container-type: inline-size }
 
-#sheet {
+.staves {
   --per-line: 8;
   --space: 8px;
   display: grid;
@@ -14,9 +14,9 @@
   user-select: none;
 }
 
-@media (height > 54rem) and (width > 85rem) { #sheet { --space: 11px; row-gap: 0.3rem } }
-@container (width < 50rem) { #sheet { --per-line: 4 } }
-@container (width < 26rem) { #sheet { --per-line: 3 } }
+@media (height > 54rem) and (width > 85rem) { .staves { --space: 11px; row-gap: 0.3rem } }
+@container (width < 50rem) { .staves { --per-line: 4 } }
+@container (width < 26rem) { .staves { --per-line: 3 } }
 
 /* The bars of a line share their five rows, so that the staff runs straight across. */
 .bar {
@@ -31,7 +31,7 @@
 
 .bar:hover { background: color-mix(in srgb, var(--foreground) 4%, transparent) }
 .bar[aria-selected="true"] { background: color-mix(in srgb, #3d8be0 15%, transparent) }
-#sheet:focus-visible [aria-selected="true"] { box-shadow: 0 2px #3d8be0 }
+.staves:focus-visible [aria-selected="true"] { box-shadow: 0 2px #3d8be0 }
 
 .above {
   display: flex;

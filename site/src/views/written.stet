@@ -10,29 +10,22 @@ import ../state/selection
 import ./notation { Coda, FermataSign, Marking, Segno, TimeSignature, pass_color }
 import ./problems { Doubts }
 import ./scrolling { hold_tracks_still, keep_in_sight }
-import ./typing { finish_typing }
+import ./typing { ActsOnPress, has_moved }
 
 pub view WrittenTrack() {
   live passes = library.performance?.passes_by_bar() else []
-
-  // A press saves what was being typed, which may push another bar under the pointer. That isn't a
-  // drag, until the pointer has left this point or she has scrolled.
-  var pressed_at: (F64, F64)? = none
 
   // The drag may end anywhere in the window.
   action drag_from(at: Size, event: PointerEvent) {
     restart if running
 
-    @pressed_at = (event.client_x, event.client_y)
     selection.select(at, extends: event.shift)
     await Window.wait_for(["pointerup", "pointercancel"])
     if selection.span.count() > 1 { selection.loop_it() }
   }
 
   fn drag_to(at: Size, event: PointerEvent) {
-    if drag_from.running and @pressed_at != (event.client_x, event.client_y) {
-      selection.select(at, extends: true)
-    }
+    if drag_from.running and has_moved(event) { selection.select(at, extends: true) }
   }
 
   task hold_still {
@@ -47,16 +40,15 @@ pub view WrittenTrack() {
       <p>{numbered_before(library.bars, library.bars.size).with_noun("bar", "bars")}</p>
       <p class="hint">"Click a bar to edit it. Drag to loop."</p>
     </header>
-    <div
+    <ActsOnPress
       id="sheet"
+      class="staves"
       role="listbox"
       aria-label="Written bars"
       aria-multiselectable="true"
       aria-activedescendant="bar-{selection.active + 1}"
       tabindex="0"
       on.keydown={move_selection(event)}
-      on.wheel={@pressed_at = none}
-      on.pointerdown={if event.touch { finish_typing() }}
     >
       for at, bar in library.bars key at {
         <WrittenBar
@@ -73,7 +65,7 @@ pub view WrittenTrack() {
           on.pointerup={if event.touch { selection.select(at) }}
         />
       }
-    </div>
+    </ActsOnPress>
     if library.performance is some(performance) { <Doubts performance={performance}/> }
   </section>
 }
