@@ -1,7 +1,5 @@
 // A click track editor, which unfolds a score's repeats so that any passage can be looped.
-import page
 import widgets/dialog
-import widgets/shortcuts
 import widgets/toasts
 import widgets/tooltips
 import ./state/library
@@ -9,8 +7,8 @@ import ./state/player
 import ./state/selection
 import ./state/speaker { Speaker, WebAudio }
 import ./views/deck { Deck }
-import ./views/help
 import ./views/inspector { Inspector }
+import ./views/keys
 import ./views/played { PlayedTrack }
 import ./views/problems { Refused }
 import ./views/toolbar { Toolbar }
@@ -29,18 +27,7 @@ task start_each_piece_afresh {
 }
 
 view Page() {
-  var listener = shortcuts.Listener()
-
-  fn press(key: KeyEvent) {
-    // Space is the only key that ticks a checkbox, and a menu finds its items by their letters.
-    if key.key == " " and page.exists("[type=checkbox]:focus") { return }
-    if page.exists("[role=menu]") { return }
-    is_at_bars = page.exists(":is(.written, .inspector):focus-within")
-    commands = help.commands.filter(command => is_at_bars or not command.id.changes_bars())
-    if @listener.press(key, commands) is some(shortcut) and not key.repeat { help.run(shortcut) }
-  }
-
-  <div class="app" on.keydown={press(event)}>
+  <div class="app" on.keydown={keys.press(event)}>
     <Toolbar/>
     <main>
       <WrittenTrack/>

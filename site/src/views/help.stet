@@ -1,36 +1,7 @@
-// The keyboard shortcuts, and a page of help that lists them.
+// The page of help.
 import widgets/dialog
-import widgets/shortcuts { Command }
-import ../state/library
-import ../state/player
-import ../state/selection
-
-pub type Shortcut = toggle_play | rewind | loop_selection | duplicate | delete | undo | redo
-
-// These act on the selection, so they work only where she's working on it.
-pub fn Shortcut.changes_bars(self) -> Bool { self is :duplicate | :delete }
-
-pub const commands: List<Command<Shortcut>> = [
-  Command { id: :toggle_play, label: "Play or pause", keys: "space" },
-  Command { id: :rewind, label: "Back to the start", keys: "0" },
-  Command { id: :loop_selection, label: "Loop the selected bars", keys: "l" },
-  Command { id: :duplicate, label: "Duplicate them", keys: "d" },
-  Command { id: :delete, label: "Delete them", keys: "delete" },
-  Command { id: :undo, label: "Undo", keys: "mod+z" },
-  Command { id: :redo, label: "Redo", keys: "mod+shift+z" },
-]
-
-pub fn run(shortcut: Shortcut) {
-  match shortcut {
-    :toggle_play => player.toggle()
-    :rewind => player.rewind()
-    :loop_selection => selection.loop_it()
-    :duplicate => selection.duplicate()
-    :delete => selection.delete()
-    :undo => library.step_back()
-    :redo => library.step_forward()
-  }
-}
+import widgets/shortcuts
+import ./keys
 
 pub view Help(on.close) {
   <dialog.Dialog class="help" aria-label="Help" on.close={on.close()}>
@@ -91,7 +62,7 @@ pub view Help(on.close) {
           </li>
         </ul>
         <h2>"Keys"</h2>
-        <shortcuts.Sheet commands={commands}/>
+        <shortcuts.Sheet commands={keys.commands}/>
         <p>
           "Delete and D change bars only while you're in “As written” or the selected bars' panel."
         </p>

@@ -10,13 +10,14 @@ import ../state/selection
 import ./bar_buttons { BarButtons }
 import ./bar_number_field { BarNumberField }
 import ./glide_field { GlideField }
+import ./keys { BarsPanel }
 import ./length_fields { FermataField, ShortField }
 import ./notation { pass_color }
 import ./pulse_fields { MarkField, MeterField, TempoField }
 import ./sign_fields { EndingField, JumpField, RepeatField, SignsField }
 
 pub view Inspector(bars: [Bar], span: Span) {
-  <section class="panel inspector" aria-labelledby="inspector-title" tabindex="-1">
+  <BarsPanel class="panel inspector" aria-labelledby="inspector-title">
     <header>
       <h2 id="inspector-title">{span_title(bars, span)}</h2>
       <BarButtons/>
@@ -41,7 +42,7 @@ pub view Inspector(bars: [Bar], span: Span) {
         <Visits performance={performance} span={span}/>
       }
     </div>
-  </section>
+  </BarsPanel>
 }
 
 // A row of the panel.

@@ -7,6 +7,7 @@ import ../state/library
 import ../state/player
 import ../state/practice
 import ../state/selection
+import ./keys { BarsPanel }
 import ./notation { Coda, FermataSign, Marking, Segno, TimeSignature, pass_color }
 import ./problems { Doubts }
 import ./scrolling { hold_tracks_still, keep_in_sight }
@@ -34,7 +35,7 @@ pub view WrittenTrack() {
     await hold_tracks_still()
   }
 
-  <section class="panel written" aria-labelledby="written-title" tabindex="-1">
+  <BarsPanel class="panel written" aria-labelledby="written-title">
     <header>
       <h2 id="written-title">"As written"</h2>
       <p>{numbered_before(library.bars, library.bars.size).with_noun("bar", "bars")}</p>
@@ -67,7 +68,7 @@ pub view WrittenTrack() {
       }
     </ActsOnPress>
     if library.performance is some(performance) { <Doubts performance={performance}/> }
-  </section>
+  </BarsPanel>
 }
 
 fn move_selection(event: KeyEvent) {
