@@ -11,6 +11,7 @@ import ./views/inspector { Inspector }
 import ./views/keys
 import ./views/played { PlayedTrack }
 import ./views/problems { Refused }
+import ./views/scrolling
 import ./views/toolbar { Toolbar }
 import ./views/written { WrittenTrack }
 
@@ -23,7 +24,7 @@ task start_each_piece_afresh {
   player.pause()
   player.go_to(0)
   selection.select(0)
-  for box in ["sheet", "doubts", "fields", "reel", "circuit"] { Window.scroll(box, 0, 0) }
+  scrolling.put_back_at_start()
 }
 
 view Page() {

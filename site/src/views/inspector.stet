@@ -24,7 +24,7 @@ pub view Inspector(bars: [Bar], span: Span) {
     </header>
     // With the key, another bar gets fields of its own, which start at the panel's top. Otherwise
     // an entry that hadn't been saved would stay in its field, and go on the wrong bar.
-    <div id="fields" class="fields" key={span.first}>
+    <div id="fields" class="fields" data-starts-afresh="" key={span.first}>
       <BarNumberField bars={bars} at={span.first}/>
       <div class="pair">
         <MarkField bars={bars} at={span.first}/>

@@ -32,7 +32,7 @@ pub view PlayedTrack(performance: Performance) {
       </p>
       <p class="hint">"Click to play from a bar. Drag, or press a mark, to loop."</p>
     </header>
-    <div id="reel">
+    <div id="reel" data-starts-afresh="">
       <div class="tape" style.min-width="{@scale.least_width}px">
         <Ribbons performance={performance} scale={@scale}/>
         <Looper performance={performance} scale={@scale}>

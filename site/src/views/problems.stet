@@ -17,7 +17,9 @@ pub view Refused(explanation: Explanation) {
       if not explanation.circuit.is_empty() {
         ranges = ranges_of(library.bars, explanation.circuit)
         route = ranges.map(range => span_title(library.bars, range)).join(" → ")
-        <p id="circuit" class="circuit"><span>"{route} → and round again"</span></p>
+        <p id="circuit" class="circuit" data-starts-afresh="">
+          <span>"{route} → and round again"</span>
+        </p>
       }
       if explanation.culprit is some(at) {
         <div class="row">
@@ -36,7 +38,7 @@ fn take_once(at: Size) {
 }
 
 pub view Doubts(performance: Performance) {
-  <div id="doubts" class="doubts" role="status">
+  <div id="doubts" class="doubts" data-starts-afresh="" role="status">
     for doubt in doubts(performance) key doubt.bar {
       <button class="plain" on.click={selection.show(doubt.bar)}>
         <Icon name={icons.triangle_alert}/>

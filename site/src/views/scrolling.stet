@@ -1,4 +1,4 @@
-// Keeps the playheads in sight.
+// Keeps the playheads in sight, and shows each piece from its start.
 import browser
 import page
 
@@ -33,4 +33,10 @@ pub fn keep_in_sight(id: Str, box_id: Str) {
   if item.y < frame.top or item.y + item.height > frame.bottom {
     box.scroll_by(0.0, item.y - frame.top)
   }
+}
+
+// This is for when another piece is opened. A box that scrolls through some part of the piece asks
+// for it by having an id and `data-starts-afresh`.
+pub fn put_back_at_start() {
+  for (box_id, _) in Window.find("[data-starts-afresh]", "id") { Window.scroll(box_id, 0, 0) }
 }

@@ -44,6 +44,7 @@ pub view WrittenTrack() {
     <ActsOnPress
       id="sheet"
       class="staves"
+      data-starts-afresh=""
       role="listbox"
       aria-label="Written bars"
       aria-multiselectable="true"
