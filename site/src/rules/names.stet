@@ -162,8 +162,26 @@ pub proof fn no_two_share_a_name(score: Score, at: Size, later: Size) {
 }
 
 // A pickup has the number of the bar that it leads to.
-pub fn BarName.counts_on_from(self, before: BarName) -> Bool {
+fn BarName.counts_on_from(self, before: BarName) -> Bool {
   @number == (if before.is_pickup { before.number } else { before.number + 1 })
+}
+
+// Gathers bars that follow each other both on the page and in their numbers, so that the two ends
+// of a range name all of its bars and no other.
+pub fn ranges_of(bars: [Bar], listed: [Size]) -> List<Span> {
+  names = List.filled_by(bars.size, at => name_at(bars, at))
+  var ranges = List<Span>()
+  for at in listed {
+    if ranges.last() is some(range)
+        and range.last + 1 == at
+        and names[at].counts_on_from(names[at - 1]) {
+      ranges[ranges.size - 1] = Span { first: range.first, last: at }
+    } else {
+      ranges.push(Span { first: at, last: at })
+    }
+  }
+
+  ranges
 }
 
 // These are for a column of bars, a sentence and a heading.

@@ -1,7 +1,7 @@
 // Puts into words why a piece or an edit was refused, and what looks like a slip in a piece that
 // wasn't.
 import ./edits { GlideClash, Misfit, SharedNumber }
-import ./names { bar_text, name_at, span_text, span_title }
+import ./names { bar_text, ranges_of, span_text, span_title }
 import ./performance { Performance, perform }
 import ./pulse { glide_span, pulse_at }
 import ./route { Arrival }
@@ -115,27 +115,6 @@ pub fn explain_misfit(bars: [Bar], misfit: Misfit) -> Text {
 
 pub fn explain_shared_number(shared: SharedNumber) -> Text {
   "That would give two bars the number {shared.number}. Each needs its own, so change a typed number to make room."
-}
-
-// Gathers numbers that follow each other, where `joins` lets the later one be in the same run.
-pub fn runs_of(numbers: [Size], joins: fn(Size) -> Bool) -> List<Span> {
-  var runs = List<Span>()
-  for number in numbers {
-    if runs.last() is some(run) and run.last + 1 == number and joins(number) {
-      runs[runs.size - 1] = Span { first: run.first, last: number }
-    } else {
-      runs.push(Span { first: number, last: number })
-    }
-  }
-
-  runs
-}
-
-// Gathers bars that follow each other both on the page and in their numbers, so that the two ends
-// of a range name all of its bars and no other.
-pub fn ranges_of(bars: [Bar], listed: [Size]) -> List<Span> {
-  names = List.filled_by(bars.size, at => name_at(bars, at))
-  runs_of(listed, at => names[at].counts_on_from(names[at - 1]))
 }
 
 pub data Doubt { bar: Size, text: Text }

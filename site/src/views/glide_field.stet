@@ -1,8 +1,7 @@
 // The field for a rit. or an accel.
 import widgets/toasts
 import ../rules/edits
-import ../rules/names { BarName, find_bar, is_numbered, name_at, span_text }
-import ../rules/problems { runs_of }
+import ../rules/names { BarName, find_bar, is_numbered, name_at, ranges_of, span_text }
 import ../rules/pulse { glide_span, pulse_at }
 import ../rules/score { Bar, GlideGoal, Span }
 import ../rules/tempo { max_bpm, min_bpm }
@@ -10,7 +9,7 @@ import ../state/library
 import ./inspector { Field }
 import ./number_field { NumberField, whole_number }
 
-const most_listed_runs = 6
+const most_listed_ranges = 6
 
 // If the selected bars are within a glide, this changes it. Otherwise it writes one over them.
 pub view GlideField(bars: [Bar], span: Span) {
@@ -81,15 +80,18 @@ view LastBarField(bars: [Bar], reach: Span, on.enter: Size) {
   />
 }
 
-// Says which numbers the bars have from this one on. They may skip, or go down.
+// Says which numbers the bars have from this one on. They may skip, or go down. A range that opens
+// with a pickup has the bar that it's named for too.
 fn numbers_from(bars: [Bar], first: Size) -> Text {
-  names = List.filled_by(bars.size - first, ahead => name_at(bars, first + ahead))
-  runs = runs_of(names.filter(name => not name.is_pickup).map(name => Size(name.number)), _ => true)
-  if runs is [run] { return "a whole number from {run.first} to {run.last}" }
+  ranges = ranges_of(bars, List.filled_by(bars.size - first, ahead => first + ahead))
+  numbers = ranges[..min(ranges.size, most_listed_ranges)].map(range => {
+    (name_at(bars, range.first).number, name_at(bars, range.last).number)
+  })
 
-  var listed =
-    runs.map(run => if run.count() == 1 { "{run.first}" } else { "{run.first}–{run.last}" })
-  if listed.size > most_listed_runs { listed = listed[..most_listed_runs].list() + ["and so on"] }
+  if numbers is [(low, high)] { return "a whole number from {low} to {high}" }
+
+  var listed = numbers.map(((low, high)) => if low == high { "{low}" } else { "{low}–{high}" })
+  if ranges.size > most_listed_ranges { listed.push("and so on") }
 
   "the number of a bar ({listed.join(", ")})"
 }

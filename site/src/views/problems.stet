@@ -1,8 +1,8 @@
 // Points out what's wrong with a piece.
 import icons { Icon }
-import ../rules/names { bar_text, span_title }
+import ../rules/names { bar_text, ranges_of, span_title }
 import ../rules/performance { Performance }
-import ../rules/problems { Explanation, doubts, ranges_of }
+import ../rules/problems { Explanation, doubts }
 import ../rules/score { Jump }
 import ../state/library
 import ../state/selection
