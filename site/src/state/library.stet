@@ -5,7 +5,8 @@ import extra/undo
 import widgets/toasts
 import ../rules/edits { GlideClash, Misfit, SharedNumber, reshape_bar }
 import ../rules/examples
-import ../rules/problems { explain_clash, explain_misfit, explain_shared_number, outcome_of }
+import ../rules/outcome { outcome_of }
+import ../rules/refused_edits { explain_clash, explain_misfit, explain_shared_number }
 import ../rules/score { Bar, Score }
 
 data Shelf { pieces: List<Score>, open: Size } where open < pieces.size

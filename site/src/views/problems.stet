@@ -1,8 +1,9 @@
 // Points out what's wrong with a piece.
 import icons { Icon }
+import ../rules/doubts { doubts }
 import ../rules/names { bar_text, ranges_of, span_title }
+import ../rules/outcome { Explanation }
 import ../rules/performance { Performance }
-import ../rules/problems { Explanation, doubts }
 import ../rules/score { Jump }
 import ../state/library
 import ../state/selection
