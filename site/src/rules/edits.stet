@@ -347,8 +347,8 @@ fn goes_to_mark(bars: [Bar], from: Size, at: Size) -> Bool {
   bars.get(from)?.jump?.target is some(:mark(_)) and landing_of(bars, from) == at
 }
 
-// With two marks of one name, the jump in this bar would go to the wrong one.
-pub data MovesJump { bar: Size }
+// With two marks of this name, the jump in this bar would go to the wrong one.
+pub data MovesJump { bar: Size, mark: Mark }
 
 // Jumps to this mark follow it to its new name.
 pub fn set_mark(edit score: Score, at: Size, name: Mark) {
@@ -391,7 +391,7 @@ pub fn set_mark(edit score: Score, at: Size, name: Mark) {
 
     for from in 0..bars.size {
       if landing_of(score.bars, from) is some(landing) and landing_of(bars, from) != landing {
-        fail MovesJump { bar: from }
+        fail MovesJump { bar: from, mark: name }
       }
     }
   }

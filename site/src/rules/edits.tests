@@ -134,8 +134,8 @@ test "renaming a mark takes along the jumps that land on it, and no others" {
 
 test "a mark may share its name, unless a jump would then go to the wrong one" {
   var score = score_of("[A], [B], back-to-A, [C]")
-  expect set_mark(edit score, 0, "B") fails MovesJump { bar: 2 }
-  expect set_mark(edit score, 1, "A") fails MovesJump { bar: 2 }
+  expect set_mark(edit score, 0, "B") fails MovesJump { bar: 2, mark: "B" }
+  expect set_mark(edit score, 1, "A") fails MovesJump { bar: 2, mark: "A" }
   set_mark(edit score, 0, "C")
   expect score == score_of("[C], [B], back-to-C, [C]")
 }

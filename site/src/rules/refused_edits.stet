@@ -1,5 +1,5 @@
 // Puts into words why an edit was refused.
-import ./edits { GlideClash, Misfit, SharedNumber }
+import ./edits { GlideClash, Misfit, MovesJump, SharedNumber }
 import ./names { bar_text, span_text }
 import ./score { Bar }
 
@@ -25,4 +25,8 @@ pub fn explain_misfit(bars: [Bar], misfit: Misfit) -> Text {
 
 pub fn explain_shared_number(shared: SharedNumber) -> Text {
   "That would give two bars the number {shared.number}. Each needs its own, so change a typed number to make room."
+}
+
+pub fn explain_moved_jump(bars: [Bar], moved: MovesJump) -> Text {
+  "The jump in {bar_text(bars, moved.bar)} would go to the wrong “{moved.mark}”. Rename the other one first."
 }

@@ -3,10 +3,12 @@ import json { Json }
 import storage
 import extra/undo
 import widgets/toasts
-import ../rules/edits { GlideClash, Misfit, SharedNumber, reshape_bar }
+import ../rules/edits { GlideClash, Misfit, MovesJump, SharedNumber, reshape_bar }
 import ../rules/examples
 import ../rules/outcome { outcome_of }
-import ../rules/refused_edits { explain_clash, explain_misfit, explain_shared_number }
+import ../rules/refused_edits {
+  explain_clash, explain_misfit, explain_moved_jump, explain_shared_number,
+}
 import ../rules/score { Bar, Score }
 
 data Shelf { pieces: List<Score>, open: Size } where open < pieces.size
@@ -43,12 +45,15 @@ pub fn change(make_change: fn(edit Score)) {
 }
 
 // If the change is refused, this says why, changes nothing and returns false.
-pub fn try_change(make_change: fn(edit Score) fails GlideClash | Misfit | SharedNumber) -> Bool {
+pub fn try_change(
+  make_change: fn(edit Score) fails GlideClash | Misfit | MovesJump | SharedNumber,
+) -> Bool {
   var changed = copy @score
   make_change(edit changed) catch refusal {
     reason = match refusal {
       GlideClash(clash) => explain_clash(@bars, clash)
       Misfit(misfit) => explain_misfit(@bars, misfit)
+      MovesJump(moved) => explain_moved_jump(@bars, moved)
       SharedNumber(shared) => explain_shared_number(shared)
     }
 

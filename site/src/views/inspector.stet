@@ -12,8 +12,9 @@ import ./bar_number_field { BarNumberField }
 import ./glide_field { GlideField }
 import ./keys { BarsPanel }
 import ./length_fields { FermataField, ShortField }
+import ./mark_field { MarkField }
 import ./notation { pass_color }
-import ./pulse_fields { MarkField, MeterField, TempoField }
+import ./pulse_fields { MeterField, TempoField }
 import ./sign_fields { EndingField, JumpField, RepeatField, SignsField }
 
 pub view Inspector(bars: [Bar], span: Span) {

@@ -1,40 +1,15 @@
-// The fields for a bar's rehearsal mark, meter and tempo.
+// The fields for a bar's meter and tempo.
 import widgets/toasts
 import ../rules/edits
 import ../rules/meter { Meter, max_notes }
-import ../rules/names { bar_text }
 import ../rules/pulse { meter_at, tempo_at }
-import ../rules/score { Bar, Mark }
+import ../rules/score { Bar }
 import ../rules/tempo { Tempo, Unit, max_bpm, min_bpm }
 import ../state/library
 import ./inspector { Field }
 import ./number_field { NumberField }
 
 const usual_meters = ["2/4", "3/4", "4/4", "5/4", "2/2", "6/8", "9/8", "12/8", "3+2/8", "2+2+3/8"]
-
-pub view MarkField(bars: [Bar], at: Size) {
-  fn set_mark(name: Mark) {
-    var renamed = copy library.score
-    edits.set_mark(edit renamed, at, name) catch jump {
-      return toasts.show(
-        "The jump in {bar_text(bars, jump.bar)} would go to the wrong “{name}”. Rename the other one first.",
-        kind: :error,
-      )
-    }
-
-    library.change(score => score = copy renamed)
-  }
-
-  <Field name="Mark">
-    <input
-      aria-label="Rehearsal mark"
-      placeholder="A, Verse…"
-      maxlength="12"
-      value={bars[at].mark}
-      on.change={set_mark(value.trim())}
-    />
-  </Field>
-}
 
 // An empty field shows what's carried over from earlier bars.
 pub view MeterField(bars: [Bar], at: Size) {

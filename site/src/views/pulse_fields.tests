@@ -29,22 +29,6 @@ test "an entry that makes no sense changes nothing" {
   expect tab.is_visible("2 bars, 0:06.0") and tab.value("Tempo") == "" and tab.is_disabled("Undo")
 }
 
-test "a mark that's left half typed goes on the bar that it was typed for" {
-  tab = open_piece(plain_bars(3))
-  select(tab, 2)
-  tab.type("Rehearsal mark", "Verse")
-  select(tab, 3)
-  expect tab.texts(css(".cue")) == ["Verse 0:02.0"] and tab.value("Rehearsal mark") == ""
-}
-
-test "on a phone, a tap on the next bar keeps the mark that was just typed" {
-  tab = open_piece(plain_bars(3))
-  tab.tap(css("#bar-2"))
-  tab.type("Rehearsal mark", "Verse")
-  tab.tap(css("#bar-3"))
-  expect tab.texts(css(".cue")) == ["Verse 0:02.0"] and tab.is_visible("Bar 3")
-}
-
 test "a change of tempo pauses the click, and keeps the loop" {
   tab = open_tab("/")
   tab.click("Loop C, pass 1")

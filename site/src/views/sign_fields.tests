@@ -76,26 +76,6 @@ test "with several bars selected, each sign goes at the end where it belongs" {
   expect tab.count(css(".inspector [aria-pressed=true]")) == 4
 }
 
-test "relettering the marks from the top doesn't send a jump to another bar" {
-  tab = open_piece("[A], [B], back-to-A")
-  enter(tab, "Rehearsal mark", "B")
-  expect tab.has_text(css(".toast"), "The jump in bar 3 would go to the wrong “B”.")
-  expect tab.value("Rehearsal mark") == "A"
-  select(tab, 2)
-  enter(tab, "Rehearsal mark", "C")
-  select(tab, 1)
-  enter(tab, "Rehearsal mark", "B")
-  expect order(tab) == "1 2 3 1 2 3" and tab.is_visible("Back to B")
-}
-
-test "a new mark of the same name takes a jump, without a word" {
-  tab = open_piece("[A], {plain_bars(4)}, back-to-A")
-  expect order(tab) == "1 2 3 4 5 6 1 2 3 4 5 6"
-  select(tab, 4)
-  enter(tab, "Rehearsal mark", "A")
-  expect order(tab) == "1 2 3 4 5 6 4 5 6" and tab.count(css(".toast, .doubts button")) == 0
-}
-
 test "a repeat that's started on a second ending is played, with no warning" {
   tab = open_piece("|:, 1. :|, 2., -, -")
   select(tab, 3)
