@@ -1,4 +1,5 @@
-// Changes to a score that touch more than one bar.
+// The changes to a score that have to take other bars into account, even if they change only one.
+// Most of them can be refused.
 import ./meter { Meter }
 import ./names { find_shared_number, has_no_typed_number, shares_number }
 import ./pulse {
@@ -263,7 +264,7 @@ pub data Misfit { at: Size, bar: Bar, meter: Meter }
 
 // Gives a bar a new meter, length, fermata or number. A meter holds on and a number counts on, so
 // they have to suit later bars too.
-pub fn reshape_bar(edit score: Score, at: Size, bar: Bar) {
+pub fn set_bar(edit score: Score, at: Size, bar: Bar) {
   require at < score.bars.size
   require bar.tempo == score.bars[at].tempo and bar.glide == score.bars[at].glide
 

@@ -254,7 +254,7 @@ test "an edit is refused just if two bars would share a name, and otherwise keep
     Bar { ..bars[at], short: none },
   ] {
     expect_numbering(score, with_bar(bars, at, bar), it => {
-      reshape_bar(edit it, at, bar) catch Misfit(_) { panic("a sixteenth fits any of the meters") }
+      set_bar(edit it, at, bar) catch Misfit(_) { panic("a sixteenth fits any of the meters") }
     })
   }
 }

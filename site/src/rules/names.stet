@@ -11,20 +11,21 @@ pub fn is_numbered(bars: [Bar], at: Size) -> Bool {
   not bars[at].is_pickup() or at + 1 == bars.size or bars[at + 1].is_pickup()
 }
 
-spec fn numbered(bars: [Bar], end: Size) -> Int {
+// How many of the bars before this position have a number.
+spec fn count_numbered_spec(bars: [Bar], end: Size) -> Int {
   require end <= bars.size
   claim 0 <= result <= end
 
   if end == 0 {
     0
   } else {
-    numbered(bars, end - 1) + (if is_numbered(bars, end - 1) { 1 } else { 0 })
+    count_numbered_spec(bars, end - 1) + (if is_numbered(bars, end - 1) { 1 } else { 0 })
   }
 }
 
-pub fn numbered_before(bars: [Bar], end: Size) -> Int {
+pub fn count_numbered(bars: [Bar], end: Size) -> Int {
   require end <= bars.size
-  claim result == numbered(bars, end)
+  claim result == count_numbered_spec(bars, end)
 
   var count = 0
   for at in 0..end {
@@ -36,22 +37,22 @@ pub fn numbered_before(bars: [Bar], end: Size) -> Int {
 
 // The number of the last numbered bar before this position, or 0 if there's none. A number
 // that's typed on an unnumbered pickup is set aside.
-spec fn last_number(bars: [Bar], end: Size) -> Int {
+spec fn last_number_spec(bars: [Bar], end: Size) -> Int {
   require end <= bars.size
   claim 0 <= result <= max_typed_number + end
 
   if end == 0 {
     0
   } else if is_numbered(bars, end - 1) {
-    bars[end - 1].number else (last_number(bars, end - 1) + 1)
+    bars[end - 1].number else (last_number_spec(bars, end - 1) + 1)
   } else {
-    last_number(bars, end - 1)
+    last_number_spec(bars, end - 1)
   }
 }
 
-fn number_before(bars: [Bar], end: Size) -> Int {
+fn last_number(bars: [Bar], end: Size) -> Int {
   require end <= bars.size
-  claim result == last_number(bars, end)
+  claim result == last_number_spec(bars, end)
 
   var number = 0
   for at in 0..end {
@@ -65,7 +66,7 @@ pub fn name_at(bars: [Bar], at: Size) -> BarName {
   require at < bars.size
 
   is_pickup = not is_numbered(bars, at)
-  BarName { number: number_before(bars, if is_pickup { at + 2 } else { at + 1 }), is_pickup }
+  BarName { number: last_number(bars, if is_pickup { at + 2 } else { at + 1 }), is_pickup }
 }
 
 pub spec fn has_no_typed_number(bars: [Bar]) -> Bool {
@@ -73,7 +74,7 @@ pub spec fn has_no_typed_number(bars: [Bar]) -> Bool {
 }
 
 spec fn has_number(bars: [Bar], at: Size, number: Int) -> Bool {
-  at < bars.size and is_numbered(bars, at) and last_number(bars, at + 1) == number
+  at < bars.size and is_numbered(bars, at) and last_number_spec(bars, at + 1) == number
 }
 
 pub spec fn shares_number(bars: [Bar], number: Int) -> Bool {
@@ -94,18 +95,18 @@ pub fn find_shared_number(bars: [Bar]) -> Int? {
 
   var used = Set<Int>(), number = 0
   for at, bar in bars {
-    invariant number == last_number(bars, at)
+    invariant number == last_number_spec(bars, at)
     invariant every other in used {
       any i in 0..at { has_number(bars, i, other) }
     }
 
     invariant every i in 0..at {
-      not is_numbered(bars, i) or used.has(last_number(bars, i + 1))
+      not is_numbered(bars, i) or used.has(last_number_spec(bars, i + 1))
     }
 
     invariant every later in 0..at {
       every i in 0..later {
-        not is_numbered(bars, later) or not has_number(bars, i, last_number(bars, later + 1))
+        not is_numbered(bars, later) or not has_number(bars, i, last_number_spec(bars, later + 1))
       }
     }
 
@@ -148,7 +149,7 @@ pub proof fn follows_the_parts(bars: [Bar], at: Size) {
 // With no typed number, the numbers run up from 1 without a gap.
 pub proof fn counts_from_one(bars: [Bar], at: Size) {
   require at < bars.size and has_no_typed_number(bars)
-  claim name_at(bars, at).number == numbered(bars, at) + 1
+  claim name_at(bars, at).number == count_numbered_spec(bars, at) + 1
 
   if at > 0 { counts_from_one(bars, at - 1) }
 }

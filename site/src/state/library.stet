@@ -3,7 +3,7 @@ import json { Json }
 import storage
 import extra/undo
 import widgets/toasts
-import ../rules/edits { GlideClash, Misfit, MovesJump, SharedNumber, reshape_bar }
+import ../rules/edits { GlideClash, Misfit, MovesJump, SharedNumber, set_bar }
 import ../rules/examples
 import ../rules/outcome { outcome_of }
 import ../rules/refused_edits {
@@ -69,11 +69,12 @@ pub fn change_bar(at: Size, make_change: fn(edit Bar)) {
   change(score => make_change(edit score.bars[at]))
 }
 
-// This is for a bar's meter, length, fermata or number, which may not suit the other bars.
-pub fn reshape(at: Size, make_change: fn(edit Bar)) {
+// Unlike `change_bar`, this may be refused. It's for a bar's meter, length, fermata or number,
+// which may not suit the other bars.
+pub fn try_change_bar(at: Size, make_change: fn(edit Bar)) {
   var bar = copy @bars[at]
   make_change(edit bar)
-  _ = try_change(score => reshape_bar(edit score, at, bar))
+  _ = try_change(score => set_bar(edit score, at, bar))
 }
 
 fn change_shelf(make_change: fn(edit Shelf)) {

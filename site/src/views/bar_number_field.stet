@@ -9,7 +9,7 @@ import ./number_field { NumberField }
 pub view BarNumberField(bars: [Bar], at: Size) {
   live name = name_at(bars, at)
 
-  fn set_number(number: TypedNumber?) { library.reshape(at, bar => bar.number = number) }
+  fn set_number(number: TypedNumber?) { library.try_change_bar(at, bar => bar.number = number) }
 
   <Field name="Number">
     if not @name.is_pickup {

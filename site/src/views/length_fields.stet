@@ -16,7 +16,7 @@ pub view ShortField(bars: [Bar], at: Size) {
   live pickup = if bars[at].short is some(:pickup(length)) { some(length) } else { none }
   live cut = if bars[at].short is some(:cut(length)) { some(length) } else { none }
 
-  fn set_short(short: Short?) { library.reshape(at, bar => bar.short = short) }
+  fn set_short(short: Short?) { library.try_change_bar(at, bar => bar.short = short) }
 
   <Field name="Short bar">
     "pickup"
@@ -67,7 +67,7 @@ view LengthField(meter: Meter, length: Length?, on.enter: Length?, ...input) {
 pub view FermataField(bars: [Bar], at: Size) {
   live adds = bars[at].fermata?.adds else 1
 
-  fn set_fermata(fermata: Fermata?) { library.reshape(at, bar => bar.fermata = fermata) }
+  fn set_fermata(fermata: Fermata?) { library.try_change_bar(at, bar => bar.fermata = fermata) }
 
   <Field name="Fermata">
     "on beat"

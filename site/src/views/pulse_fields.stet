@@ -21,7 +21,7 @@ pub view MeterField(bars: [Bar], at: Size) {
         kind: :error,
       )
     } else {
-      library.reshape(at, bar => bar.meter = meter)
+      library.try_change_bar(at, bar => bar.meter = meter)
     }
   }
 

@@ -1,5 +1,5 @@
 // The written track, which is laid out like a rhythm chart.
-import ../rules/names { BarName, name_at, numbered_before }
+import ../rules/names { BarName, count_numbered, name_at }
 import ../rules/pulse { Pulse, pulse_at }
 import ../rules/score { Bar, continues_glide }
 import ../rules/sections { own_ending }
@@ -38,7 +38,7 @@ pub view WrittenTrack() {
   <BarsPanel class="panel written" aria-labelledby="written-title">
     <header>
       <h2 id="written-title">"As written"</h2>
-      <p>{numbered_before(library.bars, library.bars.size).with_noun("bar", "bars")}</p>
+      <p>{count_numbered(library.bars, library.bars.size).with_noun("bar", "bars")}</p>
       <p class="hint">"Click a bar to edit it. Drag to loop."</p>
     </header>
     <ActsOnPress
