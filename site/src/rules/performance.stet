@@ -1,7 +1,7 @@
 // A piece as it's played: every bar in order, with its pass, its pulse and its time.
 import ./names { BarName, name_at }
 import ./passes { number_passes }
-import ./pulse { Pulse, meter_at, pulse_at, tempo_at }
+import ./pulse { Pulse, pulse_at }
 import ./route { Arrival }
 import ./score { Bar, Span }
 import ./unfold { comes_round_in_time, has_lost_sign, is_circuit, is_playable, place_after, unfold }
@@ -34,13 +34,13 @@ pub type Performance { pub readonly bars: List<Bar>, pub readonly played: List<P
     }
   }
   claim every at in 0..@played.size { has_its_pass(@bars, @played, at) }
-  // However a bar is reached, it has the meter and tempo that are written for it.
-  claim every bar in @played { bar.pulse.meter == meter_at(@bars, bar.written) }
-  claim every bar in @played { bar.pulse.tempo == tempo_at(@bars, bar.written) }
-  claim every bar in @played { bar.pulse == pulse_at(@bars, bar.written) }
+  // However a bar is reached, it has the name and the pulse that are written for it. A pulse holds
+  // the meter and the tempo, which a proof can rely on only if it knows that `pulse_at` returns.
+  claim every bar in @played {
+    pulse_at(@bars, bar.written) returns _ and bar.pulse == pulse_at(@bars, bar.written)
+  }
   claim every bar in @played { bar.name == name_at(@bars, bar.written) }
   // Each bar lasts as long as its beats do, and starts just as the one before it ends.
-  claim every bar in @played { bar.length == bar.pulse.bar_length() }
   claim every bar in @played {
     bar.length == bar.pulse.time_before(bar.pulse.meter.beats.size)
   }
