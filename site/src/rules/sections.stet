@@ -50,41 +50,14 @@ pub fn own_ending(bars: [Bar], at: Size) -> [EndingNumber] {
   if bars[at].is_ending() and at < endings_count_from(bars, at) { [] } else { bars[at].ending[..] }
 }
 
-// Whether a section starts at this bar, where only the endings from `counted` on are its own.
-fn is_boundary(bars: [Bar], at: Size, counted: Size) -> Bool {
+// Whether a section starts at this bar, given the bar that endings count from there.
+fn is_boundary(bars: [Bar], at: Size, endings_from: Size) -> Bool {
   require 0 < at < bars.size
 
-  is_ending = at >= counted and bars[at].is_ending()
-  follows_ending = at > counted and bars[at - 1].is_ending()
+  is_ending = at >= endings_from and bars[at].is_ending()
+  follows_ending = at > endings_from and bars[at - 1].is_ending()
   bars[at].opens_repeat
     or not is_ending and (follows_ending or bars[at - 1].closes_repeat is not none)
-}
-
-// An ending that closes with a repeat sign calls for one more round after its own.
-fn rounds_called_for(bar: Bar, counts_ending: Bool) -> Int {
-  if counts_ending and bar.ending.max() is some(last_round) {
-    if bar.closes_repeat is none { last_round } else { last_round + 1 }
-  } else {
-    bar.closes_repeat else 1
-  }
-}
-
-// Whether this round has an ending and meets no closing sign. Only the endings from `counted` on
-// are the section's own, and `shared` is one that the next repeat opens under.
-fn leads_on(bars: [Bar], span: Span, counted: Size, shared: [EndingNumber], round: Int) -> Bool {
-  require span.last < bars.size
-
-  var has_ending = shared.any(number => number == round)
-  for i in span.first..=span.last {
-    if i >= counted and bars[i].is_ending() {
-      if not bars[i].ending.any(number => number == round) { continue }
-      has_ending = true
-    }
-
-    if bars[i].closes_repeat is not none { return false }
-  }
-
-  has_ending
 }
 
 pub fn section_at(bars: [Bar], at: Size) -> Section {
@@ -94,35 +67,88 @@ pub fn section_at(bars: [Bar], at: Size) -> Section {
   claim every i in result.first + 1..=at { not is_boundary(bars, i, endings_count_from(bars, i)) }
   claim 1 <= result.last_round <= result.rounds <= max_times
 
-  counted = endings_count_from(bars, at)
+  outline = outline_at(bars, at)
+  rounds = outline.rounds(bars)
+  last_round = outline.last_way_on(bars, rounds) else rounds
+  Section { first: outline.first, last: outline.last, rounds, last_round }
+}
+
+// Where a section starts and ends, and which endings are its own.
+data Outline {
+  first: Size,
+  last: Size,
+  // Any bracket before this bar belongs to the repeat before.
+  endings_from: Size,
+  // This is a last ending of its own that comes after `last`, since the next repeat opens on that
+  // ending's first bar.
+  ending_beyond: List<EndingNumber> = [],
+}
+
+fn outline_at(bars: [Bar], at: Size) -> Outline {
+  require at < bars.size
+
+  endings_from = endings_count_from(bars, at)
   var first = at, last = at
-  while first > 0 and not is_boundary(bars, first, counted) { first -= 1 }
-  while last + 1 < bars.size and not is_boundary(bars, last + 1, counted) { last += 1 }
+  while first > 0 and not is_boundary(bars, first, endings_from) { first -= 1 }
+  while last + 1 < bars.size and not is_boundary(bars, last + 1, endings_from) { last += 1 }
 
-  var rounds = 1
-  for i in first..=last {
-    rounds = max(rounds, rounds_called_for(bars[i], i >= counted))
-  }
-
-  // A last ending calls for its round even if the next repeat opens on its first bar.
-  var shared = List<EndingNumber>()
   if bars.get(last + 1) is some(next)
       and next.ending != bars[last].ending
       and own_ending(bars, last + 1).is_empty() {
-    shared = copy next.ending
+    return Outline { first, last, endings_from, ending_beyond: next.ending }
   }
 
-  rounds = max(rounds, shared.max() else 1)
-  var last_round = rounds
-  if bars[last].is_ending() {
-    for round in reverse 1..=min(rounds, max_ending) {
-      if not leads_on(bars, Span { first, last }, counted, shared, round) { continue }
-      last_round = round
-      break
+  Outline { first, last, endings_from }
+}
+
+// A section has as many rounds as any of its signs calls for.
+fn Outline.rounds(self, bars: [Bar]) -> Int {
+  require @last < bars.size
+
+  var rounds = @ending_beyond.max() else 1
+  for at in @first..=@last {
+    rounds = max(rounds, rounds_called_for(bars[at], at >= @endings_from))
+  }
+
+  rounds
+}
+
+// An ending that closes with a repeat sign calls for one more round after its own.
+fn rounds_called_for(bar: Bar, counts_ending: Bool) -> Int {
+  if counts_ending and bar.ending.max() is some(highest) {
+    if bar.closes_repeat is none { highest } else { highest + 1 }
+  } else {
+    bar.closes_repeat else 1
+  }
+}
+
+// The highest of the rounds that leads on through an ending, if the section finishes with endings.
+fn Outline.last_way_on(self, bars: [Bar], rounds: Int) -> Int? {
+  require @last < bars.size
+
+  if not bars[@last].is_ending() { return none }
+  for round in reverse 1..=min(rounds, max_ending) {
+    if @leads_on(bars, round) { return round }
+  }
+
+  none
+}
+
+// Whether this round has an ending and meets no closing sign.
+fn Outline.leads_on(self, bars: [Bar], round: Int) -> Bool {
+  require @last < bars.size
+
+  var has_ending = @ending_beyond.any(number => number == round)
+  for at in @first..=@last {
+    if at >= @endings_from and bars[at].is_ending() {
+      if not bars[at].ending.any(number => number == round) { continue }
+      has_ending = true
     }
+
+    if bars[at].closes_repeat is not none { return false }
   }
 
-  Section { first, last, rounds, last_round }
+  has_ending
 }
 
 // The last round on which a bar of this section is played. An ending's numbers above the section's
