@@ -1,8 +1,9 @@
-// How a player gets from one bar to the next. This file is the definition of what the signs mean.
-import ./score { Bar, Jump, find_coda, find_target, max_bars, max_times }
+// How a player gets from one bar to the next. This file is the definition of what the signs mean,
+// and route_rules.stet has what's proved of each step, by subject.
+import ./score { Bar, Goal, Jump, find_coda, find_target, max_bars, max_times }
 import ./sections { Section, own_ending, section_at, starts_section }
 
-part proofs/route
+part route_rules, proofs/route
 
 // How a bar was reached. `ending` means that other endings were skipped on the way.
 pub type Arrival = onward | repeat | ending | jump | coda
@@ -62,25 +63,8 @@ pub fn first_place(bars: [Bar]) -> Place? {
   if bars.is_empty() { none } else { skip_endings(bars, Place {}) }
 }
 
-spec fn is_its_round(bars: [Bar], place: Place) -> Bool {
-  require place.bar < bars.size
-
-  ending = own_ending(bars, place.bar)
-  ending.is_empty() or ending.any(number => number == place.round)
-}
-
-// The repeat won't play this bar on a later round. An ending that has no number up to the round
-// that the band leaves on can only be leapt into, and then all of its numbers count.
-spec fn is_its_last_round(bars: [Bar], place: Place) -> Bool {
-  require place.bar < bars.size
-
-  (ending, last) = (own_ending(bars, place.bar), section_at(bars, place.bar).last_round)
-  if ending.is_empty() { return place.round >= last }
-  comes_up = ending.any(number => number <= last)
-  every number in ending { number <= place.round or comes_up and number > last }
-}
-
-// This is none when the piece is over.
+// This is none when the piece is over. If several signs are due in one bar, a Fine comes first,
+// then a To Coda, a closing sign and a jump.
 pub fn next_place(bars: [Bar], place: Place) -> Place? {
   require place.bar < bars.size
   claim if result is some(next) { next.bar < bars.size }
@@ -89,120 +73,6 @@ pub fn next_place(bars: [Bar], place: Place) -> Place? {
   claim never panics except ["deep recursion"]
   claim terminates
 
-  // The band is sent back only by a sign in this bar, and a jump lands on its target.
-  claim if result is some(next) and next.bar <= place.bar {
-    next.arrival == :jump or next.arrival == :repeat and bars[place.bar].closes_repeat is not none
-  }
-
-  claim if result is some(next) and next.arrival == :jump {
-    bars[place.bar].jump is some(jump)
-      and find_target(bars, place.bar, jump.target) == next.bar
-      and (jump.goal != :once or not place.taken_jumps.has(place.bar))
-  }
-
-  // A repeat's count goes up by one at its closing sign, or else to its last round if the repeat is
-  // left out. Until the band leaves it, only a jump back or a leap into an ending can change the
-  // count otherwise.
-  claim if result is some(next)
-      and section_at(bars, next.bar).first == section_at(bars, place.bar).first {
-    this = section_at(bars, place.bar)
-    is_left_out = place.leaves_out_repeat(this.first) and place.leaves_out_repeat(place.bar)
-    if next.arrival == :repeat and is_left_out {
-      place.round < next.round and (next.round == this.last_round or next.round == this.rounds)
-    } else {
-      next.round == (if next.arrival == :repeat { place.round + 1 } else { place.round })
-        or next.arrival == :jump
-        or next.arrival == :coda and has_own_ending(bars, next.bar)
-    }
-  }
-
-  // A jump counts as taken from when it's taken, and no sooner.
-  claim if result is some(next) {
-    every at: Size {
-      next.taken_jumps.has(at)
-        == (place.taken_jumps.has(at) or at == place.bar and next.arrival == :jump)
-    }
-  }
-
-  // On its bar's last round, the band reads on past a jump only if it's a plain one that they've
-  // taken.
-  claim if result is some(next)
-      and next.arrival is :onward | :ending
-      and bars[place.bar].jump is some(jump) {
-    not is_its_last_round(bars, place) or jump.goal == :once and place.taken_jumps.has(place.bar)
-  }
-
-  // No bar is left out, unless it's under an ending or a To Coda leaps over it.
-  claim if result is some(next) and not (place.seeks_coda and bars[place.bar].has_to_coda) {
-    every skipped in place.bar + 1..next.bar { has_own_ending(bars, skipped) }
-  }
-
-  // The piece stops only at a Fine, at a sign with nowhere to go, or when just endings are left.
-  spec here = bars[place.bar]
-  spec is_lost = here.has_to_coda and find_coda(bars, place.bar) is none
-    or here.jump is some(jump) and find_target(bars, place.bar, jump.target) is none
-  claim if result is none and not is_lost and not (place.seeks_fine and here.has_fine) {
-    every later in place.bar + 1..bars.size { has_own_ending(bars, later) }
-  }
-
-  // A jump that's due is taken, unless another sign in its bar comes first.
-  spec rounds = section_at(bars, place.bar).rounds
-  spec gives_way = place.seeks_fine and here.has_fine
-    or place.seeks_coda and here.has_to_coda
-    or here.closes_repeat is not none and place.round < rounds
-  claim if here.jump is some(jump)
-      and is_its_last_round(bars, place)
-      and not gives_way
-      and not is_lost {
-    result?.arrival == :jump or jump.goal == :once and place.taken_jumps.has(place.bar)
-  }
-
-  // A Fine or a To Coda is sought only after a jump that names it, and is then obeyed when it's
-  // due.
-  spec is_due = is_its_last_round(bars, place)
-  spec stops = is_due and place.seeks_fine and here.has_fine
-  spec leaps = is_due and place.seeks_coda and here.has_to_coda and not stops
-  claim if stops { result is none }
-  claim if leaps { result?.bar == find_coda(bars, place.bar) }
-  claim if result is some(next) {
-    goal = if next.arrival == :jump { here.jump?.goal } else { none }
-    next.seeks_fine == (place.seeks_fine or goal == :fine)
-      and next.seeks_coda == (place.seeks_coda and not leaps or goal == :coda)
-  }
-
-  // Otherwise, a closing sign with rounds to go sends the band back to the start of its section.
-  claim if result is some(next) and not leaps {
-    (next.arrival == :repeat) == (here.closes_repeat is not none and place.round < rounds)
-  }
-
-  claim if result is some(next) and next.arrival == :repeat {
-    start = section_at(bars, place.bar).first
-    next.bar >= start and every skipped in start..next.bar { has_own_ending(bars, skipped) }
-  }
-
-  // A jump decides about the repeats up to its own bar. Past that, and at any other step, the
-  // choice stays as it was.
-  claim if result is some(next) {
-    every at: Size {
-      if next.arrival == :jump and at <= place.bar {
-        here.jump?.takes_repeats == not next.leaves_out_repeat(at)
-      } else {
-        next.leaves_out_repeat(at) == place.leaves_out_repeat(at)
-      }
-    }
-  }
-
-  // The band joins a repeat on its first round, or on its last if that choice leaves it out.
-  claim if result is some(next) and not has_own_ending(bars, next.bar) {
-    joined = section_at(bars, next.bar)
-    if next.arrival == :jump or joined.first != section_at(bars, place.bar).first {
-      next.round == (if next.leaves_out_repeat(next.bar) { joined.last_round } else { 1 })
-    }
-  }
-
-  // No ending is played on a round that isn't its own.
-  claim if result is some(next) { is_its_round(bars, next) }
-
   bar = bars[place.bar]
   section = section_at(bars, place.bar)
 
@@ -210,11 +80,7 @@ pub fn next_place(bars: [Bar], place: Place) -> Place? {
   is_last_time = place.round >= section.last_round_of(own_ending(bars, place.bar))
   if is_last_time and place.seeks_fine and bar.has_fine { return none }
   if is_last_time and place.seeks_coda and bar.has_to_coda {
-    coda = try find_coda(bars, place.bar)
-    leap = Place { ..place, bar: coda, arrival: :coda, seeks_coda: false }
-    keeps_round =
-      section_at(bars, coda).first == section.first and own_ending(bars, coda).is_empty()
-    return if keeps_round { leap } else { land(bars, leap) }
+    return leap_to_coda(bars, place, section)
   }
 
   if bar.closes_repeat is not none and place.round < section.rounds {
@@ -253,6 +119,14 @@ fn jump_back(bars: [Bar], place: Place, jump: Jump) -> Place? {
   }
 
   land(bars, landing)
+}
+
+// A leap within a repeat keeps its count, unless it lands in an ending.
+fn leap_to_coda(bars: [Bar], place: Place, section: Section) -> Place? {
+  coda = try find_coda(bars, place.bar)
+  leap = Place { ..place, bar: coda, arrival: :coda, seeks_coda: false }
+  keeps_round = section_at(bars, coda).first == section.first and own_ending(bars, coda).is_empty()
+  if keeps_round { leap } else { land(bars, leap) }
 }
 
 // A bar that's jumped to is always played, so landing in an ending picks that ending's round.

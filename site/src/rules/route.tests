@@ -1,5 +1,4 @@
 import random
-import ./score { Goal }
 import ./shorthand { bars_of }
 import ./tangles { between_segno_and_coda, draw_bar, one_of, tangle }
 

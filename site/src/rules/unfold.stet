@@ -1,7 +1,7 @@
 // Unfolds the written bars into the order that they're played in, or refuses to.
 import ./route {
   Place, first_place, gets_nearer_the_end, has_only_plain_jumps, most_bars_left, next_place,
-  plain_route_limit,
+  obeys_jumps, plain_route_limit,
 }
 import ./score { Bar, find_coda, find_target, max_bars, max_times }
 
@@ -119,6 +119,9 @@ pub proof fn stays_left_out(bars: [Bar], at: Size, jumped: Size, earlier: Int, l
   claim if place_after(bars, later) is some(place) { place.leaves_out_repeat(at) }
 
   if earlier + 1 < later { stays_left_out(bars, at, jumped, earlier, later - 1) }
+
+  // Only a jump changes what's left out.
+  if place_after(bars, later - 1) is some(before) { obeys_jumps(bars, before) }
 }
 
 // Repeats, endings and plain jumps always come to an end, however they're tangled.
